@@ -1,0 +1,24 @@
+// A crew for tests, which does as the guide says.
+import ./design { Design }
+import ./job { Job }
+import ./pattern { BoltCount, WrenchCount }
+import ./record { Step, Work }
+
+// The sample's passes are at 400, 900 and 1400.
+pub fn start(bolts: BoltCount, wrenches: WrenchCount) -> Job {
+  Job(Design { ..design.sample(), bolts, wrenches })
+}
+
+pub fn next(job: Job) -> Step { job.next_step() else panic("there's no step to do") }
+
+pub fn work(edit job: Job, steps: Int) {
+  for _ in 0..steps { job.add(:worked(Work { step: next(job) })) }
+}
+
+// Does the next step, in which the first of its nuts turns.
+pub fn move_nut(edit job: Job) {
+  step = next(job)
+  job.add(:worked(Work { step, moved: [step.turns[0].bolt] }))
+}
+
+pub fn bolts_of(step: Step) -> List<Int> { step.turns.map(turn => turn.bolt) }
