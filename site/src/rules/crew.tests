@@ -2,7 +2,7 @@
 import ./design { Design }
 import ./job { Job }
 import ./pattern { BoltCount, WrenchCount }
-import ./record { Step, Work }
+import ./record { Check, Step, Work }
 
 // The sample's passes are at 400, 900 and 1400.
 pub fn start(bolts: BoltCount, wrenches: WrenchCount) -> Job {
@@ -21,4 +21,22 @@ pub fn move_nut(edit job: Job) {
   job.add(:worked(Work { step, moved: [step.turns[0].bolt] }))
 }
 
-pub fn bolts_of(step: Step) -> List<Int> { step.turns.map(turn => turn.bolt) }
+pub fn bolts_of(step: Step) -> List<Int> { step.turns.map(turn => Int(turn.bolt)) }
+
+pub fn check(edit job: Job, wrench: Size, passed: Bool) {
+  job.add(:checked(Check { wrench, passed }))
+}
+
+pub fn waiting(job: Job) -> List<Int> { job.reworks.map(item => Int(item.bolt)) }
+
+// Does some steps of rework, and gives the bolt and the force of each.
+pub fn rework_steps(edit job: Job, steps: Int) -> List<(Int, Int?)> {
+  var done = List<(Int, Int?)>()
+  for _ in 0..steps {
+    step = next(job)
+    done.push((step.turns[0].bolt, step.force.map(force => Int(force))))
+    work(edit job, 1)
+  }
+
+  done
+}

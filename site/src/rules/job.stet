@@ -1,9 +1,13 @@
 // The work on one ring: what has been done, and what the crew has to do next.
-import ./design { Design }
-import ./pattern { Pattern, turns_on }
-import ./record { Event, Step, Work, has_moved_in, visits }
+import ./design { Design, Force, share_of }
+import ./pattern { Pattern, Turn, turns_on }
+import ./record {
+  Check, Event, Rework, Step, Work, at_stake, has_failed_since_good_check, has_moved_in,
+  is_touched_since_good_check, visits,
+}
+import ./rework
 
-pub type Refusal = not_the_next_step | not_in_this_step
+pub type Refusal = not_the_next_step | not_in_this_step | no_such_bolt | no_such_wrench
 
 pub type Job {
   pub readonly design: Design,
@@ -12,8 +16,12 @@ pub type Job {
   // The pass or circuit that's under way, and how many of its steps are done.
   pub readonly round: Size = 0,
   pub readonly steps_done: Size = 0,
-  // How many steps of final circuits have gone by since a nut last moved.
+  // How many steps of final circuits have gone by since a nut last moved, or was reworked.
   quiet_steps: Size = 0,
+  // These come before any more of the round.
+  pub readonly reworks: List<Rework> = [],
+  // The wrenches that have failed a check, and haven't passed one since.
+  pub readonly failed_wrenches: List<Size> = [],
 }
   claim @pattern.bolts == @design.bolts and @pattern.wrenches == @design.wrenches
   claim @steps_done < @pattern.steps.size
@@ -35,9 +43,23 @@ pub type Job {
     (not has_moved_in(event, @round) or @quiet_steps < @steps_done)
       and (not has_moved_in(event, @round - 1) or @quiet_steps < @steps_done + @pattern.steps.size)
   }
+  // Each round was worked at its own force.
   claim every event in @record {
     if event is :worked(work) and work.step.purpose is :round(round) {
       round <= @round and work.step.force == @design.force_in(round)
+    }
+  }
+  // The wrenches that are out of use are the ones that the record says.
+  claim every wrench: Size {
+    @failed_wrenches.has(wrench) == has_failed_since_good_check(@record, wrench)
+  }
+  // Nothing names a bolt or a rework step that isn't there.
+  claim every item in @reworks {
+    item.bolt < @design.bolts and item.done < @design.steps_after(item.cause).size
+  }
+  claim every event in @record {
+    if event is :worked(work) {
+      every turn in work.step.turns { turn.bolt < @design.bolts }
     }
   }
 
@@ -56,18 +78,87 @@ pub fn Job.is_settled(self) -> Bool {
       and every event in @record { not has_moved_in(event, @round - 1) }
   }
 
-  @steps_done == 0 and @quiet_steps >= @pattern.steps.size
+  @reworks.is_empty() and @steps_done == 0 and @quiet_steps >= @pattern.steps.size
 }
 
-pub fn Job.next_step(self) -> Step? {
-  claim (result is none) == @is_settled()
+// Whether the ring can be signed off.
+pub fn Job.is_finished(self) -> Bool {
+  // No bolt is left on the word of a wrench that hasn't passed a check since.
+  claim result
+    == (@is_settled() and every wrench in 0..@design.wrenches {
+      every bolt: Size { not is_touched_since_good_check(@record, wrench, bolt) }
+    })
 
-  if @is_settled() { return none }
+  @is_settled() and @unchecked_wrenches().is_empty()
+}
+
+pub fn Job.unchecked_wrenches(self) -> List<Size> {
+  claim every wrench in 0..@design.wrenches {
+    result.has(wrench) == any bolt: Size { is_touched_since_good_check(@record, wrench, bolt) }
+  }
+
+  claim every wrench in result { wrench < @design.wrenches }
+
+  var unchecked = List<Size>()
+  for wrench in 0..@design.wrenches {
+    if at_stake(@record, wrench).first() is some(bolt) {
+      prove is_touched_since_good_check(@record, wrench, bolt)
+      unchecked.push(wrench)
+    }
+  }
+
+  unchecked
+}
+
+// The whole crew waits while a wrench is out, since the rest wouldn't be evenly spaced without it.
+pub fn Job.next_step(self) -> Step? {
+  claim (result is none) == (@is_settled() or not @failed_wrenches.is_empty())
+  claim if result is some(step) {
+    // A wrench that has failed is never put on a bolt.
+    every turn in step.turns { not has_failed_since_good_check(@record, turn.wrench) }
+  }
+
+  // Nothing is tightened beyond the force of the round that's under way, even in rework.
+  claim if result?.force is some(force) { force <= @design.force_in(@round) }
+
+  // Wrenches that work together are evenly spaced.
+  claim if result is some(step) {
+    pattern.is_balanced(step.turns, @design.bolts, @design.wrenches)
+  }
+
+  if @is_settled() or not @failed_wrenches.is_empty() { return none }
+  if @reworks.first() is some(item) { return @rework_step(item) }
   Step {
     purpose: :round(@round),
     force: @design.force_in(@round),
     turns: @pattern.steps[@steps_done],
   }
+}
+
+// A bolt that no pass has reached stays hand tight, so that it isn't tightened out of turn.
+pub fn Job.rework_step(self, item: Rework) -> Step {
+  require item.bolt < @design.bolts and item.done < @design.steps_after(item.cause).size
+  claim if item.cause == :faulty_wrench { result.turns.all(turn => turn.bolt == item.bolt) }
+
+  planned = @design.steps_after(item.cause)[item.done]
+  bolt = (item.bolt + planned.action.shift).floor_mod(@design.bolts)
+  reached = if planned.action == :by_hand { none } else { @force_reached(bolt) }
+  Step {
+    purpose: :rework(item),
+    force: reached.map(force => share_of(force, planned.percent)),
+    turns: [Turn { wrench: @pattern.wrench_for(bolt), bolt }],
+  }
+}
+
+pub fn Job.is_visited_this_round(self, bolt: Int) -> Bool {
+  @pattern.steps[..@steps_done].any(turns => turns.any(turn => turn.bolt == bolt))
+}
+
+// The force of the last pass that visited the bolt.
+pub fn Job.force_reached(self, bolt: Int) -> Force? {
+  if @is_visited_this_round(bolt) { return @design.force_in(@round) }
+  if @round == 0 { return none }
+  @design.force_in(@round - 1)
 }
 
 // Adds an event to the record, or refuses it and changes nothing.
@@ -77,6 +168,8 @@ pub fn Job.add(edit self, event: Event) {
 
   match event {
     :worked(work) => @add_work(work)
+    :replaced(bolt) => @add_replacement(bolt)
+    :checked(check) => @add_check(check)
   }
 }
 
@@ -84,18 +177,69 @@ pub fn Job.add(edit self, event: Event) {
 fn Job.add_work(edit self, work: Work) {
   claim if succeeds { (old self).next_step() == work.step }
 
+  // Rework leaves the queue only by being done, a step at a time.
+  claim if succeeds and (old @reworks).first() is some(item) {
+    if item.done + 1 == @design.steps_after(item.cause).size {
+      @reworks == (old @reworks)[1..]
+    } else {
+      @reworks == (old @reworks).with_item_at(0, Rework { ..item, done: item.done + 1 })
+    }
+  }
+
   if @next_step() != work.step { fail Refusal.not_the_next_step }
   if not work.moved.all(bolt => work.step.turns.any(turn => turn.bolt == bolt)) {
     fail Refusal.not_in_this_step
   }
 
   @record.push(:worked(work))
-  @quiet_steps = if @design.is_circuit(@round) and work.moved.is_empty() {
-    @quiet_steps + 1
-  } else {
-    0
+  if edit @reworks.first() is some(item) {
+    @quiet_steps = 0
+    item.done += 1
+    if item.done == @design.steps_after(item.cause).size { _ = @reworks.remove(0) }
+    return
   }
 
+  is_quiet = @design.is_circuit(@round) and work.moved.is_empty()
+  @quiet_steps = if is_quiet { @quiet_steps + 1 } else { 0 }
   @steps_done += 1
   if @steps_done == @pattern.steps.size { (@round, @steps_done) = (@round + 1, 0) }
+}
+
+fn Job.add_replacement(edit self, bolt: Size) {
+  claim succeeds == (bolt < @design.bolts)
+  claim if succeeds { @reworks.has(Rework { bolt, cause: :replaced_bolt }) }
+
+  if bolt >= @design.bolts { fail Refusal.no_such_bolt }
+  @record.push(:replaced(bolt))
+  rework.replace_bolt(edit @reworks, bolt)
+}
+
+fn Job.add_check(edit self, check: Check) {
+  claim succeeds == (check.wrench < @design.wrenches)
+  claim if check.passed { @reworks == old @reworks }
+
+  // A failure reopens every bolt that the wrench has touched since its last good check.
+  claim if succeeds and not check.passed {
+    every bolt: Size {
+      if is_touched_since_good_check(old @record, check.wrench, bolt) {
+        @reworks.has(rework.reopened(bolt))
+      }
+    }
+  }
+
+  // For every other bolt, the rework is just what it was.
+  claim every item: Rework {
+    if not is_touched_since_good_check(old @record, check.wrench, item.bolt) {
+      @reworks.has(item) == (old @reworks).has(item)
+    }
+  }
+
+  if check.wrench >= @design.wrenches { fail Refusal.no_such_wrench }
+  @failed_wrenches.retain(wrench => wrench != check.wrench)
+  if not check.passed {
+    @failed_wrenches.push(check.wrench)
+    rework.reopen(edit @reworks, at_stake(@record, check.wrench))
+  }
+
+  @record.push(:checked(check))
 }

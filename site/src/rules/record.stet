@@ -1,19 +1,83 @@
 // The record of a ring is a list of events, and all else is worked out from that. The spec
 // functions here read a record directly, so that a job's claims are about what was really done.
 import json { Json }
-import ./design { Force }
+import ./design { Cause, Force }
 import ./pattern { Turn, turns_on }
 
-pub type Purpose = round(Size)
+// A bolt that has been reopened, and how many of the designer's steps for it are done.
+pub data Rework { bolt: Size, cause: Cause, done: Size = 0 }
 
-// One thing for the crew to do.
+pub type Purpose = round(Size) | rework(Rework)
+
+// One thing for the crew to do. A step with no force is done by hand, so no wrench touches it.
 pub data Step { purpose: Purpose, force: Force?, turns: List<Turn> }
 
 // `moved` lists the bolts whose nuts turned in a final circuit.
-pub data Work { step: Step, moved: List<Int> = [] }
+pub data Work { step: Step, moved: List<Size> = [] }
 
-pub type Event = worked(Work)
+pub data Check { wrench: Size, passed: Bool, note: Text = "" }
+
+pub type Event = worked(Work) | replaced(bolt: Size) | checked(Check)
 pub Event is Json
+
+// The bolts that would be reopened if this wrench failed now, in the order it first touched them.
+pub fn at_stake(record: [Event], wrench: Size) -> List<Size> {
+  claim every bolt: Size {
+    result.has(bolt) == is_touched_since_good_check(record, wrench, bolt)
+  }
+
+  var bolts = List<Size>()
+  for at, event in record {
+    invariant every bolt: Size {
+      bolts.has(bolt) == is_touched_since_good_check(record[..at], wrench, bolt)
+    }
+
+    match event {
+      :checked(check) if check.wrench == wrench and check.passed => bolts.clear()
+      :worked(work) if work.step.force is not none => add_bolts(edit bolts, work.step.turns, wrench)
+      else => {}
+    }
+  }
+
+  bolts
+}
+
+fn add_bolts(edit bolts: List<Size>, turns: [Turn], wrench: Size) {
+  claim every bolt: Size {
+    bolts.has(bolt) == ((old bolts).has(bolt) or turns.has(Turn { wrench, bolt }))
+  }
+
+  for turn in turns {
+    if turn.wrench == wrench and not bolts.has(turn.bolt) { bolts.push(turn.bolt) }
+  }
+}
+
+// A wrench that has never been checked answers for all that it has touched.
+pub spec fn is_touched_since_good_check(record: [Event], wrench: Int, bolt: Int) -> Bool {
+  any at, event in record {
+    touches(event, wrench, bolt) and not passes_after(record, at, wrench)
+  }
+}
+
+pub spec fn has_failed_since_good_check(record: [Event], wrench: Int) -> Bool {
+  any at, event in record {
+    is_check(event, wrench, false) and not passes_after(record, at, wrench)
+  }
+}
+
+pub spec fn passes_after(record: [Event], at: Int, wrench: Int) -> Bool {
+  any later, event in record { later > at and is_check(event, wrench, true) }
+}
+
+pub spec fn is_check(event: Event, wrench: Int, passed: Bool) -> Bool {
+  event is :checked(check) and check.wrench == wrench and check.passed == passed
+}
+
+pub spec fn touches(event: Event, wrench: Int, bolt: Int) -> Bool {
+  event is :worked(work)
+    and work.step.force is not none
+    and any turn in work.step.turns { turn.wrench == wrench and turn.bolt == bolt }
+}
 
 // How many times a bolt has been visited in one pass or circuit.
 pub spec fn visits(record: [Event], round: Int, bolt: Int) -> Int {

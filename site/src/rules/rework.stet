@@ -1,0 +1,39 @@
+// The bolts that are waiting for rework. The crew finishes one before it starts the next, and a new
+// one never jumps the queue, so that only one nut is slack at a time.
+import ./record { Rework }
+
+pub fn reopened(bolt: Size) -> Rework { Rework { bolt, cause: :faulty_wrench } }
+
+// Puts each of these bolts at the start of its steps. One that's already waiting keeps its place.
+pub fn reopen(edit queue: List<Rework>, bolts: [Size]) {
+  claim every bolt in bolts { queue.has(reopened(bolt)) }
+  claim every item in queue {
+    (old queue).has(item) or (bolts.has(item.bolt) and item == reopened(item.bolt))
+  }
+
+  claim every item in old queue {
+    queue.has(item) or (bolts.has(item.bolt) and item.cause == :faulty_wrench)
+  }
+
+  for bolt in bolts {
+    match queue.find_where(item => item.bolt == bolt and item.cause == :faulty_wrench) {
+      some(place) => queue[place] = reopened(bolt)
+      none => queue.push(reopened(bolt))
+    }
+  }
+}
+
+// A new bolt takes the place of any rework that the old one was waiting for.
+pub fn replace_bolt(edit queue: List<Rework>, bolt: Size) {
+  claim queue.has(Rework { bolt, cause: :replaced_bolt })
+  claim every item in queue {
+    (old queue).has(item) or item == Rework { bolt, cause: :replaced_bolt }
+  }
+
+  claim every item in old queue { queue.has(item) or item.bolt == bolt }
+
+  place = queue.find_where(item => item.bolt == bolt) else queue.size
+  queue = queue[..place]
+    + [Rework { bolt, cause: :replaced_bolt }]
+    + queue[place..].filter(item => item.bolt != bolt)
+}
