@@ -2,7 +2,8 @@
 import ./design { Design }
 import ./job { Job }
 import ./pattern { BoltCount, WrenchCount }
-import ./record { Check, Step, Work }
+import ./pylon { Entry, Pylon }
+import ./record { Check, Event, Step, Work }
 
 // The sample's passes are at 400, 900 and 1400.
 pub fn start(bolts: BoltCount, wrenches: WrenchCount) -> Job {
@@ -39,4 +40,16 @@ pub fn rework_steps(edit job: Job, steps: Int) -> List<(Int, Int?)> {
   }
 
   done
+}
+
+pub fn log(edit pylon: Pylon, ring: Int?, event: Event) {
+  pylon.add(Entry { at: Clock.now(), ring, event })
+}
+
+pub fn job_of(pylon: Pylon, id: Int) -> Job { pylon.job(pylon.ring(id) else panic("no such ring")) }
+
+pub fn work_on(edit pylon: Pylon, id: Int, steps: Int) {
+  for _ in 0..steps {
+    log(edit pylon, id, :worked(Work { step: next(job_of(pylon, id)) }))
+  }
 }

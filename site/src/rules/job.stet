@@ -135,14 +135,16 @@ pub fn Job.next_step(self) -> Step? {
   }
 }
 
-// A bolt that no pass has reached stays hand tight, so that it isn't tightened out of turn.
+// A bolt that no pass has reached stays hand tight, so that it isn't tightened out of turn. A
+// neighbor that's itself waiting to be replaced isn't fit to be tightened.
 pub fn Job.rework_step(self, item: Rework) -> Step {
   require item.bolt < @design.bolts and item.done < @design.steps_after(item.cause).size
   claim if item.cause == :faulty_wrench { result.turns.all(turn => turn.bolt == item.bolt) }
 
   planned = @design.steps_after(item.cause)[item.done]
   bolt = (item.bolt + planned.action.shift).floor_mod(@design.bolts)
-  reached = if planned.action == :by_hand { none } else { @force_reached(bolt) }
+  is_unfit = bolt != item.bolt and @reworks.has(Rework { bolt, cause: :replaced_bolt })
+  reached = if planned.action == :by_hand or is_unfit { none } else { @force_reached(bolt) }
   Step {
     purpose: :rework(item),
     force: reached.map(force => share_of(force, planned.percent)),

@@ -60,6 +60,14 @@ test "a neighbor is turned by its own wrench, which answers for it" {
   expect waiting(job) == [7]
 }
 
+test "a neighbor that's waiting to be replaced isn't tightened" {
+  var job = start(8, 2)
+  work(edit job, 4)
+  job.add(:replaced(7))
+  job.add(:replaced(6))
+  expect rework_steps(edit job, 5) == [(7, none), (7, 200), (7, 400), (6, none), (0, 400)]
+}
+
 test "a bolt that no pass has reached is left hand tight" {
   var job = start(8, 2)
   work(edit job, 1)

@@ -1,0 +1,134 @@
+// A pylon's rings, and one log of all that has been done to them. The crew carries the same
+// wrenches from ring to ring, so a check belongs to every ring that uses that wrench.
+import json { Json }
+import ./design { Design }
+import ./job { Job }
+import ./record { Check, Event }
+
+pub type Refusal = no_such_ring | already_started | cannot_undo
+
+pub data Ring { key id: Int, name: Text, design: Design }
+
+// A check is the only event that names no ring.
+pub data Entry { at: Moment, ring: Int?, event: Event }
+  where (ring is none) == (event is :checked(_))
+
+// The rings go from the ground up.
+pub type Pylon {
+  pub name: Text,
+  pub readonly rings: List<Ring> = [],
+  pub readonly log: List<Entry> = [],
+  next_id: Int = 1,
+}
+  // allow(slow-guard): A pylon has only a handful of rings.
+  claim every i, ring in @rings {
+    ring.id < @next_id and every other in @rings[..i] { other.id != ring.id }
+  }
+  claim every entry in @log {
+    if entry.ring is some(id) { id < @next_id }
+  }
+
+pub Pylon is Json
+
+pub fn Pylon.new(name: Str) -> Pylon { Pylon { name } }
+
+// Gives none for a pylon whose log the guide couldn't have written, as after an edit by hand.
+pub fn read(text: Str) -> Pylon? {
+  pylon = try json.try_decode<Pylon>(text)
+  for ring in pylon.rings {
+    _ = pylon.replay(ring) catch _ { return none }
+  }
+
+  pylon
+}
+
+pub fn Entry.concerns(self, ring: Ring) -> Bool {
+  claim if @event is :checked(check) { result == (check.wrench < ring.design.wrenches) }
+
+  match @event {
+    :checked(check) => check.wrench < ring.design.wrenches
+    else => @ring == ring.id
+  }
+}
+
+pub fn Pylon.entries_of(self, ring: Ring) -> List<Entry> {
+  @log.filter(entry => entry.concerns(ring))
+}
+
+fn Pylon.replay(self, ring: Ring) -> Job {
+  claim if succeeds {
+    result.design == ring.design and result.record == @entries_of(ring).map(entry => entry.event)
+  }
+
+  var job = Job(ring.design)
+  for entry in @entries_of(ring) { job.add(entry.event) }
+  job
+}
+
+pub fn Pylon.job(self, ring: Ring) -> Job {
+  claim result.design == ring.design
+    and result.record == @entries_of(ring).map(entry => entry.event)
+
+  @replay(ring) catch _ { panic("the log has only what its rings accepted") }
+}
+
+pub fn Pylon.ring(self, id: Int) -> read Ring? { @rings.first_where(ring => ring.id == id) }
+
+pub fn Pylon.is_started(self, id: Int) -> Bool { @log.any(entry => entry.ring == id) }
+
+// Logs an entry, unless a ring that it concerns would refuse it.
+pub fn Pylon.add(edit self, entry: Entry) {
+  claim if succeeds { @log == old @log + [entry] } else { @log == old @log }
+
+  concerned = @rings.filter(ring => entry.concerns(ring))
+  if concerned.is_empty() { fail Refusal.no_such_ring }
+  for ring in concerned {
+    var job = @job(ring)
+    job.add(entry.event)
+  }
+
+  @log.push(entry)
+}
+
+// Where the ring's last entry is, if it can be taken back. A check can't be once another ring has
+// gone on from it.
+fn Pylon.undo_position(self, ring: Ring) -> Size? {
+  position = try @log.find_last_where(entry => entry.concerns(ring))
+  if @log[position].ring is none and position < @log.size - 1 { return none }
+  position
+}
+
+pub fn Pylon.undoable(self, ring: Ring) -> Entry? { @log[try @undo_position(ring)] }
+
+// `seen` is the entry that the person was shown, so that they can't take back a different one.
+pub fn Pylon.undo(edit self, id: Int, seen: Entry) {
+  ring = @ring(id) else fail Refusal.no_such_ring
+  position = @undo_position(ring) else fail Refusal.cannot_undo
+  if @log[position] != seen { fail Refusal.cannot_undo }
+  _ = @log.remove(position)
+}
+
+// Adds a ring at the top, and returns its id.
+pub fn Pylon.add_ring(edit self, name: Str, take design: Design) -> Int {
+  @rings.push(Ring { id: @next_id, name, design })
+  @next_id += 1
+  @next_id - 1
+}
+
+pub fn Pylon.revise_ring(edit self, id: Int, name: Str, design: Design) {
+  // A design never changes under work that has been recorded.
+  claim every i, ring in old @rings {
+    if (old self).is_started(ring.id) { @rings[i].design == ring.design }
+  }
+
+  claim @rings.size == old @rings.size
+
+  position = @rings.find_where(ring => ring.id == id) else fail Refusal.no_such_ring
+  if @is_started(id) and @rings[position].design != design { fail Refusal.already_started }
+  @rings[position] = Ring { id, name, design }
+}
+
+pub fn Pylon.remove_ring(edit self, id: Int) {
+  @rings.retain(ring => ring.id != id)
+  @log.retain(entry => entry.ring != id)
+}

@@ -1,0 +1,147 @@
+import ./crew { job_of, log, waiting, work_on }
+import ./record { Rework, Work }
+
+// Ring 1 has 8 bolts and 2 wrenches, and ring 2 has 7 bolts and 3 wrenches.
+fn two_rings() -> Pylon {
+  var pylon = Pylon("Test")
+  _ = pylon.add_ring("Low", Design { ..design.sample(), bolts: 8, wrenches: 2, forces: [50, 90] })
+  _ = pylon.add_ring("High", Design { ..design.sample(), bolts: 7, wrenches: 3, forces: [70] })
+  pylon
+}
+
+fn check(edit pylon: Pylon, wrench: Size, passed: Bool) {
+  log(edit pylon, none, :checked(Check { wrench, passed }))
+}
+
+test "a failed check reopens bolts on every ring that the wrench has been to" {
+  var pylon = two_rings()
+  work_on(edit pylon, 1, 2)
+  work_on(edit pylon, 2, 1)
+  check(edit pylon, 1, false)
+  expect waiting(job_of(pylon, 1)) == [4, 6] and waiting(job_of(pylon, 2)) == [2]
+}
+
+test "a wrench that a ring doesn't use doesn't hold it up" {
+  var pylon = two_rings()
+  check(edit pylon, 2, false)
+  expect job_of(pylon, 1).next_step() is not none and job_of(pylon, 2).next_step() is none
+}
+
+test "a check can't be undone once another ring has gone on from it" {
+  var pylon = two_rings()
+  work_on(edit pylon, 1, 1)
+  work_on(edit pylon, 2, 1)
+  expect pylon.undo(1, pylon.log[1]) fails Refusal.cannot_undo
+  pylon.undo(1, copy pylon.log[0])
+  expect pylon.log.map(entry => entry.ring) == [some(2)]
+
+  check(edit pylon, 0, true)
+  expect pylon.undoable(pylon.rings[0]) == pylon.log[1]
+  work_on(edit pylon, 2, 1)
+  expect pylon.undoable(pylon.rings[0]) is none
+}
+
+test "a ring that has been started can be renamed, but not redesigned" {
+  var pylon = two_rings()
+  work_on(edit pylon, 1, 1)
+  expect pylon.revise_ring(1, "Low", design.sample()) fails Refusal.already_started
+  pylon.revise_ring(1, "Base", copy pylon.rings[0].design)
+  pylon.revise_ring(2, "Top", design.sample())
+  expect pylon.rings.map(ring => "{ring.name} {ring.design.bolts}") == ["Base 8", "Top 24"]
+}
+
+test "a saved pylon reads back, unless its log has been tampered with" {
+  var pylon = two_rings()
+  work_on(edit pylon, 1, 2)
+  saved = json.encode(pylon)
+  expect read(saved) == pylon
+  expect read(saved.replace(`"bolt":6`, `"bolt":7`)) is none
+}
+
+// What a person might do next. Work comes in runs, so that rings get finished too.
+type Act =
+  | work(is_high: Bool, steps: u8)
+  | move_nut(is_high: Bool)
+  | replace(is_high: Bool, bolt: u8)
+  | check(wrench: u8, passed: Bool)
+
+// The steel itself, followed with none of the guide's bookkeeping.
+data Bolt {
+  force: Int = 0,
+  is_broken: Bool = false,
+  is_suspect: Bool = false,
+  turned_by: Set<Int> = Set(),
+}
+
+fn follow(edit bolts: List<Bolt>, event: Event) {
+  match event {
+    :worked(work) => for turn in work.step.turns {
+      edit bolt = bolts[turn.bolt]
+      if work.step.force is some(force) {
+        expect not bolt.is_broken
+        bolt.force = force
+        bolt.turned_by.add(turn.wrench)
+      } else if work.step.purpose is :rework(item) and item.bolt == turn.bolt {
+        bolt.force = 0
+        if item.cause == :replaced_bolt { bolt.is_broken = false } else { bolt.is_suspect = false }
+      }
+    }
+    :replaced(bolt) => (bolts[bolt].is_broken, bolts[bolt].is_suspect) = (true, false)
+    :checked(check) => for edit bolt in bolts {
+      if bolt.turned_by.has(check.wrench) and not check.passed { bolt.is_suspect = true }
+      if check.passed { _ = bolt.turned_by.swap_remove(check.wrench) }
+    }
+  }
+}
+
+fn expect_sound(pylon: Pylon, ring: Ring) {
+  job = pylon.job(ring)
+  var bolts = List.filled(ring.design.bolts, Bolt {})
+  for event in job.record { follow(edit bolts, event) }
+  for number, bolt in bolts {
+    is_waiting = job.reworks.any(item => item.bolt == number)
+    expect bolt.is_broken == job.reworks.has(Rework { bolt: number, cause: :replaced_bolt })
+    expect bolt.is_suspect == job.reworks.has(Rework { bolt: number, cause: :faulty_wrench })
+    if not is_waiting { expect bolt.force == (job.force_reached(number) else 0) }
+    if job.is_finished() {
+      expect bolt.force == ring.design.forces.last() and bolt.turned_by.is_empty()
+    }
+  }
+}
+
+fn act_out(edit pylon: Pylon, act: Act) {
+  match act {
+    :work(is_high, steps) => for _ in 0..steps % 12 {
+      id = 1 + Int(is_high)
+      if job_of(pylon, id).next_step() is not none { work_on(edit pylon, id, 1) }
+    }
+    :move_nut(is_high) => if job_of(pylon, 1 + Int(is_high)).next_step() is some(step) {
+      log(edit pylon, 1 + Int(is_high), :worked(Work { step, moved: [step.turns[0].bolt] }))
+    }
+    :replace(is_high, bolt) => {
+      log(edit pylon, 1 + Int(is_high), :replaced(bolt % if is_high { 7 } else { 8 }))
+    }
+    :check(wrench, passed) => check(edit pylon, wrench % 3, passed)
+  }
+}
+
+test "whatever happens, the guide agrees with the steel, and the rings can be finished" (
+  acts: List<Act>,
+) {
+  var pylon = two_rings()
+  for act in acts {
+    act_out(edit pylon, act)
+    for ring in pylon.rings { expect_sound(pylon, ring) }
+  }
+
+  for wrench in 0..3 { check(edit pylon, wrench, true) }
+  for id in [1, 2] {
+    while job_of(pylon, id).next_step() is not none { work_on(edit pylon, id, 1) }
+  }
+
+  for wrench in 0..3 { check(edit pylon, wrench, true) }
+  for ring in pylon.rings {
+    expect pylon.job(ring).is_finished()
+    expect_sound(pylon, ring)
+  }
+}
