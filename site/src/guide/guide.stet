@@ -1,0 +1,62 @@
+// The screen that the crew works from.
+import ../drawing/nuts { Nut }
+import ../drawing/plan { Plan }
+import ../rules/job { Job }
+import ../rules/pylon { Ring }
+import ../words
+import ./step { StepCard }
+
+pub view Guide(ring: Ring, job: Job) {
+  live step = job.next_step()
+  live shown = nuts.of(job)
+
+  <div class="guide">
+    <Progress job={job}/>
+    <section class="now" aria-label="What to do now">
+      if @step is some(step) {
+        <StepCard key={job.record.size} ring={ring} job={job} step={step}/>
+      }
+    </section>
+    <figure class="overview">
+      <Plan pattern={job.pattern} nuts={@shown} traced={job.steps_done} now={@step?.turns else []}/>
+      <figcaption>
+        for nut in Nut.all if @shown.has(nut) {
+          <span data-nut={nut}>"{@shown.count(it => it == nut)} {meaning(nut, job)}"</span>
+        }
+      </figcaption>
+    </figure>
+  </div>
+}
+
+fn meaning(nut: Nut, job: Job) -> Text {
+  force = words.force(job.design.force_in(job.round), job.design)
+  is_circuit = job.design.is_circuit(job.round)
+  match nut {
+    :loose => "hand tight"
+    :waiting if is_circuit => "to try"
+    :waiting => "at {words.force(job.design.force_in(max(job.round - 1, 0)), job.design)}"
+    :visited if is_circuit => "tried"
+    :visited => "at {force}"
+    :reopened => "reopened"
+    :settled => "settled at {force}"
+  }
+}
+
+// A bar for each pass, and one for each final circuit so far.
+view Progress(job: Job) {
+  steps = job.pattern.steps.size
+  rounds = if job.is_settled() { job.round } else { max(job.round, job.design.forces.size) + 1 }
+
+  <ol class="rounds" aria-label="Passes">
+    for round in 0..rounds {
+      done = if round < job.round { steps } else if round == job.round { job.steps_done } else { 0 }
+      name = words.round(round, job.design)
+      <li aria-current={if round == job.round { "step" }}>
+        <progress aria-label={name} max={steps} value={done}></progress>
+        <b>{name}</b>
+        " "
+        <span>{words.force(job.design.force_in(round), job.design)}</span>
+      </li>
+    }
+  </ol>
+}

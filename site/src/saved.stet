@@ -1,0 +1,32 @@
+// The pylon, as it's saved in this browser. Other files change it only through the functions here.
+import storage
+import widgets/toasts
+import ./example
+import ./rules/pylon as pylons { Entry }
+import ./rules/record { Event, Work }
+
+// A gloved finger can press twice, and the second press would tick off bolts that nobody has seen.
+const double_press = 400ms
+
+var opened_at = Clock.now()
+
+live store = storage.slot("pylon", example.build(@opened_at), from_text: pylons.read, area: :unsent)
+
+pub live pylon = @store.value
+
+pub action record_work(ring: Int, work: Work) {
+  skip if running
+
+  log(ring, :worked(work))
+  await sleep(double_press)
+}
+
+fn log(ring: Int?, event: Event) {
+  entry = Entry { at: Clock.now(), ring, event }
+  @store.change(it => it.add(entry)) catch _ { say_out_of_date() }
+}
+
+// The page offers only what the rules allow, so a refusal means that another tab got there first.
+fn say_out_of_date() {
+  toasts.show("That wasn't saved, because the pylon has just changed in another tab.", kind: :error)
+}

@@ -1,0 +1,26 @@
+// How the page names things. The rules count from 0, and people count from 1 and from A.
+import locale
+import ./rules/design { Design, ReworkStep }
+
+pub fn letter(wrench: Int) -> Text { "{Char(u8('A' + wrench))}" }
+
+pub fn force(amount: Int, design: Design) -> Text { "{amount.with_commas()} {design.unit.symbol}" }
+
+pub fn round(number: Int, design: Design) -> Text {
+  passes = design.forces.size
+  if design.is_circuit(number) {
+    "Final circuit {number - passes + 1}"
+  } else {
+    "Pass {number + 1}"
+  }
+}
+
+// As in "bolt 4" and "bolts 4, 13, and 23".
+pub fn bolts(numbers: [Size]) -> Text {
+  noun = if numbers.size == 1 { "bolt" } else { "bolts" }
+  "{noun} {locale.list(numbers.map(bolt => "{bolt + 1}"))}"
+}
+
+pub fn crew(design: Design) -> Text {
+  "{design.bolts} bolts, {design.wrenches.with_noun("wrench", "wrenches")}"
+}
