@@ -14,7 +14,7 @@
   --on-color: light-dark(#fff, #11151c);
 }
 
-body { background: var(--paper) }
+html, body { background: var(--paper) }
 
 /* Each wrench has a color, which is never the red or the green that say how a bolt is. */
 [data-wrench="0"] { --wrench: light-dark(#1565d8, #6cb0ff) }

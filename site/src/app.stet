@@ -7,7 +7,7 @@ import ./words
 view Page() {
   <div class="app">
     <main>
-      if saved.pylon.rings.get(1) is some(ring) {
+      if saved.pylon.rings.get(min(1, saved.pylon.rings.size - 1)) is some(ring) {
         <header><hgroup><h1>{ring.name}</h1><p>{words.crew(ring.design)}</p></hgroup></header>
         <Guide ring={ring} job={saved.pylon.job(ring)}/>
       }

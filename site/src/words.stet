@@ -1,6 +1,7 @@
 // How the page names things. The rules count from 0, and people count from 1 and from A.
 import locale
-import ./rules/design { Design, ReworkStep }
+import ./rules/design { Design }
+import ./rules/walk as walks
 
 pub fn letter(wrench: Int) -> Text { "{Char(u8('A' + wrench))}" }
 
@@ -23,4 +24,13 @@ pub fn bolts(numbers: [Size]) -> Text {
 
 pub fn crew(design: Design) -> Text {
   "{design.bolts} bolts, {design.wrenches.with_noun("wrench", "wrenches")}"
+}
+
+pub fn walk(from: Size?, to: Size, bolts: Int) -> Text {
+  start = from else return "Start here"
+  match walks.distance(start, to, bolts) {
+    0 => "Stay where you are"
+    away if 2 * away == bolts => "Straight across from bolt {start + 1}"
+    away => "{away.abs()} to your {if away > 0 { "left" } else { "right" }} from bolt {start + 1}"
+  }
 }

@@ -25,7 +25,7 @@ figcaption span::before {
 .rounds li { flex: 1 1 4rem; margin: 0; font-size: .8125rem; color: var(--muted-foreground) }
 .rounds li[aria-current] { color: var(--foreground) }
 .rounds span { white-space: nowrap }
-.rounds progress { display: block; width: 100%; height: .5rem; margin-bottom: .3rem }
+.rounds progress { display: block; width: 100%; margin-bottom: .3rem }
 
 @media (max-width: 760px) {
   .guide { grid-template: "rounds" "now" "overview" / minmax(0, 1fr) }

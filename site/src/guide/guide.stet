@@ -14,7 +14,7 @@ pub view Guide(ring: Ring, job: Job) {
     <Progress job={job}/>
     <section class="now" aria-label="What to do now">
       if @step is some(step) {
-        <StepCard key={job.record.size} ring={ring} job={job} step={step}/>
+        <StepCard ring={ring} job={job} step={step} nuts={@shown}/>
       }
     </section>
     <figure class="overview">

@@ -1,16 +1,34 @@
-.order {
-  display: flex;
-  flex-wrap: wrap;
+.crew { display: grid; gap: .5rem; margin: 0; padding: 0; list-style: none }
+.crew b { color: var(--wrench); font-size: .875rem }
+
+.worker {
+  display: grid;
+  grid-template-columns: minmax(7rem, 1fr) minmax(0, 2fr);
   align-items: center;
-  gap: .75rem 1rem;
-  padding: 1rem 1.25rem;
+  margin: 0;
+  overflow: hidden;
   border: 1px solid var(--border);
+  border-radius: var(--radius);
+  background: linear-gradient(color-mix(in srgb, var(--wrench) 9%, var(--sheet)), var(--sheet));
+}
+
+.worker > div { padding: .6rem 0 .6rem 1rem }
+.worker > :global(svg) { align-self: start }
+.worker h3 { margin: 0; font-size: 1.75rem; line-height: 1.15; font-weight: 800; white-space: nowrap }
+.worker p { margin: .1rem 0 0; font-size: .875rem; line-height: 1.3 }
+
+.moved {
+  display: inline-flex;
+  align-items: center;
+  gap: .5rem;
+  min-height: 2.5rem;
+  margin-top: .4rem;
+  padding: 0 .6rem;
+  border: 1px solid var(--steel);
   border-radius: var(--radius);
   background: var(--sheet);
 }
 
-.order > div { flex: 1 1 14rem }
-.order p { margin: 0 }
-.where { font-size: .875rem; font-weight: 600; color: var(--muted-foreground) }
-.force { margin: .1rem 0; font-size: 2.75rem; line-height: 1.1; font-weight: 800; letter-spacing: -.02em }
-.done { min-width: 9rem; min-height: 4rem; font-size: 1.125rem }
+.moved:has(:checked) { border-color: var(--bad); color: var(--bad) }
+
+.resting { margin: 0; padding: .5rem 1rem; border: 1px dashed var(--steel); border-radius: var(--radius); font-size: .875rem }

@@ -1,22 +1,89 @@
-// The step that the crew is on.
+// The step that the crew is on, and each worker's part in it.
 import icons { Icon }
+import ../drawing/eye_level { EyeLevel }
+import ../drawing/nuts { Nut }
 import ../rules/job { Job }
+import ../rules/pattern { Turn }
 import ../rules/pylon { Ring }
 import ../rules/record { Step, Work }
+import ../rules/walk
 import ../saved
 import ../words
+import ./banner { Banner }
 
-pub view StepCard(ring: Ring, job: Job, step: Step) {
-  <div class="order">
-    <div>
-      <p class="where">
-        "{words.round(job.round, job.design)} · step {job.steps_done + 1} of {job.pattern.steps.size}"
-      </p>
-      if step.force is some(force) { <h2 class="force">{words.force(force, job.design)}</h2> }
-      <p class="instruction">"Tighten {words.bolts(step.turns.map(turn => turn.bolt))}."</p>
-    </div>
-    <button class="primary done" on.click={saved.record_work(ring.id, Work { step })}>
-      <Icon name={icons.check}/>"Done"
+pub view StepCard(ring: Ring, job: Job, step: Step, nuts: [Nut]) {
+  // The marks belong to the step that they were made in, and are ignored once it has gone.
+  var marks = Work { step }
+  live work = if @marks.step == step { @marks } else { Work { step } }
+  live is_circuit = step.purpose is :round(round) and job.design.is_circuit(round)
+
+  fn mark(bolt: Size, has_moved: Bool) {
+    var moved = @work.moved.filter(other => other != bolt)
+    if has_moved { moved.push(bolt) }
+    @marks = Work { step, moved: moved.sorted() }
+  }
+
+  <Banner place={place(job)} title={title(job, step)} detail={instruction(job, step)}>
+    <button id="done" class="primary large" on.click={saved.record_work(ring.id, @work)}>
+      <Icon name={icons.check}/>
+      if not @is_circuit {
+        "Done"
+      } else if @work.moved.is_empty() {
+        "No nut moved"
+      } else {
+        "{@work.moved.size.with_noun("nut", "nuts")} moved"
+      }
     </button>
-  </div>
+  </Banner>
+  <ul class="crew" aria-label="The crew">
+    for turn in step.turns key turn.wrench {
+      <Worker job={job} step={step} turn={turn} nuts={nuts}>
+        if @is_circuit {
+          <label class="moved">
+            <input
+              type="checkbox"
+              checked={@work.moved.has(turn.bolt)}
+              on.change={mark(turn.bolt, checked)}
+            />
+            "Nut {turn.bolt + 1} moved"
+          </label>
+        }
+      </Worker>
+    }
+    for wrench in 0..job.design.wrenches if not step.turns.any(turn => turn.wrench == wrench) {
+      <li class="resting" data-wrench={wrench}>
+        <b>"Wrench {words.letter(wrench)}"</b>" rests for this step."
+      </li>
+    }
+  </ul>
+}
+
+view Worker(job: Job, step: Step, turn: Turn, nuts: [Nut], children: view()) {
+  came_from = walk.last_bolt(job.record, turn.wrench)
+
+  <li class="worker" data-wrench={turn.wrench}>
+    <div>
+      <b>"Wrench {words.letter(turn.wrench)}"</b>
+      <h3>"Bolt {turn.bolt + 1}"</h3>
+      <p>{words.walk(came_from, turn.bolt, job.design.bolts)}</p>
+      children()
+    </div>
+    <EyeLevel own={turn} crew={step.turns} nuts={nuts} came_from={came_from}/>
+  </li>
+}
+
+fn place(job: Job) -> Text {
+  "{words.round(job.round, job.design)} · step {job.steps_done + 1} of {job.pattern.steps.size}"
+}
+
+fn title(job: Job, step: Step) -> Text { words.force(step.force else return "By hand", job.design) }
+
+fn instruction(job: Job, step: Step) -> Text {
+  bolts = words.bolts(step.turns.map(turn => turn.bolt))
+  together = if step.turns.size > 1 { " together" } else { "" }
+  if job.design.is_circuit(job.round) {
+    "Try {bolts}{together}, and tick any nut that moves."
+  } else {
+    "Tighten {bolts}{together}."
+  }
 }

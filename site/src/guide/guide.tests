@@ -1,0 +1,74 @@
+import test_tabs { css }
+import ../visitor { banner, do_steps, open_ring }
+
+with test_tabs
+
+test "each worker is told their bolt, and which way to go to it" {
+  tab = open_ring(14, 3)
+  expect banner(tab) == ["Pass 1 · step 1 of 5", "400 N·m", "Tighten bolts 1, 5, and 10 together."]
+  expect tab.texts(css(".worker p")) == ["Start here", "Start here", "Start here"]
+  do_steps(tab, 1)
+  expect tab.texts(css(".worker h3")) == ["Bolt 3", "Bolt 8", "Bolt 12"]
+  expect tab.texts(css(".worker p"))
+    == ["2 to your left from bolt 1", "3 to your left from bolt 5", "2 to your left from bolt 10"]
+  do_steps(tab, 3)
+  expect tab.texts(css(".worker b")) == ["Wrench B", "Wrench C"]
+  expect tab.texts(css(".worker p"))
+    == ["2 to your right from bolt 9", "1 to your left from bolt 13"]
+  expect tab.texts(css(".resting")) == ["Wrench A rests for this step."]
+  do_steps(tab, 1)
+  expect banner(tab) == ["Pass 2 · step 1 of 5", "900 N·m", "Tighten bolts 1, 5, and 10 together."]
+}
+
+test "one worker is sent across the ring, and then the short way round" {
+  tab = open_ring(8, 1)
+  do_steps(tab, 1)
+  expect tab.texts(css(".worker p")) == ["Straight across from bolt 1"]
+  do_steps(tab, 7)
+  expect tab.texts(css(".worker p")) == ["1 to your left from bolt 8"]
+}
+
+fn number(tab: test_tabs.BrowserTab, target: Str, name: Str) -> F64 {
+  tab.attribute(target, name)?.to_float() else panic("that's a number")
+}
+
+test "a worker sees their own bolt in front, the next one to the left, and their partner across" {
+  tab = open_ring(12, 2)
+  view_of_b = ".worker[data-wrench='1']"
+  expect tab.texts(css("{view_of_b} .own")) == ["7"]
+  expect number(tab, css("{view_of_b} .own"), "x").abs() < 0.01
+  expect number(tab, css("{view_of_b} .bolt-number", text: "8"), "x") < -50.0
+  expect number(tab, css("{view_of_b} .bolt-number", text: "6"), "x") > 50.0
+  expect tab.texts(css("{view_of_b} .partner")) == ["A"]
+  expect tab.attribute(css("{view_of_b} .partner"), "transform") == "translate(0.0,-31.0)"
+}
+
+test "the plan shows which bolts are done, and where the wrenches go" {
+  tab = open_ring(8, 2)
+  do_steps(tab, 5)
+  shown =
+    List.filled_by(8, i => tab.attribute(css(".plan [data-bolt='{i + 1}']"), "data-nut") else "")
+  expect shown.join(" ") == "visited waiting waiting waiting visited waiting waiting waiting"
+  expect tab.texts(css(".plan .tag")) == ["3", "7"]
+  expect tab.attribute(css(".plan [data-bolt='3']"), "transform") == "translate(188.0,0.0)"
+  expect tab.texts(css("figcaption span")) == ["6 at 400 N·m", "2 at 900 N·m"]
+  expect tab.value(css("progress[aria-label='Pass 2']")) == "1"
+}
+
+test "the final circuit is repeated until no nut moves" {
+  tab = open_ring(4, 2)
+  do_steps(tab, 4)
+  expect banner(tab)[0] == "Final circuit 1 · step 1 of 2"
+  tab.click("Nut 3 moved")
+  expect tab.texts(css("#done")) == ["1 nut moved"]
+  do_steps(tab, 1)
+  expect tab.texts(css("#done")) == ["No nut moved"]
+
+  // A tick that's taken off again doesn't count.
+  do_steps(tab, 1)
+  expect banner(tab)[0] == "Final circuit 2 · step 1 of 2"
+  tab.click("Nut 1 moved")
+  tab.click("Nut 1 moved")
+  do_steps(tab, 2)
+  expect tab.texts(css("figcaption span")) == ["4 settled at 900 N·m"]
+}

@@ -1,0 +1,29 @@
+// What page tests have in common.
+import json
+import test_tabs { BrowserTab, css, open_tab, wait }
+import ./rules/design { Design }
+import ./rules/pylon { Pylon }
+
+// Opens a pylon with one ring, "Base", whose passes are at 400 and 900.
+pub fn open_ring(bolts: Int, wrenches: Int) -> BrowserTab {
+  var pylon = Pylon("Test pylon")
+  _ = pylon.add_ring("Base", Design { ..design.sample(), bolts, wrenches, forces: [400, 900] })
+  open_saved(json.encode(pylon))
+}
+
+pub fn open_saved(text: Str) -> BrowserTab {
+  tab = open_tab("/")
+  tab.store(:unsent, "pylon", text)
+  tab.reload()
+  tab
+}
+
+pub fn do_steps(tab: BrowserTab, steps: Int) {
+  for _ in 0..steps {
+    tab.click(css("#done"))
+    wait(1s)
+  }
+}
+
+// The three lines of the card that says what to do now.
+pub fn banner(tab: BrowserTab) -> List<Text> { tab.texts(css(".banner [role=status] > *")) }
