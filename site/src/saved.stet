@@ -3,7 +3,7 @@ import storage
 import widgets/toasts
 import ./example
 import ./rules/pylon as pylons { Entry }
-import ./rules/record { Event, Work }
+import ./rules/record { Check, Event, Work }
 
 // A gloved finger can press twice, and the second press would tick off bolts that nobody has seen.
 const double_press = 400ms
@@ -13,6 +13,7 @@ var opened_at = Clock.now()
 live store = storage.slot("pylon", example.build(@opened_at), from_text: pylons.read, area: :unsent)
 
 pub live pylon = @store.value
+pub live jobs = @pylon.rings.map(ring => (ring, @pylon.job(ring)))
 
 pub action record_work(ring: Int, work: Work) {
   skip if running
@@ -20,6 +21,8 @@ pub action record_work(ring: Int, work: Work) {
   log(ring, :worked(work))
   await sleep(double_press)
 }
+
+pub fn record_check(check: Check) { log(none, :checked(check)) }
 
 fn log(ring: Int?, event: Event) {
   entry = Entry { at: Clock.now(), ring, event }

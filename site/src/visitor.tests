@@ -27,3 +27,16 @@ pub fn do_steps(tab: BrowserTab, steps: Int) {
 
 // The three lines of the card that says what to do now.
 pub fn banner(tab: BrowserTab) -> List<Text> { tab.texts(css(".banner [role=status] > *")) }
+
+pub fn check(tab: BrowserTab, letter: Str, answer: Str) {
+  tab.click("Check wrench {letter}")
+  tab.click(answer)
+  wait(1s)
+}
+
+// The numbers of the bolts that the plan draws in this way.
+pub fn drawn_as(tab: BrowserTab, nut: Str) -> List<Int> {
+  List
+    .filled_by(tab.count(css(".plan [data-bolt]")), i => i + 1)
+    .filter(bolt => tab.attribute(css(".plan [data-bolt='{bolt}']"), "data-nut") == nut)
+}

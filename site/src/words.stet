@@ -1,6 +1,7 @@
 // How the page names things. The rules count from 0, and people count from 1 and from A.
 import locale
 import ./rules/design { Design }
+import ./rules/record { Rework, Step }
 import ./rules/walk as walks
 
 pub fn letter(wrench: Int) -> Text { "{Char(u8('A' + wrench))}" }
@@ -20,6 +21,35 @@ pub fn round(number: Int, design: Design) -> Text {
 pub fn bolts(numbers: [Size]) -> Text {
   noun = if numbers.size == 1 { "bolt" } else { "bolts" }
   "{noun} {locale.list(numbers.map(bolt => "{bolt + 1}"))}"
+}
+
+pub fn wrenches(numbers: [Int]) -> Text {
+  "{if numbers.size == 1 { "wrench" } else { "wrenches" }} {locale.list(numbers.map(letter))}"
+}
+
+pub fn rework(item: Rework) -> Text {
+  match item.cause {
+    :replaced_bolt => "Replacing bolt {item.bolt + 1}"
+    :faulty_wrench => "Redoing bolt {item.bolt + 1}"
+  }
+}
+
+// A step that was meant for the wrench has no force if its bolt isn't ready to be tightened.
+fn is_passed_over(step: Step, design: Design) -> Bool {
+  :rework(item) = step.purpose else return false
+  step.force is none and design.steps_after(item.cause)[item.done].action != :by_hand
+}
+
+// What to set the wrenches to.
+pub fn setting(step: Step, design: Design) -> Text {
+  if step.force is some(amount) { return force(amount, design) }
+  if is_passed_over(step, design) { "No force yet" } else { "By hand" }
+}
+
+pub fn rework_instruction(item: Rework, step: Step, design: Design) -> Text {
+  planned = design.steps_after(item.cause)[item.done].instruction
+  if not is_passed_over(step, design) { return planned }
+  "Skip “{planned}”. This bolt is tightened later, in its turn."
 }
 
 pub fn crew(design: Design) -> Text {

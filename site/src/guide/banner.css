@@ -10,6 +10,10 @@
   background: var(--sheet);
 }
 
+.banner[data-tone="good"] { --tone: var(--good) }
+.banner[data-tone="bad"] { --tone: var(--bad) }
+.banner :global(.seal) { width: 3.5rem; height: 3.5rem; color: var(--tone) }
+
 .banner > div { flex: 1 1 13rem; min-width: 0; overflow-wrap: anywhere }
 .banner p { margin: 0 }
 .place { font-size: .875rem; font-weight: 600; color: var(--tone) }

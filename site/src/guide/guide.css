@@ -1,10 +1,11 @@
 .guide {
   display: grid;
-  grid-template: "rounds rounds" auto "overview now" auto / minmax(0, 1fr) minmax(0, 1.15fr);
+  grid-template: "rounds rounds" auto "overview now" auto "bench now" 1fr / minmax(0, 1fr) minmax(0, 1.15fr);
   gap: 1.25rem 1.75rem;
   align-items: start;
 }
 
+.bench { grid-area: bench }
 .now { grid-area: now; display: grid; gap: .75rem }
 .overview { grid-area: overview; margin: 0; display: grid; gap: .75rem }
 
@@ -28,5 +29,5 @@ figcaption span::before {
 .rounds progress { display: block; width: 100%; margin-bottom: .3rem }
 
 @media (max-width: 760px) {
-  .guide { grid-template: "rounds" "now" "overview" / minmax(0, 1fr) }
+  .guide { grid-template: "rounds" "now" "overview" "bench" / minmax(0, 1fr) }
 }

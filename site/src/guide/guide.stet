@@ -4,9 +4,12 @@ import ../drawing/plan { Plan }
 import ../rules/job { Job }
 import ../rules/pylon { Ring }
 import ../words
+import ./halt { Halt }
 import ./step { StepCard }
+import ./wrenches { CheckDialog, Wrenches }
 
 pub view Guide(ring: Ring, job: Job) {
+  var checking: Size? = none
   live step = job.next_step()
   live shown = nuts.of(job)
 
@@ -15,6 +18,8 @@ pub view Guide(ring: Ring, job: Job) {
     <section class="now" aria-label="What to do now">
       if @step is some(step) {
         <StepCard ring={ring} job={job} step={step} nuts={@shown}/>
+      } else {
+        <Halt job={job} on.check={@checking = value}/>
       }
     </section>
     <figure class="overview">
@@ -25,6 +30,14 @@ pub view Guide(ring: Ring, job: Job) {
         }
       </figcaption>
     </figure>
+    <div class="bench"><Wrenches job={job} on.check={@checking = value}/></div>
+    if @checking is some(wrench) {
+      <CheckDialog
+        wrench={wrench}
+        is_out={job.failed_wrenches.has(wrench)}
+        on.close={@checking = none}
+      />
+    }
   </div>
 }
 

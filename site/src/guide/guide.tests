@@ -15,7 +15,7 @@ test "each worker is told their bolt, and which way to go to it" {
   expect tab.texts(css(".worker b")) == ["Wrench B", "Wrench C"]
   expect tab.texts(css(".worker p"))
     == ["2 to your right from bolt 9", "1 to your left from bolt 13"]
-  expect tab.texts(css(".resting")) == ["Wrench A rests for this step."]
+  expect tab.texts(css(".resting")) == ["Resting for this step: wrench A."]
   do_steps(tab, 1)
   expect banner(tab) == ["Pass 2 · step 1 of 5", "900 N·m", "Tighten bolts 1, 5, and 10 together."]
 }

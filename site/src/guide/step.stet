@@ -23,7 +23,12 @@ pub view StepCard(ring: Ring, job: Job, step: Step, nuts: [Nut]) {
     @marks = Work { step, moved: moved.sorted() }
   }
 
-  <Banner place={place(job)} title={title(job, step)} detail={instruction(job, step)}>
+  <Banner
+    data-tone={if step.purpose is :rework(_) { "bad" }}
+    place={place(job, step)}
+    title={words.setting(step, job.design)}
+    detail={instruction(job, step)}
+  >
     <button id="done" class="primary large" on.click={saved.record_work(ring.id, @work)}>
       <Icon name={icons.check}/>
       if not @is_circuit {
@@ -50,10 +55,11 @@ pub view StepCard(ring: Ring, job: Job, step: Step, nuts: [Nut]) {
         }
       </Worker>
     }
-    for wrench in 0..job.design.wrenches if not step.turns.any(turn => turn.wrench == wrench) {
-      <li class="resting" data-wrench={wrench}>
-        <b>"Wrench {words.letter(wrench)}"</b>" rests for this step."
-      </li>
+    resting = List
+      .filled_by(job.design.wrenches, wrench => Int(wrench))
+      .filter(wrench => not step.turns.any(turn => turn.wrench == wrench))
+    if not resting.is_empty() {
+      <li class="resting">"Resting for this step: {words.wrenches(resting)}."</li>
     }
   </ul>
 }
@@ -72,18 +78,26 @@ view Worker(job: Job, step: Step, turn: Turn, nuts: [Nut], children: view()) {
   </li>
 }
 
-fn place(job: Job) -> Text {
-  "{words.round(job.round, job.design)} · step {job.steps_done + 1} of {job.pattern.steps.size}"
+fn place(job: Job, step: Step) -> Text {
+  match step.purpose {
+    :round(round) => {
+      "{words.round(round, job.design)} · step {job.steps_done + 1} of {job.pattern.steps.size}"
+    }
+    :rework(item) => {
+      steps = job.design.steps_after(item.cause).size
+      more = if job.reworks.size > 1 { " · {job.reworks.size - 1} more to rework" } else { "" }
+      "{words.rework(item)} · step {item.done + 1} of {steps}{more}"
+    }
+  }
 }
-
-fn title(job: Job, step: Step) -> Text { words.force(step.force else return "By hand", job.design) }
 
 fn instruction(job: Job, step: Step) -> Text {
   bolts = words.bolts(step.turns.map(turn => turn.bolt))
   together = if step.turns.size > 1 { " together" } else { "" }
-  if job.design.is_circuit(job.round) {
-    "Try {bolts}{together}, and tick any nut that moves."
-  } else {
-    "Tighten {bolts}{together}."
+  match step.purpose {
+    :rework(item) => words.rework_instruction(item, step, job.design)
+    :round(round) if job.design.is_circuit(round) =>
+      "Try {bolts}{together}, and tick any nut that moves."
+    :round(_) => "Tighten {bolts}{together}."
   }
 }

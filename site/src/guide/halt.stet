@@ -1,0 +1,51 @@
+// What the guide says when there's no bolt to turn.
+import icons { Icon }
+import ../rules/job { Job }
+import ../words
+import ./banner { Banner }
+
+pub view Halt(job: Job, on.check: Size) {
+  force = words.force(job.design.force_in(job.round), job.design)
+
+  if job.is_finished() {
+    <Banner
+      data-tone="good"
+      place="Every bolt is at {force}"
+      title="Ring finished"
+      detail="No nut moved in the last circuit, and every wrench passed a check after its last bolt."
+    >
+      <Icon name={icons.badge_check} class="seal"/>
+    </Banner>
+  } else if job.is_settled() {
+    wrench = job.unchecked_wrenches().first() else return
+    <Banner
+      place="No nut moved in the last circuit"
+      title="Closing checks"
+      detail="The ring is finished once each wrench has passed a check."
+    >
+      <CheckButton wrench={wrench} on.click={on.check(wrench)}/>
+    </Banner>
+  } else {
+    wrench = job.failed_wrenches.first() else return
+    <Banner
+      data-tone="bad"
+      place="Wrench {words.letter(wrench)} failed its check"
+      title="Stop work"
+      detail="{reopened(job)} Work goes on when this wrench or a spare has passed a check."
+    >
+      <CheckButton wrench={wrench} on.click={on.check(wrench)}/>
+    </Banner>
+  }
+}
+
+view CheckButton(wrench: Size, on.click) {
+  <button class="primary large" on.click={on.click()}>
+    <Icon name={icons.gauge}/>"Check {words.letter(wrench)}"
+  </button>
+}
+
+fn reopened(job: Job) -> Text {
+  bolts = job.reworks.filter(item => item.cause == :faulty_wrench).map(item => item.bolt)
+  if bolts.is_empty() { return "No bolt of this ring is reopened." }
+  "The rework is on {words.bolts(bolts.sorted())}."
+}

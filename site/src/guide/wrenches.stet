@@ -1,0 +1,73 @@
+// The crew's wrenches, and the checks that are made on them.
+import icons { Icon }
+import widgets/dialog
+import ../rules/job { Job }
+import ../rules/record { Check, at_stake }
+import ../saved
+import ../words
+
+// The rings where a wrench has bolts that no good check covers yet, with those bolts.
+fn stakes(wrench: Size) -> List<(Text, List<Size>)> {
+  saved.jobs
+    .map(((ring, job)) => (ring.name, at_stake(job.record, wrench).sorted()))
+    .filter(((_, bolts)) => not bolts.is_empty())
+}
+
+pub view Wrenches(job: Job, on.check: Size) {
+  <ul class="wrenches" aria-label="Wrenches">
+    for wrench in 0..job.design.wrenches {
+      letter = words.letter(wrench)
+      unchecked = stakes(wrench).sum(((_, bolts)) => bolts.size)
+      <li data-wrench={wrench}>
+        <b>{letter}</b>
+        if job.failed_wrenches.has(wrench) {
+          <span class="danger">"Failed, and out of use"</span>
+        } else if unchecked == 0 {
+          <span class="muted">"No bolts wait on a check"</span>
+        } else {
+          <span>"{unchecked.with_noun("bolt waits", "bolts wait")} on its next check"</span>
+        }
+        <button aria-label="Check wrench {letter}" on.click={on.check(wrench)}>
+          <Icon name={icons.gauge}/>"Check"
+        </button>
+      </li>
+    }
+  </ul>
+}
+
+pub view CheckDialog(wrench: Size, is_out: Bool, on.close) {
+  var note = ""
+  live rings = stakes(wrench)
+
+  fn answer(passed: Bool) {
+    saved.record_check(Check { wrench, passed, note: @note.trim() })
+    on.close()
+  }
+
+  <dialog.Dialog aria-labelledby="check-title" on.close={on.close()}>
+    <div class="stack">
+      <h2 id="check-title">"Did wrench {words.letter(wrench)} pass its check?"</h2>
+      if is_out {
+        <p>
+          "It's out of use. Repair it or bring a spare, and check that before it goes on a bolt."
+        </p>
+      } else if @rings.is_empty() {
+        <p>"No bolts wait on this check, so a failure would only take the wrench out of use."</p>
+      } else {
+        <p>"A failure reopens the bolts that it has touched since its last good check:"</p>
+        <ul class="stakes">
+          for i, (name, bolts) in @rings key i { <li><b>{name}</b>": {words.bolts(bolts)}"</li> }
+        </ul>
+      }
+      <label>
+        "Note (optional)"
+        <input value={edit @note} placeholder="Serial number, tester's reading"/>
+      </label>
+      <footer class="row">
+        <button class="ghost" on.click={on.close()}>"Cancel"</button>
+        <button class="danger end" on.click={answer(false)}>"It failed"</button>
+        <button class="primary" on.click={answer(true)}>"It passed"</button>
+      </footer>
+    </div>
+  </dialog.Dialog>
+}

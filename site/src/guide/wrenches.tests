@@ -1,0 +1,65 @@
+import test_tabs { css }
+import ../visitor { banner, check, do_steps, drawn_as, open_ring }
+
+with test_tabs
+
+// With 8 bolts and 2 wrenches, a pass is 1 and 5, 3 and 7, 2 and 6, and then 4 and 8.
+test "a failed check stops the crew, and then reopens just the bolts that it warned of" {
+  tab = open_ring(8, 2)
+  do_steps(tab, 2)
+  check(tab, "B", "It passed")
+  do_steps(tab, 3)
+  expect tab.texts(css(".wrenches span"))
+    == ["4 bolts wait on its next check", "3 bolts wait on its next check"]
+  tab.click("Check wrench B")
+  expect tab.texts(css(".stakes li")) == ["Base: bolts 5, 6, and 8"]
+  tab.click("It failed")
+  expect drawn_as(tab, "reopened") == [5, 6, 8]
+  expect banner(tab)[1] == "Stop work" and tab.count(css("#done")) == 0
+  expect banner(tab)[2].starts_with("The rework is on bolts 5, 6, and 8.")
+  expect tab.is_visible("Failed, and out of use")
+
+  tab.click("Check B")
+  tab.click("It passed")
+  expect banner(tab) == [
+    "Redoing bolt 6 · step 1 of 2 · 2 more to rework",
+    "By hand",
+    "Slacken the nut and inspect the thread",
+  ]
+  do_steps(tab, 1)
+  expect banner(tab)[1] == "400 N·m" and tab.texts(css(".worker b")) == ["Wrench B"]
+  do_steps(tab, 4)
+  expect banner(tab) == ["Redoing bolt 5 · step 2 of 2", "900 N·m", "Tighten it again"]
+  do_steps(tab, 1)
+  expect banner(tab)[0] == "Pass 2 · step 2 of 4" and drawn_as(tab, "reopened") == []
+}
+
+test "a check that's canceled records nothing" {
+  tab = open_ring(8, 2)
+  do_steps(tab, 1)
+  tab.click("Check wrench A")
+  tab.type("Note (optional)", "half typed")
+  tab.press("escape")
+  expect tab.texts(css(".wrenches span"))[0] == "1 bolt waits on its next check"
+  tab.click("Check wrench B")
+  expect tab.value("Note (optional)") == ""
+}
+
+test "a ring is finished only after its closing checks, and one that fails means another circuit" {
+  tab = open_ring(4, 2)
+  do_steps(tab, 6)
+  expect banner(tab)[1] == "Closing checks"
+  tab.click("Check A")
+  tab.click("It passed")
+  tab.click("Check B")
+  tab.click("It failed")
+  check(tab, "B", "It passed")
+  expect drawn_as(tab, "reopened") == [3, 4]
+  do_steps(tab, 4)
+  expect banner(tab)[0] == "Final circuit 2 · step 1 of 2"
+  do_steps(tab, 2)
+  check(tab, "A", "It passed")
+  expect banner(tab)[1] == "Closing checks"
+  check(tab, "B", "It passed")
+  expect banner(tab)[..2] == ["Every bolt is at 900 N·m", "Ring finished"]
+}
