@@ -1,4 +1,5 @@
 // A bolt-by-bolt guide to tightening the ring joints of a cable car pylon.
+import widgets/dialog
 import widgets/toasts
 import ./guide/guide { Guide }
 import ./saved
@@ -12,6 +13,7 @@ view Page() {
         <Guide ring={ring} job={saved.pylon.job(ring)}/>
       }
     </main>
+    <dialog.ConfirmDialog/>
     <toasts.ToastList/>
   </div>
 }

@@ -1,9 +1,11 @@
 // The pylon, as it's saved in this browser. Other files change it only through the functions here.
 import storage
+import widgets/dialog
 import widgets/toasts
 import ./example
-import ./rules/pylon as pylons { Entry }
+import ./rules/pylon as pylons { Entry, Ring }
 import ./rules/record { Check, Event, Work }
+import ./words
 
 // A gloved finger can press twice, and the second press would tick off bolts that nobody has seen.
 const double_press = 400ms
@@ -23,6 +25,30 @@ pub action record_work(ring: Int, work: Work) {
 }
 
 pub fn record_check(check: Check) { log(none, :checked(check)) }
+
+pub fn record_replacement(ring: Int, bolt: Size) { log(ring, :replaced(bolt)) }
+
+// Taking back a check or a replacement drops its rework too, so those are asked about first.
+pub action undo(ring: Ring) {
+  skip if running
+
+  entry = @pylon.undoable(ring) else return
+  what = words.event(entry.event, ring.design)
+  if entry.event is not :worked(_) {
+    is_sure = await dialog.confirm(
+      "Take this out of the record?",
+      detail: "{what}. Do this only if it was entered by mistake.",
+      accept: "Take it back",
+      decline: "Keep it",
+      is_destructive: true,
+    )
+    if not is_sure { return }
+  }
+
+  @store.change(it => it.undo(ring.id, entry)) catch _ { return say_out_of_date() }
+  toasts.show("Taken back: {what}", duration: 3s)
+  await sleep(double_press)
+}
 
 fn log(ring: Int?, event: Event) {
   entry = Entry { at: Clock.now(), ring, event }

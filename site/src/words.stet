@@ -1,7 +1,7 @@
 // How the page names things. The rules count from 0, and people count from 1 and from A.
 import locale
 import ./rules/design { Design }
-import ./rules/record { Rework, Step }
+import ./rules/record { Event, Rework, Step }
 import ./rules/walk as walks
 
 pub fn letter(wrench: Int) -> Text { "{Char(u8('A' + wrench))}" }
@@ -50,6 +50,28 @@ pub fn rework_instruction(item: Rework, step: Step, design: Design) -> Text {
   planned = design.steps_after(item.cause)[item.done].instruction
   if not is_passed_over(step, design) { return planned }
   "Skip “{planned}”. This bolt is tightened later, in its turn."
+}
+
+pub fn step(it: Step, design: Design) -> Text {
+  numbers = "B{bolts(it.turns.map(turn => turn.bolt))[1..]}"
+  how = match it.force {
+    some(amount) => " at {force(amount, design)}"
+    none if is_passed_over(it, design) => ""
+    none => ", by hand"
+  }
+
+  :rework(item) = it.purpose else return numbers + how
+  "{numbers}{how}: {rework_instruction(item, it, design)}"
+}
+
+pub fn event(it: Event, design: Design) -> Text {
+  match it {
+    :worked(work) => step(work.step, design)
+    :replaced(bolt) => "Bolt {bolt + 1} is to be replaced"
+    :checked(check) => {
+      "Wrench {letter(check.wrench)} {if check.passed { "passed" } else { "failed" }} its check"
+    }
+  }
 }
 
 pub fn crew(design: Design) -> Text {

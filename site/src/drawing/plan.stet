@@ -13,7 +13,7 @@ const arc_circle = 254.0
 
 // `traced` is how many steps of the pattern to draw inside the tube, and `now` has the bolts that
 // the wrenches go on.
-pub view Plan(pattern: Pattern, nuts: [Nut], traced: Size, now: [Turn]) {
+pub view Plan(pattern: Pattern, nuts: [Nut], traced: Size, now: [Turn], on.pick: Size) {
   <svg class="plan" viewBox="-270 -270 540 540" role="img" aria-label="The ring from above">
     <circle class="flange" r={rim_radius}/>
     <circle class="tube" r={tube_radius}/>
@@ -26,6 +26,7 @@ pub view Plan(pattern: Pattern, nuts: [Nut], traced: Size, now: [Turn]) {
         bolt={bolt}
         bolts={pattern.bolts}
         nut={nut}
+        on.click={on.pick(bolt)}
         turn={now.first_where(it => it.bolt == bolt)}
       />
     }
@@ -79,13 +80,14 @@ view Wrench(turn: Turn, bolts: Int) {
 
 fn nut_radius(bolts: Int) -> F64 { min(15.0, 0.42 * tau * nut_circle / F64(bolts)) }
 
-view Bolt(bolt: Int, bolts: Int, nut: Nut, turn: Turn?) {
+view Bolt(bolt: Int, bolts: Int, nut: Nut, turn: Turn?, on.click) {
   center = spot(bolt, bolts, nut_circle)
   label = spot(bolt, bolts, number_circle)
 
   <g
     class="nut"
     data-nut={nut}
+    on.click={on.click()}
     data-bolt={bolt + 1}
     data-wrench={turn?.wrench}
     transform="translate({center.text()})"

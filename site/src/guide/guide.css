@@ -1,10 +1,12 @@
 .guide {
   display: grid;
-  grid-template: "rounds rounds" auto "overview now" auto "bench now" 1fr / minmax(0, 1fr) minmax(0, 1.15fr);
+  grid-template: "top top" auto "overview now" auto "bench now" 1fr / minmax(0, 1fr) minmax(0, 1.15fr);
   gap: 1.25rem 1.75rem;
   align-items: start;
 }
 
+.overview :global(.nut) { cursor: pointer }
+.overview :global(.nut:hover) { --edge: var(--primary) }
 .bench { grid-area: bench }
 .now { grid-area: now; display: grid; gap: .75rem }
 .overview { grid-area: overview; margin: 0; display: grid; gap: .75rem }
@@ -22,12 +24,13 @@ figcaption span::before {
   vertical-align: -.05em;
 }
 
-.rounds { grid-area: rounds; display: flex; flex-wrap: wrap; gap: .5rem; margin: 0; padding: 0; list-style: none }
+.top { grid-area: top; display: flex; flex-wrap: wrap; align-items: center; gap: .5rem }
+.rounds { flex: 1 1 22rem; display: flex; flex-wrap: wrap; gap: .5rem; margin: 0; padding: 0; list-style: none }
 .rounds li { flex: 1 1 4rem; margin: 0; font-size: .8125rem; color: var(--muted-foreground) }
 .rounds li[aria-current] { color: var(--foreground) }
 .rounds span { white-space: nowrap }
 .rounds progress { display: block; width: 100%; margin-bottom: .3rem }
 
 @media (max-width: 760px) {
-  .guide { grid-template: "rounds" "now" "overview" "bench" / minmax(0, 1fr) }
+  .guide { grid-template: "top" "now" "overview" "bench" / minmax(0, 1fr) }
 }

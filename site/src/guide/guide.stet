@@ -1,42 +1,66 @@
 // The screen that the crew works from.
+import icons { Icon }
 import ../drawing/nuts { Nut }
 import ../drawing/plan { Plan }
 import ../rules/job { Job }
 import ../rules/pylon { Ring }
+import ../saved
 import ../words
 import ./halt { Halt }
+import ./replace { ReplaceDialog }
 import ./step { StepCard }
 import ./wrenches { CheckDialog, Wrenches }
 
+type Question = check(wrench: Size) | replace(bolt: Size?)
+
 pub view Guide(ring: Ring, job: Job) {
-  var checking: Size? = none
+  var asking: Question? = none
   live step = job.next_step()
   live shown = nuts.of(job)
 
   <div class="guide">
-    <Progress job={job}/>
+    <div class="top">
+      <Progress job={job}/>
+      <button disabled={saved.pylon.undoable(ring) is none} on.click={saved.undo(ring)}>
+        <Icon name={icons.undo_2}/>"Undo"
+      </button>
+      <button on.click={@asking = :replace(none)}><Icon name={icons.bolt}/>"Replace a bolt"</button>
+    </div>
     <section class="now" aria-label="What to do now">
       if @step is some(step) {
         <StepCard ring={ring} job={job} step={step} nuts={@shown}/>
       } else {
-        <Halt job={job} on.check={@checking = value}/>
+        <Halt job={job} on.check={@asking = :check(value)}/>
       }
     </section>
     <figure class="overview">
-      <Plan pattern={job.pattern} nuts={@shown} traced={job.steps_done} now={@step?.turns else []}/>
+      <Plan
+        pattern={job.pattern}
+        nuts={@shown}
+        traced={job.steps_done}
+        now={@step?.turns else []}
+        on.pick={@asking = :replace(value)}
+      />
       <figcaption>
         for nut in Nut.all if @shown.has(nut) {
           <span data-nut={nut}>"{@shown.count(it => it == nut)} {meaning(nut, job)}"</span>
         }
       </figcaption>
     </figure>
-    <div class="bench"><Wrenches job={job} on.check={@checking = value}/></div>
-    if @checking is some(wrench) {
-      <CheckDialog
+    <div class="bench"><Wrenches job={job} on.check={@asking = :check(value)}/></div>
+    match @asking {
+      some(:check(wrench)) => <CheckDialog
         wrench={wrench}
         is_out={job.failed_wrenches.has(wrench)}
-        on.close={@checking = none}
+        on.close={@asking = none}
       />
+      some(:replace(bolt)) => <ReplaceDialog
+        ring={ring}
+        job={job}
+        picked={bolt}
+        on.close={@asking = none}
+      />
+      none => {}
     }
   </div>
 }

@@ -1,0 +1,62 @@
+import test_tabs { css }
+import ../visitor { banner, do_steps, drawn_as, open_ring }
+
+with test_tabs
+
+test "clicking a bolt replaces it by the designer's steps, and then the pass goes on" {
+  tab = open_ring(8, 2)
+  do_steps(tab, 5)
+  tab.click(css(".plan [data-bolt='1']"))
+  expect tab.texts(css(".inserted li")) == [
+    "Bolt 1, by hand: Fit a new bolt, nut and washers",
+    "Bolt 1 at 450 N·m: Seat the new bolt",
+    "Bolt 1 at 900 N·m: Bring it up to the ring",
+    "Bolt 8 at 400 N·m: Check the bolt before it",
+    "Bolt 2 at 400 N·m: Check the bolt after it",
+  ]
+  tab.click("Replace it")
+  expect drawn_as(tab, "reopened") == [1]
+  do_steps(tab, 3)
+  expect banner(tab) == ["Replacing bolt 1 · step 4 of 5", "400 N·m", "Check the bolt before it"]
+  expect tab.texts(css(".worker b, .worker h3")) == ["Wrench B", "Bolt 8"]
+  do_steps(tab, 2)
+  expect banner(tab)[0] == "Pass 2 · step 2 of 4"
+}
+
+test "a bolt that isn't on the ring can't be replaced" {
+  tab = open_ring(8, 2)
+  tab.click("Replace a bolt")
+  tab.type("Bolt number", each("", "0", "9", "-1"))
+  expect tab.is_disabled("Replace it")
+  tab.type("Bolt number", "8")
+  expect not tab.is_disabled("Replace it")
+}
+
+test "a new bolt that no pass has reached isn't tightened out of turn" {
+  tab = open_ring(8, 2)
+  tab.click(css(".plan [data-bolt='3']"))
+  tab.click("Replace it")
+  do_steps(tab, 1)
+  expect banner(tab)[1..]
+    == ["No force yet", "Skip “Seat the new bolt”. This bolt is tightened later, in its turn."]
+}
+
+test "a step is taken back at once, and anything else after a question" {
+  tab = open_ring(8, 2)
+  expect tab.is_disabled("Undo")
+  do_steps(tab, 2)
+  visitor.check(tab, "A", "It failed")
+  tab.click("Undo")
+  expect tab.has_text(css("dialog"), "Wrench A failed its check")
+  tab.click("Keep it")
+  test_tabs.wait(1s)
+  expect banner(tab)[1] == "Stop work"
+  tab.click("Undo")
+  tab.click("Take it back")
+  test_tabs.wait(1s)
+  expect banner(tab)[0] == "Pass 1 · step 3 of 4" and drawn_as(tab, "reopened") == []
+  tab.click("Undo")
+  tab.click("Undo")
+  expect banner(tab)[0] == "Pass 1 · step 2 of 4"
+  expect tab.has_text(css(".toast"), "Bolts 3 and 7 at 400 N·m")
+}
