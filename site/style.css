@@ -9,12 +9,16 @@
   --steel-light: light-dark(#e3e7ec, #29313d);
   --steel: light-dark(#a7b1be, #5d6a7c);
   --steel-dark: light-dark(#2c3747, #dbe3ee);
+  --tube: light-dark(#6c7a8d, #78869b);
   --good: light-dark(#1d7a4a, #5fd39a);
   --bad: light-dark(#c92222, #ff7b72);
   --on-color: light-dark(#fff, #11151c);
 }
 
 html, body { background: var(--paper) }
+
+button.outlined { border: 1px solid color-mix(in srgb, var(--steel) 60%, transparent); background: var(--sheet) }
+button.outlined:hover:enabled { border-color: var(--steel-dark) }
 
 /* Each wrench has a color, which is never the red or the green that say how a bolt is. */
 [data-wrench="0"] { --wrench: light-dark(#1565d8, #6cb0ff) }
@@ -33,4 +37,29 @@ html, body { background: var(--paper) }
 [data-nut="settled"] { --nut: var(--good) }
 [data-nut="reopened"] { --nut: color-mix(in srgb, var(--bad) 25%, var(--sheet)); --edge: var(--bad) }
 
-.app > main { min-width: 0; max-width: 88rem; width: 100%; margin-inline: auto; padding: 1.25rem 1.75rem 2rem }
+.app { display: grid; grid-template-columns: 248px minmax(0, 1fr); min-height: 100dvh }
+
+.app > aside {
+  position: sticky;
+  top: 0;
+  display: flex;
+  flex-direction: column;
+  height: 100dvh;
+  overflow: hidden auto;
+  background: linear-gradient(light-dark(#a9d0f5, #0b1430), light-dark(#f1f0e6, #29304d));
+}
+
+.brand-line { display: flex; align-items: start; gap: .5rem; padding: 1rem .6rem 0 1rem }
+.brand-line > div { flex: 1; min-width: 0; overflow-wrap: anywhere }
+.brand-line small { display: block; font-size: .6875rem; font-weight: 700; letter-spacing: .08em; text-transform: uppercase; color: inherit }
+
+.app > main { display: grid; align-content: start; gap: 1rem; width: 100%; max-width: 80rem; margin-inline: auto; padding: 1rem 1.75rem 2rem }
+.app > main > * { min-width: 0 }
+.app > main > header { display: flex; flex-wrap: wrap; align-items: center; justify-content: space-between; gap: .5rem 1.5rem }
+.app hgroup { display: flex; flex-wrap: wrap; align-items: baseline; gap: 0 .75rem; overflow-wrap: anywhere }
+
+@media (max-width: 1040px) {
+  .app { display: block }
+  .app > aside { position: static; height: auto }
+  .app > main { padding-inline: .75rem }
+}

@@ -1,19 +1,38 @@
 // A bolt-by-bolt guide to tightening the ring joints of a cable car pylon.
+import site
 import widgets/dialog
 import widgets/toasts
 import ./guide/guide { Guide }
+import ./rules/job { Job }
+import ./rules/pylon { Ring }
 import ./saved
+import ./tower { Tower }
 import ./words
 
+const config = site.Config { base: "./" }
+
 view Page() {
+  var chosen = saved.pylon.latest_ring()
+
+  // The chosen ring may have been removed, here or in another tab.
+  live open = saved.jobs.first_where(((ring, _)) => ring.id == @chosen) else saved.jobs.first()
+
   <div class="app">
+    <aside>
+      <div class="brand-line">
+        <div><small>"Pylon Bolt Guide"</small><b>{saved.pylon.name}</b></div>
+      </div>
+      <Tower chosen={@open.map(((ring, _)) => ring.id)} on.choose={@chosen = value}/>
+    </aside>
     <main>
-      if saved.pylon.rings.get(min(1, saved.pylon.rings.size - 1)) is some(ring) {
-        <header><hgroup><h1>{ring.name}</h1><p>{words.crew(ring.design)}</p></hgroup></header>
-        <Guide ring={ring} job={saved.pylon.job(ring)}/>
-      }
+      if @open is some((ring, job)) { <RingScreen key={ring.id} ring={ring} job={job}/> }
     </main>
     <dialog.ConfirmDialog/>
     <toasts.ToastList/>
   </div>
+}
+
+view RingScreen(ring: Ring, job: Job) {
+  <header><hgroup><h1>{ring.name}</h1><p>{words.crew(ring.design)}</p></hgroup></header>
+  <Guide ring={ring} job={job}/>
 }

@@ -1,5 +1,7 @@
 import test_tabs { css, open_tab, wait }
 
+import ./visitor { banner, check, do_steps, drawn_as, go_to_ring }
+
 with test_tabs
 
 test "a first visit shows the example, partway through its second pass" {
@@ -16,4 +18,44 @@ test "a double press counts once, and the step is still done after a reload" {
   wait(1s)
   tab.reload()
   expect tab.texts(css(".place")) == ["Pass 2 · step 6 of 10"]
+}
+
+test "the tower lists the rings from the top down, and a reload returns to the one being worked" {
+  tab = open_tab("/")
+  go_to_ring(tab, "Crossarm")
+  do_steps(tab, 2)
+  tab.reload()
+  expect tab.texts(css("h1")) == ["Crossarm"]
+  expect tab.texts(css(".tower li")) == [
+    "Crossarm Pass 1, step 3 of 12",
+    "Upper joint Not started",
+    "Lower joint Pass 2, step 5 of 10",
+    "Base Finished",
+  ]
+}
+
+test "a wrench that fails on one ring reopens its bolts on another, but not on a finished one" {
+  tab = open_tab("/")
+  go_to_ring(tab, "Crossarm")
+  do_steps(tab, 2)
+  expect tab.texts(css(".wrenches span")) == ["6 bolts wait on its next check"]
+  tab.click("Check wrench A")
+  expect tab.texts(css(".stakes li"))
+    == ["Lower joint: bolts 1, 4, 5, and 9", "Crossarm: bolts 1 and 7"]
+  tab.click("It failed")
+  expect tab.texts(css(".tower small"))
+    == ["2 bolts to rework", "Not started", "4 bolts to rework", "Finished"]
+  go_to_ring(tab, "Lower joint")
+  expect drawn_as(tab, "reopened") == [1, 4, 5, 9]
+  go_to_ring(tab, "Upper joint")
+  expect banner(tab)[1] == "Stop work"
+}
+
+test "two tabs share one record" {
+  first = visitor.open_ring(8, 2)
+  second = open_tab("/")
+  do_steps(first, 1)
+  do_steps(second, 1)
+  check(first, "A", "It failed")
+  expect drawn_as(second, "reopened") == [1, 3] and banner(second)[1] == "Stop work"
 }

@@ -40,3 +40,5 @@ pub fn drawn_as(tab: BrowserTab, nut: Str) -> List<Int> {
     .filled_by(tab.count(css(".plan [data-bolt]")), i => i + 1)
     .filter(bolt => tab.attribute(css(".plan [data-bolt='{bolt}']"), "data-nut") == nut)
 }
+
+pub fn go_to_ring(tab: BrowserTab, name: Str) { tab.click(css(".tower button", showing: name)) }

@@ -80,12 +80,14 @@ view Wrench(turn: Turn, bolts: Int) {
 
 fn nut_radius(bolts: Int) -> F64 { min(15.0, 0.42 * tau * nut_circle / F64(bolts)) }
 
+// A click is only a short cut, since a bolt can also be chosen by its number.
 view Bolt(bolt: Int, bolts: Int, nut: Nut, turn: Turn?, on.click) {
   center = spot(bolt, bolts, nut_circle)
   label = spot(bolt, bolts, number_circle)
 
   <g
     class="nut"
+    role="presentation"
     data-nut={nut}
     on.click={on.click()}
     data-bolt={bolt + 1}

@@ -21,10 +21,16 @@ pub view Guide(ring: Ring, job: Job) {
   <div class="guide">
     <div class="top">
       <Progress job={job}/>
-      <button disabled={saved.pylon.undoable(ring) is none} on.click={saved.undo(ring)}>
+      <button
+        class="outlined"
+        disabled={saved.pylon.undoable(ring) is none}
+        on.click={saved.undo(ring)}
+      >
         <Icon name={icons.undo_2}/>"Undo"
       </button>
-      <button on.click={@asking = :replace(none)}><Icon name={icons.bolt}/>"Replace a bolt"</button>
+      <button class="outlined" on.click={@asking = :replace(none)}>
+        <Icon name={icons.bolt}/>"Replace a bolt"
+      </button>
     </div>
     <section class="now" aria-label="What to do now">
       if @step is some(step) {

@@ -27,7 +27,7 @@ pub view Wrenches(job: Job, on.check: Size) {
         } else {
           <span>"{unchecked.with_noun("bolt waits", "bolts wait")} on its next check"</span>
         }
-        <button aria-label="Check wrench {letter}" on.click={on.check(wrench)}>
+        <button class="outlined" aria-label="Check wrench {letter}" on.click={on.check(wrench)}>
           <Icon name={icons.gauge}/>"Check"
         </button>
       </li>

@@ -74,6 +74,11 @@ pub fn Pylon.job(self, ring: Ring) -> Job {
 
 pub fn Pylon.ring(self, id: Int) -> read Ring? { @rings.first_where(ring => ring.id == id) }
 
+// The ring that was last worked on, or else the lowest.
+pub fn Pylon.latest_ring(self) -> Int? {
+  @log.last_where(entry => entry.ring is not none)?.ring else @rings.first()?.id
+}
+
 pub fn Pylon.is_started(self, id: Int) -> Bool { @log.any(entry => entry.ring == id) }
 
 // Logs an entry, unless a ring that it concerns would refuse it.

@@ -1,0 +1,41 @@
+// The pylon from the side, with a button at each of its rings.
+import ./drawing/scenery { Head, Valley }
+import ./rules/job { Job }
+import ./saved
+import ./words
+
+pub view Tower(chosen: Int?, on.choose: Int) {
+  <nav class="tower" aria-label="Rings">
+    <Head/>
+    <ul>
+      for (ring, job) in saved.jobs.reversed() key ring.id {
+        <li data-tone={tone(job)}>
+          <button
+            class="plain"
+            aria-current={if ring.id == chosen { "true" }}
+            on.click={on.choose(ring.id)}
+          >
+            <b>{ring.name}</b>
+            " "
+            <small>{status(job, saved.pylon.is_started(ring.id))}</small>
+          </button>
+        </li>
+      }
+    </ul>
+    <Valley/>
+  </nav>
+}
+
+fn status(job: Job, is_started: Bool) -> Text {
+  if not is_started { return "Not started" }
+  if job.is_finished() { return "Finished" }
+  if job.is_settled() { return "Closing checks" }
+  reopened = Set.of(job.reworks.map(item => item.bolt)).size
+  if reopened > 0 { return "{reopened.with_noun("bolt", "bolts")} to rework" }
+  if not job.failed_wrenches.is_empty() { return "Waiting for a wrench" }
+  "{words.round(job.round, job.design)}, step {job.steps_done + 1} of {job.pattern.steps.size}"
+}
+
+fn tone(job: Job) -> Literal {
+  if job.is_finished() { "good" } else if job.reworks.is_empty() { "plain" } else { "bad" }
+}
