@@ -1,15 +1,24 @@
 // A bolt-by-bolt guide to tightening the ring joints of a cable car pylon.
 import site
 import widgets/dialog
+import widgets/tabs
 import widgets/toasts
 import ./guide/guide { Guide }
 import ./rules/job { Job }
 import ./rules/pylon { Ring }
 import ./saved
+import ./sheets/record_sheet { RecordSheet }
 import ./tower { Tower }
 import ./words
 
 const config = site.Config { base: "./" }
+
+table Screen | label: Str {
+  guide      | "Guide"
+  record     | "Record"
+}
+
+var screen = Screen.guide
 
 view Page() {
   var chosen = saved.pylon.latest_ring()
@@ -33,6 +42,22 @@ view Page() {
 }
 
 view RingScreen(ring: Ring, job: Job) {
-  <header><hgroup><h1>{ring.name}</h1><p>{words.crew(ring.design)}</p></hgroup></header>
-  <Guide ring={ring} job={job}/>
+  <header>
+    <hgroup><h1>{ring.name}</h1><p>{words.crew(ring.design)}</p></hgroup>
+    <tabs.Tabs
+      id="screens"
+      aria-label="Screens"
+      items={Screen.all}
+      selected={@screen}
+      on.select={@screen = value}
+    >
+      view label(it) { {it.label} }
+    </tabs.Tabs>
+  </header>
+  <tabs.Panel id="screens">
+    match @screen {
+      :guide => <Guide ring={ring} job={job}/>
+      :record => <RecordSheet ring={ring} job={job}/>
+    }
+  </tabs.Panel>
 }

@@ -1,0 +1,49 @@
+import csv
+import test_tabs { css }
+import ../visitor { check, do_steps, open_ring }
+
+with test_tabs
+
+test "the record has what was done, and above it the rework that's still to do" {
+  tab = open_ring(4, 2)
+  do_steps(tab, 1)
+  check(tab, "B", "It passed")
+  do_steps(tab, 1)
+  tab.click("Check wrench B")
+  tab.type("Note (optional)", "Read 12% low")
+  tab.click("It failed")
+  tab.click("Record")
+  expect tab.texts(css("tbody td:nth-child(5)")) == [
+    "Bolt 4 at 400 N·m: Tighten it again",
+    "Bolt 4, by hand: Slacken the nut and inspect the thread",
+    "Wrench B failed its check",
+    "Bolts 2 and 4 at 400 N·m",
+    "Wrench B passed its check",
+    "Bolts 1 and 3 at 400 N·m",
+  ]
+  expect tab.texts(css("tbody td:nth-child(6)"))
+    == ["To do", "To do", "Reopened bolt 4. Note: Read 12% low", "Done", "Good", "Done"]
+  expect tab.texts(css("tbody td:nth-child(4)")) == ["B", "B", "B", "A, B", "B", "A, B"]
+}
+
+test "the spreadsheet has a line for each bolt, and says which nut moved" {
+  tab = open_ring(4, 2)
+  do_steps(tab, 4)
+  tab.click("Nut 3 moved")
+  do_steps(tab, 1)
+  tab.click("Record")
+  tab.click("Download CSV")
+  file = tab.downloads()[0]
+  lines = csv.rows(file.body.utf8_lossy(), ',')
+  expect file.name == "Test pylon - Base.csv" and lines.size == 11
+  expect lines[1][2..6] == ["Pass 1", "A", "1", "400"]
+  expect lines[9][2..]
+    == ["Final circuit 1", "A", "1", "900", "Bolts 1 and 3 at 900 N·m", "No nut moved"]
+  expect lines[10][3..5] == ["B", "3"] and lines[10][7] == "Moved: bolt 3"
+}
+
+test "a new ring's record says that it's empty" {
+  tab = open_ring(4, 2)
+  tab.click("Record")
+  expect tab.is_visible("Nothing has been done to this ring yet.")
+}

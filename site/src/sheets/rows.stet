@@ -1,0 +1,131 @@
+// A ring's record as rows, for the screen and for a spreadsheet.
+import csv
+import fields
+import ../rules/design { Design }
+import ../rules/job { Job }
+import ../rules/pylon { Entry }
+import ../rules/record { Event, Rework, Work, at_stake }
+import ../words
+
+// Rework that's still to do has no time.
+pub data Row {
+  number: Int,
+  at: Moment?,
+  stage: Text,
+  wrenches: Text,
+  what: Text,
+  outcome: Text,
+  is_trouble: Bool,
+}
+
+pub Row is fields.Fields
+
+// `entries` are the ones that the job was made from.
+pub fn of(job: Job, entries: [Entry]) -> List<Row> {
+  all = events(job)
+  List.filled_by(all.size, i => Row {
+    number: i + 1,
+    at: entries.get(i)?.at,
+    stage: stage(all[i], job.design),
+    wrenches: wrenches(all[i]).map(words.letter).join(", "),
+    what: words.event(all[i], job.design),
+    outcome: outcome(job, i),
+    is_trouble: i >= entries.size or is_trouble(all[i]),
+  })
+}
+
+// The record, and after it the rework steps that have been inserted and aren't done yet.
+fn events(job: Job) -> List<Event> {
+  var all = copy job.record
+  for item in job.reworks {
+    for done in item.done..job.design.steps_after(item.cause).size {
+      all.push(:worked(Work { step: job.rework_step(Rework { ..item, done }) }))
+    }
+  }
+
+  all
+}
+
+fn stage(event: Event, design: Design) -> Text {
+  match event {
+    :worked(work) => if work.step.purpose is :round(round) {
+      words.round(round, design)
+    } else {
+      "Rework"
+    }
+    :replaced(_) => "Replacement"
+    :checked(_) => "Wrench check"
+  }
+}
+
+fn wrenches(event: Event) -> List<Int> {
+  match event {
+    :worked(work) => work.step.turns.map(turn => Int(turn.wrench))
+    :replaced(_) => []
+    :checked(check) => [check.wrench]
+  }
+}
+
+fn is_trouble(event: Event) -> Bool {
+  event is :replaced(_) or (event is :checked(check) and not check.passed)
+}
+
+// `bolt` narrows the outcome of a step to one of its bolts.
+fn outcome(job: Job, position: Size, bolt: Size? = none) -> Text {
+  match job.record.get(position) else return "To do" {
+    :worked(work) if work.step.purpose is :round(round) and job.design.is_circuit(round) => {
+      moved = work.moved.filter(it => bolt is none or bolt == it)
+      if moved.is_empty() { "No nut moved" } else { "Moved: {words.bolts(moved)}" }
+    }
+    :worked(_) => "Done"
+    :replaced(_) => "Rework inserted"
+    :checked(check) => {
+      bolts = at_stake(job.record[..position], check.wrench).sorted()
+      effect = match (check.passed, bolts.is_empty()) {
+        (true, _) => "Good"
+        (false, true) => "Reopened no bolt of this ring"
+        (false, false) => "Reopened {words.bolts(bolts)}"
+      }
+
+      if check.note.is_empty() { effect } else { "{effect}. Note: {check.note}" }
+    }
+  }
+}
+
+// A step has a line for each of its bolts, so that one bolt's history can be filtered out.
+pub fn spreadsheet(job: Job, entries: [Entry]) -> Text {
+  var sheet = csv.Writer.for_people(',')
+  sheet.write_row([
+    "Entry",
+    "Time",
+    "Stage",
+    "Wrench",
+    "Bolt",
+    "Force ({job.design.unit.symbol})",
+    "What",
+    "Outcome",
+  ])
+  all = events(job)
+  for i, row in of(job, entries) {
+    start = ["{row.number}", row.at.map(at => "{at}") else "", row.stage]
+    match all[i] {
+      :worked(work) => for turn in work.step.turns {
+        force = work.step.force.map(amount => "{amount}") else ""
+        sheet.write_row(
+          start + [
+            words.letter(turn.wrench),
+            "{turn.bolt + 1}",
+            force,
+            row.what,
+            outcome(job, i, bolt: turn.bolt),
+          ]
+        )
+      }
+      :replaced(bolt) => sheet.write_row(start + ["", "{bolt + 1}", "", row.what, row.outcome])
+      :checked(_) => sheet.write_row(start + [row.wrenches, "", "", row.what, row.outcome])
+    }
+  }
+
+  // Excel needs this mark to read the text as UTF-8.
+  "\u{feff}{sheet.take_text()}"
+}
