@@ -57,11 +57,18 @@ button.outlined:hover:enabled { border-color: var(--steel-dark) }
 .app > main > * { min-width: 0 }
 .app > main > header { display: flex; flex-wrap: wrap; align-items: center; justify-content: space-between; gap: .5rem 1.5rem }
 .app [role="tabpanel"] { padding: 0; margin: 0 }
-.sheet { min-width: 0; padding: 1rem 1.25rem; border: 1px solid var(--border); border-radius: var(--radius); background: var(--sheet) }
+.sheet { --background: var(--sheet); min-width: 0; padding: 1rem 1.25rem; border: 1px solid var(--border); border-radius: var(--radius); background: var(--sheet) }
 .app hgroup { display: flex; flex-wrap: wrap; align-items: baseline; gap: 0 .75rem; overflow-wrap: anywhere }
 
 @media (max-width: 1040px) {
   .app { display: block }
   .app > aside { position: static; height: auto }
   .app > main { padding-inline: .75rem }
+}
+
+@media print {
+  html, body { background: none }
+  .app { display: block }
+  .app > aside { position: static; height: auto; background: none }
+  .app [role="tablist"], .brand-line button { display: none }
 }

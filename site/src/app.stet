@@ -7,6 +7,7 @@ import ./guide/guide { Guide }
 import ./rules/job { Job }
 import ./rules/pylon { Ring }
 import ./saved
+import ./sheets/order_sheet { OrderSheet }
 import ./sheets/record_sheet { RecordSheet }
 import ./tower { Tower }
 import ./words
@@ -15,6 +16,7 @@ const config = site.Config { base: "./" }
 
 table Screen | label: Str {
   guide      | "Guide"
+  order      | "Order"
   record     | "Record"
 }
 
@@ -57,6 +59,7 @@ view RingScreen(ring: Ring, job: Job) {
   <tabs.Panel id="screens">
     match @screen {
       :guide => <Guide ring={ring} job={job}/>
+      :order => <OrderSheet job={job}/>
       :record => <RecordSheet ring={ring} job={job}/>
     }
   </tabs.Panel>
