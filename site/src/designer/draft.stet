@@ -1,0 +1,120 @@
+// A design while it's being typed, when any part of it may be missing or wrong.
+import unicode
+import ../rules/design { Action, Design, Force, Percent, ReworkStep, Unit }
+import ../rules/pattern { BoltCount, Pattern, WrenchCount }
+
+pub data DraftStep { key id: Int, instruction: Text, action: Action, percent: Int? }
+
+pub data Draft {
+  name: Text,
+  bolts: Int?,
+  wrenches: Int?,
+  unit: Unit,
+  forces: List<Int?>,
+  after_replacement: List<DraftStep>,
+  after_failed_check: List<DraftStep>,
+}
+
+// The first thing that the designer has to mend.
+pub data Problem { text: Text }
+
+pub fn Draft.of(name: Str, design: Design) -> Draft {
+  Draft {
+    name,
+    bolts: design.bolts,
+    wrenches: design.wrenches,
+    unit: design.unit,
+    forces: design.forces.map(force => some(Int(force))),
+    after_replacement: draft_steps(design.after_replacement),
+    after_failed_check: draft_steps(design.after_failed_check),
+  }
+}
+
+fn draft_steps(steps: [ReworkStep]) -> List<DraftStep> {
+  List.filled_by(steps.size, id => DraftStep {
+    id,
+    instruction: steps[id].instruction,
+    action: steps[id].action,
+    percent: steps[id].percent,
+  })
+}
+
+pub fn add_step(edit steps: List<DraftStep>) {
+  id = (steps.map(step => step.id).max() else 0) + 1
+  steps.push(DraftStep { id, instruction: "", action: :by_hand, percent: 100 })
+}
+
+pub fn Draft.problem(self) -> Text? {
+  _ = @design() catch problem { return problem.text }
+  none
+}
+
+// The order can be shown as soon as the two counts make sense.
+pub fn Draft.pattern(self) -> Pattern? {
+  (bolts, wrenches) = @counts() catch _ { return none }
+  Pattern(bolts, wrenches)
+}
+
+pub fn Draft.design(self) -> Design {
+  if unicode.trim(@name).is_empty() { fail Problem { text: "Give the ring a name." } }
+  (bolts, wrenches) = @counts()
+  forces = read_forces(@forces)
+  after_replacement = read_steps(@after_replacement, "a replaced bolt")
+  after_failed_check = read_steps(@after_failed_check, "a failed check")
+  if not design.stays_on_bolt(after_failed_check) {
+    fail Problem { text: "A failed check reopens only the bolts that the wrench touched." }
+  }
+
+  Design { bolts, wrenches, unit: @unit, forces, after_replacement, after_failed_check }
+}
+
+fn Draft.counts(self) -> (BoltCount, WrenchCount) {
+  bolts = BoltCount.of(@bolts else 0)
+    else fail Problem { text: "A ring has from 3 to {pattern.max_bolts} bolts." }
+  wrenches = WrenchCount.of(@wrenches else 0)
+    else fail Problem { text: "A crew has from 1 to {pattern.max_wrenches} wrenches." }
+  if wrenches > bolts {
+    fail Problem { text: "There can't be more wrenches than bolts." }
+  }
+
+  (bolts, wrenches)
+}
+
+fn read_forces(typed: [Int?]) -> List<Force> {
+  if typed.is_empty() { fail Problem { text: "A ring needs at least one pass." } }
+  var forces = List<Force>()
+  for i, number in typed {
+    force = Force.of(number else 0) else fail Problem {
+      text: "Pass {i + 1} needs a whole number from 1 to {design.max_force.with_commas()}.",
+    }
+
+    if forces.last() is some(previous) and force <= previous {
+      fail Problem { text: "Pass {i + 1} needs more force than pass {i}." }
+    }
+
+    forces.push(force)
+  }
+
+  forces
+}
+
+fn read_steps(typed: [DraftStep], cause: Str) -> List<ReworkStep> {
+  var steps = List<ReworkStep>()
+  for i, step in typed {
+    instruction = unicode.trim(step.instruction)
+    if instruction.is_empty() {
+      fail Problem { text: "Say what to do in step {i + 1} for {cause}." }
+    }
+
+    // A neighbor is only ever checked at the force that it already has.
+    percent = Percent.of(if step.action == :tighten { step.percent else 0 } else { 100 })
+      else fail Problem { text: "Step {i + 1} for {cause} needs a share from 1% to 100%." }
+    steps.push(ReworkStep { instruction, action: step.action, percent })
+  }
+
+  if not design.restores_force(steps) {
+    fail Problem { text: "The steps for {cause} have to leave it tightened to 100%." }
+  }
+
+  steps
+}

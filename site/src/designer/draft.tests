@@ -1,0 +1,31 @@
+fn sample() -> Draft { Draft.of("Base", design.sample()) }
+
+expect sample().design() == design.sample()
+
+test "each mistake is put in words" {
+  expect Draft { ..sample(), name: " " }.problem() == "Give the ring a name."
+  expect Draft { ..sample(), bolts: 121 }.problem() == "A ring has from 3 to 120 bolts."
+  expect Draft { ..sample(), wrenches: none }.problem() == "A crew has from 1 to 8 wrenches."
+  expect Draft { ..sample(), bolts: 3, wrenches: 4 }.problem()
+    == "There can't be more wrenches than bolts."
+  expect Draft { ..sample(), forces: [5, 9, 9] }.problem() == "Pass 3 needs more force than pass 2."
+  expect Draft { ..sample(), after_failed_check: [] }.problem()
+    == "The steps for a failed check have to leave it tightened to 100%."
+}
+
+// Building a Design that breaks its rules would panic.
+test "any draft is either a design or a problem" (typed: Draft) {
+  drafts = [
+    typed,
+    Draft { ..sample(), bolts: typed.bolts, wrenches: typed.wrenches },
+    Draft { ..sample(), forces: typed.forces },
+    Draft { ..sample(), after_replacement: typed.after_replacement + sample().after_replacement },
+    Draft {
+      ..sample(),
+      after_failed_check: typed.after_failed_check + sample().after_failed_check,
+    },
+  ]
+  for it in drafts {
+    if it.problem() is none { expect it.design().bolts == it.bolts }
+  }
+}
