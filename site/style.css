@@ -9,6 +9,8 @@
   --steel-light: light-dark(#e3e7ec, #29313d);
   --steel: light-dark(#a7b1be, #5d6a7c);
   --steel-dark: light-dark(#2c3747, #dbe3ee);
+  --sky: light-dark(#a9d0f5, #0b1430);
+  --haze: light-dark(#f1f0e6, #29304d);
   --tube: light-dark(#6c7a8d, #78869b);
   --good: light-dark(#1d7a4a, #5fd39a);
   --bad: light-dark(#c92222, #ff7b72);
@@ -46,7 +48,7 @@ button.outlined:hover:enabled { border-color: var(--steel-dark) }
   flex-direction: column;
   height: 100dvh;
   overflow: hidden auto;
-  background: linear-gradient(light-dark(#a9d0f5, #0b1430), light-dark(#f1f0e6, #29304d));
+  background: linear-gradient(var(--sky), var(--haze));
 }
 
 .brand-line { display: flex; align-items: start; gap: .5rem; padding: 1rem .6rem 0 1rem }
@@ -55,7 +57,8 @@ button.outlined:hover:enabled { border-color: var(--steel-dark) }
 
 .app > main { display: grid; align-content: start; gap: 1rem; width: 100%; max-width: 80rem; margin-inline: auto; padding: 1rem 1.75rem 2rem }
 .app > main > * { min-width: 0 }
-.app > main > header { display: flex; flex-wrap: wrap; align-items: center; justify-content: space-between; gap: .5rem 1.5rem }
+.app > main > header { display: flex; flex-wrap: wrap; align-items: center; gap: .5rem 1rem }
+.app [role="tablist"] { margin-inline-start: auto }
 .app [role="tabpanel"] { padding: 0; margin: 0 }
 .sheet { --background: var(--sheet); min-width: 0; padding: 1rem 1.25rem; border: 1px solid var(--border); border-radius: var(--radius); background: var(--sheet) }
 .app hgroup { display: flex; flex-wrap: wrap; align-items: baseline; gap: 0 .75rem; overflow-wrap: anywhere }
@@ -70,5 +73,5 @@ button.outlined:hover:enabled { border-color: var(--steel-dark) }
   html, body { background: none }
   .app { display: block }
   .app > aside { position: static; height: auto; background: none }
-  .app [role="tablist"], .brand-line button { display: none }
+  .app [role="tablist"], .app header button, .brand-line button { display: none }
 }

@@ -1,9 +1,13 @@
 // A bolt-by-bolt guide to tightening the ring joints of a cable car pylon.
+import icons { Icon }
 import site
 import widgets/dialog
 import widgets/tabs
 import widgets/toasts
+import ./designer/designer { Designer }
+import ./designer/draft { Draft }
 import ./guide/guide { Guide }
+import ./rules/design
 import ./rules/job { Job }
 import ./rules/pylon { Ring }
 import ./saved
@@ -24,28 +28,62 @@ var screen = Screen.guide
 
 view Page() {
   var chosen = saved.pylon.latest_ring()
+  var new_ring: Draft? = none
 
   // The chosen ring may have been removed, here or in another tab.
   live open = saved.jobs.first_where(((ring, _)) => ring.id == @chosen) else saved.jobs.first()
+
+  // The rings of a pylon are much alike, so a new one starts as a copy of the one that's open.
+  fn add_ring() {
+    like = @open.map(((ring, _)) => ring.design) else design.sample()
+    @new_ring = Draft.of("Ring {saved.pylon.rings.size + 1}", like)
+  }
 
   <div class="app">
     <aside>
       <div class="brand-line">
         <div><small>"Pylon Bolt Guide"</small><b>{saved.pylon.name}</b></div>
       </div>
-      <Tower chosen={@open.map(((ring, _)) => ring.id)} on.choose={@chosen = value}/>
+      <Tower
+        chosen={@open.map(((ring, _)) => ring.id)}
+        on.choose={@chosen = value}
+        on.add={add_ring()}
+      />
     </aside>
     <main>
-      if @open is some((ring, job)) { <RingScreen key={ring.id} ring={ring} job={job}/> }
+      if @open is some((ring, job)) {
+        <RingScreen key={ring.id} ring={ring} job={job}/>
+      } else {
+        <div class="empty">
+          <h1>"This pylon has no rings yet"</h1>
+          <p>"Enter a ring's bolts, wrenches and forces, and the guide works out the order."</p>
+          <button class="primary" on.click={add_ring()}>"Design the first ring"</button>
+        </div>
+      }
     </main>
+    if @new_ring is some(start) {
+      <Designer
+        id={none}
+        start={start}
+        is_locked={false}
+        on.save={(@chosen, @new_ring, @screen) = (value, none, :guide)}
+        on.close={@new_ring = none}
+      />
+    }
     <dialog.ConfirmDialog/>
     <toasts.ToastList/>
   </div>
 }
 
 view RingScreen(ring: Ring, job: Job) {
+  var is_designing = false
+  live is_started = saved.pylon.is_started(ring.id)
+
   <header>
     <hgroup><h1>{ring.name}</h1><p>{words.crew(ring.design)}</p></hgroup>
+    <button class="outlined" on.click={@is_designing = true}>
+      <Icon name={icons.drafting_compass}/>"Design"
+    </button>
     <tabs.Tabs
       id="screens"
       aria-label="Screens"
@@ -63,4 +101,14 @@ view RingScreen(ring: Ring, job: Job) {
       :record => <RecordSheet ring={ring} job={job}/>
     }
   </tabs.Panel>
+  if @is_designing {
+    <Designer
+      key={@is_started}
+      id={ring.id}
+      start={Draft.of(ring.name, ring.design)}
+      is_locked={@is_started}
+      on.save={@is_designing = false}
+      on.close={@is_designing = false}
+    />
+  }
 }

@@ -20,17 +20,17 @@ test "a double press counts once, and the step is still done after a reload" {
   expect tab.texts(css(".place")) == ["Pass 2 · step 6 of 10"]
 }
 
-test "the tower lists the rings from the top down, and a reload returns to the one being worked" {
+test "the tower lists the rings from the ground up, and a reload returns to the one being worked" {
   tab = open_tab("/")
   go_to_ring(tab, "Crossarm")
   do_steps(tab, 2)
   tab.reload()
   expect tab.texts(css("h1")) == ["Crossarm"]
-  expect tab.texts(css(".tower li")) == [
-    "Crossarm Pass 1, step 3 of 12",
-    "Upper joint Not started",
-    "Lower joint Pass 2, step 5 of 10",
+  expect tab.texts(css(".tower li:not(.add)")) == [
     "Base Finished",
+    "Lower joint Pass 2, step 5 of 10",
+    "Upper joint Not started",
+    "Crossarm Pass 1, step 3 of 12",
   ]
 }
 
@@ -44,7 +44,7 @@ test "a wrench that fails on one ring reopens its bolts on another, but not on a
     == ["Lower joint: bolts 1, 4, 5, and 9", "Crossarm: bolts 1 and 7"]
   tab.click("It failed")
   expect tab.texts(css(".tower small"))
-    == ["2 bolts to rework", "Not started", "4 bolts to rework", "Finished"]
+    == ["Finished", "4 bolts to rework", "Not started", "2 bolts to rework"]
   go_to_ring(tab, "Lower joint")
   expect drawn_as(tab, "reopened") == [1, 4, 5, 9]
   go_to_ring(tab, "Upper joint")

@@ -3,6 +3,7 @@ import storage
 import widgets/dialog
 import widgets/toasts
 import ./example
+import ./rules/design { Design }
 import ./rules/pylon as pylons { Entry, Ring }
 import ./rules/record { Check, Event, Work }
 import ./words
@@ -49,6 +50,19 @@ pub action undo(ring: Ring) {
   toasts.show("Taken back: {what}", duration: 3s)
   await sleep(double_press)
 }
+
+// Adds a ring if `id` is none. Returns the ring's id, or none if it couldn't be saved.
+pub fn save_ring(id: Int?, name: Str, design: Design) -> Int? {
+  ring = id else return @store.change(it => it.add_ring(name, design))
+  @store.change(it => it.revise_ring(ring, name, design)) catch _ {
+    say_out_of_date()
+    return none
+  }
+
+  ring
+}
+
+pub fn remove_ring(id: Int) { @store.change(it => it.remove_ring(id)) }
 
 fn log(ring: Int?, event: Event) {
   entry = Entry { at: Clock.now(), ring, event }

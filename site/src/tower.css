@@ -3,7 +3,7 @@
 ul {
   display: flex;
   flex: 1;
-  flex-direction: column;
+  flex-direction: column-reverse;
   justify-content: space-around;
   gap: .4rem;
   margin: -1px 0;
@@ -41,10 +41,12 @@ button {
 
 button:hover, button[aria-current] { background: var(--sheet) }
 button[aria-current] { border-color: var(--flange) }
+.add::before { display: none }
+.add button { display: flex; align-items: center; gap: .4rem; border: 1.5px dashed var(--tube) }
 small { display: block; color: var(--flange) }
 
 @media (max-width: 1040px) {
   .tower > :global(svg), li::before { display: none }
-  ul { flex-direction: row-reverse; flex-wrap: wrap-reverse; justify-content: start; margin: 0; padding: .6rem .75rem; background: none }
-  li { flex: 1 1 9rem; padding: 0 }
+  ul { flex-direction: row; justify-content: start; overflow-x: auto; margin: 0; padding: .6rem .75rem; background: none }
+  li { display: flex; flex: none; max-width: 14rem; padding: 0 }
 }

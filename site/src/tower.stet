@@ -1,14 +1,15 @@
 // The pylon from the side, with a button at each of its rings.
+import icons { Icon }
 import ./drawing/scenery { Head, Valley }
 import ./rules/job { Job }
 import ./saved
 import ./words
 
-pub view Tower(chosen: Int?, on.choose: Int) {
+pub view Tower(chosen: Int?, on.choose: Int, on.add) {
   <nav class="tower" aria-label="Rings">
     <Head/>
     <ul>
-      for (ring, job) in saved.jobs.reversed() key ring.id {
+      for (ring, job) in saved.jobs key ring.id {
         <li data-tone={tone(job)}>
           <button
             class="plain"
@@ -21,6 +22,9 @@ pub view Tower(chosen: Int?, on.choose: Int) {
           </button>
         </li>
       }
+      <li class="add">
+        <button class="plain" on.click={on.add()}><Icon name={icons.plus}/>"Add a ring"</button>
+      </li>
     </ul>
     <Valley/>
   </nav>

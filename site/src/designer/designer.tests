@@ -1,0 +1,88 @@
+import test_tabs { css, open_tab, wait }
+import ../visitor { banner, check, do_steps, open_ring }
+
+with test_tabs
+
+fn in_failed_steps(label: Str) -> Text { css("[data-cause=faulty_wrench] [aria-label='{label}']") }
+
+test "the guide follows a new design, down to its rework steps" {
+  tab = open_ring(8, 2)
+  tab.click("Add a ring")
+  tab.type("Name", "Top")
+  tab.type("Bolts", "10")
+  tab.type("Wrenches", "4")
+  expect tab.texts(css("dialog figcaption")) == [
+    "3 steps in each pass. The wrenches stay 2 or 3 bolts apart, and the last step needs only 2 of them.",
+  ]
+  tab.type(css(".counts select"), "Bolt tension, in kN")
+  tab.click("Add a pass")
+  tab.type("Force of pass 3", "1250")
+  tab.click("Remove pass 1")
+  tab.type(in_failed_steps("Instruction for step 1"), "Ease it off")
+  tab.type(in_failed_steps("Action for step 1"), "Tighten the bolt")
+  tab.type(in_failed_steps("Percentage for step 1"), "30")
+  tab.click("Save")
+
+  expect tab.texts(css("h1, hgroup p")) == ["Top", "10 bolts, 4 wrenches"]
+  expect tab.texts(css(".rounds li"))
+    == ["Pass 1 900 kN", "Pass 2 1,250 kN", "Final circuit 1 1,250 kN"]
+  do_steps(tab, 1)
+  check(tab, "D", "It failed")
+  check(tab, "D", "It passed")
+  expect banner(tab) == ["Redoing bolt 8 · step 1 of 2", "270 kN", "Ease it off"]
+}
+
+test "a design with a mistake says so, and can't be saved" {
+  tab = open_ring(8, 2)
+  tab.click("Design")
+  tab.type("Force of pass 2", "400")
+  expect tab.is_visible("Pass 2 needs more force than pass 1.") and tab.is_disabled("Save")
+  tab.press_in("Force of pass 2", "enter")
+  tab.type("Force of pass 2", "500")
+  tab.click(in_failed_steps("Remove step 2"))
+  expect tab.is_visible("The steps for a failed check have to leave it tightened to 100%.")
+}
+
+test "rework steps can be put in another order" {
+  tab = open_ring(8, 2)
+  tab.click("Design")
+  tab.focus(css("[data-cause=replaced_bolt] li:nth-child(5) > button"))
+  for key in ["space", "up", "space"] { tab.press(key) }
+  tab.click("Save")
+  tab.click(css(".plan [data-bolt='2']"))
+  expect tab.texts(css(".inserted li"))[3].starts_with("Bolt 3: Skip “Check the bolt after it”")
+}
+
+test "a half-filled form isn't lost to a stray Escape, and isn't saved by Cancel" {
+  tab = open_ring(8, 2)
+  tab.click("Design")
+  tab.type("Bolts", "16")
+  tab.press("escape")
+  tab.click("Keep editing")
+  expect tab.value("Bolts") == "16"
+  tab.click("Cancel")
+  tab.click("Discard")
+  expect tab.count(css("dialog")) == 0 and tab.is_visible("8 bolts, 2 wrenches")
+}
+
+test "once work begins, even in another tab, only the name can be changed" {
+  office = open_ring(8, 2)
+  office.click("Design")
+  office.type("Bolts", "16")
+  do_steps(open_tab("/"), 1)
+  expect office.is_disabled("Bolts") and office.value("Bolts") == "8"
+  office.type("Name", "Footing")
+  office.click("Save")
+  expect office.texts(css("h1")) == ["Footing"] and banner(office)[0] == "Pass 1 · step 2 of 4"
+}
+
+test "removing the last ring leads to designing a first one" {
+  tab = open_ring(8, 2)
+  do_steps(tab, 1)
+  tab.click("Design")
+  tab.click("Remove ring")
+  tab.click("Remove")
+  tab.click("Design the first ring")
+  tab.click("Save")
+  expect tab.texts(css("h1")) == ["Ring 1"] and banner(tab)[0] == "Pass 1 · step 1 of 12"
+}
