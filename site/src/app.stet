@@ -7,6 +7,7 @@ import widgets/toasts
 import ./designer/designer { Designer }
 import ./designer/draft { Draft }
 import ./guide/guide { Guide }
+import ./pylon_menu { PylonMenu, PylonNotice }
 import ./rules/design
 import ./rules/job { Job }
 import ./rules/pylon { Ring }
@@ -43,6 +44,7 @@ view Page() {
     <aside>
       <div class="brand-line">
         <div><small>"Pylon Bolt Guide"</small><b>{saved.pylon.name}</b></div>
+        <PylonMenu on.replace={(@chosen, @screen) = (saved.pylon.latest_ring(), :guide)}/>
       </div>
       <Tower
         chosen={@open.map(((ring, _)) => ring.id)}
@@ -51,6 +53,7 @@ view Page() {
       />
     </aside>
     <main>
+      <PylonNotice/>
       if @open is some((ring, job)) {
         <RingScreen key={ring.id} ring={ring} job={job}/>
       } else {

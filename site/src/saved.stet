@@ -4,18 +4,22 @@ import widgets/dialog
 import widgets/toasts
 import ./example
 import ./rules/design { Design }
-import ./rules/pylon as pylons { Entry, Ring }
+import ./rules/pylon as pylons { Entry, Pylon, Ring }
 import ./rules/record { Check, Event, Work }
 import ./words
 
 // A gloved finger can press twice, and the second press would tick off bolts that nobody has seen.
 const double_press = 400ms
 
+const storage_key = "pylon"
+
 var opened_at = Clock.now()
 
-live store = storage.slot("pylon", example.build(@opened_at), from_text: pylons.read, area: :unsent)
+live store =
+  storage.slot(storage_key, example.build(@opened_at), from_text: pylons.read, area: :unsent)
 
 pub live pylon = @store.value
+pub live is_unreadable = @store.is_unreadable
 pub live jobs = @pylon.rings.map(ring => (ring, @pylon.job(ring)))
 
 pub action record_work(ring: Int, work: Work) {
@@ -63,6 +67,12 @@ pub fn save_ring(id: Int?, name: Str, design: Design) -> Int? {
 }
 
 pub fn remove_ring(id: Int) { @store.change(it => it.remove_ring(id)) }
+
+pub fn rename(name: Str) { @store.change(it => it.name = name) }
+
+pub fn replace_pylon(pylon: Pylon) { @store.set(pylon) }
+
+pub fn raw_text() -> Text { Storage.get(:unsent, storage_key) else "" }
 
 fn log(ring: Int?, event: Event) {
   entry = Entry { at: Clock.now(), ring, event }

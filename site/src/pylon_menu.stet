@@ -1,0 +1,144 @@
+// What can be done to the pylon as a whole: naming it, starting afresh, and moving it as a file.
+import browser
+import icons { Icon }
+import json
+import unicode
+import uploads
+import widgets/dialog
+import widgets/menus
+import widgets/toasts
+import ./example
+import ./rules/pylon as pylons { Pylon }
+import ./saved
+
+type Question = rename | start_new | open_file
+
+var asking: Question? = none
+
+// `on.replace` says that another pylon has taken this one's place.
+pub view PylonMenu(on.replace) {
+  <menus.Menu class="ghost icon" aria-label="Pylon menu">
+    view label() { <Icon name={icons.ellipsis}/> }
+    <menus.MenuItem on.click={@asking = :rename}>"Rename…"</menus.MenuItem>
+    <menus.MenuItem on.click={download()}>"Download this pylon"</menus.MenuItem>
+    <menus.MenuItem on.click={@asking = :open_file}>"Open a pylon file…"</menus.MenuItem>
+    <menus.MenuItem on.click={@asking = :start_new}>"Start a new pylon…"</menus.MenuItem>
+  </menus.Menu>
+  match @asking {
+    some(:rename) => <NameDialog
+      title="Rename the pylon"
+      start={saved.pylon.name}
+      on.name={saved.rename(value)}
+    />
+    some(:start_new) => {
+      <NameDialog
+        title="Start a new pylon"
+        start=""
+        on.name={
+          saved.replace_pylon(Pylon(value))
+          on.replace()
+        }
+      >
+        <ReplaceWarning/>
+      </NameDialog>
+    }
+    some(:open_file) => <OpenDialog on.open={on.replace()}/>
+    none => {}
+  }
+}
+
+// Says when the pylon on the screen isn't the person's own.
+pub view PylonNotice() {
+  if saved.is_unreadable {
+    <p class="notice danger" role="alert">
+      <span>"The pylon that was saved in this browser is damaged, so this is the example."</span>
+      <button class="small outlined" on.click={download_damaged()}>
+        "Download the damaged copy"
+      </button>
+    </p>
+  } else if saved.pylon.name == example.name {
+    <p class="notice">
+      <span>
+        "This is an example, with made-up forces. Do a step, click a bolt to replace it, or fail a wrench."
+      </span>
+      <button class="small outlined" on.click={@asking = :start_new}>"Start your own pylon"</button>
+    </p>
+  }
+}
+
+fn download() {
+  Files.download(File([json.encode(saved.pylon)], "{saved.pylon.name}.json"))
+}
+
+fn download_damaged() {
+  Files.download(File([saved.raw_text()], "damaged pylon.json"))
+}
+
+view NameDialog(title: Str, start: Text, on.name: Text, children: view()) {
+  var typed = start
+  live name = unicode.trim(@typed)
+
+  <dialog.Dialog aria-label={title} on.close={@asking = none}>
+    <form
+      on.submit={
+        on.name(@name)
+        @asking = none
+      }
+    >
+      <h2>{title}</h2>
+      <label>
+        "Pylon name" <input autofocus placeholder="Red line, tower 14" value={edit @typed}/>
+      </label>
+      children()
+      <footer>
+        <button type="button" on.click={@asking = none}>"Cancel"</button>
+        <button class="primary" disabled={@name.is_empty()}>"Save"</button>
+      </footer>
+    </form>
+  </dialog.Dialog>
+}
+
+view ReplaceWarning() {
+  <p>
+    "This browser holds one pylon, so “{saved.pylon.name}” and its record will be erased. "
+    <button type="button" class="link" on.click={download()}>"Download it first"</button>
+  </p>
+}
+
+view OpenDialog(on.open) {
+  var problem = ""
+
+  action open(file: File) {
+    restart if running
+
+    text = await Files.read_text(file)
+    if pylons.read(text else "") is some(pylon) {
+      saved.replace_pylon(pylon)
+      toasts.show("Opened {pylon.name}", kind: :success)
+      await on.open()
+      @asking = none
+    } else {
+      @problem =
+        "That isn't a pylon file, or its record doesn't follow its design. Nothing was changed."
+    }
+  }
+
+  <dialog.Dialog aria-label="Open a pylon file" on.close={@asking = none}>
+    <div class="stack">
+      <h2>"Open a pylon file"</h2>
+      <ReplaceWarning/>
+      <p class="danger" role="alert">{@problem}</p>
+      <footer class="row">
+        <button class="end" on.click={@asking = none}>"Cancel"</button>
+        <uploads.FileButton
+          class="primary"
+          accept=".json"
+          multiple={false}
+          on.files={open(value.first() else return)}
+        >
+          "Choose a file"
+        </uploads.FileButton>
+      </footer>
+    </div>
+  </dialog.Dialog>
+}

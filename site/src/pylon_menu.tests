@@ -1,0 +1,55 @@
+import test_tabs { BrowserTab, css, open_tab }
+import ./visitor { banner, check, do_steps, drawn_as, open_ring, open_saved }
+
+with test_tabs
+
+fn choose(tab: BrowserTab, item: Str) {
+  tab.click("Pylon menu")
+  tab.click(item)
+}
+
+fn open_file(tab: BrowserTab, text: Str) {
+  tab.add_file("pylon.json", "application/json", text.bytes)
+  choose(tab, "Open a pylon file…")
+  tab.type(css("input[type=file]"), "pylon.json")
+}
+
+test "a new pylon takes the example's place, and can be renamed" {
+  tab = open_tab("/")
+  tab.click("Start your own pylon")
+  expect tab.is_disabled("Save")
+  tab.type("Pylon name", " Tower 14 ")
+  tab.click("Save")
+  expect tab.is_visible("This pylon has no rings yet")
+    and not tab.is_visible("Start your own pylon")
+  choose(tab, "Rename…")
+  expect tab.value("Pylon name") == "Tower 14"
+  tab.type("Pylon name", "Tower 15")
+  tab.click("Save")
+  tab.reload()
+  expect tab.texts(css(".brand-line b")) == ["Tower 15"]
+}
+
+test "a pylon is carried to another device in a file, with its rework" {
+  tab = open_ring(8, 2)
+  do_steps(tab, 2)
+  check(tab, "B", "It failed")
+  choose(tab, "Download this pylon")
+  phone = open_tab("/", browser: "phone")
+  open_file(phone, tab.downloads()[0].body.utf8_lossy())
+  expect drawn_as(phone, "reopened") == [5, 7] and banner(phone)[1] == "Stop work"
+}
+
+test "a file that isn't a pylon changes nothing" {
+  tab = open_ring(8, 2)
+  open_file(tab, "[1, 2]")
+  expect tab.has_text(css("dialog"), "Nothing was changed.")
+  tab.click("Cancel")
+  expect tab.texts(css("h1")) == ["Base"]
+}
+
+test "a damaged save is reported, and can be downloaded" {
+  tab = open_saved(`{"name": "Tower 14", "rings": [`)
+  tab.click("Download the damaged copy")
+  expect tab.downloads()[0].body.utf8_lossy() == `{"name": "Tower 14", "rings": [`
+}
