@@ -7,6 +7,7 @@ import ../rules/pylon { Ring }
 import ../saved
 import ../words
 import ./halt { Halt }
+import ./outlook { ReworkQueue, Summary }
 import ./replace { ReplaceDialog }
 import ./step { StepCard }
 import ./wrenches { CheckDialog, Wrenches }
@@ -38,6 +39,7 @@ pub view Guide(ring: Ring, job: Job) {
       } else {
         <Halt job={job} on.check={@asking = :check(value)}/>
       }
+      if job.is_settled() { <Summary job={job}/> } else { <ReworkQueue job={job}/> }
     </section>
     <figure class="overview">
       <Plan

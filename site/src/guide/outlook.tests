@@ -1,0 +1,25 @@
+import test_tabs { css, open_tab }
+import ../visitor { check, do_steps, go_to_ring, open_ring }
+
+with test_tabs
+
+test "the queue lists the reopened bolts in turn, and crosses off the steps of the first" {
+  tab = open_ring(8, 2)
+  do_steps(tab, 3)
+  expect tab.count(css(".queue")) == 0
+  check(tab, "A", "It failed")
+  check(tab, "A", "It passed")
+  tab.click(css(".plan [data-bolt='7']"))
+  tab.click("Replace it")
+  do_steps(tab, 3)
+  expect tab.texts(css(".queue .bolts li")) == ["3", "2", "7 new"]
+  expect tab.texts(css(".queue .done"))
+    == ["Bolt 3, by hand: Slacken the nut and inspect the thread"]
+  expect tab.texts(css(".queue [aria-current]")) == ["Bolt 3 at 400 N·m: Tighten it again"]
+}
+
+test "a finished ring sums up what it took" {
+  tab = open_tab("/")
+  go_to_ring(tab, "Base")
+  expect tab.texts(css(".stats dd")) == ["2", "1", "0"]
+}
