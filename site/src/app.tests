@@ -59,3 +59,22 @@ test "two tabs share one record" {
   check(first, "A", "It failed")
   expect drawn_as(second, "reopened") == [1, 3] and banner(second)[1] == "Stop work"
 }
+
+test "every screen fits a phone, even with the largest ring and crew" {
+  set_time_limit(120s)
+  tab = visitor.open_ring(120, 8)
+  tab.resize(360, 740)
+  do_steps(tab, 1)
+  for name in ["Order", "Record", "Guide"] {
+    tab.click(name)
+    expect not tab.overflows_horizontally(css("html"))
+  }
+
+  tab.click("Design")
+  expect not tab.overflows_horizontally(css("dialog"))
+}
+
+test "nothing that's pressed or typed breaks the page" {
+  set_time_limit(120s)
+  open_tab("/").run_random_steps(80)
+}

@@ -22,11 +22,15 @@ pub live pylon = @store.value
 pub live is_unreadable = @store.is_unreadable
 pub live jobs = @pylon.rings.map(ring => (ring, @pylon.job(ring)))
 
-pub action record_work(ring: Int, work: Work) {
-  skip if running
+// This runs for a moment after each entry, and no step is recorded or taken back meanwhile.
+action settle() {
+  restart if running
 
-  log(ring, :worked(work))
   await sleep(double_press)
+}
+
+pub fn record_work(ring: Int, work: Work) {
+  if not settle.running { log(ring, :worked(work)) }
 }
 
 pub fn record_check(check: Check) { log(none, :checked(check)) }
@@ -37,6 +41,7 @@ pub fn record_replacement(ring: Int, bolt: Size) { log(ring, :replaced(bolt)) }
 pub action undo(ring: Ring) {
   skip if running
 
+  if settle.running { return }
   entry = @pylon.undoable(ring) else return
   what = words.event(entry.event, ring.design)
   if entry.event is not :worked(_) {
@@ -52,7 +57,7 @@ pub action undo(ring: Ring) {
 
   @store.change(it => it.undo(ring.id, entry)) catch _ { return say_out_of_date() }
   toasts.show("Taken back: {what}", duration: 3s)
-  await sleep(double_press)
+  settle()
 }
 
 // Adds a ring if `id` is none. Returns the ring's id, or none if it couldn't be saved.
@@ -77,6 +82,7 @@ pub fn raw_text() -> Text { Storage.get(:unsent, storage_key) else "" }
 fn log(ring: Int?, event: Event) {
   entry = Entry { at: Clock.now(), ring, event }
   @store.change(it => it.add(entry)) catch _ { say_out_of_date() }
+  settle()
 }
 
 // The page offers only what the rules allow, so a refusal means that another tab got there first.

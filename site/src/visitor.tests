@@ -19,6 +19,7 @@ pub fn open_saved(text: Str) -> BrowserTab {
 }
 
 pub fn do_steps(tab: BrowserTab, steps: Int) {
+  wait(1s)
   for _ in 0..steps {
     tab.click(css("#done"))
     wait(1s)

@@ -9,7 +9,7 @@ import ../words
 import ./halt { Halt }
 import ./outlook { ReworkQueue, Summary }
 import ./replace { ReplaceDialog }
-import ./step { StepCard }
+import ./step { StepCard, ignore_held_enter }
 import ./wrenches { CheckDialog, Wrenches }
 
 type Question = check(wrench: Size) | replace(bolt: Size?)
@@ -25,6 +25,7 @@ pub view Guide(ring: Ring, job: Job) {
       <button
         class="outlined"
         disabled={saved.pylon.undoable(ring) is none}
+        on.keydown={ignore_held_enter(event)}
         on.click={saved.undo(ring)}
       >
         <Icon name={icons.undo_2}/>"Undo"

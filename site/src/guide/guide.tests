@@ -72,3 +72,35 @@ test "the final circuit is repeated until no nut moves" {
   do_steps(tab, 2)
   expect tab.texts(css("figcaption span")) == ["4 settled at 900 N·m"]
 }
+
+test "a ticked nut is still ticked after a look at the record" {
+  tab = open_ring(4, 2)
+  do_steps(tab, 4)
+  tab.click("Nut 1 moved")
+  tab.click("Record")
+  tab.click("Guide")
+  expect tab.is_checked("Nut 1 moved") and tab.texts(css("#done")) == ["1 nut moved"]
+}
+
+test "holding Enter does one step, and pressing it again does the next" {
+  tab = open_ring(8, 2)
+  tab.focus("Done")
+  tab.key_down("enter")
+  for _ in 0..3 {
+    test_tabs.wait(1s)
+    tab.key_repeat("enter")
+  }
+
+  tab.key_up("enter")
+  expect banner(tab)[0] == "Pass 1 · step 2 of 4"
+  tab.press("enter")
+  expect banner(tab)[0] == "Pass 1 · step 3 of 4"
+}
+
+test "a second press on a dialog's button doesn't land on the step behind it" {
+  tab = open_ring(8, 2)
+  tab.click("Check wrench A")
+  tab.click("It passed")
+  tab.click("Done")
+  expect banner(tab)[0] == "Pass 1 · step 1 of 4"
+}

@@ -26,10 +26,12 @@ test "clicking a bolt replaces it by the designer's steps, and then the pass goe
 test "a bolt that isn't on the ring can't be replaced" {
   tab = open_ring(8, 2)
   tab.click("Replace a bolt")
-  tab.type("Bolt number", each("", "0", "9", "-1"))
-  expect tab.is_disabled("Replace it")
-  tab.type("Bolt number", "8")
-  expect not tab.is_disabled("Replace it")
+  for typed in ["", "0", "9", "-1"] {
+    tab.type("Bolt number", "8")
+    expect not tab.is_disabled("Replace it")
+    tab.type("Bolt number", typed)
+    expect tab.is_disabled("Replace it")
+  }
 }
 
 test "a new bolt that no pass has reached isn't tightened out of turn" {

@@ -11,16 +11,23 @@ import ../saved
 import ../words
 import ./banner { Banner }
 
+// The nuts that have been ticked on each ring. They outlast a look at another screen, and are
+// ignored once their step has gone.
+var marks = Map<Int, Work>()
+
 pub view StepCard(ring: Ring, job: Job, step: Step, nuts: [Nut]) {
-  // The marks belong to the step that they were made in, and are ignored once it has gone.
-  var marks = Work { step }
-  live work = if @marks.step == step { @marks } else { Work { step } }
+  live work = if @marks.get(ring.id) is some(marked) and marked.step == step {
+    marked
+  } else {
+    Work { step }
+  }
+
   live is_circuit = step.purpose is :round(round) and job.design.is_circuit(round)
 
   fn mark(bolt: Size, has_moved: Bool) {
     var moved = @work.moved.filter(other => other != bolt)
     if has_moved { moved.push(bolt) }
-    @marks = Work { step, moved: moved.sorted() }
+    @marks[ring.id] = Work { step, moved: moved.sorted() }
   }
 
   <Banner
@@ -29,7 +36,12 @@ pub view StepCard(ring: Ring, job: Job, step: Step, nuts: [Nut]) {
     title={words.setting(step, job.design)}
     detail={instruction(job, step)}
   >
-    <button id="done" class="primary large" on.click={saved.record_work(ring.id, @work)}>
+    <button
+      id="done"
+      on.keydown={ignore_held_enter(event)}
+      class="primary large"
+      on.click={saved.record_work(ring.id, @work)}
+    >
       <Icon name={icons.check}/>
       if not @is_circuit {
         "Done"
@@ -62,6 +74,11 @@ pub view StepCard(ring: Ring, job: Job, step: Step, nuts: [Nut]) {
       <li class="resting">"Resting for this step: {words.wrenches(resting)}."</li>
     }
   </ul>
+}
+
+// A key that's held down would otherwise press its button again and again.
+pub fn ignore_held_enter(event: KeyEvent) {
+  if event.repeat and event.key == "Enter" { event.prevent_default() }
 }
 
 view Worker(job: Job, step: Step, turn: Turn, nuts: [Nut], children: view()) {
