@@ -38,7 +38,7 @@ test "a wrench that fails on one ring reopens its bolts on another, but not on a
   tab = open_tab("/")
   go_to_ring(tab, "Crossarm")
   do_steps(tab, 2)
-  expect tab.texts(css(".wrenches span")) == ["6 bolts wait on its next check"]
+  expect tab.texts(css(".wrenches span")) == ["6 bolts wait on its next check, 2 on this ring"]
   tab.click("Check wrench A")
   expect tab.texts(css(".stakes li"))
     == ["Lower joint: bolts 1, 4, 5, and 9", "Crossarm: bolts 1 and 7"]

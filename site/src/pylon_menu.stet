@@ -17,7 +17,7 @@ var asking: Question? = none
 
 // `on.replace` says that another pylon has taken this one's place.
 pub view PylonMenu(on.replace) {
-  <menus.Menu class="ghost icon" aria-label="Pylon menu">
+  <menus.Menu class="outlined icon" aria-label="Pylon menu">
     view label() { <Icon name={icons.ellipsis}/> }
     <menus.MenuItem on.click={@asking = :rename}>"Rename…"</menus.MenuItem>
     <menus.MenuItem on.click={download()}>"Download this pylon"</menus.MenuItem>

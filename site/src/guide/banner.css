@@ -1,8 +1,12 @@
+/* It stays in reach while a large crew scrolls by, and its button stays put under a thumb. */
 .banner {
+  position: sticky;
+  top: .25rem;
+  z-index: 1;
   --tone: var(--steel-dark);
   display: flex;
   flex-wrap: wrap;
-  align-items: center;
+  align-items: start;
   gap: .75rem 1rem;
   padding: .9rem 1.1rem;
   border: 2px solid var(--tone);
@@ -18,11 +22,9 @@
 .banner p { margin: 0 }
 .place { font-size: .875rem; font-weight: 600; color: var(--tone) }
 h2 { margin: .1rem 0; font-size: 2.5rem; line-height: 1.1; font-weight: 800; letter-spacing: -.02em }
-.banner :global(.large) { min-width: 9rem; min-height: 4rem; font-size: 1.0625rem }
+.banner :global(.large) { min-width: 9rem; min-height: 5.25rem; font-size: 1.0625rem }
 
 @media (max-width: 760px) {
-  /* The force and its button stay in reach while a large crew scrolls by. */
-  .banner { position: sticky; top: .25rem; z-index: 1 }
   .banner > div { flex-basis: 9rem }
   h2 { font-size: 1.875rem }
   .banner :global(.large) { min-width: 7rem }

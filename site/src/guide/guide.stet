@@ -46,7 +46,7 @@ pub view Guide(ring: Ring, job: Job) {
       <Plan
         pattern={job.pattern}
         nuts={@shown}
-        traced={job.steps_done}
+        traced={if job.is_settled() { job.pattern.steps.size } else { job.steps_done }}
         now={@step?.turns else []}
         on.pick={@asking = :replace(value)}
       />

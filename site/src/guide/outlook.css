@@ -9,3 +9,4 @@ li { margin: 0 }
 .steps { display: grid; gap: .2rem; margin: 0; padding-inline-start: 1.25rem; color: var(--muted-foreground); overflow-wrap: anywhere }
 .steps .done { text-decoration: line-through }
 .steps [aria-current] { color: var(--foreground); font-weight: 600 }
+.stats > div { padding: 0; border: 0 }

@@ -102,8 +102,7 @@ fn place(job: Job, step: Step) -> Text {
     }
     :rework(item) => {
       steps = job.design.steps_after(item.cause).size
-      more = if job.reworks.size > 1 { " · {job.reworks.size - 1} more to rework" } else { "" }
-      "{words.rework(item)} · step {item.done + 1} of {steps}{more}"
+      "{words.rework(item)} · step {item.done + 1} of {steps}"
     }
   }
 }

@@ -18,6 +18,7 @@ pub view Wrenches(job: Job, on.check: Size) {
     for wrench in 0..job.design.wrenches {
       letter = words.letter(wrench)
       unchecked = stakes(wrench).sum(((_, bolts)) => bolts.size)
+      elsewhere = unchecked - at_stake(job.record, wrench).size
       <li data-wrench={wrench}>
         <b>{letter}</b>
         if job.failed_wrenches.has(wrench) {
@@ -25,7 +26,9 @@ pub view Wrenches(job: Job, on.check: Size) {
         } else if unchecked == 0 {
           <span class="muted">"No bolts wait on a check"</span>
         } else {
-          <span>"{unchecked.with_noun("bolt waits", "bolts wait")} on its next check"</span>
+          <span>
+            "{unchecked.with_noun("bolt waits", "bolts wait")} on its next check{on_other_rings(elsewhere, unchecked)}"
+          </span>
         }
         <button class="outlined" aria-label="Check wrench {letter}" on.click={on.check(wrench)}>
           <Icon name={icons.gauge}/>"Check"
@@ -33,6 +36,16 @@ pub view Wrenches(job: Job, on.check: Size) {
       </li>
     }
   </ul>
+}
+
+fn on_other_rings(elsewhere: Int, all: Int) -> Text {
+  if elsewhere == 0 {
+    ""
+  } else if elsewhere == all {
+    ", not on this ring"
+  } else {
+    ", {all - elsewhere} on this ring"
+  }
 }
 
 pub view CheckDialog(wrench: Size, is_out: Bool, on.close) {

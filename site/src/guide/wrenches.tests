@@ -21,11 +21,8 @@ test "a failed check stops the crew, and then reopens just the bolts that it war
 
   tab.click("Check B")
   tab.click("It passed")
-  expect banner(tab) == [
-    "Redoing bolt 6 · step 1 of 2 · 2 more to rework",
-    "By hand",
-    "Slacken the nut and inspect the thread",
-  ]
+  expect banner(tab)
+    == ["Redoing bolt 6 · step 1 of 2", "By hand", "Slacken the nut and inspect the thread"]
   do_steps(tab, 1)
   expect banner(tab)[1] == "400 N·m" and tab.texts(css(".worker b")) == ["Wrench B"]
   do_steps(tab, 4)
