@@ -104,3 +104,14 @@ test "a second press on a dialog's button doesn't land on the step behind it" {
   tab.click("Done")
   expect banner(tab)[0] == "Pass 1 · step 1 of 4"
 }
+
+test "a worker is told to set their wrench when its force changes, or after it has been checked" {
+  tab = open_ring(5, 2)
+  expect tab.texts(css(".reset")) == ["Set to 400 N·m", "Set to 400 N·m"]
+  do_steps(tab, 1)
+  expect tab.texts(css(".reset")) == []
+  visitor.check(tab, "B", "It passed")
+  expect tab.texts(css(".worker:has(.reset) b")) == ["Wrench B"]
+  do_steps(tab, 2)
+  expect tab.texts(css(".reset")) == ["Set to 900 N·m", "Set to 900 N·m"]
+}

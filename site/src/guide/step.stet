@@ -55,6 +55,9 @@ pub view StepCard(ring: Ring, job: Job, step: Step, nuts: [Nut]) {
   <ul class="crew" aria-label="The crew">
     for turn in step.turns key turn.wrench {
       <Worker job={job} step={step} turn={turn} nuts={nuts}>
+        if step.force is some(force) and not saved.pylon.is_set_to(force, turn.wrench, ring.id) {
+          <strong class="reset">"Set to {words.force(force, job.design)}"</strong>
+        }
         if @is_circuit {
           <label class="moved">
             <input

@@ -81,6 +81,21 @@ pub fn Pylon.latest_ring(self) -> Int? {
 
 pub fn Pylon.is_started(self, id: Int) -> Bool { @log.any(entry => entry.ring == id) }
 
+// Whether the wrench was last used at this force on this ring. After a check it may be at any.
+pub fn Pylon.is_set_to(self, force: Int, wrench: Size, ring: Int) -> Bool {
+  for entry in reverse @log {
+    match entry.event {
+      :checked(check) if check.wrench == wrench => return false
+      :worked(work) if work.step.turns.any(turn => turn.wrench == wrench) => {
+        if work.step.force is some(last) { return entry.ring == ring and last == force }
+      }
+      else => {}
+    }
+  }
+
+  false
+}
+
 // Logs an entry, unless a ring that it concerns would refuse it.
 pub fn Pylon.add(edit self, entry: Entry) {
   claim if succeeds { @log == old @log + [entry] } else { @log == old @log }
