@@ -115,3 +115,23 @@ test "a worker is told to set their wrench when its force changes, or after it h
   do_steps(tab, 2)
   expect tab.texts(css(".reset")) == ["Set to 900 N·m", "Set to 900 N·m"]
 }
+
+test "the footpath comes from the side that the worker was on" {
+  tab = open_ring(12, 2)
+  do_steps(tab, 1)
+  expect tab.texts(css(".worker p"))[0] == "3 to your left from bolt 1"
+  path = tab.attribute(css(".worker[data-wrench='0'] .footpath polyline"), "points") else ""
+  starts_at = path.cut(',').0.to_float() else panic("that's a number")
+  expect starts_at > 100.0 and path.ends_with(" 0.0,67.0")
+}
+
+test "the plan points each wrench at its bolt, and traces the steps that are done" {
+  tab = open_ring(8, 2)
+  do_steps(tab, 1)
+  expect (tab.attribute(css(".plan .wrench[data-wrench='1']"), "style") else "").contains("270deg")
+  expect tab.attribute(css(".plan .trace polygon"), "points") == "0.0,-154.0 0.0,154.0"
+
+  // Wrench A has bolts 1 to 4, so its letter is between bolts 2 and 3.
+  expect number(tab, css(".plan .arc[data-wrench='0'] text"), "x").round() == 235.0
+  expect number(tab, css(".plan .arc[data-wrench='0'] text"), "y").round() == -97.0
+}
