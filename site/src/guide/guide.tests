@@ -135,3 +135,10 @@ test "the plan points each wrench at its bolt, and traces the steps that are don
   expect number(tab, css(".plan .arc[data-wrench='0'] text"), "x").round() == 235.0
   expect number(tab, css(".plan .arc[data-wrench='0'] text"), "y").round() == -97.0
 }
+
+test "a worker sees the same nuts done as the plan does" {
+  tab = open_ring(8, 2)
+  do_steps(tab, 1)
+  expect tab.count(css(".worker[data-wrench='0'] [data-nut=visited]")) == 2
+  expect tab.count(css(".worker[data-wrench='0'] [data-nut=loose]")) == 6
+}

@@ -47,3 +47,14 @@ test "a new ring's record says that it's empty" {
   tab.click("Record")
   expect tab.is_visible("Nothing has been done to this ring yet.")
 }
+
+test "a failed check keeps its list of bolts, and rework that's done is no longer to do" {
+  tab = open_ring(4, 2)
+  do_steps(tab, 1)
+  check(tab, "A", "It failed")
+  check(tab, "A", "It passed")
+  do_steps(tab, 1)
+  tab.click("Record")
+  expect tab.texts(css("tbody td:nth-child(6)"))
+    == ["To do", "Done", "Good", "Reopened bolt 1", "Done"]
+}
