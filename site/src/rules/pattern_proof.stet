@@ -146,12 +146,13 @@ proof fn visited_once(
   claim steps.sum(turns => turns_on(turns, bolt)) == 1
 
   own = group_of(bolt, bolts, wrenches)
-  place_exists(bolt, bolts, wrenches)
   prove every i, group in groups { turns_on(steps[i], bolt) == Int(group == own) } by {
     one_group(bolt, group, bolts, wrenches)
   }
 
   sum_of_marks(groups, steps, bolt, own)
   once_in_range(range_list(0, bolts.ceil_div(wrenches)), own)
+
+  // Putting the groups in crisscross order doesn't change how often the bolt's own group comes.
   permutation_count_of(groups, range_list(0, bolts.ceil_div(wrenches)), own)
 }

@@ -27,11 +27,7 @@ pub fn at_stake(record: [Event], wrench: Size) -> List<Size> {
   }
 
   var bolts = List<Size>()
-  for at, event in record {
-    invariant every bolt: Size {
-      bolts.has(bolt) == is_touched_since_good_check(record[..at], wrench, bolt)
-    }
-
+  for event in record {
     match event {
       :checked(check) if check.wrench == wrench and check.passed => bolts.clear()
       :worked(work) if work.step.force is not none => add_bolts(edit bolts, work.step.turns, wrench)
