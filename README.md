@@ -49,8 +49,8 @@ These hold for every design and every sequence of events. The claims are in site
   separate model of the bolts.
 - Undo, saving, files, and all that the page shows: drawings, directions, counts and the record.
 
-A design is checked whenever one is made or read. Its forces have to rise, and its rework has to end
-with the bolt at its whole force.
+A design is checked whenever one is made or read. Its forces have to rise, and the last tightening
+in its rework has to be to the bolt's whole force.
 
 ## Where the brief was silent
 
@@ -59,6 +59,7 @@ with the bolt at its whole force.
   end of the pass. It's evenly spaced too, and the other wrenches rest.
 - **One crew has one set of wrenches.** Wrench A is the same tool on every ring, so its failure can
   reopen bolts on several. A wrench that has never been checked answers for all that it has touched.
+  A rework step that's done by hand doesn't count as a touch.
 - **The whole crew stops** while a wrench is out, since the rest wouldn't be evenly spaced.
 - **Rework goes one bolt at a time,** so that only one nut is slack. Its force is a share of what
   that bolt had reached. A bolt that no pass has reached stays hand tight, and a neighbor that's
@@ -66,7 +67,7 @@ with the bolt at its whole force.
 - **Bolts count clockwise from above.** Left and right are for a worker who stands outside the ring
   and faces it, so they'd be swapped on a flange that's bolted from inside.
 - **Undo erases** a ring's last entry, so the record is a working log and isn't tamper-proof. A
-  check can't be undone once anything has been recorded after it.
+  check can't be undone while any ring has an entry after it.
 - **Done ignores a press** within 0.4 seconds of the last entry, so a double press can't skip a step.
 
 ## The code
