@@ -2,7 +2,12 @@
 // one never jumps the queue, so that only one nut is slack at a time.
 import ./record { Rework }
 
-pub fn reopened(bolt: Size) -> Rework { Rework { bolt, cause: :faulty_wrench } }
+pub fn reopened(bolt: Size) -> Rework {
+  // The claims about a failed check rest on this.
+  claim result.bolt == bolt and result.cause == :faulty_wrench and result.done == 0
+
+  Rework { bolt, cause: :faulty_wrench }
+}
 
 // Puts each of these bolts at the start of its steps. One that's already waiting keeps its place.
 pub fn reopen(edit queue: List<Rework>, bolts: [Size]) {
