@@ -86,3 +86,17 @@ test "removing the last ring leads to designing a first one" {
   tab.click("Save")
   expect tab.texts(css("h1")) == ["Ring 1"] and banner(tab)[0] == "Pass 1 · step 1 of 12"
 }
+
+test "removing a ring doesn't put a failed wrench back to work on another" {
+  tab = open_ring(8, 2)
+  do_steps(tab, 2)
+  tab.click("Add a ring")
+  tab.click("Save")
+  do_steps(tab, 1)
+  check(tab, "B", "It failed")
+  tab.click("Design")
+  tab.click("Remove ring")
+  tab.click("Remove")
+  expect tab.texts(css("h1")) == ["Base"]
+  expect banner(tab)[1] == "Stop work" and visitor.drawn_as(tab, "reopened") == [5, 7]
+}

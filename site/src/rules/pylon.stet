@@ -5,6 +5,8 @@ import ./design { Design }
 import ./job { Job }
 import ./record { Check, Event }
 
+part pylon_proof
+
 pub type Refusal = no_such_ring | already_started | cannot_undo
 
 pub data Ring { key id: Int, name: Text, design: Design }
@@ -27,6 +29,8 @@ pub type Pylon {
   claim every entry in @log {
     if entry.ring is some(id) { id < @next_id }
   }
+  // Only Undo takes a wrench check out of the log.
+  claim every method except [undo] { checks_in(@log).starts_with(checks_in(old @log)) }
 
 pub Pylon is Json
 
@@ -42,8 +46,19 @@ pub fn read(text: Str) -> Pylon? {
   pylon
 }
 
+// A ring's record has its own entries, and every check of a wrench that it uses.
+pub spec fn belongs_to(entry: Entry, ring: Ring) -> Bool {
+  entry.ring == ring.id or (entry.event is :checked(check) and check.wrench < ring.design.wrenches)
+}
+
+pub spec fn record_of(log: [Entry], ring: Ring) -> [Event] {
+  log.filter(entry => belongs_to(entry, ring)).map(entry => entry.event)
+}
+
+pub spec fn checks_in(log: [Entry]) -> [Entry] { log.filter(entry => entry.event is :checked(_)) }
+
 pub fn Entry.concerns(self, ring: Ring) -> Bool {
-  claim if @event is :checked(check) { result == (check.wrench < ring.design.wrenches) }
+  claim result == belongs_to(self, ring)
 
   match @event {
     :checked(check) => check.wrench < ring.design.wrenches
@@ -52,12 +67,14 @@ pub fn Entry.concerns(self, ring: Ring) -> Bool {
 }
 
 pub fn Pylon.entries_of(self, ring: Ring) -> List<Entry> {
+  claim result == @log.filter(entry => belongs_to(entry, ring))
+
   @log.filter(entry => entry.concerns(ring))
 }
 
 fn Pylon.replay(self, ring: Ring) -> Job {
   claim if succeeds {
-    result.design == ring.design and result.record == @entries_of(ring).map(entry => entry.event)
+    result.design == ring.design and result.record == record_of(@log, ring)
   }
 
   var job = Job(ring.design)
@@ -66,8 +83,7 @@ fn Pylon.replay(self, ring: Ring) -> Job {
 }
 
 pub fn Pylon.job(self, ring: Ring) -> Job {
-  claim result.design == ring.design
-    and result.record == @entries_of(ring).map(entry => entry.event)
+  claim result.design == ring.design and result.record == record_of(@log, ring)
 
   @replay(ring) catch _ { panic("the log has only what its rings accepted") }
 }
@@ -149,6 +165,19 @@ pub fn Pylon.revise_ring(edit self, id: Int, name: Str, design: Design) {
 }
 
 pub fn Pylon.remove_ring(edit self, id: Int) {
+  claim @rings == (old @rings).filter(ring => ring.id != id)
+  claim @log == (old @log).filter(entry => entry.ring != id)
+
+  // No other ring loses an entry, and so none loses its rework or gets a failed wrench back.
+  claim every ring in @rings { record_of(@log, ring) == record_of(old @log, ring) }
+
   @rings.retain(ring => ring.id != id)
+  proof checks_ignore_removal(@log, id)
+  prove every ring in @rings {
+    record_of(@log.filter(entry => entry.ring != id), ring) == record_of(@log, ring)
+  } by {
+    record_ignores_removal(@log, id, ring)
+  }
+
   @log.retain(entry => entry.ring != id)
 }

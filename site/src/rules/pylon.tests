@@ -50,6 +50,27 @@ test "a ring that has been started can be renamed, but not redesigned" {
   expect pylon.rings.map(ring => "{ring.name} {ring.design.bolts}") == ["Base 8", "Top 24"]
 }
 
+test "removing a ring leaves the others their checks, their rework and their failed wrenches" {
+  var pylon = two_rings()
+  work_on(edit pylon, 2, 1)
+  work_on(edit pylon, 1, 1)
+  check(edit pylon, 1, true)
+  work_on(edit pylon, 1, 1)
+  check(edit pylon, 1, false)
+  pylon.remove_ring(2)
+  expect pylon.rings.map(ring => ring.name) == ["Low"]
+  expect pylon.log.map(entry => entry.ring) == [some(1), none, some(1), none]
+  expect waiting(job_of(pylon, 1)) == [6] and job_of(pylon, 1).next_step() is none
+}
+
+test "a failed wrench is still out after every ring that used it has gone" {
+  var pylon = two_rings()
+  check(edit pylon, 2, false)
+  pylon.remove_ring(2)
+  id = pylon.add_ring("New", Design { ..design.sample(), wrenches: 3 })
+  expect job_of(pylon, id).failed_wrenches == [2]
+}
+
 test "a saved pylon reads back, unless its log has been tampered with" {
   var pylon = two_rings()
   work_on(edit pylon, 1, 2)
