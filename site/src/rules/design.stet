@@ -67,6 +67,7 @@ pub fn restores_force(steps: [ReworkStep]) -> Bool {
 pub fn stays_on_bolt(steps: [ReworkStep]) -> Bool { steps.all(step => step.action.shift == 0) }
 
 pub fn Design.steps_after(self, cause: Cause) -> [ReworkStep] {
+  claim result == if cause == :replaced_bolt { @after_replacement } else { @after_failed_check }
   claim result.size > 0
 
   match cause {

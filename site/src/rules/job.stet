@@ -1,9 +1,9 @@
 // The work on one ring: what has been done, and what the crew has to do next.
-import ./design { Design, Force, share_of }
+import ./design { Cause, Design, Force, share_of }
 import ./pattern { Pattern, Turn, turns_on }
 import ./record {
   Check, Event, Rework, Step, Work, at_stake, has_failed_since_good_check, has_moved_in,
-  is_touched_since_good_check, visits,
+  is_touched_since_good_check, steps_owed, visits,
 }
 import ./rework
 
@@ -53,6 +53,18 @@ pub type Job {
   claim every wrench: Size {
     @failed_wrenches.has(wrench) == has_failed_since_good_check(@record, wrench)
   }
+  // The rework that's waiting is exactly what the record says is owed.
+  claim every item in @reworks {
+    steps_owed(@record, @design, item.bolt, item.cause)
+      == @design.steps_after(item.cause).size - item.done
+  }
+  claim every bolt: Size {
+    every cause: Cause {
+      steps_owed(@record, @design, bolt, cause) == 0
+        or any item in @reworks { item.bolt == bolt and item.cause == cause }
+    }
+  }
+  claim rework.is_orderly(@reworks)
   // Nothing names a bolt or a rework step that isn't there.
   claim every item in @reworks {
     item.bolt < @design.bolts and item.done < @design.steps_after(item.cause).size
@@ -76,6 +88,13 @@ pub fn Job.is_settled(self) -> Bool {
     @round > @design.forces.size
       and every bolt in 0..@design.bolts { visits(@record, @round - 1, bolt) == 1 }
       and every event in @record { not has_moved_in(event, @round - 1) }
+  }
+
+  // Every bolt that was reopened has had all of its steps.
+  claim if result {
+    every bolt: Size {
+      every cause: Cause { steps_owed(@record, @design, bolt, cause) == 0 }
+    }
   }
 
   @reworks.is_empty() and @steps_done == 0 and @quiet_steps >= @pattern.steps.size
@@ -121,6 +140,13 @@ pub fn Job.next_step(self) -> Step? {
   // Nothing is tightened beyond the force of the round that's under way, even in rework.
   claim if result?.force is some(force) { force <= @design.force_in(@round) }
 
+  // No pass or circuit goes on while any bolt is owed a step of rework.
+  claim if result is some(step) and step.purpose is :round(_) {
+    every bolt: Size {
+      every cause: Cause { steps_owed(@record, @design, bolt, cause) == 0 }
+    }
+  }
+
   // Wrenches that work together are evenly spaced.
   claim if result is some(step) {
     pattern.is_balanced(step.turns, @design.bolts, @design.wrenches)
@@ -163,10 +189,46 @@ pub fn Job.force_reached(self, bolt: Int) -> Force? {
   @design.force_in(@round - 1)
 }
 
+// The next step can be recorded, and so can a replacement or a check at any time.
+pub spec fn Job.accepts(self, event: Event) -> Bool {
+  match event {
+    :worked(work) => @next_step() == work.step and every bolt in work.moved {
+      any turn in work.step.turns { turn.bolt == bolt }
+    }
+    :replaced(bolt) => bolt < @design.bolts
+    :checked(check) => check.wrench < @design.wrenches
+  }
+}
+
 // Adds an event to the record, or refuses it and changes nothing.
 pub fn Job.add(edit self, event: Event) {
   claim if succeeds { @record == old @record + [event] } else { identical(self, old self) }
   claim @design == old @design
+  claim succeeds == (old self).accepts(event)
+
+  // A failed check starts the rework of exactly the bolts that the wrench has touched since its
+  // last good check, and a good check changes no rework at all.
+  claim if succeeds and event is :checked(check) {
+    every item: Rework {
+      is_at_stake = is_touched_since_good_check(old @record, check.wrench, item.bolt)
+      if is_at_stake and not check.passed and item.cause == :faulty_wrench {
+        @reworks.has(item) == (item.done == 0)
+      } else {
+        @reworks.has(item) == (old @reworks).has(item)
+      }
+    }
+  }
+
+  // A new bolt starts its own rework, and leaves every other bolt's as it was.
+  claim if succeeds and event is :replaced(bolt) {
+    every item: Rework {
+      if item.bolt == bolt {
+        @reworks.has(item) == (item.cause == :replaced_bolt and item.done == 0)
+      } else {
+        @reworks.has(item) == (old @reworks).has(item)
+      }
+    }
+  }
 
   match event {
     :worked(work) => @add_work(work)
@@ -209,7 +271,6 @@ fn Job.add_work(edit self, work: Work) {
 
 fn Job.add_replacement(edit self, bolt: Size) {
   claim succeeds == (bolt < @design.bolts)
-  claim if succeeds { @reworks.has(Rework { bolt, cause: :replaced_bolt }) }
 
   if bolt >= @design.bolts { fail Refusal.no_such_bolt }
   @record.push(:replaced(bolt))
@@ -219,22 +280,6 @@ fn Job.add_replacement(edit self, bolt: Size) {
 fn Job.add_check(edit self, check: Check) {
   claim succeeds == (check.wrench < @design.wrenches)
   claim if check.passed { @reworks == old @reworks }
-
-  // A failure reopens every bolt that the wrench has touched since its last good check.
-  claim if succeeds and not check.passed {
-    every bolt: Size {
-      if is_touched_since_good_check(old @record, check.wrench, bolt) {
-        @reworks.has(rework.reopened(bolt))
-      }
-    }
-  }
-
-  // For every other bolt, the rework is just what it was.
-  claim every item: Rework {
-    if not is_touched_since_good_check(old @record, check.wrench, item.bolt) {
-      @reworks.has(item) == (old @reworks).has(item)
-    }
-  }
 
   if check.wrench >= @design.wrenches { fail Refusal.no_such_wrench }
   @failed_wrenches.retain(wrench => wrench != check.wrench)

@@ -1,7 +1,7 @@
 // The record of a ring is a list of events, and all else is worked out from that. The spec
 // functions here read a record directly, so that a job's claims are about what was really done.
 import json { Json }
-import ./design { Cause, Force }
+import ./design { Cause, Design, Force }
 import ./pattern { Turn, turns_on }
 
 // A bolt that has been reopened, and how many of the designer's steps for it are done.
@@ -73,6 +73,33 @@ pub spec fn touches(event: Event, wrench: Int, bolt: Int) -> Bool {
   event is :worked(work)
     and work.step.force is not none
     and any turn in work.step.turns { turn.wrench == wrench and turn.bolt == bolt }
+}
+
+// How many of the designer's steps for this cause a bolt still needs. Reopening it starts them
+// afresh, and they go only by being done, or when a new bolt takes the old one's place.
+pub spec fn steps_owed(record: [Event], design: Design, bolt: Int, cause: Cause) -> Int {
+  last = record.last() else return 0
+  before = record[..record.size - 1]
+  if reopens(before, last, bolt, cause) { return design.steps_after(cause).size }
+  if last is :replaced(replaced) and replaced == bolt { return 0 }
+  steps_owed(before, design, bolt, cause) - Int(is_rework_of(last, bolt, cause))
+}
+
+pub spec fn reopens(before: [Event], event: Event, bolt: Int, cause: Cause) -> Bool {
+  match event {
+    :replaced(replaced) => cause == :replaced_bolt and replaced == bolt
+    :checked(check) => cause == :faulty_wrench
+      and not check.passed
+      and is_touched_since_good_check(before, check.wrench, bolt)
+    :worked(_) => false
+  }
+}
+
+pub spec fn is_rework_of(event: Event, bolt: Int, cause: Cause) -> Bool {
+  event is :worked(work)
+    and work.step.purpose is :rework(item)
+    and item.bolt == bolt
+    and item.cause == cause
 }
 
 // How many times a bolt has been visited in one pass or circuit.

@@ -2,6 +2,15 @@
 // one never jumps the queue, so that only one nut is slack at a time.
 import ./record { Rework }
 
+// No bolt waits twice for the same cause, and only the first can be partway through its steps.
+pub spec fn is_orderly(queue: [Rework]) -> Bool {
+  every i, item in queue {
+    (i == 0 or item.done == 0) and every j, other in queue {
+      i == j or other.bolt != item.bolt or other.cause != item.cause
+    }
+  }
+}
+
 pub fn reopened(bolt: Size) -> Rework {
   // The claims about a failed check rest on this.
   claim result.bolt == bolt and result.cause == :faulty_wrench and result.done == 0
@@ -11,6 +20,7 @@ pub fn reopened(bolt: Size) -> Rework {
 
 // Puts each of these bolts at the start of its steps. One that's already waiting keeps its place.
 pub fn reopen(edit queue: List<Rework>, bolts: [Size]) {
+  claim if is_orderly(old queue) { is_orderly(queue) }
   claim every bolt in bolts { queue.has(reopened(bolt)) }
   claim every item in queue {
     (old queue).has(item) or (bolts.has(item.bolt) and item == reopened(item.bolt))
@@ -30,6 +40,11 @@ pub fn reopen(edit queue: List<Rework>, bolts: [Size]) {
 
 // A new bolt takes the place of any rework that the old one was waiting for.
 pub fn replace_bolt(edit queue: List<Rework>, bolt: Size) {
+  claim if is_orderly(old queue) { is_orderly(queue) }
+  claim every item in queue {
+    item.bolt != bolt or item == Rework { bolt, cause: :replaced_bolt }
+  }
+
   claim queue.has(Rework { bolt, cause: :replaced_bolt })
   claim every item in queue {
     (old queue).has(item) or item == Rework { bolt, cause: :replaced_bolt }
