@@ -60,7 +60,16 @@ pub fn is_rising(forces: [Force]) -> Bool {
 
 // Whether the last use of the wrench on the bolt itself brings it all the way back.
 pub fn restores_force(steps: [ReworkStep]) -> Bool {
+  claim result == any i, step in steps {
+    step.action == :tighten and step.percent == 100 and not has_tightening(steps, i + 1)
+  }
+
   steps.last_where(step => step.action == :tighten) is some(last) and last.percent == 100
+}
+
+// Whether the bolt itself is tightened in a step at or after this one.
+pub spec fn has_tightening(steps: [ReworkStep], from: Int) -> Bool {
+  any i, step in steps { i >= from and step.action == :tighten }
 }
 
 // A failed check reopens only what the wrench touched, so its steps leave the neighbors alone.
@@ -88,6 +97,7 @@ pub fn Design.force_in(self, round: Size) -> Force {
 
 // Rounds up, so that a share is never nothing.
 pub fn share_of(force: Force, percent: Percent) -> Force {
+  claim 100 * (result - 1) < force * percent <= 100 * result
   claim result <= force
   claim if percent == 100 { result == force }
 

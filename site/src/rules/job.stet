@@ -1,9 +1,9 @@
 // The work on one ring: what has been done, and what the crew has to do next.
-import ./design { Cause, Design, Force, share_of }
+import ./design { Cause, Design, Force, has_tightening, share_of }
 import ./pattern { Pattern, Turn, turns_on }
 import ./record {
-  Check, Event, Rework, Step, Work, at_stake, has_failed_since_good_check, has_moved_in,
-  is_touched_since_good_check, steps_owed, visits,
+  Check, Event, Rework, Step, Work, at_stake, force_due, force_held, has_failed_since_good_check,
+  has_moved_in, is_touched_since_good_check, steps_owed, visits,
 }
 import ./rework
 
@@ -65,6 +65,21 @@ pub type Job {
     }
   }
   claim rework.is_orderly(@reworks)
+  // Each bolt holds the force of the last pass to visit it, or has a step to come that restores it.
+  claim every bolt in 0..@design.bolts {
+    force_held(@record, bolt) == force_due(@record, bolt) or any item in @reworks {
+      item.bolt == bolt and has_tightening(@design.steps_after(item.cause), item.done)
+    }
+  }
+  claim every bolt in 0..@design.bolts {
+    if visits(@record, @round, bolt) > 0 {
+      force_due(@record, bolt) == @design.force_in(@round)
+    } else if @round > 0 {
+      force_due(@record, bolt) == @design.force_in(@round - 1)
+    } else {
+      force_due(@record, bolt) is none and force_held(@record, bolt) is none
+    }
+  }
   // Nothing names a bolt or a rework step that isn't there.
   claim every item in @reworks {
     item.bolt < @design.bolts and item.done < @design.steps_after(item.cause).size
@@ -90,7 +105,11 @@ pub fn Job.is_settled(self) -> Bool {
       and every event in @record { not has_moved_in(event, @round - 1) }
   }
 
-  // Every bolt that was reopened has had all of its steps.
+  // Every bolt holds the last force, and each one that was reopened has had all of its steps.
+  claim if result {
+    every bolt in 0..@design.bolts { force_held(@record, bolt) == @design.forces.last() }
+  }
+
   claim if result {
     every bolt: Size {
       every cause: Cause { steps_owed(@record, @design, bolt, cause) == 0 }
@@ -147,6 +166,24 @@ pub fn Job.next_step(self) -> Step? {
     }
   }
 
+  // By then each of them has been tightened again, to the force that it had reached.
+  claim if result is some(step) and step.purpose is :round(_) {
+    every bolt in 0..@design.bolts { force_held(@record, bolt) == force_due(@record, bolt) }
+  }
+
+  // No wrench is put on a bolt that's waiting to be replaced, except to fit the new one.
+  claim if result is some(step) and step.force is not none {
+    every turn in step.turns {
+      steps_owed(@record, @design, turn.bolt, :replaced_bolt) == 0
+        or (step.purpose is :rework(item)
+          and item.bolt == turn.bolt
+          and item.cause == :replaced_bolt)
+    }
+  }
+
+  // Rework is done from the front of the queue, by the designer's steps.
+  claim if result is some(step) and @reworks.first() is some(item) { step == @rework_step(item) }
+
   // Wrenches that work together are evenly spaced.
   claim if result is some(step) {
     pattern.is_balanced(step.turns, @design.bolts, @design.wrenches)
@@ -167,6 +204,23 @@ pub fn Job.rework_step(self, item: Rework) -> Step {
   require item.bolt < @design.bolts and item.done < @design.steps_after(item.cause).size
   claim if item.cause == :faulty_wrench { result.turns.all(turn => turn.bolt == item.bolt) }
 
+  spec wanted = @design.steps_after(item.cause)[item.done]
+  spec target = match wanted.action {
+    :by_hand | :tighten => item.bolt
+    :tighten_previous => if item.bolt == 0 { @design.bolts - 1 } else { item.bolt - 1 }
+    :tighten_next => if item.bolt == @design.bolts - 1 { 0 } else { item.bolt + 1 }
+  }
+
+  claim result.purpose == :rework(item) and result.turns.size == 1
+  claim result.turns[0].bolt == target
+  claim if wanted.action != :by_hand
+      and (target == item.bolt or not @reworks.has(Rework { bolt: target, cause: :replaced_bolt }))
+      and force_due(@record, target) is some(due) {
+    result.force == share_of(due, wanted.percent)
+  } else {
+    result.force is none
+  }
+
   planned = @design.steps_after(item.cause)[item.done]
   bolt = (item.bolt + planned.action.shift).floor_mod(@design.bolts)
   is_unfit = bolt != item.bolt and @reworks.has(Rework { bolt, cause: :replaced_bolt })
@@ -184,6 +238,8 @@ pub fn Job.is_visited_this_round(self, bolt: Int) -> Bool {
 
 // The force of the last pass that visited the bolt.
 pub fn Job.force_reached(self, bolt: Int) -> Force? {
+  claim if 0 <= bolt < @design.bolts { result == force_due(@record, bolt) }
+
   if @is_visited_this_round(bolt) { return @design.force_in(@round) }
   if @round == 0 { return none }
   @design.force_in(@round - 1)

@@ -102,6 +102,37 @@ pub spec fn is_rework_of(event: Event, bolt: Int, cause: Cause) -> Bool {
     and item.cause == cause
 }
 
+// The force of the last pass or circuit that visited the bolt.
+pub spec fn force_due(record: [Event], bolt: Int) -> Force? {
+  last = record.last() else return none
+  if last is :worked(work) and work.step.purpose is :round(_) and is_on(work.step, bolt) {
+    return work.step.force
+  }
+
+  force_due(record[..record.size - 1], bolt)
+}
+
+// The force that the bolt can be trusted to have. It loses that when it's replaced, or its wrench
+// fails. Being tried as a neighbor of another bolt doesn't count.
+pub spec fn force_held(record: [Event], bolt: Int) -> Force? {
+  last = record.last() else return none
+  before = record[..record.size - 1]
+  if reopens(before, last, bolt, :replaced_bolt) or reopens(before, last, bolt, :faulty_wrench) {
+    return none
+  }
+
+  if last is :worked(work) and tightens(work.step, bolt) { return work.step.force }
+  force_held(before, bolt)
+}
+
+pub spec fn tightens(step: Step, bolt: Int) -> Bool {
+  step.force is not none
+    and is_on(step, bolt)
+    and if step.purpose is :rework(item) { item.bolt == bolt }
+}
+
+pub spec fn is_on(step: Step, bolt: Int) -> Bool { turns_on(step.turns, bolt) > 0 }
+
 // How many times a bolt has been visited in one pass or circuit.
 pub spec fn visits(record: [Event], round: Int, bolt: Int) -> Int {
   record.sum(event => visits_by(event, round, bolt))

@@ -2,11 +2,13 @@
 // one never jumps the queue, so that only one nut is slack at a time.
 import ./record { Rework }
 
-// No bolt waits twice for the same cause, and only the first can be partway through its steps.
+// Only the first bolt can be partway through its steps. One that waits twice is replaced first.
 pub spec fn is_orderly(queue: [Rework]) -> Bool {
   every i, item in queue {
-    (i == 0 or item.done == 0) and every j, other in queue {
-      i == j or other.bolt != item.bolt or other.cause != item.cause
+    (i == 0 or item.done == 0) and every j, later in queue {
+      if j > i and later.bolt == item.bolt {
+        item.cause == :replaced_bolt and later.cause == :faulty_wrench
+      }
     }
   }
 }
