@@ -3,7 +3,7 @@ import ./design { Cause, Design, Force, has_tightening, share_of }
 import ./pattern { Pattern, Turn, turns_on }
 import ./record {
   Check, Event, Rework, Step, Work, at_stake, force_due, force_held, has_failed_since_good_check,
-  has_moved_in, is_touched_since_good_check, steps_owed, visits,
+  has_moved_in, is_touched_since_good_check, quiet_run, steps_owed, visits,
 }
 import ./rework
 
@@ -37,6 +37,7 @@ pub type Job {
     }
   }
   // The quiet steps go back no further than the first circuit, or the last nut that moved.
+  claim @quiet_steps == quiet_run(@record, @design)
   claim if @round <= @design.forces.size { @quiet_steps <= @steps_done }
   claim if @round < @design.forces.size { @quiet_steps == 0 }
   claim every event in @record {
@@ -80,15 +81,18 @@ pub type Job {
       force_due(@record, bolt) is none and force_held(@record, bolt) is none
     }
   }
-  // Nothing names a bolt or a rework step that isn't there.
+  // No rework names a bolt or a step that isn't there.
   claim every item in @reworks {
     item.bolt < @design.bolts and item.done < @design.steps_after(item.cause).size
   }
+  // Each step that was recorded had this ring's bolts and wrenches, evenly spaced.
   claim every event in @record {
     if event is :worked(work) {
-      every turn in work.step.turns { turn.bolt < @design.bolts }
+      pattern.is_balanced(work.step.turns, @design.bolts, @design.wrenches)
     }
   }
+  // The record only grows, and its design never changes.
+  claim every method { @record.starts_with(old @record) and @design == old @design }
 
 pub fn Job.new(take design: Design) -> Job {
   claim result.design == design and result.record.is_empty()
@@ -104,6 +108,12 @@ pub fn Job.is_settled(self) -> Bool {
       and every bolt in 0..@design.bolts { visits(@record, @round - 1, bolt) == 1 }
       and every event in @record { not has_moved_in(event, @round - 1) }
   }
+
+  // A circuit with rework in it doesn't count, and one that's quiet is never repeated.
+  claim result
+    == (@reworks.is_empty()
+      and @steps_done == 0
+      and quiet_run(@record, @design) >= @design.bolts.ceil_div(@design.wrenches))
 
   // Every bolt holds the last force, and each one that was reopened has had all of its steps.
   claim if result {

@@ -133,6 +133,15 @@ pub spec fn tightens(step: Step, bolt: Int) -> Bool {
 
 pub spec fn is_on(step: Step, bolt: Int) -> Bool { turns_on(step.turns, bolt) > 0 }
 
+// How many steps in a row, at the end of the record, were of a final circuit and moved no nut.
+pub spec fn quiet_run(record: [Event], design: Design) -> Int {
+  last = record.last() else return 0
+  earlier = quiet_run(record[..record.size - 1], design)
+  :worked(work) = last else return earlier
+  is_in_circuit = work.step.purpose is :round(round) and round >= design.forces.size
+  if is_in_circuit and work.moved.is_empty() { earlier + 1 } else { 0 }
+}
+
 // How many times a bolt has been visited in one pass or circuit.
 pub spec fn visits(record: [Event], round: Int, bolt: Int) -> Int {
   record.sum(event => visits_by(event, round, bolt))
