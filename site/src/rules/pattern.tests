@@ -1,3 +1,5 @@
+import crc
+
 // The bolts of each step, numbered from 1 as they are on the flange.
 fn numbers(bolts: BoltCount, wrenches: WrenchCount) -> List<List<Int>> {
   Pattern(bolts, wrenches).steps.map(turns => turns.map(turn => turn.bolt + 1))
@@ -43,4 +45,16 @@ test "every ring is covered once, evenly, with each wrench on its own arc" {
       expect turns.all(turn => turn.wrench == pattern.wrench_for(turn.bolt))
     }
   }
+}
+
+// A saved log names each of its steps, so a ring whose order changed could no longer be opened.
+test "every ring keeps the order that it had in the first release" {
+  var checksum: u32 = 0
+  for wrenches in 1..=8 {
+    for bolts in max(3, wrenches)..=120 {
+      checksum = crc.crc32(checksum, json.encode(Pattern(bolts, wrenches).steps))
+    }
+  }
+
+  expect checksum == 24_312_963
 }

@@ -79,6 +79,31 @@ test "a saved pylon reads back, unless its log has been tampered with" {
   expect read(saved.replace(`"bolt":6`, `"bolt":7`)) is none
 }
 
+// The first release wrote this. A change that can't replay it would lose the pylons that crews
+// have.
+const first_release: Str = embed "samples/first_release.json"
+
+test "a pylon from the first release is read, and written back, as it was" {
+  pylon = read(first_release) else panic("it can't be read")
+  expect json.encode(pylon) == first_release.replace("\n", "")
+
+  // Wrench 1 was sent to bolt 5 too, but with no force, since no pass had reached it.
+  expect waiting(job_of(pylon, 1)) == [4, 6] and waiting(job_of(pylon, 2)) == [2, 3]
+}
+
+test "a file is refused if its rings could be mixed up, or its work wasn't the guide's" {
+  (was, now) = each(
+    (`"id":2`, `"id":1`),
+    (`"next_id":4`, `"next_id":2`),
+    (`"ring":2`, `"ring":4`),
+    (`"ring":2`, `"ring":1`),
+    (`"force":70`, `"force":71`),
+    (`"replaced":4`, `"replaced":8`),
+    (`"passed":false`, `"passed":true`),
+  )
+  expect first_release.contains(was) and read(first_release.replace(was, now)) is none
+}
+
 // What a person might do next. Work comes in runs, so that rings get finished too.
 type Act =
   | work(is_high: Bool, steps: u8)
