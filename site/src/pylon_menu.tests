@@ -48,6 +48,15 @@ test "a file that isn't a pylon changes nothing" {
   expect tab.texts(css("h1")) == ["Base"]
 }
 
+test "a save whose log doesn't follow its design is reported too" {
+  tab = open_ring(8, 2)
+  do_steps(tab, 1)
+  choose(tab, "Download this pylon")
+  tab.store(:unsent, "pylon", tab.downloads()[0].body.utf8_lossy().replace(`"bolt":4`, `"bolt":5`))
+  tab.reload()
+  expect tab.is_visible("Download the damaged copy")
+}
+
 test "a damaged save is reported, and can be downloaded" {
   tab = open_saved(`{"name": "Tower 14", "rings": [`)
   tab.click("Download the damaged copy")

@@ -4,6 +4,7 @@ import json { Json }
 import ./design { Design }
 import ./job { Job }
 import ./record { Check, Event }
+import ./replay { can_follow, is_replayable, job_after, job_from }
 
 part pylon_proof
 
@@ -29,15 +30,32 @@ pub type Pylon {
   claim every entry in @log {
     if entry.ring is some(id) { id < @next_id }
   }
+  // Whatever is logged, undone, revised or removed, each ring's record can still be replayed.
+  claim every method {
+    if is_sound(old @rings, old @log) { is_sound(@rings, @log) }
+  }
   // Only Undo takes a wrench check out of the log.
   claim every method except [undo] { checks_in(@log).starts_with(checks_in(old @log)) }
 
 pub Pylon is Json
 
-pub fn Pylon.new(name: Str) -> Pylon { Pylon { name } }
+pub spec fn is_sound(rings: [Ring], log: [Entry]) -> Bool {
+  every ring in rings { is_replayable(ring.design, record_of(log, ring)) }
+}
+
+pub fn Pylon.new(name: Str) -> Pylon {
+  claim result.rings.is_empty() and result.log.is_empty() and is_sound(result.rings, result.log)
+
+  Pylon { name }
+}
 
 // Gives none for a pylon whose log the guide couldn't have written, as after an edit by hand.
 pub fn read(text: Str) -> Pylon? {
+  claim if result is some(found) { is_sound(found.rings, found.log) }
+  claim if json.try_decode<Pylon>(text) is some(found) and is_sound(found.rings, found.log) {
+    result == found
+  }
+
   pylon = try json.try_decode<Pylon>(text)
   for ring in pylon.rings {
     _ = pylon.replay(ring) catch _ { return none }
@@ -53,6 +71,10 @@ pub spec fn belongs_to(entry: Entry, ring: Ring) -> Bool {
 
 pub spec fn record_of(log: [Entry], ring: Ring) -> [Event] {
   log.filter(entry => belongs_to(entry, ring)).map(entry => entry.event)
+}
+
+pub spec fn is_last_of(log: [Entry], at: Int, ring: Ring) -> Bool {
+  every later, entry in log { later <= at or not belongs_to(entry, ring) }
 }
 
 pub spec fn checks_in(log: [Entry]) -> [Entry] { log.filter(entry => entry.event is :checked(_)) }
@@ -73,19 +95,22 @@ pub fn Pylon.entries_of(self, ring: Ring) -> List<Entry> {
 }
 
 fn Pylon.replay(self, ring: Ring) -> Job {
-  claim if succeeds {
-    result.design == ring.design and result.record == record_of(@log, ring)
-  }
+  claim succeeds == is_replayable(ring.design, record_of(@log, ring))
+  claim if is_sound(@rings, @log) and @rings.has(ring) { succeeds }
+  claim if succeeds { job_after(ring.design, record_of(@log, ring)) == result }
 
-  var job = Job(ring.design)
-  for entry in @entries_of(ring) { job.add(entry.event) }
-  job
+  job_from(ring.design, @entries_of(ring).map(entry => entry.event))
 }
 
 pub fn Pylon.job(self, ring: Ring) -> Job {
   claim result.design == ring.design and result.record == record_of(@log, ring)
+  claim job_after(ring.design, record_of(@log, ring)) == result
 
-  @replay(ring) catch _ { panic("the log has only what its rings accepted") }
+  @replay(ring) catch _ {
+    // No pylon that was made or read here gets this far with one of its own rings.
+    prove not (is_sound(@rings, @log) and @rings.has(ring))
+    panic("the log has only what its rings accepted")
+  }
 }
 
 pub fn Pylon.ring(self, id: Int) -> read Ring? { @rings.first_where(ring => ring.id == id) }
@@ -95,7 +120,11 @@ pub fn Pylon.latest_ring(self) -> Int? {
   @log.last_where(entry => entry.ring is not none)?.ring else @rings.first()?.id
 }
 
-pub fn Pylon.is_started(self, id: Int) -> Bool { @log.any(entry => entry.ring == id) }
+pub fn Pylon.is_started(self, id: Int) -> Bool {
+  claim result == any entry in @log { entry.ring == id }
+
+  @log.any(entry => entry.ring == id)
+}
 
 // Whether the wrench was last used at this force on this ring. After a check it may be at any.
 pub fn Pylon.is_set_to(self, force: Int, wrench: Size, ring: Int) -> Bool {
@@ -115,12 +144,27 @@ pub fn Pylon.is_set_to(self, force: Int, wrench: Size, ring: Int) -> Bool {
 // Logs an entry, unless a ring that it concerns would refuse it.
 pub fn Pylon.add(edit self, entry: Entry) {
   claim if succeeds { @log == old @log + [entry] } else { @log == old @log }
+  claim @rings == old @rings
+  claim succeeds
+    == (@rings.any(ring => belongs_to(entry, ring)) and every ring in @rings {
+      if belongs_to(entry, ring) {
+        can_follow(ring.design, record_of(old @log, ring), entry.event)
+      }
+    })
 
   concerned = @rings.filter(ring => entry.concerns(ring))
   if concerned.is_empty() { fail Refusal.no_such_ring }
-  for ring in concerned {
+  for at, ring in concerned {
+    invariant every asked in concerned[..at] {
+      can_follow(asked.design, record_of(@log, asked), entry.event)
+    }
+
     var job = @job(ring)
     job.add(entry.event)
+  }
+
+  prove if is_sound(@rings, @log) { is_sound(@rings, @log + [entry]) } by {
+    sound_after_add(@rings, @log, entry)
   }
 
   @log.push(entry)
@@ -138,14 +182,36 @@ pub fn Pylon.undoable(self, ring: Ring) -> Entry? { @log[try @undo_position(ring
 
 // `seen` is the entry that the person was shown, so that they can't take back a different one.
 pub fn Pylon.undo(edit self, id: Int, seen: Entry) {
+  claim if fails { identical(self, old self) } else { @rings == old @rings }
+
+  // It takes out just the entry that was seen, and no ring that had it has gone on from it.
+  claim if succeeds {
+    any at, entry in old @log {
+      entry == seen and @log == (old @log)[..at] + (old @log)[at + 1..] and every ring in @rings {
+        not belongs_to(entry, ring) or is_last_of(old @log, at, ring)
+      }
+    }
+  }
+
   ring = @ring(id) else fail Refusal.no_such_ring
   position = @undo_position(ring) else fail Refusal.cannot_undo
   if @log[position] != seen { fail Refusal.cannot_undo }
+  prove every other in @rings {
+    if is_replayable(other.design, record_of(@log, other)) {
+      is_replayable(other.design, record_of(@log[..position] + @log[position + 1..], other))
+    }
+  } by {
+    replayable_after_undo(@log, position, other)
+  }
+
   _ = @log.remove(position)
 }
 
 // Adds a ring at the top, and returns its id.
 pub fn Pylon.add_ring(edit self, name: Str, take design: Design) -> Int {
+  claim @rings == old @rings + [Ring { id: result, name, design }]
+  claim @log == old @log and not @is_started(result)
+
   @rings.push(Ring { id: @next_id, name, design })
   @next_id += 1
   @next_id - 1
@@ -157,7 +223,10 @@ pub fn Pylon.revise_ring(edit self, id: Int, name: Str, design: Design) {
     if (old self).is_started(ring.id) { @rings[i].design == ring.design }
   }
 
-  claim @rings.size == old @rings.size
+  claim @log == old @log and @rings.size == old @rings.size
+  claim every i, ring in old @rings {
+    @rings[i] == if succeeds and ring.id == id { Ring { id, name, design } } else { ring }
+  }
 
   position = @rings.find_where(ring => ring.id == id) else fail Refusal.no_such_ring
   if @is_started(id) and @rings[position].design != design { fail Refusal.already_started }

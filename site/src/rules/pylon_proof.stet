@@ -13,3 +13,55 @@ proof fn checks_ignore_removal(log: [Entry], id: Int) {
 
   if log.size > 0 { checks_ignore_removal(log[..log.size - 1], id) }
 }
+
+proof fn one_more_event(design: Design, record: [Event], event: Event) {
+  claim is_replayable(design, record + [event])
+    == (is_replayable(design, record) and can_follow(design, record, event))
+
+  prove (record + [event])[..record.size] == record
+  prove every at in 0..record.size { (record + [event])[..at] == record[..at] }
+}
+
+proof fn sound_after_add(rings: [Ring], log: [Entry], entry: Entry) {
+  require is_sound(rings, log)
+  require every ring in rings {
+    if belongs_to(entry, ring) { can_follow(ring.design, record_of(log, ring), entry.event) }
+  }
+
+  claim is_sound(rings, log + [entry])
+
+  prove every ring in rings { is_replayable(ring.design, record_of(log + [entry], ring)) } by {
+    record_grows(log, entry, ring)
+    one_more_event(ring.design, record_of(log, ring), entry.event)
+  }
+}
+
+proof fn record_grows(log: [Entry], entry: Entry, ring: Ring) {
+  claim record_of(log + [entry], ring)
+    == if belongs_to(entry, ring) {
+      record_of(log, ring) + [entry.event]
+    } else {
+      record_of(log, ring)
+    }
+}
+
+proof fn record_splits(first: [Entry], second: [Entry], ring: Ring) {
+  claim record_of(first + second, ring) == record_of(first, ring) + record_of(second, ring)
+}
+
+// Taking out a ring's last entry leaves the start of its record, which it had accepted already.
+proof fn replayable_after_undo(log: [Entry], at: Int, ring: Ring) {
+  require 0 <= at < log.size and is_replayable(ring.design, record_of(log, ring))
+  require not belongs_to(log[at], ring) or is_last_of(log, at, ring)
+  claim is_replayable(ring.design, record_of(log[..at] + log[at + 1..], ring))
+
+  prove log == (log[..at] + [log[at]]) + log[at + 1..]
+
+  record_splits(log[..at] + [log[at]], log[at + 1..], ring)
+  record_splits(log[..at], log[at + 1..], ring)
+  record_grows(log[..at], log[at], ring)
+  if belongs_to(log[at], ring) {
+    prove record_of(log[at + 1..], ring).size == 0
+    one_more_event(ring.design, record_of(log[..at], ring), log[at].event)
+  }
+}
