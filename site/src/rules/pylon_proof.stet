@@ -36,7 +36,7 @@ proof fn sound_after_add(rings: [Ring], log: [Entry], entry: Entry) {
   }
 }
 
-proof fn record_grows(log: [Entry], entry: Entry, ring: Ring) {
+pub proof fn record_grows(log: [Entry], entry: Entry, ring: Ring) {
   claim record_of(log + [entry], ring)
     == if belongs_to(entry, ring) {
       record_of(log, ring) + [entry.event]

@@ -1,0 +1,91 @@
+// What a wrench check does to a whole pylon. These claims read the shared log itself, so they don't
+// rely on how each ring's record is picked out of it.
+import ./pylon { Entry, Pylon, Ring, record_of }
+import ./record {
+  Check, Rework, has_failed_since_good_check, is_check, is_touched_since_good_check, touches,
+}
+
+// A failed check starts the rework of exactly the bolts that the wrench has touched since its last
+// good check, on whichever ring they are. No other rework changes, and a good check changes none.
+pub proof fn reopens_exactly(
+  before: Pylon,
+  after: Pylon,
+  entry: Entry,
+  check: Check,
+  ring: Ring,
+  item: Rework,
+) {
+  require after.log == before.log + [entry] and entry.event == :checked(check)
+
+  spec is_reopened = not check.passed
+    and item.cause == :faulty_wrench
+    and is_at_stake(before.log, ring.id, check.wrench, item.bolt)
+  claim if before.job(ring) returns was {
+    if after.job(ring) returns now {
+      now.reworks.has(item) == if is_reopened { item.done == 0 } else { was.reworks.has(item) }
+    }
+  }
+
+  pylon.record_grows(before.log, entry, ring)
+  stakes_agree(before.log, ring, check.wrench, item.bolt)
+}
+
+// A wrench that has failed gets no step on any ring, until it passes a check.
+pub proof fn failed_wrench_rests(it: Pylon, ring: Ring) {
+  claim if it.job(ring) returns job {
+    if job.next_step() is some(step) {
+      every turn in step.turns { not is_out(it.log, turn.wrench) }
+    }
+  }
+
+  prove every wrench in 0..ring.design.wrenches {
+    is_out(it.log, wrench) == has_failed_since_good_check(record_of(it.log, ring), wrench)
+  } by {
+    failures_agree(it.log, ring, wrench)
+  }
+}
+
+// A finished ring has no bolt that a later failed check could reopen.
+pub proof fn finished_ring_is_covered(it: Pylon, ring: Ring, wrench: Size, bolt: Size) {
+  claim if it.job(ring) returns job {
+    if job.is_finished() { not is_at_stake(it.log, ring.id, wrench, bolt) }
+  }
+
+  stakes_agree(it.log, ring, wrench, bolt)
+}
+
+pub spec fn is_at_stake(log: [Entry], ring: Int, wrench: Int, bolt: Int) -> Bool {
+  any at, entry in log {
+    entry.ring == ring and touches(entry.event, wrench, bolt) and not passes_after(log, at, wrench)
+  }
+}
+
+pub spec fn is_out(log: [Entry], wrench: Int) -> Bool {
+  any at, entry in log {
+    is_check(entry.event, wrench, false) and not passes_after(log, at, wrench)
+  }
+}
+
+spec fn passes_after(log: [Entry], at: Int, wrench: Int) -> Bool {
+  any later, entry in log { later > at and is_check(entry.event, wrench, true) }
+}
+
+proof fn stakes_agree(log: [Entry], ring: Ring, wrench: Int, bolt: Int) {
+  claim if wrench < ring.design.wrenches {
+    is_at_stake(log, ring.id, wrench, bolt)
+      == is_touched_since_good_check(record_of(log, ring), wrench, bolt)
+  }
+
+  claim if is_at_stake(log, ring.id, wrench, bolt) {
+    any event in record_of(log, ring) { touches(event, wrench, bolt) }
+  }
+
+  if log.size > 0 { stakes_agree(log[..log.size - 1], ring, wrench, bolt) }
+}
+
+proof fn failures_agree(log: [Entry], ring: Ring, wrench: Int) {
+  require wrench < ring.design.wrenches
+  claim is_out(log, wrench) == has_failed_since_good_check(record_of(log, ring), wrench)
+
+  if log.size > 0 { failures_agree(log[..log.size - 1], ring, wrench) }
+}
