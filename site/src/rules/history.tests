@@ -1,0 +1,265 @@
+// Generated histories of a whole pylon, with generated designs, beside a plain model. The model has
+// its own rings and its own log, and works out the state of the steel from those alone.
+import json
+import ./crew { job_of }
+import ./design { Action, Cause, Design, Percent, ReworkStep }
+import ./job { Job }
+import ./pattern { WrenchCount }
+import ./pylon as pylons { Entry, Pylon, Refusal, Ring }
+import ./record { Check, Event, Step, Work }
+
+type Planned = (Action, Percent)
+type Steps = List<Planned> where it.size <= 3
+
+// Small rings get finished, and have bolts that are reopened more than once.
+data Sketch {
+  spare_bolts: u8,
+  wrenches: WrenchCount,
+  passes: u8,
+  before_tightening: Steps,
+  after_tightening: Steps,
+}
+
+type Act =
+  | work(ring: u8, steps: u8)
+  | move_nut(ring: u8)
+  | replace(ring: u8, bolt: u8)
+  | check(wrench: u8, passed: Bool)
+  | swap_wrench(wrench: u8)
+  | undo(ring: u8, times: u8)
+  | add_ring(Sketch)
+  | revise_ring(ring: u8, Sketch)
+  | remove_ring(ring: u8)
+
+type Acts = List<Act> where it.size <= 40
+
+fn design_of(sketch: Sketch) -> Design {
+  planned = sketch.before_tightening
+    + [(Action.tighten, 100)]
+    + sketch.after_tightening.filter(((action, _)) => action != :tighten)
+  steps = planned.map(((action, percent)) => ReworkStep { instruction: "Do it", action, percent })
+  Design {
+    bolts: max(3, sketch.wrenches) + sketch.spare_bolts % 7,
+    wrenches: sketch.wrenches,
+    unit: :bar,
+    forces: List.filled_by(1 + sketch.passes % 3, pass => 7 + 100 * pass),
+    after_replacement: steps,
+    after_failed_check: steps.filter(step => step.action is :by_hand | :tighten),
+  }
+}
+
+data Model { rings: List<Ring> = [], log: List<Entry> = [] }
+
+data Bolt {
+  force: Int = 0,
+  pass_force: Int = 0,
+  turned_by: Set<Int> = Set(),
+  for_replacement: List<ReworkStep> = [],
+  for_check: List<ReworkStep> = [],
+}
+
+data Steel { bolts: List<Bolt>, failed_wrenches: Set<Int> = Set() }
+
+fn steel_of(model: Model, ring: Ring) -> Steel {
+  var steel = Steel { bolts: List.filled(ring.design.bolts, Bolt {}) }
+  for entry in model.log {
+    match entry.event {
+      :checked(check) => steel.check(check, ring.design)
+      _ if entry.ring != ring.id => {}
+      :replaced(number) => {
+        edit bolt = steel.bolts[number]
+        (bolt.force, bolt.for_replacement, bolt.for_check) = (0, ring.design.after_replacement, [])
+      }
+      :worked(work) => steel.work(work.step)
+    }
+  }
+
+  steel
+}
+
+fn Steel.check(edit self, check: Check, design: Design) {
+  if check.passed {
+    _ = @failed_wrenches.swap_remove(check.wrench)
+    for edit bolt in @bolts { _ = bolt.turned_by.swap_remove(check.wrench) }
+    return
+  }
+
+  if check.wrench < design.wrenches { @failed_wrenches.add(check.wrench) }
+  for edit bolt in @bolts {
+    if bolt.turned_by.has(check.wrench) {
+      (bolt.force, bolt.for_check) = (0, design.after_failed_check)
+    }
+  }
+}
+
+fn Steel.work(edit self, step: Step) {
+  expect @failed_wrenches.is_empty()
+  if step.force is not none {
+    for turn in step.turns { @bolts[turn.bolt].turned_by.add(turn.wrench) }
+  }
+
+  :rework(item) = step.purpose else {
+    expect @bolts.all(bolt => bolt.force == bolt.pass_force and not bolt.is_waiting())
+    force = step.force else panic("a pass has a force")
+    for turn in step.turns {
+      (@bolts[turn.bolt].force, @bolts[turn.bolt].pass_force) = (force, force)
+    }
+
+    return
+  }
+
+  planned = match item.cause {
+    :replaced_bolt => @bolts[item.bolt].for_replacement.remove(0)
+    :faulty_wrench => @bolts[item.bolt].for_check.remove(0)
+  }
+
+  away = Int(planned.action == :tighten_next) - Int(planned.action == :tighten_previous)
+  target = (item.bolt + away + @bolts.size) % @bolts.size
+  is_unfit = away != 0 and not @bolts[target].for_replacement.is_empty()
+  force = if planned.action == :by_hand or is_unfit {
+    0
+  } else {
+    (@bolts[target].pass_force * planned.percent + 99) / 100
+  }
+
+  expect crew.bolts_of(step) == [target] and (step.force else 0) == force
+  if planned.action == :tighten { @bolts[target].force = force }
+}
+
+fn Bolt.is_waiting(self) -> Bool { @for_replacement.size + @for_check.size > 0 }
+
+fn steps_left(job: Job, bolt: Int, cause: Cause) -> Int {
+  job.reworks
+    .filter(item => item.bolt == bolt and item.cause == cause)
+    .sum(item => job.design.steps_after(cause).size - item.done)
+}
+
+fn expect_agreement(pylon: Pylon, model: Model) {
+  expect pylon.rings == model.rings and pylon.log == model.log
+  for ring in model.rings {
+    (job, steel) = (pylon.job(ring), steel_of(model, ring))
+    expect job.failed_wrenches.map(wrench => Int(wrench)).sorted()
+      == steel.failed_wrenches.keys().sorted()
+    for number, bolt in steel.bolts {
+      expect steps_left(job, number, :replaced_bolt) == bolt.for_replacement.size
+      expect steps_left(job, number, :faulty_wrench) == bolt.for_check.size
+      if job.is_finished() {
+        expect bolt.force == ring.design.forces.last() and bolt.turned_by.is_empty()
+      }
+    }
+  }
+}
+
+data Site { pylon: Pylon, model: Model = Model {} }
+
+fn Site.pick(self, ring: u8) -> Ring? { @model.rings.get(ring % max(@model.rings.size, 1)) }
+
+fn Site.log(edit self, ring: Int?, event: Event) {
+  entry = Entry { at: Moment.from_ms(@model.log.size), ring, event }
+  @pylon.add(entry)
+  @model.log.push(entry)
+}
+
+fn Site.work(edit self, id: Int, moves_nut: Bool = false) -> Bool {
+  step = job_of(@pylon, id).next_step() else return false
+  moved: List<Size> = if moves_nut { [step.turns[0].bolt] } else { [] }
+  @log(id, :worked(Work { step, moved }))
+  true
+}
+
+fn Site.wrenches(self) -> Int {
+  @model.rings.map(ring => Int(ring.design.wrenches)).max() else 0
+}
+
+fn Site.check(edit self, wrench: Int, passed: Bool) {
+  if @wrenches() > 0 {
+    @log(none, :checked(Check { wrench: wrench % @wrenches(), passed }))
+  }
+}
+
+fn Site.undo(edit self, ring: Ring) {
+  found = @model.log.find_last_where(entry => match entry.event {
+    :checked(check) => check.wrench < ring.design.wrenches
+    else => entry.ring == ring.id
+  })
+
+  at = found else {
+    expect @pylon.undoable(ring) is none
+    return
+  }
+
+  entry = copy @model.log[at]
+  if entry.event is :checked(_) and at + 1 < @model.log.size {
+    expect @pylon.undoable(ring) is none
+    expect @pylon.undo(ring.id, entry) fails Refusal.cannot_undo
+  } else {
+    expect @pylon.undoable(ring) == entry
+    @pylon.undo(ring.id, entry)
+    _ = @model.log.remove(at)
+  }
+}
+
+fn Site.revise(edit self, ring: Ring, design: Design) {
+  if design != ring.design and @model.log.any(entry => entry.ring == ring.id) {
+    expect @pylon.revise_ring(ring.id, "Revised", design) fails Refusal.already_started
+    return
+  }
+
+  @pylon.revise_ring(ring.id, "Revised", design)
+  for edit it in @model.rings {
+    if it.id == ring.id { it = Ring { id: ring.id, name: "Revised", design } }
+  }
+}
+
+fn Site.act(edit self, act: Act) {
+  match act {
+    :work(ring, steps) => for _ in 0..=steps % 10 { _ = @work(@pick(ring)?.id else return) }
+    :move_nut(ring) => _ = @work(@pick(ring)?.id else return, moves_nut: true)
+    :replace(ring, bolt) => if @pick(ring) is some(it) {
+      @log(it.id, :replaced(bolt % it.design.bolts))
+    }
+    :check(wrench, passed) => @check(wrench, passed)
+
+    // A failure stops all work, so most have to be followed by a good check.
+    :swap_wrench(wrench) => for passed in [false, true] { @check(wrench, passed) }
+    :undo(ring, times) => for _ in 0..=times % 3 { @undo(@pick(ring) else return) }
+    :add_ring(sketch) => {
+      design = design_of(sketch)
+      @model.rings.push(Ring { id: @pylon.add_ring("Added", design), name: "Added", design })
+    }
+    :revise_ring(ring, sketch) => @revise(@pick(ring) else return, design_of(sketch))
+    :remove_ring(ring) => if @pick(ring) is some(it) {
+      @pylon.remove_ring(it.id)
+      @model.rings.retain(other => other.id != it.id)
+      @model.log.retain(entry => entry.ring != it.id)
+    }
+  }
+}
+
+test "through any changes to any designs, a pylon agrees with the model, and can be saved and finished" (
+  first: Sketch,
+  second: Sketch,
+  acts: Acts,
+) {
+  set_time_limit(120s)
+  var site = Site { pylon: Pylon("Test") }
+  for act in [Act.add_ring(first), :add_ring(second), :work(0, 2), :work(1, 2)] + acts {
+    site.act(act)
+    expect_agreement(site.pylon, site.model)
+  }
+
+  expect pylons.read(json.encode(site.pylon)) == site.pylon
+
+  for wrench in 0..8 { site.check(wrench, true) }
+  for ring in copy site.model.rings {
+    // With no more trouble, what's left is the rework, the passes and at most two circuits.
+    rework =
+      steel_of(site.model, ring).bolts.sum(bolt => bolt.for_replacement.size + bolt.for_check.size)
+    steps = (ring.design.forces.size + 2) * ring.design.bolts.ceil_div(ring.design.wrenches)
+    for _ in 0..rework + steps { _ = site.work(ring.id) }
+  }
+
+  for wrench in 0..8 { site.check(wrench, true) }
+  expect site.pylon.rings.all(ring => site.pylon.job(ring).is_finished())
+  expect_agreement(site.pylon, site.model)
+}
