@@ -17,6 +17,9 @@ import ./sheets/record_sheet { RecordSheet }
 import ./tower { Tower }
 import ./words
 
+// A ring and its record can't be brought back, so no screen removes one without a yes.
+claim before saved.remove_ring(_) { dialog.confirm returned true }
+
 const config = site.Config { base: "./" }
 
 table Screen | label: Str {
