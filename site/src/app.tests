@@ -60,6 +60,21 @@ test "two tabs share one record" {
   expect drawn_as(second, "reopened") == [1, 3] and banner(second)[1] == "Stop work"
 }
 
+test "a failed check isn't taken back if another tab goes on from it while the question is open" {
+  first = visitor.open_ring(8, 2)
+  do_steps(first, 1)
+  check(first, "A", "It failed")
+  first.click("Undo")
+  second = open_tab("/")
+  check(second, "A", "It passed")
+  do_steps(second, 1)
+  first.click("Take it back")
+  expect first.has_text(css(".toast"), "the pylon has just changed in another tab")
+  for tab in [first, second] {
+    expect banner(tab)[0] == "Redoing bolt 1 · step 2 of 2" and drawn_as(tab, "reopened") == [1]
+  }
+}
+
 test "every screen fits a phone, even with the largest ring and crew" {
   set_time_limit(120s)
   tab = visitor.open_ring(120, 8)

@@ -71,6 +71,24 @@ test "a failed wrench is still out after every ring that used it has gone" {
   expect job_of(pylon, id).failed_wrenches == [2]
 }
 
+test "of two people who saw the same screen, the later one changes nothing" {
+  var pylon = two_rings()
+  work_on(edit pylon, 1, 1)
+  seen = copy pylon.log[0]
+  work = Work { step: crew.next(job_of(pylon, 1)) }
+  match each(0..4) {
+    0 => log(edit pylon, 1, :worked(work))
+    1 => check(edit pylon, 0, false)
+    2 => pylon.undo(1, seen)
+    else => pylon.remove_ring(1)
+  }
+
+  before = copy pylon
+  expect log(edit pylon, 1, :worked(work)) fails _
+  expect pylon.undo(1, seen) fails _
+  expect pylon == before
+}
+
 test "a saved pylon reads back, unless its log has been tampered with" {
   var pylon = two_rings()
   work_on(edit pylon, 1, 2)
