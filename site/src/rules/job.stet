@@ -36,8 +36,8 @@ pub type Job {
         }
     }
   }
-  // The quiet steps go back no further than the first circuit, or the last nut that moved.
   claim @quiet_steps == quiet_run(@record, @design)
+  // The quiet steps go back no further than the first circuit, or the last nut that moved.
   claim if @round <= @design.forces.size { @quiet_steps <= @steps_done }
   claim if @round < @design.forces.size { @quiet_steps == 0 }
   claim every event in @record {
@@ -72,6 +72,7 @@ pub type Job {
       item.bolt == bolt and has_tightening(@design.steps_after(item.cause), item.done)
     }
   }
+  // That pass is the one under way if it has got there, and otherwise the one before.
   claim every bolt in 0..@design.bolts {
     if visits(@record, @round, bolt) > 0 {
       force_due(@record, bolt) == @design.force_in(@round)

@@ -17,9 +17,6 @@ proof fn checks_ignore_removal(log: [Entry], id: Int) {
 proof fn one_more_event(design: Design, record: [Event], event: Event) {
   claim is_replayable(design, record + [event])
     == (is_replayable(design, record) and can_follow(design, record, event))
-
-  prove (record + [event])[..record.size] == record
-  prove every at in 0..record.size { (record + [event])[..at] == record[..at] }
 }
 
 proof fn sound_after_add(rings: [Ring], log: [Entry], entry: Entry) {
@@ -31,7 +28,6 @@ proof fn sound_after_add(rings: [Ring], log: [Entry], entry: Entry) {
   claim is_sound(rings, log + [entry])
 
   prove every ring in rings { is_replayable(ring.design, record_of(log + [entry], ring)) } by {
-    record_grows(log, entry, ring)
     one_more_event(ring.design, record_of(log, ring), entry.event)
   }
 }
@@ -58,10 +54,5 @@ proof fn replayable_after_undo(log: [Entry], at: Int, ring: Ring) {
   prove log == (log[..at] + [log[at]]) + log[at + 1..]
 
   record_splits(log[..at] + [log[at]], log[at + 1..], ring)
-  record_splits(log[..at], log[at + 1..], ring)
-  record_grows(log[..at], log[at], ring)
-  if belongs_to(log[at], ring) {
-    prove record_of(log[at + 1..], ring).size == 0
-    one_more_event(ring.design, record_of(log[..at], ring), log[at].event)
-  }
+  if belongs_to(log[at], ring) { prove record_of(log[at + 1..], ring).size == 0 }
 }
