@@ -33,24 +33,55 @@ These hold for every design and every sequence of events. The claims are in site
   Rework is recorded apart from the passes, and never uses more force than the pass under way.
 - **Wrenches that work together are evenly spaced.** In every step, each gap between neighbors is
   less than one bolt from a perfect share of the ring, and a pass takes the fewest steps it can.
-- **A failed check reopens exactly the bolts of a ring that the wrench touched since its last good
-  check.** Each goes to the start of its rework steps, and no other bolt's rework changes.
-- A wrench that has failed is given no step until it passes a check.
-- A ring is finished only after a whole circuit at the last force in which no nut moved, and only
-  when every wrench has passed a check since it last touched a bolt there.
-- Only the step that's next can be recorded.
+- **A failed check reopens exactly the bolts that the wrench touched since its last good check, on
+  every ring.** Each goes to the start of its rework steps, and no other rework changes. A good
+  check changes none, and replacing a bolt changes only that bolt's.
+- A reopened bolt stays reopened until all of its steps are done, or a new bolt takes its place.
+  Only one bolt of a ring is partway through its steps at a time.
+- Each rework step is on the bolt that the designer said, at the designer's share of that bolt's
+  force, or with no force if it's by hand or the bolt isn't ready (see below). No pass or circuit
+  goes on until every reopened bolt has been tightened again, to the force of the last pass that
+  visited it.
+- A wrench that has failed is given no step on any ring until it passes a check. A bolt that's
+  waiting to be replaced is given no force, except in the steps that fit the new one.
+- A ring is finished only after a whole circuit at the last force, in which no nut moved and nothing
+  was reworked, and only when every wrench has passed a check since it last touched a bolt there.
+- Only the step that's next can be recorded. It's always accepted, and so is a replacement of one of
+  the ring's bolts, or a check of one of its wrenches.
+- Removing a ring leaves every other ring's record as it was. Only Undo takes a check out of the
+  log. Undo takes out just the entry that was shown, and only if no ring that has it has a later
+  one.
+- Logging, Undo, and adding, revising or removing a ring each leave a log that replays. A design
+  never changes once work on its ring has begun.
+
+A claim in app.stet adds that no screen removes a ring before the person has said yes to a question.
+
+### Where the proofs stop
+
+- They're about the record, and not the steel. They take each entry at its word, and don't know
+  what a step that's done by hand does. A designer could end the rework with "slacken the nut".
+- They're about calls that return. It isn't proved that nothing panics or runs out of memory.
+- That a log replays is proved for a pylon that starts new or comes through `pylon.read`, and for
+  its own rings. That the page gets its pylons and rings only in that way is tested.
+- They don't say which wrench a bolt is given to, or in what order bolts or waiting rework come.
+
+### Checked as it runs
+
+- A design is checked whenever one is made or read. Its forces have to rise, the last tightening in
+  its rework has to be to the bolt's whole force, and a failed check's steps leave the neighbors
+  alone.
+- A saved pylon or a file is replayed when it's read, and refused if the guide couldn't have written
+  its log. That this check refuses just those logs is proved.
 
 ### Only tested
 
 - The order is a crisscross, and each wrench keeps to its own arc.
-- A check reaches every ring that uses the wrench.
-- Rework follows the designer's steps and brings each bolt back to its force, a circuit with rework
-  in it is repeated, and a ring can always be finished. Generated histories compare these with a
-  separate model of the bolts.
-- Undo, saving, files, and all that the page shows: drawings, directions, counts and the record.
-
-A design is checked whenever one is made or read. Its forces have to rise, and the last tightening
-in its rework has to be to the bolt's whole force.
+- A ring can always be finished, Undo offers a ring's last entry, and a pylon reads back as it
+  was saved. Generated histories test these, with generated designs, against a separate model.
+- A pylon from the first release still opens, and no ring's order has changed since.
+- That the form makes the design that was typed, and that each button logs the entry that it names.
+- Saving, files, two tabs at once, and all that the page shows: drawings, directions, counts and the
+  record.
 
 ## Where the brief was silent
 
@@ -63,17 +94,21 @@ in its rework has to be to the bolt's whole force.
 - **The whole crew stops** while a wrench is out, since the rest wouldn't be evenly spaced.
 - **Rework goes one bolt at a time,** so that only one nut is slack. Its force is a share of what
   that bolt had reached. A bolt that no pass has reached stays hand tight, and a neighbor that's
-  waiting to be replaced is left alone.
+  waiting to be replaced is left alone. The form always gives a neighbor its whole force. A file
+  that's edited by hand can give it less, which is taken not to slacken it.
 - **Bolts count clockwise from above.** Left and right are for a worker who stands outside the ring
   and faces it, so they'd be swapped on a flange that's bolted from inside.
 - **Undo erases** a ring's last entry, so the record is a working log and isn't tamper-proof. A
   check can't be undone while any ring has an entry after it.
-- **Done ignores a press** within 0.4 seconds of the last entry, so a double press can't skip a step.
+- **Done ignores a press** within 0.4 seconds of the last entry, so a double press can't skip a
+  step.
 
 ## The code
 
 In site/src, rules/ has the rules and no page. `saved.stet` keeps the pylon, and guide/, designer/,
 sheets/ and drawing/ have the views. A ring's state is always replayed from the log.
+To review the proofs, start with rules/checks.stet and the claims under `Job` and `Pylon`. The spec
+functions in rules/record.stet say what their words mean.
 
 The page uses Stet's look, icons, dialogs, menus, tabs, toasts, data table, sortable list and file
 button. It leaves out extra/undo, which keeps whole copies in memory, because Undo here takes one
