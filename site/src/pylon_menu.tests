@@ -48,6 +48,14 @@ test "a file that isn't a pylon changes nothing" {
   expect tab.texts(css("h1")) == ["Base"]
 }
 
+test "another program's file isn't taken for a pylon just because it has a name" {
+  tab = open_ring(8, 2)
+  do_steps(tab, 2)
+  open_file(tab, `{"name": "Shopping list", "items": ["bread"]}`)
+  expect tab.texts(css("h1")) == ["Base"] and banner(tab)[0] == "Pass 1 · step 3 of 4"
+  expect tab.has_text(css("dialog"), "Nothing was changed.")
+}
+
 test "a save whose log doesn't follow its design is reported too" {
   tab = open_ring(8, 2)
   do_steps(tab, 1)
