@@ -40,7 +40,15 @@ pub type Pylon {
 pub Pylon is Json
 
 pub spec fn is_sound(rings: [Ring], log: [Entry]) -> Bool {
-  every ring in rings { is_replayable(ring.design, record_of(log, ring)) }
+  has_no_strays(rings, log)
+    and every ring in rings { is_replayable(ring.design, record_of(log, ring)) }
+}
+
+// Work on a ring that isn't there would be in no record, and no failed check would reopen it.
+pub spec fn has_no_strays(rings: [Ring], log: [Entry]) -> Bool {
+  every entry in log {
+    entry.ring is none or any ring in rings { ring.id == entry.ring }
+  }
 }
 
 pub fn Pylon.new(name: Str) -> Pylon {

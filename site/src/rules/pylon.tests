@@ -122,6 +122,23 @@ test "a file is refused if its rings could be mixed up, or its work wasn't the g
   expect first_release.contains(was) and read(first_release.replace(was, now)) is none
 }
 
+test "a file is opened only if it has every part of a pylon" {
+  var file: Text = first_release
+  for member in [`{"name":`, `,"rings":`, `,"log":`, `,"next_id":`] {
+    // The member's value is moved to a name that the reader skips.
+    skipped = member.replace(`":`, `_old":`)
+    nulled = "{member}null,{skipped[1..]}"
+    file = file.replace(member, [member, skipped, nulled][each(0..3)])
+  }
+
+  expect (read(file) is not none) == (file == first_release)
+}
+
+test "a file is refused if any of its rings is missing from under its work" {
+  id = each(1, 2)
+  expect read(first_release.replace("\"id\":{id}", `"id":0`)) is none
+}
+
 // What a person might do next. Work comes in runs, so that rings get finished too.
 type Act =
   | work(is_high: Bool, steps: u8)

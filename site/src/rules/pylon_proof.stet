@@ -20,7 +20,7 @@ proof fn one_more_event(design: Design, record: [Event], event: Event) {
 }
 
 proof fn sound_after_add(rings: [Ring], log: [Entry], entry: Entry) {
-  require is_sound(rings, log)
+  require is_sound(rings, log) and any ring in rings { belongs_to(entry, ring) }
   require every ring in rings {
     if belongs_to(entry, ring) { can_follow(ring.design, record_of(log, ring), entry.event) }
   }
