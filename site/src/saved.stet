@@ -75,7 +75,12 @@ pub fn remove_ring(id: Int) { @store.change(it => it.remove_ring(id)) }
 
 pub fn rename(name: Str) { @store.change(it => it.name = name) }
 
-pub fn replace_pylon(pylon: Pylon) { @store.set(pylon) }
+pub fn replace_pylon(pylon: Pylon) {
+  // Otherwise the save couldn't be read back, and the pylon before it would be gone for nothing.
+  proved require pylons.is_sound(pylon.rings, pylon.log)
+
+  @store.set(pylon)
+}
 
 pub fn raw_text() -> Text { Storage.get(:unsent, storage_key) else "" }
 
