@@ -70,3 +70,12 @@ test "a damaged save is reported, and can be downloaded" {
   tab.click("Download the damaged copy")
   expect tab.downloads()[0].body.utf8_lossy() == `{"name": "Tower 14", "rings": [`
 }
+
+const damaged = `{"name": "Tower 14", "rings": [`
+
+test "a damaged save can still be downloaded after a press on the example" {
+  tab = open_saved(damaged)
+  do_steps(tab, 1)
+  tab.click("Download the damaged copy")
+  expect tab.downloads()[0].text() == damaged
+}
