@@ -79,3 +79,32 @@ test "a damaged save can still be downloaded after a press on the example" {
   tab.click("Download the damaged copy")
   expect tab.downloads()[0].text() == damaged
 }
+
+test "whatever is saved in its place, a damaged save is offered in every tab until it's discarded" {
+  tab = open_saved(damaged)
+  other = open_tab("/")
+  match each(0..6) {
+    0 => do_steps(tab, 1)
+    1 => tab.click("Undo")
+    2 => check(tab, "A", "It failed")
+    3 => for button in ["Add a ring", "Save"] { tab.click(button) }
+    4 => open_file(tab, json.encode(Pylon("From the office")))
+    else => {
+      choose(tab, "Start a new pylon…")
+      tab.type("Pylon name", "Tower 15")
+      tab.click("Save")
+    }
+  }
+
+  expect tab.stored(:unsent, "pylon") != damaged
+  for it in [tab, other, open_tab("/")] {
+    it.click("Download the damaged copy")
+    expect it.downloads().last()?.text() == damaged
+  }
+
+  for button in ["Discard the damaged copy", "Keep it", "Discard the damaged copy", "Discard"] {
+    tab.click(button)
+  }
+
+  expect [tab, other, open_tab("/")].all(it => not it.is_visible("Download the damaged copy"))
+}
