@@ -19,6 +19,7 @@ import ./words
 
 // A ring and its record can't be brought back, so no screen removes one without a yes.
 claim before saved.remove_ring(_) { dialog.confirm returned true }
+claim before saved.discard_damaged_copy() { dialog.confirm returned true }
 
 const config = site.Config { base: "./" }
 

@@ -49,14 +49,8 @@ pub view PylonMenu(on.replace) {
 
 // Says when the pylon on the screen isn't the person's own.
 pub view PylonNotice() {
-  if saved.is_unreadable {
-    <p class="notice danger" role="alert">
-      <span>"The pylon that was saved in this browser is damaged, so this is the example."</span>
-      <button class="small outlined" on.click={download_damaged()}>
-        "Download the damaged copy"
-      </button>
-    </p>
-  } else if saved.pylon.name == example.name {
+  if saved.has_damaged_copy { <DamageNotice/> }
+  if saved.pylon.name == example.name {
     <p class="notice">
       <span>
         "This is an example, with made-up forces. Do a step, click a bolt to replace it, or fail a wrench."
@@ -66,12 +60,37 @@ pub view PylonNotice() {
   }
 }
 
+view DamageNotice() {
+  action discard() {
+    skip if running
+
+    is_sure = await dialog.confirm(
+      "Discard the damaged copy?",
+      detail: "It may hold the only record of that pylon, and can't be brought back.",
+      accept: "Discard",
+      decline: "Keep it",
+      is_destructive: true,
+    )
+    if is_sure { saved.discard_damaged_copy() }
+  }
+
+  <p class="notice danger" role="alert">
+    <span>"A pylon that was saved in this browser is damaged, and can't be shown."</span>
+    <button class="small outlined" on.click={download_damaged()}>
+      "Download the damaged copy"
+    </button>
+    if not saved.is_unreadable {
+      <button class="small outlined" on.click={discard()}>"Discard the damaged copy"</button>
+    }
+  </p>
+}
+
 fn download() {
   Files.download(File([json.encode(saved.pylon)], "{saved.pylon.name}.json"))
 }
 
 fn download_damaged() {
-  Files.download(File([saved.raw_text()], "damaged pylon.json"))
+  Files.download(File([saved.damaged_copy()], "damaged pylon.json"))
 }
 
 view NameDialog(title: Str, start: Text, on.name: Text, children: view()) {

@@ -13,13 +13,24 @@ const double_press = 400ms
 
 const storage_key = "pylon"
 
+// When a slot saves over text that it couldn't read, it moves that text here.
+const set_aside_key = "{storage_key}.unread"
+
 var opened_at = Clock.now()
 
 live store =
   storage.slot(storage_key, example.build(@opened_at), from_text: pylons.read, area: :unsent)
 
+live set_aside = storage.slot(
+  set_aside_key,
+  "",
+  from_text: as_written,
+  area: :unsent,
+)
+
 pub live pylon = @store.value
 pub live is_unreadable = @store.is_unreadable
+pub live has_damaged_copy = @is_unreadable or @set_aside.value != ""
 pub live jobs = @pylon.rings.map(ring => (ring, @pylon.job(ring)))
 
 // This runs for a moment after each entry, and no step is recorded or taken back meanwhile.
@@ -82,7 +93,13 @@ pub fn replace_pylon(pylon: Pylon) {
   @store.set(pylon)
 }
 
-pub fn raw_text() -> Text { Storage.get(:unsent, storage_key) else "" }
+pub fn damaged_copy() -> Text {
+  if @is_unreadable { Storage.get(:unsent, storage_key) else "" } else { @set_aside.value }
+}
+
+pub fn discard_damaged_copy() { _ = Storage.set(:unsent, set_aside_key, none) }
+
+fn as_written(text: Str) -> Text? { text }
 
 fn log(ring: Int?, event: Event) {
   entry = Entry { at: Clock.now(), ring, event }
