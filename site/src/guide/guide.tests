@@ -82,6 +82,15 @@ test "a ticked nut is still ticked after a look at the record" {
   expect tab.is_checked("Nut 1 moved") and tab.texts(css("#done")) == ["1 nut moved"]
 }
 
+test "a ticked nut is still ticked after a reload, so the circuit is repeated" {
+  tab = open_ring(4, 2)
+  do_steps(tab, 4)
+  tab.click("Nut 1 moved")
+  tab.reload()
+  do_steps(tab, 2)
+  expect banner(tab)[0] == "Final circuit 2 · step 1 of 2"
+}
+
 test "holding Enter does one step, and pressing it again does the next" {
   tab = open_ring(8, 2)
   tab.focus("Done")
