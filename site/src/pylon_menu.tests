@@ -1,18 +1,7 @@
-import test_tabs { BrowserTab, css, open_tab }
-import ./visitor { banner, check, do_steps, drawn_as, open_ring, open_saved }
+import test_tabs { css, open_tab }
+import ./visitor { banner, check, choose, do_steps, drawn_as, open_file, open_ring, open_saved }
 
 with test_tabs
-
-fn choose(tab: BrowserTab, item: Str) {
-  tab.click("Pylon menu")
-  tab.click(item)
-}
-
-fn open_file(tab: BrowserTab, text: Str) {
-  tab.add_file("pylon.json", "application/json", text.bytes)
-  choose(tab, "Open a pylon file…")
-  tab.type(css("input[type=file]"), "pylon.json")
-}
 
 test "a new pylon takes the example's place, and can be renamed" {
   tab = open_tab("/")

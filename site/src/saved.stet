@@ -21,12 +21,7 @@ var opened_at = Clock.now()
 live store =
   storage.slot(storage_key, example.build(@opened_at), from_text: pylons.read, area: :unsent)
 
-live set_aside = storage.slot(
-  set_aside_key,
-  "",
-  from_text: as_written,
-  area: :unsent,
-)
+live set_aside = storage.slot(set_aside_key, "", from_text: as_written, area: :unsent)
 
 pub live pylon = @store.value
 pub live is_unreadable = @store.is_unreadable

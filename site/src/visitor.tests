@@ -43,3 +43,20 @@ pub fn drawn_as(tab: BrowserTab, nut: Str) -> List<Int> {
 }
 
 pub fn go_to_ring(tab: BrowserTab, name: Str) { tab.click(css(".tower button", showing: name)) }
+
+pub fn choose(tab: BrowserTab, item: Str) {
+  tab.click("Pylon menu")
+  tab.click(item)
+}
+
+pub fn open_file(tab: BrowserTab, text: Str) {
+  tab.add_file("pylon.json", "application/json", text.bytes)
+  choose(tab, "Open a pylon file…")
+  tab.type(css("input[type=file]"), "pylon.json")
+}
+
+// The text of the file that the pylon's menu downloads.
+pub fn pylon_file(tab: BrowserTab) -> Text {
+  choose(tab, "Download this pylon")
+  tab.downloads().last()?.text() else panic("it has just been downloaded")
+}
