@@ -1,11 +1,12 @@
 // The pylon, as it's saved in this browser. Other files change it only through the functions here.
+import json { Json }
 import storage
 import widgets/dialog
 import widgets/toasts
 import ./example
 import ./rules/design { Design }
 import ./rules/pylon as pylons { Entry, Pylon, Ring }
-import ./rules/record { Check, Event, Work }
+import ./rules/record { Check, Event, Step, Work }
 import ./words
 
 // A gloved finger can press twice, and the second press would tick off bolts that nobody has seen.
@@ -23,6 +24,12 @@ live store =
 
 live set_aside = storage.slot(set_aside_key, "", from_text: as_written, area: :unsent)
 
+// A nut that was seen to move. It won't move again when it's tried, so its tick has to last until
+// the step is in the log, and come back if that's undone.
+data Tick is Json { ring: Int, step: Step, bolt: Size }
+
+live ticks = storage.slot("ticks", List<Tick>(), area: :unsent)
+
 pub live pylon = @store.value
 pub live is_unreadable = @store.is_unreadable
 pub live has_damaged_copy = @is_unreadable or @set_aside.value != ""
@@ -33,6 +40,20 @@ action settle() {
   restart if running
 
   await sleep(double_press)
+}
+
+// What pressing Done on this step would record.
+pub fn work_for(ring: Int, step: Step) -> Work {
+  moved = @ticks.value.filter(nut => nut.ring == ring and nut.step == step).map(nut => nut.bolt)
+  Work { step, moved: moved.sorted() }
+}
+
+pub fn tick(ring: Int, step: Step, bolt: Size, has_moved: Bool) {
+  nut = Tick { ring, step, bolt }
+  @ticks.change(all => {
+    all.retain(other => other != nut)
+    if has_moved { all.push(nut) }
+  })
 }
 
 pub fn record_work(ring: Int, work: Work) {
@@ -62,6 +83,10 @@ pub action undo(ring: Ring) {
   }
 
   @store.change(it => it.undo(ring.id, entry)) catch _ { return say_out_of_date() }
+  if entry.event is :worked(work) {
+    for bolt in work.moved { tick(ring.id, work.step, bolt, true) }
+  }
+
   toasts.show("Taken back: {what}", duration: 3s)
   settle()
 }
@@ -86,6 +111,7 @@ pub fn replace_pylon(pylon: Pylon) {
   proved require pylons.is_sound(pylon.rings, pylon.log)
 
   @store.set(pylon)
+  @ticks.set([])
 }
 
 pub fn damaged_copy() -> Text {

@@ -21,11 +21,12 @@ test "a tick stays on its nut through any two detours" {
   var tab = open_ring(6, 2)
   do_steps(tab, 6)
   tab.click("Nut 4 moved")
-  for _ in 0..2 {
-    match each(Detour.all) {
+  first = each(Detour.all)
+  for detour in Detour.all.flat_map(second => [first, second]) {
+    match detour {
       :reload => tab.reload()
       :other_screen => for name in ["Order", "Guide"] { tab.click(name) }
-      :new_tab => tab = open_tab("/")
+      :new_tab => replace(edit tab, open_tab("/")).close()
       :good_check => check(tab, "B", "It passed")
       :step_undone => {
         do_steps(tab, 1)

@@ -5,30 +5,15 @@ import ../drawing/nuts { Nut }
 import ../rules/job { Job }
 import ../rules/pattern { Turn }
 import ../rules/pylon { Ring }
-import ../rules/record { Step, Work }
+import ../rules/record { Step }
 import ../rules/walk
 import ../saved
 import ../words
 import ./banner { Banner }
 
-// The nuts that have been ticked on each ring. They outlast a look at another screen, and are
-// ignored once their step has gone.
-var marks = Map<Int, Work>()
-
 pub view StepCard(ring: Ring, job: Job, step: Step, nuts: [Nut]) {
-  live work = if @marks.get(ring.id) is some(marked) and marked.step == step {
-    marked
-  } else {
-    Work { step }
-  }
-
+  live work = saved.work_for(ring.id, step)
   live is_circuit = step.purpose is :round(round) and job.design.is_circuit(round)
-
-  fn mark(bolt: Size, has_moved: Bool) {
-    var moved = @work.moved.filter(other => other != bolt)
-    if has_moved { moved.push(bolt) }
-    @marks[ring.id] = Work { step, moved: moved.sorted() }
-  }
 
   <Banner
     data-tone={if step.purpose is :rework(_) { "bad" }}
@@ -63,7 +48,7 @@ pub view StepCard(ring: Ring, job: Job, step: Step, nuts: [Nut]) {
             <input
               type="checkbox"
               checked={@work.moved.has(turn.bolt)}
-              on.change={mark(turn.bolt, checked)}
+              on.change={saved.tick(ring.id, step, turn.bolt, checked)}
             />
             "Nut {turn.bolt + 1} moved"
           </label>
