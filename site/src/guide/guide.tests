@@ -125,6 +125,14 @@ test "a worker is told to set their wrench when its force changes, or after it h
   expect tab.texts(css(".reset")) == ["Set to 900 N·m", "Set to 900 N·m"]
 }
 
+test "a worker who was told to raise the force is told to lower it again after Undo" {
+  tab = open_ring(4, 2)
+  do_steps(tab, 2)
+  expect tab.texts(css(".reset")) == ["Set to 900 N·m", "Set to 900 N·m"]
+  tab.click("Undo")
+  expect tab.texts(css(".reset")) == ["Set to 400 N·m", "Set to 400 N·m"]
+}
+
 test "the footpath comes from the side that the worker was on" {
   tab = open_ring(12, 2)
   do_steps(tab, 1)
