@@ -17,7 +17,7 @@ const storage_key = "pylon"
 // When a slot saves over text that it couldn't read, it moves that text here.
 const set_aside_key = "{storage_key}.unread"
 
-var opened_at = Clock.now()
+pub var opened_at = Clock.now()
 
 live store =
   storage.slot(storage_key, example.build(@opened_at), from_text: pylons.read, area: :unsent)

@@ -40,8 +40,8 @@ pub view StepCard(ring: Ring, job: Job, step: Step, nuts: [Nut]) {
   <ul class="crew" aria-label="The crew">
     for turn in step.turns key turn.wrench {
       <Worker job={job} step={step} turn={turn} nuts={nuts}>
-        if step.force is some(force) and not saved.pylon.is_set_to(force, turn.wrench, ring.id) {
-          <strong class="reset">"Set to {words.force(force, job.design)}"</strong>
+        if step.force is some(force) {
+          <Setting ring={ring} wrench={turn.wrench} force={force}/>
         }
         if @is_circuit {
           <label class="moved">
@@ -62,6 +62,26 @@ pub view StepCard(ring: Ring, job: Job, step: Step, nuts: [Nut]) {
       <li class="resting">"Resting for this step: {words.wrenches(resting)}."</li>
     }
   </ul>
+}
+
+// When each worker was last told to set their wrench. They may have done so for a step that was
+// then undone or put off, and the log has no trace of that.
+var told_at = Map<Size, Moment>()
+
+view Setting(ring: Ring, wrench: Size, force: Int) {
+  live since = @told_at.get(wrench) else saved.opened_at
+  live is_set = saved.pylon.is_set_to(force, wrench, ring.id, @since)
+
+  task note_telling {
+    run while not @is_set
+    restart on force
+
+    @told_at[wrench] = Clock.now()
+  }
+
+  if not @is_set {
+    <strong class="reset">"Set to {words.force(force, ring.design)}"</strong>
+  }
 }
 
 // A key that's held down would otherwise press its button again and again.

@@ -143,9 +143,11 @@ pub fn Pylon.is_started(self, id: Int) -> Bool {
   @log.any(entry => entry.ring == id)
 }
 
-// Whether the wrench was last used at this force on this ring. After a check it may be at any.
-pub fn Pylon.is_set_to(self, force: Int, wrench: Size, ring: Int) -> Bool {
+// Whether the wrench's last use was at this force on this ring, and after `since`, when its dial
+// may have been turned. After a check it may be at any force.
+pub fn Pylon.is_set_to(self, force: Int, wrench: Size, ring: Int, since: Moment) -> Bool {
   for entry in reverse @log {
+    if entry.at <= since { return false }
     match entry.event {
       :checked(check) if check.wrench == wrench => return false
       :worked(work) if work.step.turns.any(turn => turn.wrench == wrench) => {
