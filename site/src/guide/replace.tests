@@ -43,6 +43,33 @@ test "a new bolt that no pass has reached isn't tightened out of turn" {
     == ["No force yet", "Skip “Seat the new bolt”. This bolt is tightened later, in its turn."]
 }
 
+test "the steps for a second bolt allow for its neighbor having been replaced by then" {
+  tab = open_ring(8, 2)
+  do_steps(tab, 4)
+  tab.click(css(".plan [data-bolt='3']"))
+  tab.click("Replace it")
+  tab.click(css(".plan [data-bolt='4']"))
+  neighbor = "Bolt 3 at 400 N·m: Check the bolt before it"
+  expect tab.texts(css(".inserted li"))[3] == neighbor
+  tab.click("Replace it")
+  tab.click("Record")
+  expect tab.texts(css("tbody td:nth-child(5)"))[1] == neighbor
+  tab.click("Guide")
+  do_steps(tab, 8)
+  expect tab.texts(css(".queue [aria-current]")) == [neighbor]
+}
+
+test "a neighbor that has been checked isn't shown as skipped when it's replaced afterward" {
+  tab = open_ring(8, 2)
+  do_steps(tab, 4)
+  tab.click(css(".plan [data-bolt='4']"))
+  tab.click("Replace it")
+  do_steps(tab, 4)
+  tab.click(css(".plan [data-bolt='3']"))
+  tab.click("Replace it")
+  expect tab.texts(css(".queue .done"))[3] == "Bolt 3 at 400 N·m: Check the bolt before it"
+}
+
 test "a step is taken back at once, and anything else after a question" {
   tab = open_ring(8, 2)
   expect tab.is_disabled("Undo")
