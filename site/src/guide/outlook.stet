@@ -1,7 +1,8 @@
 // What goes under the banner when there's more to say than the next step.
 import ../rules/design { Cause }
+import ../rules/forecast
 import ../rules/job { Job }
-import ../rules/record { Rework }
+import ../rules/record { Rework, Step }
 import ../words
 
 // The reopened bolts, in the order that they'll be done, and the steps for the first of them.
@@ -16,13 +17,20 @@ pub view ReworkQueue(job: Job) {
       }
     </ol>
     <ol class="steps">
-      for done in 0..job.design.steps_after(first.cause).size {
+      for done, step in steps_of_first(job, first) key done {
         <li class.done={done < first.done} aria-current={if done == first.done { "step" }}>
-          {words.step(job.rework_step(Rework { ..first, done }), job.design)}
+          {words.step(step, job.design)}
         </li>
       }
     </ol>
   </section>
+}
+
+// No other work comes between one bolt's steps, so those that are done are the last in the record.
+fn steps_of_first(job: Job, first: Rework) -> List<Step> {
+  past = job.record.filter_map(event => if event is :worked(work) { some(work.step) } else { none })
+  to_do = job.design.steps_after(first.cause).size - first.done
+  past[past.size - first.done..] + forecast.rework(job)[..to_do]
 }
 
 // What it took to settle the ring.

@@ -1,8 +1,8 @@
 // Asks which bolt to replace, and shows the steps that will be inserted.
 import widgets/dialog
+import ../rules/forecast
 import ../rules/job { Job }
 import ../rules/pylon { Ring }
-import ../rules/record { Rework }
 import ../saved
 import ../words
 
@@ -25,15 +25,10 @@ pub view ReplaceDialog(ring: Ring, job: Job, picked: Size?, on.close) {
       <h2 id="replace-title">"Replace a bolt"</h2>
       <label>"Bolt number" <input inputmode="numeric" autofocus value={edit @number}/></label>
       if @bolt is some(bolt) {
-        <p>"These steps go into the record, and come before any more tightening:"</p>
+        <p>"These steps go into the record, and come before the pass goes on:"</p>
         <ol class="inserted">
-          for done in 0..job.design.after_replacement.size {
-            <li>
-              {words.step(
-                job.rework_step(Rework { bolt, cause: :replaced_bolt, done }),
-                job.design,
-              )}
-            </li>
+          for i, step in forecast.replacement(job, bolt) key i {
+            <li>{words.step(step, job.design)}</li>
           }
         </ol>
       } else {

@@ -2,9 +2,10 @@
 import csv
 import fields
 import ../rules/design { Design }
+import ../rules/forecast
 import ../rules/job { Job }
 import ../rules/pylon { Entry }
-import ../rules/record { Event, Rework, Work, at_stake }
+import ../rules/record { Event, Work, at_stake }
 import ../words
 
 // Rework that's still to do has no time.
@@ -36,14 +37,7 @@ pub fn of(job: Job, entries: [Entry]) -> List<Row> {
 
 // The record, and after it the rework steps that have been inserted and aren't done yet.
 fn events(job: Job) -> List<Event> {
-  var all = copy job.record
-  for item in job.reworks {
-    for done in item.done..job.design.steps_after(item.cause).size {
-      all.push(:worked(Work { step: job.rework_step(Rework { ..item, done }) }))
-    }
-  }
-
-  all
+  job.record + forecast.rework(job).map(step => Event.worked(Work { step }))
 }
 
 fn stage(event: Event, design: Design) -> Text {
