@@ -1,5 +1,5 @@
 import test_tabs { css, open_tab, wait }
-import ../visitor { banner, check, do_steps, open_ring }
+import ../visitor { banner, check, do_steps, open_file, open_ring, pylon_file }
 
 with test_tabs
 
@@ -74,6 +74,32 @@ test "once work begins, even in another tab, only the name can be changed" {
   office.type("Name", "Footing")
   office.click("Save")
   expect office.texts(css("h1")) == ["Footing"] and banner(office)[0] == "Pass 1 · step 2 of 4"
+}
+
+test "a form that was left open doesn't put back the forces that another tab has corrected" {
+  stale = open_ring(8, 2)
+  stale.click("Design")
+  office = open_tab("/")
+  office.click("Design")
+  office.type("Force of pass 2", "1200")
+  office.click("Save")
+  stale.type("Name", "Footing")
+  stale.click("Save")
+  expect office.texts(css(".rounds li"))[1] == "Pass 2 1,200 N·m"
+  expect stale.has_text(css(".toast"), "changed in another tab")
+    and stale.value("Name") == "Footing"
+}
+
+test "a yes to removing one ring doesn't remove a ring of the pylon that another tab has opened" {
+  stale = open_ring(8, 2)
+  do_steps(stale, 1)
+  example = pylon_file(open_tab("/", browser: "phone")).replace(`"Base"`, `"Footing"`)
+  stale.click("Design")
+  stale.click("Remove ring")
+  office = open_tab("/")
+  open_file(office, example)
+  stale.click("Remove")
+  expect office.texts(css(".tower b")) == ["Footing", "Lower joint", "Upper joint", "Crossarm"]
 }
 
 test "removing the last ring leads to designing a first one" {
