@@ -70,7 +70,8 @@ view Page() {
     </main>
     if @new_ring is some(start) {
       <Designer
-        id={none}
+        key="new"
+        ring={none}
         start={start}
         is_locked={false}
         on.save={(@chosen, @new_ring, @screen) = (value, none, :guide)}
@@ -111,7 +112,7 @@ view RingScreen(ring: Ring, job: Job) {
   if @is_designing {
     <Designer
       key={@is_started}
-      id={ring.id}
+      ring={copy ring}
       start={Draft.of(ring.name, ring.design)}
       is_locked={@is_started}
       on.save={@is_designing = false}

@@ -91,18 +91,20 @@ pub action undo(ring: Ring) {
   settle()
 }
 
-// Adds a ring if `id` is none. Returns the ring's id, or none if it couldn't be saved.
-pub fn save_ring(id: Int?, name: Str, design: Design) -> Int? {
-  ring = id else return @store.change(it => it.add_ring(name, design))
+// Adds a ring if `seen` is none. Returns the ring's id, or none if it couldn't be saved.
+pub fn save_ring(seen: Ring?, name: Str, design: Design) -> Int? {
+  ring = seen else return @store.change(it => it.add_ring(name, design))
   @store.change(it => it.revise_ring(ring, name, design)) catch _ {
     say_out_of_date()
     return none
   }
 
-  ring
+  ring.id
 }
 
-pub fn remove_ring(id: Int) { @store.change(it => it.remove_ring(id)) }
+pub fn remove_ring(seen: Ring) {
+  @store.change(it => it.remove_ring(seen)) catch _ { say_out_of_date() }
+}
 
 pub fn rename(name: Str) { @store.change(it => it.name = name) }
 

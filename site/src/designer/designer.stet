@@ -6,18 +6,22 @@ import ../drawing/nuts { Nut }
 import ../drawing/plan { Plan }
 import ../rules/design { Cause, Unit }
 import ../rules/pattern { Pattern }
+import ../rules/pylon { Ring }
 import ../saved
 import ./draft { Draft }
 import ./steps { Steps }
 
-// `id` is none for a new ring. `on.save` gets the id of the ring that was saved.
-pub view Designer(id: Int?, start: Draft, is_locked: Bool, on.save: Int, on.close) {
+// `ring` is none for a new ring. `on.save` gets the id of the ring that was saved.
+pub view Designer(ring: Ring?, start: Draft, is_locked: Bool, on.save: Int, on.close) {
   var typed = start
+
+  // The ring as it was when the form was filled in from it.
+  var seen = ring
   live problem = @typed.problem()
 
   fn save() {
     design = @typed.design() catch _ { return }
-    on.save(saved.save_ring(id, unicode.trim(@typed.name), design) else return)
+    on.save(saved.save_ring(@seen, unicode.trim(@typed.name), design) else return)
   }
 
   action close() {
@@ -33,17 +37,17 @@ pub view Designer(id: Int?, start: Draft, is_locked: Bool, on.save: Int, on.clos
     }
   }
 
-  action remove(ring: Int) {
+  action remove(named: Ring) {
     skip if running
 
     is_sure = await dialog.confirm(
-      "Remove {start.name}?",
+      "Remove {named.name}?",
       detail: "Its design and its record are erased, and can't be brought back.",
       accept: "Remove",
       is_destructive: true,
     )
     if is_sure {
-      saved.remove_ring(ring)
+      saved.remove_ring(named)
       await on.close()
     }
   }
@@ -51,7 +55,7 @@ pub view Designer(id: Int?, start: Draft, is_locked: Bool, on.save: Int, on.clos
   <dialog.AlertDialog class="designer" aria-labelledby="designer-title" on.close={close()}>
     <form on.submit={save()}>
       <h2 id="designer-title">
-        if id is none { "Design a new ring" } else { "Design of {start.name}" }
+        if ring is none { "Design a new ring" } else { "Design of {start.name}" }
       </h2>
       if is_locked {
         <p class="alert">"Work on this ring has begun, so only its name can be changed."</p>
@@ -86,8 +90,8 @@ pub view Designer(id: Int?, start: Draft, is_locked: Bool, on.save: Int, on.clos
         is_locked={is_locked}
       />
       <footer>
-        if id is some(ring) {
-          <button type="button" class="ghost" on.click={remove(ring)}>
+        if ring is some(it) {
+          <button type="button" class="ghost" on.click={remove(it)}>
             <Icon name={icons.trash}/>"Remove ring"
           </button>
         }

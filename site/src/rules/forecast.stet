@@ -1,5 +1,5 @@
-// The rework that's still to come. One bolt's steps depend on what's done before them, so this plays
-// a copy of the job forward.
+// The rework that's still to come. One bolt's steps depend on what's done before them, so this
+// plays a copy of the job forward.
 import ./job { Job }
 import ./record { Check, Event, Step, Work }
 
@@ -26,5 +26,7 @@ pub fn replacement(job: Job, bolt: Size) -> List<Step> {
 }
 
 fn play(edit job: Job, event: Event) {
-  job.add(event) catch _ { panic("a job accepts its next step, and its own bolts and wrenches") }
+  job.add(event) catch _ {
+    panic("a job accepts its next step, and its own bolts and wrenches")
+  }
 }

@@ -201,11 +201,11 @@ fn Site.undo(edit self, ring: Ring) {
 
 fn Site.revise(edit self, ring: Ring, design: Design) {
   if design != ring.design and @model.log.any(entry => entry.ring == ring.id) {
-    expect @pylon.revise_ring(ring.id, "Revised", design) fails Refusal.already_started
+    expect @pylon.revise_ring(ring, "Revised", design) fails Refusal.already_started
     return
   }
 
-  @pylon.revise_ring(ring.id, "Revised", design)
+  @pylon.revise_ring(ring, "Revised", design)
   for edit it in @model.rings {
     if it.id == ring.id { it = Ring { id: ring.id, name: "Revised", design } }
   }
@@ -229,7 +229,7 @@ fn Site.act(edit self, act: Act) {
     }
     :revise_ring(ring, sketch) => @revise(@pick(ring) else return, design_of(sketch))
     :remove_ring(ring) => if @pick(ring) is some(it) {
-      @pylon.remove_ring(it.id)
+      @pylon.remove_ring(it)
       @model.rings.retain(other => other.id != it.id)
       @model.log.retain(entry => entry.ring != it.id)
     }

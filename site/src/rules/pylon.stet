@@ -236,7 +236,12 @@ pub fn Pylon.add_ring(edit self, name: Str, take design: Design) -> Int {
   @next_id - 1
 }
 
-pub fn Pylon.revise_ring(edit self, id: Int, name: Str, design: Design) {
+// `seen` is the ring as the person was shown it, here and in `remove_ring`.
+pub fn Pylon.revise_ring(edit self, seen: Ring, name: Str, design: Design) {
+  // Nobody's change is overwritten by someone who hasn't seen it.
+  claim succeeds
+    == ((old @rings).has(seen) and (design == seen.design or not (old self).is_started(seen.id)))
+
   // A design never changes under work that has been recorded.
   claim every i, ring in old @rings {
     if (old self).is_started(ring.id) { @rings[i].design == ring.design }
@@ -244,21 +249,27 @@ pub fn Pylon.revise_ring(edit self, id: Int, name: Str, design: Design) {
 
   claim @log == old @log and @rings.size == old @rings.size
   claim every i, ring in old @rings {
-    @rings[i] == if succeeds and ring.id == id { Ring { id, name, design } } else { ring }
+    @rings[i]
+      == if succeeds and ring.id == seen.id { Ring { id: ring.id, name, design } } else { ring }
   }
 
+  id = seen.id
   position = @rings.find_where(ring => ring.id == id) else fail Refusal.no_such_ring
   if @is_started(id) and @rings[position].design != design { fail Refusal.already_started }
   @rings[position] = Ring { id, name, design }
 }
 
-pub fn Pylon.remove_ring(edit self, id: Int) {
-  claim @rings == (old @rings).filter(ring => ring.id != id)
-  claim @log == (old @log).filter(entry => entry.ring != id)
+pub fn Pylon.remove_ring(edit self, seen: Ring) {
+  claim succeeds == (old @rings).has(seen)
+  claim if fails { identical(self, old self) }
+  claim if succeeds { @rings == (old @rings).filter(ring => ring.id != seen.id) }
+  claim if succeeds { @log == (old @log).filter(entry => entry.ring != seen.id) }
 
   // No other ring loses an entry, and so none loses its rework or gets a failed wrench back.
   claim every ring in @rings { record_of(@log, ring) == record_of(old @log, ring) }
 
+  id = seen.id
+  if @ring(id) is none { fail Refusal.no_such_ring }
   @rings.retain(ring => ring.id != id)
   proof checks_ignore_removal(@log, id)
   prove every ring in @rings {

@@ -44,9 +44,13 @@ test "a check can't be undone once another ring has gone on from it" {
 test "a ring that has been started can be renamed, but not redesigned" {
   var pylon = two_rings()
   work_on(edit pylon, 1, 1)
-  expect pylon.revise_ring(1, "Low", design.sample()) fails Refusal.already_started
-  pylon.revise_ring(1, "Base", copy pylon.rings[0].design)
-  pylon.revise_ring(2, "Top", design.sample())
+  expect pylon.revise_ring(
+    copy pylon.rings[0],
+    "Low",
+    design.sample(),
+  ) fails Refusal.already_started
+  pylon.revise_ring(copy pylon.rings[0], "Base", copy pylon.rings[0].design)
+  pylon.revise_ring(copy pylon.rings[1], "Top", design.sample())
   expect pylon.rings.map(ring => "{ring.name} {ring.design.bolts}") == ["Base 8", "Top 24"]
 }
 
@@ -57,7 +61,7 @@ test "removing a ring leaves the others their checks, their rework and their fai
   check(edit pylon, 1, true)
   work_on(edit pylon, 1, 1)
   check(edit pylon, 1, false)
-  pylon.remove_ring(2)
+  pylon.remove_ring(copy pylon.rings[1])
   expect pylon.rings.map(ring => ring.name) == ["Low"]
   expect pylon.log.map(entry => entry.ring) == [some(1), none, some(1), none]
   expect waiting(job_of(pylon, 1)) == [6] and job_of(pylon, 1).next_step() is none
@@ -66,7 +70,7 @@ test "removing a ring leaves the others their checks, their rework and their fai
 test "a failed wrench is still out after every ring that used it has gone" {
   var pylon = two_rings()
   check(edit pylon, 2, false)
-  pylon.remove_ring(2)
+  pylon.remove_ring(copy pylon.rings[1])
   id = pylon.add_ring("New", Design { ..design.sample(), wrenches: 3 })
   expect job_of(pylon, id).failed_wrenches == [2]
 }
@@ -80,7 +84,7 @@ test "of two people who saw the same screen, the later one changes nothing" {
     0 => log(edit pylon, 1, :worked(work))
     1 => check(edit pylon, 0, false)
     2 => pylon.undo(1, seen)
-    else => pylon.remove_ring(1)
+    else => pylon.remove_ring(copy pylon.rings[0])
   }
 
   before = copy pylon
