@@ -253,10 +253,9 @@ pub fn Pylon.revise_ring(edit self, seen: Ring, name: Str, design: Design) {
       == if succeeds and ring.id == seen.id { Ring { id: ring.id, name, design } } else { ring }
   }
 
-  id = seen.id
-  position = @rings.find_where(ring => ring.id == id) else fail Refusal.no_such_ring
-  if @is_started(id) and @rings[position].design != design { fail Refusal.already_started }
-  @rings[position] = Ring { id, name, design }
+  position = @rings.find(seen) else fail Refusal.no_such_ring
+  if @is_started(seen.id) and seen.design != design { fail Refusal.already_started }
+  @rings[position] = Ring { id: seen.id, name, design }
 }
 
 pub fn Pylon.remove_ring(edit self, seen: Ring) {
@@ -268,8 +267,8 @@ pub fn Pylon.remove_ring(edit self, seen: Ring) {
   // No other ring loses an entry, and so none loses its rework or gets a failed wrench back.
   claim every ring in @rings { record_of(@log, ring) == record_of(old @log, ring) }
 
+  if not @rings.has(seen) { fail Refusal.no_such_ring }
   id = seen.id
-  if @ring(id) is none { fail Refusal.no_such_ring }
   @rings.retain(ring => ring.id != id)
   proof checks_ignore_removal(@log, id)
   prove every ring in @rings {
