@@ -1,5 +1,5 @@
 import test_tabs { css, open_tab, wait }
-import ../visitor { banner, check, do_steps, open_file, open_ring, pylon_file }
+import ../visitor { banner, check, do_steps, open_file, open_ring, open_saved, pylon_file }
 
 with test_tabs
 
@@ -74,6 +74,16 @@ test "once work begins, even in another tab, only the name can be changed" {
   office.type("Name", "Footing")
   office.click("Save")
   expect office.texts(css("h1")) == ["Footing"] and banner(office)[0] == "Pass 1 · step 2 of 4"
+}
+
+test "a started ring can be renamed, even if its file gives a neighbor less than its force" {
+  file = pylon_file(open_ring(8, 2))
+  tab = open_saved(file.replace(`"tighten_next","percent":100`, `"tighten_next","percent":80`))
+  do_steps(tab, 1)
+  tab.click("Design")
+  tab.type("Name", "Footing")
+  tab.click("Save")
+  expect tab.texts(css("h1")) == ["Footing"]
 }
 
 test "a form that was left open doesn't put back the forces that another tab has corrected" {
