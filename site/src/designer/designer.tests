@@ -86,6 +86,24 @@ test "a started ring can be renamed, even if its file gives a neighbor less than
   expect tab.texts(css("h1")) == ["Footing"]
 }
 
+test "renaming a started ring changes just its name, in each way that a file may differ from the form" {
+  (was, now) = each(
+    (`"tighten_previous","percent":100`, `"tighten_previous","percent":1`),
+    (`"by_hand","percent":100`, `"by_hand","percent":50`),
+    (`"Seat the new bolt"`, `" Seat the new bolt "`),
+    (`"Seat the new bolt"`, `""`),
+  )
+  tab = open_saved(pylon_file(open_ring(8, 2)).replace(was, now))
+  do_steps(tab, 1)
+  before = pylon_file(tab)
+  tab.click("Design")
+  tab.type("Name", " ")
+  expect before.contains(now) and tab.is_disabled("Save")
+  tab.type("Name", "Footing")
+  tab.click("Save")
+  expect tab.count(css("dialog")) == 0 and pylon_file(tab) == before.replace(`"Base"`, `"Footing"`)
+}
+
 test "a form that was left open doesn't put back the forces that another tab has corrected" {
   stale = open_ring(8, 2)
   stale.click("Design")
