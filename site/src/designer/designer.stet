@@ -17,10 +17,11 @@ pub view Designer(ring: Ring?, start: Draft, is_locked: Bool, on.save: Int, on.c
 
   // The ring as it was when the form was filled in from it.
   var seen = ring
-  live problem = @typed.problem()
+  live locked = if is_locked { @seen?.design } else { none }
+  live problem = @typed.problem(locked: @locked)
 
   fn save() {
-    design = @typed.design() catch _ { return }
+    design = @typed.design(locked: @locked) catch _ { return }
     on.save(saved.save_ring(@seen, unicode.trim(@typed.name), design) else return)
   }
 

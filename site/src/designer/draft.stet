@@ -44,8 +44,8 @@ pub fn add_step(edit steps: List<DraftStep>) {
   steps.push(DraftStep { id, instruction: "", action: :by_hand, percent: 100 })
 }
 
-pub fn Draft.problem(self) -> Text? {
-  _ = @design() catch problem { return problem.text }
+pub fn Draft.problem(self, locked: Design? = none) -> Text? {
+  _ = @design(locked: locked) catch problem { return problem.text }
   none
 }
 
@@ -55,8 +55,10 @@ pub fn Draft.pattern(self) -> Pattern? {
   Pattern(bolts, wrenches)
 }
 
-pub fn Draft.design(self) -> Design {
+// A `locked` design is kept as it is, since one from a file may not come back from the fields.
+pub fn Draft.design(self, locked: Design? = none) -> Design {
   if unicode.trim(@name).is_empty() { fail Problem { text: "Give the ring a name." } }
+  if locked is some(kept) { return kept }
   (bolts, wrenches) = @counts()
   forces = read_forces(@forces)
   after_replacement = read_steps(@after_replacement, "a replaced bolt")
