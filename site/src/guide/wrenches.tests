@@ -60,3 +60,28 @@ test "a ring is finished only after its closing checks, and one that fails means
   check(tab, "B", "It passed")
   expect banner(tab)[..2] == ["Every bolt is at 900 N·m", "Ring finished"]
 }
+
+test "a double press on Check doesn't answer that the wrench passed" {
+  set_time_limit(120s)
+  tab = open_ring(16, 8)
+  tab.resize(390, 700)
+  do_steps(tab, 1)
+
+  // The page is scrolled so that the answer will appear under the finger.
+  tab.click("Check wrench A")
+  test_tabs.wait(1s)
+  answer = tab.bounding_box("It passed")
+  tab.press("escape")
+  tab.scroll_by(css(".wrenches"), 0.0, tab.bounding_box("Check wrench A").y - answer.y)
+  test_tabs.wait(1s)
+  expect tab.bounding_box("Check wrench A").overlaps(answer)
+
+  tab.hover("Check wrench A")
+  for _ in 0..2 {
+    tab.pointer_down()
+    tab.pointer_up()
+    test_tabs.wait(150ms)
+  }
+
+  expect tab.texts(css(".wrenches span"))[0] == "1 bolt waits on its next check"
+}
