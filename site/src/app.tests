@@ -93,3 +93,41 @@ test "nothing that's pressed or typed breaks the page" {
   set_time_limit(120s)
   open_tab("/").run_random_steps(80)
 }
+
+// Presses whatever is at the middle of a button, as the second half of a double press would.
+fn press_over(tab: test_tabs.BrowserTab, button: Str, within: Str) {
+  (inner, outer) = (tab.bounding_box(button), tab.bounding_box(within))
+  (x, y) = (inner.x + inner.width / 2.0, inner.y + inner.height / 2.0)
+  tab.point_at(within, x - outer.x, y - outer.y)
+  tab.pointer_down()
+  tab.pointer_up()
+}
+
+test "no button that changes the record takes a press in the moment that it's uncovered" {
+  set_time_limit(120s)
+  (presses, button, within) = each<(List<Text>, Text, Text)>(
+    (["Check wrench A"], "It passed", "footer"),
+    (["Check wrench A"], "It failed", "footer"),
+    ([css(".plan [data-bolt='3']")], "Replace it", "footer"),
+    (["Undo"], "Take it back", "dialog"),
+    (["Design", "Remove ring"], "Remove", "dialog:not(.designer)"),
+    (["Replace a bolt", "Cancel"], "Done", ".banner"),
+    (["Undo", "Keep it"], "Done", ".banner"),
+  )
+  tab = visitor.open_ring(8, 2)
+  tab.set_reduced_motion(each(false, true))
+  do_steps(tab, 1)
+  check(tab, "B", "It passed")
+  before = tab.stored(:unsent, "pylon")
+  for target in presses {
+    wait(1s)
+    tab.click(target)
+  }
+
+  wait(250ms)
+  press_over(tab, button, css(within))
+  wait(1s)
+  expect tab.stored(:unsent, "pylon") == before
+  press_over(tab, button, css(within))
+  expect tab.stored(:unsent, "pylon") != before
+}
