@@ -1,6 +1,6 @@
 import test_tabs { css, open_tab, wait }
 
-import ./visitor { banner, check, do_steps, drawn_as, go_to_ring }
+import ./visitor { banner, check, do_steps, drawn_as, go_to_ring, press }
 
 with test_tabs
 
@@ -13,8 +13,12 @@ test "a first visit shows the example, partway through its second pass" {
 
 test "a double press counts once, and the step is still done after a reload" {
   tab = open_tab("/")
-  tab.click("Done")
-  tab.click("Done")
+  if each(true, false) {
+    tab.double_click("Done")
+  } else {
+    for _ in 0..2 { tab.press_in("Done", "enter") }
+  }
+
   wait(1s)
   tab.reload()
   expect tab.texts(css(".place")) == ["Pass 2 · step 6 of 10"]
@@ -42,7 +46,7 @@ test "a wrench that fails on one ring reopens its bolts on another, but not on a
   tab.click("Check wrench A")
   expect tab.texts(css(".stakes li"))
     == ["Lower joint: bolts 1, 4, 5, and 9", "Crossarm: bolts 1 and 7"]
-  tab.click("It failed")
+  press(tab, "It failed")
   expect tab.texts(css(".tower small"))
     == ["Finished", "4 bolts to rework", "Not started", "2 bolts to rework"]
   go_to_ring(tab, "Lower joint")
@@ -68,7 +72,7 @@ test "a failed check isn't taken back if another tab goes on from it while the q
   second = open_tab("/")
   check(second, "A", "It passed")
   do_steps(second, 1)
-  first.click("Take it back")
+  press(first, "Take it back")
   expect first.has_text(css(".toast"), "the pylon has just changed in another tab")
   for tab in [first, second] {
     expect banner(tab)[0] == "Redoing bolt 1 · step 2 of 2" and drawn_as(tab, "reopened") == [1]

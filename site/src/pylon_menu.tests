@@ -1,5 +1,7 @@
 import test_tabs { css, open_tab }
-import ./visitor { banner, check, choose, do_steps, drawn_as, open_file, open_ring, open_saved }
+import ./visitor {
+  banner, check, choose, do_steps, drawn_as, open_file, open_ring, open_saved, press,
+}
 
 with test_tabs
 
@@ -8,13 +10,13 @@ test "a new pylon takes the example's place, and can be renamed" {
   tab.click("Start your own pylon")
   expect tab.is_disabled("Save")
   tab.type("Pylon name", " Tower 14 ")
-  tab.click("Save")
+  press(tab, "Save")
   expect tab.is_visible("This pylon has no rings yet")
     and not tab.is_visible("Start your own pylon")
   choose(tab, "Rename…")
   expect tab.value("Pylon name") == "Tower 14"
   tab.type("Pylon name", "Tower 15")
-  tab.click("Save")
+  press(tab, "Save")
   tab.reload()
   expect tab.texts(css(".brand-line b")) == ["Tower 15"]
 }
@@ -33,7 +35,7 @@ test "a file that isn't a pylon changes nothing" {
   tab = open_ring(8, 2)
   open_file(tab, "[1, 2]")
   expect tab.has_text(css("dialog"), "Nothing was changed.")
-  tab.click("Cancel")
+  press(tab, "Cancel")
   expect tab.texts(css("h1")) == ["Base"]
 }
 
@@ -70,6 +72,7 @@ test "a damaged save can still be downloaded after a press on the example" {
 }
 
 test "whatever is saved in its place, a damaged save is offered in every tab until it's discarded" {
+  set_time_limit(120s)
   tab = open_saved(damaged)
   other = open_tab("/")
   match each(0..6) {
@@ -81,7 +84,7 @@ test "whatever is saved in its place, a damaged save is offered in every tab unt
     else => {
       choose(tab, "Start a new pylon…")
       tab.type("Pylon name", "Tower 15")
-      tab.click("Save")
+      press(tab, "Save")
     }
   }
 
@@ -92,7 +95,7 @@ test "whatever is saved in its place, a damaged save is offered in every tab unt
   }
 
   for button in ["Discard the damaged copy", "Keep it", "Discard the damaged copy", "Discard"] {
-    tab.click(button)
+    press(tab, button)
   }
 
   expect [tab, other, open_tab("/")].all(it => not it.is_visible("Download the damaged copy"))

@@ -8,7 +8,7 @@ type Detour = reload | other_screen | new_tab | good_check | step_undone | two_s
 
 fn take_back(tab: BrowserTab, times: Int) {
   for _ in 0..times {
-    tab.click("Undo")
+    visitor.press(tab, "Undo")
     wait(1s)
   }
 }

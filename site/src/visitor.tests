@@ -18,6 +18,12 @@ pub fn open_saved(text: Str) -> BrowserTab {
   tab
 }
 
+// The guide's and the dialogs' buttons ignore a press that comes straight after another.
+pub fn press(tab: BrowserTab, button: Str) {
+  wait(1s)
+  tab.click(button)
+}
+
 pub fn do_steps(tab: BrowserTab, steps: Int) {
   wait(1s)
   for _ in 0..steps {
@@ -30,8 +36,8 @@ pub fn do_steps(tab: BrowserTab, steps: Int) {
 pub fn banner(tab: BrowserTab) -> List<Text> { tab.texts(css(".banner [role=status] > *")) }
 
 pub fn check(tab: BrowserTab, letter: Str, answer: Str) {
-  tab.click("Check wrench {letter}")
-  tab.click(answer)
+  press(tab, "Check wrench {letter}")
+  press(tab, answer)
   wait(1s)
 }
 
