@@ -64,3 +64,19 @@ test "a tick isn't carried over to the next pylon of the same design" {
   do_steps(tab, 6)
   expect banner(tab)[0] == "Final circuit 1 · step 1 of 3" and ticked(tab) == []
 }
+
+test "the page goes on saying that work isn't being saved, until it is" {
+  tab = open_ring(8, 2)
+  tab.set_storage_full(true)
+  do_steps(tab, 1)
+  if tab.is_visible("Dismiss") { tab.click("Dismiss") }
+  check(tab, "A", "It failed")
+  tab.click("Download this pylon now")
+  expect tab.downloads()[0].text().contains(`"passed":false`)
+
+  tab.set_storage_full(false)
+  check(tab, "A", "It passed")
+  expect not tab.is_visible("Download this pylon now")
+  tab.reload()
+  expect banner(tab)[0] == "Redoing bolt 1 · step 1 of 2"
+}

@@ -65,6 +65,14 @@ test "a half-filled form isn't lost to a stray Escape, and isn't saved by Cancel
   expect tab.count(css("dialog")) == 0 and tab.is_visible("8 bolts, 2 wrenches")
 }
 
+test "a half-filled form isn't lost to a reload without a question" {
+  tab = open_ring(8, 2)
+  tab.click("Design")
+  tab.type("Bolts", "16")
+  tab.reload()
+  expect tab.browser_messages() == ["Leave site?"]
+}
+
 test "once work begins, even in another tab, only the name can be changed" {
   office = open_ring(8, 2)
   office.click("Design")
