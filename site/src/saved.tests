@@ -80,3 +80,24 @@ test "the page goes on saying that work isn't being saved, until it is" {
   tab.reload()
   expect banner(tab)[0] == "Redoing bolt 1 · step 1 of 2"
 }
+
+test "a reload asks first just when it would lose something" {
+  set_time_limit(120s)
+  tab = open_ring(8, 2)
+  (is_full, presses, field, is_at_risk) = each<(Bool, List<Text>, Text?, Bool)>(
+    (false, ["Done"], none, false),
+    (true, ["Done"], none, true),
+    (true, ["Check wrench A", "It failed"], none, true),
+    (true, ["Add a ring", "Save"], none, true),
+    (false, ["Design"], none, false),
+    (false, ["Design"], "Name", true),
+    (false, ["Add a ring"], "Force of pass 2", true),
+    (false, ["Add a ring", "Add a pass"], none, true),
+    (false, ["Add a ring", "Add a pass", "Cancel", "Discard"], none, false),
+  )
+  tab.set_storage_full(is_full)
+  for button in presses { visitor.press(tab, button) }
+  if field is some(label) { tab.type(label, "1000") }
+  tab.reload()
+  expect tab.browser_messages().has("Leave site?") == is_at_risk
+}
