@@ -47,8 +47,15 @@ pub view PylonMenu(on.replace) {
   }
 }
 
-// Says when the pylon on the screen isn't the person's own.
+// Says when the pylon on the screen isn't saved, or isn't the person's own.
 pub view PylonNotice() {
+  if saved.is_unsaved {
+    <p class="notice danger" role="alert">
+      <span>"This browser couldn't save the latest work, which will be lost when the page closes."</span>
+      <button class="small outlined" on.click={download()}>"Download this pylon now"</button>
+    </p>
+  }
+
   if saved.has_damaged_copy { <DamageNotice/> }
   if saved.pylon.name == example.name {
     <p class="notice">

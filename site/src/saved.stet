@@ -1,5 +1,6 @@
 // The pylon, as it's saved in this browser. Other files change it only through the functions here.
 import json { Json }
+import router
 import storage
 import widgets/dialog
 import widgets/toasts
@@ -32,8 +33,15 @@ live ticks = storage.slot("ticks", List<Tick>(), area: :unsent)
 
 pub live pylon = @store.value
 pub live is_unreadable = @store.is_unreadable
+pub live is_unsaved = @store.has_failed
 pub live has_damaged_copy = @is_unreadable or @set_aside.value != ""
 pub live jobs = @pylon.rings.map(ring => (ring, @pylon.job(ring)))
+
+task guard_unsaved_work {
+  run while @is_unsaved
+
+  await router.ask_before_leaving("The latest work isn't saved. Leave anyway?")
+}
 
 // This runs for a moment after each entry, and no step is recorded or taken back meanwhile.
 action settle() {

@@ -1,5 +1,6 @@
 // The form in which a ring is designed.
 import icons { Icon }
+import router
 import unicode
 import widgets/dialog
 import ../drawing/nuts { Nut }
@@ -19,6 +20,12 @@ pub view Designer(ring: Ring?, start: Draft, is_locked: Bool, on.save: Int, on.c
   var seen = ring
   live locked = if is_locked { @seen?.design } else { none }
   live problem = @typed.problem(locked: @locked)
+
+  task guard_changes {
+    run while @typed != start
+
+    await router.ask_before_leaving("Discard your changes?")
+  }
 
   fn save() {
     design = @typed.design(locked: @locked) catch _ { return }
