@@ -17,7 +17,8 @@ import ./sheets/record_sheet { RecordSheet }
 import ./tower { Tower }
 import ./words
 
-// A ring and its record can't be brought back, so no screen removes one without a yes.
+// A ring's record and a damaged save can't be brought back, so no screen erases one without a yes.
+// Replacing the whole pylon has a warning of its own, which these don't cover.
 claim before saved.remove_ring(_) { dialog.confirm returned true }
 claim before saved.discard_damaged_copy() { dialog.confirm returned true }
 
@@ -31,7 +32,7 @@ table Screen | label: Str {
 
 var screen = Screen.guide
 
-// While this runs, style.css keeps the pointer off the guide's buttons and those of any dialog.
+// While this runs, style.css keeps the pointer off the buttons that could change the record.
 action after_press() {
   restart if running
 

@@ -51,7 +51,9 @@ pub view PylonMenu(on.replace) {
 pub view PylonNotice() {
   if saved.is_unsaved {
     <p class="notice danger" role="alert">
-      <span>"This browser couldn't save the latest work, which will be lost when the page closes."</span>
+      <span>
+        "This browser couldn't save the latest work, which will be lost when the page closes."
+      </span>
       <button class="small outlined" on.click={download()}>"Download this pylon now"</button>
     </p>
   }

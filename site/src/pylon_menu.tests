@@ -56,19 +56,14 @@ test "a save whose log doesn't follow its design is reported too" {
   expect tab.is_visible("Download the damaged copy")
 }
 
-test "a damaged save is reported, and can be downloaded" {
-  tab = open_saved(`{"name": "Tower 14", "rings": [`)
-  tab.click("Download the damaged copy")
-  expect tab.downloads()[0].body.utf8_lossy() == `{"name": "Tower 14", "rings": [`
-}
-
 const damaged = `{"name": "Tower 14", "rings": [`
 
-test "a damaged save can still be downloaded after a press on the example" {
+test "a damaged save is reported, and can be downloaded, even after a press on the example" {
   tab = open_saved(damaged)
+  tab.click("Download the damaged copy")
   do_steps(tab, 1)
   tab.click("Download the damaged copy")
-  expect tab.downloads()[0].text() == damaged
+  expect tab.downloads().map(file => file.text()) == [damaged, damaged]
 }
 
 test "whatever is saved in its place, a damaged save is offered in every tab until it's discarded" {

@@ -210,8 +210,8 @@ pub fn Job.next_step(self) -> Step? {
 }
 
 // A bolt that no pass has reached stays hand tight, so that it isn't tightened out of turn. A
-// neighbor that's itself waiting to be replaced isn't fit to be tightened. That's judged as
-// of now, so this is right only for the step that's next.
+// neighbor that's itself waiting to be replaced isn't fit to be tightened. That may change
+// as the queue is worked, so this is right only for the next step. See forecast.stet for the rest.
 fn Job.rework_step(self, item: Rework) -> Step {
   require item.bolt < @design.bolts and item.done < @design.steps_after(item.cause).size
   claim if item.cause == :faulty_wrench { result.turns.all(turn => turn.bolt == item.bolt) }
