@@ -12,6 +12,25 @@ forces come from the designer: the page doesn't calculate them, and the example'
     stet test           # runs the tests
     stet release        # writes the site to site/dist
 
+## Open questions for the owner
+
+Settle the first two before a crew relies on the page.
+
+1. **May rework end with a step that's done by hand?** Today it may, so that a designer can end with
+   "paint the mark". But a design that ends with "slacken the nut" is accepted too, and the guide
+   then shows a slack bolt as tight until the next pass or circuit reaches it. The alternative is to
+   refuse a by-hand step after the last tightening, or to have the designer say which steps slacken.
+2. **Do wrenches go from one pylon to the next?** Today a new or opened pylon knows nothing of the
+   last one. A wrench that failed there is given work here, and a failure here reopens nothing
+   there. The alternative is to keep the wrenches' checks apart from the pylon, or to begin each
+   pylon with a check of every wrench.
+3. **May a spare replace a wrench that hasn't failed?** A wrench is only a letter, so the spare's
+   good check also clears the bolts of the one that it replaced. The alternative is a serial number
+   for each, or a closing check before a swap.
+4. **May a neighbor be checked at less than its force?** The form always gives it 100%. A file
+   that's edited by hand can give it less, and the guide follows that and takes it not to slacken
+   the nut. Refusing such designs would make any that are saved unreadable.
+
 ## Using it
 
 1. **Design** each ring: 3 to 120 bolts, 1 to 8 wrenches, the force for each pass, and the rework
@@ -22,6 +41,8 @@ forces come from the designer: the page doesn't calculate them, and the example'
 4. **Order** has a whole pass to print, and **Record** has all that was done, with a CSV download.
 
 The browser keeps one pylon. The menu by its name downloads it, or opens one from another device.
+A notice stays up while the latest work couldn't be saved, or a damaged save is waiting to be
+downloaded or discarded. The browser asks before a reload would lose unsaved work or a design.
 
 ## The rules it keeps
 
@@ -51,18 +72,24 @@ These hold for every design and every sequence of events. The claims are in site
 - Removing a ring leaves every other ring's record as it was. Only Undo takes a check out of the
   log. Undo takes out just the entry that was shown, and only if no ring that has it has a later
   one.
-- Logging, Undo, and adding, revising or removing a ring each leave a log that replays. A design
-  never changes once work on its ring has begun.
+- Logging, Undo, and adding, revising or removing a ring each leave a log that replays, with no work
+  on a ring that isn't there. So does starting a new pylon or opening a file. A design never changes
+  once work on its ring has begun.
+- A ring is revised or removed only if it's still the same as the one that the caller says was seen.
 
-A claim in app.stet adds that no screen removes a ring before the person has said yes to a question.
+Claims in app.stet add that no screen removes a single ring, or discards a damaged save, before the
+person has said yes to a question.
 
 ### Where the proofs stop
 
 - They're about the record, and not the steel. They take each entry at its word, and don't know
-  what a step that's done by hand does. A designer could end the rework with "slacken the nut".
+  what a step that's done by hand does.
+- They're about one pylon. Starting a new one or opening a file erases every ring and check, after a
+  warning that no claim covers.
 - They're about calls that return. It isn't proved that nothing panics or runs out of memory.
 - That a log replays is proved for a pylon that starts new or comes through `pylon.read`, and for
-  its own rings. That the page gets its pylons and rings only in that way is tested.
+  its own rings. That the browser's save is read in that way, and that the page asks only about a
+  pylon's own rings, is tested.
 - They don't say which wrench a bolt is given to, or in what order bolts or waiting rework come.
 
 ### Checked as it runs
@@ -70,8 +97,10 @@ A claim in app.stet adds that no screen removes a ring before the person has sai
 - A design is checked whenever one is made or read. Its forces have to rise, the last tightening in
   its rework has to be to the bolt's whole force, and a failed check's steps leave the neighbors
   alone.
-- A saved pylon or a file is replayed when it's read, and refused if the guide couldn't have written
-  its log. That this check refuses just those logs is proved.
+- A saved pylon or a file is replayed when it's read. It's proved to be refused if a ring wouldn't
+  have accepted its record, or if it has work on a ring that isn't there. That it's refused when a
+  whole part is missing is tested. Its times, and checks of wrenches that no ring uses, aren't
+  judged.
 
 ### Only tested
 
@@ -79,9 +108,11 @@ A claim in app.stet adds that no screen removes a ring before the person has sai
 - A ring can always be finished, Undo offers a ring's last entry, and a pylon reads back as it
   was saved. Generated histories test these, with generated designs, against a separate model.
 - A pylon from the first release still opens, and no ring's order has changed since.
+- The rework that's listed as still to do is what the guide goes on to give.
+- A worker's card says to set their wrench whenever it may be at another force.
 - That the form makes the design that was typed, and that each button logs the entry that it names.
-- Saving, files, two tabs at once, and all that the page shows: drawings, directions, counts and the
-  record.
+- Saving, files, ticks, double presses, two tabs at once, and all that the page shows: drawings,
+  directions, counts and the record.
 
 ## Where the brief was silent
 
@@ -94,14 +125,15 @@ A claim in app.stet adds that no screen removes a ring before the person has sai
 - **The whole crew stops** while a wrench is out, since the rest wouldn't be evenly spaced.
 - **Rework goes one bolt at a time,** so that only one nut is slack. Its force is a share of what
   that bolt had reached. A bolt that no pass has reached stays hand tight, and a neighbor that's
-  waiting to be replaced is left alone. The form always gives a neighbor its whole force. A file
-  that's edited by hand can give it less, which is taken not to slacken it.
+  waiting to be replaced is left alone.
 - **Bolts count clockwise from above.** Left and right are for a worker who stands outside the ring
   and faces it, so they'd be swapped on a flange that's bolted from inside.
 - **Undo erases** a ring's last entry, so the record is a working log and isn't tamper-proof. A
   check can't be undone while any ring has an entry after it.
-- **Done ignores a press** within 0.4 seconds of the last entry, so a double press can't skip a
-  step.
+- **A double press counts once.** For 0.4 seconds after a click or a tap, the buttons of the guide
+  and its dialogs take no other. Done and Undo also ignore a key for that long after an entry.
+- **A tick on a nut that moved** is kept in the browser, and comes back if its step is undone. It
+  goes into a pylon's file only once the step is done.
 
 ## The code
 
