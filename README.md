@@ -130,8 +130,8 @@ person has said yes to a question.
   and faces it, so they'd be swapped on a flange that's bolted from inside.
 - **Undo erases** a ring's last entry, so the record is a working log and isn't tamper-proof. A
   check can't be undone while any ring has an entry after it.
-- **A double press counts once.** For 0.4 seconds after a click or a tap, the buttons of the guide
-  and its dialogs take no other. Done and Undo also ignore a key for that long after an entry.
+- **Done ignores a press** within 0.4 seconds of the last entry, so a double press can't skip a
+  step.
 - **A tick on a nut that moved** is kept in the browser, and comes back if its step is undone. It
   goes into a pylon's file only once the step is done.
 

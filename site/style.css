@@ -41,9 +41,6 @@ button.outlined:hover:enabled { border-color: var(--steel-dark) }
 
 .app { display: grid; grid-template-columns: 248px minmax(0, 1fr); min-height: 100dvh }
 
-/* The second half of a double press mustn't land on a button that the first half uncovered. */
-.just-pressed :is(.guide, dialog:not(.designer)) button { pointer-events: none }
-
 .app > aside {
   position: sticky;
   top: 0;

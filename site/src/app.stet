@@ -32,21 +32,6 @@ table Screen | label: Str {
 
 var screen = Screen.guide
 
-// While this runs, style.css keeps the pointer off the buttons that could change the record.
-action after_press() {
-  restart if running
-
-  await sleep(saved.double_press)
-}
-
-// A handler on the page wouldn't hear a click in a dialog.
-task hear_presses {
-  loop {
-    await Window.wait_for(["click"])
-    after_press()
-  }
-}
-
 view Page() {
   var chosen = saved.pylon.latest_ring()
   var new_ring: Draft? = none
@@ -60,7 +45,7 @@ view Page() {
     @new_ring = Draft.of("Ring {saved.pylon.rings.size + 1}", like)
   }
 
-  <div class="app" class.just-pressed={after_press.running}>
+  <div class="app">
     <aside>
       <div class="brand-line">
         <div><small>"Pylon Bolt Guide"</small><b>{saved.pylon.name}</b></div>

@@ -1,6 +1,6 @@
 import test_tabs { css, open_tab, wait }
 
-import ./visitor { banner, check, do_steps, drawn_as, go_to_ring, press }
+import ./visitor { banner, check, do_steps, drawn_as, go_to_ring }
 
 with test_tabs
 
@@ -13,12 +13,8 @@ test "a first visit shows the example, partway through its second pass" {
 
 test "a double press counts once, and the step is still done after a reload" {
   tab = open_tab("/")
-  if each(true, false) {
-    tab.double_click("Done")
-  } else {
-    for _ in 0..2 { tab.press_in("Done", "enter") }
-  }
-
+  tab.click("Done")
+  tab.click("Done")
   wait(1s)
   tab.reload()
   expect tab.texts(css(".place")) == ["Pass 2 · step 6 of 10"]
@@ -46,7 +42,7 @@ test "a wrench that fails on one ring reopens its bolts on another, but not on a
   tab.click("Check wrench A")
   expect tab.texts(css(".stakes li"))
     == ["Lower joint: bolts 1, 4, 5, and 9", "Crossarm: bolts 1 and 7"]
-  press(tab, "It failed")
+  tab.click("It failed")
   expect tab.texts(css(".tower small"))
     == ["Finished", "4 bolts to rework", "Not started", "2 bolts to rework"]
   go_to_ring(tab, "Lower joint")
@@ -72,7 +68,7 @@ test "a failed check isn't taken back if another tab goes on from it while the q
   second = open_tab("/")
   check(second, "A", "It passed")
   do_steps(second, 1)
-  press(first, "Take it back")
+  first.click("Take it back")
   expect first.has_text(css(".toast"), "the pylon has just changed in another tab")
   for tab in [first, second] {
     expect banner(tab)[0] == "Redoing bolt 1 · step 2 of 2" and drawn_as(tab, "reopened") == [1]
@@ -96,42 +92,4 @@ test "every screen fits a phone, even with the largest ring and crew" {
 test "nothing that's pressed or typed breaks the page" {
   set_time_limit(120s)
   open_tab("/").run_random_steps(80)
-}
-
-// Presses whatever is at the middle of a button, as the second half of a double press would.
-fn press_over(tab: test_tabs.BrowserTab, button: Str, within: Str) {
-  (inner, outer) = (tab.bounding_box(button), tab.bounding_box(within))
-  (x, y) = (inner.x + inner.width / 2.0, inner.y + inner.height / 2.0)
-  tab.point_at(within, x - outer.x, y - outer.y)
-  tab.pointer_down()
-  tab.pointer_up()
-}
-
-test "no button that changes the record takes a press in the moment that it's uncovered" {
-  set_time_limit(120s)
-  (presses, button, within) = each<(List<Text>, Text, Text)>(
-    (["Check wrench A"], "It passed", "footer"),
-    (["Check wrench A"], "It failed", "footer"),
-    ([css(".plan [data-bolt='3']")], "Replace it", "footer"),
-    (["Undo"], "Take it back", "dialog"),
-    (["Design", "Remove ring"], "Remove", "dialog:not(.designer)"),
-    (["Replace a bolt", "Cancel"], "Done", ".banner"),
-    (["Undo", "Keep it"], "Done", ".banner"),
-  )
-  tab = visitor.open_ring(8, 2)
-  tab.set_reduced_motion(each(false, true))
-  do_steps(tab, 1)
-  check(tab, "B", "It passed")
-  before = tab.stored(:unsent, "pylon")
-  for target in presses {
-    wait(1s)
-    tab.click(target)
-  }
-
-  wait(250ms)
-  press_over(tab, button, css(within))
-  wait(1s)
-  expect tab.stored(:unsent, "pylon") == before
-  press_over(tab, button, css(within))
-  expect tab.stored(:unsent, "pylon") != before
 }

@@ -1,7 +1,5 @@
 import test_tabs { css, open_tab }
-import ./visitor {
-  banner, check, choose, do_steps, drawn_as, open_file, open_ring, open_saved, press,
-}
+import ./visitor { banner, check, choose, do_steps, drawn_as, open_file, open_ring, open_saved }
 
 with test_tabs
 
@@ -10,13 +8,13 @@ test "a new pylon takes the example's place, and can be renamed" {
   tab.click("Start your own pylon")
   expect tab.is_disabled("Save")
   tab.type("Pylon name", " Tower 14 ")
-  press(tab, "Save")
+  tab.click("Save")
   expect tab.is_visible("This pylon has no rings yet")
     and not tab.is_visible("Start your own pylon")
   choose(tab, "Rename…")
   expect tab.value("Pylon name") == "Tower 14"
   tab.type("Pylon name", "Tower 15")
-  press(tab, "Save")
+  tab.click("Save")
   tab.reload()
   expect tab.texts(css(".brand-line b")) == ["Tower 15"]
 }
@@ -35,7 +33,7 @@ test "a file that isn't a pylon changes nothing" {
   tab = open_ring(8, 2)
   open_file(tab, "[1, 2]")
   expect tab.has_text(css("dialog"), "Nothing was changed.")
-  press(tab, "Cancel")
+  tab.click("Cancel")
   expect tab.texts(css("h1")) == ["Base"]
 }
 
@@ -79,7 +77,7 @@ test "whatever is saved in its place, a damaged save is offered in every tab unt
     else => {
       choose(tab, "Start a new pylon…")
       tab.type("Pylon name", "Tower 15")
-      press(tab, "Save")
+      tab.click("Save")
     }
   }
 
@@ -90,7 +88,7 @@ test "whatever is saved in its place, a damaged save is offered in every tab unt
   }
 
   for button in ["Discard the damaged copy", "Keep it", "Discard the damaged copy", "Discard"] {
-    press(tab, button)
+    tab.click(button)
   }
 
   expect [tab, other, open_tab("/")].all(it => not it.is_visible("Download the damaged copy"))

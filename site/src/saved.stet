@@ -11,7 +11,7 @@ import ./rules/record { Check, Event, Step, Work }
 import ./words
 
 // A gloved finger can press twice, and the second press would tick off bolts that nobody has seen.
-pub const double_press = 400ms
+const double_press = 400ms
 
 const storage_key = "pylon"
 

@@ -8,7 +8,7 @@ type Detour = reload | other_screen | new_tab | good_check | step_undone | two_s
 
 fn take_back(tab: BrowserTab, times: Int) {
   for _ in 0..times {
-    visitor.press(tab, "Undo")
+    tab.click("Undo")
     wait(1s)
   }
 }
@@ -96,7 +96,7 @@ test "a reload asks first just when it would lose something" {
     (false, ["Add a ring", "Add a pass", "Cancel", "Discard"], none, false),
   )
   tab.set_storage_full(is_full)
-  for button in presses { visitor.press(tab, button) }
+  for button in presses { tab.click(button) }
   if field is some(label) { tab.type(label, "1000") }
   tab.reload()
   expect tab.browser_messages().has("Leave site?") == is_at_risk

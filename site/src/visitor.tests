@@ -18,12 +18,6 @@ pub fn open_saved(text: Str) -> BrowserTab {
   tab
 }
 
-// The guide's and the dialogs' buttons ignore a press that comes straight after another.
-pub fn press(tab: BrowserTab, button: Str) {
-  wait(1s)
-  tab.click(button)
-}
-
 pub fn do_steps(tab: BrowserTab, steps: Int) {
   wait(1s)
   for _ in 0..steps {
@@ -36,8 +30,8 @@ pub fn do_steps(tab: BrowserTab, steps: Int) {
 pub fn banner(tab: BrowserTab) -> List<Text> { tab.texts(css(".banner [role=status] > *")) }
 
 pub fn check(tab: BrowserTab, letter: Str, answer: Str) {
-  press(tab, "Check wrench {letter}")
-  press(tab, answer)
+  tab.click("Check wrench {letter}")
+  tab.click(answer)
   wait(1s)
 }
 

@@ -1,5 +1,5 @@
 import test_tabs { css, open_tab, wait }
-import ../visitor { banner, check, do_steps, open_file, open_ring, open_saved, press, pylon_file }
+import ../visitor { banner, check, do_steps, open_file, open_ring, open_saved, pylon_file }
 
 with test_tabs
 
@@ -58,10 +58,10 @@ test "a half-filled form isn't lost to a stray Escape, and isn't saved by Cancel
   tab.click("Design")
   tab.type("Bolts", "16")
   tab.press("escape")
-  press(tab, "Keep editing")
+  tab.click("Keep editing")
   expect tab.value("Bolts") == "16"
   tab.click("Cancel")
-  press(tab, "Discard")
+  tab.click("Discard")
   expect tab.count(css("dialog")) == 0 and tab.is_visible("8 bolts, 2 wrenches")
 }
 
@@ -135,7 +135,7 @@ test "a yes to removing one ring doesn't remove a ring of the pylon that another
   stale.click("Remove ring")
   office = open_tab("/")
   open_file(office, example)
-  press(stale, "Remove")
+  stale.click("Remove")
   expect office.texts(css(".tower b")) == ["Footing", "Lower joint", "Upper joint", "Crossarm"]
 }
 
@@ -144,7 +144,7 @@ test "removing the last ring leads to designing a first one" {
   do_steps(tab, 1)
   tab.click("Design")
   tab.click("Remove ring")
-  press(tab, "Remove")
+  tab.click("Remove")
   tab.click("Design the first ring")
   tab.click("Save")
   expect tab.texts(css("h1")) == ["Ring 1"] and banner(tab)[0] == "Pass 1 · step 1 of 12"
@@ -159,7 +159,7 @@ test "removing a ring doesn't put a failed wrench back to work on another" {
   check(tab, "B", "It failed")
   tab.click("Design")
   tab.click("Remove ring")
-  press(tab, "Remove")
+  tab.click("Remove")
   expect tab.texts(css("h1")) == ["Base"]
   expect banner(tab)[1] == "Stop work" and visitor.drawn_as(tab, "reopened") == [5, 7]
 }

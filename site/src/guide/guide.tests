@@ -1,5 +1,5 @@
 import test_tabs { css }
-import ../visitor { banner, do_steps, open_ring, press }
+import ../visitor { banner, do_steps, open_ring }
 
 with test_tabs
 
@@ -109,8 +109,8 @@ test "holding Enter does one step, and pressing it again does the next" {
 test "a second press on a dialog's button doesn't land on the step behind it" {
   tab = open_ring(8, 2)
   tab.click("Check wrench A")
-  press(tab, "It passed")
-  tab.press_in("Done", "enter")
+  tab.click("It passed")
+  tab.click("Done")
   expect banner(tab)[0] == "Pass 1 · step 1 of 4"
 }
 

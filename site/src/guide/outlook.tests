@@ -1,5 +1,5 @@
 import test_tabs { css, open_tab }
-import ../visitor { check, do_steps, go_to_ring, open_ring, press }
+import ../visitor { check, do_steps, go_to_ring, open_ring }
 
 with test_tabs
 
@@ -10,7 +10,7 @@ test "the queue lists the reopened bolts in turn, and crosses off the steps of t
   check(tab, "A", "It failed")
   check(tab, "A", "It passed")
   tab.click(css(".plan [data-bolt='7']"))
-  press(tab, "Replace it")
+  tab.click("Replace it")
   do_steps(tab, 3)
   expect tab.texts(css(".queue .bolts li")) == ["3", "2", "7 new"]
   expect tab.texts(css(".queue .done"))

@@ -1,5 +1,5 @@
 import test_tabs { css }
-import ../visitor { banner, do_steps, drawn_as, open_ring, press }
+import ../visitor { banner, do_steps, drawn_as, open_ring }
 
 with test_tabs
 
@@ -14,7 +14,7 @@ test "clicking a bolt replaces it by the designer's steps, and then the pass goe
     "Bolt 8 at 400 N·m: Check the bolt before it",
     "Bolt 2 at 400 N·m: Check the bolt after it",
   ]
-  press(tab, "Replace it")
+  tab.click("Replace it")
   expect drawn_as(tab, "reopened") == [1]
   do_steps(tab, 3)
   expect banner(tab) == ["Replacing bolt 1 · step 4 of 5", "400 N·m", "Check the bolt before it"]
@@ -37,7 +37,7 @@ test "a bolt that isn't on the ring can't be replaced" {
 test "a new bolt that no pass has reached isn't tightened out of turn" {
   tab = open_ring(8, 2)
   tab.click(css(".plan [data-bolt='3']"))
-  press(tab, "Replace it")
+  tab.click("Replace it")
   do_steps(tab, 1)
   expect banner(tab)[1..]
     == ["No force yet", "Skip “Seat the new bolt”. This bolt is tightened later, in its turn."]
@@ -47,11 +47,11 @@ test "the steps for a second bolt allow for its neighbor having been replaced by
   tab = open_ring(8, 2)
   do_steps(tab, 4)
   tab.click(css(".plan [data-bolt='3']"))
-  press(tab, "Replace it")
+  tab.click("Replace it")
   tab.click(css(".plan [data-bolt='4']"))
   neighbor = "Bolt 3 at 400 N·m: Check the bolt before it"
   expect tab.texts(css(".inserted li"))[3] == neighbor
-  press(tab, "Replace it")
+  tab.click("Replace it")
   tab.click("Record")
   expect tab.texts(css("tbody td:nth-child(5)"))[1] == neighbor
   tab.click("Guide")
@@ -63,10 +63,10 @@ test "a neighbor that has been checked isn't shown as skipped when it's replaced
   tab = open_ring(8, 2)
   do_steps(tab, 4)
   tab.click(css(".plan [data-bolt='4']"))
-  press(tab, "Replace it")
+  tab.click("Replace it")
   do_steps(tab, 4)
   tab.click(css(".plan [data-bolt='3']"))
-  press(tab, "Replace it")
+  tab.click("Replace it")
   expect tab.texts(css(".queue .done"))[3] == "Bolt 3 at 400 N·m: Check the bolt before it"
 }
 
@@ -77,14 +77,15 @@ test "a step is taken back at once, and anything else after a question" {
   visitor.check(tab, "A", "It failed")
   tab.click("Undo")
   expect tab.has_text(css("dialog"), "Wrench A failed its check")
-  press(tab, "Keep it")
+  tab.click("Keep it")
   test_tabs.wait(1s)
   expect banner(tab)[1] == "Stop work"
   tab.click("Undo")
-  press(tab, "Take it back")
+  tab.click("Take it back")
   test_tabs.wait(1s)
   expect banner(tab)[0] == "Pass 1 · step 3 of 4" and drawn_as(tab, "reopened") == []
-  for _ in 0..2 { tab.press_in("Undo", "enter") }
+  tab.click("Undo")
+  tab.click("Undo")
   expect banner(tab)[0] == "Pass 1 · step 2 of 4"
   expect tab.has_text(css(".toast"), "Bolts 3 and 7 at 400 N·m")
 }

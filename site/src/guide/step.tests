@@ -3,7 +3,7 @@ import random
 import test_tabs { BrowserTab, css, wait }
 import ../rules/design { Design }
 import ../rules/pylon { Pylon }
-import ../visitor { banner, check, do_steps, go_to_ring, open_saved, press }
+import ../visitor { banner, check, do_steps, go_to_ring, open_saved }
 
 with test_tabs
 
@@ -21,11 +21,11 @@ fn act_out(tab: BrowserTab, act: Act) {
     :done => if tab.is_visible(css("#done")) { do_steps(tab, 1) }
     :undo => if tab.is_enabled("Undo") {
       tab.click("Undo")
-      if tab.is_visible("Take it back") { press(tab, "Take it back") }
+      if tab.is_visible("Take it back") { tab.click("Take it back") }
     }
     :replace(bolt) => {
       tab.click(css(".plan [data-bolt='{bolt + 1}']"))
-      press(tab, "Replace it")
+      tab.click("Replace it")
     }
     :swap_wrench => for answer in ["It failed", "It passed"] { check(tab, "B", answer) }
     :other_ring => go_to_ring(tab, if tab.texts(css("h1")) == ["Base"] { "Top" } else { "Base" })

@@ -1,5 +1,5 @@
 import test_tabs { css }
-import ../visitor { banner, check, do_steps, drawn_as, open_ring, press }
+import ../visitor { banner, check, do_steps, drawn_as, open_ring }
 
 with test_tabs
 
@@ -13,14 +13,14 @@ test "a failed check stops the crew, and then reopens just the bolts that it war
     == ["4 bolts wait on its next check", "3 bolts wait on its next check"]
   tab.click("Check wrench B")
   expect tab.texts(css(".stakes li")) == ["Base: bolts 5, 6, and 8"]
-  press(tab, "It failed")
+  tab.click("It failed")
   expect drawn_as(tab, "reopened") == [5, 6, 8]
   expect banner(tab)[1] == "Stop work" and tab.count(css("#done")) == 0
   expect banner(tab)[2].starts_with("The rework is on bolts 5, 6, and 8.")
   expect tab.is_visible("Failed, and out of use")
 
-  press(tab, "Check B")
-  press(tab, "It passed")
+  tab.click("Check B")
+  tab.click("It passed")
   expect banner(tab)
     == ["Redoing bolt 6 · step 1 of 2", "By hand", "Slacken the nut and inspect the thread"]
   do_steps(tab, 1)
@@ -38,7 +38,7 @@ test "a check that's canceled records nothing" {
   tab.type("Note (optional)", "half typed")
   tab.press("escape")
   expect tab.texts(css(".wrenches span"))[0] == "1 bolt waits on its next check"
-  press(tab, "Check wrench B")
+  tab.click("Check wrench B")
   expect tab.value("Note (optional)") == ""
 }
 
@@ -47,9 +47,9 @@ test "a ring is finished only after its closing checks, and one that fails means
   do_steps(tab, 6)
   expect banner(tab)[1] == "Closing checks"
   tab.click("Check A")
-  press(tab, "It passed")
-  press(tab, "Check B")
-  press(tab, "It failed")
+  tab.click("It passed")
+  tab.click("Check B")
+  tab.click("It failed")
   check(tab, "B", "It passed")
   expect drawn_as(tab, "reopened") == [3, 4]
   do_steps(tab, 4)
@@ -61,6 +61,7 @@ test "a ring is finished only after its closing checks, and one that fails means
   expect banner(tab)[..2] == ["Every bolt is at 900 N·m", "Ring finished"]
 }
 
+// Stet's pages drop a second press that lands on a control which the first one uncovered.
 test "a double press on Check doesn't answer that the wrench passed" {
   set_time_limit(120s)
   tab = open_ring(16, 8)
@@ -77,18 +78,11 @@ test "a double press on Check doesn't answer that the wrench passed" {
   expect tab.bounding_box("Check wrench A").overlaps(answer)
 
   if each(true, false) {
-    tab.hover("Check wrench A")
-    for _ in 0..2 {
-      tab.pointer_down()
-      tab.pointer_up()
-      test_tabs.wait(150ms)
-    }
+    tab.double_click("Check wrench A")
   } else {
     tab.tap("Check wrench A")
     test_tabs.wait(150ms)
-    footer = tab.bounding_box(css("footer"))
-    tab.finger_down(css("footer"), footer.width - answer.width / 2.0, footer.height / 2.0)
-    tab.finger_up()
+    tab.tap("It passed")
   }
 
   expect tab.texts(css(".wrenches span"))[0] == "1 bolt waits on its next check"

@@ -1,6 +1,6 @@
 import csv
 import test_tabs { css }
-import ../visitor { check, do_steps, open_ring, press }
+import ../visitor { check, do_steps, open_ring }
 
 with test_tabs
 
@@ -11,7 +11,7 @@ test "the record has what was done, and above it the rework that's still to do" 
   do_steps(tab, 1)
   tab.click("Check wrench B")
   tab.type("Note (optional)", "Read 12% low")
-  press(tab, "It failed")
+  tab.click("It failed")
   tab.click("Record")
   expect tab.texts(css("tbody td:nth-child(5)")) == [
     "Bolt 4 at 400 N·m: Tighten it again",
