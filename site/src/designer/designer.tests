@@ -1,4 +1,4 @@
-import test_tabs { css, open_tab, wait }
+import test_tabs { BrowserTab, css, open_tab, wait }
 import ../visitor { banner, check, do_steps, open_file, open_ring, open_saved, pylon_file }
 
 with test_tabs
@@ -43,11 +43,40 @@ test "a design with a mistake says so, and can't be saved" {
   expect tab.is_visible("The steps for a failed check have to leave it tightened to 100%.")
 }
 
+fn move_up(tab: BrowserTab, cause: Str, step: Int) {
+  tab.focus(css("[data-cause={cause}] li:nth-child({step}) > button"))
+  for key in ["space", "up", "space"] { tab.press(key) }
+}
+
+fn problem(tab: BrowserTab) -> Text { tab.texts(css("dialog footer [role=status]")).join("") }
+
+test "rework can't have a step by hand after the bolt's last tightening" {
+  tab = open_ring(8, 2)
+  tab.click("Design")
+  move_up(tab, "faulty_wrench", 2)
+  expect tab.is_disabled("Save")
+  expect problem(tab)
+    == "Step 2 for a failed check is by hand after the last tightening, and could leave the nut slack. Move it earlier, or put a finishing task, such as a paint mark, into that tightening's words."
+  move_up(tab, "faulty_wrench", 2)
+  expect tab.is_enabled("Save")
+
+  tab.click(css("[data-cause=replaced_bolt] button", text: "Add a step"))
+  tab.type("Instruction for step 6", "Paint the mark")
+  for step in [6, 5, 4] {
+    expect tab.is_disabled("Save")
+    expect problem(tab).starts_with("Step {step} for a replaced bolt is by hand")
+    move_up(tab, "replaced_bolt", step)
+  }
+
+  tab.click("Save")
+  tab.click(css(".plan [data-bolt='2']"))
+  expect tab.texts(css(".inserted li"))[2] == "Bolt 2, by hand: Paint the mark"
+}
+
 test "rework steps can be put in another order" {
   tab = open_ring(8, 2)
   tab.click("Design")
-  tab.focus(css("[data-cause=replaced_bolt] li:nth-child(5) > button"))
-  for key in ["space", "up", "space"] { tab.press(key) }
+  move_up(tab, "replaced_bolt", 5)
   tab.click("Save")
   tab.click(css(".plan [data-bolt='2']"))
   expect tab.texts(css(".inserted li"))[3].starts_with("Bolt 3: Skip “Check the bolt after it”")
