@@ -5,7 +5,7 @@ import storage
 import widgets/dialog
 import widgets/toasts
 import ./example
-import ./rules/design { Design }
+import ./rules/design { Design, leaves_nuts_tight }
 import ./rules/pylon as pylons { Entry, Pylon, Ring }
 import ./rules/record { Check, Event, Step, Work }
 import ./words
@@ -101,6 +101,9 @@ pub action undo(ring: Ring) {
 
 // Adds a ring if `seen` is none. Returns the ring's id, or none if it couldn't be saved.
 pub fn save_ring(seen: Ring?, name: Str, design: Design) -> Int? {
+  // No screen saves a new or changed design whose rework may leave a nut slack.
+  proved require leaves_nuts_tight(design) or seen?.design == design
+
   ring = seen else return @store.change(it => it.add_ring(name, design))
   @store.change(it => it.revise_ring(ring, name, design)) catch _ {
     say_out_of_date()

@@ -1,6 +1,6 @@
 // A design while it's being typed, when any part of it may be missing or wrong.
 import unicode
-import ../rules/design { Action, Design, Force, Percent, ReworkStep, Unit }
+import ../rules/design { Action, Design, Force, Percent, ReworkStep, Unit, leaves_nuts_tight }
 import ../rules/pattern { BoltCount, Pattern, WrenchCount }
 
 pub data DraftStep { key id: Int, instruction: Text, action: Action, percent: Int? }
@@ -57,6 +57,8 @@ pub fn Draft.pattern(self) -> Pattern? {
 
 // A `locked` design is kept as it is, since one from a file may not come back from the fields.
 pub fn Draft.design(self, locked: Design? = none) -> Design {
+  claim if succeeds { locked == result or leaves_nuts_tight(result) }
+
   if unicode.trim(@name).is_empty() { fail Problem { text: "Give the ring a name." } }
   if locked is some(kept) { return kept }
   (bolts, wrenches) = @counts()

@@ -72,6 +72,16 @@ pub spec fn has_tightening(steps: [ReworkStep], from: Int) -> Bool {
   any i, step in steps { i >= from and step.action == :tighten }
 }
 
+// Any step that's done by hand may slacken the nut, so the bolt has to be tightened after each.
+pub spec fn ends_tight(steps: [ReworkStep]) -> Bool {
+  every i, step in steps { step.action != :by_hand or has_tightening(steps, i + 1) }
+}
+
+// Design's own rules leave this out, since a ring that was saved without it still has to open.
+pub spec fn leaves_nuts_tight(design: Design) -> Bool {
+  ends_tight(design.after_replacement) and ends_tight(design.after_failed_check)
+}
+
 // A failed check reopens only what the wrench touched, so its steps leave the neighbors alone.
 pub fn stays_on_bolt(steps: [ReworkStep]) -> Bool { steps.all(step => step.action.shift == 0) }
 
