@@ -14,27 +14,25 @@ forces come from the designer: the page doesn't calculate them, and the example'
 
 ## Open questions for the owner
 
-Settle the first two before a crew relies on the page.
+Settle the first before a crew relies on the page.
 
-1. **May rework end with a step that's done by hand?** Today it may, so that a designer can end with
-   "paint the mark". But a design that ends with "slacken the nut" is accepted too, and the guide
-   then shows a slack bolt as tight until the next pass or circuit reaches it. The alternative is to
-   refuse a by-hand step after the last tightening, or to have the designer say which steps slacken.
-2. **Do wrenches go from one pylon to the next?** Today a new or opened pylon knows nothing of the
+1. **Do wrenches go from one pylon to the next?** Today a new or opened pylon knows nothing of the
    last one. A wrench that failed there is given work here, and a failure here reopens nothing
    there. The alternative is to keep the wrenches' checks apart from the pylon, or to begin each
    pylon with a check of every wrench.
-3. **May a spare replace a wrench that hasn't failed?** A wrench is only a letter, so the spare's
+2. **May a spare replace a wrench that hasn't failed?** A wrench is only a letter, so the spare's
    good check also clears the bolts of the one that it replaced. The alternative is a serial number
    for each, or a closing check before a swap.
-4. **May a neighbor be checked at less than its force?** The form always gives it 100%. A file
+3. **May a neighbor be checked at less than its force?** The form always gives it 100%. A file
    that's edited by hand can give it less, and the guide follows that and takes it not to slacken
    the nut. Refusing such designs would make any that are saved unreadable.
 
 ## Using it
 
 1. **Design** each ring: 3 to 120 bolts, 1 to 8 wrenches, the force for each pass, and the rework
-   steps. Once work on a ring begins, only its name can change.
+   steps. No step by hand may come after the bolt's last tightening, so a finishing task, such as a
+   paint mark, goes into that tightening's words. Once work on a ring begins, only its name can
+   change.
 2. **Guide** gives each worker a bolt and the way to it. Press Done after each step. In a final
    circuit, tick any nut that moves.
 3. **Check** a wrench whenever you like, and click a bolt to replace it. The rework comes next.
@@ -63,6 +61,7 @@ These hold for every design and every sequence of events. The claims are in site
   force, or with no force if it's by hand or the bolt isn't ready (see below). No pass or circuit
   goes on until every reopened bolt has been tightened again, to the force of the last pass that
   visited it.
+- The form saves no new or changed design with a step by hand after the bolt's last tightening.
 - A wrench that has failed is given no step on any ring until it passes a check. A bolt that's
   waiting to be replaced is given no force, except in the steps that fit the new one.
 - A ring is finished only after a whole circuit at the last force, in which no nut moved and nothing

@@ -120,5 +120,11 @@ fn read_steps(typed: [DraftStep], cause: Str) -> List<ReworkStep> {
     fail Problem { text: "The steps for {cause} have to leave it tightened to 100%." }
   }
 
+  if design.first_slack_step(steps) is some(at) {
+    fail Problem {
+      text: "Step {at + 1} for {cause} is by hand after the last tightening, and could leave the nut slack. Move it earlier, or put a finishing task, such as a paint mark, into that tightening's words.",
+    }
+  }
+
   steps
 }

@@ -13,6 +13,17 @@ test "each mistake is put in words" {
     == "The steps for a failed check have to leave it tightened to 100%."
 }
 
+test "of several steps by hand after the last tightening, the first is named" {
+  var typed = sample()
+  typed.after_replacement[3].action = :by_hand
+  typed.after_replacement[4].action = :by_hand
+  expect (typed.problem() else "").starts_with("Step 4 for a replaced bolt is by hand")
+
+  // Tightening the bolt again makes up for the one before it, and not for the one after.
+  typed.after_replacement.insert(4, copy typed.after_replacement[2])
+  expect (typed.problem() else "").starts_with("Step 6 for a replaced bolt is by hand")
+}
+
 // Building a Design that breaks its rules would panic.
 test "any draft is either a design or a problem" (typed: Draft) {
   drafts = [

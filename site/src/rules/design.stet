@@ -82,6 +82,21 @@ pub spec fn leaves_nuts_tight(design: Design) -> Bool {
   ends_tight(design.after_replacement) and ends_tight(design.after_failed_check)
 }
 
+// The first step that's done by hand after the bolt's last tightening.
+pub fn first_slack_step(steps: [ReworkStep]) -> Size? {
+  claim (result is none) == ends_tight(steps)
+  claim if result is some(at) {
+    at < steps.size and steps[at].action == :by_hand and not has_tightening(steps, at + 1)
+  }
+
+  claim if result is some(at) {
+    every i, step in steps[..at] { step.action != :by_hand or has_tightening(steps, i + 1) }
+  }
+
+  from = steps.find_last_where(step => step.action == :tighten) else 0
+  from + try steps[from..].find_where(step => step.action == :by_hand)
+}
+
 // A failed check reopens only what the wrench touched, so its steps leave the neighbors alone.
 pub fn stays_on_bolt(steps: [ReworkStep]) -> Bool { steps.all(step => step.action.shift == 0) }
 
