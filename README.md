@@ -38,6 +38,10 @@ Settle the first before a crew relies on the page.
 3. **Check** a wrench whenever you like, and click a bolt to replace it. The rework comes next.
 4. **Order** has a whole pass to print, and **Record** has all that was done, with a CSV download.
 
+A ring that was saved with a step by hand after the last tightening still opens, and is guided as
+its design says, under a notice that its rework may leave a nut slack. If it's started it can still
+be renamed, and otherwise the form asks for the step to be mended first.
+
 The browser keeps one pylon. The menu by its name downloads it, or opens one from another device.
 A notice stays up while the latest work couldn't be saved, or a damaged save is waiting to be
 downloaded or discarded. The browser asks before a reload would lose unsaved work or a design.

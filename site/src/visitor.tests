@@ -11,6 +11,10 @@ pub fn open_ring(bolts: Int, wrenches: Int) -> BrowserTab {
   open_saved(json.encode(pylon))
 }
 
+// The page saved this before it refused such rework or asked for opening checks. It's a ring like
+// `open_ring(8, 2)` with a failed check's steps swapped, two steps done and no checks.
+pub const slack_rework: Str = embed "rules/samples/slack_rework.json"
+
 pub fn open_saved(text: Str) -> BrowserTab {
   tab = open_tab("/")
   tab.store(:unsent, "pylon", text)

@@ -73,6 +73,15 @@ test "rework can't have a step by hand after the bolt's last tightening" {
   expect tab.texts(css(".inserted li"))[2] == "Bolt 2, by hand: Paint the mark"
 }
 
+test "a ring that's copied from one with such a step can't be saved until it's mended" {
+  tab = open_saved(visitor.slack_rework)
+  tab.click("Add a ring")
+  expect tab.is_disabled("Save") and problem(tab).starts_with("Step 2 for a failed check")
+  tab.click(in_failed_steps("Remove step 2"))
+  tab.click("Save")
+  expect tab.texts(css("h1")) == ["Ring 2"]
+}
+
 test "rework steps can be put in another order" {
   tab = open_ring(8, 2)
   tab.click("Design")

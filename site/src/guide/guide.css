@@ -5,6 +5,7 @@
   align-items: start;
 }
 
+.slack { margin: 0 0 1rem }
 .overview :global(.nut) { cursor: pointer }
 .overview :global(.nut:hover) { --edge: var(--primary) }
 .bench { grid-area: bench }

@@ -19,6 +19,11 @@ pub view Guide(ring: Ring, job: Job) {
   live step = job.next_step()
   live shown = nuts.of(job)
 
+  if job.design.may_leave_slack() {
+    <p class="alert warning slack">
+      "This ring's rework may leave a nut slack, since it has a step by hand after the last tightening."
+    </p>
+  }
   <div class="guide">
     <div class="top">
       <Progress job={job}/>

@@ -1,5 +1,5 @@
 import test_tabs { css }
-import ../visitor { banner, do_steps, open_ring }
+import ../visitor { banner, check, do_steps, open_ring, open_saved, pylon_file, slack_rework }
 
 with test_tabs
 
@@ -158,4 +158,29 @@ test "a worker sees the same nuts done as the plan does" {
   do_steps(tab, 1)
   expect tab.count(css(".worker[data-wrench='0'] [data-nut=visited]")) == 2
   expect tab.count(css(".worker[data-wrench='0'] [data-nut=loose]")) == 6
+}
+
+fn warns_of_slack(tab: test_tabs.BrowserTab) -> Bool {
+  tab.screen().contains("This ring's rework may leave a nut slack")
+}
+
+test "a saved ring whose rework ends by hand is guided as before, under a standing notice" {
+  tab = open_saved(slack_rework)
+  expect warns_of_slack(tab)
+  expect banner(tab) == ["Pass 1 · step 3 of 4", "400 N·m", "Tighten bolts 2 and 6 together."]
+  tab.click("Design")
+  tab.type("Name", "Footing")
+  tab.click("Save")
+  expect pylon_file(tab) == slack_rework.replace("\n", "").replace(`"Base"`, `"Footing"`)
+
+  for answer in ["It failed", "It passed"] { check(tab, "A", answer) }
+  do_steps(tab, 1)
+  expect banner(tab)[..2] == ["Redoing bolt 1 · step 2 of 2", "By hand"] and warns_of_slack(tab)
+}
+
+test "the notice is for either list of steps, and not for the sample's" {
+  tab = open_ring(8, 2)
+  do_steps(tab, 2)
+  expect not warns_of_slack(tab)
+  expect warns_of_slack(open_saved(pylon_file(tab).replace("tighten_previous", "by_hand")))
 }

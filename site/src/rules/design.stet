@@ -97,6 +97,13 @@ pub fn first_slack_step(steps: [ReworkStep]) -> Size? {
   from + try steps[from..].find_where(step => step.action == :by_hand)
 }
 
+pub fn Design.may_leave_slack(self) -> Bool {
+  claim result == not leaves_nuts_tight(self)
+
+  first_slack_step(@after_replacement) is not none
+    or first_slack_step(@after_failed_check) is not none
+}
+
 // A failed check reopens only what the wrench touched, so its steps leave the neighbors alone.
 pub fn stays_on_bolt(steps: [ReworkStep]) -> Bool { steps.all(step => step.action.shift == 0) }
 
