@@ -1,5 +1,7 @@
 import test_tabs { css, open_tab, wait }
 
+import ./example
+import ./rules/record { Check, Event }
 import ./visitor { banner, check, do_steps, drawn_as, go_to_ring }
 
 with test_tabs
@@ -9,6 +11,12 @@ test "a first visit shows the example, partway through its second pass" {
   expect tab.texts(css(".place")) == ["Pass 2 · step 5 of 10"]
   expect tab.texts(css(".banner h2")) == ["900 N·m"]
   expect tab.texts(css(".overview figcaption span")) == ["16 at 400 N·m", "12 at 900 N·m"]
+}
+
+test "the example's record begins with a good check of each wrench" {
+  log = example.build(Clock.now()).log
+  expect log[..4].map(entry => entry.event)
+    == List.filled_by(4, wrench => Event.checked(Check { wrench, passed: true }))
 }
 
 test "a double press counts once, and the step is still done after a reload" {

@@ -19,6 +19,7 @@ fn Morning.play(edit self) {
   _ = @pylon.add_ring("Upper joint", ring_of(24, 2, [400, 900, 1400]))
   _ = @pylon.add_ring("Crossarm", ring_of(12, 1, [300, 650]))
 
+  @check_wrenches(4)
   @work(base, 11)
   @log(base, :replaced(16))
   @work(base, 20)

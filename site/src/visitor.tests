@@ -1,13 +1,26 @@
 // What page tests have in common.
 import json
 import test_tabs { BrowserTab, css, open_tab, wait }
+import ./rules/crew
 import ./rules/design { Design }
 import ./rules/pylon { Pylon }
 
-// Opens a pylon with one ring, "Base", whose passes are at 400 and 900.
-pub fn open_ring(bolts: Int, wrenches: Int) -> BrowserTab {
+// A pylon with one ring, "Base", whose passes are at 400 and 900.
+fn one_ring(bolts: Int, wrenches: Int) -> Pylon {
   var pylon = Pylon("Test pylon")
   _ = pylon.add_ring("Base", Design { ..design.sample(), bolts, wrenches, forces: [400, 900] })
+  pylon
+}
+
+// Opens that pylon with nothing in its record.
+pub fn open_new_ring(bolts: Int, wrenches: Int) -> BrowserTab {
+  open_saved(json.encode(one_ring(bolts, wrenches)))
+}
+
+// Opens it once each wrench has passed a check.
+pub fn open_ring(bolts: Int, wrenches: Int) -> BrowserTab {
+  var pylon = one_ring(bolts, wrenches)
+  crew.pass_checks(edit pylon, wrenches)
   open_saved(json.encode(pylon))
 }
 

@@ -26,6 +26,7 @@ test "the guide follows a new design, down to its rework steps" {
   expect tab.texts(css("h1, hgroup p")) == ["Top", "10 bolts, 4 wrenches"]
   expect tab.texts(css(".rounds li"))
     == ["Pass 1 900 kN", "Pass 2 1,250 kN", "Final circuit 1 1,250 kN"]
+  for letter in ["C", "D"] { check(tab, letter, "It passed") }
   do_steps(tab, 1)
   check(tab, "D", "It failed")
   check(tab, "D", "It passed")

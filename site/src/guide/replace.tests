@@ -71,8 +71,9 @@ test "a neighbor that has been checked isn't shown as skipped when it's replaced
 }
 
 test "a step is taken back at once, and anything else after a question" {
-  tab = open_ring(8, 2)
+  tab = visitor.open_new_ring(8, 2)
   expect tab.is_disabled("Undo")
+  for letter in ["A", "B"] { visitor.check(tab, letter, "It passed") }
   do_steps(tab, 2)
   visitor.check(tab, "A", "It failed")
   tab.click("Undo")

@@ -1,6 +1,7 @@
 import json
 import random
 import test_tabs { BrowserTab, css, wait }
+import ../rules/crew
 import ../rules/design { Design }
 import ../rules/pylon { Pylon }
 import ../visitor { banner, check, do_steps, go_to_ring, open_saved }
@@ -13,6 +14,7 @@ fn open_two_rings() -> BrowserTab {
   var pylon = Pylon("Test pylon")
   _ = pylon.add_ring("Base", Design { ..design.sample(), bolts: 3, forces: [400, 800] })
   _ = pylon.add_ring("Top", Design { ..design.sample(), bolts: 4, forces: [400], unit: :bar })
+  crew.pass_checks(edit pylon, 2)
   open_saved(json.encode(pylon))
 }
 

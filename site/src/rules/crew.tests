@@ -46,6 +46,12 @@ pub fn log(edit pylon: Pylon, ring: Int?, event: Event) {
   pylon.add(Entry { at: Clock.now(), ring, event })
 }
 
+pub fn pass_checks(edit pylon: Pylon, wrenches: Size) {
+  for wrench in 0..wrenches {
+    log(edit pylon, none, :checked(Check { wrench, passed: true }))
+  }
+}
+
 pub fn job_of(pylon: Pylon, id: Int) -> Job { pylon.job(pylon.ring(id) else panic("no such ring")) }
 
 pub fn work_on(edit pylon: Pylon, id: Int, steps: Int) {

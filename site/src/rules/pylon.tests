@@ -2,10 +2,17 @@ import ./crew { job_of, log, waiting, work_on }
 import ./record { Rework, Work }
 
 // Ring 1 has 8 bolts and 2 wrenches, and ring 2 has 7 bolts and 3 wrenches.
-fn two_rings() -> Pylon {
+fn two_new_rings() -> Pylon {
   var pylon = Pylon("Test")
   _ = pylon.add_ring("Low", Design { ..design.sample(), bolts: 8, wrenches: 2, forces: [50, 90] })
   _ = pylon.add_ring("High", Design { ..design.sample(), bolts: 7, wrenches: 3, forces: [70] })
+  pylon
+}
+
+// The log's first three entries are a good check of each wrench.
+fn two_rings() -> Pylon {
+  var pylon = two_new_rings()
+  crew.pass_checks(edit pylon, 3)
   pylon
 }
 
@@ -31,12 +38,12 @@ test "a check can't be undone once another ring has gone on from it" {
   var pylon = two_rings()
   work_on(edit pylon, 1, 1)
   work_on(edit pylon, 2, 1)
-  expect pylon.undo(1, pylon.log[1]) fails Refusal.cannot_undo
-  pylon.undo(1, copy pylon.log[0])
-  expect pylon.log.map(entry => entry.ring) == [some(2)]
+  expect pylon.undo(1, pylon.log[4]) fails Refusal.cannot_undo
+  pylon.undo(1, copy pylon.log[3])
+  expect pylon.log.map(entry => entry.ring) == [none, none, none, some(2)]
 
   check(edit pylon, 0, true)
-  expect pylon.undoable(pylon.rings[0]) == pylon.log[1]
+  expect pylon.undoable(pylon.rings[0]) == pylon.log[4]
   work_on(edit pylon, 2, 1)
   expect pylon.undoable(pylon.rings[0]) is none
 }
@@ -63,7 +70,7 @@ test "removing a ring leaves the others their checks, their rework and their fai
   check(edit pylon, 1, false)
   pylon.remove_ring(copy pylon.rings[1])
   expect pylon.rings.map(ring => ring.name) == ["Low"]
-  expect pylon.log.map(entry => entry.ring) == [some(1), none, some(1), none]
+  expect pylon.log.map(entry => entry.ring) == [none, none, none, some(1), none, some(1), none]
   expect waiting(job_of(pylon, 1)) == [6] and job_of(pylon, 1).next_step() is none
 }
 
@@ -78,7 +85,7 @@ test "a failed wrench is still out after every ring that used it has gone" {
 test "of two people who saw the same screen, the later one changes nothing" {
   var pylon = two_rings()
   work_on(edit pylon, 1, 1)
-  seen = copy pylon.log[0]
+  seen = copy pylon.log[3]
   work = Work { step: crew.next(job_of(pylon, 1)) }
   match each(0..4) {
     0 => log(edit pylon, 1, :worked(work))
@@ -234,7 +241,7 @@ test "whatever happens, the guide agrees with the steel, and the rings can be fi
 test "the same number on another ring may be in another unit, so the wrench has to be set again" {
   var pylon = two_rings()
   work_on(edit pylon, 1, 1)
-  since = pylon.log[0].at - 1s
+  since = pylon.log[3].at - 1s
   expect pylon.is_set_to(50, 0, 1, since)
     and not pylon.is_set_to(50, 0, 2, since)
     and not pylon.is_set_to(90, 0, 1, since)

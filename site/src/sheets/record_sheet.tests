@@ -20,10 +20,20 @@ test "the record has what was done, and above it the rework that's still to do" 
     "Bolts 2 and 4 at 400 N·m",
     "Wrench B passed its check",
     "Bolts 1 and 3 at 400 N·m",
+    "Wrench B passed its check",
+    "Wrench A passed its check",
   ]
-  expect tab.texts(css("tbody td:nth-child(6)"))
-    == ["To do", "To do", "Reopened bolt 4. Note: Read 12% low", "Done", "Good", "Done"]
-  expect tab.texts(css("tbody td:nth-child(4)")) == ["B", "B", "B", "A, B", "B", "A, B"]
+  expect tab.texts(css("tbody td:nth-child(6)")) == [
+    "To do",
+    "To do",
+    "Reopened bolt 4. Note: Read 12% low",
+    "Done",
+    "Good",
+    "Done",
+    "Good",
+    "Good",
+  ]
+  expect tab.texts(css("tbody td:nth-child(4)")) == ["B", "B", "B", "A, B", "B", "A, B", "B", "A"]
 }
 
 test "the spreadsheet has a line for each bolt, and says which nut moved" {
@@ -35,15 +45,15 @@ test "the spreadsheet has a line for each bolt, and says which nut moved" {
   tab.click("Download CSV")
   file = tab.downloads()[0]
   lines = csv.rows(file.body.utf8_lossy(), ',')
-  expect file.name == "Test pylon - Base.csv" and lines.size == 11
-  expect lines[1][2..6] == ["Pass 1", "A", "1", "400"]
-  expect lines[9][2..]
+  expect file.name == "Test pylon - Base.csv" and lines.size == 13
+  expect lines[3][2..6] == ["Pass 1", "A", "1", "400"]
+  expect lines[11][2..]
     == ["Final circuit 1", "A", "1", "900", "Bolts 1 and 3 at 900 N·m", "No nut moved"]
-  expect lines[10][3..5] == ["B", "3"] and lines[10][7] == "Moved: bolt 3"
+  expect lines[12][3..5] == ["B", "3"] and lines[12][7] == "Moved: bolt 3"
 }
 
 test "a new ring's record says that it's empty" {
-  tab = open_ring(4, 2)
+  tab = visitor.open_new_ring(4, 2)
   tab.click("Record")
   expect tab.is_visible("Nothing has been done to this ring yet.")
 }
@@ -56,5 +66,5 @@ test "a failed check keeps its list of bolts, and rework that's done is no longe
   do_steps(tab, 1)
   tab.click("Record")
   expect tab.texts(css("tbody td:nth-child(6)"))
-    == ["To do", "Done", "Good", "Reopened bolt 1", "Done"]
+    == ["To do", "Done", "Good", "Reopened bolt 1", "Done", "Good", "Good"]
 }
