@@ -1,5 +1,7 @@
 import test_tabs { css, open_tab }
-import ./visitor { banner, check, choose, do_steps, drawn_as, open_file, open_ring, open_saved }
+import ./visitor {
+  banner, check, choose, do_steps, drawn_as, open_file, open_ring, open_saved, start_pylon,
+}
 
 with test_tabs
 
@@ -17,6 +19,16 @@ test "a new pylon takes the example's place, and can be renamed" {
   tab.click("Save")
   tab.reload()
   expect tab.texts(css(".brand-line b")) == ["Tower 15"]
+}
+
+test "a wrench that failed on one pylon isn't given a bolt on the next" {
+  tab = open_ring(8, 2)
+  do_steps(tab, 2)
+  check(tab, "B", "It failed")
+  start_pylon(tab, "Tower 15")
+  for button in ["Design the first ring", "Save"] { tab.click(button) }
+  expect tab.texts(css(".worker h3")) == []
+  expect banner(tab)[..2] == ["Wrenches A and B", "Opening checks"]
 }
 
 test "a pylon is carried to another device in a file, with its rework" {
@@ -74,11 +86,7 @@ test "whatever is saved in its place, a damaged save is offered in every tab unt
     2 => check(tab, "A", "It failed")
     3 => for button in ["Add a ring", "Save"] { tab.click(button) }
     4 => open_file(tab, json.encode(Pylon("From the office")))
-    else => {
-      choose(tab, "Start a new pylon…")
-      tab.type("Pylon name", "Tower 15")
-      tab.click("Save")
-    }
+    else => start_pylon(tab, "Tower 15")
   }
 
   expect tab.stored(:unsent, "pylon") != damaged

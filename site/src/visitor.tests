@@ -66,6 +66,12 @@ pub fn choose(tab: BrowserTab, item: Str) {
   tab.click(item)
 }
 
+pub fn start_pylon(tab: BrowserTab, name: Str) {
+  choose(tab, "Start a new pylon…")
+  tab.type("Pylon name", name)
+  tab.click("Save")
+}
+
 pub fn open_file(tab: BrowserTab, text: Str) {
   tab.add_file("pylon.json", "application/json", text.bytes)
   choose(tab, "Open a pylon file…")
