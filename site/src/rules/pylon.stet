@@ -3,7 +3,7 @@
 import json { Json }
 import ./design { Design }
 import ./job { Job }
-import ./record { Check, Event }
+import ./record { Check, Event, is_check, puts_to_work }
 import ./replay { can_follow, is_replayable, job_after, job_from }
 
 part pylon_proof
@@ -36,6 +36,13 @@ pub type Pylon {
   }
   // Only Undo takes a wrench check out of the log.
   claim every method except [undo] { checks_in(@log).starts_with(checks_in(old @log)) }
+  // No wrench gets its first bolt until it has passed a check here. Only a pylon that was saved
+  // before there were opening checks can have a wrench that did.
+  claim every method {
+    every wrench: Size {
+      if is_checked_first(old @log, wrench) { is_checked_first(@log, wrench) }
+    }
+  }
 
 pub Pylon is Json
 
@@ -49,6 +56,17 @@ pub spec fn has_no_strays(rings: [Ring], log: [Entry]) -> Bool {
   every entry in log {
     entry.ring is none or any ring in rings { ring.id == entry.ring }
   }
+}
+
+// Whether each bolt that the wrench has tightened came after a good check of it.
+pub spec fn is_checked_first(log: [Entry], wrench: Int) -> Bool {
+  every at, entry in log {
+    not puts_to_work(entry.event, wrench) or has_passed(log[..at], wrench)
+  }
+}
+
+pub spec fn has_passed(log: [Entry], wrench: Int) -> Bool {
+  any entry in log { is_check(entry.event, wrench, true) }
 }
 
 pub fn Pylon.new(name: Str) -> Pylon {

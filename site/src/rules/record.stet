@@ -75,6 +75,12 @@ pub spec fn touches(event: Event, wrench: Int, bolt: Int) -> Bool {
     and any turn in work.step.turns { turn.wrench == wrench and turn.bolt == bolt }
 }
 
+pub spec fn puts_to_work(event: Event, wrench: Int) -> Bool {
+  event is :worked(work)
+    and work.step.force is not none
+    and any turn in work.step.turns { turn.wrench == wrench }
+}
+
 // How many of the designer's steps for this cause a bolt still needs. Reopening it starts them
 // afresh, and they go only by being done, or when a new bolt takes the old one's place.
 pub spec fn steps_owed(record: [Event], design: Design, bolt: Int, cause: Cause) -> Int {
