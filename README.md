@@ -14,16 +14,10 @@ forces come from the designer: the page doesn't calculate them, and the example'
 
 ## Open questions for the owner
 
-Settle the first before a crew relies on the page.
-
-1. **Do wrenches go from one pylon to the next?** Today a new or opened pylon knows nothing of the
-   last one. A wrench that failed there is given work here, and a failure here reopens nothing
-   there. The alternative is to keep the wrenches' checks apart from the pylon, or to begin each
-   pylon with a check of every wrench.
-2. **May a spare replace a wrench that hasn't failed?** A wrench is only a letter, so the spare's
+1. **May a spare replace a wrench that hasn't failed?** A wrench is only a letter, so the spare's
    good check also clears the bolts of the one that it replaced. The alternative is a serial number
    for each, or a closing check before a swap.
-3. **May a neighbor be checked at less than its force?** The form always gives it 100%. A file
+2. **May a neighbor be checked at less than its force?** The form always gives it 100%. A file
    that's edited by hand can give it less, and the guide follows that and takes it not to slacken
    the nut. Refusing such designs would make any that are saved unreadable.
 
@@ -34,7 +28,9 @@ Settle the first before a crew relies on the page.
    paint mark, goes into that tightening's words. Once work on a ring begins, only its name can
    change.
 2. **Guide** gives each worker a bolt and the way to it. Press Done after each step. In a final
-   circuit, tick any nut that moves.
+   circuit, tick any nut that moves. Wrenches travel, so a pylon begins with **opening checks**: a
+   ring gives no step, rework included, while any of its wrenches has neither passed a check nor
+   tightened a bolt on this pylon. They're ordinary checks, and one that fails stops work.
 3. **Check** a wrench whenever you like, and click a bolt to replace it. The rework comes next.
 4. **Order** has a whole pass to print, and **Record** has all that was done, with a CSV download.
 
@@ -66,12 +62,16 @@ These hold for every design and every sequence of events. The claims are in site
   goes on until every reopened bolt has been tightened again, to the force of the last pass that
   visited it.
 - The form saves no new or changed design with a step by hand after the bolt's last tightening.
+- No wrench is given its first bolt on a pylon until it has passed a check there, and no step is
+  recorded on a ring that's waiting for an opening check. A wrench that had already tightened a bolt
+  unchecked, on a pylon from before this rule, goes on working.
 - A wrench that has failed is given no step on any ring until it passes a check. A bolt that's
   waiting to be replaced is given no force, except in the steps that fit the new one.
 - A ring is finished only after a whole circuit at the last force, in which no nut moved and nothing
   was reworked, and only when every wrench has passed a check since it last touched a bolt there.
-- Only the step that's next can be recorded. It's always accepted, and so is a replacement of one of
-  the ring's bolts, or a check of one of its wrenches.
+- Only the step that's next can be recorded. It's always accepted once the ring's opening checks are
+  done. A replacement of one of the ring's bolts, or a check of one of its wrenches, is accepted at
+  any time.
 - Removing a ring leaves every other ring's record as it was. Only Undo takes a check out of the
   log. Undo takes out just the entry that was shown, and only if no ring that has it has a later
   one.
@@ -110,12 +110,17 @@ person has said yes to a question.
 - The order is a crisscross, and each wrench keeps to its own arc.
 - A ring can always be finished, Undo offers a ring's last entry, and a pylon reads back as it
   was saved. Generated histories test these, with generated designs, against a separate model.
-- A pylon from the first release still opens, and no ring's order has changed since.
+- A pylon from the first release still opens, as do generated ones with no opening checks, and no
+  ring's order has changed since.
 - The rework that's listed as still to do is what the guide goes on to give.
 - A worker's card says to set their wrench whenever it may be at another force.
 - That the form makes the design that was typed, and that each button logs the entry that it names.
 - Saving, files, ticks, double presses, two tabs at once, and all that the page shows: drawings,
   directions, counts and the record.
+
+## Limits
+
+- **A pylon knows only its own checks,** so a failure elsewhere reopens nothing on it.
 
 ## Where the brief was silent
 

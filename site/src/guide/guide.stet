@@ -16,7 +16,7 @@ type Question = check(wrench: Size) | replace(bolt: Size?)
 
 pub view Guide(ring: Ring, job: Job) {
   var asking: Question? = none
-  live step = job.next_step()
+  live step = saved.pylon.next_step(job)
   live shown = nuts.of(job)
 
   if job.design.may_leave_slack() {

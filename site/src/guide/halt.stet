@@ -1,6 +1,7 @@
 // What the guide says when there's no bolt to turn.
 import icons { Icon }
 import ../rules/job { Job }
+import ../saved
 import ../words
 import ./banner { Banner }
 
@@ -25,13 +26,22 @@ pub view Halt(job: Job, on.check: Size) {
     >
       <CheckButton wrench={wrench} on.click={on.check(wrench)}/>
     </Banner>
-  } else {
-    wrench = job.failed_wrenches.first() else return
+  } else if job.failed_wrenches.first() is some(wrench) {
     <Banner
       data-tone="bad"
       place="Wrench {words.letter(wrench)} failed its check"
       title="Stop work"
       detail="{reopened(job)} Work goes on when this wrench or a spare has passed a check."
+    >
+      <CheckButton wrench={wrench} on.click={on.check(wrench)}/>
+    </Banner>
+  } else {
+    unchecked = saved.pylon.opening_checks(job.design)
+    wrench = unchecked.first() else return
+    <Banner
+      place="W{words.wrenches(unchecked.map(it => Int(it)))[1..]}"
+      title="Opening checks"
+      detail="A wrench has to pass a check on this pylon before its first bolt."
     >
       <CheckButton wrench={wrench} on.click={on.check(wrench)}/>
     </Banner>

@@ -1,7 +1,74 @@
-import test_tabs { css }
-import ../visitor { banner, check, do_steps, drawn_as, open_ring }
+import test_tabs { BrowserTab, css, open_tab, wait }
+import ../visitor { banner, check, do_steps, drawn_as, go_to_ring, open_new_ring, open_ring }
 
 with test_tabs
+
+fn expect_opening_checks(tab: BrowserTab, wrenches: Str, button: Str) {
+  expect banner(tab)[..2] == [wrenches, "Opening checks"]
+  expect tab.texts(css(".now button")) == [button]
+  expect tab.count(css(".worker, .plan .tag")) == 0
+}
+
+fn answer_banner(tab: BrowserTab, answer: Str) {
+  tab.click(css(".banner button"))
+  tab.click(answer)
+  wait(1s)
+}
+
+test "a pylon begins with a check of each wrench, and a later ring asks only for its new ones" {
+  tab = open_new_ring(8, 2)
+  expect_opening_checks(tab, "Wrenches A and B", "Check A")
+  answer_banner(tab, "It passed")
+  expect_opening_checks(tab, "Wrench B", "Check B")
+  answer_banner(tab, "It passed")
+  expect banner(tab) == ["Pass 1 · step 1 of 4", "400 N·m", "Tighten bolts 1 and 5 together."]
+  for button in ["Undo", "Take it back"] { tab.click(button) }
+  expect_opening_checks(tab, "Wrench B", "Check B")
+  answer_banner(tab, "It passed")
+
+  tab.click("Add a ring")
+  tab.type("Bolts", "12")
+  tab.type("Wrenches", "3")
+  tab.click("Save")
+  expect_opening_checks(tab, "Wrench C", "Check C")
+  go_to_ring(tab, "Base")
+  do_steps(tab, 1)
+  expect banner(tab)[0] == "Pass 1 · step 2 of 4"
+  go_to_ring(tab, "Ring 2")
+  expect_opening_checks(tab, "Wrench C", "Check C")
+}
+
+test "rework waits for the opening checks too, and one that fails stops work" {
+  tab = open_new_ring(8, 2)
+  tab.click(css(".plan [data-bolt='3']"))
+  tab.click("Replace it")
+  expect_opening_checks(tab, "Wrenches A and B", "Check A")
+  answer_banner(tab, "It failed")
+  expect banner(tab)[..2] == ["Wrench A failed its check", "Stop work"]
+  expect banner(tab)[2].starts_with("No bolt of this ring is reopened.")
+  expect drawn_as(tab, "reopened") == [3]
+  answer_banner(tab, "It passed")
+  expect_opening_checks(tab, "Wrench B", "Check B")
+  answer_banner(tab, "It passed")
+  expect banner(tab)[0] == "Replacing bolt 3 · step 1 of 5"
+}
+
+test "a check that's taken back in one tab takes the step away in another" {
+  first = open_ring(8, 2)
+  second = open_tab("/")
+  expect second.is_visible("Done")
+  for button in ["Undo", "Take it back"] { first.click(button) }
+  expect_opening_checks(second, "Wrench B", "Check B")
+}
+
+test "an older pylon asks for no check of a wrench that has tightened a bolt on any of its rings" {
+  tab = visitor.open_saved(visitor.slack_rework)
+  tab.click("Add a ring")
+  tab.type("Wrenches", "3")
+  tab.click(css("[data-cause=faulty_wrench] [aria-label='Remove step 2']"))
+  tab.click("Save")
+  expect_opening_checks(tab, "Wrench C", "Check C")
+}
 
 // With 8 bolts and 2 wrenches, a pass is 1 and 5, 3 and 7, 2 and 6, and then 4 and 8.
 test "a failed check stops the crew, and then reopens just the bolts that it warned of" {
@@ -70,18 +137,18 @@ test "a double press on Check doesn't answer that the wrench passed" {
 
   // The page is scrolled so that the answer will appear under the finger.
   tab.click("Check wrench A")
-  test_tabs.wait(1s)
+  wait(1s)
   answer = tab.bounding_box("It passed")
   tab.press("escape")
   tab.scroll_by(css(".wrenches"), 0.0, tab.bounding_box("Check wrench A").y - answer.y)
-  test_tabs.wait(1s)
+  wait(1s)
   expect tab.bounding_box("Check wrench A").overlaps(answer)
 
   if each(true, false) {
     tab.double_click("Check wrench A")
   } else {
     tab.tap("Check wrench A")
-    test_tabs.wait(150ms)
+    wait(150ms)
     tab.tap("It passed")
   }
 

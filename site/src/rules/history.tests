@@ -1,7 +1,7 @@
 // Generated histories of a whole pylon, with generated designs, beside a plain model. The model has
 // its own rings and its own log, and works out the state of the steel from those alone.
-import json
-import ./crew { job_of }
+import json { Json }
+import ./crew
 import ./design { Action, Cause, Design, Percent, ReworkStep }
 import ./job { Job }
 import ./pattern { WrenchCount }
@@ -23,6 +23,7 @@ data Sketch {
 type Act =
   | work(ring: u8, steps: u8)
   | move_nut(ring: u8)
+  | old_work(ring: u8, steps: u8)
   | replace(ring: u8, bolt: u8)
   | check(wrench: u8, passed: Bool)
   | swap_wrench(wrench: u8)
@@ -32,6 +33,9 @@ type Act =
   | remove_ring(ring: u8)
 
 type Acts = List<Act> where it.size <= 40
+
+// These come while the wrenches may still be unchecked.
+type Opening = List<Act> where it.size <= 6
 
 fn design_of(sketch: Sketch) -> Design {
   planned = sketch.before_tightening
@@ -128,6 +132,22 @@ fn Steel.work(edit self, step: Step) {
 
 fn Bolt.is_waiting(self) -> Bool { @for_replacement.size + @for_check.size > 0 }
 
+// The ring's wrenches that have neither passed a check nor tightened a bolt.
+fn Model.unknown_wrenches(self, ring: Ring) -> List<Size> {
+  var unknown: List<Size> = List.filled_by(ring.design.wrenches, wrench => wrench)
+  for entry in @log {
+    match entry.event {
+      :checked(check) if check.passed => unknown.retain(wrench => wrench != check.wrench)
+      :worked(work) if work.step.force is not none => for turn in work.step.turns {
+        unknown.retain(wrench => wrench != turn.wrench)
+      }
+      else => {}
+    }
+  }
+
+  unknown
+}
+
 fn steps_left(job: Job, bolt: Int, cause: Cause) -> Int {
   job.reworks
     .filter(item => item.bolt == bolt and item.cause == cause)
@@ -138,6 +158,9 @@ fn expect_agreement(pylon: Pylon, model: Model) {
   expect pylon.rings == model.rings and pylon.log == model.log
   for ring in model.rings {
     (job, steel) = (pylon.job(ring), steel_of(model, ring))
+    unknown = model.unknown_wrenches(ring)
+    expect pylon.opening_checks(ring.design) == unknown
+    expect pylon.next_step(job) == if unknown.is_empty() { job.next_step() } else { none }
     expect job.failed_wrenches.map(wrench => Int(wrench)).sorted()
       == steel.failed_wrenches.keys().sorted()
     for number, bolt in steel.bolts {
@@ -160,11 +183,28 @@ fn Site.log(edit self, ring: Int?, event: Event) {
   @model.log.push(entry)
 }
 
-fn Site.work(edit self, id: Int, moves_nut: Bool = false) -> Bool {
-  step = job_of(@pylon, id).next_step() else return false
+// The crew tries the step first, and does any opening checks once it has been refused.
+fn Site.work(edit self, ring: Ring, moves_nut: Bool = false) {
+  step = @pylon.job(ring).next_step() else return
   moved: List<Size> = if moves_nut { [step.turns[0].bolt] } else { [] }
-  @log(id, :worked(Work { step, moved }))
-  true
+  work = Event.worked(Work { step, moved })
+  for wrench in @model.unknown_wrenches(ring) {
+    expect @log(ring.id, work) fails Refusal.opening_checks
+    @check(wrench, true)
+  }
+
+  @log(ring.id, work)
+}
+
+data OldFile is Json { name: Text, rings: List<Ring>, log: List<Entry>, next_id: Int }
+
+// A step as the page saved it before there were opening checks. Its file has to open.
+fn Site.old_work(edit self, ring: Ring) {
+  event = Event.worked(Work { step: @pylon.job(ring).next_step() else return })
+  @model.log.push(Entry { at: Moment.from_ms(@model.log.size), ring: ring.id, event })
+  next_id = @model.rings[@model.rings.size - 1].id + 1
+  file = OldFile { name: @pylon.name, rings: @model.rings, log: @model.log, next_id }
+  @pylon = pylons.read(json.encode(file)) else panic("an older pylon doesn't open")
 }
 
 fn Site.wrenches(self) -> Int {
@@ -213,8 +253,9 @@ fn Site.revise(edit self, ring: Ring, design: Design) {
 
 fn Site.act(edit self, act: Act) {
   match act {
-    :work(ring, steps) => for _ in 0..=steps % 10 { _ = @work(@pick(ring)?.id else return) }
-    :move_nut(ring) => _ = @work(@pick(ring)?.id else return, moves_nut: true)
+    :work(ring, steps) => for _ in 0..=steps % 10 { @work(@pick(ring) else return) }
+    :move_nut(ring) => @work(@pick(ring) else return, moves_nut: true)
+    :old_work(ring, steps) => for _ in 0..=steps % 3 { @old_work(@pick(ring) else return) }
     :replace(ring, bolt) => if @pick(ring) is some(it) {
       @log(it.id, :replaced(bolt % it.design.bolts))
     }
@@ -239,11 +280,13 @@ fn Site.act(edit self, act: Act) {
 test "through any changes to any designs, a pylon agrees with the model, and can be saved and finished" (
   first: Sketch,
   second: Sketch,
+  opening: Opening,
   acts: Acts,
 ) {
   set_time_limit(120s)
   var site = Site { pylon: Pylon("Test") }
-  for act in [Act.add_ring(first), :add_ring(second), :work(0, 2), :work(1, 2)] + acts {
+  start = [Act.add_ring(first), :add_ring(second)] + opening + [Act.work(0, 2), :work(1, 2)]
+  for act in start + acts {
     site.act(act)
     expect_agreement(site.pylon, site.model)
   }
@@ -256,7 +299,7 @@ test "through any changes to any designs, a pylon agrees with the model, and can
     rework =
       steel_of(site.model, ring).bolts.sum(bolt => bolt.for_replacement.size + bolt.for_check.size)
     steps = (ring.design.forces.size + 2) * ring.design.bolts.ceil_div(ring.design.wrenches)
-    for _ in 0..rework + steps { _ = site.work(ring.id) }
+    for _ in 0..rework + steps { site.work(ring) }
   }
 
   for wrench in 0..8 { site.check(wrench, true) }

@@ -3,12 +3,12 @@
 import json { Json }
 import ./design { Design }
 import ./job { Job }
-import ./record { Check, Event, is_check, puts_to_work }
+import ./record { Check, Event, Step, is_check, puts_to_work }
 import ./replay { can_follow, is_replayable, job_after, job_from }
 
 part pylon_proof
 
-pub type Refusal = no_such_ring | already_started | cannot_undo
+pub type Refusal = no_such_ring | already_started | cannot_undo | opening_checks
 
 pub data Ring { key id: Int, name: Text, design: Design }
 
@@ -67,6 +67,15 @@ pub spec fn is_checked_first(log: [Entry], wrench: Int) -> Bool {
 
 pub spec fn has_passed(log: [Entry], wrench: Int) -> Bool {
   any entry in log { is_check(entry.event, wrench, true) }
+}
+
+// A wrench that an older pylon put to work unchecked goes on as it did.
+pub spec fn needs_opening_check(log: [Entry], wrench: Int) -> Bool {
+  not has_passed(log, wrench) and every entry in log { not puts_to_work(entry.event, wrench) }
+}
+
+pub spec fn is_open(log: [Entry], design: Design) -> Bool {
+  every wrench in 0..design.wrenches { not needs_opening_check(log, wrench) }
 }
 
 pub fn Pylon.new(name: Str) -> Pylon {
@@ -161,6 +170,40 @@ pub fn Pylon.is_started(self, id: Int) -> Bool {
   @log.any(entry => entry.ring == id)
 }
 
+// The wrenches of this design that have neither passed a check nor tightened a bolt on any ring.
+pub fn Pylon.opening_checks(self, design: Design) -> List<Size> {
+  claim every wrench: Size {
+    result.has(wrench) == (wrench < design.wrenches and needs_opening_check(@log, wrench))
+  }
+
+  claim result.is_empty() == is_open(@log, design)
+
+  var wrenches = List<Size>()
+  for wrench in 0..design.wrenches {
+    is_known = @log.any(entry => match entry.event {
+      :checked(check) => check.wrench == wrench and check.passed
+      :worked(work) =>
+        work.step.force is not none and work.step.turns.any(turn => turn.wrench == wrench)
+      :replaced(_) => false
+    })
+
+    if not is_known { wrenches.push(wrench) }
+  }
+
+  wrenches
+}
+
+// The step that the guide gives. A job can't wait for opening checks by itself, since it sees
+// nothing of the other rings, and has to replay records that have none.
+pub fn Pylon.next_step(self, job: Job) -> Step? {
+  claim result == if is_open(@log, job.design) { job.next_step() } else { none }
+  claim if result is some(step) {
+    every turn in step.turns { not needs_opening_check(@log, turn.wrench) }
+  }
+
+  if @opening_checks(job.design).is_empty() { job.next_step() } else { none }
+}
+
 // Whether the wrench's last use was at this force on this ring, and after `since`, when its dial
 // may have been turned. After a check it may be at any force.
 pub fn Pylon.is_set_to(self, force: Int, wrench: Size, ring: Int, since: Moment) -> Bool {
@@ -178,7 +221,8 @@ pub fn Pylon.is_set_to(self, force: Int, wrench: Size, ring: Int, since: Moment)
   false
 }
 
-// Logs an entry, unless a ring that it concerns would refuse it.
+// Logs an entry, unless a ring that it concerns would refuse it, or it's a step on a ring that's
+// waiting for opening checks.
 pub fn Pylon.add(edit self, entry: Entry) {
   claim if succeeds { @log == old @log + [entry] } else { @log == old @log }
   claim @rings == old @rings
@@ -186,14 +230,24 @@ pub fn Pylon.add(edit self, entry: Entry) {
     == (@rings.any(ring => belongs_to(entry, ring)) and every ring in @rings {
       if belongs_to(entry, ring) {
         can_follow(ring.design, record_of(old @log, ring), entry.event)
+          and (entry.event is not :worked(_) or is_open(old @log, ring.design))
       }
     })
 
   concerned = @rings.filter(ring => entry.concerns(ring))
   if concerned.is_empty() { fail Refusal.no_such_ring }
+  if entry.event is :worked(_)
+      and concerned.any(ring => not @opening_checks(ring.design).is_empty()) {
+    fail Refusal.opening_checks
+  }
+
   for at, ring in concerned {
     invariant every asked in concerned[..at] {
       can_follow(asked.design, record_of(@log, asked), entry.event)
+    }
+
+    invariant every wrench: Size {
+      if at > 0 and puts_to_work(entry.event, wrench) { not needs_opening_check(@log, wrench) }
     }
 
     var job = @job(ring)

@@ -20,6 +20,16 @@ fn check(edit pylon: Pylon, wrench: Size, passed: Bool) {
   log(edit pylon, none, :checked(Check { wrench, passed }))
 }
 
+test "a step is refused until each of its ring's wrenches has passed a check" {
+  var pylon = two_new_rings()
+  check(edit pylon, 0, true)
+  expect work_on(edit pylon, 1, 1) fails Refusal.opening_checks
+  check(edit pylon, 1, true)
+  work_on(edit pylon, 1, 1)
+  expect work_on(edit pylon, 2, 1) fails Refusal.opening_checks
+  expect pylon.log.size == 3
+}
+
 test "a failed check reopens bolts on every ring that the wrench has been to" {
   var pylon = two_rings()
   work_on(edit pylon, 1, 2)
