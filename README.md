@@ -39,6 +39,10 @@ its design says, under a notice that its rework may leave a nut slack. If it's s
 be renamed, and otherwise the form asks for the step to be mended first.
 
 The browser keeps one pylon. The menu by its name downloads it, or opens one from another device.
+Before a new pylon or a file replaces it, a warning says that it will be erased, and offers its
+file. The warning names each wrench that's out, and counts the bolts that wait on each other
+wrench's check, so that it can be checked before it leaves. The person may still go on.
+
 A notice stays up while the latest work couldn't be saved, or a damaged save is waiting to be
 downloaded or discarded. The browser asks before a reload would lose unsaved work or a design.
 

@@ -8,8 +8,10 @@ import widgets/dialog
 import widgets/menus
 import widgets/toasts
 import ./example
+import ./rules/pattern { max_wrenches }
 import ./rules/pylon as pylons { Pylon }
 import ./saved
+import ./words
 
 type Question = rename | start_new | open_file
 
@@ -127,10 +129,29 @@ view NameDialog(title: Str, start: Text, on.name: Text, children: view()) {
 }
 
 view ReplaceWarning() {
+  live loose_ends = List.filled_by(max_wrenches, wrench => loose_end(wrench)).filter_map(it => it)
+
   <p>
     "This browser holds one pylon, so “{saved.pylon.name}” and its record will be erased. "
     <button type="button" class="link" on.click={download()}>"Download it first"</button>
   </p>
+  if not @loose_ends.is_empty() {
+    <ul class="loose-ends">
+      for line in @loose_ends { <li>{line}</li> }
+    </ul>
+  }
+}
+
+// What the next pylon won't know about this wrench.
+fn loose_end(wrench: Size) -> Text? {
+  letter = words.letter(wrench)
+  if saved.pylon.is_out(wrench) {
+    return "Wrench {letter} failed its check, and is out of use."
+  }
+
+  bolts = saved.bolts_waiting_on(wrench)
+  if bolts == 0 { return none }
+  "{bolts.with_noun("bolt waits", "bolts wait")} on wrench {letter}'s check. Check it before it leaves."
 }
 
 view OpenDialog(on.open) {

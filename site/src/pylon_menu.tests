@@ -1,4 +1,4 @@
-import test_tabs { css, open_tab }
+import test_tabs { BrowserTab, css, open_tab }
 import ./visitor {
   banner, check, choose, do_steps, drawn_as, open_file, open_ring, open_saved, start_pylon,
 }
@@ -29,6 +29,53 @@ test "a wrench that failed on one pylon isn't given a bolt on the next" {
   for button in ["Design the first ring", "Save"] { tab.click(button) }
   expect tab.texts(css(".worker h3")) == []
   expect banner(tab)[..2] == ["Wrenches A and B", "Opening checks"]
+}
+
+const replacing_items: List<Text> = ["Start a new pylon…", "Open a pylon file…"]
+
+fn expect_loose_ends(tab: BrowserTab, lines: List<Text>) {
+  for item in replacing_items {
+    choose(tab, item)
+    expect tab.texts(css("dialog li")) == lines
+    tab.click("Cancel")
+  }
+}
+
+test "before a pylon is replaced, the warning names a wrench that's out, and one that bolts wait on" {
+  tab = open_ring(8, 2)
+  do_steps(tab, 2)
+  check(tab, "B", "It failed")
+  expect_loose_ends(tab, [
+    "2 bolts wait on wrench A's check. Check it before it leaves.",
+    "Wrench B failed its check, and is out of use.",
+  ])
+}
+
+test "the warning names no wrench once each has passed a check after its last bolt" {
+  tab = open_ring(8, 2)
+  do_steps(tab, 2)
+  if each(false, true) { check(tab, "B", "It failed") }
+  for letter in ["A", "B"] { check(tab, letter, "It passed") }
+  expect_loose_ends(tab, [])
+}
+
+test "the warning counts a wrench's bolts over all rings, and each of them once" {
+  tab = open_ring(4, 2)
+  do_steps(tab, 3)
+  check(tab, "B", "It passed")
+  for button in ["Add a ring", "Save"] { tab.click(button) }
+  do_steps(tab, 1)
+  expect_loose_ends(tab, [
+    "3 bolts wait on wrench A's check. Check it before it leaves.",
+    "1 bolt waits on wrench B's check. Check it before it leaves.",
+  ])
+}
+
+test "the warning names a wrench that's out even when no ring uses it any more" {
+  tab = open_ring(8, 8)
+  check(tab, "H", "It failed")
+  for button in ["Design", "Remove ring", "Remove"] { tab.click(button) }
+  expect_loose_ends(tab, ["Wrench H failed its check, and is out of use."])
 }
 
 test "a pylon is carried to another device in a file, with its rework" {

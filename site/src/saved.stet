@@ -7,7 +7,7 @@ import widgets/toasts
 import ./example
 import ./rules/design { Design, leaves_nuts_tight }
 import ./rules/pylon as pylons { Entry, Pylon, Ring }
-import ./rules/record { Check, Event, Step, Work }
+import ./rules/record { Check, Event, Step, Work, at_stake }
 import ./words
 
 // A gloved finger can press twice, and the second press would tick off bolts that nobody has seen.
@@ -49,6 +49,15 @@ action settle() {
 
   await sleep(double_press)
 }
+
+// The rings where a wrench has bolts that no good check covers yet, with those bolts.
+pub fn stakes(wrench: Size) -> List<(Text, List<Size>)> {
+  @jobs
+    .map(((ring, job)) => (ring.name, at_stake(job.record, wrench).sorted()))
+    .filter(((_, bolts)) => not bolts.is_empty())
+}
+
+pub fn bolts_waiting_on(wrench: Size) -> Int { stakes(wrench).sum(((_, bolts)) => bolts.size) }
 
 // What pressing Done on this step would record.
 pub fn work_for(ring: Int, step: Step) -> Work {

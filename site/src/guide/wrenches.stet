@@ -6,18 +6,11 @@ import ../rules/record { Check, at_stake }
 import ../saved
 import ../words
 
-// The rings where a wrench has bolts that no good check covers yet, with those bolts.
-fn stakes(wrench: Size) -> List<(Text, List<Size>)> {
-  saved.jobs
-    .map(((ring, job)) => (ring.name, at_stake(job.record, wrench).sorted()))
-    .filter(((_, bolts)) => not bolts.is_empty())
-}
-
 pub view Wrenches(job: Job, on.check: Size) {
   <ul class="wrenches" aria-label="Wrenches">
     for wrench in 0..job.design.wrenches {
       letter = words.letter(wrench)
-      unchecked = stakes(wrench).sum(((_, bolts)) => bolts.size)
+      unchecked = saved.bolts_waiting_on(wrench)
       elsewhere = unchecked - at_stake(job.record, wrench).size
       <li data-wrench={wrench}>
         <b>{letter}</b>
@@ -50,7 +43,7 @@ fn on_other_rings(elsewhere: Int, all: Int) -> Text {
 
 pub view CheckDialog(wrench: Size, is_out: Bool, on.close) {
   var note = ""
-  live rings = stakes(wrench)
+  live rings = saved.stakes(wrench)
 
   fn answer(passed: Bool) {
     saved.record_check(Check { wrench, passed, note: @note.trim() })

@@ -45,6 +45,11 @@ pub proof fn failed_wrench_rests(it: Pylon, ring: Ring) {
   }
 }
 
+// The wrenches that a pylon says are out are just those that have failed, and not passed since.
+pub proof fn knows_who_is_out(it: Pylon, wrench: Size) {
+  claim it.is_out(wrench) == is_out(it.log, wrench)
+}
+
 // A finished ring has no bolt that a later failed check could reopen.
 pub proof fn finished_ring_is_covered(it: Pylon, ring: Ring, wrench: Size, bolt: Size) {
   claim if it.job(ring) returns job {

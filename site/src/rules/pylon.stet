@@ -193,6 +193,13 @@ pub fn Pylon.opening_checks(self, design: Design) -> List<Size> {
   wrenches
 }
 
+// This reads the log, since a wrench is still out when no ring uses it any more.
+pub fn Pylon.is_out(self, wrench: Size) -> Bool {
+  last = @log.last_where(entry => entry.event is :checked(it) and it.wrench == wrench)
+    else return false
+  last.event is :checked(check) and not check.passed
+}
+
 // The step that the guide gives. A job can't wait for opening checks by itself, since it sees
 // nothing of the other rings, and has to replay records that have none.
 pub fn Pylon.next_step(self, job: Job) -> Step? {
