@@ -1,4 +1,5 @@
 import test_tabs { BrowserTab, css }
+import ../rules/pattern { Pattern, max_bolts, max_wrenches }
 import ../visitor { open_ring }
 
 with test_tabs
@@ -40,4 +41,53 @@ test "the printed order stays on the sheet" {
   expect tab.texts(css("tbody tr:first-child td")).join("|") == first_step
   box = tab.bounding_box(css("table"))
   expect box.x + box.width <= F64(paper_width)
+}
+
+fn expect_on_the_sheet(tab: BrowserTab, parts: Str) {
+  expect not tab.overflows_horizontally(css("html"))
+  for box in tab.bounding_boxes(css(parts)) {
+    expect 0.0 <= box.x and box.x + box.width <= F64(paper_width)
+  }
+}
+
+// A table is widest with the largest numbers, or with a last step in which all but one wrench
+// rests.
+test "every crew's widest orders are printed whole, with nothing cut off or shrunk" {
+  set_time_limit(120s)
+  wrenches = each(1..=max_wrenches)
+  bolts = each(max_bolts, max_bolts - (max_bolts - 1) % wrenches)
+  tab = open_ring(bolts, wrenches)
+  print_order(tab)
+  expect_on_the_sheet(tab, ".order, .order :is(svg, p, th, td)")
+  expect not tab.overflows_horizontally(css(".order, .order :is(div, th, td)"))
+  expect tab.bounding_boxes(css("tbody b")).all(box => box.height >= 14.0)
+
+  var cells = List<Text>()
+  for i, turns in Pattern(bolts, wrenches).steps {
+    cells.push("{i + 1}")
+    for wrench in 0..wrenches {
+      cells.push(
+        turns.first_where(it => it.wrench == wrench).map(it => "{it.bolt + 1}") else "rests"
+      )
+    }
+
+    stops = turns.map(turn => Int(turn.bolt)) + [turns[0].bolt + bolts]
+    gaps = List.filled_by(turns.size, at => "{stops[at + 1] - stops[at]}")
+    if wrenches > 1 {
+      cells.push(if turns.size == 1 { "alone" } else { gaps.join(" · ") })
+    }
+  }
+
+  expect tab.texts(css("tbody td")) == cells
+}
+
+test "a tall pylon's rings stay on the printed sheet too" {
+  set_time_limit(120s)
+  tab = open_ring(8, 2)
+  for _ in 0..8 {
+    for button in ["Add a ring", "Save"] { tab.click(button) }
+  }
+
+  print_order(tab)
+  expect_on_the_sheet(tab, ".tower li")
 }
