@@ -118,6 +118,7 @@ person has said yes to a question.
   ring's order has changed since.
 - The rework that's listed as still to do is what the guide goes on to give.
 - A worker's card says to set their wrench whenever it may be at another force.
+- The printed order fits a page 720 pixels wide. That's tested for each crew's widest tables.
 - That the form makes the design that was typed, and that each button logs the entry that it names.
 - Saving, files, ticks, double presses, two tabs at once, and all that the page shows: drawings,
   directions, counts and the record.

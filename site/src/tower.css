@@ -50,3 +50,7 @@ small { display: block; color: var(--flange) }
   ul { flex-direction: row; justify-content: start; overflow-x: auto; margin: 0; padding: .6rem .75rem; background: none }
   li { display: flex; flex: none; max-width: 14rem; padding: 0 }
 }
+
+@media print {
+  ul { flex-wrap: wrap }
+}
