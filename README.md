@@ -12,15 +12,6 @@ forces come from the designer: the page doesn't calculate them, and the example'
     stet test           # runs the tests
     stet release        # writes the site to site/dist
 
-## Open questions for the owner
-
-1. **May a spare replace a wrench that hasn't failed?** A wrench is only a letter, so the spare's
-   good check also clears the bolts of the one that it replaced. The alternative is a serial number
-   for each, or a closing check before a swap.
-2. **May a neighbor be checked at less than its force?** The form always gives it 100%. A file
-   that's edited by hand can give it less, and the guide follows that and takes it not to slacken
-   the nut. Refusing such designs would make any that are saved unreadable.
-
 ## Using it
 
 1. **Design** each ring: 3 to 120 bolts, 1 to 8 wrenches, the force for each pass, and the rework
@@ -126,6 +117,11 @@ person has said yes to a question.
 ## Limits
 
 - **A pylon knows only its own checks,** so a failure elsewhere reopens nothing on it.
+- **A spare can't answer for another wrench's bolts.** When bolts wait on a wrench that isn't out,
+  its check says to check that wrench and not a spare, or else to answer that it failed. A wrench is
+  only a letter, so the page takes this on trust.
+- **A file that's edited by hand may check a neighbor at under 100%.** The form always gives it
+  100%, but the guide follows the file, and takes that step not to slacken the nut.
 
 ## Where the brief was silent
 

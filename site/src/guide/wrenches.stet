@@ -64,6 +64,9 @@ pub view CheckDialog(wrench: Size, is_out: Bool, on.close) {
         <ul class="stakes">
           for i, (name, bolts) in @rings key i { <li><b>{name}</b>": {words.bolts(bolts)}"</li> }
         </ul>
+        <p>
+          "Check the wrench that tightened these bolts, not a spare. If it can't be checked, answer that it failed."
+        </p>
       }
       <label>
         "Note (optional)"

@@ -98,6 +98,21 @@ test "a failed check stops the crew, and then reopens just the bolts that it war
   expect banner(tab)[0] == "Pass 2 · step 2 of 4" and drawn_as(tab, "reopened") == []
 }
 
+test "the check of a wrench that bolts wait on says not to use a spare, unless the wrench is out" {
+  no_spare = "Check the wrench that tightened these bolts, not a spare. If it can't be checked, answer that it failed."
+  tab = open_new_ring(8, 2)
+  check(tab, "A", "It passed")
+  tab.click("Check B")
+  expect not tab.is_visible(no_spare)
+  tab.click("It passed")
+  do_steps(tab, 2)
+  tab.click("Check wrench B")
+  expect tab.texts(css(".stakes li")) == ["Base: bolts 5 and 7"] and tab.is_visible(no_spare)
+  tab.click("It failed")
+  tab.click("Check B")
+  expect tab.has_text(css("dialog"), "It's out of use.") and not tab.is_visible(no_spare)
+}
+
 test "a check that's canceled records nothing" {
   tab = open_ring(8, 2)
   do_steps(tab, 1)
