@@ -83,7 +83,7 @@ person has said yes to a question.
 - They're about the record, and not the steel. They take each entry at its word, and don't know
   what a step that's done by hand does.
 - They're about one pylon. Starting a new one or opening a file erases every ring and check, after a
-  warning that no claim covers.
+  warning that's tested and not proved.
 - They're about calls that return. It isn't proved that nothing panics or runs out of memory.
 - That a log replays is proved for a pylon that starts new or comes through `pylon.read`, and for
   its own rings. That the browser's save is read in that way, and that the page asks only about a
@@ -109,6 +109,8 @@ person has said yes to a question.
   ring's order has changed since.
 - The rework that's listed as still to do is what the guide goes on to give.
 - A worker's card says to set their wrench whenever it may be at another force.
+- Both dialogs that replace a pylon say that it will be erased, offer its file, and name the
+  wrenches that are out or that bolts wait on.
 - The printed order fits a page 720 pixels wide. That's tested for each crew's widest tables.
 - That the form makes the design that was typed, and that each button logs the entry that it names.
 - Saving, files, ticks, double presses, two tabs at once, and all that the page shows: drawings,

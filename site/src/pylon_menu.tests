@@ -8,6 +8,7 @@ with test_tabs
 test "a new pylon takes the example's place, and can be renamed" {
   tab = open_tab("/")
   tab.click("Start your own pylon")
+  expect tab.has_text(css("dialog"), "“Example pylon, La Paz” and its record will be erased.")
   expect tab.is_disabled("Save")
   tab.type("Pylon name", " Tower 14 ")
   tab.click("Save")
@@ -32,6 +33,29 @@ test "a wrench that failed on one pylon isn't given a bolt on the next" {
 }
 
 const replacing_items: List<Text> = ["Start a new pylon…", "Open a pylon file…"]
+
+test "each dialog that replaces a pylon says that it will be erased, and offers its file" {
+  tab = open_ring(8, 2)
+  choose(tab, "Rename…")
+  tab.type("Pylon name", "Tower 14")
+  tab.click("Save")
+  do_steps(tab, 2)
+  before = tab.stored(:unsent, "pylon")
+
+  choose(tab, each(replacing_items))
+  expect tab.has_text(css("dialog"), "“Tower 14” and its record will be erased.")
+  tab.click("Download it first")
+  file = tab.downloads()[0]
+  expect file.name == "Tower 14.json"
+  phone = open_tab("/", browser: "phone")
+  open_file(phone, file.text())
+  expect phone.texts(css(".brand-line b")) == ["Tower 14"]
+  expect banner(phone)[0] == "Pass 1 · step 3 of 4"
+
+  tab.click("Cancel")
+  expect tab.count(css("dialog")) == 0 and banner(tab)[0] == "Pass 1 · step 3 of 4"
+  expect tab.stored(:unsent, "pylon") == before
+}
 
 fn expect_loose_ends(tab: BrowserTab, lines: List<Text>) {
   for item in replacing_items {
