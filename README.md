@@ -22,6 +22,7 @@ forces come from the designer: the page doesn't calculate them, and the example'
    circuit, tick any nut that moves. Wrenches travel, so a pylon begins with **opening checks**: a
    ring gives no step, rework included, while any of its wrenches has neither passed a check nor
    tightened a bolt on this pylon. They're ordinary checks, and one that fails stops work.
+   Rework that's waiting is listed meanwhile, as it is while a wrench is out.
 3. **Check** a wrench whenever you like, and click a bolt to replace it. The rework comes next.
 4. **Order** has a whole pass to print, and **Record** has all that was done, with a CSV download.
 
@@ -88,6 +89,7 @@ person has said yes to a question.
 - That a log replays is proved for a pylon that starts new or comes through `pylon.read`, and for
   its own rings. That the browser's save is read in that way, and that the page asks only about a
   pylon's own rings, is tested.
+- That the guide shows the pylon's next step, and so none during opening checks, is tested.
 - They don't say which wrench a bolt is given to, or in what order bolts or waiting rework come.
 
 ### Checked as it runs

@@ -12,4 +12,4 @@
 
 .notice span { flex: 1 1 16rem }
 
-.loose-ends { margin: 0; padding-inline-start: 1.25rem; font-weight: 600 }
+.loose-ends { margin: 0; padding-inline-start: 1.25rem }

@@ -74,6 +74,7 @@ pub spec fn needs_opening_check(log: [Entry], wrench: Int) -> Bool {
   not has_passed(log, wrench) and every entry in log { not puts_to_work(entry.event, wrench) }
 }
 
+// Whether a ring of this design has no opening check to wait for.
 pub spec fn is_open(log: [Entry], design: Design) -> Bool {
   every wrench in 0..design.wrenches { not needs_opening_check(log, wrench) }
 }
@@ -195,8 +196,8 @@ pub fn Pylon.opening_checks(self, design: Design) -> List<Size> {
 
 // This reads the log, since a wrench is still out when no ring uses it any more.
 pub fn Pylon.is_out(self, wrench: Size) -> Bool {
-  last = @log.last_where(entry => entry.event is :checked(it) and it.wrench == wrench)
-    else return false
+  last =
+    @log.last_where(entry => entry.event is :checked(it) and it.wrench == wrench) else return false
   last.event is :checked(check) and not check.passed
 }
 
