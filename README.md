@@ -42,7 +42,8 @@ downloaded or discarded. The browser asks before a reload would lose unsaved wor
 
 ### Proved
 
-These hold for every design and every sequence of events. The claims are in site/src/rules.
+These hold for every design and every sequence of events. The claims are in site/src/rules, apart
+from those about the form, which are in designer/draft.stet and saved.stet.
 
 - **Each pass visits every bolt exactly once before the force rises.** So does each final circuit.
   Rework is recorded apart from the passes, and never uses more force than the pass under way.
