@@ -38,6 +38,29 @@ wrench's check, so that it can be checked before it leaves. The person may still
 A notice stays up while the latest work couldn't be saved, or a damaged save is waiting to be
 downloaded or discarded. The browser asks before a reload would lose unsaved work or a design.
 
+## Going on short-handed
+
+A wrench can be **stood down** from the guide's list, with a note, or by "Go on without B" under
+"Stop work" and "Opening checks". That holds on every ring, even one that's added later. If bolts
+wait on its check and it isn't out, the page asks for that check first. The record and its CSV show
+the entry, and Undo treats it like a check.
+
+A stood-down wrench gets no step, stops no work and owes no check, and no bolts wait on it. A good
+check brings it back, and a failed one can't be entered meanwhile. A ring uses only its own letters,
+and gives no step when none of them is at work.
+
+- **A pass or final circuit** takes the usual order for the wrenches at work, in letter order, until
+  its first step is done. Then it keeps that order, whoever leaves or returns. A change of crew
+  doesn't spoil a circuit.
+- **A step that's too large** for the crew is split into the largest equal parts that they can take,
+  in the order that its bolts would have as a ring of their own. Once one part is done, the rest are
+  steps in their own right. "Step 2 of 5" counts what's left as the present crew would do it.
+- **A step or part** goes to its planned wrenches if all are at work, and otherwise to the first
+  letters at work, by rising bolt number.
+- **Rework** goes to the wrench that has the bolt in the design, or to the first letter at work if
+  that one is stood down. Each wrench answers for the bolts that it really touched.
+- **The Order tab** has the usual order for the wrenches at work, or the design's if there are none.
+
 ## The rules it keeps
 
 ### Proved
@@ -136,7 +159,7 @@ person has said yes to a question.
 - **One crew has one set of wrenches.** Wrench A is the same tool on every ring, so its failure can
   reopen bolts on several. A wrench that has never been checked answers for all that it has touched.
   A rework step that's done by hand doesn't count as a touch.
-- **The whole crew stops** while a wrench is out, since the rest wouldn't be evenly spaced.
+- **The whole crew stops** while a wrench is out, until it passes a check or is stood down.
 - **Rework goes one bolt at a time,** so that only one nut is slack. Its force is a share of what
   that bolt had reached. A bolt that no pass has reached stays hand tight, and a neighbor that's
   waiting to be replaced is left alone.
