@@ -44,9 +44,9 @@ test "a design with a mistake says so, and can't be saved" {
   expect tab.is_visible("The steps for a failed check have to leave it tightened to 100%.")
 }
 
-fn move_up(tab: BrowserTab, cause: Str, step: Int) {
+fn move_step(tab: BrowserTab, cause: Str, step: Int, way: Str) {
   tab.focus(css("[data-cause={cause}] li:nth-child({step}) > button"))
-  for key in ["space", "up", "space"] { tab.press(key) }
+  for key in ["space", way, "space"] { tab.press(key) }
 }
 
 fn problem(tab: BrowserTab) -> Text { tab.texts(css("dialog footer [role=status]")).join("") }
@@ -54,24 +54,41 @@ fn problem(tab: BrowserTab) -> Text { tab.texts(css("dialog footer [role=status]
 test "rework can't have a step by hand after the bolt's last tightening" {
   tab = open_ring(8, 2)
   tab.click("Design")
-  move_up(tab, "faulty_wrench", 2)
+  move_step(tab, "faulty_wrench", 2, "up")
   expect tab.is_disabled("Save")
   expect problem(tab)
     == "Step 2 for a failed check is by hand after the last tightening, and could leave the nut slack. Move it earlier, or put a finishing task, such as a paint mark, into that tightening's words."
-  move_up(tab, "faulty_wrench", 2)
+  move_step(tab, "faulty_wrench", 2, "up")
   expect tab.is_enabled("Save")
 
   tab.click(css("[data-cause=replaced_bolt] button", text: "Add a step"))
-  tab.type("Instruction for step 6", "Paint the mark")
+  tab.type("Instruction for step 3", "Paint the mark")
+  for step in [3, 4, 5] { move_step(tab, "replaced_bolt", step, "down") }
   for step in [6, 5, 4] {
     expect tab.is_disabled("Save")
     expect problem(tab).starts_with("Step {step} for a replaced bolt is by hand")
-    move_up(tab, "replaced_bolt", step)
+    move_step(tab, "replaced_bolt", step, "up")
   }
 
   tab.click("Save")
   tab.click(css(".plan [data-bolt='2']"))
   expect tab.texts(css(".inserted li"))[2] == "Bolt 2, by hand: Paint the mark"
+}
+
+test "a new step comes just before the bolt's last tightening, where it can be saved" {
+  tab = open_ring(8, 2)
+  tab.click("Add a ring")
+  tab.click(css("[data-cause=replaced_bolt] button", text: "Add a step"))
+  expect tab.value("Instruction for step 3") == ""
+  tab.type("Instruction for step 3", "Grease the thread")
+  tab.click("Save")
+  do_steps(tab, 4)
+  tab.click(css(".plan [data-bolt='2']"))
+  expect tab.texts(css(".inserted li"))[1..4] == [
+    "Bolt 2 at 200 N·m: Seat the new bolt",
+    "Bolt 2, by hand: Grease the thread",
+    "Bolt 2 at 400 N·m: Bring it up to the ring",
+  ]
 }
 
 test "a ring that's copied from one with such a step can't be saved until it's mended" {
@@ -86,7 +103,7 @@ test "a ring that's copied from one with such a step can't be saved until it's m
 test "rework steps can be put in another order" {
   tab = open_ring(8, 2)
   tab.click("Design")
-  move_up(tab, "replaced_bolt", 5)
+  move_step(tab, "replaced_bolt", 5, "up")
   tab.click("Save")
   tab.click(css(".plan [data-bolt='2']"))
   expect tab.texts(css(".inserted li"))[3].starts_with("Bolt 3: Skip “Check the bolt after it”")

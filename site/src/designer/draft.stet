@@ -39,9 +39,11 @@ fn draft_steps(steps: [ReworkStep]) -> List<DraftStep> {
   })
 }
 
+// A new step is by hand, so it can be saved only before the bolt's last tightening.
 pub fn add_step(edit steps: List<DraftStep>) {
   id = (steps.map(step => step.id).max() else 0) + 1
-  steps.push(DraftStep { id, instruction: "", action: :by_hand, percent: 100 })
+  at = steps.find_last_where(step => step.action == :tighten) else steps.size
+  steps.insert(at, DraftStep { id, instruction: "", action: :by_hand, percent: 100 })
 }
 
 pub fn Draft.problem(self, locked: Design? = none) -> Text? {

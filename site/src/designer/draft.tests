@@ -40,3 +40,9 @@ test "any draft is either a design or a problem" (typed: Draft) {
     if it.problem() is none { expect it.design().bolts == it.bolts }
   }
 }
+
+test "a new step goes at the end when there's no tightening to go before" {
+  var steps = draft_steps(design.sample().after_replacement[3..])
+  add_step(edit steps)
+  expect steps.map(step => step.action) == [:tighten_previous, :tighten_next, :by_hand]
+}
