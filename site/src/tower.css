@@ -53,4 +53,5 @@ small { display: block; color: var(--flange) }
 
 @media print {
   ul { flex-wrap: wrap }
+  .add { display: none }
 }

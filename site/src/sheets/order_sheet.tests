@@ -91,3 +91,12 @@ test "a tall pylon's rings stay on the printed sheet too" {
   print_order(tab)
   expect_on_the_sheet(tab, ".tower li")
 }
+
+test "the printed order leaves off the button that adds a ring" {
+  set_time_limit(120s)
+  tab = open_ring(8, 2)
+  print_order(tab)
+  expect not tab.is_visible("Add a ring")
+  tab.set_printing(false)
+  expect tab.is_visible("Add a ring")
+}
