@@ -23,6 +23,23 @@ pub fn bolts(numbers: [Size]) -> Text {
   "{noun} {locale.list(numbers.map(bolt => "{bolt + 1}"))}"
 }
 
+// The same for rising numbers, but three or more in a row are written as "31 to 45".
+pub fn bolt_runs(numbers: [Size]) -> Text {
+  var parts = List<Text>(), start = 0
+  for at, bolt in numbers {
+    if numbers.get(at + 1) == bolt + 1 { continue }
+    if at - start >= 2 {
+      parts.push("{numbers[start] + 1} to {bolt + 1}")
+    } else {
+      parts.append(numbers[start..at + 1].map(it => "{it + 1}"))
+    }
+
+    start = at + 1
+  }
+
+  "{if numbers.size == 1 { "bolt" } else { "bolts" }} {locale.list(parts)}"
+}
+
 pub fn wrenches(numbers: [Int]) -> Text {
   "{if numbers.size == 1 { "wrench" } else { "wrenches" }} {locale.list(numbers.map(letter))}"
 }

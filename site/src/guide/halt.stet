@@ -57,5 +57,5 @@ view CheckButton(wrench: Size, on.click) {
 fn reopened(job: Job) -> Text {
   bolts = job.reworks.filter(item => item.cause == :faulty_wrench).map(item => item.bolt)
   if bolts.is_empty() { return "No bolt of this ring is reopened." }
-  "The rework is on {words.bolts(bolts.sorted())}."
+  "The rework is on {words.bolt_runs(bolts.sorted())}."
 }

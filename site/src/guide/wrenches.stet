@@ -62,7 +62,9 @@ pub view CheckDialog(wrench: Size, is_out: Bool, on.close) {
       } else {
         <p>"A failure reopens the bolts that it has touched since its last good check:"</p>
         <ul class="stakes">
-          for i, (name, bolts) in @rings key i { <li><b>{name}</b>": {words.bolts(bolts)}"</li> }
+          for i, (name, bolts) in @rings key i {
+            <li><b>{name}</b>": {words.bolt_runs(bolts)}"</li>
+          }
         </ul>
         <p>
           "Check the wrench that tightened these bolts, not a spare. If it can't be checked, answer that it failed."

@@ -169,3 +169,20 @@ test "a double press on Check doesn't answer that the wrench passed" {
 
   expect tab.texts(css(".wrenches span"))[0] == "1 bolt waits on its next check"
 }
+
+test "a check and the stop that follows it write three or more bolts in a row as a run" {
+  set_time_limit(120s)
+  (bolts, wrenches, steps, letter, listed) = each(
+    (120, 8, 15, "C", "bolts 31 to 45"),
+    (8, 1, 5, "A", "bolts 1 to 3, 5, and 7"),
+    (12, 1, 9, "A", "bolts 1 to 5, 7, 8, 10, and 11"),
+    (8, 1, 6, "A", "bolts 1 to 3 and 5 to 7"),
+    (8, 1, 1, "A", "bolt 1"),
+  )
+  tab = open_ring(bolts, wrenches)
+  do_steps(tab, steps)
+  tab.click("Check wrench {letter}")
+  expect tab.texts(css(".stakes li")) == ["Base: {listed}"]
+  tab.click("It failed")
+  expect banner(tab)[2].starts_with("The rework is on {listed}.")
+}
