@@ -7,6 +7,8 @@ import ../saved
 import ../words
 
 pub view Wrenches(job: Job, on.check: Size) {
+  live unopened = saved.pylon.opening_checks(job.design)
+
   <ul class="wrenches" aria-label="Wrenches">
     for wrench in 0..job.design.wrenches {
       letter = words.letter(wrench)
@@ -16,6 +18,8 @@ pub view Wrenches(job: Job, on.check: Size) {
         <b>{letter}</b>
         if job.failed_wrenches.has(wrench) {
           <span class="danger">"Failed, and out of use"</span>
+        } else if @unopened.has(wrench) {
+          <span>"Needs its opening check"</span>
         } else if unchecked == 0 {
           <span class="muted">"No bolts wait on a check"</span>
         } else {
