@@ -11,12 +11,20 @@ const nut_circle = Point { x: 140.0, y: 31.0 }
 const number_circle = Point { x: 156.0, y: 43.0 }
 const path_circle = Point { x: 174.0, y: 67.0 }
 
+// The room that a number takes, at the sizes in eye_level.css.
+const digit_width = 7.0
+const own_digit_width = 10.0
+const number_gap = 4.0
+
+data Label { bolt: Int, x: F64, width: F64 }
+
 // `crew` has everybody's bolts, and `came_from` is where this worker was before.
 pub view EyeLevel(own: Turn, crew: [Turn], nuts: [Nut], came_from: Size?) {
   // The far side is drawn first, then the tube, and then the near side over both.
   live far_to_near = List
     .filled_by(nuts.size, bolt => (Int(bolt), from_outside(F64(bolt - own.bolt), nuts.size)))
     .sorted_by(((bolt, _)) => -walk.distance(own.bolt, bolt, nuts.size).abs())
+  live numbered = with_room(@far_to_near, own.bolt)
 
   <svg
     class="eye-level"
@@ -33,7 +41,7 @@ pub view EyeLevel(own: Turn, crew: [Turn], nuts: [Nut], came_from: Size?) {
     <path class="shine" d="M-78,-90 v103 l26,3 v-106 z"/>
     for (bolt, seen) in @far_to_near if seen.y >= 0.0 key bolt {
       <Bolt bolt={bolt} seen={seen} nuts={nuts} crew={crew}/>
-      if seen.y > 0.45 {
+      if @numbered.has(bolt) {
         label = place(seen, number_circle)
         <text class="bolt-number" class.own={bolt == own.bolt} x={label.x} y={label.y + 7.0}>
           "{bolt + 1}"
@@ -51,6 +59,21 @@ pub view EyeLevel(own: Turn, crew: [Turn], nuts: [Nut], came_from: Size?) {
 
 fn place(seen: Sighting, circle: Point) -> Point {
   Point { x: seen.x * circle.x, y: seen.y * circle.y }
+}
+
+// The bolts in front whose numbers are written. A nearer one has the first claim on the room.
+fn with_room(far_to_near: [(Int, Sighting)], own: Int) -> List<Int> {
+  var labels = List<Label>()
+  for (bolt, seen) in reverse far_to_near {
+    if seen.y <= 0.45 { break }
+    x = place(seen, number_circle).x
+    width = F64("{bolt + 1}".size) * if bolt == own { own_digit_width } else { digit_width }
+    if labels.all(other => (x - other.x).abs() >= (width + other.width) / 2.0 + number_gap) {
+      labels.push(Label { bolt, x, width })
+    }
+  }
+
+  labels.map(label => label.bolt)
 }
 
 view Bolt(bolt: Int, seen: Sighting, nuts: [Nut], crew: [Turn]) {

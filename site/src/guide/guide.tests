@@ -184,3 +184,18 @@ test "the notice is for either list of steps, and not for the sample's" {
   expect not warns_of_slack(tab)
   expect warns_of_slack(open_saved(pylon_file(tab).replace("tighten_previous", "by_hand")))
 }
+
+test "no two numbers touch in any worker's view" {
+  set_time_limit(120s)
+  (bolts, steps) = each((120, 15), (120, 7), (104, 0), (80, 0), (24, 0))
+  tab = open_ring(bolts, 8)
+  do_steps(tab, steps)
+  for wrench in 0..8 {
+    card = ".worker[data-wrench='{wrench}']"
+    boxes = tab.bounding_boxes(css("{card} .bolt-number")).sorted_by(box => box.x.to_int() else 0)
+    expect boxes.size >= 5 and tab.count(css("{card} .own")) == 1
+    for i in 1..boxes.size {
+      expect boxes[i].x >= boxes[i - 1].x + boxes[i - 1].width + 2.0
+    }
+  }
+}
