@@ -24,6 +24,15 @@
 h2 { margin: .1rem 0; font-size: 2.5rem; line-height: 1.1; font-weight: 800; letter-spacing: -.02em }
 .banner :global(.large) { min-width: 9rem; min-height: 5.25rem; font-size: 1.0625rem }
 
+.banner:has(:global(.ticks)) { display: grid; grid-template-columns: minmax(0, 1fr) auto }
+.banner :global(.ticks + .large) { grid-area: 1 / 2 / 3 }
+
+/* With its tick boxes, it would hide too much of a small screen. */
+@media (max-width: 760px), (max-height: 600px) {
+  .banner:has(:global(.ticks)) { position: static; grid-template-columns: minmax(0, 1fr) }
+  .banner :global(.ticks + .large) { grid-area: auto; min-height: 3.5rem }
+}
+
 @media (max-width: 760px) {
   .banner > div { flex-basis: 9rem }
   h2 { font-size: 1.875rem }

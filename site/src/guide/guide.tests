@@ -199,3 +199,16 @@ test "no two numbers touch in any worker's view" {
     }
   }
 }
+
+test "on a phone, every tick box comes before the button, and they all fit on one screen" {
+  set_time_limit(120s)
+  tab = open_ring(16, 8)
+  tab.resize(390, 700)
+  do_steps(tab, 4)
+  button = tab.bounding_box("No nut moved")
+  boxes = tab.bounding_boxes(css(".moved"))
+  expect boxes.size == 8 and boxes.all(box => box.y + box.height <= button.y)
+  expect button.y + button.height - boxes[0].y < 400.0
+  expect tab.texts(css(".moved, #done")).last() == "No nut moved"
+  expect not tab.overflows_horizontally(css("html"))
+}

@@ -28,14 +28,16 @@
   font-size: .8125rem;
 }
 
+.ticks { display: grid; grid-template-columns: repeat(auto-fill, minmax(8.75rem, 1fr)); gap: .4rem }
+
 .moved {
   display: inline-flex;
   align-items: center;
   gap: .5rem;
   min-height: 2.5rem;
-  margin-top: .4rem;
-  padding: 0 .6rem;
-  border: 1px solid var(--steel);
+  margin: 0;
+  padding: 0 .5rem;
+  border: 1.5px solid var(--wrench);
   border-radius: var(--radius);
   background: var(--sheet);
 }

@@ -21,6 +21,21 @@ pub view StepCard(ring: Ring, job: Job, step: Step, nuts: [Nut]) {
     title={words.setting(step, job.design)}
     detail={instruction(job, step)}
   >
+    // These are kept with the button, so that nobody can press it without having seen them.
+    if @is_circuit {
+      <div class="ticks">
+        for turn in step.turns key turn.wrench {
+          <label class="moved" data-wrench={turn.wrench}>
+            <input
+              type="checkbox"
+              checked={@work.moved.has(turn.bolt)}
+              on.change={saved.tick(ring.id, step, turn.bolt, checked)}
+            />
+            "Nut {turn.bolt + 1} moved"
+          </label>
+        }
+      </div>
+    }
     <button
       id="done"
       on.keydown={ignore_held_enter(event)}
@@ -42,16 +57,6 @@ pub view StepCard(ring: Ring, job: Job, step: Step, nuts: [Nut]) {
       <Worker job={job} step={step} turn={turn} nuts={nuts}>
         if step.force is some(force) {
           <Setting ring={ring} wrench={turn.wrench} force={force}/>
-        }
-        if @is_circuit {
-          <label class="moved">
-            <input
-              type="checkbox"
-              checked={@work.moved.has(turn.bolt)}
-              on.change={saved.tick(ring.id, step, turn.bolt, checked)}
-            />
-            "Nut {turn.bolt + 1} moved"
-          </label>
         }
       </Worker>
     }
