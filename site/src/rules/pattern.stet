@@ -50,14 +50,7 @@ pub fn Pattern.new(bolts: BoltCount, wrenches: WrenchCount) -> Pattern {
   require wrenches <= bolts
   claim result.bolts == bolts and result.wrenches == wrenches
 
-  full_steps = bolts / wrenches
-  var groups = List.filled_by(bolts.ceil_div(wrenches), group => Int(group))
-  groups.sort_by(group => if group < full_steps {
-    crisscross_rank(group, full_steps)
-  } else {
-    group
-  })
-
+  groups = crisscross(bolts / wrenches, bolts.ceil_div(wrenches))
   steps = groups.map(group => turns_of(group, bolts, wrenches))
   prove every bolt in 0..bolts { steps.sum(turns => turns_on(turns, bolt)) == 1 } by {
     visited_once(bolt, groups, steps, bolts, wrenches)
@@ -87,6 +80,16 @@ fn spread(crew: Int, offset: Int, bolts: BoltCount, wrenches: WrenchCount) -> Li
     wrench: (i * wrenches + wrenches - 1) / crew,
     bolt: (i * bolts + offset) / crew,
   })
+}
+
+// The numbers below `count`. The first `places` are round a circle, and are put in crisscross
+// order.
+pub fn crisscross(places: Int, count: Int) -> List<Int> {
+  require 0 <= places <= count <= max_bolts
+
+  var numbers = List.filled_by(count, number => Int(number))
+  numbers.sort_by(number => if number < places { crisscross_rank(number, places) } else { number })
+  numbers
 }
 
 // Says when to visit one of `count` places round a circle. Each place is followed by the one that's

@@ -1,0 +1,71 @@
+import ../words
+
+// The team of so many wrenches in which just these letters are at work.
+fn team_of(wrenches: WrenchCount, letters: Str) -> Team {
+  all: List<Size> = List.filled_by(wrenches, wrench => wrench)
+  Team(wrenches, all.filter(wrench => not letters.contains(words.letter(wrench))))
+}
+
+// Does some steps, and gives each as in "A 2, C 8".
+fn work(edit order: Order, team: Team, steps: Int) -> List<Text> {
+  for _ in 0..steps { order.advance(team) }
+  order.done[order.done.size - steps..].map(turns => {
+    turns.map(turn => "{words.letter(turn.wrench)} {turn.bolt + 1}").join(", ")
+  })
+}
+
+test "a short team takes the usual order for its size, and no team has the design's" {
+  team = team_of(4, "ACD")
+  var order = Order(12, team)
+  expect work(edit order, team, 2) == ["A 1, C 5, D 9", "A 3, C 7, D 11"]
+  expect work(edit order, team_of(4, "ABCD"), 1) == ["A 2, C 6, D 10"]
+  expect Order(12, team_of(4, "")).ahead == Pattern(12, 4).steps
+}
+
+test "a step is split into the largest equal parts, and those may be split again" {
+  var order = Order(16, Team(8, []))
+  order.advance(Team(8, []))
+  (three, one) = (team_of(8, "FGH"), team_of(8, "H"))
+  expect order.step_count(three) == 5 and work(edit order, three, 1) == ["F 2, G 10"]
+  expect order.step_count(Team(8, [])) == 5 and order.step_count(one) == 8
+  expect work(edit order, one, 6) == ["H 6", "H 14", "H 4", "H 12", "H 8", "H 16"]
+}
+
+test "the parts of a step come as they would on a ring of their own" {
+  (bolts, wrenches) = (each(3..=8), each(1..=8))
+  turns = Pattern(bolts, bolts).steps[0]
+  var size = min(bolts, wrenches)
+  while bolts % size != 0 { size -= 1 }
+  expect split(turns, wrenches)
+    == Pattern(bolts, size).steps.map(step => step.map(turn => turns[turn.bolt]))
+}
+
+type Changes = List<u8> where 1 <= it.size <= 12
+
+test "however the team changes, each bolt is visited once, by wrenches at work and evenly spaced" (
+  bolts: BoltCount,
+  most: WrenchCount,
+  changes: Changes,
+) {
+  wrenches = min(most, bolts)
+  all: List<Size> = List.filled_by(wrenches, wrench => wrench)
+  teams = changes
+      .map(bits => Team(wrenches, all.filter(wrench => ((bits >> wrench) & 1) == 1)))
+      .filter(team => not team.at_work.is_empty())
+    + [Team(wrenches, [])]
+  var order = Order(bolts, teams[0])
+  while not order.ahead.is_empty() {
+    team = teams[order.done.size % teams.size]
+    turns = order.next(team)
+    stops = turns.map(turn => Int(turn.bolt)) + [turns[0].bolt + bolts]
+    for i, turn in turns {
+      expect team.at_work.has(turn.wrench) and (i == 0 or turns[i - 1].wrench < turn.wrench)
+      expect ((stops[i + 1] - stops[i]) * turns.size - bolts).abs() < turns.size
+    }
+
+    order.advance(team)
+  }
+
+  expect order.done.flat_map(turns => turns.map(turn => Int(turn.bolt))).sorted()
+    == List.filled_by(bolts, bolt => Int(bolt))
+}
