@@ -37,7 +37,7 @@ fn status(job: Job, is_started: Bool) -> Text {
   reopened = Set.of(job.reworks.map(item => item.bolt)).size
   if reopened > 0 { return "{reopened.with_noun("bolt", "bolts")} to rework" }
   if not job.failed_wrenches.is_empty() { return "Waiting for a wrench" }
-  "{words.round(job.round, job.design)}, step {job.steps_done + 1} of {job.pattern.steps.size}"
+  "{words.round(job.round, job.design)}, step {job.order.done.size + 1} of {job.step_count()}"
 }
 
 fn tone(job: Job) -> Literal {

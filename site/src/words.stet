@@ -88,6 +88,7 @@ pub fn event(it: Event, design: Design) -> Text {
     :checked(check) => {
       "Wrench {letter(check.wrench)} {if check.passed { "passed" } else { "failed" }} its check"
     }
+    :stood_down(leaving) => "Wrench {letter(leaving.wrench)} was stood down"
   }
 }
 

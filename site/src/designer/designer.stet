@@ -6,6 +6,7 @@ import widgets/dialog
 import ../drawing/nuts { Nut }
 import ../drawing/plan { Plan }
 import ../rules/design { Cause, Unit }
+import ../rules/order { Team }
 import ../rules/pattern { Pattern }
 import ../rules/pylon { Ring }
 import ../saved
@@ -142,9 +143,9 @@ view Passes(edit forces: List<Int?>, unit: Unit) {
 view Preview(pattern: Pattern) {
   <figure>
     <Plan
-      pattern={pattern}
+      arcs={Team(pattern.wrenches).at_work}
       nuts={List.filled(pattern.bolts, Nut.waiting)}
-      traced={pattern.steps.size}
+      traced={pattern.steps}
       now={pattern.steps[0]}
       on.pick={}
     />

@@ -1,6 +1,6 @@
 // The flange from above.
 import math { tau }
-import ../rules/pattern { Pattern, Turn }
+import ../rules/pattern { Turn, arc_of }
 import ../words
 import ./geometry { Point, from_above, outline }
 import ./nuts { Nut }
@@ -11,20 +11,25 @@ const rim_radius = 216.0
 const number_circle = 233.0
 const arc_circle = 254.0
 
-// `traced` is how many steps of the pattern to draw inside the tube, and `now` has the bolts that
-// the wrenches go on.
-pub view Plan(pattern: Pattern, nuts: [Nut], traced: Size, now: [Turn], on.pick: Size) {
+// `arcs` has the wrenches that share the ring between them, `traced` the steps to draw inside the
+// tube, and `now` the bolts that the wrenches go on.
+pub view Plan(arcs: [Size], nuts: [Nut], traced: [List<Turn>], now: [Turn], on.pick: Size) {
   <svg class="plan" viewBox="-270 -270 540 540" role="img" aria-label="The ring from above">
     <circle class="flange" r={rim_radius}/>
     <circle class="tube" r={tube_radius}/>
-    <Trace pattern={pattern} traced={traced}/>
-    for wrench in 0..pattern.wrenches { <Arc pattern={pattern} wrench={wrench}/> }
-    for turn in now key turn.wrench { <Wrench turn={turn} bolts={pattern.bolts}/> }
+    <Trace steps={traced} bolts={nuts.size}/>
+    for place, wrench in arcs key wrench {
+      own = List
+        .filled_by(nuts.size, bolt => Int(bolt))
+        .filter(bolt => arc_of(bolt, nuts.size, arcs.size) == place)
+      <Arc wrench={wrench} own={own} bolts={nuts.size}/>
+    }
+    for turn in now key turn.wrench { <Wrench turn={turn} bolts={nuts.size}/> }
     if not now.is_empty() { <circle class="hub" r="6"/> }
     for bolt, nut in nuts key bolt {
       <Bolt
         bolt={bolt}
-        bolts={pattern.bolts}
+        bolts={nuts.size}
         nut={nut}
         on.click={on.pick(bolt)}
         turn={now.first_where(it => it.bolt == bolt)}
@@ -36,30 +41,26 @@ pub view Plan(pattern: Pattern, nuts: [Nut], traced: Size, now: [Turn], on.pick:
 fn spot(bolt: Int, bolts: Int, radius: F64) -> Point { from_above(F64(bolt), bolts, radius) }
 
 // One wrench leaves a star. A crew leaves a shape for each step, with a corner for each wrench.
-view Trace(pattern: Pattern, traced: Size) {
-  live shapes = pattern.steps[..traced].map(turns => {
-    outline(turns.map(turn => spot(turn.bolt, pattern.bolts, tube_radius - 4.0)))
-  })
-
+view Trace(steps: [List<Turn>], bolts: Int) {
   <g class="trace">
-    if pattern.wrenches == 1 {
-      <polyline points={@shapes.join(" ")}/>
-    } else {
-      for i, shape in @shapes key i { <polygon points={shape}/> }
-    }
+    <polyline
+      points={corners(steps.filter(turns => turns.size == 1).map(turns => turns[0]), bolts)}
+    />
+    for i, turns in steps if turns.size > 1 key i { <polygon points={corners(turns, bolts)}/> }
   </g>
 }
 
+fn corners(turns: [Turn], bolts: Int) -> Text {
+  outline(turns.map(turn => spot(turn.bolt, bolts, tube_radius - 4.0)))
+}
+
 // The part of the ring that one wrench looks after.
-view Arc(pattern: Pattern, wrench: Int) {
-  own = List
-    .filled_by(pattern.bolts, bolt => Int(bolt))
-    .filter(bolt => pattern.wrench_for(bolt) == wrench)
+view Arc(wrench: Size, own: [Int], bolts: Int) {
   (from, to) = (F64(own.first() else return) - 0.3, F64(own.last() else return) + 0.3)
-  middle = from_above((from + to) / 2.0, pattern.bolts, arc_circle)
+  middle = from_above((from + to) / 2.0, bolts, arc_circle)
 
   <g class="arc" data-wrench={wrench}>
-    <polyline points={outline(geometry.arc(from, to, pattern.bolts, arc_circle))}/>
+    <polyline points={outline(geometry.arc(from, to, bolts, arc_circle))}/>
     <circle cx={middle.x} cy={middle.y} r="11"/>
     <text x={middle.x} y={middle.y}>{words.letter(wrench)}</text>
   </g>

@@ -49,9 +49,9 @@ pub view Guide(ring: Ring, job: Job) {
     </section>
     <figure class="overview">
       <Plan
-        pattern={job.pattern}
+        arcs={job.order.planned.at_work}
         nuts={@shown}
-        traced={if job.is_settled() { job.pattern.steps.size } else { job.steps_done }}
+        traced={if job.is_settled() { job.order.ahead } else { job.order.done }}
         now={@step?.turns else []}
         on.pick={@asking = :replace(value)}
       />
@@ -95,12 +95,18 @@ fn meaning(nut: Nut, job: Job) -> Text {
 
 // A bar for each pass, and one for each final circuit so far.
 view Progress(job: Job) {
-  steps = job.pattern.steps.size
+  steps = job.step_count()
   rounds = if job.is_settled() { job.round } else { max(job.round, job.design.forces.size) + 1 }
 
   <ol class="rounds" aria-label="Passes">
     for round in 0..rounds {
-      done = if round < job.round { steps } else if round == job.round { job.steps_done } else { 0 }
+      done = if round < job.round {
+        steps
+      } else if round == job.round {
+        job.order.done.size
+      } else {
+        0
+      }
       name = words.round(round, job.design)
       <li aria-current={if round == job.round { "step" }}>
         <progress aria-label={name} max={steps} value={done}></progress>

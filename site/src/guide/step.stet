@@ -111,7 +111,7 @@ view Worker(job: Job, step: Step, turn: Turn, nuts: [Nut], children: view()) {
 fn place(job: Job, step: Step) -> Text {
   match step.purpose {
     :round(round) => {
-      "{words.round(round, job.design)} · step {job.steps_done + 1} of {job.pattern.steps.size}"
+      "{words.round(round, job.design)} · step {job.order.done.size + 1} of {job.step_count()}"
     }
     :rework(item) => {
       steps = job.design.steps_after(item.cause).size

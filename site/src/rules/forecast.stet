@@ -3,10 +3,15 @@
 import ./job { Job }
 import ./record { Check, Event, Step, Work }
 
-// The steps that the guide will give for the reopened bolts, if nothing else goes wrong.
+// The steps that the guide will give for the reopened bolts, if nothing else goes wrong. With no
+// wrench at work, it supposes that the first comes back.
 pub fn rework(job: Job) -> List<Step> {
   var ahead = copy job, steps = List<Step>()
   for wrench in job.failed_wrenches { play(edit ahead, :checked(Check { wrench, passed: true })) }
+  if job.team.at_work.is_empty() {
+    play(edit ahead, :checked(Check { wrench: 0, passed: true }))
+  }
+
   while not ahead.reworks.is_empty() {
     step = ahead.next_step() else panic("there's rework, and no wrench is out")
     play(edit ahead, :worked(Work { step }))

@@ -4,9 +4,9 @@ import json { Json }
 import ./crew
 import ./design { Action, Cause, Design, Percent, ReworkStep }
 import ./job { Job }
-import ./pattern { WrenchCount }
+import ./pattern { Pattern, Turn, WrenchCount }
 import ./pylon as pylons { Entry, Pylon, Refusal, Ring }
-import ./record { Check, Event, Step, Work }
+import ./record { Check, Event, StandDown, Step, Work }
 
 type Planned = (Action, Percent)
 type Steps = List<Planned> where it.size <= 3
@@ -27,6 +27,7 @@ type Act =
   | replace(ring: u8, bolt: u8)
   | check(wrench: u8, passed: Bool)
   | swap_wrench(wrench: u8)
+  | stand_down(wrench: u8, passes: Bool)
   | undo(ring: u8, times: u8)
   | add_ring(Sketch)
   | revise_ring(ring: u8, Sketch)
@@ -62,19 +63,38 @@ data Bolt {
   for_check: List<ReworkStep> = [],
 }
 
-data Steel { bolts: List<Bolt>, failed_wrenches: Set<Int> = Set() }
+data Steel {
+  bolts: List<Bolt>,
+  wrenches: Int,
+  failed_wrenches: Set<Int> = Set(),
+  stood_down: Set<Int> = Set(),
+  // The rest of a pass or circuit that has begun.
+  left: List<List<Turn>> = [],
+  // Whether the latest round is a circuit, with no nut moved and no rework since it began.
+  is_quiet: Bool = false,
+}
 
 fn steel_of(model: Model, ring: Ring) -> Steel {
-  var steel = Steel { bolts: List.filled(ring.design.bolts, Bolt {}) }
+  var steel = Steel {
+    bolts: List.filled(ring.design.bolts, Bolt {}),
+    wrenches: ring.design.wrenches,
+  }
+
   for entry in model.log {
     match entry.event {
       :checked(check) => steel.check(check, ring.design)
+      :stood_down(it) => steel.stand_down(it.wrench)
       _ if entry.ring != ring.id => {}
       :replaced(number) => {
         edit bolt = steel.bolts[number]
         (bolt.force, bolt.for_replacement, bolt.for_check) = (0, ring.design.after_replacement, [])
       }
-      :worked(work) => steel.work(work.step)
+      :worked(work) => {
+        is_circuit = work.step.purpose is :round(round) and round >= ring.design.forces.size
+        steel.is_quiet =
+          is_circuit and work.moved.is_empty() and (steel.is_quiet or steel.left.is_empty())
+        steel.work(work.step)
+      }
     }
   }
 
@@ -84,6 +104,7 @@ fn steel_of(model: Model, ring: Ring) -> Steel {
 fn Steel.check(edit self, check: Check, design: Design) {
   if check.passed {
     _ = @failed_wrenches.swap_remove(check.wrench)
+    _ = @stood_down.swap_remove(check.wrench)
     for edit bolt in @bolts { _ = bolt.turned_by.swap_remove(check.wrench) }
     return
   }
@@ -96,6 +117,43 @@ fn Steel.check(edit self, check: Check, design: Design) {
   }
 }
 
+fn Steel.stand_down(edit self, wrench: Int) {
+  @stood_down.add(wrench)
+  _ = @failed_wrenches.swap_remove(wrench)
+  for edit bolt in @bolts { _ = bolt.turned_by.swap_remove(wrench) }
+}
+
+fn Steel.at_work(self) -> List<Int> {
+  List.filled_by(@wrenches, wrench => Int(wrench)).filter(wrench => not @stood_down.has(wrench))
+}
+
+// Takes the next step of a pass or circuit off what's left of it.
+fn Steel.take_turns(edit self) -> List<Turn> {
+  letters = @at_work()
+  if @left.is_empty() {
+    @left = Pattern(@bolts.size, letters.size).steps.map(turns => {
+      turns.map(turn => Turn { ..turn, wrench: letters[turn.wrench] })
+    })
+  }
+
+  whole = @left.remove(0)
+  var size = min(whole.size, letters.size)
+  while whole.size % size != 0 { size -= 1 }
+  var parts: List<List<Turn>> = if whole.size < 3 {
+    List.filled_by(whole.size / size, i => List.filled_by(size, j => whole[i + j]))
+  } else {
+    Pattern(whole.size, size).steps.map(turns => turns.map(turn => whole[turn.bolt]))
+  }
+
+  var turns = parts.remove(0)
+  @left = parts + @left
+  if turns.any(turn => @stood_down.has(turn.wrench)) {
+    for i in 0..turns.size { turns[i].wrench = letters[i] }
+  }
+
+  turns
+}
+
 fn Steel.work(edit self, step: Step) {
   expect @failed_wrenches.is_empty()
   if step.force is not none {
@@ -104,6 +162,8 @@ fn Steel.work(edit self, step: Step) {
 
   :rework(item) = step.purpose else {
     expect @bolts.all(bolt => bolt.force == bolt.pass_force and not bolt.is_waiting())
+    turns = @take_turns()
+    expect step.turns == turns
     force = step.force else panic("a pass has a force")
     for turn in step.turns {
       (@bolts[turn.bolt].force, @bolts[turn.bolt].pass_force) = (force, force)
@@ -127,14 +187,17 @@ fn Steel.work(edit self, step: Step) {
   }
 
   expect crew.bolts_of(step) == [target] and (step.force else 0) == force
+  usual = Pattern(@bolts.size, @wrenches).steps
+    .flat_map(turns => turns.filter(turn => turn.bolt == target))[0].wrench
+  expect step.turns[0].wrench == if @stood_down.has(usual) { @at_work()[0] } else { usual }
   if planned.action == :tighten { @bolts[target].force = force }
 }
 
 fn Bolt.is_waiting(self) -> Bool { @for_replacement.size + @for_check.size > 0 }
 
-// The ring's wrenches that have neither passed a check nor tightened a bolt.
+// The ring's wrenches at work that have neither passed a check nor tightened a bolt.
 fn Model.unknown_wrenches(self, ring: Ring) -> List<Size> {
-  var unknown: List<Size> = List.filled_by(ring.design.wrenches, wrench => wrench)
+  var unknown: List<Size> = steel_of(self, ring).at_work().map(wrench => Size(wrench))
   for entry in @log {
     match entry.event {
       :checked(check) if check.passed => unknown.retain(wrench => wrench != check.wrench)
@@ -154,6 +217,16 @@ fn steps_left(job: Job, bolt: Int, cause: Cause) -> Int {
     .sum(item => job.design.steps_after(cause).size - item.done)
 }
 
+fn steps_to_end_of_round(steel: Steel) -> Int {
+  var ahead = copy steel, steps = 0
+  while steps == 0 or not ahead.left.is_empty() {
+    _ = ahead.take_turns()
+    steps += 1
+  }
+
+  steps
+}
+
 fn expect_agreement(pylon: Pylon, model: Model) {
   expect pylon.rings == model.rings and pylon.log == model.log
   for ring in model.rings {
@@ -163,6 +236,15 @@ fn expect_agreement(pylon: Pylon, model: Model) {
     expect pylon.next_step(job) == if unknown.is_empty() { job.next_step() } else { none }
     expect job.failed_wrenches.map(wrench => Int(wrench)).sorted()
       == steel.failed_wrenches.keys().sorted()
+    expect job.team.at_work.map(wrench => Int(wrench)) == steel.at_work()
+    is_settled =
+      steel.is_quiet and steel.left.is_empty() and not steel.bolts.any(bolt => bolt.is_waiting())
+    expect job.is_settled() == is_settled
+    expect job.is_finished() == (is_settled and steel.bolts.all(bolt => bolt.turned_by.is_empty()))
+    if not steel.at_work().is_empty() {
+      expect job.step_count() - job.order.done.size == steps_to_end_of_round(steel)
+    }
+
     for number, bolt in steel.bolts {
       expect steps_left(job, number, :replaced_bolt) == bolt.for_replacement.size
       expect steps_left(job, number, :faulty_wrench) == bolt.for_check.size
@@ -212,14 +294,47 @@ fn Site.wrenches(self) -> Int {
 }
 
 fn Site.check(edit self, wrench: Int, passed: Bool) {
-  if @wrenches() > 0 {
-    @log(none, :checked(Check { wrench: wrench % @wrenches(), passed }))
+  if @wrenches() == 0 { return }
+  check = Check { wrench: wrench % @wrenches(), passed }
+  if not passed and @steels()[0].stood_down.has(check.wrench) {
+    expect @log(none, :checked(check)) fails Refusal.stood_down
+  } else {
+    @log(none, :checked(check))
+  }
+}
+
+fn Site.steels(self) -> List<Steel> { @model.rings.map(ring => steel_of(@model, ring)) }
+
+// The crew tries it first, and checks the wrench once it has been refused.
+fn Site.stand_down(edit self, number: Int, passes: Bool) {
+  if @wrenches() == 0 { return }
+  wrench = number % @wrenches()
+  event = Event.stood_down(StandDown { wrench })
+  steels = @steels()
+  if steels[0].stood_down.has(wrench) {
+    expect @log(none, event) fails Refusal.stood_down
+    return
+  }
+
+  is_out = steels.any(steel => steel.failed_wrenches.has(wrench))
+  if not is_out and steels.any(steel => steel.bolts.any(bolt => bolt.turned_by.has(wrench))) {
+    expect @log(none, event) fails job.Refusal.needs_check
+    @check(wrench, passes)
+  }
+
+  @log(none, event)
+}
+
+fn Site.pass_those_at_work(edit self) {
+  for wrench in 0..@wrenches() {
+    if not @steels()[0].stood_down.has(wrench) { @check(wrench, true) }
   }
 }
 
 fn Site.undo(edit self, ring: Ring) {
   found = @model.log.find_last_where(entry => match entry.event {
     :checked(check) => check.wrench < ring.design.wrenches
+    :stood_down(it) => it.wrench < ring.design.wrenches
     else => entry.ring == ring.id
   })
 
@@ -229,7 +344,7 @@ fn Site.undo(edit self, ring: Ring) {
   }
 
   entry = copy @model.log[at]
-  if entry.event is :checked(_) and at + 1 < @model.log.size {
+  if entry.event is :checked(_) | :stood_down(_) and at + 1 < @model.log.size {
     expect @pylon.undoable(ring) is none
     expect @pylon.undo(ring.id, entry) fails Refusal.cannot_undo
   } else {
@@ -263,6 +378,12 @@ fn Site.act(edit self, act: Act) {
 
     // A failure stops all work, so most have to be followed by a good check.
     :swap_wrench(wrench) => for passed in [false, true] { @check(wrench, passed) }
+
+    // Work follows, so that the next change of crew may come partway through a split step.
+    :stand_down(wrench, passes) => {
+      @stand_down(wrench, passes)
+      for ring in copy @model.rings { @work(ring) }
+    }
     :undo(ring, times) => for _ in 0..=times % 3 { @undo(@pick(ring) else return) }
     :add_ring(sketch) => {
       design = design_of(sketch)
@@ -293,16 +414,19 @@ test "through any changes to any designs, a pylon agrees with the model, and can
 
   expect pylons.read(json.encode(site.pylon)) == site.pylon
 
-  for wrench in 0..8 { site.check(wrench, true) }
+  // Every ring has wrench A. The others that are stood down stay so to the end.
+  site.check(0, true)
+  site.pass_those_at_work()
   for ring in copy site.model.rings {
     // With no more trouble, what's left is the rework, the passes and at most two circuits.
-    rework =
-      steel_of(site.model, ring).bolts.sum(bolt => bolt.for_replacement.size + bolt.for_check.size)
-    steps = (ring.design.forces.size + 2) * ring.design.bolts.ceil_div(ring.design.wrenches)
+    steel = steel_of(site.model, ring)
+    rework = steel.bolts.sum(bolt => bolt.for_replacement.size + bolt.for_check.size)
+    steps = steps_to_end_of_round(steel)
+      + (ring.design.forces.size + 1) * ring.design.bolts.ceil_div(steel.at_work().size)
     for _ in 0..rework + steps { site.work(ring) }
   }
 
-  for wrench in 0..8 { site.check(wrench, true) }
+  site.pass_those_at_work()
   expect site.pylon.rings.all(ring => site.pylon.job(ring).is_finished())
   expect_agreement(site.pylon, site.model)
 }

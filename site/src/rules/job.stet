@@ -1,48 +1,52 @@
 // The work on one ring: what has been done, and what the crew has to do next.
 import ./design { Cause, Design, Force, has_tightening, share_of }
-import ./pattern { Pattern, Turn, turns_on }
+import ./order { Order, Team, bolts_in, visits_in }
+import ./pattern { Turn, arc_of }
 import ./record {
-  Check, Event, Rework, Step, Work, at_stake, force_due, force_held, has_failed_since_good_check,
-  has_moved_in, is_touched_since_good_check, quiet_run, steps_owed, visits,
+  Check, Event, Rework, StandDown, Step, Work, at_stake, force_due, force_held,
+  has_failed_since_good_check, has_moved_in, is_stood_down, is_touched_since_good_check, quiet_run,
+  steps_owed, visits,
 }
 import ./rework
 
-pub type Refusal = not_the_next_step | not_in_this_step | no_such_bolt | no_such_wrench
+pub type Refusal =
+  | not_the_next_step
+  | not_in_this_step
+  | no_such_bolt
+  | no_such_wrench
+  | needs_check
 
 pub type Job {
   pub readonly design: Design,
-  pub readonly pattern: Pattern,
   pub readonly record: List<Event> = [],
-  // The pass or circuit that's under way, and how many of its steps are done.
+  // The pass or circuit that's under way, and its steps.
   pub readonly round: Size = 0,
-  pub readonly steps_done: Size = 0,
-  // How many steps of final circuits have gone by since a nut last moved, or was reworked.
-  quiet_steps: Size = 0,
+  pub readonly order: Order,
+  // How many bolts have been tried in final circuits since a nut last moved, or was reworked.
+  quiet_bolts: Size = 0,
   // These come before any more of the round.
   pub readonly reworks: List<Rework> = [],
-  // The wrenches that have failed a check, and haven't passed one since.
+  // The wrenches that have failed a check, and haven't passed one or been stood down since.
   pub readonly failed_wrenches: List<Size> = [],
+  pub readonly team: Team,
 }
-  claim @pattern.bolts == @design.bolts and @pattern.wrenches == @design.wrenches
-  claim @steps_done < @pattern.steps.size
+  claim @order.bolts == @design.bolts and @order.planned.wrenches == @design.wrenches
+  claim @team.wrenches == @design.wrenches and not @order.ahead.is_empty()
   // Each earlier round visited every bolt exactly once, and no later round has visited any.
   claim every round: Int {
     every bolt in 0..@design.bolts {
       visits(@record, round, bolt)
-        == if round == @round {
-          @pattern.steps[..@steps_done].sum(turns => turns_on(turns, bolt))
-        } else {
-          Int(0 <= round < @round)
-        }
+        == if round == @round { visits_in(@order.done, bolt) } else { Int(0 <= round < @round) }
     }
   }
-  claim @quiet_steps == quiet_run(@record, @design)
-  // The quiet steps go back no further than the first circuit, or the last nut that moved.
-  claim if @round <= @design.forces.size { @quiet_steps <= @steps_done }
-  claim if @round < @design.forces.size { @quiet_steps == 0 }
+  claim @quiet_bolts == quiet_run(@record, @design)
+  // The quiet bolts go back no further than the first circuit, or the last nut that moved.
+  claim if @round <= @design.forces.size { @quiet_bolts <= bolts_in(@order.done) }
+  claim if @round < @design.forces.size { @quiet_bolts == 0 }
   claim every event in @record {
-    (not has_moved_in(event, @round) or @quiet_steps < @steps_done)
-      and (not has_moved_in(event, @round - 1) or @quiet_steps < @steps_done + @pattern.steps.size)
+    (not has_moved_in(event, @round) or @quiet_bolts < bolts_in(@order.done))
+      and (not has_moved_in(event, @round - 1)
+        or @quiet_bolts < bolts_in(@order.done) + @design.bolts)
   }
   // Each round was worked at its own force.
   claim every event in @record {
@@ -50,9 +54,13 @@ pub type Job {
       round <= @round and work.step.force == @design.force_in(round)
     }
   }
-  // The wrenches that are out of use are the ones that the record says.
+  // The wrenches that stop the work, and those that are at work, are the ones that the record says.
   claim every wrench: Size {
-    @failed_wrenches.has(wrench) == has_failed_since_good_check(@record, wrench)
+    @failed_wrenches.has(wrench)
+      == (has_failed_since_good_check(@record, wrench) and not is_stood_down(@record, wrench))
+  }
+  claim every wrench: Size {
+    @team.at_work.has(wrench) == (wrench < @design.wrenches and not is_stood_down(@record, wrench))
   }
   // The rework that's waiting is exactly what the record says is owed.
   claim every item in @reworks {
@@ -98,7 +106,8 @@ pub type Job {
 pub fn Job.new(take design: Design) -> Job {
   claim result.design == design and result.record.is_empty()
 
-  Job { pattern: Pattern(design.bolts, design.wrenches), design }
+  team = Team(design.wrenches)
+  Job { order: Order(design.bolts, team), team, design }
 }
 
 // Whether the tightening is over.
@@ -113,8 +122,8 @@ pub fn Job.is_settled(self) -> Bool {
   // A circuit with rework in it doesn't count, and one that's quiet is never repeated.
   claim result
     == (@reworks.is_empty()
-      and @steps_done == 0
-      and quiet_run(@record, @design) >= @design.bolts.ceil_div(@design.wrenches))
+      and @order.done.is_empty()
+      and quiet_run(@record, @design) >= @design.bolts)
 
   // Every bolt holds the last force, and each one that was reopened has had all of its steps.
   claim if result {
@@ -127,15 +136,16 @@ pub fn Job.is_settled(self) -> Bool {
     }
   }
 
-  @reworks.is_empty() and @steps_done == 0 and @quiet_steps >= @pattern.steps.size
+  @reworks.is_empty() and @order.done.is_empty() and @quiet_bolts >= @design.bolts
 }
 
 // Whether the ring can be signed off.
 pub fn Job.is_finished(self) -> Bool {
-  // No bolt is left on the word of a wrench that hasn't passed a check since.
+  // No bolt is left on the word of a wrench at work that hasn't passed a check since.
   claim result
     == (@is_settled() and every wrench in 0..@design.wrenches {
-      every bolt: Size { not is_touched_since_good_check(@record, wrench, bolt) }
+      is_stood_down(@record, wrench)
+        or every bolt: Size { not is_touched_since_good_check(@record, wrench, bolt) }
     })
 
   @is_settled() and @unchecked_wrenches().is_empty()
@@ -143,14 +153,16 @@ pub fn Job.is_finished(self) -> Bool {
 
 pub fn Job.unchecked_wrenches(self) -> List<Size> {
   claim every wrench in 0..@design.wrenches {
-    result.has(wrench) == any bolt: Size { is_touched_since_good_check(@record, wrench, bolt) }
+    result.has(wrench)
+      == (not is_stood_down(@record, wrench)
+        and any bolt: Size { is_touched_since_good_check(@record, wrench, bolt) })
   }
 
   claim every wrench in result { wrench < @design.wrenches }
 
   var unchecked = List<Size>()
   for wrench in 0..@design.wrenches {
-    if at_stake(@record, wrench).first() is some(bolt) {
+    if @waiting_on(wrench).first() is some(bolt) {
       prove is_touched_since_good_check(@record, wrench, bolt)
       unchecked.push(wrench)
     }
@@ -159,9 +171,24 @@ pub fn Job.unchecked_wrenches(self) -> List<Size> {
   unchecked
 }
 
-// The whole crew waits while a wrench is out, since the rest wouldn't be evenly spaced without it.
+// The bolts that wait on the wrench's next check.
+pub fn Job.waiting_on(self, wrench: Size) -> List<Size> {
+  if @team.at_work.has(wrench) { at_stake(@record, wrench) } else { [] }
+}
+
+// Whether the wrench has to be checked before it can be stood down. One that's out has already had
+// its bolts reopened.
+pub fn Job.owes_check(self, wrench: Size) -> Bool {
+  not @failed_wrenches.has(wrench) and not @waiting_on(wrench).is_empty()
+}
+
+// How many steps the round under way has, if the present crew does the rest of it.
+pub fn Job.step_count(self) -> Int { @order.step_count(@team) }
+
+// The whole crew waits while a wrench is out, until it passes a check or is stood down.
 pub fn Job.next_step(self) -> Step? {
-  claim (result is none) == (@is_settled() or not @failed_wrenches.is_empty())
+  claim (result is none)
+    == (@is_settled() or not @failed_wrenches.is_empty() or @team.at_work.is_empty())
   claim if result is some(step) {
     // A wrench that has failed is never put on a bolt.
     every turn in step.turns { not has_failed_since_good_check(@record, turn.wrench) }
@@ -200,13 +227,9 @@ pub fn Job.next_step(self) -> Step? {
     pattern.is_balanced(step.turns, @design.bolts, @design.wrenches)
   }
 
-  if @is_settled() or not @failed_wrenches.is_empty() { return none }
+  if @is_settled() or not @failed_wrenches.is_empty() or @team.at_work.is_empty() { return none }
   if @reworks.first() is some(item) { return @rework_step(item) }
-  Step {
-    purpose: :round(@round),
-    force: @design.force_in(@round),
-    turns: @pattern.steps[@steps_done],
-  }
+  Step { purpose: :round(@round), force: @design.force_in(@round), turns: @order.next(@team) }
 }
 
 // A bolt that no pass has reached stays hand tight, so that it isn't tightened out of turn. A
@@ -214,6 +237,7 @@ pub fn Job.next_step(self) -> Step? {
 // as the queue is worked, so this is right only for the next step. See forecast.stet for the rest.
 fn Job.rework_step(self, item: Rework) -> Step {
   require item.bolt < @design.bolts and item.done < @design.steps_after(item.cause).size
+  require not @team.at_work.is_empty()
   claim if item.cause == :faulty_wrench { result.turns.all(turn => turn.bolt == item.bolt) }
 
   spec wanted = @design.steps_after(item.cause)[item.done]
@@ -237,15 +261,17 @@ fn Job.rework_step(self, item: Rework) -> Step {
   bolt = (item.bolt + planned.action.shift).floor_mod(@design.bolts)
   is_unfit = bolt != item.bolt and @reworks.has(Rework { bolt, cause: :replaced_bolt })
   reached = if planned.action == :by_hand or is_unfit { none } else { @force_reached(bolt) }
+  own = arc_of(bolt, @design.bolts, @design.wrenches)
+  wrench = if @team.at_work.has(own) { own } else { @team.at_work[0] }
   Step {
     purpose: :rework(item),
     force: reached.map(force => share_of(force, planned.percent)),
-    turns: [Turn { wrench: @pattern.wrench_for(bolt), bolt }],
+    turns: [Turn { wrench, bolt }],
   }
 }
 
 pub fn Job.is_visited_this_round(self, bolt: Int) -> Bool {
-  @pattern.steps[..@steps_done].any(turns => turns.any(turn => turn.bolt == bolt))
+  @order.done.any(turns => turns.any(turn => turn.bolt == bolt))
 }
 
 // The force of the last pass that visited the bolt.
@@ -257,7 +283,8 @@ pub fn Job.force_reached(self, bolt: Int) -> Force? {
   @design.force_in(@round - 1)
 }
 
-// The next step can be recorded, and so can a replacement or a check at any time.
+// The next step can be recorded, and so can a replacement or a check at any time. A wrench can be
+// stood down unless it owes a check.
 pub spec fn Job.accepts(self, event: Event) -> Bool {
   match event {
     :worked(work) => @next_step() == work.step and every bolt in work.moved {
@@ -265,6 +292,7 @@ pub spec fn Job.accepts(self, event: Event) -> Bool {
     }
     :replaced(bolt) => bolt < @design.bolts
     :checked(check) => check.wrench < @design.wrenches
+    :stood_down(it) => it.wrench < @design.wrenches and not @owes_check(it.wrench)
   }
 }
 
@@ -302,6 +330,7 @@ pub fn Job.add(edit self, event: Event) {
     :worked(work) => @add_work(work)
     :replaced(bolt) => @add_replacement(bolt)
     :checked(check) => @add_check(check)
+    :stood_down(it) => @add_stand_down(it)
   }
 }
 
@@ -325,16 +354,16 @@ fn Job.add_work(edit self, work: Work) {
 
   @record.push(:worked(work))
   if edit @reworks.first() is some(item) {
-    @quiet_steps = 0
+    @quiet_bolts = 0
     item.done += 1
     if item.done == @design.steps_after(item.cause).size { _ = @reworks.remove(0) }
     return
   }
 
   is_quiet = @design.is_circuit(@round) and work.moved.is_empty()
-  @quiet_steps = if is_quiet { @quiet_steps + 1 } else { 0 }
-  @steps_done += 1
-  if @steps_done == @pattern.steps.size { (@round, @steps_done) = (@round + 1, 0) }
+  @quiet_bolts = if is_quiet { @quiet_bolts + work.step.turns.size } else { 0 }
+  @order.advance(@team)
+  if @order.ahead.is_empty() { (@round, @order) = (@round + 1, Order(@design.bolts, @team)) }
 }
 
 fn Job.add_replacement(edit self, bolt: Size) {
@@ -351,10 +380,23 @@ fn Job.add_check(edit self, check: Check) {
 
   if check.wrench >= @design.wrenches { fail Refusal.no_such_wrench }
   @failed_wrenches.retain(wrench => wrench != check.wrench)
+  is_at_work = @team.at_work.has(check.wrench)
   if not check.passed {
-    @failed_wrenches.push(check.wrench)
+    if is_at_work { @failed_wrenches.push(check.wrench) }
     rework.reopen(edit @reworks, at_stake(@record, check.wrench))
+  } else if not is_at_work {
+    @team.set_at_work(check.wrench, true)
+    @order.replan(@team)
   }
 
   @record.push(:checked(check))
+}
+
+fn Job.add_stand_down(edit self, it: StandDown) {
+  if it.wrench >= @design.wrenches { fail Refusal.no_such_wrench }
+  if @owes_check(it.wrench) { fail Refusal.needs_check }
+  @failed_wrenches.retain(wrench => wrench != it.wrench)
+  @team.set_at_work(it.wrench, false)
+  @order.replan(@team)
+  @record.push(:stood_down(it))
 }

@@ -1,16 +1,21 @@
 // The order of one pass or circuit, and how a crew that changes on the way gets through it.
-import ./pattern { BoltCount, Pattern, Turn, WrenchCount, crisscross }
+import ./pattern { BoltCount, Pattern, Turn, WrenchCount, crisscross, turns_on }
 
 // The wrenches of a ring that are at work, in letter order. The others are stood down.
 pub type Team { pub readonly wrenches: WrenchCount, pub readonly at_work: List<Size> }
 
-pub fn Team.new(wrenches: WrenchCount, stood_down: [Size]) -> Team {
+pub fn Team.new(wrenches: WrenchCount) -> Team {
+  Team { wrenches, at_work: List.filled_by(wrenches, wrench => wrench) }
+}
+
+pub fn Team.set_at_work(edit self, wrench: Size, is_at_work: Bool) {
   var at_work = List<Size>()
-  for wrench in 0..wrenches {
-    if not stood_down.has(wrench) { at_work.push(wrench) }
+  for other in 0..@wrenches {
+    is_in = if other == wrench { is_at_work } else { @at_work.has(other) }
+    if is_in { at_work.push(other) }
   }
 
-  Team { wrenches, at_work }
+  @at_work = at_work
 }
 
 pub type Order {
@@ -27,7 +32,7 @@ pub type Order {
 pub fn Order.new(bolts: BoltCount, team: Team) -> Order {
   require team.wrenches <= bolts
 
-  planned = if team.at_work.is_empty() { Team(team.wrenches, []) } else { team }
+  planned = if team.at_work.is_empty() { Team(team.wrenches) } else { team }
   steps = Pattern(bolts, planned.at_work.size).steps
   Order { bolts, planned, ahead: steps.map(turns => lettered(turns, planned)) }
 }
@@ -36,6 +41,19 @@ fn lettered(turns: [Turn], team: Team) -> List<Turn> {
   require every turn in turns { turn.wrench < team.at_work.size }
 
   turns.map(turn => Turn { wrench: team.at_work[turn.wrench], bolt: turn.bolt })
+}
+
+pub spec fn visits_in(steps: [List<Turn>], bolt: Int) -> Int {
+  steps.sum(turns => turns_on(turns, bolt))
+}
+
+pub spec fn bolts_in(steps: [List<Turn>]) -> Int { steps.sum(turns => turns.size) }
+
+// Once it's begun, it keeps its order, whoever leaves or returns.
+pub fn Order.replan(edit self, team: Team) {
+  require team.wrenches == @planned.wrenches
+
+  if @done.is_empty() { self = Order(@bolts, team) }
 }
 
 // What this team does next.

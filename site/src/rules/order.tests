@@ -2,8 +2,13 @@ import ../words
 
 // The team of so many wrenches in which just these letters are at work.
 fn team_of(wrenches: WrenchCount, letters: Str) -> Team {
-  all: List<Size> = List.filled_by(wrenches, wrench => wrench)
-  Team(wrenches, all.filter(wrench => not letters.contains(words.letter(wrench))))
+  team_where(wrenches, wrench => letters.contains(words.letter(wrench)))
+}
+
+fn team_where(wrenches: WrenchCount, is_at_work: fn(Int) -> Bool) -> Team {
+  var team = Team(wrenches)
+  for wrench in 0..wrenches { team.set_at_work(wrench, is_at_work(wrench)) }
+  team
 }
 
 // Does some steps, and gives each as in "A 2, C 8".
@@ -23,11 +28,11 @@ test "a short team takes the usual order for its size, and no team has the desig
 }
 
 test "a step is split into the largest equal parts, and those may be split again" {
-  var order = Order(16, Team(8, []))
-  order.advance(Team(8, []))
+  var order = Order(16, Team(8))
+  order.advance(Team(8))
   (three, one) = (team_of(8, "FGH"), team_of(8, "H"))
   expect order.step_count(three) == 5 and work(edit order, three, 1) == ["F 2, G 10"]
-  expect order.step_count(Team(8, [])) == 5 and order.step_count(one) == 8
+  expect order.step_count(Team(8)) == 5 and order.step_count(one) == 8
   expect work(edit order, one, 6) == ["H 6", "H 14", "H 4", "H 12", "H 8", "H 16"]
 }
 
@@ -48,11 +53,10 @@ test "however the team changes, each bolt is visited once, by wrenches at work a
   changes: Changes,
 ) {
   wrenches = min(most, bolts)
-  all: List<Size> = List.filled_by(wrenches, wrench => wrench)
   teams = changes
-      .map(bits => Team(wrenches, all.filter(wrench => ((bits >> wrench) & 1) == 1)))
+      .map(bits => team_where(wrenches, wrench => ((bits >> wrench) & 1) == 0))
       .filter(team => not team.at_work.is_empty())
-    + [Team(wrenches, [])]
+    + [Team(wrenches)]
   var order = Order(bolts, teams[0])
   while not order.ahead.is_empty() {
     team = teams[order.done.size % teams.size]

@@ -109,9 +109,9 @@ fn crisscross_rank(place: Int, count: Int) -> Int {
 }
 
 // Each wrench keeps to its own arc of the ring, so hoses and lanyards never cross.
-pub fn Pattern.wrench_for(self, bolt: Int) -> Int {
-  require 0 <= bolt < @bolts
-  claim 0 <= result < @wrenches
+pub fn arc_of(bolt: Int, bolts: BoltCount, wrenches: WrenchCount) -> Int {
+  require 0 <= bolt < bolts
+  claim 0 <= result < wrenches
 
-  ((bolt + 1) * @wrenches - 1) / @bolts
+  ((bolt + 1) * wrenches - 1) / bolts
 }

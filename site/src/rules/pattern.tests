@@ -42,7 +42,7 @@ test "every ring is covered once, evenly, with each wrench on its own arc" {
       })
 
       expect (gaps.max() else 0) - (gaps.min() else 0) <= 1
-      expect turns.all(turn => turn.wrench == pattern.wrench_for(turn.bolt))
+      expect turns.all(turn => turn.wrench == arc_of(turn.bolt, bolts, wrenches))
     }
   }
 }

@@ -1,20 +1,21 @@
 // A pylon's rings, and one log of all that has been done to them. The crew carries the same
-// wrenches from ring to ring, so a check belongs to every ring that uses that wrench.
+// wrenches from ring to ring, so a check or a stand-down belongs to every ring that uses that
+// wrench.
 import json { Json }
 import ./design { Design }
 import ./job { Job }
-import ./record { Check, Event, Step, is_check, puts_to_work }
+import ./record { Check, Event, Step, is_check, puts_to_work, stands_down }
 import ./replay { can_follow, is_replayable, job_after, job_from }
 
 part pylon_proof
 
-pub type Refusal = no_such_ring | already_started | cannot_undo | opening_checks
+pub type Refusal = no_such_ring | already_started | cannot_undo | opening_checks | stood_down
 
 pub data Ring { key id: Int, name: Text, design: Design }
 
-// A check is the only event that names no ring.
+// Only a check or a stand-down names no ring.
 pub data Entry { at: Moment, ring: Int?, event: Event }
-  where (ring is none) == (event is :checked(_))
+  where (ring is none) == (event is :checked(_) | :stood_down(_))
 
 // The rings go from the ground up.
 pub type Pylon {
@@ -34,7 +35,7 @@ pub type Pylon {
   claim every method {
     if is_sound(old @rings, old @log) { is_sound(@rings, @log) }
   }
-  // Only Undo takes a wrench check out of the log.
+  // Only Undo takes a wrench check or a stand-down out of the log.
   claim every method except [undo] { checks_in(@log).starts_with(checks_in(old @log)) }
   // No wrench gets its first bolt until it has passed a check here. Only a pylon that was saved
   // before there were opening checks can have a wrench that did.
@@ -74,9 +75,17 @@ pub spec fn needs_opening_check(log: [Entry], wrench: Int) -> Bool {
   not has_passed(log, wrench) and every entry in log { not puts_to_work(entry.event, wrench) }
 }
 
+pub spec fn is_stood_down(log: [Entry], wrench: Int) -> Bool {
+  last = log.last() else return false
+  stands_down(last.event, wrench)
+    or (not is_check(last.event, wrench, true) and is_stood_down(log[..log.size - 1], wrench))
+}
+
 // Whether a ring of this design has no opening check to wait for.
 pub spec fn is_open(log: [Entry], design: Design) -> Bool {
-  every wrench in 0..design.wrenches { not needs_opening_check(log, wrench) }
+  every wrench in 0..design.wrenches {
+    is_stood_down(log, wrench) or not needs_opening_check(log, wrench)
+  }
 }
 
 pub fn Pylon.new(name: Str) -> Pylon {
@@ -109,9 +118,11 @@ pub fn read(text: Str) -> Pylon? {
   pylon
 }
 
-// A ring's record has its own entries, and every check of a wrench that it uses.
+// A ring's record has its own entries, and every check and stand-down of a wrench that it uses.
 pub spec fn belongs_to(entry: Entry, ring: Ring) -> Bool {
-  entry.ring == ring.id or (entry.event is :checked(check) and check.wrench < ring.design.wrenches)
+  entry.ring == ring.id
+    or (entry.event is :checked(check) and check.wrench < ring.design.wrenches)
+    or (entry.event is :stood_down(it) and it.wrench < ring.design.wrenches)
 }
 
 pub spec fn record_of(log: [Entry], ring: Ring) -> [Event] {
@@ -122,13 +133,16 @@ pub spec fn is_last_of(log: [Entry], at: Int, ring: Ring) -> Bool {
   every later, entry in log { later <= at or not belongs_to(entry, ring) }
 }
 
-pub spec fn checks_in(log: [Entry]) -> [Entry] { log.filter(entry => entry.event is :checked(_)) }
+pub spec fn checks_in(log: [Entry]) -> [Entry] {
+  log.filter(entry => entry.event is :checked(_) | :stood_down(_))
+}
 
 pub fn Entry.concerns(self, ring: Ring) -> Bool {
   claim result == belongs_to(self, ring)
 
   match @event {
     :checked(check) => check.wrench < ring.design.wrenches
+    :stood_down(it) => it.wrench < ring.design.wrenches
     else => @ring == ring.id
   }
 }
@@ -171,10 +185,14 @@ pub fn Pylon.is_started(self, id: Int) -> Bool {
   @log.any(entry => entry.ring == id)
 }
 
-// The wrenches of this design that have neither passed a check nor tightened a bolt on any ring.
+// The wrenches of this design that are at work, and have neither passed a check nor tightened a
+// bolt on any ring.
 pub fn Pylon.opening_checks(self, design: Design) -> List<Size> {
   claim every wrench: Size {
-    result.has(wrench) == (wrench < design.wrenches and needs_opening_check(@log, wrench))
+    result.has(wrench)
+      == (wrench < design.wrenches
+        and needs_opening_check(@log, wrench)
+        and not is_stood_down(@log, wrench))
   }
 
   claim result.is_empty() == is_open(@log, design)
@@ -185,10 +203,10 @@ pub fn Pylon.opening_checks(self, design: Design) -> List<Size> {
       :checked(check) => check.wrench == wrench and check.passed
       :worked(work) =>
         work.step.force is not none and work.step.turns.any(turn => turn.wrench == wrench)
-      :replaced(_) => false
+      :replaced(_) | :stood_down(_) => false
     })
 
-    if not is_known { wrenches.push(wrench) }
+    if not is_known and not @is_stood_down(wrench) { wrenches.push(wrench) }
   }
 
   wrenches
@@ -199,6 +217,29 @@ pub fn Pylon.is_out(self, wrench: Size) -> Bool {
   last =
     @log.last_where(entry => entry.event is :checked(it) and it.wrench == wrench) else return false
   last.event is :checked(check) and not check.passed
+}
+
+pub fn Pylon.is_stood_down(self, wrench: Size) -> Bool {
+  var is_down = false
+  for entry in @log {
+    match entry.event {
+      :stood_down(it) if it.wrench == wrench => is_down = true
+      :checked(check) if check.wrench == wrench and check.passed => is_down = false
+      else => {}
+    }
+  }
+
+  is_down
+}
+
+// Nothing but a good check can be entered for a wrench that's stood down. A job doesn't refuse
+// these itself, so that a ring can be added to any log that has been read.
+fn Pylon.is_barred(self, event: Event) -> Bool {
+  match event {
+    :checked(check) => not check.passed and @is_stood_down(check.wrench)
+    :stood_down(it) => @is_stood_down(it.wrench)
+    else => false
+  }
 }
 
 // The step that the guide gives. A job can't wait for opening checks by itself, since it sees
@@ -229,21 +270,24 @@ pub fn Pylon.is_set_to(self, force: Int, wrench: Size, ring: Int, since: Moment)
   false
 }
 
-// Logs an entry, unless a ring that it concerns would refuse it, or it's a step on a ring that's
-// waiting for opening checks.
+// Logs an entry, unless it's barred, or a ring that it concerns would refuse it, or it's a step on
+// a ring that's waiting for opening checks.
 pub fn Pylon.add(edit self, entry: Entry) {
   claim if succeeds { @log == old @log + [entry] } else { @log == old @log }
   claim @rings == old @rings
   claim succeeds
-    == (@rings.any(ring => belongs_to(entry, ring)) and every ring in @rings {
-      if belongs_to(entry, ring) {
-        can_follow(ring.design, record_of(old @log, ring), entry.event)
-          and (entry.event is not :worked(_) or is_open(old @log, ring.design))
-      }
-    })
+    == (not (old self).is_barred(entry.event)
+      and @rings.any(ring => belongs_to(entry, ring))
+      and every ring in @rings {
+        if belongs_to(entry, ring) {
+          can_follow(ring.design, record_of(old @log, ring), entry.event)
+            and (entry.event is not :worked(_) or is_open(old @log, ring.design))
+        }
+      })
 
   concerned = @rings.filter(ring => entry.concerns(ring))
   if concerned.is_empty() { fail Refusal.no_such_ring }
+  if @is_barred(entry.event) { fail Refusal.stood_down }
   if entry.event is :worked(_)
       and concerned.any(ring => not @opening_checks(ring.design).is_empty()) {
     fail Refusal.opening_checks
@@ -269,8 +313,8 @@ pub fn Pylon.add(edit self, entry: Entry) {
   @log.push(entry)
 }
 
-// Where the ring's last entry is, if it can be taken back. A check can't be once another ring has
-// gone on from it.
+// Where the ring's last entry is, if it can be taken back. A check or a stand-down can't be once
+// another ring has gone on from it.
 fn Pylon.undo_position(self, ring: Ring) -> Size? {
   position = try @log.find_last_where(entry => entry.concerns(ring))
   if @log[position].ring is none and position < @log.size - 1 { return none }

@@ -1,5 +1,5 @@
 import ./crew { job_of, log, waiting, work_on }
-import ./record { Rework, Work }
+import ./record { Rework, StandDown, Work }
 
 // Ring 1 has 8 bolts and 2 wrenches, and ring 2 has 7 bolts and 3 wrenches.
 fn two_new_rings() -> Pylon {
@@ -56,6 +56,28 @@ test "a check can't be undone once another ring has gone on from it" {
   expect pylon.undoable(pylon.rings[0]) == pylon.log[4]
   work_on(edit pylon, 2, 1)
   expect pylon.undoable(pylon.rings[0]) is none
+}
+
+fn stand_down(edit pylon: Pylon, wrench: Size) {
+  log(edit pylon, none, :stood_down(StandDown { wrench }))
+}
+
+test "a wrench can't be stood down while a bolt on any ring waits on its check" {
+  var pylon = two_rings()
+  work_on(edit pylon, each(1, 2), 1)
+  expect stand_down(edit pylon, 1) fails job.Refusal.needs_check
+  check(edit pylon, 1, each(true, false))
+  stand_down(edit pylon, 1)
+  expect job_of(pylon, 1).team.at_work == [0] and job_of(pylon, 2).team.at_work == [0, 2]
+}
+
+test "nothing but a good check is entered for a wrench that's stood down" {
+  var pylon = two_rings()
+  stand_down(edit pylon, 1)
+  expect check(edit pylon, 1, false) fails Refusal.stood_down
+  expect stand_down(edit pylon, 1) fails Refusal.stood_down
+  check(edit pylon, 1, true)
+  check(edit pylon, 1, false)
 }
 
 test "a ring that has been started can be renamed, but not redesigned" {
@@ -193,6 +215,7 @@ fn follow(edit bolts: List<Bolt>, event: Event) {
       if bolt.turned_by.has(check.wrench) and not check.passed { bolt.is_suspect = true }
       if check.passed { _ = bolt.turned_by.swap_remove(check.wrench) }
     }
+    :stood_down(_) => panic("history.tests has the histories with stand-downs")
   }
 }
 

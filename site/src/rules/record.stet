@@ -17,7 +17,9 @@ pub data Work { step: Step, moved: List<Size> = [] }
 
 pub data Check { wrench: Size, passed: Bool, note: Text = "" }
 
-pub type Event = worked(Work) | replaced(bolt: Size) | checked(Check)
+pub data StandDown { wrench: Size, note: Text = "" }
+
+pub type Event = worked(Work) | replaced(bolt: Size) | checked(Check) | stood_down(StandDown)
 pub Event is Json
 
 // The bolts that would be reopened if this wrench failed now, in the order it first touched them.
@@ -61,6 +63,17 @@ pub spec fn has_failed_since_good_check(record: [Event], wrench: Int) -> Bool {
   }
 }
 
+// Only a good check brings a wrench back.
+pub spec fn is_stood_down(record: [Event], wrench: Int) -> Bool {
+  last = record.last() else return false
+  stands_down(last, wrench)
+    or (not is_check(last, wrench, true) and is_stood_down(record[..record.size - 1], wrench))
+}
+
+pub spec fn stands_down(event: Event, wrench: Int) -> Bool {
+  event is :stood_down(it) and it.wrench == wrench
+}
+
 pub spec fn passes_after(record: [Event], at: Int, wrench: Int) -> Bool {
   any later, event in record { later > at and is_check(event, wrench, true) }
 }
@@ -97,7 +110,7 @@ pub spec fn reopens(before: [Event], event: Event, bolt: Int, cause: Cause) -> B
     :checked(check) => cause == :faulty_wrench
       and not check.passed
       and is_touched_since_good_check(before, check.wrench, bolt)
-    :worked(_) => false
+    :worked(_) | :stood_down(_) => false
   }
 }
 
@@ -139,13 +152,14 @@ pub spec fn tightens(step: Step, bolt: Int) -> Bool {
 
 pub spec fn is_on(step: Step, bolt: Int) -> Bool { turns_on(step.turns, bolt) > 0 }
 
-// How many steps in a row, at the end of the record, were of a final circuit and moved no nut.
+// How many bolts were tried in the steps in a row, at the end of the record, that were of a final
+// circuit and moved no nut.
 pub spec fn quiet_run(record: [Event], design: Design) -> Int {
   last = record.last() else return 0
   earlier = quiet_run(record[..record.size - 1], design)
   :worked(work) = last else return earlier
   is_in_circuit = work.step.purpose is :round(round) and round >= design.forces.size
-  if is_in_circuit and work.moved.is_empty() { earlier + 1 } else { 0 }
+  if is_in_circuit and work.moved.is_empty() { earlier + work.step.turns.size } else { 0 }
 }
 
 // How many times a bolt has been visited in one pass or circuit.

@@ -47,7 +47,7 @@ test "a new bolt is brought up to its own force, and its neighbors to theirs" {
   work(edit job, 5)
   job.add(:replaced(0))
   expect rework_steps(edit job, 5) == [(0, none), (0, 450), (0, 900), (7, 400), (1, 400)]
-  expect job.reworks.is_empty() and job.steps_done == 1
+  expect job.reworks.is_empty() and job.order.done.size == 1
 }
 
 test "a neighbor is turned by its own wrench, which answers for it" {

@@ -5,19 +5,19 @@ import extra/data_table { column }
 import ../drawing/nuts { Nut }
 import ../drawing/plan { Plan }
 import ../rules/job { Job }
-import ../rules/pattern { Pattern, Turn }
+import ../rules/order { Order }
+import ../rules/pattern { Turn }
 import ../words
 
 data Row { step: Int, spacing: Text }
 Row is fields.Fields
 
 pub view OrderSheet(job: Job) {
-  live letters = List.filled_by(job.pattern.wrenches, wrench => words.letter(wrench))
+  live usual = Order(job.design.bolts, job.team)
+  live letters = @usual.planned.at_work.map(wrench => words.letter(wrench))
   live columns = columns_for(@letters)
-  live rows = List.filled_by(job.pattern.steps.size, i => Row {
-    step: i + 1,
-    spacing: spacing(job.pattern, i),
-  })
+  live rows =
+    List.filled_by(@usual.ahead.size, i => Row { step: i + 1, spacing: spacing(@usual, i) })
 
   live table = data_table.table(@rows, row => "{row.step}", @columns, query: data_table.Query {
     page_size: pattern.max_bolts,
@@ -26,10 +26,10 @@ pub view OrderSheet(job: Job) {
   <div class="sheet order">
     <div class="stack">
       <Plan
-        pattern={job.pattern}
-        nuts={List.filled(job.pattern.bolts, Nut.waiting)}
-        traced={job.pattern.steps.size}
-        now={job.pattern.steps[0]}
+        arcs={@usual.planned.at_work}
+        nuts={List.filled(job.design.bolts, Nut.waiting)}
+        traced={@usual.ahead}
+        now={@usual.ahead[0]}
         on.pick={}
       />
       <p>
@@ -43,8 +43,9 @@ pub view OrderSheet(job: Job) {
     </div>
     <data_table.Table table={@table} label="Order of bolts" cards={false}>
       view cell(row, field) {
-        if @letters.find(field) is some(wrench) {
-          match job.pattern.steps[row.step - 1].first_where(turn => turn.wrench == wrench) {
+        if @letters.find(field) is some(place) {
+          wrench = @usual.planned.at_work[place]
+          match @usual.ahead[row.step - 1].first_where(turn => turn.wrench == wrench) {
             some(turn) => <b data-wrench={wrench}>"{turn.bolt + 1}"</b>
             none => <span class="muted">"rests"</span>
           }
@@ -77,13 +78,10 @@ fn columns_for(letters: [Text]) -> List<data_table.Column> {
 }
 
 // How far each wrench of a step is from the next one round.
-fn spacing(pattern: Pattern, step: Int) -> Text {
-  bolts = pattern.steps[step].map(turn => Int(turn.bolt))
+fn spacing(usual: Order, step: Int) -> Text {
+  bolts = usual.ahead[step].map(turn => Int(turn.bolt))
   if bolts.size == 1 { return "alone" }
   List
-    .filled_by(
-      bolts.size,
-      i => "{(bolts[(i + 1) % bolts.size] - bolts[i]).floor_mod(pattern.bolts)}",
-    )
+    .filled_by(bolts.size, i => "{(bolts[(i + 1) % bolts.size] - bolts[i]).floor_mod(usual.bolts)}")
     .join(" · ")
 }

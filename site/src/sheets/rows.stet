@@ -49,6 +49,7 @@ fn stage(event: Event, design: Design) -> Text {
     }
     :replaced(_) => "Replacement"
     :checked(_) => "Wrench check"
+    :stood_down(_) => "Stand-down"
   }
 }
 
@@ -57,6 +58,7 @@ fn wrenches(event: Event) -> List<Int> {
     :worked(work) => work.step.turns.map(turn => Int(turn.wrench))
     :replaced(_) => []
     :checked(check) => [check.wrench]
+    :stood_down(it) => [it.wrench]
   }
 }
 
@@ -81,9 +83,14 @@ fn outcome(job: Job, position: Size, bolt: Size? = none) -> Text {
         (false, false) => "Reopened {words.bolts(bolts)}"
       }
 
-      if check.note.is_empty() { effect } else { "{effect}. Note: {check.note}" }
+      with_note(effect, check.note)
     }
+    :stood_down(it) => with_note("No steps until it passes a check", it.note)
   }
+}
+
+fn with_note(effect: Str, note: Str) -> Text {
+  if note.is_empty() { effect } else { "{effect}. Note: {note}" }
 }
 
 // A step has a line for each of its bolts, so that one bolt's history can be filtered out.
@@ -116,7 +123,8 @@ pub fn spreadsheet(job: Job, entries: [Entry]) -> Text {
         )
       }
       :replaced(bolt) => sheet.write_row(start + ["", "{bolt + 1}", "", row.what, row.outcome])
-      :checked(_) => sheet.write_row(start + [row.wrenches, "", "", row.what, row.outcome])
+      :checked(_) | :stood_down(_) =>
+        sheet.write_row(start + [row.wrenches, "", "", row.what, row.outcome])
     }
   }
 
