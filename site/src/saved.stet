@@ -7,7 +7,7 @@ import widgets/toasts
 import ./example
 import ./rules/design { Design, leaves_nuts_tight }
 import ./rules/pylon as pylons { Entry, Pylon, Ring }
-import ./rules/record { Check, Event, Step, Work, at_stake }
+import ./rules/record { Check, Event, StandDown, Step, Work }
 import ./words
 
 // A gloved finger can press twice, and the second press would tick off bolts that nobody has seen.
@@ -50,10 +50,10 @@ action settle() {
   await sleep(double_press)
 }
 
-// The rings where a wrench has bolts that no good check covers yet, with those bolts.
+// The rings where bolts wait on a wrench's next check, with those bolts.
 pub fn stakes(wrench: Size) -> List<(Text, List<Size>)> {
   @jobs
-    .map(((ring, job)) => (ring.name, at_stake(job.record, wrench).sorted()))
+    .map(((ring, job)) => (ring.name, job.waiting_on(wrench).sorted()))
     .filter(((_, bolts)) => not bolts.is_empty())
 }
 
@@ -78,6 +78,8 @@ pub fn record_work(ring: Int, work: Work) {
 }
 
 pub fn record_check(check: Check) { log(none, :checked(check)) }
+
+pub fn record_stand_down(it: StandDown) { log(none, :stood_down(it)) }
 
 pub fn record_replacement(ring: Int, bolt: Size) { log(ring, :replaced(bolt)) }
 

@@ -52,6 +52,12 @@ pub fn check(tab: BrowserTab, letter: Str, answer: Str) {
   wait(1s)
 }
 
+pub fn stand_down(tab: BrowserTab, letter: Str) {
+  tab.click("Stand down wrench {letter}")
+  tab.click("Stand it down")
+  wait(1s)
+}
+
 // The numbers of the bolts that the plan draws in this way.
 pub fn drawn_as(tab: BrowserTab, nut: Str) -> List<Int> {
   List

@@ -9,10 +9,11 @@ import ../words
 import ./halt { Halt }
 import ./outlook { ReworkQueue, Summary }
 import ./replace { ReplaceDialog }
+import ./stand_down { StandDownDialog }
 import ./step { StepCard, ignore_held_enter }
 import ./wrenches { CheckDialog, Wrenches }
 
-type Question = check(wrench: Size) | replace(bolt: Size?)
+type Question = check(wrench: Size) | stand_down(wrench: Size) | replace(bolt: Size?)
 
 pub view Guide(ring: Ring, job: Job) {
   var asking: Question? = none
@@ -43,7 +44,7 @@ pub view Guide(ring: Ring, job: Job) {
       if @step is some(step) {
         <StepCard ring={ring} job={job} step={step} nuts={@shown}/>
       } else {
-        <Halt job={job} on.check={@asking = :check(value)}/>
+        <Halt job={job} on.check={@asking = :check(value)} on.stand_down={@asking = :stand_down(value)}/>
       }
       if job.is_settled() { <Summary job={job}/> } else { <ReworkQueue job={job}/> }
     </section>
@@ -61,13 +62,14 @@ pub view Guide(ring: Ring, job: Job) {
         }
       </figcaption>
     </figure>
-    <div class="bench"><Wrenches job={job} on.check={@asking = :check(value)}/></div>
+    <div class="bench"><Wrenches job={job} on.check={@asking = :check(value)} on.stand_down={@asking = :stand_down(value)}/></div>
     match @asking {
       some(:check(wrench)) => <CheckDialog
         wrench={wrench}
         is_out={job.failed_wrenches.has(wrench)}
         on.close={@asking = none}
       />
+      some(:stand_down(wrench)) => <StandDownDialog wrench={wrench} on.close={@asking = none}/>
       some(:replace(bolt)) => <ReplaceDialog
         ring={ring}
         job={job}

@@ -5,7 +5,7 @@ import ../saved
 import ../words
 import ./banner { Banner }
 
-pub view Halt(job: Job, on.check: Size) {
+pub view Halt(job: Job, on.check: Size, on.stand_down: Size) {
   force = words.force(job.design.force_in(job.round), job.design)
 
   if job.is_finished() {
@@ -31,9 +31,18 @@ pub view Halt(job: Job, on.check: Size) {
       data-tone="bad"
       place="Wrench {words.letter(wrench)} failed its check"
       title="Stop work"
-      detail="{reopened(job)} Work goes on when this wrench or a spare has passed a check."
+      detail="{reopened(job)} Work goes on when this wrench or a spare has passed a check, or it's stood down."
     >
-      <CheckButton wrench={wrench} on.click={on.check(wrench)}/>
+      <WaysOn wrench={wrench} on.check={on.check(wrench)} on.stand_down={on.stand_down(wrench)}/>
+    </Banner>
+  } else if job.team.at_work.is_empty() {
+    all = List.filled_by(job.design.wrenches, wrench => Int(wrench))
+    <Banner
+      place="W{words.wrenches(all)[1..]} {if all.size == 1 { "is" } else { "are" }} stood down"
+      title="No wrench at work"
+      detail="A ring uses only its own wrenches. Work goes on when one of them has passed a check."
+    >
+      <CheckButton wrench={0} on.click={on.check(0)}/>
     </Banner>
   } else {
     unchecked = saved.pylon.opening_checks(job.design)
@@ -43,9 +52,16 @@ pub view Halt(job: Job, on.check: Size) {
       title="Opening checks"
       detail="A wrench has to pass a check on this pylon before its first bolt."
     >
-      <CheckButton wrench={wrench} on.click={on.check(wrench)}/>
+      <WaysOn wrench={wrench} on.check={on.check(wrench)} on.stand_down={on.stand_down(wrench)}/>
     </Banner>
   }
+}
+
+view WaysOn(wrench: Size, on.check, on.stand_down) {
+  <p class="ways-on">
+    <CheckButton wrench={wrench} on.click={on.check()}/>
+    <button class="outlined" on.click={on.stand_down()}>"Go on without {words.letter(wrench)}"</button>
+  </p>
 }
 
 view CheckButton(wrench: Size, on.click) {

@@ -60,8 +60,8 @@ pub view StepCard(ring: Ring, job: Job, step: Step, nuts: [Nut]) {
         }
       </Worker>
     }
-    resting = List
-      .filled_by(job.design.wrenches, wrench => Int(wrench))
+    resting = job.team.at_work
+      .map(wrench => Int(wrench))
       .filter(wrench => not step.turns.any(turn => turn.wrench == wrench))
     if not resting.is_empty() {
       <li class="resting">"Resting for this step: {words.wrenches(resting)}."</li>

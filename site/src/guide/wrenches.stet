@@ -2,21 +2,24 @@
 import icons { Icon }
 import widgets/dialog
 import ../rules/job { Job }
-import ../rules/record { Check, at_stake }
+import ../rules/record { Check }
 import ../saved
 import ../words
 
-pub view Wrenches(job: Job, on.check: Size) {
+pub view Wrenches(job: Job, on.check: Size, on.stand_down: Size) {
   live unopened = saved.pylon.opening_checks(job.design)
 
   <ul class="wrenches" aria-label="Wrenches">
     for wrench in 0..job.design.wrenches {
       letter = words.letter(wrench)
       unchecked = saved.bolts_waiting_on(wrench)
-      elsewhere = unchecked - at_stake(job.record, wrench).size
+      elsewhere = unchecked - job.waiting_on(wrench).size
+      is_at_work = job.team.at_work.has(wrench)
       <li data-wrench={wrench}>
         <b>{letter}</b>
-        if job.failed_wrenches.has(wrench) {
+        if not is_at_work {
+          <span>"Stood down, until it passes a check"</span>
+        } else if job.failed_wrenches.has(wrench) {
           <span class="danger">"Failed, and out of use"</span>
         } else if @unopened.has(wrench) {
           <span>"Needs its opening check"</span>
@@ -27,6 +30,14 @@ pub view Wrenches(job: Job, on.check: Size) {
             "{unchecked.with_noun("bolt waits", "bolts wait")} on its next check{on_other_rings(elsewhere, unchecked)}"
           </span>
         }
+        <button
+          class="outlined"
+          aria-label="Stand down wrench {letter}"
+          disabled={not is_at_work}
+          on.click={on.stand_down(wrench)}
+        >
+          "Stand down"
+        </button>
         <button class="outlined" aria-label="Check wrench {letter}" on.click={on.check(wrench)}>
           <Icon name={icons.gauge}/>"Check"
         </button>
@@ -45,19 +56,28 @@ fn on_other_rings(elsewhere: Int, all: Int) -> Text {
   }
 }
 
-pub view CheckDialog(wrench: Size, is_out: Bool, on.close) {
+// If the wrench `is_leaving`, its stand-down comes next, so an answer doesn't call `on.close`.
+pub view CheckDialog(wrench: Size, is_out: Bool, is_leaving: Bool = false, on.close) {
   var note = ""
   live rings = saved.stakes(wrench)
+  live is_stood_down = saved.pylon.is_stood_down(wrench)
 
   fn answer(passed: Bool) {
     saved.record_check(Check { wrench, passed, note: @note.trim() })
-    on.close()
+    if not is_leaving { on.close() }
   }
 
   <dialog.Dialog aria-labelledby="check-title" on.close={on.close()}>
     <div class="stack">
       <h2 id="check-title">"Did wrench {words.letter(wrench)} pass its check?"</h2>
-      if is_out {
+      if is_leaving {
+        <p class="alert warning">
+          "It can't be stood down while bolts wait on its check, so check it first."
+        </p>
+      }
+      if @is_stood_down {
+        <p>"It's stood down. A good check brings it back, and a failed one isn't recorded."</p>
+      } else if is_out {
         <p>
           "It's out of use. Repair it or bring a spare, and check that before it goes on a bolt."
         </p>
@@ -80,7 +100,9 @@ pub view CheckDialog(wrench: Size, is_out: Bool, on.close) {
       </label>
       <footer class="row">
         <button class="ghost" on.click={on.close()}>"Cancel"</button>
-        <button class="danger end" on.click={answer(false)}>"It failed"</button>
+        <button class="danger end" disabled={@is_stood_down} on.click={answer(false)}>
+          "It failed"
+        </button>
         <button class="primary" on.click={answer(true)}>"It passed"</button>
       </footer>
     </div>

@@ -5,12 +5,12 @@ with test_tabs
 
 fn expect_opening_checks(tab: BrowserTab, wrenches: Str, button: Str) {
   expect banner(tab)[..2] == [wrenches, "Opening checks"]
-  expect tab.texts(css(".now button")) == [button]
+  expect tab.texts(css(".now button")) == [button, button.replace("Check", "Go on without")]
   expect tab.count(css(".worker, .plan .tag")) == 0
 }
 
 fn answer_banner(tab: BrowserTab, answer: Str) {
-  tab.click(css(".banner button"))
+  tab.click(css(".banner .primary"))
   tab.click(answer)
   wait(1s)
 }

@@ -1,0 +1,1 @@
+.ways-on { display: grid; gap: .5rem; margin: 0 }

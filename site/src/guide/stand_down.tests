@@ -1,0 +1,218 @@
+import csv
+import test_tabs { BrowserTab, css, open_tab, wait }
+import ../visitor { banner, check, do_steps, drawn_as, open_ring, stand_down }
+
+with test_tabs
+
+// The step on the screen, as in "Pass 1 · step 2 of 5: A 2, C 8".
+fn shown(tab: BrowserTab) -> Text {
+  turns =
+    tab.texts(css(".worker :is(b, h3)")).join(", ").replace("Wrench ", "").replace(", Bolt", "")
+  "{banner(tab)[0]}: {turns}"
+}
+
+// Does these steps, if they're the ones that the guide gives.
+fn work(tab: BrowserTab, steps: [Str]) {
+  for step in steps {
+    expect shown(tab) == step
+    do_steps(tab, 1)
+  }
+}
+
+fn press(tab: BrowserTab, buttons: [Str]) {
+  for button in buttons {
+    tab.click(button)
+    wait(1s)
+  }
+}
+
+fn lose(tab: BrowserTab, letter: Str) {
+  check(tab, letter, "It failed")
+  press(tab, ["Go on without {letter}", "Stand it down"])
+}
+
+// B fails after one step, and the others get as far as half of the second.
+fn without_b() -> BrowserTab {
+  tab = open_ring(12, 4)
+  do_steps(tab, 1)
+  lose(tab, "B")
+  expect banner(tab)[1] == "By hand"
+  work(tab, ["Redoing bolt 4 · step 1 of 2: A 4"])
+  expect banner(tab)[1] == "400 N·m"
+  work(tab, ["Redoing bolt 4 · step 2 of 2: A 4", "Pass 1 · step 2 of 5: A 2, C 8"])
+  tab
+}
+
+fn close(tab: BrowserTab, letters: [Str]) {
+  for letter in letters {
+    expect banner(tab)[1] == "Closing checks"
+    press(tab, ["Check {letter}", "It passed"])
+  }
+
+  expect banner(tab)[1] == "Ring finished"
+}
+
+test "a crew finishes a ring without a wrench that has failed" {
+  tab = without_b()
+  expect tab.texts(css(".wrenches span"))[..2]
+    == ["3 bolts wait on its next check", "Stood down, until it passes a check"]
+  expect tab.texts(css(".resting")) == ["Resting for this step: wrench D."]
+  expect tab.texts(css(".tower small")) == ["Pass 1, step 3 of 5"]
+  work(tab, [
+    "Pass 1 · step 3 of 5: A 5, C 11",
+    "Pass 1 · step 4 of 5: A 3, C 9",
+    "Pass 1 · step 5 of 5: A 6, C 12",
+  ])
+  tab.click("Order")
+  expect tab.texts(css("th")) == ["Step", "Wrench A", "Wrench C", "Wrench D", "Bolts apart"]
+  expect tab.texts(css("tbody td:nth-child(3)")) == ["5", "7", "6", "8"]
+  tab.click("Guide")
+  work(tab, ["Pass 2 · step 1 of 4: A 1, C 5, D 9"])
+  do_steps(tab, 7)
+  close(tab, ["A", "C", "D"])
+  tab.click("Check wrench B")
+  expect tab.is_disabled("It failed") and tab.count(css(".stakes")) == 0
+}
+
+test "a reload, or the pylon's file in another browser, shows the same at each point" {
+  set_time_limit(120s)
+  tab = open_ring(12, 4)
+  phone = open_tab("/", browser: "phone")
+  do_steps(tab, 1)
+  lose(tab, "B")
+  parts = css(".banner, .worker :is(b, h3, p), .wrenches span, .plan text")
+  loop {
+    before = tab.texts(parts)
+    visitor.open_file(phone, visitor.pylon_file(tab))
+    tab.reload()
+    expect tab.texts(parts) == before and phone.texts(parts) == before
+    if banner(tab)[1] == "Closing checks" { break }
+    do_steps(tab, 1)
+  }
+}
+
+test "a wrench answers for the bolts that it took over" {
+  tab = without_b()
+  lose(tab, "A")
+  expect drawn_as(tab, "reopened") == [1, 2, 4]
+  for bolt in [1, 4, 2] {
+    for step in 1..=2 {
+      work(tab, ["Redoing bolt {bolt} · step {step} of 2: C {bolt}"])
+    }
+  }
+
+  work(tab, ["Pass 1 · step 3 of 5: C 5, D 11"])
+  do_steps(tab, 2)
+  expect shown(tab) == "Pass 2 · step 1 of 6: C 1, D 7"
+}
+
+test "a wrench that comes back gets the steps that were planned for it" {
+  tab = without_b()
+  check(tab, "B", "It passed")
+  work(tab, ["Pass 1 · step 3 of 4: B 5, D 11", "Pass 1 · step 4 of 4: A 3, B 6, C 9, D 12"])
+}
+
+test "a wrench that comes back rests through a pass that began without it" {
+  tab = without_b()
+  do_steps(tab, 4)
+  check(tab, "B", "It passed")
+  expect tab.texts(css(".resting")) == ["Resting for this step: wrench B."]
+  work(tab, ["Pass 2 · step 2 of 4: A 3, C 7, D 11"])
+  do_steps(tab, 2)
+  expect shown(tab) == "Final circuit 1 · step 1 of 3: A 1, B 4, C 7, D 10"
+}
+
+test "a wrench that bolts wait on is checked first, and the record has its note" {
+  tab = open_ring(12, 3)
+  do_steps(tab, 1)
+  tab.click("Stand down wrench C")
+  expect tab.texts(css(".stakes li")) == ["Base: bolt 9"] and not tab.is_visible("Stand it down")
+  press(tab, ["It passed"])
+  tab.type("Note (optional)", "Lent to tower 15")
+  press(tab, ["Stand it down", "Record", "Download CSV"])
+  (what, outcome) =
+    ("Wrench C was stood down", "No steps until it passes a check. Note: Lent to tower 15")
+  expect tab.texts(css("tbody tr:first-child td"))[2..] == ["Stand-down", "C", what, outcome]
+  lines = csv.rows(tab.downloads()[0].body.utf8_lossy(), ',')
+  expect lines[lines.size - 1][2..] == ["Stand-down", "C", "", "", what, outcome]
+  tab.click("Guide")
+  for i, turn in ["A 3", "B 7", "A 11", "A 2"] {
+    work(tab, ["Pass 1 · step {i + 2} of 10: {turn}"])
+  }
+
+  do_steps(tab, 5)
+  expect shown(tab) == "Pass 2 · step 1 of 6: A 1, B 7"
+}
+
+test "the rest of a split step is split again when more wrenches leave" {
+  tab = open_ring(16, 8)
+  do_steps(tab, 1)
+  for wrench in 0..8 { check(tab, words.letter(wrench), "It passed") }
+  for wrench in 0..5 { stand_down(tab, words.letter(wrench)) }
+  work(tab, ["Pass 1 · step 2 of 5: F 2, G 10"])
+  expect shown(tab) == "Pass 1 · step 3 of 5: F 6, G 14"
+  for letter in ["F", "G"] {
+    check(tab, letter, "It passed")
+    stand_down(tab, letter)
+  }
+
+  for i, bolt in [6, 14, 4, 12, 8, 16] { work(tab, ["Pass 1 · step {i + 3} of 8: H {bolt}"]) }
+}
+
+test "a change of crew doesn't spoil a final circuit" {
+  tab = open_ring(12, 4)
+  do_steps(tab, 7)
+  check(tab, "D", "It passed")
+  stand_down(tab, "D")
+  for i, turns in ["A 2, C 8", "A 5, B 11", "A 3, C 9", "A 6, B 12"] {
+    work(tab, ["Final circuit 1 · step {i + 2} of 5: {turns}"])
+  }
+
+  close(tab, ["A", "B", "C"])
+}
+
+fn add_ring(tab: BrowserTab, bolts: Int, wrenches: Int) {
+  tab.click("Add a ring")
+  tab.type("Bolts", "{bolts}")
+  tab.type("Wrenches", "{wrenches}")
+  tab.click("Save")
+}
+
+test "a stand-down takes the place of an opening check, can be undone, and holds on later rings" {
+  tab = visitor.open_new_ring(12, 4)
+  for letter in ["A", "B", "D"] { check(tab, letter, "It passed") }
+  expect tab.texts(css(".wrenches span"))[2] == "Needs its opening check"
+  press(tab, ["Go on without C", "Stand it down"])
+  expect shown(tab) == "Pass 1 · step 1 of 4: A 1, B 5, D 9"
+  press(tab, ["Undo", "Take it back"])
+  expect banner(tab)[..2] == ["Wrench C", "Opening checks"]
+  press(tab, ["Go on without C", "Stand it down"])
+  stand_down(tab, "A")
+  add_ring(tab, 8, 2)
+  expect shown(tab) == "Pass 1 · step 1 of 8: B 1"
+  add_ring(tab, 8, 1)
+  expect banner(tab)[..2] == ["Wrench A is stood down", "No wrench at work"]
+  expect tab.count(css("#done, .worker")) == 0
+  tab.click("Order")
+  expect tab.texts(css("th")) == ["Step", "Wrench A"]
+}
+
+test "a stand-down that's being asked about needs a check once another tab gives the wrench a bolt" {
+  first = open_ring(12, 4)
+  second = open_tab("/")
+  first.click("Stand down wrench B")
+  expect first.is_visible("Stand it down")
+  do_steps(second, 1)
+  expect first.texts(css(".stakes li")) == ["Base: bolt 4"]
+  second.click("Check wrench B")
+  press(first, ["It failed", "Stand it down"])
+  expect second.is_disabled("It failed") and shown(second) == "Redoing bolt 4 · step 1 of 2: A 4"
+}
+
+test "a wrench that failed and was stood down is still named before its pylon is replaced" {
+  tab = without_b()
+  for letter in ["A", "C", "D"] { check(tab, letter, "It passed") }
+  stand_down(tab, "D")
+  visitor.choose(tab, "Start a new pylon…")
+  expect tab.texts(css(".loose-ends li")) == ["Wrench B failed its check, and is out of use."]
+}
