@@ -29,6 +29,14 @@ live set_aside = storage.slot(set_aside_key, "", from_text: as_written, area: :u
 // the step is in the log, and come back if that's undone.
 data Tick is Json { ring: Int, step: Step, bolt: Size }
 
+// A change of crew may split the step or give it to other wrenches, and the tick stays on its nut.
+fn Tick.is_in(self, ring: Int, step: Step) -> Bool {
+  @ring == ring
+    and @step.purpose == step.purpose
+    and @step.force == step.force
+    and step.turns.any(turn => turn.bolt == @bolt)
+}
+
 live ticks = storage.slot("ticks", List<Tick>(), area: :unsent)
 
 pub live pylon = @store.value
@@ -61,14 +69,14 @@ pub fn bolts_waiting_on(wrench: Size) -> Int { stakes(wrench).sum(((_, bolts)) =
 
 // What pressing Done on this step would record.
 pub fn work_for(ring: Int, step: Step) -> Work {
-  moved = @ticks.value.filter(nut => nut.ring == ring and nut.step == step).map(nut => nut.bolt)
+  moved = @ticks.value.filter(nut => nut.is_in(ring, step)).map(nut => nut.bolt)
   Work { step, moved: moved.sorted() }
 }
 
 pub fn tick(ring: Int, step: Step, bolt: Size, has_moved: Bool) {
   nut = Tick { ring, step, bolt }
   @ticks.change(all => {
-    all.retain(other => other != nut)
+    all.retain(other => other.bolt != bolt or not other.is_in(ring, step))
     if has_moved { all.push(nut) }
   })
 }

@@ -101,3 +101,18 @@ test "a reload asks first just when it would lose something" {
   tab.reload()
   expect tab.browser_messages().has("Leave site?") == is_at_risk
 }
+
+test "a tick stays on its nut when a change of crew splits the step" {
+  tab = open_ring(12, 4)
+  do_steps(tab, 7)
+  for nut in [2, 5] { tab.click("Nut {nut} moved") }
+  check(tab, "D", "It passed")
+  visitor.stand_down(tab, "D")
+  expect ticked(tab) == ["Nut 2 moved"]
+  tab.click("Nut 2 moved")
+  expect tab.texts(css("#done")) == ["No nut moved"]
+  do_steps(tab, 1)
+  expect ticked(tab) == ["Nut 5 moved"]
+  do_steps(tab, 3)
+  expect banner(tab)[0] == "Final circuit 2 · step 1 of 4"
+}
