@@ -24,6 +24,10 @@ pub view Plan(arcs: [Size], nuts: [Nut], traced: [List<Turn>], now: [Turn], on.p
         .filter(bolt => arc_of(bolt, nuts.size, arcs.size) == place)
       <Arc wrench={wrench} own={own} bolts={nuts.size}/>
     }
+    // With no arcs, each letter marks just the bolt that its wrench is on.
+    for turn in now if arcs.is_empty() key turn.wrench {
+      <Arc wrench={turn.wrench} own={[Int(turn.bolt)]} bolts={nuts.size}/>
+    }
     for turn in now key turn.wrench { <Wrench turn={turn} bolts={nuts.size}/> }
     if not now.is_empty() { <circle class="hub" r="6"/> }
     for bolt, nut in nuts key bolt {

@@ -3,6 +3,7 @@ import icons { Icon }
 import ../drawing/nuts { Nut }
 import ../drawing/plan { Plan }
 import ../rules/job { Job }
+import ../rules/pattern { Turn, arc_of }
 import ../rules/pylon { Ring }
 import ../saved
 import ../words
@@ -50,7 +51,7 @@ pub view Guide(ring: Ring, job: Job) {
     </section>
     <figure class="overview">
       <Plan
-        arcs={job.order.planned.at_work}
+        arcs={arcs(job, @step?.turns else [])}
         nuts={@shown}
         traced={if job.is_settled() { job.order.ahead } else { job.order.done }}
         now={@step?.turns else []}
@@ -79,6 +80,14 @@ pub view Guide(ring: Ring, job: Job) {
       none => {}
     }
   </div>
+}
+
+// The wrenches that this round was laid out for, unless their arcs would now mislead.
+fn arcs(job: Job, now: [Turn]) -> List<Size> {
+  planned = job.order.planned.at_work
+  is_as_planned = planned.all(wrench => job.team.at_work.has(wrench))
+    and now.all(turn => turn.wrench == planned[arc_of(turn.bolt, job.design.bolts, planned.size)])
+  if is_as_planned { planned } else { [] }
 }
 
 fn meaning(nut: Nut, job: Job) -> Text {

@@ -216,3 +216,18 @@ test "a wrench that failed and was stood down is still named before its pylon is
   visitor.choose(tab, "Start a new pylon…")
   expect tab.texts(css(".loose-ends li")) == ["Wrench B failed its check, and is out of use."]
 }
+
+test "the drawings show who is really working" {
+  tab = without_b()
+  expect tab.texts(css(".plan .arc")) == ["A", "C"] and tab.texts(css(".partner")) == ["C", "A"]
+
+  // A is on bolt 5, a third of the way round.
+  expect tab.attribute(css(".plan .arc[data-wrench='0'] text"), "y")?.to_float()?.round() == 127.0
+  do_steps(tab, 3)
+  expect tab.texts(css(".plan .arc")) == ["A", "C", "D"]
+
+  // Bolt 9 is on D's arc in this pass, but its rework is C's.
+  tab.click(css(".plan [data-bolt='9']"))
+  tab.click("Replace it")
+  expect tab.texts(css(".plan .arc")) == ["C"]
+}
