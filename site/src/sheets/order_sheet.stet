@@ -37,6 +37,11 @@ pub view OrderSheet(job: Job) {
         <b>{job.design.forces.map(force => words.force(force, job.design)).join(", then ")}</b>
         ". Repeat it at the last force until no nut moves. Bolts count clockwise from above."
       </p>
+      if job.order.done + job.order.ahead != @usual.ahead {
+        <p class="alert warning">
+          "The crew changed after {words.round(job.round, job.design)} began, so finish that from the guide."
+        </p>
+      }
       <button class="outlined" on.click={Window.print()}>
         <Icon name={icons.printer}/>"Print"
       </button>

@@ -100,3 +100,19 @@ test "the printed order leaves off the button that adds a ring" {
   tab.set_printing(false)
   expect tab.is_visible("Add a ring")
 }
+
+test "the sheet is for the wrenches at work, and says so if the pass under way has another order" {
+  tab = open_ring(6, 2)
+  visitor.do_steps(tab, 2)
+  visitor.check(tab, "A", "It passed")
+  visitor.stand_down(tab, "A")
+  tab.click("Order")
+  expect tab.texts(css("th")) == ["Step", "Wrench B"]
+  expect tab.texts(css("tbody b")) == ["1", "4", "2", "5", "3", "6"]
+  expect tab.texts(css(".order .alert"))
+    == ["The crew changed after Pass 1 began, so finish that from the guide."]
+  tab.click("Guide")
+  visitor.do_steps(tab, 3)
+  tab.click("Order")
+  expect tab.count(css(".order .alert")) == 0
+}
