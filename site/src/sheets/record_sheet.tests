@@ -68,3 +68,16 @@ test "a failed check keeps its list of bolts, and rework that's done is no longe
   expect tab.texts(css("tbody td:nth-child(6)"))
     == ["To do", "Done", "Good", "Reopened bolt 1", "Done", "Good", "Good"]
 }
+
+test "rework that's still to do isn't listed for a wrench that's stood down" {
+  tab = open_ring(4, 2)
+  do_steps(tab, 1)
+  for (letter, answer, listed) in [("A", "It failed", "B"), ("B", "It passed", "")] {
+    check(tab, letter, answer)
+    visitor.stand_down(tab, letter)
+    tab.click("Record")
+    expect tab.texts(css("tbody tr:first-child td"))[3..]
+      == [listed, "Bolt 1 at 400 N·m: Tighten it again", "To do"]
+    tab.click("Guide")
+  }
+}

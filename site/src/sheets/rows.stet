@@ -28,7 +28,7 @@ pub fn of(job: Job, entries: [Entry]) -> List<Row> {
     number: i + 1,
     at: entries.get(i)?.at,
     stage: stage(all[i], job.design),
-    wrenches: wrenches(all[i]).map(words.letter).join(", "),
+    wrenches: wrenches(all[i]).map(wrench => letter(job, i, wrench)).join(", "),
     what: words.event(all[i], job.design),
     outcome: outcome(job, i),
     is_trouble: i >= entries.size or is_trouble(all[i]),
@@ -60,6 +60,11 @@ fn wrenches(event: Event) -> List<Int> {
     :checked(check) => [check.wrench]
     :stood_down(it) => [it.wrench]
   }
+}
+
+// With no wrench at work, nobody can say yet whose the waiting rework will be.
+fn letter(job: Job, position: Size, wrench: Int) -> Text {
+  if position >= job.record.size and job.team.at_work.is_empty() { "" } else { words.letter(wrench) }
 }
 
 fn is_trouble(event: Event) -> Bool {
@@ -114,7 +119,7 @@ pub fn spreadsheet(job: Job, entries: [Entry]) -> Text {
         force = work.step.force.map(amount => "{amount}") else ""
         sheet.write_row(
           start + [
-            words.letter(turn.wrench),
+            letter(job, i, turn.wrench),
             "{turn.bolt + 1}",
             force,
             row.what,
