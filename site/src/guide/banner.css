@@ -25,7 +25,7 @@ h2 { margin: .1rem 0; font-size: 2.5rem; line-height: 1.1; font-weight: 800; let
 .banner :global(.large) { min-width: 9rem; min-height: 5.25rem; font-size: 1.0625rem }
 
 .banner:has(:global(.ticks)) { display: grid; grid-template-columns: minmax(0, 1fr) auto }
-.banner :global(.ticks + .large) { grid-area: 1 / 2 / 3 }
+.banner :global(.ticks + .large) { grid-area: 1 / 2 }
 
 /* With its tick boxes, it would hide too much of a small screen. */
 @media (max-width: 760px), (max-height: 600px) {

@@ -45,7 +45,11 @@ pub view Guide(ring: Ring, job: Job) {
       if @step is some(step) {
         <StepCard ring={ring} job={job} step={step} nuts={@shown}/>
       } else {
-        <Halt job={job} on.check={@asking = :check(value)} on.stand_down={@asking = :stand_down(value)}/>
+        <Halt
+          job={job}
+          on.check={@asking = :check(value)}
+          on.stand_down={@asking = :stand_down(value)}
+        />
       }
       if job.is_settled() { <Summary job={job}/> } else { <ReworkQueue job={job}/> }
     </section>
@@ -63,7 +67,13 @@ pub view Guide(ring: Ring, job: Job) {
         }
       </figcaption>
     </figure>
-    <div class="bench"><Wrenches job={job} on.check={@asking = :check(value)} on.stand_down={@asking = :stand_down(value)}/></div>
+    <div class="bench">
+      <Wrenches
+        job={job}
+        on.check={@asking = :check(value)}
+        on.stand_down={@asking = :stand_down(value)}
+      />
+    </div>
     match @asking {
       some(:check(wrench)) => <CheckDialog
         wrench={wrench}

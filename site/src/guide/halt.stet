@@ -60,7 +60,9 @@ pub view Halt(job: Job, on.check: Size, on.stand_down: Size) {
 view WaysOn(wrench: Size, on.check, on.stand_down) {
   <p class="ways-on">
     <CheckButton wrench={wrench} on.click={on.check()}/>
-    <button class="outlined" on.click={on.stand_down()}>"Go on without {words.letter(wrench)}"</button>
+    <button class="outlined" on.click={on.stand_down()}>
+      "Go on without {words.letter(wrench)}"
+    </button>
   </p>
 }
 

@@ -28,7 +28,7 @@
   font-size: .8125rem;
 }
 
-.ticks { display: grid; grid-template-columns: repeat(auto-fill, minmax(8.75rem, 1fr)); gap: .4rem }
+.ticks { grid-column: 1 / -1; display: grid; grid-template-columns: repeat(auto-fill, minmax(8.5rem, 1fr)); gap: .4rem }
 
 .moved {
   display: inline-flex;
