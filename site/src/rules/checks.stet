@@ -1,6 +1,6 @@
 // What a wrench check does to a whole pylon. These claims read the shared log itself, so they don't
 // rely on how each ring's record is picked out of it.
-import ./pylon { Entry, Pylon, Ring, record_of }
+import ./pylon { Entry, Pylon, Ring, is_stood_down, needs_opening_check, record_of }
 import ./record {
   Check, Rework, has_failed_since_good_check, is_check, is_touched_since_good_check, touches,
 }
@@ -45,17 +45,39 @@ pub proof fn failed_wrench_rests(it: Pylon, ring: Ring) {
   }
 }
 
+// The guide gives no step, on any ring, to a wrench that's stood down or owes its opening check.
+pub proof fn stood_down_wrench_rests(it: Pylon, ring: Ring) {
+  claim if it.job(ring) returns job {
+    if it.next_step(job) is some(step) {
+      every turn in step.turns {
+        not is_stood_down(it.log, turn.wrench) and not needs_opening_check(it.log, turn.wrench)
+      }
+    }
+  }
+
+  prove every wrench in 0..ring.design.wrenches {
+    is_stood_down(it.log, wrench) == record.is_stood_down(record_of(it.log, ring), wrench)
+  } by {
+    pylon.stand_downs_agree(it.log, ring, wrench)
+  }
+}
+
 // The wrenches that a pylon says are out are just those that have failed, and not passed since.
 pub proof fn knows_who_is_out(it: Pylon, wrench: Size) {
   claim it.is_out(wrench) == is_out(it.log, wrench)
 }
 
-// A finished ring has no bolt that a later failed check could reopen.
+// A finished ring has no bolt that a later failed check could reopen. A wrench that's stood down
+// can't fail one, and each of its bolts has been covered by a good check, redone or replaced.
 pub proof fn finished_ring_is_covered(it: Pylon, ring: Ring, wrench: Size, bolt: Size) {
   claim if it.job(ring) returns job {
-    if job.is_finished() { not is_at_stake(it.log, ring.id, wrench, bolt) }
+    if job.is_finished() {
+      (is_stood_down(it.log, wrench) or not is_at_stake(it.log, ring.id, wrench, bolt))
+        and not record.is_uncovered(record_of(it.log, ring), wrench, bolt)
+    }
   }
 
+  if wrench < ring.design.wrenches { pylon.stand_downs_agree(it.log, ring, wrench) }
   stakes_agree(it.log, ring, wrench, bolt)
 }
 

@@ -4,8 +4,8 @@ import ./order { Order, Team, bolts_in, visits_in }
 import ./pattern { Turn, arc_of }
 import ./record {
   Check, Event, Rework, StandDown, Step, Work, at_stake, force_due, force_held,
-  has_failed_since_good_check, has_moved_in, is_stood_down, is_touched_since_good_check, quiet_run,
-  steps_owed, visits,
+  has_failed_since_good_check, has_moved_in, is_stood_down, is_touched_since_good_check,
+  is_uncovered, quiet_run, steps_owed, visits,
 }
 import ./rework
 
@@ -61,6 +61,15 @@ pub type Job {
   }
   claim every wrench: Size {
     @team.at_work.has(wrench) == (wrench < @design.wrenches and not is_stood_down(@record, wrench))
+  }
+  // A bolt that's left on the word of a wrench that's out or stood down is waiting to be redone.
+  claim every wrench: Size {
+    every bolt: Size {
+      if is_uncovered(@record, wrench, bolt)
+          and (@failed_wrenches.has(wrench) or not @team.at_work.has(wrench)) {
+        @reworks.has(rework.reopened(bolt))
+      }
+    }
   }
   // The rework that's waiting is exactly what the record says is owed.
   claim every item in @reworks {
@@ -148,6 +157,14 @@ pub fn Job.is_finished(self) -> Bool {
         or every bolt: Size { not is_touched_since_good_check(@record, wrench, bolt) }
     })
 
+  // Whether or not a wrench is stood down, each bolt that it touched is covered by a good check,
+  // redone or replaced.
+  claim if result {
+    every wrench: Size {
+      every bolt: Size { not is_uncovered(@record, wrench, bolt) }
+    }
+  }
+
   @is_settled() and @unchecked_wrenches().is_empty()
 }
 
@@ -173,12 +190,23 @@ pub fn Job.unchecked_wrenches(self) -> List<Size> {
 
 // The bolts that wait on the wrench's next check.
 pub fn Job.waiting_on(self, wrench: Size) -> List<Size> {
+  claim every bolt: Size {
+    result.has(bolt)
+      == (@team.at_work.has(wrench) and is_touched_since_good_check(@record, wrench, bolt))
+  }
+
   if @team.at_work.has(wrench) { at_stake(@record, wrench) } else { [] }
 }
 
 // Whether the wrench has to be checked before it can be stood down. One that's out has already had
 // its bolts reopened.
 pub fn Job.owes_check(self, wrench: Size) -> Bool {
+  claim result
+    == (wrench < @design.wrenches
+      and not is_stood_down(@record, wrench)
+      and not has_failed_since_good_check(@record, wrench)
+      and any bolt: Size { is_touched_since_good_check(@record, wrench, bolt) })
+
   not @failed_wrenches.has(wrench) and not @waiting_on(wrench).is_empty()
 }
 
@@ -192,6 +220,11 @@ pub fn Job.next_step(self) -> Step? {
   claim if result is some(step) {
     // A wrench that has failed is never put on a bolt.
     every turn in step.turns { not has_failed_since_good_check(@record, turn.wrench) }
+  }
+
+  // Nor is one that's stood down.
+  claim if result is some(step) {
+    every turn in step.turns { not is_stood_down(@record, turn.wrench) }
   }
 
   // Nothing is tightened beyond the force of the round that's under way, even in rework.
@@ -315,6 +348,10 @@ pub fn Job.add(edit self, event: Event) {
     }
   }
 
+  // A change of crew leaves the order of a round that has begun, and a stand-down drops no rework.
+  claim if event is not :worked(_) and not (old @order).done.is_empty() { @order == old @order }
+  claim if event is :stood_down(_) { @reworks == old @reworks }
+
   // A new bolt starts its own rework, and leaves every other bolt's as it was.
   claim if succeeds and event is :replaced(bolt) {
     every item: Rework {
@@ -393,6 +430,8 @@ fn Job.add_check(edit self, check: Check) {
 }
 
 fn Job.add_stand_down(edit self, it: StandDown) {
+  claim succeeds == (it.wrench < @design.wrenches and not (old self).owes_check(it.wrench))
+
   if it.wrench >= @design.wrenches { fail Refusal.no_such_wrench }
   if @owes_check(it.wrench) { fail Refusal.needs_check }
   @failed_wrenches.retain(wrench => wrench != it.wrench)

@@ -38,10 +38,11 @@ test "a step is split into the largest equal parts, and those may be split again
 
 test "the parts of a step come as they would on a ring of their own" {
   (bolts, wrenches) = (each(3..=8), each(1..=8))
-  turns = Pattern(bolts, bolts).steps[0]
+  order = Order(bolts, Team(bolts))
+  turns = order.ahead[0]
   var size = min(bolts, wrenches)
   while bolts % size != 0 { size -= 1 }
-  expect split(turns, wrenches)
+  expect order.parts(Team(wrenches))
     == Pattern(bolts, size).steps.map(step => step.map(turn => turns[turn.bolt]))
 }
 

@@ -27,6 +27,7 @@ pub type Pattern {
   // It takes no more steps than it has to, so no wrench rests that could be working.
   claim @steps.size == @bolts.ceil_div(@wrenches)
   claim every turns in @steps { is_balanced(turns, @bolts, @wrenches) }
+  claim every turns in @steps { turns.size <= @wrenches and is_even(turns, @bolts) }
 
 pub spec fn turns_on(turns: [Turn], bolt: Int) -> Int { turns.count(turn => turn.bolt == bolt) }
 
@@ -44,6 +45,16 @@ pub spec fn is_balanced(turns: [Turn], bolts: Int, wrenches: Int) -> Bool {
 
 pub spec fn is_fair_gap(gap: Int, crew: Int, bolts: Int) -> Bool {
   bolts - crew < gap * crew < bolts + crew
+}
+
+// Any two wrenches, and not only neighbors, are less than a bolt from their perfect distance.
+// That's why the equal parts of a step are balanced too.
+pub spec fn is_even(turns: [Turn], bolts: Int) -> Bool {
+  every i, from in turns {
+    every j, to in turns {
+      is_fair_gap(to.bolt - from.bolt, turns.size, (j - i) * bolts)
+    }
+  }
 }
 
 pub fn Pattern.new(bolts: BoltCount, wrenches: WrenchCount) -> Pattern {
@@ -75,6 +86,7 @@ fn turns_of(group: Int, bolts: BoltCount, wrenches: WrenchCount) -> List<Turn> {
 fn spread(crew: Int, offset: Int, bolts: BoltCount, wrenches: WrenchCount) -> List<Turn> {
   require 1 <= crew <= wrenches <= bolts and 0 <= offset < bolts
   claim is_balanced(result, bolts, wrenches)
+  claim is_even(result, bolts)
 
   List.filled_by(crew, i => Turn {
     wrench: (i * wrenches + wrenches - 1) / crew,
@@ -86,6 +98,8 @@ fn spread(crew: Int, offset: Int, bolts: BoltCount, wrenches: WrenchCount) -> Li
 // order.
 pub fn crisscross(places: Int, count: Int) -> List<Int> {
   require 0 <= places <= count <= max_bolts
+  claim is_permutation(result, range_list(0, count))
+  claim result.size == count and every number in result { 0 <= number < count }
 
   var numbers = List.filled_by(count, number => Int(number))
   numbers.sort_by(number => if number < places { crisscross_rank(number, places) } else { number })

@@ -99,7 +99,7 @@ proof fn place_exists(bolt: Int, bolts: BoltCount, wrenches: WrenchCount) {
   slot_is_in_range(bolts / wrenches * wrenches, bolt, bolts)
 }
 
-proof fn count_of_one(turns: [Turn], bolt: Int, at: Int) {
+pub proof fn count_of_one(turns: [Turn], bolt: Int, at: Int) {
   require every i, turn in turns { (turn.bolt == bolt) == (i == at) }
   claim turns_on(turns, bolt) == Int(0 <= at < turns.size)
 }
@@ -119,13 +119,13 @@ proof fn one_group(bolt: Int, group: Int, bolts: BoltCount, wrenches: WrenchCoun
   count_of_one(turns, bolt, at)
 }
 
-proof fn sum_of_marks(groups: [Int], steps: [List<Turn>], bolt: Int, own: Int) {
+pub proof fn sum_of_marks(groups: [Int], steps: [List<Turn>], bolt: Int, own: Int) {
   require groups.size == steps.size
   require every i, group in groups { turns_on(steps[i], bolt) == Int(group == own) }
   claim steps.sum(turns => turns_on(turns, bolt)) == groups.count_of(own)
 }
 
-proof fn once_in_range(numbers: [Int], number: Int) {
+pub proof fn once_in_range(numbers: [Int], number: Int) {
   require every i, it in numbers { it == i }
   claim numbers.count_of(number) == Int(0 <= number < numbers.size)
 }

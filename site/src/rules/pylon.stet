@@ -220,8 +220,12 @@ pub fn Pylon.is_out(self, wrench: Size) -> Bool {
 }
 
 pub fn Pylon.is_stood_down(self, wrench: Size) -> Bool {
+  claim result == is_stood_down(@log, wrench)
+
   var is_down = false
-  for entry in @log {
+  for at, entry in @log {
+    invariant is_down == is_stood_down(@log[..at], wrench)
+
     match entry.event {
       :stood_down(it) if it.wrench == wrench => is_down = true
       :checked(check) if check.wrench == wrench and check.passed => is_down = false
@@ -247,7 +251,9 @@ fn Pylon.is_barred(self, event: Event) -> Bool {
 pub fn Pylon.next_step(self, job: Job) -> Step? {
   claim result == if is_open(@log, job.design) { job.next_step() } else { none }
   claim if result is some(step) {
-    every turn in step.turns { not needs_opening_check(@log, turn.wrench) }
+    every turn in step.turns {
+      is_stood_down(@log, turn.wrench) or not needs_opening_check(@log, turn.wrench)
+    }
   }
 
   if @opening_checks(job.design).is_empty() { job.next_step() } else { none }
@@ -300,6 +306,12 @@ pub fn Pylon.add(edit self, entry: Entry) {
 
     invariant every wrench: Size {
       if at > 0 and puts_to_work(entry.event, wrench) { not needs_opening_check(@log, wrench) }
+    }
+
+    prove every wrench in 0..ring.design.wrenches {
+      is_stood_down(@log, wrench) == record.is_stood_down(record_of(@log, ring), wrench)
+    } by {
+      stand_downs_agree(@log, ring, wrench)
     }
 
     var job = @job(ring)
@@ -355,6 +367,7 @@ pub fn Pylon.add_ring(edit self, name: Str, take design: Design) -> Int {
   claim @rings == old @rings + [Ring { id: result, name, design }]
   claim @log == old @log and not @is_started(result)
 
+  proof unstarted_ring_replays(@log, Ring { id: @next_id, name, design })
   @rings.push(Ring { id: @next_id, name, design })
   @next_id += 1
   @next_id - 1
@@ -379,7 +392,13 @@ pub fn Pylon.revise_ring(edit self, seen: Ring, name: Str, design: Design) {
 
   position = @rings.find(seen) else fail Refusal.no_such_ring
   if @is_started(seen.id) and seen.design != design { fail Refusal.already_started }
-  @rings[position] = Ring { id: seen.id, name, design }
+  revised = Ring { id: seen.id, name, design }
+  prove if not @is_started(seen.id) { is_replayable(design, record_of(@log, revised)) } by {
+    unstarted_ring_replays(@log, revised)
+  }
+
+  prove if seen.design == design { record_of(@log, revised) == record_of(@log, seen) }
+  @rings[position] = revised
 }
 
 pub fn Pylon.remove_ring(edit self, seen: Ring) {

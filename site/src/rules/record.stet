@@ -121,6 +121,35 @@ pub spec fn is_rework_of(event: Event, bolt: Int, cause: Cause) -> Bool {
     and item.cause == cause
 }
 
+// Whether the wrench has touched the bolt, and since then it hasn't passed a check, and the bolt
+// has been neither replaced nor redone from the first of its steps.
+pub spec fn is_uncovered(record: [Event], wrench: Int, bolt: Int) -> Bool {
+  last = record.last() else return false
+  touches(last, wrench, bolt)
+    or (not covers(last, wrench, bolt) and is_uncovered(record[..record.size - 1], wrench, bolt))
+}
+
+pub spec fn covers(event: Event, wrench: Int, bolt: Int) -> Bool {
+  match event {
+    :checked(check) => check.wrench == wrench and check.passed
+    :replaced(replaced) => replaced == bolt
+    :worked(work) => work.step.purpose is :rework(item)
+      and item.bolt == bolt
+      and item.cause == :faulty_wrench
+      and item.done == 0
+    :stood_down(_) => false
+  }
+}
+
+pub proof fn uncovered_is_at_stake(record: [Event], wrench: Int, bolt: Int) {
+  about is_uncovered(record, wrench, bolt)
+  claim if is_uncovered(record, wrench, bolt) { is_touched_since_good_check(record, wrench, bolt) }
+
+  if record.size > 0 {
+    uncovered_is_at_stake(record[..record.size - 1], wrench, bolt)
+  }
+}
+
 // The force of the last pass or circuit that visited the bolt.
 pub spec fn force_due(record: [Event], bolt: Int) -> Force? {
   last = record.last() else return none

@@ -64,7 +64,11 @@ fn wrenches(event: Event) -> List<Int> {
 
 // With no wrench at work, nobody can say yet whose the waiting rework will be.
 fn letter(job: Job, position: Size, wrench: Int) -> Text {
-  if position >= job.record.size and job.team.at_work.is_empty() { "" } else { words.letter(wrench) }
+  if position >= job.record.size and job.team.at_work.is_empty() {
+    ""
+  } else {
+    words.letter(wrench)
+  }
 }
 
 fn is_trouble(event: Event) -> Bool {
