@@ -20,8 +20,8 @@ forces come from the designer: the page doesn't calculate them, and the example'
    change.
 2. **Guide** gives each worker a bolt and the way to it. Press Done after each step. In a final
    circuit, tick any nut that moves. Wrenches travel, so a pylon begins with **opening checks**: a
-   ring gives no step, rework included, while any of its wrenches has neither passed a check nor
-   tightened a bolt on this pylon. They're ordinary checks, and one that fails stops work.
+   ring gives no step, rework included, while any of its wrenches at work has neither passed a check
+   nor tightened a bolt on this pylon. They're ordinary checks, and one that fails stops work.
    Rework that's waiting is listed meanwhile, as it is while a wrench is out.
 3. **Check** a wrench whenever you like, and click a bolt to replace it. The rework comes next.
 4. **Order** has a whole pass to print, and **Record** has all that was done, with a CSV download.
@@ -68,10 +68,16 @@ and gives no step when none of them is at work.
 These hold for every design and every sequence of events. The claims are in site/src/rules, apart
 from those about the form, which are in designer/draft.stet and saved.stet.
 
-- **Each pass visits every bolt exactly once before the force rises.** So does each final circuit.
-  Rework is recorded apart from the passes, and never uses more force than the pass under way.
-- **Wrenches that work together are evenly spaced.** In every step, each gap between neighbors is
-  less than one bolt from a perfect share of the ring, and a pass takes the fewest steps it can.
+- **Each pass visits every bolt exactly once before the force rises,** however the crew changes. So
+  does each final circuit. Rework is recorded apart from the passes, and never uses more force than
+  the pass under way.
+- **Wrenches that work together are evenly spaced.** In every step, split or whole, each gap between
+  neighbors is less than one bolt from a perfect share of the ring. The usual order for a crew has
+  the fewest steps it can.
+- **A stood-down wrench gets no step on any ring, and no ring finishes until each bolt that it
+  touched there is covered by a good check, redone or replaced.**
+- A check or a stand-down doesn't change the order of a pass or circuit that has begun, and a
+  stand-down changes no bolt's place in the rework.
 - **A failed check reopens exactly the bolts that the wrench touched since its last good check, on
   every ring.** Each goes to the start of its rework steps, and no other rework changes. A good
   check changes none, and replacing a bolt changes only that bolt's.
@@ -88,13 +94,15 @@ from those about the form, which are in designer/draft.stet and saved.stet.
 - A wrench that has failed is given no step on any ring until it passes a check. A bolt that's
   waiting to be replaced is given no force, except in the steps that fit the new one.
 - A ring is finished only after a whole circuit at the last force, in which no nut moved and nothing
-  was reworked, and only when every wrench has passed a check since it last touched a bolt there.
+  was reworked, and only when every wrench at work has passed a check since it last touched a bolt
+  there. Such a circuit is never repeated, even if the crew changed during it.
 - Only the step that's next can be recorded. It's always accepted once the ring's opening checks are
   done. A replacement of one of the ring's bolts, or a check of one of its wrenches, is accepted at
-  any time.
-- Removing a ring leaves every other ring's record as it was. Only Undo takes a check out of the
-  log. Undo takes out just the entry that was shown, and only if no ring that has it has a later
-  one.
+  any time, except a failed check of one that's stood down. A wrench at work can be stood down just
+  when it's out, or no bolt on any ring waits on its check.
+- Removing a ring leaves every other ring's record as it was. Only Undo takes a check or a
+  stand-down out of the log. Undo takes out just the entry that was shown, and only if no ring that
+  has it has a later one.
 - Logging, Undo, and adding, revising or removing a ring each leave a log that replays, with no work
   on a ring that isn't there. So does starting a new pylon or opening a file. A design never changes
   once work on its ring has begun.
@@ -114,7 +122,8 @@ person has said yes to a question.
   its own rings. That the browser's save is read in that way, and that the page asks only about a
   pylon's own rings, is tested.
 - That the guide shows the pylon's next step, and so none during opening checks, is tested.
-- They don't say which wrench a bolt is given to, or in what order bolts or waiting rework come.
+- They don't say which of the wrenches at work a bolt is given to, or in what order bolts or waiting
+  rework come.
 
 ### Checked as it runs
 
@@ -124,13 +133,16 @@ person has said yes to a question.
 - A saved pylon or a file is replayed when it's read. It's proved to be refused if a ring wouldn't
   have accepted its record, or if it has work on a ring that isn't there. That it's refused when a
   whole part is missing is tested. Its times, and checks of wrenches that no ring uses, aren't
-  judged.
+  judged. Nor is a second stand-down or a failed check of a wrench that's stood down, which the page
+  never writes. The wrench stays stood down, and the failure reopens its bolts as usual.
 
 ### Only tested
 
-- The order is a crisscross, and each wrench keeps to its own arc.
-- A ring can always be finished, Undo offers a ring's last entry, and a pylon reads back as it
-  was saved. Generated histories test these, with generated designs, against a separate model.
+- The usual order is a crisscross, in which each wrench keeps to its own arc.
+- A ring can always be finished, even short-handed, Undo offers a ring's last entry, and a pylon
+  reads back as it was saved. Generated histories test these, with generated designs, against a
+  separate model. They also test which order a pass takes, how its steps are split and counted, and
+  who gets each part and each step of rework.
 - A pylon from the first release still opens, as do generated ones with no opening checks, and no
   ring's order has changed since.
 - The rework that's listed as still to do is what the guide goes on to give.
@@ -166,18 +178,25 @@ person has said yes to a question.
 - **Bolts count clockwise from above.** Left and right are for a worker who stands outside the ring
   and faces it, so they'd be swapped on a flange that's bolted from inside.
 - **Undo erases** a ring's last entry, so the record is a working log and isn't tamper-proof. A
-  check can't be undone while any ring has an entry after it.
+  check or a stand-down can't be undone while any ring has an entry after it.
 - **Done ignores a press** within 0.4 seconds of the last entry, so a double press can't skip a
   step.
-- **A tick on a nut that moved** is kept in the browser, and comes back if its step is undone. It
-  goes into a pylon's file only once the step is done.
+- **A tick on a nut that moved** is kept in the browser, stays on its nut if the crew changes, and
+  comes back if its step is undone. It goes into a pylon's file only once the step is done. The tick
+  boxes are in the banner, with the button that records them.
+- **"Go on without B" asks first,** in the same dialog as the list's button, so it takes a note too.
+- **The plan draws the wrenches' arcs** only while all that the pass was laid out for are at work,
+  and the step keeps to them. Otherwise it puts each working letter by its bolt.
+- **The Order tab warns** when the pass under way no longer follows the order that it shows.
+- **With no wrench at work,** the record lists the waiting rework with no letter.
+- **A wrench that failed and was stood down** is still named as out before its pylon is replaced.
 
 ## The code
 
 In site/src, rules/ has the rules and no page. `saved.stet` keeps the pylon, and guide/, designer/,
 sheets/ and drawing/ have the views. A ring's state is always replayed from the log.
-To review the proofs, start with rules/checks.stet and the claims under `Job` and `Pylon`. The spec
-functions in rules/record.stet say what their words mean.
+To review the proofs, start with rules/checks.stet and the claims under `Order`, `Job` and `Pylon`.
+The spec functions in rules/record.stet say what their words mean.
 
 The page uses Stet's look, icons, dialogs, menus, tabs, toasts, data table, sortable list and file
 button. It leaves out extra/undo, which keeps whole copies in memory, because Undo here takes one
