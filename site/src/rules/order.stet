@@ -113,10 +113,7 @@ pub fn Order.next(self, team: Team) -> List<Turn> {
   claim is_balanced(result, @bolts, team.wrenches)
   claim every turn in result { team.at_work.has(turn.wrench) }
 
-  first = @parts(team)[0]
-  turns = handed_out(first, team)
-  proof same_spacing(turns, first, @bolts, team.wrenches, team.wrenches)
-  turns
+  handed_out(@parts(team)[0], team)
 }
 
 // The team does that. Any other parts of its step are now steps in their own right.

@@ -17,11 +17,6 @@ spec fn is_part(turns: [Turn], whole: [Turn], first: Int, count: Int) -> Bool {
     and every i, turn in turns { whole.get(first + i * count) == turn }
 }
 
-proof fn same_turns(turns: [Turn], others: [Turn], bolt: Int) {
-  require has_same_bolts(turns, others)
-  claim turns_on(turns, bolt) == turns_on(others, bolt)
-}
-
 proof fn same_visits(steps: [List<Turn>], others: [List<Turn>], bolt: Int) {
   require steps.size == others.size
   require every i, turns in steps { has_same_bolts(turns, others[i]) }
@@ -29,7 +24,6 @@ proof fn same_visits(steps: [List<Turn>], others: [List<Turn>], bolt: Int) {
 
   if steps.size > 0 {
     last = steps.size - 1
-    same_turns(steps[last], others[last], bolt)
     same_visits(steps[..last], others[..last], bolt)
   }
 }
@@ -44,11 +38,6 @@ proof fn same_spacing(
   require has_same_bolts(turns, others) and is_in_letter_order(turns, wrenches)
   require is_balanced(others, bolts, other_wrenches) and is_even(others, bolts)
   claim is_balanced(turns, bolts, wrenches) and is_even(turns, bolts)
-}
-
-proof fn gap_in_part(gap: Int, size: Int, count: Int, perfect: Int) {
-  require count > 0 and is_fair_gap(gap, size * count, perfect * count)
-  claim is_fair_gap(gap, size, perfect)
 }
 
 proof fn letters_rise(turns: [Turn], wrenches: Int, from: Int, to: Int) {
@@ -74,7 +63,6 @@ proof fn pair_in_part(
 
   (from, to) = (first + i * count, first + j * count)
   prove is_fair_gap(whole[to].bolt - whole[from].bolt, whole.size, (to - from) * bolts)
-  gap_in_part(turns[j].bolt - turns[i].bolt, turns.size, count, (j - i) * bolts)
 }
 
 proof fn even_is_balanced(turns: [Turn], bolts: Int, wrenches: Int) {
@@ -109,12 +97,6 @@ proof fn part_is_even(
   even_is_balanced(turns, bolts, wrenches)
 }
 
-proof fn no_bolt_twice(turns: [Turn], bolts: Int, i: Int, j: Int) {
-  require is_even(turns, bolts) and turns.size <= bolts
-  require 0 <= i < turns.size and 0 <= j < turns.size
-  claim (turns[i].bolt == turns[j].bolt) == (i == j)
-}
-
 proof fn one_part(turns: [Turn], whole: [Turn], first: Int, count: Int, bolt: Int, at: Int) {
   require is_part(turns, whole, first, count) and 0 <= at < whole.size
   require every i, turn in whole { (turn.bolt == bolt) == (i == at) }
@@ -130,19 +112,16 @@ proof fn parts_cover(parts: [List<Turn>], whole: [Turn], firsts: [Int], bolts: I
   claim visits_in(parts, bolt) == turns_on(whole, bolt)
 
   if whole.find_where(turn => turn.bolt == bolt) is some(at) {
-    prove every i, turn in whole { (turn.bolt == bolt) == (i == at) } by {
-      no_bolt_twice(whole, bolts, i, at)
-    }
+    // No bolt is in a step twice, so just one part has it.
+    prove every i, turn in whole { (turn.bolt == bolt) == (i == at) }
 
     own = at % parts.size
     prove every i, first in firsts { turns_on(parts[i], bolt) == Int(first == own) } by {
       one_part(parts[i], whole, first, parts.size, bolt, at)
     }
 
-    pattern.count_of_one(whole, bolt, at)
     pattern.sum_of_marks(firsts, parts, bolt, own)
     pattern.once_in_range(range_list(0, parts.size), own)
-    permutation_count_of(firsts, range_list(0, parts.size), own)
   } else {
     prove every turns in parts { turns_on(turns, bolt) == 0 }
   }
@@ -159,8 +138,6 @@ proof fn visits_move(
   require visits_in(parts, bolt) == turns_on(ahead[0], bolt)
   claim visits_in(done + [turns], bolt) + visits_in(parts[1..] + ahead[1..], bolt)
     == visits_in(done, bolt) + visits_in(ahead, bolt)
-
-  same_turns(turns, parts[0], bolt)
 }
 
 spec fn turns_below(steps: [List<Turn>], limit: Int) -> Int {

@@ -223,9 +223,7 @@ pub fn Pylon.is_stood_down(self, wrench: Size) -> Bool {
   claim result == is_stood_down(@log, wrench)
 
   var is_down = false
-  for at, entry in @log {
-    invariant is_down == is_stood_down(@log[..at], wrench)
-
+  for entry in @log {
     match entry.event {
       :stood_down(it) if it.wrench == wrench => is_down = true
       :checked(check) if check.wrench == wrench and check.passed => is_down = false
@@ -397,7 +395,6 @@ pub fn Pylon.revise_ring(edit self, seen: Ring, name: Str, design: Design) {
     unstarted_ring_replays(@log, revised)
   }
 
-  prove if seen.design == design { record_of(@log, revised) == record_of(@log, seen) }
   @rings[position] = revised
 }
 

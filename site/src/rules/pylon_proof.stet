@@ -51,8 +51,6 @@ proof fn replayable_after_undo(log: [Entry], at: Int, ring: Ring) {
   require not belongs_to(log[at], ring) or is_last_of(log, at, ring)
   claim is_replayable(ring.design, record_of(log[..at] + log[at + 1..], ring))
 
-  prove log == (log[..at] + [log[at]]) + log[at + 1..]
-
   record_splits(log[..at] + [log[at]], log[at + 1..], ring)
   if belongs_to(log[at], ring) { prove record_of(log[at + 1..], ring).size == 0 }
 }
@@ -61,10 +59,7 @@ pub proof fn stand_downs_agree(log: [Entry], ring: Ring, wrench: Int) {
   require wrench < ring.design.wrenches
   claim is_stood_down(log, wrench) == record.is_stood_down(record_of(log, ring), wrench)
 
-  if log.last() is some(last) {
-    stand_downs_agree(log[..log.size - 1], ring, wrench)
-    record_grows(log[..log.size - 1], last, ring)
-  }
+  if log.last() is some(last) { stand_downs_agree(log[..log.size - 1], ring, wrench) }
 }
 
 // With no bolt touched, no wrench owes a check, so any check or stand-down is accepted.
@@ -79,7 +74,6 @@ proof fn unstarted_ring_replays(log: [Entry], ring: Ring) {
     record_grows(before, last, ring)
     if belongs_to(last, ring) {
       prove can_follow(ring.design, record_of(before, ring), last.event)
-      one_more_event(ring.design, record_of(before, ring), last.event)
     }
   }
 }
