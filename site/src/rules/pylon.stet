@@ -237,6 +237,10 @@ pub fn Pylon.is_stood_down(self, wrench: Size) -> Bool {
 // Nothing but a good check can be entered for a wrench that's stood down. A job doesn't refuse
 // these itself, so that a ring can be added to any log that has been read.
 fn Pylon.is_barred(self, event: Event) -> Bool {
+  claim result == any wrench: Size {
+    is_stood_down(@log, wrench) and (is_check(event, wrench, false) or stands_down(event, wrench))
+  }
+
   match event {
     :checked(check) => not check.passed and @is_stood_down(check.wrench)
     :stood_down(it) => @is_stood_down(it.wrench)
