@@ -55,9 +55,9 @@ pub view Guide(ring: Ring, job: Job) {
     </section>
     <figure class="overview">
       <Plan
-        arcs={arcs(job, @step?.turns else [])}
+        arcs={arcs(job, @step?.turns else last_circuit(job).flat_map(turns => turns))}
         nuts={@shown}
-        traced={if job.is_settled() { job.order.ahead } else { job.order.done }}
+        traced={if job.is_settled() { last_circuit(job) } else { job.order.done }}
         now={@step?.turns else []}
         on.pick={@asking = :replace(value)}
       />
@@ -92,11 +92,17 @@ pub view Guide(ring: Ring, job: Job) {
   </div>
 }
 
+// The steps of the circuit that settled the ring, if one has.
+fn last_circuit(job: Job) -> List<List<Turn>> {
+  if not job.is_settled() { return [] }
+  job.record.filter_map(event => if event is :worked(work) and work.step.purpose == :round(job.round - 1) { some(work.step.turns) } else { none })
+}
+
 // The wrenches that this round was laid out for, unless their arcs would now mislead.
-fn arcs(job: Job, now: [Turn]) -> List<Size> {
+fn arcs(job: Job, turns: [Turn]) -> List<Size> {
   planned = job.order.planned.at_work
   is_as_planned = planned.all(wrench => job.team.at_work.has(wrench))
-    and now.all(turn => turn.wrench == planned[arc_of(turn.bolt, job.design.bolts, planned.size)])
+    and turns.all(turn => turn.wrench == planned[arc_of(turn.bolt, job.design.bolts, planned.size)])
   if is_as_planned { planned } else { [] }
 }
 

@@ -231,3 +231,13 @@ test "the drawings show who is really working" {
   tab.click("Replace it")
   expect tab.texts(css(".plan .arc")) == ["C"]
 }
+
+test "a finished ring is still drawn as it was worked, after its crew has changed" {
+  tab = open_ring(12, 4)
+  do_steps(tab, 9)
+  close(tab, ["A", "B", "C", "D"])
+  expect tab.texts(css(".plan .arc")) == ["A", "B", "C", "D"]
+  stand_down(tab, "B")
+  expect banner(tab)[1] == "Ring finished"
+  expect tab.count(css(".plan .trace polygon")) == 3 and tab.count(css(".plan .arc")) == 0
+}
