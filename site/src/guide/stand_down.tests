@@ -1,5 +1,8 @@
 import csv
+import json
 import test_tabs { BrowserTab, css, open_tab, wait }
+import ../rules/crew
+import ../rules/pylon as pylons
 import ../visitor { banner, check, do_steps, drawn_as, open_ring, stand_down }
 
 with test_tabs
@@ -240,4 +243,22 @@ test "a finished ring is still drawn as it was worked, after its crew has change
   stand_down(tab, "B")
   expect banner(tab)[1] == "Ring finished"
   expect tab.count(css(".plan .trace polygon")) == 3 and tab.count(css(".plan .arc")) == 0
+}
+
+test "one wrench of eight can finish the largest ring" {
+  set_time_limit(120s)
+  tab = open_ring(120, 8)
+  do_steps(tab, 1)
+  for wrench in 0..7 { lose(tab, words.letter(wrench)) }
+  do_steps(tab, 14)
+  expect shown(tab) == "Pass 1 · step 2 of 113: H 8"
+  var pylon = pylons.read(visitor.pylon_file(tab)) else panic("the page wrote it")
+  crew.work_on(edit pylon, 1, 112 + 120 + 119)
+  visitor.open_file(tab, json.encode(pylon))
+  work(tab, ["Final circuit 1 · step 120 of 120: H 114"])
+  close(tab, ["H"])
+  press(tab, ["Record", "Download CSV"])
+
+  // It has a heading, 16 checks, 7 stand-downs, the rework and three visits to each bolt.
+  expect csv.rows(tab.downloads()[1].body.utf8_lossy(), ',').size == 1 + 16 + 7 + 14 + 360
 }
