@@ -95,7 +95,13 @@ pub view Guide(ring: Ring, job: Job) {
 // The steps of the circuit that settled the ring, if one has.
 fn last_circuit(job: Job) -> List<List<Turn>> {
   if not job.is_settled() { return [] }
-  job.record.filter_map(event => if event is :worked(work) and work.step.purpose == :round(job.round - 1) { some(work.step.turns) } else { none })
+  job.record.filter_map(
+    event => if event is :worked(work) and work.step.purpose == :round(job.round - 1) {
+      some(work.step.turns)
+    } else {
+      none
+    }
+  )
 }
 
 // The wrenches that this round was laid out for, unless their arcs would now mislead.
