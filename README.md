@@ -47,7 +47,7 @@ the entry, and Undo treats it like a check.
 
 A stood-down wrench gets no step, stops no work and owes no check, and no bolts wait on it. A good
 check brings it back, and a failed one can't be entered meanwhile. A ring uses only its own letters,
-and gives no step when none of them is at work.
+unless a stand-in is chosen, and gives no step when it has no wrench at work.
 
 - **A pass or final circuit** takes the usual order for the wrenches at work, in letter order, until
   its first step is done. Then it keeps that order, whoever leaves or returns. A change of crew
@@ -60,6 +60,29 @@ and gives no step when none of them is at work.
 - **Rework** goes to the wrench that has the bolt in the design, or to the first letter at work if
   that one is stood down. Each wrench answers for the bolts that it really touched.
 - **The Order tab** has the usual order for the wrenches at work, or the design's if there are none.
+
+## Standing in
+
+In the guide's list, a stood-down wrench whose place is empty offers "Use C instead" for each
+**idle** wrench. That's one that's in another ring's design and not in this one's, and that isn't
+out, stood down or already standing in here. Nothing is borrowed unless someone chooses it.
+
+From then on, on that ring alone, C has B's place. It gets the steps and rework that B would get if
+it had come back, in B's position among the letters. The choice is in the ring's record and CSV.
+Like a replacement, it starts the ring, and Undo takes it back. The stand-in ends when B comes back,
+or when C is stood down, which leaves the place empty. It doesn't resume by itself.
+
+The ticket left these open:
+
+- **A stand-in is checked like any wrench.** The ring waits for its opening check, stops while it's
+  out, and asks for its closing check.
+- **It still answers for its bolts after B comes back,** and stays in the list while they wait on
+  it. If it fails then, they're reopened, but the ring's own wrenches go on. The ring is finished
+  only once it has passed a check or been stood down.
+- **Its checks and stand-downs are in the ring's record** from the time that it's first chosen
+  there, and Undo treats them like any others.
+- **It keeps its place** if the ring that it came from is removed or redesigned, and it can stand in
+  on several rings at once.
 
 ## The rules it keeps
 
