@@ -13,7 +13,7 @@ pub view Halt(job: Job, on.check: Size, on.stand_down: Size) {
       data-tone="good"
       place="Every bolt is at {force}"
       title="Ring finished"
-      detail="No nut moved in the last circuit, and every wrench passed a check after its last bolt."
+      detail="No nut moved in the last circuit, and each wrench that worked in it has passed a check since."
     >
       <Icon name={icons.badge_check} class="seal"/>
     </Banner>

@@ -77,6 +77,14 @@ test "a crew finishes a ring without a wrench that has failed" {
   expect tab.is_disabled("It failed") and tab.count(css(".stakes")) == 0
 }
 
+test "a finished ring doesn't say that a wrench that failed has passed a check" {
+  tab = without_b()
+  do_steps(tab, 11)
+  close(tab, ["A", "C", "D"])
+  expect banner(tab)[2]
+    == "No nut moved in the last circuit, and each wrench that worked in it has passed a check since."
+}
+
 test "a reload, or the pylon's file in another browser, shows the same at each point" {
   set_time_limit(120s)
   tab = open_ring(12, 4)

@@ -72,6 +72,8 @@ data Steel {
   left: List<List<Turn>> = [],
   // Whether the latest round is a circuit, with no nut moved and no rework since it began.
   is_quiet: Bool = false,
+  // The wrenches that worked in the latest round, and haven't passed a check since.
+  unproven: Set<Int> = Set(),
 }
 
 fn steel_of(model: Model, ring: Ring) -> Steel {
@@ -105,6 +107,7 @@ fn Steel.check(edit self, check: Check, design: Design) {
   if check.passed {
     _ = @failed_wrenches.swap_remove(check.wrench)
     _ = @stood_down.swap_remove(check.wrench)
+    _ = @unproven.swap_remove(check.wrench)
     for edit bolt in @bolts { _ = bolt.turned_by.swap_remove(check.wrench) }
     return
   }
@@ -162,8 +165,10 @@ fn Steel.work(edit self, step: Step) {
 
   :rework(item) = step.purpose else {
     expect @bolts.all(bolt => bolt.force == bolt.pass_force and not bolt.is_waiting())
+    if @left.is_empty() { @unproven = Set() }
     turns = @take_turns()
     expect step.turns == turns
+    for turn in turns { @unproven.add(turn.wrench) }
     force = step.force else panic("a pass has a force")
     for turn in step.turns {
       (@bolts[turn.bolt].force, @bolts[turn.bolt].pass_force) = (force, force)
@@ -241,6 +246,9 @@ fn expect_agreement(pylon: Pylon, model: Model) {
       steel.is_quiet and steel.left.is_empty() and not steel.bolts.any(bolt => bolt.is_waiting())
     expect job.is_settled() == is_settled
     expect job.is_finished() == (is_settled and steel.bolts.all(bolt => bolt.turned_by.is_empty()))
+
+    // This is what "Ring finished" says.
+    if job.is_finished() { expect steel.unproven.is_empty() }
     if not steel.at_work().is_empty() {
       expect job.step_count() - job.order.done.size == steps_to_end_of_round(steel)
     }
