@@ -9,15 +9,11 @@ import ./record {
 }
 import ./rework
 
-pub type Refusal =
-  | not_the_next_step
-  | not_in_this_step
-  | no_such_bolt
-  | no_such_wrench
-  | needs_check
+pub type Refusal = not_the_next_step | not_in_this_step | no_such_bolt | needs_check
 
 pub type Job {
   pub readonly design: Design,
+  // This has the checks and stand-downs of other rings' wrenches too, since one may be borrowed.
   pub readonly record: List<Event> = [],
   // The pass or circuit that's under way, and its steps.
   pub readonly round: Size = 0,
@@ -26,7 +22,7 @@ pub type Job {
   quiet_bolts: Size = 0,
   // These come before any more of the round.
   pub readonly reworks: List<Rework> = [],
-  // The wrenches that have failed a check, and haven't passed one or been stood down since.
+  // The wrenches at work here that have failed a check, and haven't passed one since.
   pub readonly failed_wrenches: List<Size> = [],
   pub readonly team: Team,
 }
@@ -57,7 +53,7 @@ pub type Job {
   // The wrenches that stop the work, and those that are at work, are the ones that the record says.
   claim every wrench: Size {
     @failed_wrenches.has(wrench)
-      == (has_failed_since_good_check(@record, wrench) and not is_stood_down(@record, wrench))
+      == (has_failed_since_good_check(@record, wrench) and @team.at_work.has(wrench))
   }
   claim every wrench: Size {
     @team.at_work.has(wrench) == (wrench < @design.wrenches and not is_stood_down(@record, wrench))
@@ -324,8 +320,8 @@ pub spec fn Job.accepts(self, event: Event) -> Bool {
       any turn in work.step.turns { turn.bolt == bolt }
     }
     :replaced(bolt) => bolt < @design.bolts
-    :checked(check) => check.wrench < @design.wrenches
-    :stood_down(it) => it.wrench < @design.wrenches and not @owes_check(it.wrench)
+    :checked(_) => true
+    :stood_down(it) => not @owes_check(it.wrench)
   }
 }
 
@@ -412,16 +408,14 @@ fn Job.add_replacement(edit self, bolt: Size) {
 }
 
 fn Job.add_check(edit self, check: Check) {
-  claim succeeds == (check.wrench < @design.wrenches)
   claim if check.passed { @reworks == old @reworks }
 
-  if check.wrench >= @design.wrenches { fail Refusal.no_such_wrench }
   @failed_wrenches.retain(wrench => wrench != check.wrench)
   is_at_work = @team.at_work.has(check.wrench)
   if not check.passed {
     if is_at_work { @failed_wrenches.push(check.wrench) }
     rework.reopen(edit @reworks, at_stake(@record, check.wrench))
-  } else if not is_at_work {
+  } else if check.wrench < @design.wrenches and not is_at_work {
     @team.set_at_work(check.wrench, true)
     @order.replan(@team)
   }
@@ -430,12 +424,14 @@ fn Job.add_check(edit self, check: Check) {
 }
 
 fn Job.add_stand_down(edit self, it: StandDown) {
-  claim succeeds == (it.wrench < @design.wrenches and not (old self).owes_check(it.wrench))
+  claim succeeds == not (old self).owes_check(it.wrench)
 
-  if it.wrench >= @design.wrenches { fail Refusal.no_such_wrench }
   if @owes_check(it.wrench) { fail Refusal.needs_check }
   @failed_wrenches.retain(wrench => wrench != it.wrench)
-  @team.set_at_work(it.wrench, false)
-  @order.replan(@team)
+  if @team.at_work.has(it.wrench) {
+    @team.set_at_work(it.wrench, false)
+    @order.replan(@team)
+  }
+
   @record.push(:stood_down(it))
 }

@@ -1,6 +1,6 @@
 // A pylon's rings, and one log of all that has been done to them. The crew carries the same
-// wrenches from ring to ring, so a check or a stand-down belongs to every ring that uses that
-// wrench.
+// wrenches from ring to ring, so every ring's job hears of each check and stand-down. One belongs
+// to a ring, for its Record tab and for Undo, only if the ring uses that wrench.
 import json { Json }
 import ./design { Design }
 import ./job { Job }
@@ -118,15 +118,20 @@ pub fn read(text: Str) -> Pylon? {
   pylon
 }
 
-// A ring's record has its own entries, and every check and stand-down of a wrench that it uses.
+// A ring has its own entries, and every check and stand-down of a wrench that it uses.
 pub spec fn belongs_to(entry: Entry, ring: Ring) -> Bool {
   entry.ring == ring.id
     or (entry.event is :checked(check) and check.wrench < ring.design.wrenches)
     or (entry.event is :stood_down(it) and it.wrench < ring.design.wrenches)
 }
 
+pub spec fn reaches(entry: Entry, ring: Ring) -> Bool {
+  entry.ring is none or entry.ring == ring.id
+}
+
+// What a ring's job is replayed from.
 pub spec fn record_of(log: [Entry], ring: Ring) -> [Event] {
-  log.filter(entry => belongs_to(entry, ring)).map(entry => entry.event)
+  log.filter(entry => reaches(entry, ring)).map(entry => entry.event)
 }
 
 pub spec fn is_last_of(log: [Entry], at: Int, ring: Ring) -> Bool {
@@ -147,6 +152,8 @@ pub fn Entry.concerns(self, ring: Ring) -> Bool {
   }
 }
 
+fn Entry.reaches(self, ring: Ring) -> Bool { @ring is none or @ring == ring.id }
+
 pub fn Pylon.entries_of(self, ring: Ring) -> List<Entry> {
   claim result == @log.filter(entry => belongs_to(entry, ring))
 
@@ -158,7 +165,7 @@ fn Pylon.replay(self, ring: Ring) -> Job {
   claim if is_sound(@rings, @log) and @rings.has(ring) { succeeds }
   claim if succeeds { job_after(ring.design, record_of(@log, ring)) == result }
 
-  job_from(ring.design, @entries_of(ring).map(entry => entry.event))
+  job_from(ring.design, @log.filter(entry => entry.reaches(ring)).map(entry => entry.event))
 }
 
 pub fn Pylon.job(self, ring: Ring) -> Job {
@@ -278,8 +285,8 @@ pub fn Pylon.is_set_to(self, force: Int, wrench: Size, ring: Int, since: Moment)
   false
 }
 
-// Logs an entry, unless it's barred, or a ring that it concerns would refuse it, or it's a step on
-// a ring that's waiting for opening checks.
+// Logs an entry, unless it's barred, or it concerns no ring, or a ring would refuse it, or it's a
+// step on a ring that's waiting for opening checks.
 pub fn Pylon.add(edit self, entry: Entry) {
   claim if succeeds { @log == old @log + [entry] } else { @log == old @log }
   claim @rings == old @rings
@@ -287,22 +294,22 @@ pub fn Pylon.add(edit self, entry: Entry) {
     == (not (old self).is_barred(entry.event)
       and @rings.any(ring => belongs_to(entry, ring))
       and every ring in @rings {
-        if belongs_to(entry, ring) {
+        if reaches(entry, ring) {
           can_follow(ring.design, record_of(old @log, ring), entry.event)
             and (entry.event is not :worked(_) or is_open(old @log, ring.design))
         }
       })
 
-  concerned = @rings.filter(ring => entry.concerns(ring))
-  if concerned.is_empty() { fail Refusal.no_such_ring }
+  if not @rings.any(ring => entry.concerns(ring)) { fail Refusal.no_such_ring }
+  reached = @rings.filter(ring => entry.reaches(ring))
   if @is_barred(entry.event) { fail Refusal.stood_down }
   if entry.event is :worked(_)
-      and concerned.any(ring => not @opening_checks(ring.design).is_empty()) {
+      and reached.any(ring => not @opening_checks(ring.design).is_empty()) {
     fail Refusal.opening_checks
   }
 
-  for at, ring in concerned {
-    invariant every asked in concerned[..at] {
+  for at, ring in reached {
+    invariant every asked in reached[..at] {
       can_follow(asked.design, record_of(@log, asked), entry.event)
     }
 

@@ -44,6 +44,24 @@ test "a wrench that a ring doesn't use doesn't hold it up" {
   expect job_of(pylon, 1).next_step() is not none and job_of(pylon, 2).next_step() is none
 }
 
+test "a wrench that a ring doesn't use stays out of its entries, and out of the way of its Undo" {
+  var pylon = two_rings()
+  work_on(edit pylon, 1, 1)
+  check(edit pylon, 2, false)
+  stand_down(edit pylon, 2)
+  expect pylon.entries_of(pylon.rings[0]) == [pylon.log[0], pylon.log[1], pylon.log[3]]
+  pylon.undo(1, copy pylon.log[3])
+  expect job_of(pylon, 1).order.done.is_empty()
+  expect check(edit pylon, 3, true) fails Refusal.no_such_ring
+}
+
+test "a file still opens with a check or a stand-down of a wrench that no ring could have" {
+  var pylon = two_rings()
+  if each(true, false) { check(edit pylon, 2, false) } else { stand_down(edit pylon, 2) }
+  opened = read(json.encode(pylon).replace(`"wrench":2`, `"wrench":99`)) else panic("it's refused")
+  expect opened.next_step(job_of(opened, 1)) == pylon.next_step(job_of(pylon, 1))
+}
+
 test "a check can't be undone once another ring has gone on from it" {
   var pylon = two_rings()
   work_on(edit pylon, 1, 1)

@@ -21,23 +21,24 @@ pub data Row {
 
 pub Row is fields.Fields
 
-// `entries` are the ones that the job was made from.
+// `entries` are the ring's part of the log that the job was made from.
 pub fn of(job: Job, entries: [Entry]) -> List<Row> {
-  all = events(job)
+  record = entries.map(entry => entry.event)
+  all = record + to_do(job)
   List.filled_by(all.size, i => Row {
     number: i + 1,
     at: entries.get(i)?.at,
     stage: stage(all[i], job.design),
-    wrenches: wrenches(all[i]).map(wrench => letter(job, i, wrench)).join(", "),
+    wrenches: wrenches(all[i]).map(wrench => letter(job, wrench, i < record.size)).join(", "),
     what: words.event(all[i], job.design),
-    outcome: outcome(job, i),
-    is_trouble: i >= entries.size or is_trouble(all[i]),
+    outcome: outcome(record, i, job.design),
+    is_trouble: i >= record.size or is_trouble(all[i]),
   })
 }
 
-// The record, and after it the rework steps that have been inserted and aren't done yet.
-fn events(job: Job) -> List<Event> {
-  job.record + forecast.rework(job).map(step => Event.worked(Work { step }))
+// The rework steps that have been inserted and aren't done yet.
+fn to_do(job: Job) -> List<Event> {
+  forecast.rework(job).map(step => Event.worked(Work { step }))
 }
 
 fn stage(event: Event, design: Design) -> Text {
@@ -63,12 +64,8 @@ fn wrenches(event: Event) -> List<Int> {
 }
 
 // With no wrench at work, nobody can say yet whose the waiting rework will be.
-fn letter(job: Job, position: Size, wrench: Int) -> Text {
-  if position >= job.record.size and job.team.at_work.is_empty() {
-    ""
-  } else {
-    words.letter(wrench)
-  }
+fn letter(job: Job, wrench: Int, is_done: Bool) -> Text {
+  if not is_done and job.team.at_work.is_empty() { "" } else { words.letter(wrench) }
 }
 
 fn is_trouble(event: Event) -> Bool {
@@ -76,16 +73,16 @@ fn is_trouble(event: Event) -> Bool {
 }
 
 // `bolt` narrows the outcome of a step to one of its bolts.
-fn outcome(job: Job, position: Size, bolt: Size? = none) -> Text {
-  match job.record.get(position) else return "To do" {
-    :worked(work) if work.step.purpose is :round(round) and job.design.is_circuit(round) => {
+fn outcome(record: [Event], position: Size, design: Design, bolt: Size? = none) -> Text {
+  match record.get(position) else return "To do" {
+    :worked(work) if work.step.purpose is :round(round) and design.is_circuit(round) => {
       moved = work.moved.filter(it => bolt is none or bolt == it)
       if moved.is_empty() { "No nut moved" } else { "Moved: {words.bolts(moved)}" }
     }
     :worked(_) => "Done"
     :replaced(_) => "Rework inserted"
     :checked(check) => {
-      bolts = at_stake(job.record[..position], check.wrench).sorted()
+      bolts = at_stake(record[..position], check.wrench).sorted()
       effect = match (check.passed, bolts.is_empty()) {
         (true, _) => "Good"
         (false, true) => "Reopened no bolt of this ring"
@@ -115,7 +112,8 @@ pub fn spreadsheet(job: Job, entries: [Entry]) -> Text {
     "What",
     "Outcome",
   ])
-  all = events(job)
+  record = entries.map(entry => entry.event)
+  all = record + to_do(job)
   for i, row in of(job, entries) {
     start = ["{row.number}", row.at.map(at => "{at}") else "", row.stage]
     match all[i] {
@@ -123,11 +121,11 @@ pub fn spreadsheet(job: Job, entries: [Entry]) -> Text {
         force = work.step.force.map(amount => "{amount}") else ""
         sheet.write_row(
           start + [
-            letter(job, i, turn.wrench),
+            letter(job, turn.wrench, i < record.size),
             "{turn.bolt + 1}",
             force,
             row.what,
-            outcome(job, i, bolt: turn.bolt),
+            outcome(record, i, job.design, bolt: turn.bolt),
           ]
         )
       }

@@ -19,7 +19,7 @@ test "the rework that a record lists as to do is just what the guide goes on to 
     }
   }
 
-  listed = events(job)[job.record.size..]
+  listed = to_do(job)
   for wrench in 0..wrenches { crew.check(edit job, wrench, true) }
   before = job.record.size
   while not job.reworks.is_empty() { crew.work(edit job, 1) }
