@@ -89,6 +89,7 @@ pub fn event(it: Event, design: Design) -> Text {
       "Wrench {letter(check.wrench)} {if check.passed { "passed" } else { "failed" }} its check"
     }
     :stood_down(leaving) => "Wrench {letter(leaving.wrench)} was stood down"
+    :stood_in(chosen) => "Wrench {letter(chosen.wrench)} stands in for {letter(chosen.place)}"
   }
 }
 

@@ -26,7 +26,7 @@ pub view Halt(job: Job, on.check: Size, on.stand_down: Size) {
     >
       <CheckButton wrench={wrench} on.click={on.check(wrench)}/>
     </Banner>
-  } else if job.failed_wrenches.first() is some(wrench) {
+  } else if job.held_up_by().first() is some(wrench) {
     <Banner
       data-tone="bad"
       place="Wrench {words.letter(wrench)} failed its check"

@@ -87,6 +87,7 @@ fn steel_of(model: Model, ring: Ring) -> Steel {
       :checked(check) => steel.check(check, ring.design)
       :stood_down(it) => steel.stand_down(it.wrench)
       _ if entry.ring != ring.id => {}
+      :stood_in(_) => panic("no act chooses a stand-in")
       :replaced(number) => {
         edit bolt = steel.bolts[number]
         (bolt.force, bolt.for_replacement, bolt.for_check) = (0, ring.design.after_replacement, [])
@@ -239,7 +240,7 @@ fn expect_agreement(pylon: Pylon, model: Model) {
     unknown = model.unknown_wrenches(ring)
     expect pylon.opening_checks(ring.design) == unknown
     expect pylon.next_step(job) == if unknown.is_empty() { job.next_step() } else { none }
-    expect job.failed_wrenches.map(wrench => Int(wrench)).sorted()
+    expect job.held_up_by().map(wrench => Int(wrench)).sorted()
       == steel.failed_wrenches.keys().sorted()
     expect job.team.at_work.map(wrench => Int(wrench)) == steel.at_work()
     is_settled =

@@ -1,15 +1,21 @@
 // The work on one ring: what has been done, and what the crew has to do next.
 import ./design { Cause, Design, Force, has_tightening, share_of }
 import ./order { Order, Team, bolts_in, visits_in }
-import ./pattern { Turn, arc_of }
+import ./pattern { Turn, arc_of, max_wrenches }
 import ./record {
-  Check, Event, Rework, StandDown, Step, Work, at_stake, force_due, force_held,
-  has_failed_since_good_check, has_moved_in, is_stood_down, is_touched_since_good_check,
-  is_uncovered, quiet_run, steps_owed, visits,
+  Check, Event, Rework, StandDown, StandIn, Step, Work, at_stake, force_due, force_held,
+  has_failed_since_good_check, has_moved_in, has_stood_in, holder, is_stood_down,
+  is_touched_since_good_check, is_uncovered, quiet_run, steps_owed, visits,
 }
 import ./rework
 
-pub type Refusal = not_the_next_step | not_in_this_step | no_such_bolt | needs_check
+pub type Refusal =
+  | not_the_next_step
+  | not_in_this_step
+  | no_such_bolt
+  | needs_check
+  | no_empty_place
+  | not_idle
 
 pub type Job {
   pub readonly design: Design,
@@ -22,8 +28,12 @@ pub type Job {
   quiet_bolts: Size = 0,
   // These come before any more of the round.
   pub readonly reworks: List<Rework> = [],
-  // The wrenches at work here that have failed a check, and haven't passed one since.
+  // The wrenches that have failed a check, and haven't passed one or been stood down since.
   pub readonly failed_wrenches: List<Size> = [],
+  pub readonly stood_down: List<Size> = [],
+  // Who has each place: its own wrench, a stand-in, or nobody.
+  pub readonly holders: List<Size?>,
+  // The places that somebody has.
   pub readonly team: Team,
 }
   claim @order.bolts == @design.bolts and @order.planned.wrenches == @design.wrenches
@@ -50,19 +60,35 @@ pub type Job {
       round <= @round and work.step.force == @design.force_in(round)
     }
   }
-  // The wrenches that stop the work, and those that are at work, are the ones that the record says.
+  // The wrenches that are out, stood down or at work are the ones that the record says.
   claim every wrench: Size {
     @failed_wrenches.has(wrench)
-      == (has_failed_since_good_check(@record, wrench) and @team.at_work.has(wrench))
+      == (has_failed_since_good_check(@record, wrench) and not is_stood_down(@record, wrench))
   }
-  claim every wrench: Size {
-    @team.at_work.has(wrench) == (wrench < @design.wrenches and not is_stood_down(@record, wrench))
+  claim every wrench: Size { @stood_down.has(wrench) == is_stood_down(@record, wrench) }
+  claim @holders.size == @design.wrenches
+  claim every place, held in @holders { held == holder(@record, place) }
+  claim every place: Size {
+    @team.at_work.has(place) == (place < @design.wrenches and @holders[place] is not none)
+  }
+  // A wrench has its own place unless it's stood down. Only one that was chosen has another's.
+  claim every place, held in @holders { (held == place) == not @stood_down.has(place) }
+  claim every place, held in @holders {
+    if held is some(wrench) and wrench != place {
+      @design.wrenches <= wrench < max_wrenches
+        and has_stood_in(@record, wrench)
+        and not @stood_down.has(wrench)
+    }
+  }
+  // No wrench is in two places.
+  claim every place, held in @holders {
+    every other in 0..place { held is none or held != @holders[other] }
   }
   // A bolt that's left on the word of a wrench that's out or stood down is waiting to be redone.
   claim every wrench: Size {
     every bolt: Size {
       if is_uncovered(@record, wrench, bolt)
-          and (@failed_wrenches.has(wrench) or not @team.at_work.has(wrench)) {
+          and (@failed_wrenches.has(wrench) or @stood_down.has(wrench)) {
         @reworks.has(rework.reopened(bolt))
       }
     }
@@ -99,10 +125,16 @@ pub type Job {
   claim every item in @reworks {
     item.bolt < @design.bolts and item.done < @design.steps_after(item.cause).size
   }
-  // Each step that was recorded had this ring's bolts and wrenches, evenly spaced.
+  // Each step that was recorded had this ring's bolts, evenly spaced.
+  claim every event in @record {
+    if event is :worked(work) { pattern.is_spaced(work.step.turns, @design.bolts) }
+  }
+  // No other ring's wrench has touched a bolt here without being chosen.
   claim every event in @record {
     if event is :worked(work) {
-      pattern.is_balanced(work.step.turns, @design.bolts, @design.wrenches)
+      every turn in work.step.turns {
+        turn.wrench < @design.wrenches or has_stood_in(@record, turn.wrench)
+      }
     }
   }
   // The record only grows, and its design never changes.
@@ -112,7 +144,46 @@ pub fn Job.new(take design: Design) -> Job {
   claim result.design == design and result.record.is_empty()
 
   team = Team(design.wrenches)
-  Job { order: Order(design.bolts, team), team, design }
+  holders = List.filled_by(design.wrenches, place => some(Size(place)))
+  Job { order: Order(design.bolts, team), holders, team, design }
+}
+
+// The wrench that has the place, or its own if it's empty.
+pub fn Job.wrench_in(self, place: Size) -> Size {
+  require place < @design.wrenches
+  claim result == (holder(@record, place) else place)
+
+  @holders[place] else place
+}
+
+// The wrenches that have a place, in the order of their places.
+pub fn Job.at_work(self) -> List<Size> {
+  claim every wrench: Size { result.has(wrench) == @holders.has(wrench) }
+
+  @holders.filter_map(held => held)
+}
+
+// The wrenches that are out and have a place here.
+pub fn Job.held_up_by(self) -> List<Size> {
+  claim every wrench: Size {
+    result.has(wrench) == (@holders.has(wrench) and has_failed_since_good_check(@record, wrench))
+  }
+
+  @failed_wrenches.filter(wrench => @holders.has(wrench))
+}
+
+// Whether the wrench could fill an empty place, if another ring has it to lend.
+pub fn Job.can_borrow(self, wrench: Size) -> Bool {
+  claim result
+    == (@design.wrenches <= wrench < max_wrenches
+      and not has_failed_since_good_check(@record, wrench)
+      and not is_stood_down(@record, wrench)
+      and every place in 0..@design.wrenches { holder(@record, place) != wrench })
+
+  @design.wrenches <= wrench < max_wrenches
+    and not @failed_wrenches.has(wrench)
+    and not @stood_down.has(wrench)
+    and not @holders.has(wrench)
 }
 
 // Whether the tightening is over.
@@ -146,9 +217,10 @@ pub fn Job.is_settled(self) -> Bool {
 
 // Whether the ring can be signed off.
 pub fn Job.is_finished(self) -> Bool {
-  // No bolt is left on the word of a wrench at work that hasn't passed a check since.
+  // No bolt is left on the word of a wrench that hasn't passed a check since, even if it was a
+  // stand-in and has left.
   claim result
-    == (@is_settled() and every wrench in 0..@design.wrenches {
+    == (@is_settled() and every wrench: Size {
       is_stood_down(@record, wrench)
         or every bolt: Size { not is_touched_since_good_check(@record, wrench, bolt) }
     })
@@ -165,16 +237,14 @@ pub fn Job.is_finished(self) -> Bool {
 }
 
 pub fn Job.unchecked_wrenches(self) -> List<Size> {
-  claim every wrench in 0..@design.wrenches {
+  claim every wrench: Size {
     result.has(wrench)
       == (not is_stood_down(@record, wrench)
         and any bolt: Size { is_touched_since_good_check(@record, wrench, bolt) })
   }
 
-  claim every wrench in result { wrench < @design.wrenches }
-
   var unchecked = List<Size>()
-  for wrench in 0..@design.wrenches {
+  for wrench in 0..max_wrenches {
     if @waiting_on(wrench).first() is some(bolt) {
       prove is_touched_since_good_check(@record, wrench, bolt)
       unchecked.push(wrench)
@@ -188,18 +258,17 @@ pub fn Job.unchecked_wrenches(self) -> List<Size> {
 pub fn Job.waiting_on(self, wrench: Size) -> List<Size> {
   claim every bolt: Size {
     result.has(bolt)
-      == (@team.at_work.has(wrench) and is_touched_since_good_check(@record, wrench, bolt))
+      == (not is_stood_down(@record, wrench) and is_touched_since_good_check(@record, wrench, bolt))
   }
 
-  if @team.at_work.has(wrench) { at_stake(@record, wrench) } else { [] }
+  if @stood_down.has(wrench) { [] } else { at_stake(@record, wrench) }
 }
 
 // Whether the wrench has to be checked before it can be stood down. One that's out has already had
 // its bolts reopened.
 pub fn Job.owes_check(self, wrench: Size) -> Bool {
   claim result
-    == (wrench < @design.wrenches
-      and not is_stood_down(@record, wrench)
+    == (not is_stood_down(@record, wrench)
       and not has_failed_since_good_check(@record, wrench)
       and any bolt: Size { is_touched_since_good_check(@record, wrench, bolt) })
 
@@ -212,7 +281,7 @@ pub fn Job.step_count(self) -> Int { @order.step_count(@team) }
 // The whole crew waits while a wrench is out, until it passes a check or is stood down.
 pub fn Job.next_step(self) -> Step? {
   claim (result is none)
-    == (@is_settled() or not @failed_wrenches.is_empty() or @team.at_work.is_empty())
+    == (@is_settled() or not @held_up_by().is_empty() or @team.at_work.is_empty())
   claim if result is some(step) {
     // A wrench that has failed is never put on a bolt.
     every turn in step.turns { not has_failed_since_good_check(@record, turn.wrench) }
@@ -252,13 +321,23 @@ pub fn Job.next_step(self) -> Step? {
   claim if result is some(step) and @reworks.first() is some(item) { step == @rework_step(item) }
 
   // Wrenches that work together are evenly spaced.
+  claim if result is some(step) { pattern.is_spaced(step.turns, @design.bolts) }
+
+  // Each turn goes to the wrench that has its place.
   claim if result is some(step) {
-    pattern.is_balanced(step.turns, @design.bolts, @design.wrenches)
+    every turn in step.turns { @holders.has(turn.wrench) }
   }
 
-  if @is_settled() or not @failed_wrenches.is_empty() or @team.at_work.is_empty() { return none }
+  claim if result is some(step) and step.purpose is :round(_) {
+    step.turns.size == @order.next(@team).size and every i, planned in @order.next(@team) {
+      step.turns[i].bolt == planned.bolt and step.turns[i].wrench == holder(@record, planned.wrench)
+    }
+  }
+
+  if @is_settled() or not @held_up_by().is_empty() or @team.at_work.is_empty() { return none }
   if @reworks.first() is some(item) { return @rework_step(item) }
-  Step { purpose: :round(@round), force: @design.force_in(@round), turns: @order.next(@team) }
+  turns = @order.next(@team).map(turn => Turn { ..turn, wrench: @wrench_in(turn.wrench) })
+  Step { purpose: :round(@round), force: @design.force_in(@round), turns }
 }
 
 // A bolt that no pass has reached stays hand tight, so that it isn't tightened out of turn. A
@@ -291,7 +370,7 @@ fn Job.rework_step(self, item: Rework) -> Step {
   is_unfit = bolt != item.bolt and @reworks.has(Rework { bolt, cause: :replaced_bolt })
   reached = if planned.action == :by_hand or is_unfit { none } else { @force_reached(bolt) }
   own = arc_of(bolt, @design.bolts, @design.wrenches)
-  wrench = if @team.at_work.has(own) { own } else { @team.at_work[0] }
+  wrench = @wrench_in(if @team.at_work.has(own) { own } else { @team.at_work[0] })
   Step {
     purpose: :rework(item),
     force: reached.map(force => share_of(force, planned.percent)),
@@ -313,7 +392,7 @@ pub fn Job.force_reached(self, bolt: Int) -> Force? {
 }
 
 // The next step can be recorded, and so can a replacement or a check at any time. A wrench can be
-// stood down unless it owes a check.
+// stood down unless it owes a check, and can stand in only where a place is empty.
 pub spec fn Job.accepts(self, event: Event) -> Bool {
   match event {
     :worked(work) => @next_step() == work.step and every bolt in work.moved {
@@ -322,6 +401,8 @@ pub spec fn Job.accepts(self, event: Event) -> Bool {
     :replaced(bolt) => bolt < @design.bolts
     :checked(_) => true
     :stood_down(it) => not @owes_check(it.wrench)
+    :stood_in(it) =>
+      it.place < @design.wrenches and holder(@record, it.place) is none and @can_borrow(it.wrench)
   }
 }
 
@@ -344,9 +425,9 @@ pub fn Job.add(edit self, event: Event) {
     }
   }
 
-  // A change of crew leaves the order of a round that has begun, and a stand-down drops no rework.
+  // A change of crew leaves the order of a round that has begun, and drops no rework.
   claim if event is not :worked(_) and not (old @order).done.is_empty() { @order == old @order }
-  claim if event is :stood_down(_) { @reworks == old @reworks }
+  claim if event is :stood_down(_) | :stood_in(_) { @reworks == old @reworks }
 
   // A new bolt starts its own rework, and leaves every other bolt's as it was.
   claim if succeeds and event is :replaced(bolt) {
@@ -364,6 +445,7 @@ pub fn Job.add(edit self, event: Event) {
     :replaced(bolt) => @add_replacement(bolt)
     :checked(check) => @add_check(check)
     :stood_down(it) => @add_stand_down(it)
+    :stood_in(it) => @add_stand_in(it)
   }
 }
 
@@ -411,13 +493,16 @@ fn Job.add_check(edit self, check: Check) {
   claim if check.passed { @reworks == old @reworks }
 
   @failed_wrenches.retain(wrench => wrench != check.wrench)
-  is_at_work = @team.at_work.has(check.wrench)
-  if not check.passed {
-    if is_at_work { @failed_wrenches.push(check.wrench) }
+  if check.passed {
+    @stood_down.retain(wrench => wrench != check.wrench)
+    if check.wrench < @design.wrenches and @holders[check.wrench] != check.wrench {
+      @holders[check.wrench] = check.wrench
+      @team.set_at_work(check.wrench, true)
+      @order.replan(@team)
+    }
+  } else {
+    if not @stood_down.has(check.wrench) { @failed_wrenches.push(check.wrench) }
     rework.reopen(edit @reworks, at_stake(@record, check.wrench))
-  } else if check.wrench < @design.wrenches and not is_at_work {
-    @team.set_at_work(check.wrench, true)
-    @order.replan(@team)
   }
 
   @record.push(:checked(check))
@@ -428,10 +513,23 @@ fn Job.add_stand_down(edit self, it: StandDown) {
 
   if @owes_check(it.wrench) { fail Refusal.needs_check }
   @failed_wrenches.retain(wrench => wrench != it.wrench)
-  if @team.at_work.has(it.wrench) {
-    @team.set_at_work(it.wrench, false)
+  @stood_down.push(it.wrench)
+  if @holders.find(it.wrench) is some(place) {
+    @holders[place] = none
+    @team.set_at_work(place, false)
     @order.replan(@team)
   }
 
   @record.push(:stood_down(it))
+}
+
+fn Job.add_stand_in(edit self, it: StandIn) {
+  claim succeeds == (old self).accepts(:stood_in(it))
+
+  if it.place >= @design.wrenches or @holders[it.place] is not none { fail Refusal.no_empty_place }
+  if not @can_borrow(it.wrench) { fail Refusal.not_idle }
+  @holders[it.place] = it.wrench
+  @team.set_at_work(it.place, true)
+  @order.replan(@team)
+  @record.push(:stood_in(it))
 }

@@ -1,4 +1,5 @@
-// The order of one pass or circuit, and how a crew that changes on the way gets through it.
+// The order of one pass or circuit, and how a crew that changes on the way gets through it. It
+// knows only the ring's own letters, so here a stand-in goes by the letter of the place it fills.
 import ./pattern {
   BoltCount, Pattern, Turn, WrenchCount, crisscross, is_balanced, is_even, is_fair_gap, turns_on,
 }

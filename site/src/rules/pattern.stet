@@ -43,6 +43,19 @@ pub spec fn is_balanced(turns: [Turn], bolts: Int, wrenches: Int) -> Bool {
     and is_fair_gap(turns[0].bolt + bolts - turns[turns.size - 1].bolt, turns.size, bolts)
 }
 
+// The same spacing, by different wrenches whose letters may come in any order.
+pub spec fn is_spaced(turns: [Turn], bolts: Int) -> Bool {
+  turns.size > 0
+    and every turn in turns { 0 <= turn.bolt < bolts and 0 <= turn.wrench < max_wrenches }
+    and every i, turn in turns {
+      every j in 0..i { turns[j].wrench != turn.wrench }
+    }
+    and every i in 1..turns.size {
+      is_fair_gap(turns[i].bolt - turns[i - 1].bolt, turns.size, bolts)
+    }
+    and is_fair_gap(turns[0].bolt + bolts - turns[turns.size - 1].bolt, turns.size, bolts)
+}
+
 pub spec fn is_fair_gap(gap: Int, crew: Int, bolts: Int) -> Bool {
   bolts - crew < gap * crew < bolts + crew
 }

@@ -210,7 +210,7 @@ pub fn Pylon.opening_checks(self, design: Design) -> List<Size> {
       :checked(check) => check.wrench == wrench and check.passed
       :worked(work) =>
         work.step.force is not none and work.step.turns.any(turn => turn.wrench == wrench)
-      :replaced(_) | :stood_down(_) => false
+      :replaced(_) | :stood_down(_) | :stood_in(_) => false
     })
 
     if not is_known and not @is_stood_down(wrench) { wrenches.push(wrench) }

@@ -233,7 +233,7 @@ fn follow(edit bolts: List<Bolt>, event: Event) {
       if bolt.turned_by.has(check.wrench) and not check.passed { bolt.is_suspect = true }
       if check.passed { _ = bolt.turned_by.swap_remove(check.wrench) }
     }
-    :stood_down(_) => panic("history.tests has the histories with stand-downs")
+    :stood_down(_) | :stood_in(_) => panic("history.tests has the histories with stand-downs")
   }
 }
 

@@ -19,7 +19,16 @@ pub data Check { wrench: Size, passed: Bool, note: Text = "" }
 
 pub data StandDown { wrench: Size, note: Text = "" }
 
-pub type Event = worked(Work) | replaced(bolt: Size) | checked(Check) | stood_down(StandDown)
+// A ring has a place for each wrench of its design, and the place has that wrench's number.
+pub data StandIn { wrench: Size, place: Size }
+
+pub type Event =
+  | worked(Work)
+  | replaced(bolt: Size)
+  | checked(Check)
+  | stood_down(StandDown)
+  | stood_in(StandIn)
+
 pub Event is Json
 
 // The bolts that would be reopened if this wrench failed now, in the order it first touched them.
@@ -74,6 +83,21 @@ pub spec fn stands_down(event: Event, wrench: Int) -> Bool {
   event is :stood_down(it) and it.wrench == wrench
 }
 
+// Who has one of the ring's places. It's empty once that wrench is stood down, until a stand-in is
+// chosen or its own wrench comes back.
+pub spec fn holder(record: [Event], place: Int) -> Int? {
+  last = record.last() else return place
+  before = holder(record[..record.size - 1], place)
+  if is_check(last, place, true) { return place }
+  if last is :stood_in(it) and it.place == place { return it.wrench }
+  if before is some(wrench) and stands_down(last, wrench) { return none }
+  before
+}
+
+pub spec fn has_stood_in(record: [Event], wrench: Int) -> Bool {
+  any event in record { event is :stood_in(it) and it.wrench == wrench }
+}
+
 pub spec fn passes_after(record: [Event], at: Int, wrench: Int) -> Bool {
   any later, event in record { later > at and is_check(event, wrench, true) }
 }
@@ -110,7 +134,7 @@ pub spec fn reopens(before: [Event], event: Event, bolt: Int, cause: Cause) -> B
     :checked(check) => cause == :faulty_wrench
       and not check.passed
       and is_touched_since_good_check(before, check.wrench, bolt)
-    :worked(_) | :stood_down(_) => false
+    :worked(_) | :stood_down(_) | :stood_in(_) => false
   }
 }
 
@@ -137,7 +161,7 @@ pub spec fn covers(event: Event, wrench: Int, bolt: Int) -> Bool {
       and item.bolt == bolt
       and item.cause == :faulty_wrench
       and item.done == 0
-    :stood_down(_) => false
+    :stood_down(_) | :stood_in(_) => false
   }
 }
 

@@ -51,6 +51,7 @@ fn stage(event: Event, design: Design) -> Text {
     :replaced(_) => "Replacement"
     :checked(_) => "Wrench check"
     :stood_down(_) => "Stand-down"
+    :stood_in(_) => "Stand-in"
   }
 }
 
@@ -60,6 +61,7 @@ fn wrenches(event: Event) -> List<Int> {
     :replaced(_) => []
     :checked(check) => [check.wrench]
     :stood_down(it) => [it.wrench]
+    :stood_in(it) => [it.wrench]
   }
 }
 
@@ -92,6 +94,7 @@ fn outcome(record: [Event], position: Size, design: Design, bolt: Size? = none) 
       with_note(effect, check.note)
     }
     :stood_down(it) => with_note("No steps until it passes a check", it.note)
+    :stood_in(it) => "Gets {words.letter(it.place)}'s steps on this ring"
   }
 }
 
@@ -130,7 +133,7 @@ pub fn spreadsheet(job: Job, entries: [Entry]) -> Text {
         )
       }
       :replaced(bolt) => sheet.write_row(start + ["", "{bolt + 1}", "", row.what, row.outcome])
-      :checked(_) | :stood_down(_) =>
+      :checked(_) | :stood_down(_) | :stood_in(_) =>
         sheet.write_row(start + [row.wrenches, "", "", row.what, row.outcome])
     }
   }
