@@ -45,7 +45,7 @@ pub view Halt(job: Job, on.check: Size, on.stand_down: Size) {
       <CheckButton wrench={0} on.click={on.check(0)}/>
     </Banner>
   } else {
-    unchecked = saved.pylon.opening_checks(job.design)
+    unchecked = saved.pylon.opening_checks(job)
     wrench = unchecked.first() else return
     <Banner
       place="W{words.wrenches(unchecked.map(it => Int(it)))[1..]}"

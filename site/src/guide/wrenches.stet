@@ -7,7 +7,7 @@ import ../saved
 import ../words
 
 pub view Wrenches(job: Job, on.check: Size, on.stand_down: Size) {
-  live unopened = saved.pylon.opening_checks(job.design)
+  live unopened = saved.pylon.opening_checks(job)
 
   <ul class="wrenches" aria-label="Wrenches">
     for wrench in 0..job.design.wrenches {

@@ -6,7 +6,7 @@ import ./design { Action, Cause, Design, Percent, ReworkStep }
 import ./job { Job }
 import ./pattern { Pattern, Turn, WrenchCount }
 import ./pylon as pylons { Entry, Pylon, Refusal, Ring }
-import ./record { Check, Event, StandDown, Step, Work }
+import ./record { Check, Event, StandDown, StandIn, Step, Work }
 
 type Planned = (Action, Percent)
 type Steps = List<Planned> where it.size <= 3
@@ -28,6 +28,7 @@ type Act =
   | check(wrench: u8, passed: Bool)
   | swap_wrench(wrench: u8)
   | stand_down(wrench: u8, passes: Bool)
+  | stand_in(ring: u8, place: u8, wrench: u8, steps: u8)
   | undo(ring: u8, times: u8)
   | add_ring(Sketch)
   | revise_ring(ring: u8, Sketch)
@@ -68,6 +69,8 @@ data Steel {
   wrenches: Int,
   failed_wrenches: Set<Int> = Set(),
   stood_down: Set<Int> = Set(),
+  // Each place that has a stand-in, with its wrench.
+  stand_ins: Map<Int, Int> = Map(),
   // The rest of a pass or circuit that has begun.
   left: List<List<Turn>> = [],
   // Whether the latest round is a circuit, with no nut moved and no rework since it began.
@@ -87,7 +90,7 @@ fn steel_of(model: Model, ring: Ring) -> Steel {
       :checked(check) => steel.check(check, ring.design)
       :stood_down(it) => steel.stand_down(it.wrench)
       _ if entry.ring != ring.id => {}
-      :stood_in(_) => panic("no act chooses a stand-in")
+      :stood_in(it) => steel.stand_ins[it.place] = it.wrench
       :replaced(number) => {
         edit bolt = steel.bolts[number]
         (bolt.force, bolt.for_replacement, bolt.for_check) = (0, ring.design.after_replacement, [])
@@ -108,12 +111,13 @@ fn Steel.check(edit self, check: Check, design: Design) {
   if check.passed {
     _ = @failed_wrenches.swap_remove(check.wrench)
     _ = @stood_down.swap_remove(check.wrench)
+    _ = @stand_ins.swap_remove(check.wrench)
     _ = @unproven.swap_remove(check.wrench)
     for edit bolt in @bolts { _ = bolt.turned_by.swap_remove(check.wrench) }
     return
   }
 
-  if check.wrench < design.wrenches { @failed_wrenches.add(check.wrench) }
+  @failed_wrenches.add(check.wrench)
   for edit bolt in @bolts {
     if bolt.turned_by.has(check.wrench) {
       (bolt.force, bolt.for_check) = (0, design.after_failed_check)
@@ -123,17 +127,27 @@ fn Steel.check(edit self, check: Check, design: Design) {
 
 fn Steel.stand_down(edit self, wrench: Int) {
   @stood_down.add(wrench)
+  @stand_ins.retain((_, stand_in) => stand_in != wrench)
   _ = @failed_wrenches.swap_remove(wrench)
   for edit bolt in @bolts { _ = bolt.turned_by.swap_remove(wrench) }
 }
 
-fn Steel.at_work(self) -> List<Int> {
-  List.filled_by(@wrenches, wrench => Int(wrench)).filter(wrench => not @stood_down.has(wrench))
+fn Steel.is_empty(self, place: Int) -> Bool { @stood_down.has(place) and not @stand_ins.has(place) }
+
+// The ring's own letters that would be at work if each that has a stand-in had come back.
+fn Steel.letters(self) -> List<Int> {
+  List.filled_by(@wrenches, place => Int(place)).filter(place => not @is_empty(place))
 }
+
+fn Steel.worker(self, letter: Int) -> Int { @stand_ins.get(letter) else letter }
+
+fn Steel.at_work(self) -> List<Int> { @letters().map(letter => @worker(letter)) }
+
+fn Steel.out_here(self) -> List<Int> { @at_work().filter(wrench => @failed_wrenches.has(wrench)) }
 
 // Takes the next step of a pass or circuit off what's left of it.
 fn Steel.take_turns(edit self) -> List<Turn> {
-  letters = @at_work()
+  letters = @letters()
   if @left.is_empty() {
     @left = Pattern(@bolts.size, letters.size).steps.map(turns => {
       turns.map(turn => Turn { ..turn, wrench: letters[turn.wrench] })
@@ -151,15 +165,15 @@ fn Steel.take_turns(edit self) -> List<Turn> {
 
   var turns = parts.remove(0)
   @left = parts + @left
-  if turns.any(turn => @stood_down.has(turn.wrench)) {
+  if turns.any(turn => @is_empty(turn.wrench)) {
     for i in 0..turns.size { turns[i].wrench = letters[i] }
   }
 
-  turns
+  turns.map(turn => Turn { ..turn, wrench: @worker(turn.wrench) })
 }
 
 fn Steel.work(edit self, step: Step) {
-  expect @failed_wrenches.is_empty()
+  expect @out_here().is_empty()
   if step.force is not none {
     for turn in step.turns { @bolts[turn.bolt].turned_by.add(turn.wrench) }
   }
@@ -195,7 +209,7 @@ fn Steel.work(edit self, step: Step) {
   expect crew.bolts_of(step) == [target] and (step.force else 0) == force
   usual = Pattern(@bolts.size, @wrenches).steps
     .flat_map(turns => turns.filter(turn => turn.bolt == target))[0].wrench
-  expect step.turns[0].wrench == if @stood_down.has(usual) { @at_work()[0] } else { usual }
+  expect step.turns[0].wrench == if @is_empty(usual) { @at_work()[0] } else { @worker(usual) }
   if planned.action == :tighten { @bolts[target].force = force }
 }
 
@@ -215,6 +229,34 @@ fn Model.unknown_wrenches(self, ring: Ring) -> List<Size> {
   }
 
   unknown
+}
+
+fn Model.idle_wrenches(self, ring: Ring) -> List<Size> {
+  steel = steel_of(self, ring)
+  List.filled_by(8, wrench => Size(wrench)).filter(wrench => {
+    wrench >= ring.design.wrenches
+      and @rings.any(other => other.id != ring.id and wrench < other.design.wrenches)
+      and not steel.failed_wrenches.has(wrench)
+      and not steel.stood_down.has(wrench)
+      and not steel.at_work().has(wrench)
+  })
+}
+
+// Where the ring's entries are in the log.
+fn Model.positions(self, ring: Ring) -> List<Int> {
+  var positions = List<Int>(), wrenches = List.filled_by(ring.design.wrenches, it => Int(it))
+  for at, entry in @log {
+    is_own = match entry.event {
+      :checked(check) => wrenches.has(check.wrench)
+      :stood_down(it) => wrenches.has(it.wrench)
+      else => entry.ring == ring.id
+    }
+
+    if is_own { positions.push(at) }
+    if is_own and entry.event is :stood_in(it) { wrenches.push(it.wrench) }
+  }
+
+  positions
 }
 
 fn steps_left(job: Job, bolt: Int, cause: Cause) -> Int {
@@ -238,11 +280,12 @@ fn expect_agreement(pylon: Pylon, model: Model) {
   for ring in model.rings {
     (job, steel) = (pylon.job(ring), steel_of(model, ring))
     unknown = model.unknown_wrenches(ring)
-    expect pylon.opening_checks(ring.design) == unknown
+    expect pylon.opening_checks(job) == unknown
+    expect pylon.idle_wrenches(job) == model.idle_wrenches(ring)
+    expect pylon.entries_of(ring) == model.positions(ring).map(at => model.log[at])
     expect pylon.next_step(job) == if unknown.is_empty() { job.next_step() } else { none }
-    expect job.held_up_by().map(wrench => Int(wrench)).sorted()
-      == steel.failed_wrenches.keys().sorted()
-    expect job.team.at_work.map(wrench => Int(wrench)) == steel.at_work()
+    expect job.held_up_by().map(wrench => Int(wrench)).sorted() == steel.out_here().sorted()
+    expect job.at_work().map(wrench => Int(wrench)) == steel.at_work()
     is_settled =
       steel.is_quiet and steel.left.is_empty() and not steel.bolts.any(bolt => bolt.is_waiting())
     expect job.is_settled() == is_settled
@@ -298,13 +341,27 @@ fn Site.old_work(edit self, ring: Ring) {
   @pylon = pylons.read(json.encode(file)) else panic("an older pylon doesn't open")
 }
 
-fn Site.wrenches(self) -> Int {
-  @model.rings.map(ring => Int(ring.design.wrenches)).max() else 0
+// The wrenches that some ring uses, or has borrowed.
+fn Site.wrenches(self) -> List<Size> {
+  var all = List.filled_by(
+    @model.rings.map(ring => Int(ring.design.wrenches)).max() else 0,
+    wrench => Size(wrench),
+  )
+  for entry in @model.log {
+    if entry.event is :stood_in(it) and not all.has(it.wrench) { all.push(it.wrench) }
+  }
+
+  all
+}
+
+// Any number gives one of those, and their own numbers give themselves.
+fn Site.pick_wrench(self, number: Int) -> Size? {
+  all = @wrenches()
+  all.first_where(wrench => wrench == number) else all.get(number % max(all.size, 1))
 }
 
 fn Site.check(edit self, wrench: Int, passed: Bool) {
-  if @wrenches() == 0 { return }
-  check = Check { wrench: wrench % @wrenches(), passed }
+  check = Check { wrench: @pick_wrench(wrench) else return, passed }
   if not passed and @steels()[0].stood_down.has(check.wrench) {
     expect @log(none, :checked(check)) fails Refusal.stood_down
   } else {
@@ -316,8 +373,7 @@ fn Site.steels(self) -> List<Steel> { @model.rings.map(ring => steel_of(@model, 
 
 // The crew tries it first, and checks the wrench once it has been refused.
 fn Site.stand_down(edit self, number: Int, passes: Bool) {
-  if @wrenches() == 0 { return }
-  wrench = number % @wrenches()
+  wrench = @pick_wrench(number) else return
   event = Event.stood_down(StandDown { wrench })
   steels = @steels()
   if steels[0].stood_down.has(wrench) {
@@ -334,20 +390,29 @@ fn Site.stand_down(edit self, number: Int, passes: Bool) {
   @log(none, event)
 }
 
+// The place is emptied first, if its own wrench has it. Every choice but an idle one is refused.
+fn Site.stand_in(edit self, ring: Ring, place: Size, choice: Int) {
+  @stand_down(place, true)
+  idle = @model.idle_wrenches(ring)
+  offers = if steel_of(@model, ring).is_empty(place) { idle } else { [] }
+  for wrench in 0..=8 {
+    if not offers.has(wrench) {
+      expect @log(ring.id, :stood_in(StandIn { wrench, place })) fails _
+    }
+  }
+
+  wrench = offers.get(choice % max(offers.size, 1)) else return
+  @log(ring.id, :stood_in(StandIn { wrench, place }))
+}
+
 fn Site.pass_those_at_work(edit self) {
-  for wrench in 0..@wrenches() {
+  for wrench in @wrenches() {
     if not @steels()[0].stood_down.has(wrench) { @check(wrench, true) }
   }
 }
 
 fn Site.undo(edit self, ring: Ring) {
-  found = @model.log.find_last_where(entry => match entry.event {
-    :checked(check) => check.wrench < ring.design.wrenches
-    :stood_down(it) => it.wrench < ring.design.wrenches
-    else => entry.ring == ring.id
-  })
-
-  at = found else {
+  at = @model.positions(ring).last() else {
     expect @pylon.undoable(ring) is none
     return
   }
@@ -392,6 +457,10 @@ fn Site.act(edit self, act: Act) {
     :stand_down(wrench, passes) => {
       @stand_down(wrench, passes)
       for ring in copy @model.rings { @work(ring) }
+    }
+    :stand_in(ring, place, wrench, steps) => if @pick(ring) is some(it) {
+      @stand_in(it, place % it.design.wrenches, wrench)
+      for _ in 0..steps % 4 { @work(it) }
     }
     :undo(ring, times) => for _ in 0..=times % 3 { @undo(@pick(ring) else return) }
     :add_ring(sketch) => {

@@ -1,15 +1,22 @@
 // A pylon's rings, and one log of all that has been done to them. The crew carries the same
 // wrenches from ring to ring, so every ring's job hears of each check and stand-down. One belongs
-// to a ring, for its Record tab and for Undo, only if the ring uses that wrench.
+// to a ring, for its Record tab and for Undo, only if the ring uses that wrench or has borrowed it.
 import json { Json }
 import ./design { Design }
 import ./job { Job }
-import ./record { Check, Event, Step, is_check, puts_to_work, stands_down }
+import ./pattern { max_wrenches }
+import ./record { Check, Event, Step, holder, is_check, puts_to_work, stands_down }
 import ./replay { can_follow, is_replayable, job_after, job_from }
 
 part pylon_proof
 
-pub type Refusal = no_such_ring | already_started | cannot_undo | opening_checks | stood_down
+pub type Refusal =
+  | no_such_ring
+  | already_started
+  | cannot_undo
+  | opening_checks
+  | stood_down
+  | no_lender
 
 pub data Ring { key id: Int, name: Text, design: Design }
 
@@ -81,10 +88,10 @@ pub spec fn is_stood_down(log: [Entry], wrench: Int) -> Bool {
     or (not is_check(last.event, wrench, true) and is_stood_down(log[..log.size - 1], wrench))
 }
 
-// Whether a ring of this design has no opening check to wait for.
-pub spec fn is_open(log: [Entry], design: Design) -> Bool {
-  every wrench in 0..design.wrenches {
-    is_stood_down(log, wrench) or not needs_opening_check(log, wrench)
+// Whether a ring with this design and record has no opening check to wait for.
+pub spec fn is_open(log: [Entry], design: Design, record: [Event]) -> Bool {
+  every place in 0..design.wrenches {
+    if holder(record, place) is some(wrench) { not needs_opening_check(log, wrench) }
   }
 }
 
@@ -118,11 +125,18 @@ pub fn read(text: Str) -> Pylon? {
   pylon
 }
 
-// A ring has its own entries, and every check and stand-down of a wrench that it uses.
-pub spec fn belongs_to(entry: Entry, ring: Ring) -> Bool {
+// A ring has its own entries, and every check and stand-down of a wrench that it uses, or that has
+// stood in on it `before`.
+pub spec fn belongs_to(entry: Entry, ring: Ring, before: [Entry]) -> Bool {
   entry.ring == ring.id
-    or (entry.event is :checked(check) and check.wrench < ring.design.wrenches)
-    or (entry.event is :stood_down(it) and it.wrench < ring.design.wrenches)
+    or (entry.event is :checked(check) and has_had(before, ring, check.wrench))
+    or (entry.event is :stood_down(it) and has_had(before, ring, it.wrench))
+}
+
+pub spec fn has_had(log: [Entry], ring: Ring, wrench: Int) -> Bool {
+  wrench < ring.design.wrenches or any entry in log {
+    entry.ring == ring.id and entry.event is :stood_in(it) and it.wrench == wrench
+  }
 }
 
 pub spec fn reaches(entry: Entry, ring: Ring) -> Bool {
@@ -135,29 +149,45 @@ pub spec fn record_of(log: [Entry], ring: Ring) -> [Event] {
 }
 
 pub spec fn is_last_of(log: [Entry], at: Int, ring: Ring) -> Bool {
-  every later, entry in log { later <= at or not belongs_to(entry, ring) }
+  every later, entry in log { later <= at or not belongs_to(entry, ring, log[..later]) }
 }
 
 pub spec fn checks_in(log: [Entry]) -> [Entry] {
   log.filter(entry => entry.event is :checked(_) | :stood_down(_))
 }
 
-pub fn Entry.concerns(self, ring: Ring) -> Bool {
-  claim result == belongs_to(self, ring)
+pub spec fn entries_in(log: [Entry], ring: Ring) -> [Entry] {
+  last = log.last() else return []
+  before = log[..log.size - 1]
+  entries_in(before, ring) + if belongs_to(last, ring, before) { [last] } else { [] }
+}
 
-  match @event {
-    :checked(check) => check.wrench < ring.design.wrenches
-    :stood_down(it) => it.wrench < ring.design.wrenches
-    else => @ring == ring.id
+fn Entry.concerns(self, ring: Ring, before: [Entry]) -> Bool {
+  claim result == belongs_to(self, ring, before)
+
+  wrench = match @event {
+    :checked(check) => check.wrench
+    :stood_down(it) => it.wrench
+    else => return @ring == ring.id
   }
+
+  wrench < ring.design.wrenches
+    or before.any(
+      entry => entry.ring == ring.id and entry.event is :stood_in(it) and it.wrench == wrench
+    )
 }
 
 fn Entry.reaches(self, ring: Ring) -> Bool { @ring is none or @ring == ring.id }
 
 pub fn Pylon.entries_of(self, ring: Ring) -> List<Entry> {
-  claim result == @log.filter(entry => belongs_to(entry, ring))
+  claim result == entries_in(@log, ring)
 
-  @log.filter(entry => entry.concerns(ring))
+  var entries = List<Entry>()
+  for at, entry in @log {
+    if entry.concerns(ring, @log[..at]) { entries.push(entry) }
+  }
+
+  entries
 }
 
 fn Pylon.replay(self, ring: Ring) -> Job {
@@ -192,20 +222,33 @@ pub fn Pylon.is_started(self, id: Int) -> Bool {
   @log.any(entry => entry.ring == id)
 }
 
-// The wrenches of this design that are at work, and have neither passed a check nor tightened a
-// bolt on any ring.
-pub fn Pylon.opening_checks(self, design: Design) -> List<Size> {
+// The wrenches that could stand in on this job's ring, if it had an empty place.
+pub fn Pylon.idle_wrenches(self, job: Job) -> List<Size> {
   claim every wrench: Size {
     result.has(wrench)
-      == (wrench < design.wrenches
-        and needs_opening_check(@log, wrench)
-        and not is_stood_down(@log, wrench))
+      == (job.can_borrow(wrench) and any ring in @rings { wrench < ring.design.wrenches })
   }
 
-  claim result.is_empty() == is_open(@log, design)
+  List
+    .filled_by(max_wrenches, wrench => Size(wrench))
+    .filter(wrench => job.can_borrow(wrench) and @is_in_a_design(wrench))
+}
+
+fn Pylon.is_in_a_design(self, wrench: Size) -> Bool {
+  @rings.any(ring => wrench < ring.design.wrenches)
+}
+
+// The wrenches that are at work on this job, and have neither passed a check nor tightened a bolt
+// on any ring.
+pub fn Pylon.opening_checks(self, job: Job) -> List<Size> {
+  claim every wrench: Size {
+    result.has(wrench) == (job.holders.has(wrench) and needs_opening_check(@log, wrench))
+  }
+
+  claim result.is_empty() == is_open(@log, job.design, job.record)
 
   var wrenches = List<Size>()
-  for wrench in 0..design.wrenches {
+  for wrench in job.at_work() {
     is_known = @log.any(entry => match entry.event {
       :checked(check) => check.wrench == wrench and check.passed
       :worked(work) =>
@@ -213,7 +256,7 @@ pub fn Pylon.opening_checks(self, design: Design) -> List<Size> {
       :replaced(_) | :stood_down(_) | :stood_in(_) => false
     })
 
-    if not is_known and not @is_stood_down(wrench) { wrenches.push(wrench) }
+    if not is_known { wrenches.push(wrench) }
   }
 
   wrenches
@@ -258,14 +301,12 @@ fn Pylon.is_barred(self, event: Event) -> Bool {
 // The step that the guide gives. A job can't wait for opening checks by itself, since it sees
 // nothing of the other rings, and has to replay records that have none.
 pub fn Pylon.next_step(self, job: Job) -> Step? {
-  claim result == if is_open(@log, job.design) { job.next_step() } else { none }
+  claim result == if is_open(@log, job.design, job.record) { job.next_step() } else { none }
   claim if result is some(step) {
-    every turn in step.turns {
-      is_stood_down(@log, turn.wrench) or not needs_opening_check(@log, turn.wrench)
-    }
+    every turn in step.turns { not needs_opening_check(@log, turn.wrench) }
   }
 
-  if @opening_checks(job.design).is_empty() { job.next_step() } else { none }
+  if @opening_checks(job).is_empty() { job.next_step() } else { none }
 }
 
 // Whether the wrench's last use was at this force on this ring, and after `since`, when its dial
@@ -286,44 +327,42 @@ pub fn Pylon.is_set_to(self, force: Int, wrench: Size, ring: Int, since: Moment)
 }
 
 // Logs an entry, unless it's barred, or it concerns no ring, or a ring would refuse it, or it's a
-// step on a ring that's waiting for opening checks.
+// step on a ring that's waiting for opening checks, or a stand-in that no ring has to lend. A job
+// doesn't ask about the lender, so that its record still replays if that ring is removed.
 pub fn Pylon.add(edit self, entry: Entry) {
   claim if succeeds { @log == old @log + [entry] } else { @log == old @log }
   claim @rings == old @rings
   claim succeeds
     == (not (old self).is_barred(entry.event)
-      and @rings.any(ring => belongs_to(entry, ring))
+      and @rings.any(ring => belongs_to(entry, ring, old @log))
+      and (if entry.event is :stood_in(it) { @rings.any(ring => it.wrench < ring.design.wrenches) })
       and every ring in @rings {
         if reaches(entry, ring) {
           can_follow(ring.design, record_of(old @log, ring), entry.event)
-            and (entry.event is not :worked(_) or is_open(old @log, ring.design))
+            and (entry.event is not :worked(_)
+              or is_open(old @log, ring.design, record_of(old @log, ring)))
         }
       })
 
-  if not @rings.any(ring => entry.concerns(ring)) { fail Refusal.no_such_ring }
-  reached = @rings.filter(ring => entry.reaches(ring))
+  if not @rings.any(ring => entry.concerns(ring, @log)) { fail Refusal.no_such_ring }
   if @is_barred(entry.event) { fail Refusal.stood_down }
-  if entry.event is :worked(_)
-      and reached.any(ring => not @opening_checks(ring.design).is_empty()) {
-    fail Refusal.opening_checks
-  }
-
+  if entry.event is :stood_in(it) and not @is_in_a_design(it.wrench) { fail Refusal.no_lender }
+  reached = @rings.filter(ring => entry.reaches(ring))
   for at, ring in reached {
     invariant every asked in reached[..at] {
       can_follow(asked.design, record_of(@log, asked), entry.event)
+        and (entry.event is not :worked(_) or is_open(@log, asked.design, record_of(@log, asked)))
     }
 
     invariant every wrench: Size {
       if at > 0 and puts_to_work(entry.event, wrench) { not needs_opening_check(@log, wrench) }
     }
 
-    prove every wrench in 0..ring.design.wrenches {
-      is_stood_down(@log, wrench) == record.is_stood_down(record_of(@log, ring), wrench)
-    } by {
-      stand_downs_agree(@log, ring, wrench)
+    var job = @job(ring)
+    if entry.event is :worked(_) and not @opening_checks(job).is_empty() {
+      fail Refusal.opening_checks
     }
 
-    var job = @job(ring)
     job.add(entry.event)
   }
 
@@ -337,9 +376,12 @@ pub fn Pylon.add(edit self, entry: Entry) {
 // Where the ring's last entry is, if it can be taken back. A check or a stand-down can't be once
 // another ring has gone on from it.
 fn Pylon.undo_position(self, ring: Ring) -> Size? {
-  position = try @log.find_last_where(entry => entry.concerns(ring))
-  if @log[position].ring is none and position < @log.size - 1 { return none }
-  position
+  for at, entry in reverse @log {
+    if not entry.concerns(ring, @log[..at]) { continue }
+    return if entry.ring is none and at < @log.size - 1 { none } else { at }
+  }
+
+  none
 }
 
 pub fn Pylon.undoable(self, ring: Ring) -> Entry? { @log[try @undo_position(ring)] }
@@ -352,7 +394,7 @@ pub fn Pylon.undo(edit self, id: Int, seen: Entry) {
   claim if succeeds {
     any at, entry in old @log {
       entry == seen and @log == (old @log)[..at] + (old @log)[at + 1..] and every ring in @rings {
-        not belongs_to(entry, ring) or is_last_of(old @log, at, ring)
+        not belongs_to(entry, ring, (old @log)[..at]) or is_last_of(old @log, at, ring)
       }
     }
   }

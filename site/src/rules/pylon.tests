@@ -1,5 +1,5 @@
 import ./crew { job_of, log, waiting, work_on }
-import ./record { Rework, StandDown, Work }
+import ./record { Rework, StandDown, StandIn, Work }
 
 // Ring 1 has 8 bolts and 2 wrenches, and ring 2 has 7 bolts and 3 wrenches.
 fn two_new_rings() -> Pylon {
@@ -96,6 +96,47 @@ test "nothing but a good check is entered for a wrench that's stood down" {
   expect stand_down(edit pylon, 1) fails Refusal.stood_down
   check(edit pylon, 1, true)
   check(edit pylon, 1, false)
+}
+
+fn stand_in(edit pylon: Pylon, wrench: Size) {
+  log(edit pylon, 1, :stood_in(StandIn { wrench, place: 1 }))
+}
+
+test "a wrench is borrowed only from another ring, and stays if that ring goes" {
+  var pylon = two_rings()
+  stand_down(edit pylon, 1)
+  expect pylon.rings.map(ring => pylon.idle_wrenches(pylon.job(ring))) == [[2], []]
+  expect stand_in(edit pylon, 3) fails Refusal.no_lender
+  stand_in(edit pylon, 2)
+  expect pylon.is_started(1) and not pylon.is_started(2)
+  pylon.remove_ring(copy pylon.rings[1])
+  work_on(edit pylon, 1, 1)
+  check(edit pylon, 2, false)
+  expect waiting(job_of(pylon, 1)) == [4] and read(json.encode(pylon)) == pylon
+}
+
+test "a ring has a stand-in's checks from the time that it's chosen" {
+  var pylon = two_rings()
+  stand_down(edit pylon, 1)
+  stand_in(edit pylon, 2)
+  check(edit pylon, 2, true)
+  expect pylon.entries_of(pylon.rings[0]) == pylon.log[..2] + pylon.log[3..]
+  expect pylon.undo(1, pylon.log[4]) fails Refusal.cannot_undo
+  for at in [5, 4] { pylon.undo(1, copy pylon.log[at]) }
+  expect job_of(pylon, 1).at_work() == [0]
+}
+
+test "a file is refused if its stand-in was out, or had no empty place to fill" {
+  var pylon = two_rings()
+  stand_down(edit pylon, 1)
+  stand_in(edit pylon, 2)
+  (was, now) = each(
+    (`"wrench":2,"passed":true`, `"wrench":2,"passed":false`),
+    (`"place":1`, `"place":0`),
+    (`"wrench":2,"place"`, `"wrench":0,"place"`),
+  )
+  saved = json.encode(pylon)
+  expect read(saved) == pylon and read(saved.replace(was, now)) is none
 }
 
 test "a ring that has been started can be renamed, but not redesigned" {

@@ -20,9 +20,9 @@ proof fn one_more_event(design: Design, record: [Event], event: Event) {
 }
 
 proof fn sound_after_add(rings: [Ring], log: [Entry], entry: Entry) {
-  require is_sound(rings, log) and any ring in rings { belongs_to(entry, ring) }
+  require is_sound(rings, log) and any ring in rings { reaches(entry, ring) }
   require every ring in rings {
-    if belongs_to(entry, ring) { can_follow(ring.design, record_of(log, ring), entry.event) }
+    if reaches(entry, ring) { can_follow(ring.design, record_of(log, ring), entry.event) }
   }
 
   claim is_sound(rings, log + [entry])
@@ -34,7 +34,7 @@ proof fn sound_after_add(rings: [Ring], log: [Entry], entry: Entry) {
 
 pub proof fn record_grows(log: [Entry], entry: Entry, ring: Ring) {
   claim record_of(log + [entry], ring)
-    == if belongs_to(entry, ring) {
+    == if reaches(entry, ring) {
       record_of(log, ring) + [entry.event]
     } else {
       record_of(log, ring)
@@ -48,15 +48,14 @@ proof fn record_splits(first: [Entry], second: [Entry], ring: Ring) {
 // Taking out a ring's last entry leaves the start of its record, which it had accepted already.
 proof fn replayable_after_undo(log: [Entry], at: Int, ring: Ring) {
   require 0 <= at < log.size and is_replayable(ring.design, record_of(log, ring))
-  require not belongs_to(log[at], ring) or is_last_of(log, at, ring)
+  require not reaches(log[at], ring) or is_last_of(log, at, ring)
   claim is_replayable(ring.design, record_of(log[..at] + log[at + 1..], ring))
 
   record_splits(log[..at] + [log[at]], log[at + 1..], ring)
-  if belongs_to(log[at], ring) { prove record_of(log[at + 1..], ring).size == 0 }
+  if reaches(log[at], ring) { prove record_of(log[at + 1..], ring).size == 0 }
 }
 
 pub proof fn stand_downs_agree(log: [Entry], ring: Ring, wrench: Int) {
-  require wrench < ring.design.wrenches
   claim is_stood_down(log, wrench) == record.is_stood_down(record_of(log, ring), wrench)
 
   if log.last() is some(last) { stand_downs_agree(log[..log.size - 1], ring, wrench) }
@@ -72,7 +71,7 @@ proof fn unstarted_ring_replays(log: [Entry], ring: Ring) {
     before = log[..log.size - 1]
     unstarted_ring_replays(before, ring)
     record_grows(before, last, ring)
-    if belongs_to(last, ring) {
+    if reaches(last, ring) {
       prove can_follow(ring.design, record_of(before, ring), last.event)
     }
   }
