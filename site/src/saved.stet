@@ -7,7 +7,7 @@ import widgets/toasts
 import ./example
 import ./rules/design { Design, leaves_nuts_tight }
 import ./rules/pylon as pylons { Entry, Pylon, Ring }
-import ./rules/record { Check, Event, StandDown, Step, Work }
+import ./rules/record { Check, Event, StandDown, StandIn, Step, Work }
 import ./words
 
 // A gloved finger can press twice, and the second press would tick off bolts that nobody has seen.
@@ -88,6 +88,8 @@ pub fn record_work(ring: Int, work: Work) {
 pub fn record_check(check: Check) { log(none, :checked(check)) }
 
 pub fn record_stand_down(it: StandDown) { log(none, :stood_down(it)) }
+
+pub fn record_stand_in(ring: Int, it: StandIn) { log(ring, :stood_in(it)) }
 
 pub fn record_replacement(ring: Int, bolt: Size) { log(ring, :replaced(bolt)) }
 

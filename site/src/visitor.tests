@@ -58,6 +58,42 @@ pub fn stand_down(tab: BrowserTab, letter: Str) {
   wait(1s)
 }
 
+// The step on the screen, as in "Pass 1 · step 2 of 5: A 2, C 8".
+pub fn shown(tab: BrowserTab) -> Text {
+  turns =
+    tab.texts(css(".worker :is(b, h3)")).join(", ").replace("Wrench ", "").replace(", Bolt", "")
+  "{banner(tab)[0]}: {turns}"
+}
+
+// Does these steps, if they're the ones that the guide gives.
+pub fn work(tab: BrowserTab, steps: [Str]) {
+  for step in steps {
+    expect shown(tab) == step
+    do_steps(tab, 1)
+  }
+}
+
+pub fn press(tab: BrowserTab, buttons: [Str]) {
+  for button in buttons {
+    tab.click(button)
+    wait(1s)
+  }
+}
+
+pub fn lose(tab: BrowserTab, letter: Str) {
+  check(tab, letter, "It failed")
+  press(tab, ["Go on without {letter}", "Stand it down"])
+}
+
+pub fn close(tab: BrowserTab, letters: [Str]) {
+  for letter in letters {
+    expect banner(tab)[1] == "Closing checks"
+    press(tab, ["Check {letter}", "It passed"])
+  }
+
+  expect banner(tab)[1] == "Ring finished"
+}
+
 // The numbers of the bolts that the plan draws in this way.
 pub fn drawn_as(tab: BrowserTab, nut: Str) -> List<Int> {
   List

@@ -72,6 +72,7 @@ pub view Guide(ring: Ring, job: Job) {
         job={job}
         on.check={@asking = :check(value)}
         on.stand_down={@asking = :stand_down(value)}
+        on.stand_in={saved.record_stand_in(ring.id, value)}
       />
     </div>
     match @asking {
@@ -106,8 +107,9 @@ fn last_circuit(job: Job) -> List<List<Turn>> {
 
 // The wrenches that this round was laid out for, unless their arcs would now mislead.
 fn arcs(job: Job, turns: [Turn]) -> List<Size> {
-  planned = job.order.planned.at_work
-  is_as_planned = planned.all(wrench => job.team.at_work.has(wrench))
+  places = job.order.planned.at_work
+  planned = places.map(place => job.wrench_in(place))
+  is_as_planned = places.all(place => job.team.at_work.has(place))
     and turns.all(turn => turn.wrench == planned[arc_of(turn.bolt, job.design.bolts, planned.size)])
   if is_as_planned { planned } else { [] }
 }

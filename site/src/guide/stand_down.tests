@@ -3,36 +3,11 @@ import json
 import test_tabs { BrowserTab, css, open_tab, wait }
 import ../rules/crew
 import ../rules/pylon as pylons
-import ../visitor { banner, check, do_steps, drawn_as, open_ring, stand_down }
+import ../visitor {
+  banner, check, close, do_steps, drawn_as, lose, open_ring, press, shown, stand_down, work,
+}
 
 with test_tabs
-
-// The step on the screen, as in "Pass 1 · step 2 of 5: A 2, C 8".
-fn shown(tab: BrowserTab) -> Text {
-  turns =
-    tab.texts(css(".worker :is(b, h3)")).join(", ").replace("Wrench ", "").replace(", Bolt", "")
-  "{banner(tab)[0]}: {turns}"
-}
-
-// Does these steps, if they're the ones that the guide gives.
-fn work(tab: BrowserTab, steps: [Str]) {
-  for step in steps {
-    expect shown(tab) == step
-    do_steps(tab, 1)
-  }
-}
-
-fn press(tab: BrowserTab, buttons: [Str]) {
-  for button in buttons {
-    tab.click(button)
-    wait(1s)
-  }
-}
-
-fn lose(tab: BrowserTab, letter: Str) {
-  check(tab, letter, "It failed")
-  press(tab, ["Go on without {letter}", "Stand it down"])
-}
 
 // B fails after one step, and the others get as far as half of the second.
 fn without_b() -> BrowserTab {
@@ -44,15 +19,6 @@ fn without_b() -> BrowserTab {
   expect banner(tab)[1] == "400 N·m"
   work(tab, ["Redoing bolt 4 · step 2 of 2: A 4", "Pass 1 · step 2 of 5: A 2, C 8"])
   tab
-}
-
-fn close(tab: BrowserTab, letters: [Str]) {
-  for letter in letters {
-    expect banner(tab)[1] == "Closing checks"
-    press(tab, ["Check {letter}", "It passed"])
-  }
-
-  expect banner(tab)[1] == "Ring finished"
 }
 
 test "a crew finishes a ring without a wrench that has failed" {

@@ -60,7 +60,7 @@ pub view StepCard(ring: Ring, job: Job, step: Step, nuts: [Nut]) {
         }
       </Worker>
     }
-    resting = job.team.at_work
+    resting = job.at_work()
       .map(wrench => Int(wrench))
       .filter(wrench => not step.turns.any(turn => turn.wrench == wrench))
     if not resting.is_empty() {

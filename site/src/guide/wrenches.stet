@@ -2,38 +2,44 @@
 import icons { Icon }
 import widgets/dialog
 import ../rules/job { Job }
-import ../rules/record { Check }
+import ../rules/record { Check, StandIn }
 import ../saved
 import ../words
 
-pub view Wrenches(job: Job, on.check: Size, on.stand_down: Size) {
+pub view Wrenches(job: Job, on.check: Size, on.stand_down: Size, on.stand_in: StandIn) {
   live unopened = saved.pylon.opening_checks(job)
+  live idle = saved.pylon.idle_wrenches(job)
 
   <ul class="wrenches" aria-label="Wrenches">
-    for wrench in 0..job.design.wrenches {
+    for wrench in listed(job) {
       letter = words.letter(wrench)
       unchecked = saved.bolts_waiting_on(wrench)
       elsewhere = unchecked - job.waiting_on(wrench).size
-      is_at_work = job.team.at_work.has(wrench)
+      is_stood_down = job.stood_down.has(wrench)
       <li data-wrench={wrench}>
         <b>{letter}</b>
-        if not is_at_work {
-          <span>"Stood down, until it passes a check"</span>
-        } else if job.failed_wrenches.has(wrench) {
-          <span class="danger">"Failed, and out of use"</span>
-        } else if @unopened.has(wrench) {
-          <span>"Needs its opening check"</span>
-        } else if unchecked == 0 {
-          <span class="muted">"No bolts wait on a check"</span>
-        } else {
-          <span>
-            "{unchecked.with_noun("bolt waits", "bolts wait")} on its next check{on_other_rings(elsewhere, unchecked)}"
-          </span>
-        }
+        <div class="state">
+          if job.holders.find(wrench) is some(place) and place != wrench {
+            <strong>"Standing in for {words.letter(place)}"</strong>
+          }
+          if is_stood_down {
+            <span>"Stood down, until it passes a check"</span>
+          } else if job.failed_wrenches.has(wrench) {
+            <span class="danger">"Failed, and out of use"</span>
+          } else if @unopened.has(wrench) {
+            <span>"Needs its opening check"</span>
+          } else if unchecked == 0 {
+            <span class="muted">"No bolts wait on a check"</span>
+          } else {
+            <span>
+              "{unchecked.with_noun("bolt waits", "bolts wait")} on its next check{on_other_rings(elsewhere, unchecked)}"
+            </span>
+          }
+        </div>
         <button
           class="outlined"
           aria-label="Stand down wrench {letter}"
-          disabled={not is_at_work}
+          disabled={is_stood_down}
           on.click={on.stand_down(wrench)}
         >
           "Stand down"
@@ -41,9 +47,32 @@ pub view Wrenches(job: Job, on.check: Size, on.stand_down: Size) {
         <button class="outlined" aria-label="Check wrench {letter}" on.click={on.check(wrench)}>
           <Icon name={icons.gauge}/>"Check"
         </button>
+        if is_stood_down and not job.team.at_work.has(wrench) and not @idle.is_empty() {
+          <div class="offers" role="group" aria-label="Stand-ins for {letter}">
+            for other in @idle {
+              <button
+                class="outlined"
+                on.click={on.stand_in(StandIn { wrench: other, place: wrench })}
+              >
+                "Use {words.letter(other)} instead"
+              </button>
+            }
+          </div>
+        }
       </li>
     }
   </ul>
+}
+
+// The ring's own wrenches, each followed by its stand-in.
+fn listed(job: Job) -> List<Size> {
+  var wrenches = List<Size>()
+  for place in 0..job.design.wrenches {
+    wrenches.push(place)
+    if job.wrench_in(place) != place { wrenches.push(job.wrench_in(place)) }
+  }
+
+  wrenches
 }
 
 fn on_other_rings(elsewhere: Int, all: Int) -> Text {

@@ -156,6 +156,13 @@ pub fn Job.wrench_in(self, place: Size) -> Size {
   @holders[place] else place
 }
 
+// Gives each of an order's turns to the wrench that has its place.
+pub fn Job.staffed(self, turns: [Turn]) -> List<Turn> {
+  require every turn in turns { turn.wrench < @design.wrenches }
+
+  turns.map(turn => Turn { ..turn, wrench: @wrench_in(turn.wrench) })
+}
+
 // The wrenches that have a place, in the order of their places.
 pub fn Job.at_work(self) -> List<Size> {
   claim every wrench: Size { result.has(wrench) == @holders.has(wrench) }
@@ -336,7 +343,7 @@ pub fn Job.next_step(self) -> Step? {
 
   if @is_settled() or not @held_up_by().is_empty() or @team.at_work.is_empty() { return none }
   if @reworks.first() is some(item) { return @rework_step(item) }
-  turns = @order.next(@team).map(turn => Turn { ..turn, wrench: @wrench_in(turn.wrench) })
+  turns = @staffed(@order.next(@team))
   Step { purpose: :round(@round), force: @design.force_in(@round), turns }
 }
 

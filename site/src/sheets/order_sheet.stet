@@ -14,7 +14,8 @@ Row is fields.Fields
 
 pub view OrderSheet(job: Job) {
   live usual = Order(job.design.bolts, job.team)
-  live letters = @usual.planned.at_work.map(wrench => words.letter(wrench))
+  live wrenches = @usual.planned.at_work.map(place => job.wrench_in(place))
+  live letters = @wrenches.map(wrench => words.letter(wrench))
   live columns = columns_for(@letters)
   live rows =
     List.filled_by(@usual.ahead.size, i => Row { step: i + 1, spacing: spacing(@usual, i) })
@@ -26,10 +27,10 @@ pub view OrderSheet(job: Job) {
   <div class="sheet order">
     <div class="stack">
       <Plan
-        arcs={@usual.planned.at_work}
+        arcs={@wrenches}
         nuts={List.filled(job.design.bolts, Nut.waiting)}
         traced={@usual.ahead}
-        now={@usual.ahead[0]}
+        now={job.staffed(@usual.ahead[0])}
         on.pick={}
       />
       <p>
@@ -49,8 +50,8 @@ pub view OrderSheet(job: Job) {
     <data_table.Table table={@table} label="Order of bolts" cards={false}>
       view cell(row, field) {
         if @letters.find(field) is some(place) {
-          wrench = @usual.planned.at_work[place]
-          match @usual.ahead[row.step - 1].first_where(turn => turn.wrench == wrench) {
+          wrench = @wrenches[place]
+          match job.staffed(@usual.ahead[row.step - 1]).first_where(turn => turn.wrench == wrench) {
             some(turn) => <b data-wrench={wrench}>"{turn.bolt + 1}"</b>
             none => <span class="muted">"rests"</span>
           }
