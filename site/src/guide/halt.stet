@@ -24,7 +24,12 @@ pub view Halt(job: Job, on.check: Size, on.stand_down: Size) {
       title="Closing checks"
       detail="The ring is finished once each wrench has passed a check."
     >
-      <CheckButton wrench={wrench} on.click={on.check(wrench)}/>
+      // An earlier stand-in can be out without having stopped the ring.
+      if job.failed_wrenches.has(wrench) {
+        <WaysOn wrench={wrench} on.check={on.check(wrench)} on.stand_down={on.stand_down(wrench)}/>
+      } else {
+        <CheckButton wrench={wrench} on.click={on.check(wrench)}/>
+      }
     </Banner>
   } else if job.held_up_by().first() is some(wrench) {
     <Banner
@@ -40,7 +45,11 @@ pub view Halt(job: Job, on.check: Size, on.stand_down: Size) {
     <Banner
       place="W{words.wrenches(all)[1..]} {if all.size == 1 { "is" } else { "are" }} stood down"
       title="No wrench at work"
-      detail="A ring uses only its own wrenches. Work goes on when one of them has passed a check."
+      detail={if saved.pylon.idle_wrenches(job).is_empty() {
+        "No idle wrench can stand in. Work goes on when one of this ring's has passed a check."
+      } else {
+        "Work goes on when one of this ring's wrenches has passed a check, or you choose a stand-in from the list."
+      }}
     >
       <CheckButton wrench={0} on.click={on.check(0)}/>
     </Banner>

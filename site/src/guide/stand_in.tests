@@ -3,7 +3,7 @@ import json
 import test_tabs { BrowserTab, css, open_tab, wait }
 import ../rules/crew
 import ../rules/design { Design }
-import ../rules/pylon { Pylon }
+import ../rules/pylon as pylons { Pylon }
 import ../visitor {
   banner, check, close, do_steps, drawn_as, go_to_ring, lose, press, shown, stand_down, work,
 }
@@ -144,6 +144,7 @@ test "stand-ins work in the order of their places, and not of their letters" {
   tab = without_b()
   stand_down(tab, "A")
   expect banner(tab)[1] == "No wrench at work" and tab.count(css("#done, .worker")) == 0
+  expect banner(tab)[2].ends_with("or you choose a stand-in from the list.")
   tab.click(css("[aria-label='Stand-ins for A'] button", text: "Use D instead"))
   expect shown(tab) == "Pass 1 · step 1 of 8: D 1" and offers(tab) == ["Use C instead"]
   wait(1s)
@@ -210,4 +211,63 @@ test "a wrench that's out isn't offered, and another tab sees what's chosen" {
   go_to_ring(second, "Top")
   press(first, ["Use D instead"])
   expect offers(second).is_empty() and shown(second) == "Pass 1 · step 1 of 4: A 1, D 5"
+}
+
+// C has tightened bolt 5, and B has come back.
+fn after_c() -> BrowserTab {
+  tab = with_c()
+  do_steps(tab, 1)
+  check(tab, "B", "It passed")
+  tab
+}
+
+test "a stand-in that has left stays in the list until it's checked, and the ring waits for that" {
+  tab = after_c()
+  expect list(tab)[2] == "C: No longer standing in: 1 bolt waits on its next check"
+  work(tab, ["Pass 1 · step 2 of 4: A 3, B 7"])
+  do_steps(tab, 10)
+  close(tab, ["A", "B", "C"])
+  expect tab.texts(css(".wrenches b")) == ["A", "B"]
+}
+
+test "a stand-in that fails after it has left has its bolts redone, and can be gone on without" {
+  tab = after_c()
+  check(tab, "C", "It failed")
+  expect list(tab)[2] == "C: No longer standing in: Failed, and out of use"
+  work(tab, ["Redoing bolt 5 · step 1 of 2: B 5", "Redoing bolt 5 · step 2 of 2: B 5"])
+  do_steps(tab, 11)
+  press(tab, ["Check A", "It passed", "Check B", "It passed"])
+  expect banner(tab)[1] == "Closing checks" and tab.is_visible("Check C")
+  press(tab, ["Go on without C", "Stand it down"])
+  expect banner(tab)[1] == "Ring finished"
+}
+
+test "with nobody to stand in, a ring with no wrench at work says so" {
+  tab = without_b()
+  go_to_ring(tab, "Base")
+  for letter in ["A", "C", "D"] { stand_down(tab, letter) }
+  go_to_ring(tab, "Top")
+  expect offers(tab).is_empty() and banner(tab)[2].starts_with("No idle wrench can stand in.")
+}
+
+test "seven offers fit a phone, and a stand-in can finish the largest ring" {
+  set_time_limit(120s)
+  var pylon = Pylon("Test pylon")
+  like = Design { ..design.sample(), bolts: 120, forces: [400, 900] }
+  for wrenches in [1, 8] { _ = pylon.add_ring("Ring", Design { ..like, wrenches }) }
+  crew.pass_checks(edit pylon, 8)
+  tab = visitor.open_saved(json.encode(pylon))
+  tab.resize(360, 740)
+  stand_down(tab, "A")
+  expect offers(tab).size == 7 and not tab.overflows_horizontally(css("html"))
+  press(tab, ["Use H instead"])
+  pylon = pylons.read(visitor.pylon_file(tab)) else panic("the page wrote it")
+  crew.work_on(edit pylon, 1, 359)
+  visitor.open_file(tab, json.encode(pylon))
+  work(tab, ["Final circuit 1 · step 120 of 120: H 114"])
+  close(tab, ["H"])
+  press(tab, ["Record", "Download CSV"])
+
+  // It has a heading, 2 checks, the stand-down, the stand-in and three visits to each bolt.
+  expect csv.rows(tab.downloads()[1].body.utf8_lossy(), ',').size == 1 + 2 + 2 + 360
 }

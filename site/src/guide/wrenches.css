@@ -4,7 +4,7 @@
 .state strong { color: var(--wrench) }
 
 /* They go on a line of their own, under the wrench's words. */
-.offers { flex-basis: 100%; display: flex; flex-wrap: wrap; gap: .35rem; padding-inline-start: 2.35rem }
+.offers { flex-basis: 100%; display: flex; flex-wrap: wrap; gap: .35rem; padding-inline-start: 2.35rem; padding-bottom: .5rem }
 
 .wrenches b {
   display: grid;

@@ -19,8 +19,11 @@ pub view Wrenches(job: Job, on.check: Size, on.stand_down: Size, on.stand_in: St
       <li data-wrench={wrench}>
         <b>{letter}</b>
         <div class="state">
-          if job.holders.find(wrench) is some(place) and place != wrench {
-            <strong>"Standing in for {words.letter(place)}"</strong>
+          if wrench >= job.design.wrenches {
+            match job.holders.find(wrench) {
+              some(place) => <strong>"Standing in for {words.letter(place)}"</strong>
+              none => <strong>"No longer standing in"</strong>
+            }
           }
           if is_stood_down {
             <span>"Stood down, until it passes a check"</span>
@@ -64,7 +67,8 @@ pub view Wrenches(job: Job, on.check: Size, on.stand_down: Size, on.stand_in: St
   </ul>
 }
 
-// The ring's own wrenches, each followed by its stand-in.
+// The ring's own wrenches, each followed by its stand-in, and then any earlier stand-ins that bolts
+// here still wait on.
 fn listed(job: Job) -> List<Size> {
   var wrenches = List<Size>()
   for place in 0..job.design.wrenches {
@@ -72,7 +76,7 @@ fn listed(job: Job) -> List<Size> {
     if job.wrench_in(place) != place { wrenches.push(job.wrench_in(place)) }
   }
 
-  wrenches
+  wrenches + job.unchecked_wrenches().filter(wrench => not wrenches.has(wrench))
 }
 
 fn on_other_rings(elsewhere: Int, all: Int) -> Text {
