@@ -45,11 +45,13 @@ pub view Halt(job: Job, on.check: Size, on.stand_down: Size) {
     <Banner
       place="W{words.wrenches(all)[1..]} {if all.size == 1 { "is" } else { "are" }} stood down"
       title="No wrench at work"
-      detail={if saved.pylon.idle_wrenches(job).is_empty() {
-        "No idle wrench can stand in. Work goes on when one of this ring's has passed a check."
-      } else {
-        "Work goes on when one of this ring's wrenches has passed a check, or you choose a stand-in from the list."
-      }}
+      detail={
+        if saved.pylon.idle_wrenches(job).is_empty() {
+          "No idle wrench can stand in. Work goes on when one of this ring's has passed a check."
+        } else {
+          "Work goes on when one of this ring's wrenches has passed a check, or you choose a stand-in from the list."
+        }
+      }
     >
       <CheckButton wrench={0} on.click={on.check(0)}/>
     </Banner>

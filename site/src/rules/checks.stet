@@ -38,7 +38,7 @@ pub proof fn failed_wrench_rests(it: Pylon, ring: Ring) {
     }
   }
 
-  prove every wrench in 0..ring.design.wrenches {
+  prove every wrench: Size {
     is_out(it.log, wrench) == has_failed_since_good_check(record_of(it.log, ring), wrench)
   } by {
     failures_agree(it.log, ring, wrench)
@@ -55,7 +55,7 @@ pub proof fn stood_down_wrench_rests(it: Pylon, ring: Ring) {
     }
   }
 
-  prove every wrench in 0..ring.design.wrenches {
+  prove every wrench: Size {
     is_stood_down(it.log, wrench) == record.is_stood_down(record_of(it.log, ring), wrench)
   } by {
     pylon.stand_downs_agree(it.log, ring, wrench)
@@ -77,7 +77,7 @@ pub proof fn finished_ring_is_covered(it: Pylon, ring: Ring, wrench: Size, bolt:
     }
   }
 
-  if wrench < ring.design.wrenches { pylon.stand_downs_agree(it.log, ring, wrench) }
+  pylon.stand_downs_agree(it.log, ring, wrench)
   stakes_agree(it.log, ring, wrench, bolt)
 }
 
@@ -98,20 +98,13 @@ spec fn passes_after(log: [Entry], at: Int, wrench: Int) -> Bool {
 }
 
 proof fn stakes_agree(log: [Entry], ring: Ring, wrench: Int, bolt: Int) {
-  claim if wrench < ring.design.wrenches {
-    is_at_stake(log, ring.id, wrench, bolt)
-      == is_touched_since_good_check(record_of(log, ring), wrench, bolt)
-  }
-
-  claim if is_at_stake(log, ring.id, wrench, bolt) {
-    any event in record_of(log, ring) { touches(event, wrench, bolt) }
-  }
+  claim is_at_stake(log, ring.id, wrench, bolt)
+    == is_touched_since_good_check(record_of(log, ring), wrench, bolt)
 
   if log.size > 0 { stakes_agree(log[..log.size - 1], ring, wrench, bolt) }
 }
 
 proof fn failures_agree(log: [Entry], ring: Ring, wrench: Int) {
-  require wrench < ring.design.wrenches
   claim is_out(log, wrench) == has_failed_since_good_check(record_of(log, ring), wrench)
 
   if log.size > 0 { failures_agree(log[..log.size - 1], ring, wrench) }

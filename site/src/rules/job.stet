@@ -1,11 +1,11 @@
 // The work on one ring: what has been done, and what the crew has to do next.
 import ./design { Cause, Design, Force, has_tightening, share_of }
 import ./order { Order, Team, bolts_in, visits_in }
-import ./pattern { Turn, arc_of, max_wrenches }
+import ./pattern { Turn, arc_of, max_wrenches, turns_on }
 import ./record {
   Check, Event, Rework, StandDown, StandIn, Step, Work, at_stake, force_due, force_held,
   has_failed_since_good_check, has_moved_in, has_stood_in, holder, is_stood_down,
-  is_touched_since_good_check, is_uncovered, quiet_run, steps_owed, visits,
+  is_touched_since_good_check, is_uncovered, owes_check, quiet_run, steps_owed, visits,
 }
 import ./rework
 
@@ -159,6 +159,7 @@ pub fn Job.wrench_in(self, place: Size) -> Size {
 // Gives each of an order's turns to the wrench that has its place.
 pub fn Job.staffed(self, turns: [Turn]) -> List<Turn> {
   require every turn in turns { turn.wrench < @design.wrenches }
+  claim every bolt: Int { turns_on(result, bolt) == turns_on(turns, bolt) }
 
   turns.map(turn => Turn { ..turn, wrench: @wrench_in(turn.wrench) })
 }
@@ -274,10 +275,7 @@ pub fn Job.waiting_on(self, wrench: Size) -> List<Size> {
 // Whether the wrench has to be checked before it can be stood down. One that's out has already had
 // its bolts reopened.
 pub fn Job.owes_check(self, wrench: Size) -> Bool {
-  claim result
-    == (not is_stood_down(@record, wrench)
-      and not has_failed_since_good_check(@record, wrench)
-      and any bolt: Size { is_touched_since_good_check(@record, wrench, bolt) })
+  claim result == owes_check(@record, wrench)
 
   not @failed_wrenches.has(wrench) and not @waiting_on(wrench).is_empty()
 }
@@ -364,6 +362,13 @@ fn Job.rework_step(self, item: Rework) -> Step {
 
   claim result.purpose == :rework(item) and result.turns.size == 1
   claim result.turns[0].bolt == target
+
+  // It goes to whoever has the bolt's place in the design, or else the first place that isn't
+  // empty.
+  claim result.turns[0].wrench
+    == (holder(@record, arc_of(result.turns[0].bolt, @design.bolts, @design.wrenches))
+      else @wrench_in(@team.at_work[0]))
+
   claim if wanted.action != :by_hand
       and (target == item.bolt or not @reworks.has(Rework { bolt: target, cause: :replaced_bolt }))
       and force_due(@record, target) is some(due) {
@@ -407,7 +412,7 @@ pub spec fn Job.accepts(self, event: Event) -> Bool {
     }
     :replaced(bolt) => bolt < @design.bolts
     :checked(_) => true
-    :stood_down(it) => not @owes_check(it.wrench)
+    :stood_down(it) => not owes_check(@record, it.wrench)
     :stood_in(it) =>
       it.place < @design.wrenches and holder(@record, it.place) is none and @can_borrow(it.wrench)
   }
@@ -482,9 +487,27 @@ fn Job.add_work(edit self, work: Work) {
     return
   }
 
+  prove every bolt: Int {
+    turns_on(work.step.turns, bolt) == turns_on((old self).order.next(@team), bolt)
+  }
+
   is_quiet = @design.is_circuit(@round) and work.moved.is_empty()
   @quiet_bolts = if is_quiet { @quiet_bolts + work.step.turns.size } else { 0 }
   @order.advance(@team)
+  prove every bolt in 0..@design.bolts {
+    visits(@record, @round, bolt) == visits_in(@order.done, bolt)
+  }
+
+  prove every round: Int {
+    every bolt in 0..@design.bolts {
+      round == @round or visits(@record, round, bolt) == visits(old @record, round, bolt)
+    }
+  }
+
+  prove if @order.ahead.is_empty() {
+    every bolt in 0..@design.bolts { visits(@record, @round, bolt) == 1 }
+  }
+
   if @order.ahead.is_empty() { (@round, @order) = (@round + 1, Order(@design.bolts, @team)) }
 }
 
@@ -512,7 +535,13 @@ fn Job.add_check(edit self, check: Check) {
     rework.reopen(edit @reworks, at_stake(@record, check.wrench))
   }
 
+  prove has_tightening(@design.steps_after(:faulty_wrench), 0)
   @record.push(:checked(check))
+  prove every bolt in 0..@design.bolts { force_due(@record, bolt) == force_due(old @record, bolt) }
+  prove every bolt in 0..@design.bolts {
+    force_held(@record, bolt) == force_held(old @record, bolt)
+      or @reworks.has(rework.reopened(bolt))
+  }
 }
 
 fn Job.add_stand_down(edit self, it: StandDown) {

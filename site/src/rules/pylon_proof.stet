@@ -45,14 +45,39 @@ proof fn record_splits(first: [Entry], second: [Entry], ring: Ring) {
   claim record_of(first + second, ring) == record_of(first, ring) + record_of(second, ring)
 }
 
-// Taking out a ring's last entry leaves the start of its record, which it had accepted already.
+// Taking out a ring's last entry leaves the start of its record, which it had accepted already,
+// and then only checks and stand-downs of wrenches that have never had a place there.
 proof fn replayable_after_undo(log: [Entry], at: Int, ring: Ring) {
   require 0 <= at < log.size and is_replayable(ring.design, record_of(log, ring))
   require not reaches(log[at], ring) or is_last_of(log, at, ring)
   claim is_replayable(ring.design, record_of(log[..at] + log[at + 1..], ring))
 
-  record_splits(log[..at] + [log[at]], log[at + 1..], ring)
-  if reaches(log[at], ring) { prove record_of(log[at + 1..], ring).size == 0 }
+  (before, last) = (log[..log.size - 1], log[log.size - 1])
+  record_grows(before, last, ring)
+  one_more_event(ring.design, record_of(before, ring), last.event)
+  if at == log.size - 1 { return }
+
+  rest = before[..at] + before[at + 1..]
+  replayable_after_undo(before, at, ring)
+  prove log[..at] + log[at + 1..] == rest + [last]
+  record_grows(rest, last, ring)
+  one_more_event(ring.design, record_of(rest, ring), last.event)
+  if not reaches(log[at], ring) {
+    record_splits(before[..at] + [before[at]], before[at + 1..], ring)
+    record_splits(before[..at], before[at + 1..], ring)
+    record_grows(before[..at], before[at], ring)
+    prove before == before[..at] + [before[at]] + before[at + 1..]
+    prove record_of(rest, ring) == record_of(before, ring)
+  } else if last.event is :stood_down(it) {
+    stranger_owes_nothing(rest, ring, last, it.wrench)
+  }
+}
+
+proof fn stranger_owes_nothing(log: [Entry], ring: Ring, entry: Entry, wrench: Size) {
+  require stands_down(entry.event, wrench) and not has_had(log, ring, wrench)
+  claim can_follow(ring.design, record_of(log, ring), entry.event)
+
+  prove not record.has_stood_in(record_of(log, ring), wrench)
 }
 
 pub proof fn stand_downs_agree(log: [Entry], ring: Ring, wrench: Int) {

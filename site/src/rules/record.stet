@@ -72,6 +72,12 @@ pub spec fn has_failed_since_good_check(record: [Event], wrench: Int) -> Bool {
   }
 }
 
+pub spec fn owes_check(record: [Event], wrench: Int) -> Bool {
+  not is_stood_down(record, wrench)
+    and not has_failed_since_good_check(record, wrench)
+    and any bolt: Size { is_touched_since_good_check(record, wrench, bolt) }
+}
+
 // Only a good check brings a wrench back.
 pub spec fn is_stood_down(record: [Event], wrench: Int) -> Bool {
   last = record.last() else return false
