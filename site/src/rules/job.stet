@@ -254,6 +254,7 @@ pub fn Job.unchecked_wrenches(self) -> List<Size> {
   var unchecked = List<Size>()
   for wrench in 0..max_wrenches {
     if @waiting_on(wrench).first() is some(bolt) {
+      // One bolt is enough to show that the wrench is unchecked.
       prove is_touched_since_good_check(@record, wrench, bolt)
       unchecked.push(wrench)
     }

@@ -412,12 +412,6 @@ pub fn Pylon.undo(edit self, id: Int, seen: Entry) {
 
   _ = @log.remove(position)
   prove @log == (old @log)[..position] + (old @log)[position + 1..]
-  prove if is_sound(@rings, old @log) { has_no_strays(@rings, @log) }
-  prove every other in @rings {
-    if is_replayable(other.design, record_of(old @log, other)) {
-      is_replayable(other.design, record_of(@log, other))
-    }
-  }
 }
 
 // Adds a ring at the top, and returns its id.

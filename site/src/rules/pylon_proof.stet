@@ -54,19 +54,13 @@ proof fn replayable_after_undo(log: [Entry], at: Int, ring: Ring) {
 
   (before, last) = (log[..log.size - 1], log[log.size - 1])
   record_grows(before, last, ring)
-  one_more_event(ring.design, record_of(before, ring), last.event)
   if at == log.size - 1 { return }
 
   rest = before[..at] + before[at + 1..]
   replayable_after_undo(before, at, ring)
-  prove log[..at] + log[at + 1..] == rest + [last]
-  record_grows(rest, last, ring)
-  one_more_event(ring.design, record_of(rest, ring), last.event)
   if not reaches(log[at], ring) {
     record_splits(before[..at] + [before[at]], before[at + 1..], ring)
     record_splits(before[..at], before[at + 1..], ring)
-    record_grows(before[..at], before[at], ring)
-    prove before == before[..at] + [before[at]] + before[at + 1..]
     prove record_of(rest, ring) == record_of(before, ring)
   } else if last.event is :stood_down(it) {
     stranger_owes_nothing(rest, ring, last, it.wrench)

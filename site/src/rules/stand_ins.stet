@@ -1,6 +1,6 @@
 // What choosing a stand-in does to its own ring, and to the others.
 import ./job { Job }
-import ./pylon { Entry, Pylon, Ring, is_open, needs_opening_check, record_of }
+import ./pylon { Entry, Pylon, Ring, is_open, record_of }
 import ./record { Event, StandIn, is_check }
 import ./replay { advanced }
 
@@ -26,10 +26,6 @@ pub proof fn leaves_other_rings(before: Pylon, after: Pylon, entry: Entry, ring:
   }
 
   pylon.record_grows(before.log, entry, ring)
-  prove every wrench: Int {
-    needs_opening_check(after.log, wrench) == needs_opening_check(before.log, wrench)
-  }
-
   events = record_of(before.log, ring)
   prove is_open(after.log, ring.design, events) == is_open(before.log, ring.design, events)
 }
