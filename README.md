@@ -99,8 +99,14 @@ from those about the form, which are in designer/draft.stet and saved.stet.
   the fewest steps it can.
 - **A stood-down wrench gets no step on any ring, and no ring finishes until each bolt that it
   touched there is covered by a good check, redone or replaced.**
-- A check or a stand-down doesn't change the order of a pass or circuit that has begun, and a
-  stand-down changes no bolt's place in the rework.
+- **A stand-in gets just the steps of the place that it fills.** Choosing it leaves the ring with the
+  order and rework that it would have if the place's own wrench had come back, and each turn goes to
+  whoever has its place. No wrench has two places, and a place changes hands only as "Standing in"
+  says.
+- **Choosing a stand-in changes no other ring's steps.** It's accepted just when the place is empty
+  and the wrench is idle.
+- A check, a stand-down or a stand-in doesn't change the order of a pass or circuit that has begun,
+  and the last two change no bolt's place in the rework.
 - **A failed check reopens exactly the bolts that the wrench touched since its last good check, on
   every ring.** Each goes to the start of its rework steps, and no other rework changes. A good
   check changes none, and replacing a bolt changes only that bolt's.
@@ -117,8 +123,9 @@ from those about the form, which are in designer/draft.stet and saved.stet.
 - A wrench that has failed is given no step on any ring until it passes a check. A bolt that's
   waiting to be replaced is given no force, except in the steps that fit the new one.
 - A ring is finished only after a whole circuit at the last force, in which no nut moved and nothing
-  was reworked, and only when every wrench at work has passed a check since it last touched a bolt
-  there. Such a circuit is never repeated, even if the crew changed during it.
+  was reworked, and only when every wrench that isn't stood down has passed a check since it last
+  touched a bolt there. That includes a stand-in that has left. Such a circuit is never repeated,
+  even if the crew changed during it.
 - Only the step that's next can be recorded. It's always accepted once the ring's opening checks are
   done. A replacement of one of the ring's bolts, or a check of one of its wrenches, is accepted at
   any time, except a failed check of one that's stood down. A wrench at work can be stood down just
@@ -145,7 +152,7 @@ person has said yes to a question.
   its own rings. That the browser's save is read in that way, and that the page asks only about a
   pylon's own rings, is tested.
 - That the guide shows the pylon's next step, and so none during opening checks, is tested.
-- They don't say which of the wrenches at work a bolt is given to, or in what order bolts or waiting
+- They don't say which of a ring's places a bolt is given to, or in what order bolts or waiting
   rework come.
 
 ### Checked as it runs
@@ -157,7 +164,8 @@ person has said yes to a question.
   have accepted its record, or if it has work on a ring that isn't there. That it's refused when a
   whole part is missing is tested. Its times, and checks of wrenches that no ring uses, aren't
   judged. Nor is a second stand-down or a failed check of a wrench that's stood down, which the page
-  never writes. The wrench stays stood down, and the failure reopens its bolts as usual.
+  never writes. The wrench stays stood down, and the failure reopens its bolts as usual. Nor is
+  whether another ring had a stand-in to lend, since that ring may have gone.
 
 ### Only tested
 
@@ -165,9 +173,10 @@ person has said yes to a question.
 - A ring can always be finished, even short-handed, Undo offers a ring's last entry, and a pylon
   reads back as it was saved. Generated histories test these, with generated designs, against a
   separate model. They also test which order a pass takes, how its steps are split and counted, and
-  who gets each part and each step of rework.
+  who gets each part and each step of rework, with stand-ins and without. They test that "Ring
+  finished" is true of each wrench in the last circuit.
 - A pylon from the first release still opens, as do generated ones with no opening checks, and no
-  ring's order has changed since.
+  ring's order has changed since. One with no stand-in is guided as it was before there were any.
 - The rework that's listed as still to do is what the guide goes on to give.
 - A worker's card says to set their wrench whenever it may be at another force.
 - Both dialogs that replace a pylon say that it will be erased, offer its file, and name the
@@ -218,8 +227,9 @@ person has said yes to a question.
 
 In site/src, rules/ has the rules and no page. `saved.stet` keeps the pylon, and guide/, designer/,
 sheets/ and drawing/ have the views. A ring's state is always replayed from the log.
-To review the proofs, start with rules/checks.stet and the claims under `Order`, `Job` and `Pylon`.
-The spec functions in rules/record.stet say what their words mean.
+An `Order` knows only a ring's own letters, and its `Job` says which wrench has each of those places.
+To review the proofs, start with rules/checks.stet, rules/stand_ins.stet and the claims under
+`Order`, `Job` and `Pylon`. The spec functions in rules/record.stet say what their words mean.
 
 The page uses Stet's look, icons, dialogs, menus, tabs, toasts, data table, sortable list and file
 button. It leaves out extra/undo, which keeps whole copies in memory, because Undo here takes one
