@@ -105,17 +105,18 @@ from those about the form, which are in designer/draft.stet and saved.stet.
   says.
 - **Choosing a stand-in changes no other ring's steps.** It's accepted just when the place is empty
   and the wrench is idle.
-- A check, a stand-down or a stand-in doesn't change the order of a pass or circuit that has begun,
-  and the last two change no bolt's place in the rework.
+- A check, a stand-down or a stand-in doesn't change the order of a pass or circuit that has begun.
+  A stand-down or a stand-in leaves the same bolts waiting for rework, in the same order.
 - **A failed check reopens exactly the bolts that the wrench touched since its last good check, on
   every ring.** Each goes to the start of its rework steps, and no other rework changes. A good
   check changes none, and replacing a bolt changes only that bolt's.
 - A reopened bolt stays reopened until all of its steps are done, or a new bolt takes its place.
   Only one bolt of a ring is partway through its steps at a time.
 - Each rework step is on the bolt that the designer said, at the designer's share of that bolt's
-  force, or with no force if it's by hand or the bolt isn't ready (see below). No pass or circuit
-  goes on until every reopened bolt has been tightened again, to the force of the last pass that
-  visited it.
+  force. It has no force if it's by hand, if no pass has reached the bolt, or if it's on a neighbor
+  that's waiting to be replaced.
+- No pass or circuit goes on until every reopened bolt has been tightened again, to the force of the
+  last pass that visited it.
 - The form saves no new or changed design with a step by hand after the bolt's last tightening.
 - No wrench is given its first bolt on a pylon until it has passed a check there, and no step is
   recorded on a ring that's waiting for an opening check. A wrench that had already tightened a bolt
@@ -127,16 +128,18 @@ from those about the form, which are in designer/draft.stet and saved.stet.
   touched a bolt there. That includes a stand-in that has left. Such a circuit is never repeated,
   even if the crew changed during it.
 - Only the step that's next can be recorded. It's always accepted once the ring's opening checks are
-  done. A replacement of one of the ring's bolts, or a check of one of its wrenches, is accepted at
-  any time, except a failed check of one that's stood down. A wrench at work can be stood down just
-  when it's out, or no bolt on any ring waits on its check.
-- Removing a ring leaves every other ring's record as it was. Only Undo takes a check or a
-  stand-down out of the log. Undo takes out just the entry that was shown, and only if no ring that
-  has it has a later one.
-- Logging, Undo, and adding, revising or removing a ring each leave a log that replays, with no work
-  on a ring that isn't there. So does starting a new pylon or opening a file. A design never changes
-  once work on its ring has begun.
-- A ring is revised or removed only if it's still the same as the one that the caller says was seen.
+  done.
+- A bolt can be replaced, or one of the ring's wrenches checked, at any time. The exception is a
+  failed check of a wrench that's stood down.
+- A wrench at work can be stood down just when it has failed and not passed since, or when no bolt
+  on any ring waits on its check.
+- Removing a ring leaves every other ring's record as it was.
+- Only Undo takes a check or a stand-down out of the record. It takes out just the entry that was
+  shown, and only if that's the last entry on every ring that shares it.
+- After any change, and after a file is opened, each ring's record follows its design, entry by
+  entry, and no work is left on a ring that isn't there.
+- A design never changes once work on its ring has begun.
+- A ring is revised or removed only if its name and design are still the ones that were shown.
 
 Claims in app.stet add that no screen removes a single ring, or discards a damaged save, before the
 person has said yes to a question.
@@ -147,10 +150,12 @@ person has said yes to a question.
   what a step that's done by hand does.
 - They're about one pylon. Starting a new one or opening a file erases every ring and check, after a
   warning that's tested and not proved.
+- They don't say that an answer goes to the pylon that it was asked about. If another tab opens a
+  different pylon meanwhile, "Remove" or "Replace it" can act on that one (REVIEWS.md, bug 2).
 - They're about calls that return. It isn't proved that nothing panics or runs out of memory.
-- That a log replays is proved for a pylon that starts new or comes through `pylon.read`, and for
-  its own rings. That the browser's save is read in that way, and that the page asks only about a
-  pylon's own rings, is tested.
+- They're about a pylon that starts new, or whose record was checked as it was read. That the
+  browser's save gets that check, and that the page asks only about a pylon's own rings, is tested.
+- They know that a nut moved only once its tick is in the record. Getting it there is tested.
 - That the guide shows the pylon's next step, and so none during opening checks, is tested.
 - They don't say which of a ring's places a bolt is given to, or in what order bolts or waiting
   rework come.
@@ -174,11 +179,13 @@ person has said yes to a question.
   reads back as it was saved. Generated histories test these, with generated designs, against a
   separate model. They also test which order a pass takes, how its steps are split and counted, and
   who gets each part and each step of rework, with stand-ins and without. They test that "Ring
-  finished" is true of each wrench in the last circuit.
+  finished" is true of each wrench in the last circuit. They miss one case, in which Undo is stuck
+  behind a check of a wrench that no ring uses any more (REVIEWS.md, bug 3).
 - A pylon from the first release still opens, as do generated ones with no opening checks, and no
   ring's order has changed since. One with no stand-in is guided as it was before there were any.
 - The rework that's listed as still to do is what the guide goes on to give.
-- A worker's card says to set their wrench whenever it may be at another force.
+- A worker's card says to set their wrench whenever it may be at another force. That's tested in one
+  tab, and can fail with a second tab or device (REVIEWS.md, bug 1). The banner has the right force.
 - Both dialogs that replace a pylon say that it will be erased, offer its file, and name the
   wrenches that are out or that bolts wait on.
 - The printed order fits a page 720 pixels wide. That's tested for each crew's widest tables.
