@@ -64,3 +64,71 @@ The cases below use Base (12 bolts, 4 wrenches) and Top (8 bolts, 2 wrenches), w
 - **Should a hand-edited file be trusted this far?** One had a neighbor checked at 40 N·m in place of
   400. Another named H, which no ring has, as a stand-in, though H was asked for its opening check.
 - **Does "Bolts replaced" count bolts or holes?** It says 1 after bolt 5 has been replaced twice.
+
+## 2027-01-09, a second look, at 7f7bd02
+
+I looked where the review above didn't: clocks, slow phones, failed and damaged saves, the design
+form and paper. I found five more bugs, all seen in Chromium on the released page. They're numbered
+on from the three above, and use the same pylon unless they say otherwise.
+
+These turned up nothing:
+
+- Double taps on Check with "It passed" appearing under the finger, and Enter held on six buttons.
+- Killing the browser just after a step or a failed check. No entry was lost, though the page twice
+  came back on Top, when the work was on Base.
+- Files that were cut short, began with a byte order mark, or had a ring's id twice.
+- Forces typed as 400,5, 1e3, 0x400 and 950 Nm in an English browser, which are refused. Moving a
+  step by hand to after the last tightening, by keyboard.
+- The Order tab while another tab stood wrenches down and redesigned the ring, and a 120-step order
+  printed from dark mode. The Record's search, and its times in La Paz.
+
+### Bugs
+
+4. **After a file from a device whose clock is fast, no card says to go back to 400.** Unlike bug 1,
+   this happens in one freshly loaded tab, and a reload doesn't help.
+   - Input: open a file in which three steps of Top are timed ten minutes ahead of this device's
+     clock. Do the fourth step, so that A and B are told "Set to 900 N·m". Press Undo.
+   - Right: both cards say "Set to 400 N·m", as they do when the file's times are in the past.
+     README.md says that a card does so "whenever it may be at another force".
+   - Seen: neither card says to set its wrench, though the banner has 400 N·m.
+5. **On a slow phone with a large pylon, a double tap on Done sometimes records two steps.**
+   - Input: eight rings of 120 bolts, 2 wrenches and three passes, with the eighth just begun (1,687
+     entries). Slow the processor 12 times in Chromium's tools. Tap Done twice, 0.15 seconds apart.
+   - Right: one step. README.md says that "a double press can't skip a step".
+   - Seen: two steps in 2 of 20 tries, so bolts that nobody tightened are recorded as done. With
+     4,806 entries it was 2 of 20 too. I didn't see it with 583 entries, or when slowed only 6 times.
+6. **A double press on "Remove pass" removes two passes.**
+   - Input: in the design of an unstarted ring with passes at 400, 900 and 1,400, double-click or
+     double-tap the × of pass 2. Save.
+   - Right: 400 and 1,400. One pass was pointed at, and the page drops a second press that lands on
+     another row's control elsewhere.
+   - Seen: only 400 is left, every time, so that's now the ring's final force. On pass 1, only 1,400
+     is left. The form shows what's left, but says nothing, and has no undo.
+7. **A second damaged save can't be downloaded once the page has saved again.**
+   - Input: cut the end off Tower 14's save in the browser's storage. Reload, do a step of the
+     example, and leave the notice up. Open Tower 15, do two steps, and damage its save in the same
+     way. Reload, do a step, press "Download the damaged copy", and then discard the copy.
+   - Right: Tower 15's text is offered too. README.md says that a notice stays up while "a damaged
+     save is waiting to be downloaded or discarded".
+   - Seen: the download is Tower 14's. After Discard the notice is gone, even on a reload. Tower 15's
+     text is still in storage, but nothing on the page reaches it.
+8. **A reload loses a tick that couldn't be saved, without asking.**
+   - Input: at the last step of Base's first circuit, fill the browser's storage. Tick "Nut 3 moved",
+     dismiss the message that changes couldn't be saved, and reload.
+   - Right: the page's own notice stays up and the browser asks first, as README.md says of unsaved
+     work, and as happens for a check.
+   - Seen: no notice and no question. The tick is gone, and one press gives "No nut moved in the last
+     circuit".
+
+### For the owner to decide
+
+- **Should the example's made-up checks count on a real pylon?** Rename the example, add a ring and
+  remove the other four. The notice about the example is gone, the ring asks for no opening checks,
+  and its record has good checks that nobody made.
+- **Should the Order tab say that a wrench is out?** After B fails, it still gives B its bolts, on
+  every ring, with no word of the failure. That's the sheet that's printed and taken up the pylon.
+- **Should a tick box ignore a double tap, as Done does?** Two taps on "Nut 3 moved" tick it and
+  clear it, and the button goes back to "No nut moved".
+- **Should a tab be told that another holds unsaved work?** With storage full, fail A. Free the
+  space, and do steps in a second tab, which goes on giving A bolts. The first tab keeps its notice,
+  and its next entry isn't saved either, so each tab has work that the other lacks.
