@@ -3,7 +3,7 @@ import json
 import test_tabs { BrowserTab, css, open_tab, wait }
 import ./rules/crew
 import ./rules/design { Design }
-import ./rules/pylon { Pylon }
+import ./rules/pylon { Entry, Pylon }
 
 // A pylon with one ring, "Base", whose passes are at 400 and 900.
 fn one_ring(bolts: Int, wrenches: Int) -> Pylon {
@@ -22,6 +22,41 @@ pub fn open_ring(bolts: Int, wrenches: Int) -> BrowserTab {
   var pylon = one_ring(bolts, wrenches)
   crew.pass_checks(edit pylon, wrenches)
   open_saved(json.encode(pylon))
+}
+
+// Base has 12 bolts and 4 wrenches, and Top has 8 and 2. Their passes are at 400 and 900, and each
+// wrench has passed its opening check.
+pub fn tower(name: Str, top_steps: Int = 0) -> Pylon {
+  var pylon = Pylon(name)
+  _ = pylon.add_ring("Base", Design {
+    ..design.sample(),
+    bolts: 12,
+    wrenches: 4,
+    forces: [400, 900],
+  })
+
+  top = pylon.add_ring("Top", Design {
+    ..design.sample(),
+    bolts: 8,
+    wrenches: 2,
+    forces: [400, 900],
+  })
+
+  crew.pass_checks(edit pylon, 4)
+  crew.work_on(edit pylon, top, top_steps)
+  pylon
+}
+
+pub fn open_tower(top_steps: Int = 0) -> BrowserTab {
+  open_saved(json.encode(tower("Tower 14", top_steps)))
+}
+
+// The file that a device would have written if its clock were this far ahead.
+pub fn file_with_clock(pylon: Pylon, ahead: Duration) -> Text {
+  var shifted = Pylon(pylon.name)
+  for ring in pylon.rings { _ = shifted.add_ring(ring.name, ring.design) }
+  for entry in pylon.log { shifted.add(Entry { ..entry, at: entry.at + ahead }) }
+  json.encode(shifted)
 }
 
 // The page saved this before it refused such rework or asked for opening checks. It's a ring like

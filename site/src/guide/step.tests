@@ -1,12 +1,68 @@
 import json
 import random
-import test_tabs { BrowserTab, css, wait }
+import test_tabs { BrowserTab, css, open_tab, wait }
 import ../rules/crew
 import ../rules/design { Design }
 import ../rules/pylon { Pylon }
-import ../visitor { banner, check, do_steps, go_to_ring, open_saved }
+import ../visitor {
+  banner, check, do_steps, file_with_clock, go_to_ring, open_file, open_saved, open_tower, press,
+  pylon_file,
+}
 
 with test_tabs
+
+// What the cards say to set, as in "A 400 N·m".
+fn told(tab: BrowserTab) -> List<Text> {
+  tab.texts(css(".worker:has(.reset) :is(b, .reset)"))
+    .chunks(2)
+    .map(card => card.join("").replace("Wrench ", "").replace("Set to", ""))
+}
+
+// Top is about to go up to 900, and Base has had one step at 400.
+fn open_between_forces() -> BrowserTab {
+  tab = open_tower()
+  go_to_ring(tab, "Top")
+  do_steps(tab, 4)
+  go_to_ring(tab, "Base")
+  do_steps(tab, 1)
+  tab
+}
+
+test "workers who were told 900 in a second tab are told 400 in the first" {
+  first = open_between_forces()
+  expect told(first) == []
+  second = open_tab("/")
+  go_to_ring(second, "Top")
+  expect told(second) == ["A 900 N·m", "B 900 N·m"]
+  second.close()
+  expect banner(first)[0] == "Pass 1 · step 2 of 3" and told(first) == ["A 400 N·m", "B 400 N·m"]
+  do_steps(first, 1)
+  expect told(first) == []
+}
+
+test "a phone that already had the page open gives the force after it opens the laptop's file" {
+  phone = open_tab("/", browser: "phone")
+  laptop = open_between_forces()
+  go_to_ring(laptop, "Top")
+  open_file(phone, pylon_file(laptop))
+  expect phone.texts(css("h1")) == ["Base"]
+  expect told(phone) == ["A 400 N·m", "B 400 N·m", "C 400 N·m", "D 400 N·m"]
+}
+
+test "the cards are right after a file from a device whose clock is fast or slow" {
+  tab = open_tab("/")
+  file = file_with_clock(visitor.tower("Tower 14", 3), each(10m, 0m - 10m))
+  open_file(tab, file)
+  expect told(tab) == ["A 400 N·m", "B 400 N·m"]
+  do_steps(tab, 1)
+  expect told(tab) == ["A 900 N·m", "B 900 N·m"]
+  press(tab, ["Undo"])
+  expect told(tab) == ["A 400 N·m", "B 400 N·m"]
+  tab.reload()
+  expect told(tab) == ["A 400 N·m", "B 400 N·m"] and pylon_file(tab) == file
+  do_steps(tab, 2)
+  expect banner(tab)[0] == "Pass 2 · step 2 of 4" and told(tab) == []
+}
 
 type Act = done | undo | replace(bolt: Int) | swap_wrench | other_ring | reload
 
