@@ -3,7 +3,7 @@ import random
 import test_tabs { BrowserTab, css, open_tab, wait }
 import ../rules/crew
 import ../rules/design { Design }
-import ../rules/pylon { Pylon }
+import ../rules/pylon as pylons { Pylon }
 import ../visitor {
   banner, check, do_steps, file_with_clock, go_to_ring, open_file, open_saved, open_tower, press,
   pylon_file,
@@ -64,7 +64,18 @@ test "the cards are right after a file from a device whose clock is fast or slow
   expect banner(tab)[0] == "Pass 2 · step 2 of 4" and told(tab) == []
 }
 
-type Act = done | undo | replace(bolt: Int) | swap_wrench | other_ring | reload
+type Act =
+  | done
+  | undo
+  | replace(bolt: Int)
+  | swap_wrench
+  | other_ring
+  | reload
+  // It's opened if there's only one.
+  | other_tab
+  | close_tab
+  // The pylon comes back from a device whose clock is this far ahead, with one more step done.
+  | file(ahead: Duration)
 
 fn open_two_rings() -> BrowserTab {
   var pylon = Pylon("Test pylon")
@@ -74,7 +85,11 @@ fn open_two_rings() -> BrowserTab {
   open_saved(json.encode(pylon))
 }
 
-fn act_out(tab: BrowserTab, act: Act) {
+// The workers look at `tab`. The `other` is hidden, unless the two are side by side.
+type Device { tab: BrowserTab, other: BrowserTab? = none, is_side_by_side: Bool }
+
+fn Device.act_out(edit self, act: Act) {
+  tab = @tab
   match act {
     :done => if tab.is_visible(css("#done")) { do_steps(tab, 1) }
     :undo => if tab.is_enabled("Undo") {
@@ -88,26 +103,54 @@ fn act_out(tab: BrowserTab, act: Act) {
     :swap_wrench => for answer in ["It failed", "It passed"] { check(tab, "B", answer) }
     :other_ring => go_to_ring(tab, if tab.texts(css("h1")) == ["Base"] { "Top" } else { "Base" })
     :reload => tab.reload()
+    :other_tab => {
+      (@tab, @other) = (@other else open_tab("/"), tab)
+      if not @is_side_by_side { tab.hide() }
+      @tab.show()
+    }
+    :close_tab => if @other.take() is some(other) {
+      tab.close()
+      other.show()
+      @tab = other
+    }
+    :file(ahead) => {
+      var pylon = pylons.read(pylon_file(tab)) else panic("the page wrote it")
+      id = pylon.latest_ring() else panic("it has rings")
+      if crew.job_of(pylon, id).next_step() is not none { crew.work_on(edit pylon, id, 1) }
+      open_file(tab, file_with_clock(pylon, ahead))
+    }
   }
 
   wait(1s)
 }
 
-// These workers turn their dials only when their cards say so.
-fn expect_right_forces(acts: [Act]) {
-  tab = open_two_rings()
-  var dials: List<Text> = ["", ""]
+// These workers turn their dials only when their cards say so. They aren't told again for a step
+// that follows theirs at the same force, unless another tab is in sight.
+fn expect_right_forces(acts: [Act], is_side_by_side: Bool = false) {
+  var device = Device { tab: open_two_rings(), is_side_by_side }
+  var dials: List<Text> = ["", ""], last_forces: List<Text?> = [none, none]
 
   // The reload is only a look at the first step.
   for act in [Act.reload] + acts {
-    act_out(tab, act)
+    device.act_out(act)
+
+    // A tester or another device may have left a dial anywhere.
+    if act is :swap_wrench { dials[1] = "" }
+    if act is :file(_) { dials = ["", ""] }
+
+    tab = device.tab
     force = banner(tab)[1]
+    is_alone = device.other is none or not is_side_by_side
     for wrench in 0..2 {
       card = ".worker[data-wrench='{wrench}']"
-      if tab.texts(css("{card} .reset")).first() is some(told) { dials[wrench] = told }
-      if tab.is_visible(css(card)) and force[0].is_digit() {
-        expect dials[wrench] == "Set to {force}"
+      has_turn = tab.is_visible(css(card)) and force[0].is_digit()
+      if tab.texts(css("{card} .reset")).first() is some(setting) {
+        expect not (act is :done and is_alone and last_forces[wrench] == force)
+        dials[wrench] = setting
       }
+
+      if has_turn { expect dials[wrench] == "Set to {force}" }
+      last_forces[wrench] = if has_turn { force } else { none }
     }
   }
 }
@@ -127,4 +170,23 @@ test "workers who go by their cards always have the step's force" {
     5 => :reload
     else => :done
   }))
+}
+
+test "they have it whatever the device's tabs, files and clock" {
+  set_time_limit(120s)
+  seed = each(0..12)
+  var rng = random.new(seed)
+  acts = List.filled_by(40, _ => match rng.below(20) {
+    0 | 1 => Act.undo
+    2 => :replace(rng.below(3))
+    3 => :swap_wrench
+    4 | 5 | 6 => :other_ring
+    7 => :reload
+    8..=11 => :other_tab
+    12 => :close_tab
+    13 => :file(10m * (rng.below(3) - 1))
+    else => :done
+  })
+
+  expect_right_forces(acts, is_side_by_side: seed % 2 == 0)
 }
