@@ -184,8 +184,9 @@ person has said yes to a question.
 - A pylon from the first release still opens, as do generated ones with no opening checks, and no
   ring's order has changed since. One with no stand-in is guided as it was before there were any.
 - The rework that's listed as still to do is what the guide goes on to give.
-- A worker's card says to set their wrench whenever it may be at another force. That's tested in one
-  tab, and can fail with a second tab or device (REVIEWS.md, bug 1). The banner has the right force.
+- Workers who turn their dials only when this device's cards say so have the step's force, and
+  aren't told again for the next step at that force in the same tab. Generated workers test this
+  with two tabs, reloads, and files from fast and slow clocks.
 - Both dialogs that replace a pylon say that it will be erased, offer its file, and name the
   wrenches that are out or that bolts wait on.
 - The printed order fits a page 720 pixels wide. That's tested for each crew's widest tables.
@@ -218,6 +219,11 @@ person has said yes to a question.
   and faces it, so they'd be swapped on a flange that's bolted from inside.
 - **Undo erases** a ring's last entry, so the record is a working log and isn't tamper-proof. A
   check or a stand-down can't be undone while any ring has an entry after it.
+- **A card says to set its wrench** unless the page knows that it's at the step's force. It knows
+  once the wrench has done a step at that force in this tab, on this ring. It stops knowing after a
+  check, a reload or a file, or when a card in any tab asks for another force. So a card may say it
+  needlessly, as it does at each step while another tab in sight asks for another force, or while
+  the browser won't store the setting.
 - **Done ignores a press** within 0.4 seconds of the last entry, so a double press can't skip a
   step.
 - **A tick on a nut that moved** is kept in the browser, stays on its nut if the crew changes, and

@@ -4,6 +4,7 @@ import router
 import storage
 import widgets/dialog
 import widgets/toasts
+import ./dials
 import ./example
 import ./rules/design { Design, leaves_nuts_tight }
 import ./rules/pylon as pylons { Entry, Pylon, Ring }
@@ -18,7 +19,7 @@ const storage_key = "pylon"
 // When a slot saves over text that it couldn't read, it moves that text here.
 const set_aside_key = "{storage_key}.unread"
 
-pub var opened_at = Clock.now()
+var opened_at = Clock.now()
 
 live store =
   storage.slot(storage_key, example.build(@opened_at), from_text: pylons.read, area: :unsent)
@@ -81,8 +82,12 @@ pub fn tick(ring: Int, step: Step, bolt: Size, has_moved: Bool) {
   })
 }
 
-pub fn record_work(ring: Int, work: Work) {
-  if not settle.running { log(ring, :worked(work)) }
+pub fn record_work(ring: Ring, work: Work) {
+  if settle.running or not log(ring.id, :worked(work)) { return }
+  force = work.step.force else return
+  for turn in work.step.turns {
+    dials.note_used(turn.wrench, words.force(force, ring.design))
+  }
 }
 
 pub fn record_check(check: Check) { log(none, :checked(check)) }
@@ -146,6 +151,7 @@ pub fn replace_pylon(pylon: Pylon) {
 
   @store.set(pylon)
   @ticks.set([])
+  dials.forget_all()
 }
 
 pub fn damaged_copy() -> Text {
@@ -156,10 +162,16 @@ pub fn discard_damaged_copy() { _ = Storage.set(:unsent, set_aside_key, none) }
 
 fn as_written(text: Str) -> Text? { text }
 
-fn log(ring: Int?, event: Event) {
+// Returns false if the entry was refused.
+fn log(ring: Int?, event: Event) -> ignorable Bool {
   entry = Entry { at: Clock.now(), ring, event }
-  @store.change(it => it.add(entry)) catch _ { say_out_of_date() }
   settle()
+  @store.change(it => it.add(entry)) catch _ {
+    say_out_of_date()
+    return false
+  }
+
+  true
 }
 
 // The page offers only what the rules allow, so a refusal means that another tab got there first.

@@ -1,5 +1,7 @@
 // The step that the crew is on, and each worker's part in it.
 import icons { Icon }
+import tab
+import ../dials
 import ../drawing/eye_level { EyeLevel }
 import ../drawing/nuts { Nut }
 import ../rules/job { Job }
@@ -40,7 +42,7 @@ pub view StepCard(ring: Ring, job: Job, step: Step, nuts: [Nut]) {
       id="done"
       on.keydown={ignore_held_enter(event)}
       class="primary large"
-      on.click={saved.record_work(ring.id, @work)}
+      on.click={saved.record_work(ring, @work)}
     >
       <Icon name={icons.check}/>
       if not @is_circuit {
@@ -69,24 +71,22 @@ pub view StepCard(ring: Ring, job: Job, step: Step, nuts: [Nut]) {
   </ul>
 }
 
-// When each worker was last told to set their wrench. They may have done so for a step that was
-// then undone or put off, and the log has no trace of that.
-var told_at = Map<Size, Moment>()
-
 view Setting(ring: Ring, wrench: Size, force: Int) {
-  live since = @told_at.get(wrench) else saved.opened_at
-  live is_set = saved.pylon.is_set_to(force, wrench, ring.id, @since)
+  live setting = words.force(force, ring.design)
+  live is_set =
+    dials.is_at(wrench, @setting) and saved.pylon.was_last_used_at(force, wrench, ring.id)
+
+  // A card that's in sight goes on telling its worker, whatever is done in another tab.
+  live is_overruled = tab.visible and dials.is_at_another(wrench, @setting)
 
   task note_telling {
     run while not @is_set
-    restart on force
+    restart on @setting, @is_overruled
 
-    @told_at[wrench] = Clock.now()
+    dials.note_told(wrench, @setting)
   }
 
-  if not @is_set {
-    <strong class="reset">"Set to {words.force(force, ring.design)}"</strong>
-  }
+  if not @is_set { <strong class="reset">"Set to {@setting}"</strong> }
 }
 
 // A key that's held down would otherwise press its button again and again.

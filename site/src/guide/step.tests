@@ -64,6 +64,37 @@ test "the cards are right after a file from a device whose clock is fast or slow
   expect banner(tab)[0] == "Pass 2 · step 2 of 4" and told(tab) == []
 }
 
+test "a card that stays in sight goes on telling its worker, and a hidden one doesn't" {
+  first = open_between_forces()
+  second = open_tab("/")
+  go_to_ring(second, "Top")
+  do_steps(first, 1)
+  expect told(first) == ["A 400 N·m", "B 400 N·m"]
+  second.hide()
+  for button in ["Undo", "Done"] { press(first, [button]) }
+  expect told(first) == []
+  second.show()
+  expect told(first) == ["A 400 N·m", "B 400 N·m"]
+}
+
+test "a second tab's cards are heard of even when storage is full" {
+  first = open_between_forces()
+  first.set_storage_full(true)
+  second = open_tab("/")
+  second.set_storage_full(true)
+  go_to_ring(second, "Top")
+  second.close()
+  expect told(first) == ["A 400 N·m", "B 400 N·m"]
+}
+
+test "a tab that was frozen while another said 900 finds out when it's shown" {
+  tab = open_between_forces()
+  tab.hide()
+  tab.store(:local, "dial/1", none, is_heard: false)
+  tab.show()
+  expect told(tab) == ["B 400 N·m"]
+}
+
 type Act =
   | done
   | undo
@@ -116,7 +147,7 @@ fn Device.act_out(edit self, act: Act) {
     :file(ahead) => {
       var pylon = pylons.read(pylon_file(tab)) else panic("the page wrote it")
       id = pylon.latest_ring() else panic("it has rings")
-      if crew.job_of(pylon, id).next_step() is not none { crew.work_on(edit pylon, id, 1) }
+      if pylon.next_step(crew.job_of(pylon, id)) is not none { crew.work_on(edit pylon, id, 1) }
       open_file(tab, file_with_clock(pylon, ahead))
     }
   }

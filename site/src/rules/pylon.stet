@@ -309,11 +309,10 @@ pub fn Pylon.next_step(self, job: Job) -> Step? {
   if @opening_checks(job).is_empty() { job.next_step() } else { none }
 }
 
-// Whether the wrench's last use was at this force on this ring, and after `since`, when its dial
-// may have been turned. After a check it may be at any force.
-pub fn Pylon.is_set_to(self, force: Int, wrench: Size, ring: Int, since: Moment) -> Bool {
+// Whether the wrench's last use was at this force on this ring. After a check it may be at any
+// force.
+pub fn Pylon.was_last_used_at(self, force: Int, wrench: Size, ring: Int) -> Bool {
   for entry in reverse @log {
-    if entry.at <= since { return false }
     match entry.event {
       :checked(check) if check.wrench == wrench => return false
       :worked(work) if work.step.turns.any(turn => turn.wrench == wrench) => {

@@ -333,8 +333,7 @@ test "whatever happens, the guide agrees with the steel, and the rings can be fi
 test "the same number on another ring may be in another unit, so the wrench has to be set again" {
   var pylon = two_rings()
   work_on(edit pylon, 1, 1)
-  since = pylon.log[3].at - 1s
-  expect pylon.is_set_to(50, 0, 1, since)
-    and not pylon.is_set_to(50, 0, 2, since)
-    and not pylon.is_set_to(90, 0, 1, since)
+  expect pylon.was_last_used_at(50, 0, 1)
+    and not pylon.was_last_used_at(50, 0, 2)
+    and not pylon.was_last_used_at(90, 0, 1)
 }
