@@ -22,6 +22,45 @@ test "a new pylon takes the example's place, and can be renamed" {
   expect tab.texts(css(".brand-line b")) == ["Tower 15"]
 }
 
+fn name_shown(tab: BrowserTab) -> Text { tab.texts(css(".brand-line b")).join("") }
+
+test "the example can't be renamed, and the pylon that's offered instead has none of its checks" {
+  tab = open_tab("/")
+  choose(tab, "Rename…")
+  expect not tab.is_visible("Pylon name")
+  expect tab.has_text(css("dialog"), "Its wrench checks are made up")
+  expect name_shown(tab) == "Example pylon, La Paz"
+  expect tab.has_text(css(".notice"), "Its checks are made up too.")
+
+  tab.click(css("dialog button", text: "Start your own pylon"))
+  tab.type("Pylon name", "Tower 14")
+  visitor.press(tab, ["Save", "Design the first ring"])
+  tab.type("Bolts", "8")
+  tab.type("Wrenches", "2")
+  tab.click("Save")
+  expect banner(tab)[..2] == ["Wrenches A and B", "Opening checks"]
+  expect name_shown(tab) == "Tower 14" and visitor.pylon_file(tab).contains(`"log":[]`)
+}
+
+test "no other pylon can be given the example's name" {
+  tab = visitor.open_tower()
+  choose(tab, each("Rename…", "Start a new pylon…"))
+  tab.type("Pylon name", each("Example pylon, La Paz", " Example pylon, La Paz "))
+  expect tab.is_disabled("Save") and tab.has_text(css("dialog"), "That's the example's name.")
+  tab.press_in("Pylon name", "enter")
+  expect name_shown(tab) == "Tower 14"
+  tab.type("Pylon name", "Tower 16")
+  tab.click("Save")
+  expect name_shown(tab) == "Tower 16"
+}
+
+test "an example that was renamed before that was refused opens as it is" {
+  file = visitor.pylon_file(open_tab("/")).replace("Example pylon, La Paz", "Tower 14")
+  tab = open_saved(file)
+  expect visitor.pylon_file(tab) == file and tab.count(css(".notice")) == 0
+  expect banner(tab)[0] == "Pass 2 · step 5 of 10"
+}
+
 test "a wrench that failed on one pylon isn't given a bolt on the next" {
   tab = open_ring(8, 2)
   do_steps(tab, 2)
