@@ -1,14 +1,12 @@
 // The pylon that a first visit shows, partway through a morning's work.
 import ./rules/design { Design }
-import ./rules/pylon { Entry, Pylon }
+import ./rules/pylon { Entry, Pylon, example_name }
 import ./rules/record { Check, Event, Work }
-
-pub const name = "Example pylon, La Paz"
 
 type Morning { pylon: Pylon, clock: Moment }
 
 pub fn build(now: Moment) -> Pylon {
-  var morning = Morning { pylon: Pylon(name), clock: now - 4h }
+  var morning = Morning { pylon: Pylon(example_name), clock: now - 4h }
   morning.play() catch _ { panic("the example follows the guide") }
   morning.pylon
 }

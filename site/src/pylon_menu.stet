@@ -7,9 +7,8 @@ import uploads
 import widgets/dialog
 import widgets/menus
 import widgets/toasts
-import ./example
 import ./rules/pattern { max_wrenches }
-import ./rules/pylon as pylons { Pylon }
+import ./rules/pylon as pylons
 import ./saved
 import ./words
 
@@ -37,7 +36,7 @@ pub view PylonMenu(on.replace) {
         title="Start a new pylon"
         start=""
         on.name={
-          saved.replace_pylon(Pylon(value))
+          saved.start_pylon(value)
           on.replace()
         }
       >
@@ -61,7 +60,7 @@ pub view PylonNotice() {
   }
 
   if saved.has_damaged_copy { <DamageNotice/> }
-  if saved.pylon.name == example.name {
+  if saved.pylon.is_example() {
     <p class="notice">
       <span>
         "This is an example, with made-up forces. Do a step, click a bolt to replace it, or fail a wrench."

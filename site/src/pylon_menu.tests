@@ -1,4 +1,5 @@
 import test_tabs { BrowserTab, css, open_tab }
+import ./rules/pylon { Pylon }
 import ./visitor {
   banner, check, choose, do_steps, drawn_as, open_file, open_ring, open_saved, start_pylon,
 }

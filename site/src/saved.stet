@@ -143,7 +143,13 @@ pub fn remove_ring(seen: Ring) {
   @store.change(it => it.remove_ring(seen)) catch _ { say_out_of_date() }
 }
 
-pub fn rename(name: Str) { @store.change(it => it.name = name) }
+pub fn rename(name: Str) { @store.change(it => it.rename(name)) }
+
+pub fn start_pylon(name: Str) {
+  proved require name != pylons.example_name
+
+  replace_pylon(Pylon(name))
+}
 
 pub fn replace_pylon(pylon: Pylon) {
   // Otherwise the save couldn't be read back, and the pylon before it would be gone for nothing.

@@ -24,9 +24,12 @@ pub data Ring { key id: Int, name: Text, design: Design }
 pub data Entry { at: Moment, ring: Int?, event: Event }
   where (ring is none) == (event is :checked(_) | :stood_down(_))
 
+// The example, whose checks are made up, is known by its name.
+pub const example_name = "Example pylon, La Paz"
+
 // The rings go from the ground up.
 pub type Pylon {
-  pub name: Text,
+  pub readonly name: Text,
   pub readonly rings: List<Ring> = [],
   pub readonly log: List<Entry> = [],
   next_id: Int = 1,
@@ -51,6 +54,8 @@ pub type Pylon {
       if is_checked_first(old @log, wrench) { is_checked_first(@log, wrench) }
     }
   }
+  // The example never becomes someone's own pylon, and their pylon never becomes the example.
+  claim every method { (@name == example_name) == (old @name == example_name) }
 
 pub Pylon is Json
 
@@ -100,6 +105,10 @@ pub fn Pylon.new(name: Str) -> Pylon {
 
   Pylon { name }
 }
+
+pub fn Pylon.is_example(self) -> Bool { @name == example_name }
+
+pub fn Pylon.rename(edit self, name: Str) { @name = name }
 
 // A Pylon's lists are empty by default, so any JSON with a name decodes as one. This has no
 // defaults.
