@@ -35,6 +35,10 @@ Before a new pylon or a file replaces it, a warning says that it will be erased,
 file. The warning names each wrench that's out, and counts the bolts that wait on each other
 wrench's check, so that it can be checked before it leaves. The person may still go on.
 
+A first visit shows an example, whose forces and checks are made up. The page knows it by its name,
+so it can't be renamed, and no other pylon can be given that name. "Rename…" says why, and offers
+to start one's own pylon.
+
 A notice stays up while the latest work couldn't be saved, or a damaged save is waiting to be
 downloaded or discarded. The browser asks before a reload would lose unsaved work or a design.
 
@@ -138,6 +142,7 @@ from those about the form, which are in designer/draft.stet and saved.stet.
   shown, and only if that's the last entry on every ring that shares it.
 - After any change, and after a file is opened, each ring's record follows its design, entry by
   entry, and no work is left on a ring that isn't there.
+- The example keeps its name, and no other pylon is renamed or started with it.
 - A design never changes once work on its ring has begun.
 - A ring is revised or removed only if its name and design are still the ones that were shown.
 

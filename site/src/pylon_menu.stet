@@ -8,7 +8,7 @@ import widgets/dialog
 import widgets/menus
 import widgets/toasts
 import ./rules/pattern { max_wrenches }
-import ./rules/pylon as pylons
+import ./rules/pylon as pylons { OwnName }
 import ./saved
 import ./words
 
@@ -26,6 +26,7 @@ pub view PylonMenu(on.replace) {
     <menus.MenuItem on.click={@asking = :start_new}>"Start a new pylon…"</menus.MenuItem>
   </menus.Menu>
   match @asking {
+    some(:rename) if saved.pylon.is_example() => <ExampleDialog/>
     some(:rename) => <NameDialog
       title="Rename the pylon"
       start={saved.pylon.name}
@@ -63,7 +64,7 @@ pub view PylonNotice() {
   if saved.pylon.is_example() {
     <p class="notice">
       <span>
-        "This is an example, with made-up forces. Do a step, click a bolt to replace it, or fail a wrench."
+        "This is an example, with made-up forces. Its checks are made up too. Do a step, click a bolt to replace it, or fail a wrench."
       </span>
       <button class="small outlined" on.click={@asking = :start_new}>"Start your own pylon"</button>
     </p>
@@ -103,14 +104,27 @@ fn download_damaged() {
   Files.download(File([saved.damaged_copy()], "damaged pylon.json"))
 }
 
-view NameDialog(title: Str, start: Text, on.name: Text, children: view()) {
+view ExampleDialog() {
+  <dialog.Dialog aria-labelledby="example-title" on.close={@asking = none}>
+    <div class="stack">
+      <h2 id="example-title">"The example can't be renamed"</h2>
+      <p>"Its wrench checks are made up, and under another name they would count as real ones."</p>
+      <footer class="row">
+        <button class="end" on.click={@asking = none}>"Cancel"</button>
+        <button class="primary" on.click={@asking = :start_new}>"Start your own pylon"</button>
+      </footer>
+    </div>
+  </dialog.Dialog>
+}
+
+view NameDialog(title: Str, start: Text, on.name: OwnName, children: view()) {
   var typed = start
-  live name = unicode.trim(@typed)
+  live name = OwnName.of(unicode.trim(@typed))
 
   <dialog.Dialog aria-label={title} on.close={@asking = none}>
     <form
       on.submit={
-        on.name(@name)
+        on.name(@name else return)
         @asking = none
       }
     >
@@ -118,10 +132,13 @@ view NameDialog(title: Str, start: Text, on.name: Text, children: view()) {
       <label>
         "Pylon name" <input autofocus placeholder="Red line, tower 14" value={edit @typed}/>
       </label>
+      if @name is none {
+        <p class="danger" role="alert">"That's the example's name. Choose another."</p>
+      }
       children()
       <footer>
         <button type="button" on.click={@asking = none}>"Cancel"</button>
-        <button class="primary" disabled={@name.is_empty()}>"Save"</button>
+        <button class="primary" disabled={@name is none or @name == ""}>"Save"</button>
       </footer>
     </form>
   </dialog.Dialog>

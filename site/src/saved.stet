@@ -7,7 +7,7 @@ import widgets/toasts
 import ./dials
 import ./example
 import ./rules/design { Design, leaves_nuts_tight }
-import ./rules/pylon as pylons { Entry, Pylon, Ring }
+import ./rules/pylon as pylons { Entry, OwnName, Pylon, Ring }
 import ./rules/record { Check, Event, StandDown, StandIn, Step, Work }
 import ./words
 
@@ -143,7 +143,9 @@ pub fn remove_ring(seen: Ring) {
   @store.change(it => it.remove_ring(seen)) catch _ { say_out_of_date() }
 }
 
-pub fn rename(name: Str) { @store.change(it => it.rename(name)) }
+pub fn rename(name: OwnName) {
+  @store.change(it => it.rename(name)) catch _ { say_out_of_date() }
+}
 
 pub fn start_pylon(name: Str) {
   proved require name != pylons.example_name

@@ -17,6 +17,7 @@ pub type Refusal =
   | opening_checks
   | stood_down
   | no_lender
+  | is_example
 
 pub data Ring { key id: Int, name: Text, design: Design }
 
@@ -26,6 +27,8 @@ pub data Entry { at: Moment, ring: Int?, event: Event }
 
 // The example, whose checks are made up, is known by its name.
 pub const example_name = "Example pylon, La Paz"
+
+pub type OwnName = Text where it != example_name
 
 // The rings go from the ground up.
 pub type Pylon {
@@ -108,7 +111,14 @@ pub fn Pylon.new(name: Str) -> Pylon {
 
 pub fn Pylon.is_example(self) -> Bool { @name == example_name }
 
-pub fn Pylon.rename(edit self, name: Str) { @name = name }
+pub fn Pylon.rename(edit self, name: OwnName) {
+  claim fails == (old @name == example_name)
+  claim @name == if fails { old @name } else { name }
+  claim @rings == old @rings and @log == old @log
+
+  if @is_example() { fail Refusal.is_example }
+  @name = name
+}
 
 // A Pylon's lists are empty by default, so any JSON with a name decodes as one. This has no
 // defaults.
