@@ -44,6 +44,29 @@ test "a design with a mistake says so, and can't be saved" {
   expect tab.is_visible("The steps for a failed check have to leave it tightened to 100%.")
 }
 
+fn design_three_passes() -> BrowserTab {
+  tab = visitor.open_tower()
+  visitor.go_to_ring(tab, "Top")
+  visitor.press(tab, ["Design", "Add a pass"])
+  tab.type("Force of pass 3", "1400")
+  tab
+}
+
+test "a double press on a pass's × removes that pass alone" {
+  tab = design_three_passes()
+  (pass, left) = each((2, "400 N·m"), (1, "900 N·m"))
+  tab.double_click("Remove pass {pass}")
+  wait(1s)
+  tab.click("Save")
+  expect tab.texts(css(".rounds span")) == [left, "1,400 N·m", "1,400 N·m"]
+}
+
+test "two presses on a pass's ×, a second apart, remove two passes" {
+  tab = design_three_passes()
+  visitor.press(tab, ["Remove pass 2", "Remove pass 2", "Save"])
+  expect tab.texts(css(".rounds li")) == ["Pass 1 400 N·m", "Final circuit 1 400 N·m"]
+}
+
 fn move_step(tab: BrowserTab, cause: Str, step: Int, way: Str) {
   tab.focus(css("[data-cause={cause}] li:nth-child({step}) > button"))
   for key in ["space", way, "space"] { tab.press(key) }
