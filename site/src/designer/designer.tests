@@ -67,6 +67,46 @@ test "two presses on a pass's ×, a second apart, remove two passes" {
   expect tab.texts(css(".rounds li")) == ["Pass 1 400 N·m", "Final circuit 1 400 N·m"]
 }
 
+// What's typed in each row of one of the form's lists.
+fn rows(tab: BrowserTab, list: Str, field: Str) -> List<Text> {
+  List.filled_by(
+    tab.count(css("{list} [aria-label^='{field}']")),
+    row => tab.value(css("{list} [aria-label='{field} {row + 1}']")),
+  )
+}
+
+test "a double press on any row's × removes just that row, by mouse, finger or key" {
+  set_time_limit(120s)
+  (list, field, noun) = each(
+    (".passes", "Force of pass", "pass"),
+    ("[data-cause=replaced_bolt]", "Instruction for step", "step"),
+    ("[data-cause=faulty_wrench]", "Instruction for step", "step"),
+  )
+  way = each("mouse", "finger", "key")
+  tab = design_three_passes()
+  for row in 0..rows(tab, list, field).size {
+    var expected = rows(tab, list, field)
+    _ = expected.remove(row)
+    button = css("{list} [aria-label='Remove {noun} {row + 1}']")
+    match way {
+      "mouse" => tab.double_click(button)
+      "finger" => {
+        tab.tap(button)
+        if tab.is_visible(button) { tab.tap(button) }
+      }
+      else => {
+        tab.press_in(button, "enter")
+        tab.press("enter")
+      }
+    }
+
+    expect rows(tab, list, field) == expected
+    wait(1s)
+    visitor.press(tab, ["Cancel", "Discard", "Design", "Add a pass"])
+    tab.type("Force of pass 3", "1400")
+  }
+}
+
 fn move_step(tab: BrowserTab, cause: Str, step: Int, way: Str) {
   tab.focus(css("[data-cause={cause}] li:nth-child({step}) > button"))
   for key in ["space", way, "space"] { tab.press(key) }
