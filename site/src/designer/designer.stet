@@ -10,7 +10,7 @@ import ../rules/order { Team }
 import ../rules/pattern { Pattern }
 import ../rules/pylon { Ring }
 import ../saved
-import ./draft { Draft }
+import ./draft { Draft, DraftPass }
 import ./steps { Steps }
 
 // `ring` is none for a new ring. `on.save` gets the id of the ring that was saved.
@@ -83,7 +83,7 @@ pub view Designer(ring: Ring?, start: Draft, is_locked: Bool, on.save: Int, on.c
                 </select>
               </label>
             </div>
-            <Passes forces={edit @typed.forces} unit={@typed.unit}/>
+            <Passes passes={edit @typed.passes} unit={@typed.unit}/>
           </fieldset>
         </div>
         if @typed.pattern() is some(pattern) { <Preview pattern={pattern}/> }
@@ -112,28 +112,32 @@ pub view Designer(ring: Ring?, start: Draft, is_locked: Bool, on.save: Int, on.c
   </dialog.AlertDialog>
 }
 
-view Passes(edit forces: List<Int?>, unit: Unit) {
-  <div class="passes">
-    for i, _ in @forces key i {
+view Passes(edit passes: List<DraftPass>, unit: Unit) {
+  <div class="passes" tabindex="-1">
+    for i, pass in @passes key pass.id {
       <div class="pass">
         <span>"Pass {i + 1}"</span>
         <div class="input">
-          <input inputmode="numeric" aria-label="Force of pass {i + 1}" value={edit @forces[i]}/>
+          <input
+            inputmode="numeric"
+            aria-label="Force of pass {i + 1}"
+            value={edit @passes[i].force}
+          />
           <span>{unit.symbol}</span>
         </div>
         <button
           type="button"
           class="ghost icon"
           aria-label="Remove pass {i + 1}"
-          disabled={@forces.size == 1}
-          on.click={_ = @forces.remove(i)}
+          disabled={@passes.size == 1}
+          on.click={_ = @passes.remove(i)}
         >
           <Icon name={icons.x}/>
         </button>
       </div>
     }
     <div>
-      <button type="button" class="small" on.click={@forces.push(none)}>
+      <button type="button" class="small" on.click={draft.add_pass(edit @passes)}>
         <Icon name={icons.plus}/>"Add a pass"
       </button>
     </div>

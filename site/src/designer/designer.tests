@@ -44,16 +44,15 @@ test "a design with a mistake says so, and can't be saved" {
   expect tab.is_visible("The steps for a failed check have to leave it tightened to 100%.")
 }
 
-fn design_three_passes() -> BrowserTab {
-  tab = visitor.open_tower()
+fn add_third_pass(tab: BrowserTab) {
   visitor.go_to_ring(tab, "Top")
   visitor.press(tab, ["Design", "Add a pass"])
   tab.type("Force of pass 3", "1400")
-  tab
 }
 
 test "a double press on a pass's × removes that pass alone" {
-  tab = design_three_passes()
+  tab = visitor.open_tower()
+  add_third_pass(tab)
   (pass, left) = each((2, "400 N·m"), (1, "900 N·m"))
   tab.double_click("Remove pass {pass}")
   wait(1s)
@@ -62,9 +61,22 @@ test "a double press on a pass's × removes that pass alone" {
 }
 
 test "two presses on a pass's ×, a second apart, remove two passes" {
-  tab = design_three_passes()
+  tab = visitor.open_tower()
+  add_third_pass(tab)
   visitor.press(tab, ["Remove pass 2", "Remove pass 2", "Save"])
   expect tab.texts(css(".rounds li")) == ["Pass 1 400 N·m", "Final circuit 1 400 N·m"]
+}
+
+// Both taps are at one point of the screen, whatever is there by the second.
+fn double_tap(tab: BrowserTab, target: Str) {
+  tab.hover(target)
+  box = tab.bounding_box(target)
+  (x, y) = (box.x + box.width / 2.0, box.y + box.height / 2.0)
+  for _ in 0..2 {
+    form = tab.bounding_box(css("dialog"))
+    tab.finger_down(css("dialog"), x - form.x, y - form.y)
+    tab.finger_up()
+  }
 }
 
 // What's typed in each row of one of the form's lists.
@@ -83,17 +95,15 @@ test "a double press on any row's × removes just that row, by mouse, finger or 
     ("[data-cause=faulty_wrench]", "Instruction for step", "step"),
   )
   way = each("mouse", "finger", "key")
-  tab = design_three_passes()
+  tab = visitor.open_tower()
+  add_third_pass(tab)
   for row in 0..rows(tab, list, field).size {
     var expected = rows(tab, list, field)
     _ = expected.remove(row)
     button = css("{list} [aria-label='Remove {noun} {row + 1}']")
     match way {
       "mouse" => tab.double_click(button)
-      "finger" => {
-        tab.tap(button)
-        if tab.is_visible(button) { tab.tap(button) }
-      }
+      "finger" => double_tap(tab, button)
       else => {
         tab.press_in(button, "enter")
         tab.press("enter")
@@ -101,9 +111,8 @@ test "a double press on any row's × removes just that row, by mouse, finger or 
     }
 
     expect rows(tab, list, field) == expected
-    wait(1s)
-    visitor.press(tab, ["Cancel", "Discard", "Design", "Add a pass"])
-    tab.type("Force of pass 3", "1400")
+    tab.reload()
+    add_third_pass(tab)
   }
 }
 

@@ -3,6 +3,9 @@ import unicode
 import ../rules/design { Action, Design, Force, Percent, ReworkStep, Unit, leaves_nuts_tight }
 import ../rules/pattern { BoltCount, Pattern, WrenchCount }
 
+// Each row of the form has an id. That's how the page tells that the second half of a double press
+// has landed on another row's button.
+pub data DraftPass { key id: Int, force: Int? }
 pub data DraftStep { key id: Int, instruction: Text, action: Action, percent: Int? }
 
 pub data Draft {
@@ -10,7 +13,7 @@ pub data Draft {
   bolts: Int?,
   wrenches: Int?,
   unit: Unit,
-  forces: List<Int?>,
+  passes: List<DraftPass>,
   after_replacement: List<DraftStep>,
   after_failed_check: List<DraftStep>,
 }
@@ -24,10 +27,19 @@ pub fn Draft.of(name: Str, design: Design) -> Draft {
     bolts: design.bolts,
     wrenches: design.wrenches,
     unit: design.unit,
-    forces: design.forces.map(force => some(Int(force))),
+    passes: draft_passes(design.forces),
     after_replacement: draft_steps(design.after_replacement),
     after_failed_check: draft_steps(design.after_failed_check),
   }
+}
+
+fn draft_passes(forces: [Force]) -> List<DraftPass> {
+  List.filled_by(forces.size, id => DraftPass { id, force: forces[id] })
+}
+
+pub fn add_pass(edit passes: List<DraftPass>) {
+  id = (passes.map(pass => pass.id).max() else 0) + 1
+  passes.push(DraftPass { id, force: none })
 }
 
 fn draft_steps(steps: [ReworkStep]) -> List<DraftStep> {
@@ -64,7 +76,7 @@ pub fn Draft.design(self, locked: Design? = none) -> Design {
   if unicode.trim(@name).is_empty() { fail Problem { text: "Give the ring a name." } }
   if locked is some(kept) { return kept }
   (bolts, wrenches) = @counts()
-  forces = read_forces(@forces)
+  forces = read_forces(@passes)
   after_replacement = read_steps(@after_replacement, "a replaced bolt")
   after_failed_check = read_steps(@after_failed_check, "a failed check")
   if not design.stays_on_bolt(after_failed_check) {
@@ -86,11 +98,11 @@ fn Draft.counts(self) -> (BoltCount, WrenchCount) {
   (bolts, wrenches)
 }
 
-fn read_forces(typed: [Int?]) -> List<Force> {
+fn read_forces(typed: [DraftPass]) -> List<Force> {
   if typed.is_empty() { fail Problem { text: "A ring needs at least one pass." } }
   var forces = List<Force>()
-  for i, number in typed {
-    force = Force.of(number else 0) else fail Problem {
+  for i, pass in typed {
+    force = Force.of(pass.force else 0) else fail Problem {
       text: "Pass {i + 1} needs a whole number from 1 to {design.max_force.with_commas()}.",
     }
 

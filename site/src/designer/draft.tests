@@ -8,7 +8,8 @@ test "each mistake is put in words" {
   expect Draft { ..sample(), wrenches: none }.problem() == "A crew has from 1 to 8 wrenches."
   expect Draft { ..sample(), bolts: 3, wrenches: 4 }.problem()
     == "There can't be more wrenches than bolts."
-  expect Draft { ..sample(), forces: [5, 9, 9] }.problem() == "Pass 3 needs more force than pass 2."
+  expect Draft { ..sample(), passes: draft_passes([5, 9, 9]) }.problem()
+    == "Pass 3 needs more force than pass 2."
   expect Draft { ..sample(), after_failed_check: [] }.problem()
     == "The steps for a failed check have to leave it tightened to 100%."
 }
@@ -29,7 +30,7 @@ test "any draft is either a design or a problem" (typed: Draft) {
   drafts = [
     typed,
     Draft { ..sample(), bolts: typed.bolts, wrenches: typed.wrenches },
-    Draft { ..sample(), forces: typed.forces },
+    Draft { ..sample(), passes: typed.passes },
     Draft { ..sample(), after_replacement: typed.after_replacement + sample().after_replacement },
     Draft {
       ..sample(),
