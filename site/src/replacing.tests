@@ -1,6 +1,8 @@
 // What becomes of a question that's open when another tab replaces the pylon.
 import json
 import test_tabs { BrowserTab, css, open_tab, wait }
+import ./rules/crew
+import ./rules/record { Check }
 import ./visitor { banner, do_steps, drawn_as, open_file, open_tower, press, pylon_file, tower }
 
 with test_tabs
@@ -43,4 +45,104 @@ test "a check that was left open is still recorded after a step in another tab" 
   do_steps(open_tab("/"), 1)
   first.click("It failed")
   expect drawn_as(first, "reopened") == [1, 3] and not says_replaced(first)
+}
+
+// Every question and form that the page has.
+table Question | buttons: Str                     | field: Str    | answer: Str {
+  remove_ring  | "Design, Remove ring"            | ""            | "Remove"
+  design       | "Design"                         | "Name"        | "Save"
+  new_ring     | "Add a ring"                     | "Name"        | "Save"
+  replace      | "Replace a bolt"                 | "Bolt number" | "Replace it"
+  check        | "Check wrench A"                 | ""            | "It failed"
+  check_first  | "Stand down wrench B"            | ""            | "It passed"
+  stand_down   | "Stand down wrench C"            | ""            | "Stand it down"
+  undo         | "Undo"                           | ""            | "Take it back"
+  rename       | "Pylon menu, Rename…"            | "Pylon name"  | "Save"
+  start_new    | "Pylon menu, Start a new pylon…" | "Pylon name"  | "Save"
+  open_file    | "Pylon menu, Open a pylon file…" | ""            | "Choose a file"
+  discard      | "Discard the damaged copy"       | ""            | "Discard"
+}
+
+// Base has had a step, and then C has passed a check.
+fn started_tower() -> Text {
+  var pylon = tower("Tower 14")
+  crew.work_on(edit pylon, 1, 1)
+  crew.log(edit pylon, none, :checked(Check { wrench: 2, passed: true }))
+  json.encode(pylon)
+}
+
+fn open_with_damaged_copy(file: Str, browser: Str = "tab") -> BrowserTab {
+  tab = open_tab("/", browser: browser)
+  tab.store(:unsent, "pylon", file)
+  tab.store(:unsent, "pylon.unread", "damaged")
+  tab.reload()
+  tab
+}
+
+fn Question.ask(self, tab: BrowserTab) {
+  for button in @buttons.split_text(", ") { press(tab, [button]) }
+  if @field != "" { tab.type(@field, "5") }
+}
+
+// Returns whether that changed anything that's saved.
+fn Question.answer_if_asked(self, tab: BrowserTab) -> Bool {
+  keys = ["pylon", "pylon.unread"]
+  before = keys.map(key => tab.stored(:unsent, key))
+  if self != :open_file {
+    answer_if_asked(tab, @answer)
+  } else if tab.count(css("dialog")) > 0 {
+    tab.add_file("other.json", "application/json", json.encode(tower("Tower 16")).bytes)
+    tab.type(css("input[type=file]"), "other.json")
+    wait(1s)
+  }
+
+  keys.map(key => tab.stored(:unsent, key)) != before
+}
+
+type Replacement = other_file | own_file | new_pylon
+
+fn Replacement.make(self, tab: BrowserTab, own_file: Str) {
+  match self {
+    :other_file => open_file(tab, own_file.replace("Tower 14", "Tower 15"))
+    :own_file => open_file(tab, own_file)
+    :new_pylon => visitor.start_pylon(tab, "Tower 14")
+  }
+}
+
+test "once another tab has replaced the pylon, no open question changes anything, and the page says why" {
+  set_time_limit(120s)
+  (question, replacement) = (each(Question.all), each(Replacement.all))
+  file = started_tower()
+  first = open_with_damaged_copy(file)
+  question.ask(first)
+  replacement.make(open_tab("/"), file)
+  wait(1m)
+  expect not question.answer_if_asked(first) and says_replaced(first)
+}
+
+test "nor does one in a tab that hasn't heard of it yet" {
+  set_time_limit(120s)
+  question = each(Question.all)
+  file = started_tower()
+  (tab, elsewhere) = (open_with_damaged_copy(file), open_with_damaged_copy(file, browser: "phone"))
+  question.ask(tab)
+  Replacement.own_file.make(elsewhere, file)
+  tab.store(:unsent, "pylon", elsewhere.stored(:unsent, "pylon"), is_heard: false)
+  expect not question.answer_if_asked(tab) and says_replaced(tab)
+}
+
+test "a question that's asked afterward is answered, despite ordinary work in the other tab" {
+  set_time_limit(120s)
+  question = each(Question.all)
+  file = started_tower()
+  (first, second) = (open_with_damaged_copy(file), open_tab("/"))
+  Replacement.own_file.make(second, file)
+  question.ask(first)
+  press(second, ["Pylon menu", "Rename…"])
+  second.type("Pylon name", "Tower 17")
+  press(second, ["Save", "Add a ring", "Save"])
+
+  // A step would put C's check out of Undo's reach, and have C owe another before it's stood down.
+  if question is not :undo | :stand_down { do_steps(second, 1) }
+  expect question.answer_if_asked(first) and not says_replaced(first)
 }
