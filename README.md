@@ -35,6 +35,10 @@ Before a new pylon or a file replaces it, a warning says that it will be erased,
 file. The warning names each wrench that's out, and counts the bolts that wait on each other
 wrench's check, so that it can be checked before it leaves. The person may still go on.
 
+Once any tab opens a file, even of the same pylon, or starts a new pylon, a question or form that
+was already open changes nothing. It closes, or else its answer is refused, and a message says that
+the pylon was replaced. A design that was half typed is lost then.
+
 A first visit shows an example, whose forces and checks are made up. The page knows it by its name,
 so it can't be renamed, and no other pylon can be given that name. "Rename…" says why, and offers
 to start one's own pylon.
@@ -143,6 +147,7 @@ from those about the form, which are in designer/draft.stet and saved.stet.
 - After any change, and after a file is opened, each ring's record follows its design, entry by
   entry, and no work is left on a ring that isn't there.
 - The example keeps its name, and no other pylon is renamed or started with it.
+- A change that's aimed at one pylon is refused by any that has taken its place, even a copy of it.
 - A design never changes once work on its ring has begun.
 - A ring is revised or removed only if its name and design are still the ones that were shown.
 
@@ -155,8 +160,8 @@ person has said yes to a question.
   what a step that's done by hand does.
 - They're about one pylon. Starting a new one or opening a file erases every ring and check, after a
   warning that's tested and not proved.
-- They don't say that an answer goes to the pylon that it was asked about. If another tab opens a
-  different pylon meanwhile, "Remove" or "Replace it" can act on that one (REVIEWS.md, bug 2).
+- They know which pylon a change was aimed at only by its generation, a count of the pylons that
+  this browser has held. That each question and press goes by the one that was shown is tested.
 - They're about calls that return. It isn't proved that nothing panics or runs out of memory.
 - They're about a pylon that starts new, or whose record was checked as it was read. That the
   browser's save gets that check, and that the page asks only about a pylon's own rings, is tested.

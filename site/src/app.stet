@@ -39,6 +39,12 @@ view Page() {
   // The chosen ring may have been removed, here or in another tab.
   live open = saved.jobs.first_where(((ring, _)) => ring.id == @chosen) else saved.jobs.first()
 
+  task close_form {
+    restart on saved.generation
+
+    @new_ring = none
+  }
+
   // The rings of a pylon are much alike, so a new one starts as a copy of the one that's open.
   fn add_ring() {
     like = @open.map(((ring, _)) => ring.design) else design.sample()
@@ -60,7 +66,7 @@ view Page() {
     <main>
       <PylonNotice/>
       if @open is some((ring, job)) {
-        <RingScreen key={ring.id} ring={ring} job={job}/>
+        <RingScreen key={(saved.generation, ring.id)} ring={ring} job={job}/>
       } else {
         <div class="empty">
           <h1>"This pylon has no rings yet"</h1>

@@ -16,6 +16,12 @@ type Question = rename | start_new | open_file
 
 var asking: Question? = none
 
+task close_question {
+  restart on saved.generation
+
+  @asking = none
+}
+
 // `on.replace` says that another pylon has taken this one's place.
 pub view PylonMenu(on.replace) {
   <menus.Menu class="outlined icon" aria-label="Pylon menu">
@@ -75,12 +81,11 @@ view DamageNotice() {
   action discard() {
     skip if running
 
-    is_sure = await dialog.confirm(
+    is_sure = await saved.confirm(
       "Discard the damaged copy?",
       detail: "It may hold the only record of that pylon, and can't be brought back.",
       accept: "Discard",
       decline: "Keep it",
-      is_destructive: true,
     )
     if is_sure { saved.discard_damaged_copy() }
   }
@@ -176,9 +181,11 @@ view OpenDialog(on.open) {
   action open(file: File) {
     restart if running
 
+    asked_of = saved.generation
     text = await Files.read_text(file)
+    if saved.generation != asked_of { return }
     if pylons.read(text else "") is some(pylon) {
-      saved.replace_pylon(pylon)
+      if not saved.replace_pylon(pylon) { return }
       toasts.show("Opened {pylon.name}", kind: :success)
       await on.open()
       @asking = none

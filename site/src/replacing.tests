@@ -11,7 +11,9 @@ fn answer_if_asked(tab: BrowserTab, button: Str) {
   if tab.is_visible(css("dialog button", text: button)) { press(tab, [button]) }
 }
 
-fn says_replaced(tab: BrowserTab) -> Bool { tab.screen().contains("pylon was replaced") }
+fn says_replaced(tab: BrowserTab) -> Bool {
+  tab.count(css(".toast"), showing: "pylon was replaced") == 1
+}
 
 test "an answer that was left open doesn't go to the pylon that another tab has opened" {
   first = open_tower(top_steps: 1)
@@ -145,4 +147,35 @@ test "a question that's asked afterward is answered, despite ordinary work in th
   // A step would put C's check out of Undo's reach, and have C owe another before it's stood down.
   if question is not :undo | :stand_down { do_steps(second, 1) }
   expect question.answer_if_asked(first) and not says_replaced(first)
+}
+
+test "a press in a tab that hasn't heard of the next pylon doesn't go to it" {
+  tab = open_tower(top_steps: 8)
+  elsewhere = open_tab("/", browser: "phone")
+  open_file(elsewhere, pylon_file(tab))
+  next = elsewhere.stored(:unsent, "pylon")
+  tab.store(:unsent, "pylon", next, is_heard: false)
+  press(tab, [each("No nut moved", "Nut 1 moved", "Undo")])
+  expect tab.stored(:unsent, "pylon") == next and tab.count(css(".moved :checked")) == 0
+  expect says_replaced(tab)
+}
+
+test "a tab with no question open follows the next pylon without a word, and works on it" {
+  first = open_tower(top_steps: 1)
+  open_file(open_tab("/"), json.encode(tower("Tower 15", 2)))
+  do_steps(first, 1)
+  expect banner(first)[0] == "Pass 1 · step 4 of 4" and first.count(css(".toast")) == 0
+}
+
+test "a tab with unsaved work can replace the pylon that it shows, but not a later one" {
+  first = open_tower(top_steps: 1)
+  first.set_storage_full(true)
+  do_steps(first, 1)
+  first.set_storage_full(false)
+  Question.start_new.ask(first)
+  second = open_tab("/")
+  is_replaced = each(false, true)
+  if is_replaced { open_file(second, json.encode(tower("Tower 15"))) } else { do_steps(second, 2) }
+  expect Question.start_new.answer_if_asked(first) != is_replaced
+  expect says_replaced(first) == is_replaced
 }

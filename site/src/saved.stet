@@ -7,6 +7,7 @@ import widgets/toasts
 import ./dials
 import ./example
 import ./rules/design { Design, leaves_nuts_tight }
+import ./rules/kept { Kept }
 import ./rules/pylon as pylons { Entry, OwnName, Pylon, Ring }
 import ./rules/record { Check, Event, StandDown, StandIn, Step, Work }
 import ./words
@@ -21,8 +22,17 @@ const set_aside_key = "{storage_key}.unread"
 
 var opened_at = Clock.now()
 
-live store =
-  storage.slot(storage_key, example.build(@opened_at), from_text: pylons.read, area: :unsent)
+live store = storage.slot(
+  storage_key,
+  Kept(example.build(@opened_at)),
+  from_text: kept.read,
+  area: :unsent,
+  on.outside_change: follow_other_tab(),
+)
+
+// This goes up whenever a tab opens a file or starts a new pylon. Every dialog closes then, so
+// one that's open is about this generation's pylon. Only `confirm`'s stays up, and it checks.
+pub var generation = @store.value.generation
 
 live set_aside = storage.slot(set_aside_key, "", from_text: as_written, area: :unsent)
 
@@ -40,7 +50,7 @@ fn Tick.is_in(self, ring: Int, step: Step) -> Bool {
 
 live ticks = storage.slot("ticks", List<Tick>(), area: :unsent)
 
-pub live pylon = @store.value
+pub live pylon = @store.value.pylon()
 pub live is_unreadable = @store.is_unreadable
 pub live is_unsaved = @store.has_failed
 pub live has_damaged_copy = @is_unreadable or @set_aside.value != ""
@@ -75,6 +85,7 @@ pub fn work_for(ring: Int, step: Step) -> Work {
 }
 
 pub fn tick(ring: Int, step: Step, bolt: Size, has_moved: Bool) {
+  if not check_still_kept(@generation) { return }
   nut = Tick { ring, step, bolt }
   @ticks.change(all => {
     all.retain(other => other.bolt != bolt or not other.is_in(ring, step))
@@ -106,17 +117,16 @@ pub action undo(ring: Ring) {
   entry = @pylon.undoable(ring) else return
   what = words.event(entry.event, ring.design)
   if entry.event is not :worked(_) {
-    is_sure = await dialog.confirm(
+    is_sure = await confirm(
       "Take this out of the record?",
       detail: "{what}. Do this only if it was entered by mistake.",
       accept: "Take it back",
       decline: "Keep it",
-      is_destructive: true,
     )
     if not is_sure { return }
   }
 
-  @store.change(it => it.undo(ring.id, entry)) catch _ { return say_out_of_date() }
+  change(it => it.undo(ring.id, entry)) catch _ { return }
   if entry.event is :worked(work) {
     for bolt in work.moved { tick(ring.id, work.step, bolt, true) }
   }
@@ -130,21 +140,17 @@ pub fn save_ring(seen: Ring?, name: Str, design: Design) -> Int? {
   // No screen saves a new or changed design whose rework may leave a nut slack.
   proved require leaves_nuts_tight(design) or seen?.design == design
 
-  ring = seen else return @store.change(it => it.add_ring(name, design))
-  @store.change(it => it.revise_ring(ring, name, design)) catch _ {
-    say_out_of_date()
-    return none
-  }
-
+  ring = seen else return change(it => it.add_ring(name, design)) catch _ { return none }
+  change(it => it.revise_ring(ring, name, design)) catch _ { return none }
   ring.id
 }
 
 pub fn remove_ring(seen: Ring) {
-  @store.change(it => it.remove_ring(seen)) catch _ { say_out_of_date() }
+  change(it => it.remove_ring(seen)) catch _ {}
 }
 
 pub fn rename(name: OwnName) {
-  @store.change(it => it.rename(name)) catch _ { say_out_of_date() }
+  change(it => it.rename(name)) catch _ {}
 }
 
 pub fn start_pylon(name: Str) {
@@ -153,13 +159,23 @@ pub fn start_pylon(name: Str) {
   replace_pylon(Pylon(name))
 }
 
-pub fn replace_pylon(pylon: Pylon) {
+// Returns false if the pylon that was to be erased has been replaced already.
+pub fn replace_pylon(pylon: Pylon) -> ignorable Bool {
   // Otherwise the save couldn't be read back, and the pylon before it would be gone for nothing.
   proved require pylons.is_sound(pylon.rings, pylon.log)
 
-  @store.set(pylon)
+  // A tab with unsaved work doesn't follow the others, so this asks storage itself.
+  if kept.generation_in(Storage.get(:unsent, storage_key) else "") is some(latest)
+      and latest > @generation {
+    say_replaced()
+    return false
+  }
+
+  @store.set(@store.value.followed_by(pylon))
+  @generation = @store.value.generation
   @ticks.set([])
   dials.forget_all()
+  true
 }
 
 pub fn damaged_copy() -> Text {
@@ -168,21 +184,79 @@ pub fn damaged_copy() -> Text {
 
 pub fn discard_damaged_copy() { _ = Storage.set(:unsent, set_aside_key, none) }
 
+// Asks before something is lost. A yes doesn't count if the pylon has been replaced meanwhile.
+pub fn confirm(
+  title: Str,
+  detail: Str = "",
+  accept: Str,
+  decline: Str? = none,
+  is_destructive: Bool = true,
+) -> Bool {
+  asked_of = @generation
+  is_sure = await dialog.confirm(
+    title,
+    detail: detail,
+    accept: accept,
+    decline: decline,
+    is_destructive: is_destructive,
+  )
+  is_sure and check_still_kept(asked_of)
+}
+
 fn as_written(text: Str) -> Text? { text }
 
 // Returns false if the entry was refused.
 fn log(ring: Int?, event: Event) -> ignorable Bool {
   entry = Entry { at: Clock.now(), ring, event }
   settle()
-  @store.change(it => it.add(entry)) catch _ {
-    say_out_of_date()
-    return false
-  }
-
+  change(it => it.add(entry)) catch _ { return false }
   true
 }
 
-// The page offers only what the rules allow, so a refusal means that another tab got there first.
-fn say_out_of_date() {
-  toasts.show("That wasn't saved, because the pylon has just changed in another tab.", kind: :error)
+// Changes the pylon that's on the screen, or else says why not and fails.
+fn change<R: Owned, E>(make_change: pure fn(edit Pylon) -> R fails E) -> R fails Refused {
+  shown = @generation
+  @store.change(it => it.change(shown, make_change)) catch _ {
+    // The page offers only what the rules allow, so another tab must have got there first.
+    if check_still_kept(shown) {
+      toasts.show(
+        "That wasn't saved, because the pylon has just changed in another tab.",
+        kind: :error,
+      )
+    }
+
+    fail Refused {}
+  }
+}
+
+data Refused {}
+
+// Says so if the pylon that was `shown` has been replaced, though this tab may not have heard yet.
+fn check_still_kept(shown: Int) -> Bool {
+  @store.read_again()
+  if @store.value.generation == shown { return true }
+  say_replaced()
+  false
+}
+
+fn follow_other_tab() {
+  if @generation == @store.value.generation { return }
+  @generation = @store.value.generation
+  if Window.find("dialog[open]", "open").is_empty() { return }
+  say_replaced()
+
+  // A press that's meant for the question mustn't land on the step behind it.
+  settle()
+}
+
+// The message stays up, since nobody may be looking at this tab.
+action say_replaced() {
+  skip if running
+
+  _ = await toasts.show_with_button(
+    "The pylon was replaced in another tab, so what was under way here changes nothing.",
+    "OK",
+    kind: :warning,
+    duration: 0s,
+  )
 }

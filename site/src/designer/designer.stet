@@ -37,10 +37,11 @@ pub view Designer(ring: Ring?, start: Draft, is_locked: Bool, on.save: Int, on.c
     skip if running
 
     if @typed == start
-        or await dialog.confirm(
+        or await saved.confirm(
           "Discard your changes?",
           accept: "Discard",
           decline: "Keep editing",
+          is_destructive: false,
         ) {
       await on.close()
     }
@@ -49,11 +50,10 @@ pub view Designer(ring: Ring?, start: Draft, is_locked: Bool, on.save: Int, on.c
   action remove(named: Ring) {
     skip if running
 
-    is_sure = await dialog.confirm(
+    is_sure = await saved.confirm(
       "Remove {named.name}?",
       detail: "Its design and its record are erased, and can't be brought back.",
       accept: "Remove",
-      is_destructive: true,
     )
     if is_sure {
       saved.remove_ring(named)
