@@ -10,6 +10,8 @@ forces come from the designer: the page doesn't calculate them, and the example'
     stet run --watch    # serves it at http://127.0.0.1:8080
     stet prove          # proves the claims
     stet test           # runs the tests
+    stet test --scripts # also runs test/, which presses twice in real time, and needs Python
+    slow/double_tap.py  # double-taps Done on a large pylon, with a slowed processor
     stet release        # writes the site to site/dist
 
 ## Using it
@@ -234,8 +236,10 @@ person has said yes to a question.
   check, a reload or a file, or when a card in any tab asks for another force. So a card may say it
   needlessly, as it does at each step while another tab in sight asks for another force, or while
   the browser won't store the setting.
-- **Done ignores a press** within 0.4 seconds of the last entry, so a double press can't skip a
-  step.
+- **Done and Undo ignore a press** that's made within 0.4 seconds of the last entry, or while the
+  page is still busy with it. They go by when the press was made, however late a slow phone gets to
+  it. The second half of a double click or tap is also dropped if it lands on another control, such
+  as the next pass's ×.
 - **A tick on a nut that moved** is kept in the browser, stays on its nut if the crew changes, and
   comes back if its step is undone. It goes into a pylon's file only once the step is done. The tick
   boxes are in the banner, with the button that records them.

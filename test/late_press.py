@@ -18,7 +18,7 @@ def press_twice(page, way, first, second=None, gap=0.15):
     page.press(way, point, at)
     time.sleep(1)
     page.rest()
-    page.press(way, page.find(second) if second else point, at + gap)
+    page.press(way, page.find(second) if second else point, at + gap, count=2)
     page.rest()
 
 
@@ -44,7 +44,14 @@ with open_page(os.environ["SITE"]) as page:
         page.click("Done")
     assert page.entries() == before + 2
 
+    # So may the second half of a press on the button that opens a dialog.
+    expect_entries(page, 0, "mouse", "Check wrench A", "It passed")
+    page.click("Cancel")
+
     page.click("Add a ring")
-    press_twice(page, "finger", "Remove pass 1")
-    forces = page.run("[...document.querySelectorAll('.pass input')].map(it => it.value)")
-    assert forces == ["900", "1400"], forces
+    rows = "document.querySelectorAll('.pass, .step').length"
+    for way, button in [("finger", "Remove pass 1"), ("mouse", "Remove pass 1"),
+                        ("finger", "Remove step 3")]:
+        before = page.run(rows)
+        press_twice(page, way, button)
+        assert page.run(rows) == before - 1, (way, button)

@@ -1,4 +1,5 @@
 // A bolt-by-bolt guide to tightening the ring joints of a cable car pylon.
+import browser
 import icons { Icon }
 import site
 import widgets/dialog
@@ -7,6 +8,7 @@ import widgets/toasts
 import ./designer/designer { Designer }
 import ./designer/draft { Draft }
 import ./guide/guide { Guide }
+import ./presses
 import ./pylon_menu { PylonMenu, PylonNotice }
 import ./rules/design
 import ./rules/job { Job }
@@ -51,7 +53,10 @@ view Page() {
     @new_ring = Draft.of("Ring {saved.pylon.rings.size + 1}", like)
   }
 
-  <div class="app">
+  <div
+    class="app"
+    on.mount={element.on_click(click => presses.drop_stray_half(click), capture: true)}
+  >
     <aside>
       <div class="brand-line">
         <div><small>"Pylon Bolt Guide"</small><b>{saved.pylon.name}</b></div>

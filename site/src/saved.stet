@@ -1,4 +1,5 @@
 // The pylon, as it's saved in this browser. Other files change it only through the functions here.
+import browser
 import json { Json }
 import router
 import storage
@@ -62,12 +63,19 @@ task guard_unsaved_work {
   await router.ask_before_leaving("The latest work isn't saved. Leave anyway?")
 }
 
+// A press that was made before this is too soon. It's on the clock of an event's `time_stamp`.
+var ready_at = 0.0
+
 // This runs for a moment after each entry, and no step is recorded or taken back meanwhile.
 action settle() {
   restart if running
 
   await sleep(double_press)
+  @ready_at = window.performance.now()
 }
+
+// A busy page gets a press long after it was made, so it's judged by its own time.
+fn is_too_soon(press: PointerEvent) -> Bool { settle.running or press.time_stamp < @ready_at }
 
 // The rings where bolts wait on a wrench's next check, with those bolts.
 pub fn stakes(wrench: Size) -> List<(Text, List<Size>)> {
@@ -93,8 +101,8 @@ pub fn tick(ring: Int, step: Step, bolt: Size, has_moved: Bool) {
   })
 }
 
-pub fn record_work(ring: Ring, work: Work) {
-  if settle.running or not log(ring.id, :worked(work)) { return }
+pub fn record_work(ring: Ring, work: Work, press: PointerEvent) {
+  if is_too_soon(press) or not log(ring.id, :worked(work)) { return }
   force = work.step.force else return
   for turn in work.step.turns {
     dials.note_used(turn.wrench, words.force(force, ring.design))
@@ -110,10 +118,10 @@ pub fn record_stand_in(ring: Int, it: StandIn) { log(ring, :stood_in(it)) }
 pub fn record_replacement(ring: Int, bolt: Size) { log(ring, :replaced(bolt)) }
 
 // Taking back a check or a replacement drops its rework too, so those are asked about first.
-pub action undo(ring: Ring) {
+pub action undo(ring: Ring, press: PointerEvent) {
   skip if running
 
-  if settle.running { return }
+  if is_too_soon(press) { return }
   entry = @pylon.undoable(ring) else return
   what = words.event(entry.event, ring.design)
   if entry.event is not :worked(_) {
@@ -242,6 +250,9 @@ fn check_still_kept(shown: Int) -> Bool {
 fn follow_other_tab() {
   if @generation == @store.value.generation { return }
   @generation = @store.value.generation
+
+  // A press that's still on its way was aimed at the last pylon.
+  @ready_at = window.performance.now()
   if Window.find("dialog[open]", "open").is_empty() { return }
   say_replaced()
 

@@ -4,6 +4,7 @@ import functools
 import http.server
 import json
 import os
+import select
 import subprocess
 import tempfile
 import threading
@@ -37,7 +38,8 @@ class Page:
         self.send(method, **params)
         while True:
             while b"\0" not in self.unread:
-                more = self.browser.stdout.read1()
+                assert select.select([self.browser.stdout], [], [], 60)[0], f"{method} hangs"
+                more = os.read(self.browser.stdout.fileno(), 1 << 16)
                 assert more, "Chromium has gone"
                 self.unread += more
             text, self.unread = self.unread.split(b"\0", 1)
@@ -61,8 +63,8 @@ class Page:
             time.sleep(0.1)
 
     def rest(self):
-        """Waits until the page has been idle for longer than a double press."""
-        self.run("new Promise(done => requestIdleCallback(() => setTimeout(done, 700)))")
+        """Waits until the page has drawn, and then for longer than a double press."""
+        self.run("new Promise(done => requestAnimationFrame(() => setTimeout(done, 700)))")
 
     def element(self, label):
         return f"""[...document.querySelectorAll('button, input')].findLast(it =>
@@ -77,7 +79,7 @@ class Page:
             return {{x: box.x + box.width / 2, y: box.y + box.height / 2}}
         }})({self.element(label)})""")
 
-    def press(self, way, point, at):
+    def press(self, way, point, at, count=1):
         """`at` is when the press was made, which may be well before the page gets it."""
         if way == "finger":
             for kind, points in [("touchStart", [point]), ("touchEnd", [])]:
@@ -85,7 +87,7 @@ class Page:
         elif way == "mouse":
             for kind in ["mousePressed", "mouseReleased"]:
                 self.send("Input.dispatchMouseEvent",
-                          type=kind, button="left", clickCount=1, timestamp=at, **point)
+                          type=kind, button="left", clickCount=count, timestamp=at, **point)
         else:
             for kind in ["keyDown", "keyUp"]:
                 self.send("Input.dispatchKeyEvent",

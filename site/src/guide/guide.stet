@@ -33,7 +33,7 @@ pub view Guide(ring: Ring, job: Job) {
         class="outlined"
         disabled={saved.pylon.undoable(ring) is none}
         on.keydown={ignore_held_enter(event)}
-        on.click={saved.undo(ring)}
+        on.click={saved.undo(ring, event)}
       >
         <Icon name={icons.undo_2}/>"Undo"
       </button>

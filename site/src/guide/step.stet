@@ -42,7 +42,7 @@ pub view StepCard(ring: Ring, job: Job, step: Step, nuts: [Nut]) {
       id="done"
       on.keydown={ignore_held_enter(event)}
       class="primary large"
-      on.click={saved.record_work(ring, @work)}
+      on.click={saved.record_work(ring, @work, event)}
     >
       <Icon name={icons.check}/>
       if not @is_circuit {
