@@ -45,8 +45,9 @@ A first visit shows an example, whose forces and checks are made up. The page kn
 so it can't be renamed, and no other pylon can be given that name. "Rename…" says why, and offers
 to start one's own pylon.
 
-A notice stays up while the latest work couldn't be saved, or a damaged save is waiting to be
-downloaded or discarded. The browser asks before a reload would lose unsaved work or a design.
+A notice stays up while a change to the record or a design couldn't be saved, and the browser asks
+before a reload would lose that or a half-typed design. Another notice offers a damaged save until
+it's discarded. "Limits" says what these miss: a tick, and a second damaged save.
 
 ## Going on short-handed
 
@@ -99,7 +100,7 @@ The ticket left these open:
 ### Proved
 
 These hold for every design and every sequence of events. The claims are in site/src/rules, apart
-from those about the form, which are in designer/draft.stet and saved.stet.
+from those about the forms, which are in designer/draft.stet and saved.stet.
 
 - **Each pass visits every bolt exactly once before the force rises,** however the crew changes. So
   does each final circuit. Rework is recorded apart from the passes, and never uses more force than
@@ -131,8 +132,8 @@ from those about the form, which are in designer/draft.stet and saved.stet.
 - No wrench is given its first bolt on a pylon until it has passed a check there, and no step is
   recorded on a ring that's waiting for an opening check. A wrench that had already tightened a bolt
   unchecked, on a pylon from before this rule, goes on working.
-- A wrench that has failed is given no step on any ring until it passes a check. A bolt that's
-  waiting to be replaced is given no force, except in the steps that fit the new one.
+- The guide gives a wrench that has failed no step on any ring until it passes a check. A bolt
+  that's waiting to be replaced is given no force, except in the steps that fit the new one.
 - A ring is finished only after a whole circuit at the last force, in which no nut moved and nothing
   was reworked, and only when every wrench that isn't stood down has passed a check since it last
   touched a bolt there. That includes a stand-in that has left. Such a circuit is never repeated,
@@ -148,7 +149,7 @@ from those about the form, which are in designer/draft.stet and saved.stet.
   shown, and only if that's the last entry on every ring that shares it.
 - After any change, and after a file is opened, each ring's record follows its design, entry by
   entry, and no work is left on a ring that isn't there.
-- The example keeps its name, and no other pylon is renamed or started with it.
+- The example can't be renamed, and no other pylon can be renamed or started with its name.
 - A change that's aimed at one pylon is refused by any that has taken its place, even a copy of it.
 - A design never changes once work on its ring has begun.
 - A ring is revised or removed only if its name and design are still the ones that were shown.
@@ -191,8 +192,8 @@ person has said yes to a question.
   reads back as it was saved. Generated histories test these, with generated designs, against a
   separate model. They also test which order a pass takes, how its steps are split and counted, and
   who gets each part and each step of rework, with stand-ins and without. They test that "Ring
-  finished" is true of each wrench in the last circuit. They miss one case, in which Undo is stuck
-  behind a check of a wrench that no ring uses any more (REVIEWS.md, bug 3).
+  finished" is true of each wrench in the last circuit. They miss the case under "Limits" in
+  which Undo is stuck.
 - A pylon from the first release still opens, as do generated ones with no opening checks, and no
   ring's order has changed since. One with no stand-in is guided as it was before there were any.
 - The rework that's listed as still to do is what the guide goes on to give.
@@ -202,9 +203,12 @@ person has said yes to a question.
 - Both dialogs that replace a pylon say that it will be erased, offer its file, and name the
   wrenches that are out or that bolts wait on.
 - The printed order fits a page 720 pixels wide. That's tested for each crew's widest tables.
+- Each question and form changes nothing once another tab has replaced the pylon, and is still
+  answered after ordinary work there.
+- A double press on Done, Undo or a row's × counts once, even if its second half arrives late.
 - That the form makes the design that was typed, and that each button logs the entry that it names.
-- Saving, files, ticks, double presses, two tabs at once, and all that the page shows: drawings,
-  directions, counts and the record.
+- Saving, files, ticks, two tabs at once, and all that the page shows: drawings, directions, counts
+  and the record.
 
 ## Limits
 
@@ -214,6 +218,26 @@ person has said yes to a question.
   only a letter, so the page takes this on trust.
 - **A file that's edited by hand may check a neighbor at under 100%.** The form always gives it
   100%, but the guide follows the file, and takes that step not to slacken the nut.
+- **An example that was renamed before that was refused keeps its made-up checks.** It opens as it
+  is, with no notice, and they count as opening checks. Conversely, a real pylon that was given the
+  example's name back then is taken for the example.
+- **A card can't know what another device has said since.** Workers who go between two devices'
+  cards should check their dials against the banner.
+- **A second failure reopens a wrench's bolts again,** even those that another wrench has redone,
+  unless it passed a check in between.
+- **The Order tab doesn't say that a wrench is out.** It goes on giving that wrench its bolts, on
+  screen and on paper, until it's stood down.
+- **The warning before a pylon is erased doesn't count waiting rework.** It's only about wrenches.
+- **Undo can be stuck behind a check that no ring shows.** If the last ring to use a wrench is
+  redesigned without it or removed, that wrench's checks stay in the log. Earlier checks and
+  stand-downs then can't be undone, and the page gives no reason.
+- **A second tab doesn't know of unsaved work.** If a failed check couldn't be saved, another tab
+  goes on giving that wrench bolts. Once that tab saves, each has work that the other lacks.
+- **A tick that couldn't be saved is lost on a reload,** with no lasting notice and no question.
+- **A second tap clears a tick,** however quick, so read the button before pressing it.
+- **Only one damaged save is offered.** If a second is damaged before the first is discarded, it
+  can't be downloaded once the page has saved again, and the notice goes with the first.
+- **"Bolts replaced" counts holes,** so a bolt that's replaced twice counts once.
 
 ## Where the brief was silent
 
@@ -240,9 +264,9 @@ person has said yes to a question.
   page is still busy with it. They go by when the press was made, however late a slow phone gets to
   it. The second half of a double click or tap is also dropped if it lands on another control, such
   as the next pass's ×.
-- **A tick on a nut that moved** is kept in the browser, stays on its nut if the crew changes, and
-  comes back if its step is undone. It goes into a pylon's file only once the step is done. The tick
-  boxes are in the banner, with the button that records them.
+- **A tick on a nut that moved** is kept in the browser if there's room, stays on its nut if the crew
+  changes, and comes back if its step is undone. It goes into a pylon's file only once the step is
+  done. The tick boxes are in the banner, with the button that records them.
 - **"Go on without B" asks first,** in the same dialog as the list's button, so it takes a note too.
 - **The plan draws the wrenches' arcs** only while all that the pass was laid out for are at work,
   and the step keeps to them. Otherwise it puts each working letter by its bolt.
@@ -252,8 +276,10 @@ person has said yes to a question.
 
 ## The code
 
-In site/src, rules/ has the rules and no page. `saved.stet` keeps the pylon, and guide/, designer/,
-sheets/ and drawing/ have the views. A ring's state is always replayed from the log.
+In site/src, rules/ has the rules and no page. `saved.stet` keeps the pylon, `dials.stet` keeps what
+the cards have said, and guide/, designer/, sheets/ and drawing/ have the views. A ring's state is
+always replayed from the log. A new dialog has to close when `saved.generation` changes, as all
+those on a ring's screen do, and goes in the table of questions in replacing.tests.
 An `Order` knows only a ring's own letters, and its `Job` says which wrench has each of those places.
 To review the proofs, start with rules/checks.stet, rules/stand_ins.stet and the claims under
 `Order`, `Job` and `Pylon`. The spec functions in rules/record.stet say what their words mean.

@@ -132,3 +132,8 @@ These turned up nothing:
 - **Should a tab be told that another holds unsaved work?** With storage full, fail A. Free the
   space, and do steps in a second tab, which goes on giving A bolts. The first tab keeps its notice,
   and its next entry isn't saved either, so each tab has work that the other lacks.
+
+## What came of these
+
+Bugs 1, 2, 4, 5 and 6 are fixed, and the example can no longer be renamed. The owner has settled the
+other questions: the rest stays as it is. README.md gives bugs 3, 7 and 8 under "Limits".
