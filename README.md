@@ -164,7 +164,8 @@ person has said yes to a question.
 - They're about one pylon. Starting a new one or opening a file erases every ring and check, after a
   warning that's tested and not proved.
 - They know which pylon a change was aimed at only by its generation, a count of the pylons that
-  this browser has held. That each question and press goes by the one that was shown is tested.
+  this browser has held, which starts again if the save is cleared or damaged. That each file and
+  new pylon raises it, and that each question and press goes by the one that was shown, is tested.
 - They're about calls that return. It isn't proved that nothing panics or runs out of memory.
 - They're about a pylon that starts new, or whose record was checked as it was read. That the
   browser's save gets that check, and that the page asks only about a pylon's own rings, is tested.
