@@ -19,7 +19,7 @@ class QuietFiles(http.server.SimpleHTTPRequestHandler):
 class Page:
     def __init__(self, browser, address):
         self.browser, self.address = browser, address
-        self.last_id, self.unread, self.session = 0, b"", {}
+        self.last_id, self.unanswered, self.unread, self.session = 0, set(), b"", {}
         target = self.call("Target.createTarget", url="about:blank")
         self.session = self.call("Target.attachToTarget", flatten=True, **target)
         self.call("Emulation.setDeviceMetricsOverride",
@@ -30,13 +30,15 @@ class Page:
     def send(self, method, **params):
         """Sends a command without waiting, as a finger doesn't wait for the page."""
         self.last_id += 1
+        self.unanswered.add(self.last_id)
         message = dict(id=self.last_id, method=method, params=params, **self.session)
         self.browser.stdin.write(json.dumps(message).encode() + b"\0")
         self.browser.stdin.flush()
 
     def call(self, method, **params):
+        """Waits for this command, and for any that were sent before it."""
         self.send(method, **params)
-        while True:
+        while self.unanswered:
             while b"\0" not in self.unread:
                 assert select.select([self.browser.stdout], [], [], 60)[0], f"{method} hangs"
                 more = os.read(self.browser.stdout.fileno(), 1 << 16)
@@ -45,8 +47,10 @@ class Page:
             text, self.unread = self.unread.split(b"\0", 1)
             reply = json.loads(text)
             assert "error" not in reply, reply
+            self.unanswered.discard(reply.get("id"))
             if reply.get("id") == self.last_id:
-                return reply["result"]
+                result = reply["result"]
+        return result
 
     def run(self, script):
         reply = self.call("Runtime.evaluate",
@@ -63,7 +67,8 @@ class Page:
             time.sleep(0.1)
 
     def rest(self):
-        """Waits until the page has drawn, and then for longer than a double press."""
+        """Waits until the page has had each press and drawn, and then outwaits a double press."""
+        self.run("0")
         self.run("new Promise(done => requestAnimationFrame(() => setTimeout(done, 700)))")
 
     def element(self, label):
