@@ -24,9 +24,9 @@ pub fn open_ring(bolts: Int, wrenches: Int) -> BrowserTab {
   open_saved(json.encode(pylon))
 }
 
-// Base has 12 bolts and 4 wrenches, and Top has 8 and 2. Their passes are at 400 and 900, and each
-// wrench has passed its opening check.
-pub fn tower(name: Str, top_steps: Int = 0) -> Pylon {
+// Base has 12 bolts and 4 wrenches, and Top has 8 and 2. Their passes are at 400 and 900, and the
+// first `checked` wrenches have passed their opening checks.
+pub fn tower(name: Str, top_steps: Int = 0, checked: Size = 4) -> Pylon {
   var pylon = Pylon(name)
   _ = pylon.add_ring("Base", Design {
     ..design.sample(),
@@ -42,13 +42,20 @@ pub fn tower(name: Str, top_steps: Int = 0) -> Pylon {
     forces: [400, 900],
   })
 
-  crew.pass_checks(edit pylon, 4)
+  crew.pass_checks(edit pylon, checked)
   crew.work_on(edit pylon, top, top_steps)
   pylon
 }
 
 pub fn open_tower(top_steps: Int = 0) -> BrowserTab {
   open_saved(json.encode(tower("Tower 14", top_steps)))
+}
+
+// Opens that tower at Top, before any work.
+pub fn open_top(checked: Size = 4) -> BrowserTab {
+  tab = open_saved(json.encode(tower("Tower 14", checked: checked)))
+  go_to_ring(tab, "Top")
+  tab
 }
 
 // The file that a device would have written if its clock were this far ahead.

@@ -5,22 +5,11 @@ import ../rules/crew
 import ../rules/design { Design }
 import ../rules/pylon as pylons { Pylon }
 import ../visitor {
-  banner, check, close, do_steps, drawn_as, go_to_ring, lose, press, shown, stand_down, work,
+  banner, check, close, do_steps, drawn_as, go_to_ring, lose, open_top, press, shown, stand_down,
+  work,
 }
 
 with test_tabs
-
-// Base has 12 bolts and 4 wrenches, and Top has 8 and 2. The first wrenches have passed a check.
-fn open_top(checked: Size = 4) -> BrowserTab {
-  var pylon = Pylon("Test pylon")
-  like = Design { ..design.sample(), forces: [400, 900] }
-  _ = pylon.add_ring("Base", Design { ..like, bolts: 12, wrenches: 4 })
-  _ = pylon.add_ring("Top", Design { ..like, bolts: 8, wrenches: 2 })
-  crew.pass_checks(edit pylon, checked)
-  tab = visitor.open_saved(json.encode(pylon))
-  go_to_ring(tab, "Top")
-  tab
-}
 
 fn without_b() -> BrowserTab {
   tab = open_top()

@@ -5,7 +5,7 @@ import ../rules/crew
 import ../rules/design { Design }
 import ../rules/pylon as pylons { Pylon }
 import ../visitor {
-  banner, check, do_steps, file_with_clock, go_to_ring, open_file, open_saved, open_tower, press,
+  banner, check, do_steps, file_with_clock, go_to_ring, open_file, open_saved, open_top, press,
   pylon_file,
 }
 
@@ -20,8 +20,7 @@ fn told(tab: BrowserTab) -> List<Text> {
 
 // Top is about to go up to 900, and Base has had one step at 400.
 fn open_between_forces() -> BrowserTab {
-  tab = open_tower()
-  go_to_ring(tab, "Top")
+  tab = open_top()
   do_steps(tab, 4)
   go_to_ring(tab, "Base")
   do_steps(tab, 1)
