@@ -5,6 +5,10 @@ with test_tabs
 
 fn in_failed_steps(label: Str) -> Text { css("[data-cause=faulty_wrench] [aria-label='{label}']") }
 
+fn in_replacing_steps(label: Str) -> Text {
+  css("[data-cause=replaced_bolt] [aria-label='{label}']")
+}
+
 test "the guide follows a new design, down to its rework steps" {
   tab = open_ring(8, 2)
   tab.click("Add a ring")
@@ -122,6 +126,22 @@ fn move_step(tab: BrowserTab, cause: Str, step: Int, way: Str) {
 }
 
 fn problem(tab: BrowserTab) -> Text { tab.texts(css("dialog footer [role=status]")).join("") }
+
+test "the form previews the order, and names its first mistake as they come and go" {
+  tab = visitor.open_top()
+  tab.click("Design")
+  preview = css("dialog figcaption")
+  expect tab.texts(preview) == ["4 steps in each pass. The wrenches stay exactly 4 bolts apart."]
+  tab.type("Wrenches", "1")
+  expect tab.texts(preview) == ["8 steps in each pass. The wrench crosses the ring in a star."]
+  tab.type("Force of pass 1", "0")
+  expect problem(tab) == "Pass 1 needs a whole number from 1 to 1,000,000."
+  tab.type("Force of pass 1", "400")
+  tab.type(in_replacing_steps("Percentage for step 2"), "101")
+  expect problem(tab) == "Step 2 for a replaced bolt needs a share from 1% to 100%."
+  tab.type(in_replacing_steps("Instruction for step 1"), "")
+  expect problem(tab) == "Say what to do in step 1 for a replaced bolt."
+}
 
 test "rework can't have a step by hand after the bolt's last tightening" {
   tab = open_ring(8, 2)

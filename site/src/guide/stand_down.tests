@@ -4,7 +4,8 @@ import test_tabs { BrowserTab, css, open_tab, wait }
 import ../rules/crew
 import ../rules/pylon as pylons
 import ../visitor {
-  banner, check, close, do_steps, drawn_as, lose, open_ring, press, shown, stand_down, work,
+  banner, check, close, do_steps, drawn_as, go_to_ring, lose, open_ring, open_top, press, shown,
+  stand_down, work,
 }
 
 with test_tabs
@@ -235,4 +236,24 @@ test "one wrench of eight can finish the largest ring" {
 
   // It has a heading, 16 checks, 7 stand-downs, the rework and three visits to each bolt.
   expect csv.rows(tab.downloads()[1].body.utf8_lossy(), ',').size == 1 + 16 + 7 + 14 + 360
+}
+
+test "a wrench is checked for its bolts on another ring before it's stood down, and both rings go on" {
+  tab = open_top()
+  do_steps(tab, 1)
+  go_to_ring(tab, "Base")
+  elsewhere = "1 bolt waits on its next check, not on this ring"
+  expect tab.texts(css(".wrenches span"))[..2] == [elsewhere, elsewhere]
+  tab.click("Stand down wrench B")
+  expect tab.texts(css("dialog h2, .stakes li")) == ["Did wrench B pass its check?", "Top: bolt 5"]
+  press(tab, ["It passed", "Stand it down"])
+  expect shown(tab) == "Pass 1 · step 1 of 4: A 1, C 5, D 9"
+  go_to_ring(tab, "Top")
+  expect shown(tab) == "Pass 1 · step 2 of 7: A 3"
+}
+
+test "a ring whose wrenches are all stood down names them" {
+  tab = open_top()
+  for letter in ["A", "B"] { stand_down(tab, letter) }
+  expect banner(tab)[..2] == ["Wrenches A and B are stood down", "No wrench at work"]
 }

@@ -192,6 +192,13 @@ test "a stand-in that fails reopens its bolts on both rings, and another can tak
     == ["Gets B's steps on this ring", "No steps until it passes a check", "Reopened bolts 5 and 7"]
 }
 
+test "a stand-in that fails before it has touched a bolt leaves its ring waiting" {
+  tab = with_c()
+  check(tab, "C", "It failed")
+  expect banner(tab)[..2] == ["Wrench C failed its check", "Stop work"]
+  expect tab.texts(css(".tower li:not(.add)")) == ["Base Not started", "Top Waiting for a wrench"]
+}
+
 test "a wrench that's out isn't offered, and another tab sees what's chosen" {
   first = without_b()
   second = open_tab("/")

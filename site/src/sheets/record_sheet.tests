@@ -1,6 +1,6 @@
 import csv
 import test_tabs { css }
-import ../visitor { check, do_steps, open_ring }
+import ../visitor { check, do_steps, open_ring, press }
 
 with test_tabs
 
@@ -50,6 +50,32 @@ test "the spreadsheet has a line for each bolt, and says which nut moved" {
   expect lines[11][2..]
     == ["Final circuit 1", "A", "1", "900", "Bolts 1 and 3 at 900 N·m", "No nut moved"]
   expect lines[12][3..5] == ["B", "3"] and lines[12][7] == "Moved: bolt 3"
+}
+
+test "the spreadsheet has the ring's unit, a replacement, and its rework both done and to do" {
+  tab = visitor.open_top()
+  tab.click("Design")
+  tab.type(css(".counts select"), "Torque, in lb·ft")
+  tab.click("Save")
+  do_steps(tab, 1)
+  tab.click(css(".plan [data-bolt='1']"))
+  tab.click("Replace it")
+  expect tab.texts(css(".worker :is(b, p)")) == ["Wrench A", "Stay where you are"]
+  do_steps(tab, 1)
+  press(tab, ["Record", "Download CSV"])
+  lines = csv.rows(tab.downloads()[0].body.utf8_lossy(), ',')
+  expect lines[0][5] == "Force (lb·ft)"
+
+  // This leaves out the time and the words.
+  expect lines[5..].map(line => "{line[0]}|{line[2..6].join("|")}|{line[7]}") == [
+    "4|Replacement||1||Rework inserted",
+    "5|Rework|A|1||Done",
+    "6|Rework|A|1|200|To do",
+    "7|Rework|A|1|400|To do",
+    "8|Rework|B|8||To do",
+    "9|Rework|A|2||To do",
+  ]
+  expect lines[5..].map(line => line[1] != "") == [true, true, false, false, false, false]
 }
 
 test "a new ring's record says that it's empty" {
