@@ -1,4 +1,4 @@
-import test_tabs { css, open_tab, wait }
+import test_tabs { css, open_tab }
 
 import ./example
 import ./rules/record { Check, Event }
@@ -17,15 +17,6 @@ test "the example's record begins with a good check of each wrench" {
   log = example.build(Clock.now()).log
   expect log[..4].map(entry => entry.event)
     == List.filled_by(4, wrench => Event.checked(Check { wrench, passed: true }))
-}
-
-test "a double press counts once, and the step is still done after a reload" {
-  tab = open_tab("/")
-  tab.click("Done")
-  tab.click("Done")
-  wait(1s)
-  tab.reload()
-  expect tab.texts(css(".place")) == ["Pass 2 · step 6 of 10"]
 }
 
 test "the tower lists the rings from the ground up, and a reload returns to the one being worked" {

@@ -7,14 +7,12 @@ import widgets/dialog
 import widgets/toasts
 import ./dials
 import ./example
+import ./presses
 import ./rules/design { Design, leaves_nuts_tight }
 import ./rules/kept { Kept }
 import ./rules/pylon as pylons { Entry, OwnName, Pylon, Ring }
 import ./rules/record { Check, Event, StandDown, StandIn, Step, Work }
 import ./words
-
-// A gloved finger can press twice, and the second press would tick off bolts that nobody has seen.
-const double_press = 400ms
 
 const storage_key = "pylon"
 
@@ -63,20 +61,6 @@ task guard_unsaved_work {
   await router.ask_before_leaving("The latest work isn't saved. Leave anyway?")
 }
 
-// A press that was made before this is too soon. It's on the clock of an event's `time_stamp`.
-var ready_at = 0.0
-
-// This runs for a moment after each entry, and no step is recorded or taken back meanwhile.
-action settle() {
-  restart if running
-
-  await sleep(double_press)
-  @ready_at = window.performance.now()
-}
-
-// A busy page gets a press long after it was made, so it's judged by its own time.
-fn is_too_soon(press: PointerEvent) -> Bool { settle.running or press.time_stamp < @ready_at }
-
 // The rings where bolts wait on a wrench's next check, with those bolts.
 pub fn stakes(wrench: Size) -> List<(Text, List<Size>)> {
   @jobs
@@ -102,7 +86,7 @@ pub fn tick(ring: Int, step: Step, bolt: Size, has_moved: Bool) {
 }
 
 pub fn record_work(ring: Ring, work: Work, press: PointerEvent) {
-  if is_too_soon(press) or not log(ring.id, :worked(work)) { return }
+  if presses.is_too_soon(press) or not log(ring.id, :worked(work)) { return }
   force = work.step.force else return
   for turn in work.step.turns {
     dials.note_used(turn.wrench, words.force(force, ring.design))
@@ -121,7 +105,7 @@ pub fn record_replacement(ring: Int, bolt: Size) { log(ring, :replaced(bolt)) }
 pub action undo(ring: Ring, press: PointerEvent) {
   skip if running
 
-  if is_too_soon(press) { return }
+  if presses.is_too_soon(press) { return }
   entry = @pylon.undoable(ring) else return
   what = words.event(entry.event, ring.design)
   if entry.event is not :worked(_) {
@@ -140,7 +124,7 @@ pub action undo(ring: Ring, press: PointerEvent) {
   }
 
   toasts.show("Taken back: {what}", duration: 3s)
-  settle()
+  presses.ignore_for_a_moment()
 }
 
 // Adds a ring if `seen` is none. Returns the ring's id, or none if it couldn't be saved.
@@ -216,7 +200,7 @@ fn as_written(text: Str) -> Text? { text }
 // Returns false if the entry was refused.
 fn log(ring: Int?, event: Event) -> ignorable Bool {
   entry = Entry { at: Clock.now(), ring, event }
-  settle()
+  presses.ignore_for_a_moment()
   change(it => it.add(entry)) catch _ { return false }
   true
 }
@@ -252,12 +236,12 @@ fn follow_other_tab() {
   @generation = @store.value.generation
 
   // A press that's still on its way was aimed at the last pylon.
-  @ready_at = window.performance.now()
+  presses.ignore_those_so_far()
   if Window.find("dialog[open]", "open").is_empty() { return }
   say_replaced()
 
   // A press that's meant for the question mustn't land on the step behind it.
-  settle()
+  presses.ignore_for_a_moment()
 }
 
 // The message stays up, since nobody may be looking at this tab.

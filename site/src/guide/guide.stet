@@ -2,6 +2,7 @@
 import icons { Icon }
 import ../drawing/nuts { Nut }
 import ../drawing/plan { Plan }
+import ../presses
 import ../rules/job { Job }
 import ../rules/pattern { Turn, arc_of }
 import ../rules/pylon { Ring }
@@ -11,7 +12,7 @@ import ./halt { Halt }
 import ./outlook { ReworkQueue, Summary }
 import ./replace { ReplaceDialog }
 import ./stand_down { StandDownDialog }
-import ./step { StepCard, ignore_held_enter }
+import ./step { StepCard }
 import ./wrenches { CheckDialog, Wrenches }
 
 type Question = check(wrench: Size) | stand_down(wrench: Size) | replace(bolt: Size?)
@@ -32,7 +33,7 @@ pub view Guide(ring: Ring, job: Job) {
       <button
         class="outlined"
         disabled={saved.pylon.undoable(ring) is none}
-        on.keydown={ignore_held_enter(event)}
+        on.keydown={presses.ignore_held_enter(event)}
         on.click={saved.undo(ring, event)}
       >
         <Icon name={icons.undo_2}/>"Undo"

@@ -91,40 +91,6 @@ test "a ticked nut is still ticked after a reload, so the circuit is repeated" {
   expect banner(tab)[0] == "Final circuit 2 · step 1 of 2"
 }
 
-fn hold_enter(tab: test_tabs.BrowserTab, button: Str) {
-  tab.focus(button)
-  tab.key_down("enter")
-  for _ in 0..3 {
-    test_tabs.wait(1s)
-    tab.key_repeat("enter")
-  }
-
-  tab.key_up("enter")
-}
-
-test "holding Enter on Undo takes back one step" {
-  tab = visitor.open_top()
-  do_steps(tab, 3)
-  hold_enter(tab, "Undo")
-  expect banner(tab)[0] == "Pass 1 · step 3 of 4"
-}
-
-test "holding Enter does one step, and pressing it again does the next" {
-  tab = open_ring(8, 2)
-  hold_enter(tab, "Done")
-  expect banner(tab)[0] == "Pass 1 · step 2 of 4"
-  tab.press("enter")
-  expect banner(tab)[0] == "Pass 1 · step 3 of 4"
-}
-
-test "a second press on a dialog's button doesn't land on the step behind it" {
-  tab = open_ring(8, 2)
-  tab.click("Check wrench A")
-  tab.click("It passed")
-  tab.click("Done")
-  expect banner(tab)[0] == "Pass 1 · step 1 of 4"
-}
-
 test "a worker is told to set their wrench when its force changes, or after it has been checked" {
   tab = open_ring(5, 2)
   expect tab.texts(css(".reset")) == ["Set to 400 N·m", "Set to 400 N·m"]

@@ -4,6 +4,7 @@ import tab
 import ../dials
 import ../drawing/eye_level { EyeLevel }
 import ../drawing/nuts { Nut }
+import ../presses
 import ../rules/job { Job }
 import ../rules/pattern { Turn }
 import ../rules/pylon { Ring }
@@ -40,7 +41,7 @@ pub view StepCard(ring: Ring, job: Job, step: Step, nuts: [Nut]) {
     }
     <button
       id="done"
-      on.keydown={ignore_held_enter(event)}
+      on.keydown={presses.ignore_held_enter(event)}
       class="primary large"
       on.click={saved.record_work(ring, @work, event)}
     >
@@ -87,11 +88,6 @@ view Setting(ring: Ring, wrench: Size, force: Int) {
   }
 
   if not @is_set { <strong class="reset">"Set to {@setting}"</strong> }
-}
-
-// A key that's held down would otherwise press its button again and again.
-pub fn ignore_held_enter(event: KeyEvent) {
-  if event.repeat and event.key == "Enter" { event.prevent_default() }
 }
 
 view Worker(job: Job, step: Step, turn: Turn, nuts: [Nut], children: view()) {

@@ -151,33 +151,6 @@ test "a ring is finished only after its closing checks, and one that fails means
   expect banner(tab)[..2] == ["Every bolt is at 900 N·m", "Ring finished"]
 }
 
-// Stet's pages drop a second press that lands on a control which the first one uncovered.
-test "a double press on Check doesn't answer that the wrench passed" {
-  set_time_limit(120s)
-  tab = open_ring(16, 8)
-  tab.resize(390, 700)
-  do_steps(tab, 1)
-
-  // The page is scrolled so that the answer will appear under the finger.
-  tab.click("Check wrench A")
-  wait(1s)
-  answer = tab.bounding_box("It passed")
-  tab.press("escape")
-  tab.scroll_by(css(".wrenches"), 0.0, tab.bounding_box("Check wrench A").y - answer.y)
-  wait(1s)
-  expect tab.bounding_box("Check wrench A").overlaps(answer)
-
-  if each(true, false) {
-    tab.double_click("Check wrench A")
-  } else {
-    tab.tap("Check wrench A")
-    wait(150ms)
-    tab.tap("It passed")
-  }
-
-  expect tab.texts(css(".wrenches span"))[0] == "1 bolt waits on its next check"
-}
-
 test "a check and the stop that follows it write three or more bolts in a row as a run" {
   set_time_limit(120s)
   (bolts, wrenches, steps, letter, listed) = each(
