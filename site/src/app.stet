@@ -10,6 +10,7 @@ import ./designer/draft { Draft }
 import ./guide/guide { Guide }
 import ./presses
 import ./pylon_menu { PylonMenu, PylonNotice }
+import ./replacing
 import ./rules/design
 import ./rules/job { Job }
 import ./rules/pylon { Ring }
@@ -36,21 +37,15 @@ var screen = Screen.guide
 
 view Page() {
   var chosen = saved.pylon.latest_ring()
-  var new_ring: Draft? = none
+  live new_ring = replacing.closing_dialog<Draft>()
 
   // The chosen ring may have been removed, here or in another tab.
   live open = saved.jobs.first_where(((ring, _)) => ring.id == @chosen) else saved.jobs.first()
 
-  task close_form {
-    restart on saved.generation
-
-    @new_ring = none
-  }
-
   // The rings of a pylon are much alike, so a new one starts as a copy of the one that's open.
   fn add_ring() {
     like = @open.map(((ring, _)) => ring.design) else design.sample()
-    @new_ring = Draft.of("Ring {saved.pylon.rings.size + 1}", like)
+    @new_ring.open(Draft.of("Ring {saved.pylon.rings.size + 1}", like))
   }
 
   <div
@@ -71,7 +66,7 @@ view Page() {
     <main>
       <PylonNotice/>
       if @open is some((ring, job)) {
-        <RingScreen key={(saved.generation, ring.id)} ring={ring} job={job}/>
+        <RingScreen key={(replacing.shown, ring.id)} ring={ring} job={job}/>
       } else {
         <div class="empty">
           <h1>"This pylon has no rings yet"</h1>
@@ -80,14 +75,17 @@ view Page() {
         </div>
       }
     </main>
-    if @new_ring is some(start) {
+    if @new_ring.subject is some(start) {
       <Designer
         key="new"
         ring={none}
         start={start}
         is_locked={false}
-        on.save={(@chosen, @new_ring, @screen) = (value, none, :guide)}
-        on.close={@new_ring = none}
+        on.save={
+          (@chosen, @screen) = (value, :guide)
+          @new_ring.close()
+        }
+        on.close={@new_ring.close()}
       />
     }
     <dialog.ConfirmDialog/>

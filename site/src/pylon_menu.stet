@@ -7,6 +7,7 @@ import uploads
 import widgets/dialog
 import widgets/menus
 import widgets/toasts
+import ./replacing
 import ./rules/pattern { max_wrenches }
 import ./rules/pylon as pylons { OwnName }
 import ./saved
@@ -14,24 +15,18 @@ import ./words
 
 type Question = rename | start_new | open_file
 
-var asking: Question? = none
-
-task close_question {
-  restart on saved.generation
-
-  @asking = none
-}
+live asking = replacing.closing_dialog<Question>()
 
 // `on.replace` says that another pylon has taken this one's place.
 pub view PylonMenu(on.replace) {
   <menus.Menu class="outlined icon" aria-label="Pylon menu">
     view label() { <Icon name={icons.ellipsis}/> }
-    <menus.MenuItem on.click={@asking = :rename}>"Rename…"</menus.MenuItem>
+    <menus.MenuItem on.click={@asking.open(:rename)}>"Rename…"</menus.MenuItem>
     <menus.MenuItem on.click={download()}>"Download this pylon"</menus.MenuItem>
-    <menus.MenuItem on.click={@asking = :open_file}>"Open a pylon file…"</menus.MenuItem>
-    <menus.MenuItem on.click={@asking = :start_new}>"Start a new pylon…"</menus.MenuItem>
+    <menus.MenuItem on.click={@asking.open(:open_file)}>"Open a pylon file…"</menus.MenuItem>
+    <menus.MenuItem on.click={@asking.open(:start_new)}>"Start a new pylon…"</menus.MenuItem>
   </menus.Menu>
-  match @asking {
+  match @asking.subject {
     some(:rename) if saved.pylon.is_example() => <ExampleDialog/>
     some(:rename) => <NameDialog
       title="Rename the pylon"
@@ -72,7 +67,9 @@ pub view PylonNotice() {
       <span>
         "This is an example, with made-up forces. Its checks are made up too. Do a step, click a bolt to replace it, or fail a wrench."
       </span>
-      <button class="small outlined" on.click={@asking = :start_new}>"Start your own pylon"</button>
+      <button class="small outlined" on.click={@asking.open(:start_new)}>
+        "Start your own pylon"
+      </button>
     </p>
   }
 }
@@ -81,7 +78,7 @@ view DamageNotice() {
   action discard() {
     skip if running
 
-    is_sure = await saved.confirm(
+    is_sure = await replacing.confirm(
       "Discard the damaged copy?",
       detail: "It may hold the only record of that pylon, and can't be brought back.",
       accept: "Discard",
@@ -110,13 +107,13 @@ fn download_damaged() {
 }
 
 view ExampleDialog() {
-  <dialog.Dialog aria-labelledby="example-title" on.close={@asking = none}>
+  <dialog.Dialog aria-labelledby="example-title" on.close={@asking.close()}>
     <div class="stack">
       <h2 id="example-title">"The example can't be renamed"</h2>
       <p>"Its wrench checks are made up, and under another name they would count as real ones."</p>
       <footer class="row">
-        <button class="end" on.click={@asking = none}>"Cancel"</button>
-        <button class="primary" on.click={@asking = :start_new}>"Start your own pylon"</button>
+        <button class="end" on.click={@asking.close()}>"Cancel"</button>
+        <button class="primary" on.click={@asking.open(:start_new)}>"Start your own pylon"</button>
       </footer>
     </div>
   </dialog.Dialog>
@@ -126,11 +123,11 @@ view NameDialog(title: Str, start: Text, on.name: OwnName, children: view()) {
   var typed = start
   live name = OwnName.of(unicode.trim(@typed))
 
-  <dialog.Dialog aria-label={title} on.close={@asking = none}>
+  <dialog.Dialog aria-label={title} on.close={@asking.close()}>
     <form
       on.submit={
         on.name(@name else return)
-        @asking = none
+        @asking.close()
       }
     >
       <h2>{title}</h2>
@@ -142,7 +139,7 @@ view NameDialog(title: Str, start: Text, on.name: OwnName, children: view()) {
       }
       children()
       <footer>
-        <button type="button" on.click={@asking = none}>"Cancel"</button>
+        <button type="button" on.click={@asking.close()}>"Cancel"</button>
         <button class="primary" disabled={@name is none or @name == ""}>"Save"</button>
       </footer>
     </form>
@@ -181,27 +178,25 @@ view OpenDialog(on.open) {
   action open(file: File) {
     restart if running
 
-    asked_of = saved.generation
-    text = await Files.read_text(file)
-    if saved.generation != asked_of { return }
+    text = await replacing.read_file(file) catch _ { return }
     if pylons.read(text else "") is some(pylon) {
       if not saved.replace_pylon(pylon) { return }
       toasts.show("Opened {pylon.name}", kind: :success)
       await on.open()
-      @asking = none
+      @asking.close()
     } else {
       @problem =
         "That isn't a pylon file, or its record doesn't follow its design. Nothing was changed."
     }
   }
 
-  <dialog.Dialog aria-label="Open a pylon file" on.close={@asking = none}>
+  <dialog.Dialog aria-label="Open a pylon file" on.close={@asking.close()}>
     <div class="stack">
       <h2>"Open a pylon file"</h2>
       <ReplaceWarning/>
       <p class="danger" role="alert">{@problem}</p>
       <footer class="row">
-        <button class="end" on.click={@asking = none}>"Cancel"</button>
+        <button class="end" on.click={@asking.close()}>"Cancel"</button>
         <uploads.FileButton
           class="primary"
           accept=".json"

@@ -3,11 +3,11 @@ import browser
 import json { Json }
 import router
 import storage
-import widgets/dialog
 import widgets/toasts
 import ./dials
 import ./example
 import ./presses
+import ./replacing
 import ./rules/design { Design, leaves_nuts_tight }
 import ./rules/kept { Kept }
 import ./rules/pylon as pylons { Entry, OwnName, Pylon, Ring }
@@ -26,12 +26,8 @@ live store = storage.slot(
   Kept(example.build(@opened_at)),
   from_text: kept.read,
   area: :unsent,
-  on.outside_change: follow_other_tab(),
+  on.outside_change: replacing.follow_other_tab(),
 )
-
-// This goes up whenever a tab opens a file or starts a new pylon. Every dialog closes then, so
-// one that's open is about this generation's pylon. Only `confirm`'s stays up, and it checks.
-pub var generation = @store.value.generation
 
 live set_aside = storage.slot(set_aside_key, "", from_text: as_written, area: :unsent)
 
@@ -49,6 +45,7 @@ fn Tick.is_in(self, ring: Int, step: Step) -> Bool {
 
 live ticks = storage.slot("ticks", List<Tick>(), area: :unsent)
 
+pub live generation = @store.value.generation
 pub live pylon = @store.value.pylon()
 pub live is_unreadable = @store.is_unreadable
 pub live is_unsaved = @store.has_failed
@@ -77,7 +74,7 @@ pub fn work_for(ring: Int, step: Step) -> Work {
 }
 
 pub fn tick(ring: Int, step: Step, bolt: Size, has_moved: Bool) {
-  if not check_still_kept(@generation) { return }
+  replacing.reread_or_refuse(replacing.shown) catch _ { return }
   nut = Tick { ring, step, bolt }
   @ticks.change(all => {
     all.retain(other => other.bolt != bolt or not other.is_in(ring, step))
@@ -109,7 +106,7 @@ pub action undo(ring: Ring, press: PointerEvent) {
   entry = @pylon.undoable(ring) else return
   what = words.event(entry.event, ring.design)
   if entry.event is not :worked(_) {
-    is_sure = await confirm(
+    is_sure = await replacing.confirm(
       "Take this out of the record?",
       detail: "{what}. Do this only if it was entered by mistake.",
       accept: "Take it back",
@@ -156,18 +153,18 @@ pub fn replace_pylon(pylon: Pylon) -> ignorable Bool {
   // Otherwise the save couldn't be read back, and the pylon before it would be gone for nothing.
   proved require pylons.is_sound(pylon.rings, pylon.log)
 
-  // A tab with unsaved work doesn't follow the others, so this asks storage itself.
-  if kept.generation_in(Storage.get(:unsent, storage_key) else "") is some(latest)
-      and latest > @generation {
-    say_replaced()
-    return false
-  }
-
+  replacing.refuse_to_erase_unseen() catch _ { return false }
   @store.set(@store.value.followed_by(pylon))
-  @generation = @store.value.generation
+  replacing.follow_this_tab()
   @ticks.set([])
   dials.forget_all()
   true
+}
+
+pub fn read_again() { @store.read_again() }
+
+pub fn generation_in_storage() -> Int? {
+  kept.generation_in(Storage.get(:unsent, storage_key) else "")
 }
 
 pub fn damaged_copy() -> Text {
@@ -175,25 +172,6 @@ pub fn damaged_copy() -> Text {
 }
 
 pub fn discard_damaged_copy() { _ = Storage.set(:unsent, set_aside_key, none) }
-
-// Asks before something is lost. A yes doesn't count if the pylon has been replaced meanwhile.
-pub fn confirm(
-  title: Str,
-  detail: Str = "",
-  accept: Str,
-  decline: Str? = none,
-  is_destructive: Bool = true,
-) -> Bool {
-  asked_of = @generation
-  is_sure = await dialog.confirm(
-    title,
-    detail: detail,
-    accept: accept,
-    decline: decline,
-    is_destructive: is_destructive,
-  )
-  is_sure and check_still_kept(asked_of)
-}
 
 fn as_written(text: Str) -> Text? { text }
 
@@ -207,51 +185,11 @@ fn log(ring: Int?, event: Event) -> ignorable Bool {
 
 // Changes the pylon that's on the screen, or else says why not and fails.
 fn change<R: Owned, E>(make_change: pure fn(edit Pylon) -> R fails E) -> R fails Refused {
-  shown = @generation
+  shown = replacing.shown
   @store.change(it => it.change(shown, make_change)) catch _ {
-    // The page offers only what the rules allow, so another tab must have got there first.
-    if check_still_kept(shown) {
-      toasts.show(
-        "That wasn't saved, because the pylon has just changed in another tab.",
-        kind: :error,
-      )
-    }
-
+    replacing.explain_refusal(shown)
     fail Refused {}
   }
 }
 
 data Refused {}
-
-// Says so if the pylon that was `shown` has been replaced, though this tab may not have heard yet.
-fn check_still_kept(shown: Int) -> Bool {
-  @store.read_again()
-  if @store.value.generation == shown { return true }
-  say_replaced()
-  false
-}
-
-fn follow_other_tab() {
-  if @generation == @store.value.generation { return }
-  @generation = @store.value.generation
-
-  // A press that's still on its way was aimed at the last pylon.
-  presses.ignore_those_so_far()
-  if Window.find("dialog[open]", "open").is_empty() { return }
-  say_replaced()
-
-  // A press that's meant for the question mustn't land on the step behind it.
-  presses.ignore_for_a_moment()
-}
-
-// The message stays up, since nobody may be looking at this tab.
-action say_replaced() {
-  skip if running
-
-  _ = await toasts.show_with_button(
-    "The pylon was replaced in another tab, so what was under way here changes nothing.",
-    "OK",
-    kind: :warning,
-    duration: 0s,
-  )
-}

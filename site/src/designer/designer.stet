@@ -5,6 +5,7 @@ import unicode
 import widgets/dialog
 import ../drawing/nuts { Nut }
 import ../drawing/plan { Plan }
+import ../replacing
 import ../rules/design { Cause, Unit }
 import ../rules/order { Team }
 import ../rules/pattern { Pattern }
@@ -37,7 +38,7 @@ pub view Designer(ring: Ring?, start: Draft, is_locked: Bool, on.save: Int, on.c
     skip if running
 
     if @typed == start
-        or await saved.confirm(
+        or await replacing.confirm(
           "Discard your changes?",
           accept: "Discard",
           decline: "Keep editing",
@@ -50,7 +51,7 @@ pub view Designer(ring: Ring?, start: Draft, is_locked: Bool, on.save: Int, on.c
   action remove(named: Ring) {
     skip if running
 
-    is_sure = await saved.confirm(
+    is_sure = await replacing.confirm(
       "Remove {named.name}?",
       detail: "Its design and its record are erased, and can't be brought back.",
       accept: "Remove",
