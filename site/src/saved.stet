@@ -1,18 +1,14 @@
 // The pylon, as it's saved in this browser. Other files change it only through the functions here.
 import browser
-import json { Json }
 import router
 import storage
-import widgets/toasts
 import ./dials
 import ./example
-import ./presses
 import ./replacing
 import ./rules/design { Design, leaves_nuts_tight }
 import ./rules/kept { Kept }
 import ./rules/pylon as pylons { Entry, OwnName, Pylon, Ring }
-import ./rules/record { Check, Event, StandDown, StandIn, Step, Work }
-import ./words
+import ./ticks
 
 const storage_key = "pylon"
 
@@ -31,20 +27,7 @@ live store = storage.slot(
 
 live set_aside = storage.slot(set_aside_key, "", from_text: as_written, area: :unsent)
 
-// A nut that was seen to move. It won't move again when it's tried, so its tick has to last until
-// the step is in the log, and come back if that's undone.
-data Tick is Json { ring: Int, step: Step, bolt: Size }
-
-// A change of crew may split the step or give it to other wrenches, and the tick stays on its nut.
-fn Tick.is_in(self, ring: Int, step: Step) -> Bool {
-  @ring == ring
-    and @step.purpose == step.purpose
-    and @step.force == step.force
-    and step.turns.any(turn => turn.bolt == @bolt)
-}
-
-live ticks = storage.slot("ticks", List<Tick>(), area: :unsent)
-
+// This goes up whenever a tab opens a file or starts a new pylon.
 pub live generation = @store.value.generation
 pub live pylon = @store.value.pylon()
 pub live is_unreadable = @store.is_unreadable
@@ -67,62 +50,20 @@ pub fn stakes(wrench: Size) -> List<(Text, List<Size>)> {
 
 pub fn bolts_waiting_on(wrench: Size) -> Int { stakes(wrench).sum(((_, bolts)) => bolts.size) }
 
-// What pressing Done on this step would record.
-pub fn work_for(ring: Int, step: Step) -> Work {
-  moved = @ticks.value.filter(nut => nut.is_in(ring, step)).map(nut => nut.bolt)
-  Work { step, moved: moved.sorted() }
-}
+data Refused {}
 
-pub fn tick(ring: Int, step: Step, bolt: Size, has_moved: Bool) {
-  replacing.reread_or_refuse(replacing.shown) catch _ { return }
-  nut = Tick { ring, step, bolt }
-  @ticks.change(all => {
-    all.retain(other => other.bolt != bolt or not other.is_in(ring, step))
-    if has_moved { all.push(nut) }
-  })
-}
-
-pub fn record_work(ring: Ring, work: Work, press: PointerEvent) {
-  if presses.is_too_soon(press) or not log(ring.id, :worked(work)) { return }
-  force = work.step.force else return
-  for turn in work.step.turns {
-    dials.note_used(turn.wrench, words.force(force, ring.design))
+// Changes the pylon that's on the screen, or else says why not and fails.
+fn change<R: Owned, E>(make_change: pure fn(edit Pylon) -> R fails E) -> R fails Refused {
+  shown = replacing.shown
+  @store.change(it => it.change(shown, make_change)) catch _ {
+    replacing.explain_refusal(shown)
+    fail Refused {}
   }
 }
 
-pub fn record_check(check: Check) { log(none, :checked(check)) }
+pub fn add_entry(entry: Entry) { change(it => it.add(entry)) }
 
-pub fn record_stand_down(it: StandDown) { log(none, :stood_down(it)) }
-
-pub fn record_stand_in(ring: Int, it: StandIn) { log(ring, :stood_in(it)) }
-
-pub fn record_replacement(ring: Int, bolt: Size) { log(ring, :replaced(bolt)) }
-
-// Taking back a check or a replacement drops its rework too, so those are asked about first.
-pub action undo(ring: Ring, press: PointerEvent) {
-  skip if running
-
-  if presses.is_too_soon(press) { return }
-  entry = @pylon.undoable(ring) else return
-  what = words.event(entry.event, ring.design)
-  if entry.event is not :worked(_) {
-    is_sure = await replacing.confirm(
-      "Take this out of the record?",
-      detail: "{what}. Do this only if it was entered by mistake.",
-      accept: "Take it back",
-      decline: "Keep it",
-    )
-    if not is_sure { return }
-  }
-
-  change(it => it.undo(ring.id, entry)) catch _ { return }
-  if entry.event is :worked(work) {
-    for bolt in work.moved { tick(ring.id, work.step, bolt, true) }
-  }
-
-  toasts.show("Taken back: {what}", duration: 3s)
-  presses.ignore_for_a_moment()
-}
+pub fn take_back(ring: Int, seen: Entry) { change(it => it.undo(ring, seen)) }
 
 // Adds a ring if `seen` is none. Returns the ring's id, or none if it couldn't be saved.
 pub fn save_ring(seen: Ring?, name: Str, design: Design) -> Int? {
@@ -156,11 +97,12 @@ pub fn replace_pylon(pylon: Pylon) -> ignorable Bool {
   replacing.refuse_to_erase_unseen() catch _ { return false }
   @store.set(@store.value.followed_by(pylon))
   replacing.follow_this_tab()
-  @ticks.set([])
+  ticks.forget_all()
   dials.forget_all()
   true
 }
 
+// replacing.stet uses these two to find out what this tab hasn't heard.
 pub fn read_again() { @store.read_again() }
 
 pub fn generation_in_storage() -> Int? {
@@ -174,22 +116,3 @@ pub fn damaged_copy() -> Text {
 pub fn discard_damaged_copy() { _ = Storage.set(:unsent, set_aside_key, none) }
 
 fn as_written(text: Str) -> Text? { text }
-
-// Returns false if the entry was refused.
-fn log(ring: Int?, event: Event) -> ignorable Bool {
-  entry = Entry { at: Clock.now(), ring, event }
-  presses.ignore_for_a_moment()
-  change(it => it.add(entry)) catch _ { return false }
-  true
-}
-
-// Changes the pylon that's on the screen, or else says why not and fails.
-fn change<R: Owned, E>(make_change: pure fn(edit Pylon) -> R fails E) -> R fails Refused {
-  shown = replacing.shown
-  @store.change(it => it.change(shown, make_change)) catch _ {
-    replacing.explain_refusal(shown)
-    fail Refused {}
-  }
-}
-
-data Refused {}

@@ -8,6 +8,7 @@ import ../rules/pattern { Turn, arc_of }
 import ../rules/pylon { Ring }
 import ../saved
 import ../words
+import ./entries
 import ./halt { Halt }
 import ./outlook { ReworkQueue, Summary }
 import ./replace { ReplaceDialog }
@@ -34,7 +35,7 @@ pub view Guide(ring: Ring, job: Job) {
         class="outlined"
         disabled={saved.pylon.undoable(ring) is none}
         on.keydown={presses.ignore_held_enter(event)}
-        on.click={saved.undo(ring, event)}
+        on.click={entries.undo(ring, event)}
       >
         <Icon name={icons.undo_2}/>"Undo"
       </button>
@@ -73,7 +74,7 @@ pub view Guide(ring: Ring, job: Job) {
         job={job}
         on.check={@asking = :check(value)}
         on.stand_down={@asking = :stand_down(value)}
-        on.stand_in={saved.record_stand_in(ring.id, value)}
+        on.stand_in={entries.add_stand_in(ring.id, value)}
       />
     </div>
     match @asking {

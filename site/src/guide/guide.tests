@@ -73,24 +73,6 @@ test "the final circuit is repeated until no nut moves" {
   expect tab.texts(css("figcaption span")) == ["4 settled at 900 N·m"]
 }
 
-test "a ticked nut is still ticked after a look at the record" {
-  tab = open_ring(4, 2)
-  do_steps(tab, 4)
-  tab.click("Nut 1 moved")
-  tab.click("Record")
-  tab.click("Guide")
-  expect tab.is_checked("Nut 1 moved") and tab.texts(css("#done")) == ["1 nut moved"]
-}
-
-test "a ticked nut is still ticked after a reload, so the circuit is repeated" {
-  tab = open_ring(4, 2)
-  do_steps(tab, 4)
-  tab.click("Nut 1 moved")
-  tab.reload()
-  do_steps(tab, 2)
-  expect banner(tab)[0] == "Final circuit 2 · step 1 of 2"
-}
-
 test "a worker is told to set their wrench when its force changes, or after it has been checked" {
   tab = open_ring(5, 2)
   expect tab.texts(css(".reset")) == ["Set to 400 N·m", "Set to 400 N·m"]

@@ -3,8 +3,8 @@ import widgets/dialog
 import ../rules/forecast
 import ../rules/job { Job }
 import ../rules/pylon { Ring }
-import ../saved
 import ../words
+import ./entries
 
 // `picked` is the bolt that was clicked in the drawing, if one was.
 pub view ReplaceDialog(ring: Ring, job: Job, picked: Size?, on.close) {
@@ -16,7 +16,7 @@ pub view ReplaceDialog(ring: Ring, job: Job, picked: Size?, on.close) {
   }
 
   fn submit() {
-    saved.record_replacement(ring.id, @bolt else return)
+    entries.add_replacement(ring.id, @bolt else return)
     on.close()
   }
 

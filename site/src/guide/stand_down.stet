@@ -3,13 +3,14 @@ import widgets/dialog
 import ../rules/record { StandDown }
 import ../saved
 import ../words
+import ./entries
 import ./wrenches { CheckDialog }
 
 pub view StandDownDialog(wrench: Size, on.close) {
   var note = ""
 
   fn submit() {
-    saved.record_stand_down(StandDown { wrench, note: @note.trim() })
+    entries.add_stand_down(StandDown { wrench, note: @note.trim() })
     on.close()
   }
 

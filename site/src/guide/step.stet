@@ -11,11 +11,13 @@ import ../rules/pylon { Ring }
 import ../rules/record { Step }
 import ../rules/walk
 import ../saved
+import ../ticks
 import ../words
 import ./banner { Banner }
+import ./entries
 
 pub view StepCard(ring: Ring, job: Job, step: Step, nuts: [Nut]) {
-  live work = saved.work_for(ring.id, step)
+  live work = ticks.work_for(ring.id, step)
   live is_circuit = step.purpose is :round(round) and job.design.is_circuit(round)
 
   <Banner
@@ -32,7 +34,7 @@ pub view StepCard(ring: Ring, job: Job, step: Step, nuts: [Nut]) {
             <input
               type="checkbox"
               checked={@work.moved.has(turn.bolt)}
-              on.change={saved.tick(ring.id, step, turn.bolt, checked)}
+              on.change={ticks.set(ring.id, step, turn.bolt, checked)}
             />
             "Nut {turn.bolt + 1} moved"
           </label>
@@ -43,7 +45,7 @@ pub view StepCard(ring: Ring, job: Job, step: Step, nuts: [Nut]) {
       id="done"
       on.keydown={presses.ignore_held_enter(event)}
       class="primary large"
-      on.click={saved.record_work(ring, @work, event)}
+      on.click={entries.add_work(ring, @work, event)}
     >
       <Icon name={icons.check}/>
       if not @is_circuit {

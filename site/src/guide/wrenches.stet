@@ -5,6 +5,7 @@ import ../rules/job { Job }
 import ../rules/record { Check, StandIn }
 import ../saved
 import ../words
+import ./entries
 
 pub view Wrenches(job: Job, on.check: Size, on.stand_down: Size, on.stand_in: StandIn) {
   live unopened = saved.pylon.opening_checks(job)
@@ -96,7 +97,7 @@ pub view CheckDialog(wrench: Size, is_out: Bool, is_leaving: Bool = false, on.cl
   live is_stood_down = saved.pylon.is_stood_down(wrench)
 
   fn answer(passed: Bool) {
-    saved.record_check(Check { wrench, passed, note: @note.trim() })
+    entries.add_check(Check { wrench, passed, note: @note.trim() })
     if not is_leaving { on.close() }
   }
 
