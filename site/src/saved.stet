@@ -2,8 +2,8 @@
 import browser
 import router
 import storage
-import ./dials
 import ./example
+import ./guide/dials
 import ./replacing
 import ./rules/design { Design, leaves_nuts_tight }
 import ./rules/kept { Kept }

@@ -1,12 +1,14 @@
 // How the page names things. The rules count from 0, and people count from 1 and from A.
 import locale
-import ./rules/design { Design }
+import ./rules/design { Design, Unit }
 import ./rules/record { Event, Rework, Step }
 import ./rules/walk as walks
 
 pub fn letter(wrench: Int) -> Text { "{Char(u8('A' + wrench))}" }
 
-pub fn force(amount: Int, design: Design) -> Text { "{amount.with_commas()} {design.unit.symbol}" }
+pub fn force(amount: Int, design: Design) -> Text { force_in(amount, design.unit) }
+
+pub fn force_in(amount: Int, unit: Unit) -> Text { "{amount.with_commas()} {unit.symbol}" }
 
 pub fn round(number: Int, design: Design) -> Text {
   passes = design.forces.size

@@ -1,7 +1,6 @@
 // What the guide's buttons put into the log, and what Undo takes out.
 import browser
 import widgets/toasts
-import ../dials
 import ../presses
 import ../replacing
 import ../rules/pylon { Entry, Ring }
@@ -9,13 +8,11 @@ import ../rules/record { Check, Event, StandDown, StandIn, Work }
 import ../saved
 import ../ticks
 import ../words
+import ./dials
 
 pub fn add_work(ring: Ring, work: Work, press: PointerEvent) {
   if presses.is_too_soon(press) or not log(ring.id, :worked(work)) { return }
-  force = work.step.force else return
-  for turn in work.step.turns {
-    dials.note_used(turn.wrench, words.force(force, ring.design))
-  }
+  dials.note_done(ring, work.step)
 }
 
 pub fn add_check(check: Check) { log(none, :checked(check)) }

@@ -73,25 +73,6 @@ test "the final circuit is repeated until no nut moves" {
   expect tab.texts(css("figcaption span")) == ["4 settled at 900 N·m"]
 }
 
-test "a worker is told to set their wrench when its force changes, or after it has been checked" {
-  tab = open_ring(5, 2)
-  expect tab.texts(css(".reset")) == ["Set to 400 N·m", "Set to 400 N·m"]
-  do_steps(tab, 1)
-  expect tab.texts(css(".reset")) == []
-  visitor.check(tab, "B", "It passed")
-  expect tab.texts(css(".worker:has(.reset) b")) == ["Wrench B"]
-  do_steps(tab, 2)
-  expect tab.texts(css(".reset")) == ["Set to 900 N·m", "Set to 900 N·m"]
-}
-
-test "a worker who was told to raise the force is told to lower it again after Undo" {
-  tab = open_ring(4, 2)
-  do_steps(tab, 2)
-  expect tab.texts(css(".reset")) == ["Set to 900 N·m", "Set to 900 N·m"]
-  tab.click("Undo")
-  expect tab.texts(css(".reset")) == ["Set to 400 N·m", "Set to 400 N·m"]
-}
-
 test "the footpath comes from the side that the worker was on" {
   tab = open_ring(12, 2)
   do_steps(tab, 1)

@@ -17,17 +17,6 @@
 .worker h3 { margin: 0; font-size: 1.75rem; line-height: 1.15; font-weight: 800; white-space: nowrap }
 .worker p { margin: .1rem 0 0; font-size: .875rem; line-height: 1.3 }
 
-.reset {
-  display: block;
-  width: fit-content;
-  margin-top: .3rem;
-  padding: .1rem .5rem;
-  border-radius: .4rem;
-  background: #ffd43b;
-  color: #11151c;
-  font-size: .8125rem;
-}
-
 .ticks { grid-column: 1 / -1; display: grid; grid-template-columns: repeat(auto-fill, minmax(8.5rem, 1fr)); gap: .4rem }
 
 .moved {

@@ -1,7 +1,5 @@
 // The step that the crew is on, and each worker's part in it.
 import icons { Icon }
-import tab
-import ../dials
 import ../drawing/eye_level { EyeLevel }
 import ../drawing/nuts { Nut }
 import ../presses
@@ -14,6 +12,7 @@ import ../saved
 import ../ticks
 import ../words
 import ./banner { Banner }
+import ./dials { SetTo }
 import ./entries
 
 pub view StepCard(ring: Ring, job: Job, step: Step, nuts: [Nut]) {
@@ -61,7 +60,7 @@ pub view StepCard(ring: Ring, job: Job, step: Step, nuts: [Nut]) {
     for turn in step.turns key turn.wrench {
       <Worker job={job} step={step} turn={turn} nuts={nuts}>
         if step.force is some(force) {
-          <Setting ring={ring} wrench={turn.wrench} force={force}/>
+          <SetTo ring={ring} wrench={turn.wrench} force={force}/>
         }
       </Worker>
     }
@@ -72,24 +71,6 @@ pub view StepCard(ring: Ring, job: Job, step: Step, nuts: [Nut]) {
       <li class="resting">"Resting for this step: {words.wrenches(resting)}."</li>
     }
   </ul>
-}
-
-view Setting(ring: Ring, wrench: Size, force: Int) {
-  live setting = words.force(force, ring.design)
-  live is_set =
-    dials.is_at(wrench, @setting) and saved.pylon.was_last_used_at(force, wrench, ring.id)
-
-  // A card that's in sight goes on telling its worker, whatever is done in another tab.
-  live is_overruled = tab.visible and dials.is_at_another(wrench, @setting)
-
-  task note_telling {
-    run while not @is_set
-    restart on @setting, @is_overruled
-
-    dials.note_told(wrench, @setting)
-  }
-
-  if not @is_set { <strong class="reset">"Set to {@setting}"</strong> }
 }
 
 view Worker(job: Job, step: Step, turn: Turn, nuts: [Nut], children: view()) {

@@ -328,22 +328,6 @@ pub fn Pylon.next_step(self, job: Job) -> Step? {
   if @opening_checks(job).is_empty() { job.next_step() } else { none }
 }
 
-// Whether the wrench's last use was at this force on this ring. After a check it may be at any
-// force.
-pub fn Pylon.was_last_used_at(self, force: Int, wrench: Size, ring: Int) -> Bool {
-  for entry in reverse @log {
-    match entry.event {
-      :checked(check) if check.wrench == wrench => return false
-      :worked(work) if work.step.turns.any(turn => turn.wrench == wrench) => {
-        if work.step.force is some(last) { return entry.ring == ring and last == force }
-      }
-      else => {}
-    }
-  }
-
-  false
-}
-
 // Logs an entry, unless it's barred, or it concerns no ring, or a ring would refuse it, or it's a
 // step on a ring that's waiting for opening checks, or a stand-in that no ring has to lend. A job
 // doesn't ask about the lender, so that its record still replays if that ring is removed.

@@ -329,11 +329,3 @@ test "whatever happens, the guide agrees with the steel, and the rings can be fi
     expect_sound(pylon, ring)
   }
 }
-
-test "the same number on another ring may be in another unit, so the wrench has to be set again" {
-  var pylon = two_rings()
-  work_on(edit pylon, 1, 1)
-  expect pylon.was_last_used_at(50, 0, 1)
-    and not pylon.was_last_used_at(50, 0, 2)
-    and not pylon.was_last_used_at(90, 0, 1)
-}

@@ -5,8 +5,8 @@ import ../rules/crew
 import ../rules/design { Design }
 import ../rules/pylon as pylons { Pylon }
 import ../visitor {
-  banner, check, do_steps, file_with_clock, go_to_ring, open_file, open_saved, open_top, press,
-  pylon_file,
+  banner, check, do_steps, file_with_clock, go_to_ring, open_file, open_ring, open_saved, open_top,
+  press, pylon_file,
 }
 
 with test_tabs
@@ -16,6 +16,33 @@ fn told(tab: BrowserTab) -> List<Text> {
   tab.texts(css(".worker:has(.reset) :is(b, .reset)"))
     .chunks(2)
     .map(card => card.join("").replace("Wrench ", "").replace("Set to", ""))
+}
+
+test "a worker is told to set their wrench when its force changes, or after it has been checked" {
+  tab = open_ring(5, 2)
+  expect tab.texts(css(".reset")) == ["Set to 400 N·m", "Set to 400 N·m"]
+  do_steps(tab, 1)
+  expect tab.texts(css(".reset")) == []
+  check(tab, "B", "It passed")
+  expect tab.texts(css(".worker:has(.reset) b")) == ["Wrench B"]
+  do_steps(tab, 2)
+  expect tab.texts(css(".reset")) == ["Set to 900 N·m", "Set to 900 N·m"]
+}
+
+test "a worker who was told to raise the force is told to lower it again after Undo" {
+  tab = open_ring(4, 2)
+  do_steps(tab, 2)
+  expect tab.texts(css(".reset")) == ["Set to 900 N·m", "Set to 900 N·m"]
+  tab.click("Undo")
+  expect tab.texts(css(".reset")) == ["Set to 400 N·m", "Set to 400 N·m"]
+}
+
+test "the same force on another ring is another setting, so the wrench has to be set again" {
+  pylon = visitor.tower("Tower 14", top_steps: 1)
+  (base, top) = (pylon.rings[0], pylon.rings[1])
+  expect was_last_used_at(pylon.log, 0, Setting(top, 400))
+    and not was_last_used_at(pylon.log, 0, Setting(base, 400))
+    and not was_last_used_at(pylon.log, 0, Setting(top, 900))
 }
 
 // Top is about to go up to 900, and Base has had one step at 400.
