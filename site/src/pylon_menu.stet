@@ -163,7 +163,7 @@ view ReplaceWarning() {
 // What the next pylon won't know about this wrench.
 fn loose_end(wrench: Size) -> Text? {
   letter = words.letter(wrench)
-  if saved.pylon.is_out(wrench) {
+  if saved.pylon.failed_last_check(wrench) {
     return "Wrench {letter} failed its check, and is out of use."
   }
 

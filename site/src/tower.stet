@@ -36,9 +36,7 @@ fn status(job: Job, is_started: Bool) -> Text {
   if job.is_settled() { return "Closing checks" }
   reopened = Set.of(job.reworks.map(item => item.bolt)).size
   if reopened > 0 { return "{reopened.with_noun("bolt", "bolts")} to rework" }
-  if not job.held_up_by().is_empty() or job.team.at_work.is_empty() {
-    return "Waiting for a wrench"
-  }
+  if not job.held_up_by().is_empty() or job.has_none_at_work() { return "Waiting for a wrench" }
 
   "{words.round(job.round, job.design)}, step {job.order.done.size + 1} of {job.step_count()}"
 }

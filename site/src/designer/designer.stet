@@ -7,7 +7,6 @@ import ../drawing/nuts { Nut }
 import ../drawing/plan { Plan }
 import ../replacing
 import ../rules/design { Cause, Unit }
-import ../rules/order { Team }
 import ../rules/pattern { Pattern }
 import ../rules/pylon { Ring }
 import ../saved
@@ -148,7 +147,7 @@ view Passes(edit passes: List<DraftPass>, unit: Unit) {
 view Preview(pattern: Pattern) {
   <figure>
     <Plan
-      arcs={Team(pattern.wrenches).at_work}
+      arcs={List.filled_by(pattern.wrenches, wrench => Size(wrench))}
       nuts={List.filled(pattern.bolts, Nut.waiting)}
       traced={pattern.steps}
       now={pattern.steps[0]}

@@ -18,10 +18,10 @@ pub view Plan(arcs: [Size], nuts: [Nut], traced: [List<Turn>], now: [Turn], on.p
     <circle class="flange" r={rim_radius}/>
     <circle class="tube" r={tube_radius}/>
     <Trace steps={traced} bolts={nuts.size}/>
-    for place, wrench in arcs key wrench {
+    for arc, wrench in arcs key wrench {
       own = List
         .filled_by(nuts.size, bolt => Int(bolt))
-        .filter(bolt => arc_of(bolt, nuts.size, arcs.size) == place)
+        .filter(bolt => arc_of(bolt, nuts.size, arcs.size) == arc)
       <Arc wrench={wrench} own={own} bolts={nuts.size}/>
     }
     // With no arcs, each letter marks just the bolt that its wrench is on.

@@ -80,7 +80,7 @@ pub view Guide(ring: Ring, job: Job) {
     match @asking {
       some(:check(wrench)) => <CheckDialog
         wrench={wrench}
-        is_out={job.failed_wrenches.has(wrench)}
+        is_out={job.out_wrenches.has(wrench)}
         on.close={@asking = none}
       />
       some(:stand_down(wrench)) => <StandDownDialog wrench={wrench} on.close={@asking = none}/>
@@ -109,9 +109,9 @@ fn last_circuit(job: Job) -> List<List<Turn>> {
 
 // The wrenches that this round was laid out for, unless their arcs would now mislead.
 fn arcs(job: Job, turns: [Turn]) -> List<Size> {
-  places = job.order.planned.at_work
+  places = job.order.planned.filled_places
   planned = places.map(place => job.wrench_in(place))
-  is_as_planned = places.all(place => job.team.at_work.has(place))
+  is_as_planned = places.all(place => job.team.filled_places.has(place))
     and turns.all(turn => turn.wrench == planned[arc_of(turn.bolt, job.design.bolts, planned.size)])
   if is_as_planned { planned } else { [] }
 }

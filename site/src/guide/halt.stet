@@ -25,7 +25,7 @@ pub view Halt(job: Job, on.check: Size, on.stand_down: Size) {
       detail="The ring is finished once each wrench has passed a check."
     >
       // An earlier stand-in can be out without having stopped the ring.
-      if job.failed_wrenches.has(wrench) {
+      if job.out_wrenches.has(wrench) {
         <WaysOn wrench={wrench} on.check={on.check(wrench)} on.stand_down={on.stand_down(wrench)}/>
       } else {
         <CheckButton wrench={wrench} on.click={on.check(wrench)}/>
@@ -40,7 +40,7 @@ pub view Halt(job: Job, on.check: Size, on.stand_down: Size) {
     >
       <WaysOn wrench={wrench} on.check={on.check(wrench)} on.stand_down={on.stand_down(wrench)}/>
     </Banner>
-  } else if job.team.at_work.is_empty() {
+  } else if job.has_none_at_work() {
     all = List.filled_by(job.design.wrenches, wrench => Int(wrench))
     <Banner
       place="W{words.wrenches(all)[1..]} {if all.size == 1 { "is" } else { "are" }} stood down"

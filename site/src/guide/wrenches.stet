@@ -28,7 +28,7 @@ pub view Wrenches(job: Job, on.check: Size, on.stand_down: Size, on.stand_in: St
           }
           if is_stood_down {
             <span>"Stood down, until it passes a check"</span>
-          } else if job.failed_wrenches.has(wrench) {
+          } else if job.out_wrenches.has(wrench) {
             <span class="danger">"Failed, and out of use"</span>
           } else if @unopened.has(wrench) {
             <span>"Needs its opening check"</span>
@@ -51,13 +51,10 @@ pub view Wrenches(job: Job, on.check: Size, on.stand_down: Size, on.stand_in: St
         <button class="outlined" aria-label="Check wrench {letter}" on.click={on.check(wrench)}>
           <Icon name={icons.gauge}/>"Check"
         </button>
-        if is_stood_down and not job.team.at_work.has(wrench) and not @idle.is_empty() {
+        if job.empty_place_of(wrench) is some(place) and not @idle.is_empty() {
           <div class="offers" role="group" aria-label="Stand-ins for {letter}">
             for other in @idle {
-              <button
-                class="outlined"
-                on.click={on.stand_in(StandIn { wrench: other, place: wrench })}
-              >
+              <button class="outlined" on.click={on.stand_in(StandIn { wrench: other, place })}>
                 "Use {words.letter(other)} instead"
               </button>
             }

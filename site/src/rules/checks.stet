@@ -34,12 +34,13 @@ pub proof fn reopens_exactly(
 pub proof fn failed_wrench_rests(it: Pylon, ring: Ring) {
   claim if it.job(ring) returns job {
     if job.next_step() is some(step) {
-      every turn in step.turns { not is_out(it.log, turn.wrench) }
+      every turn in step.turns { not has_failed_in_log(it.log, turn.wrench) }
     }
   }
 
   prove every wrench: Size {
-    is_out(it.log, wrench) == has_failed_since_good_check(record_of(it.log, ring), wrench)
+    has_failed_in_log(it.log, wrench)
+      == has_failed_since_good_check(record_of(it.log, ring), wrench)
   } by {
     failures_agree(it.log, ring, wrench)
   }
@@ -62,9 +63,9 @@ pub proof fn stood_down_wrench_rests(it: Pylon, ring: Ring) {
   }
 }
 
-// The wrenches that a pylon says are out are just those that have failed, and not passed since.
-pub proof fn knows_who_is_out(it: Pylon, wrench: Size) {
-  claim it.is_out(wrench) == is_out(it.log, wrench)
+// A pylon says that a wrench failed its last check just if it has failed, and not passed since.
+pub proof fn knows_who_has_failed(it: Pylon, wrench: Size) {
+  claim it.failed_last_check(wrench) == has_failed_in_log(it.log, wrench)
 }
 
 // A finished ring has no bolt that a later failed check could reopen. A wrench that's stood down
@@ -87,7 +88,7 @@ pub spec fn is_at_stake(log: [Entry], ring: Int, wrench: Int, bolt: Int) -> Bool
   }
 }
 
-pub spec fn is_out(log: [Entry], wrench: Int) -> Bool {
+pub spec fn has_failed_in_log(log: [Entry], wrench: Int) -> Bool {
   any at, entry in log {
     is_check(entry.event, wrench, false) and not passes_after(log, at, wrench)
   }
@@ -105,7 +106,7 @@ proof fn stakes_agree(log: [Entry], ring: Ring, wrench: Int, bolt: Int) {
 }
 
 proof fn failures_agree(log: [Entry], ring: Ring, wrench: Int) {
-  claim is_out(log, wrench) == has_failed_since_good_check(record_of(log, ring), wrench)
+  claim has_failed_in_log(log, wrench) == has_failed_since_good_check(record_of(log, ring), wrench)
 
   if log.size > 0 { failures_agree(log[..log.size - 1], ring, wrench) }
 }

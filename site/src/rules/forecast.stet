@@ -7,8 +7,8 @@ import ./record { Check, Event, Step, Work }
 // wrench at work, it supposes that the first comes back.
 pub fn rework(job: Job) -> List<Step> {
   var ahead = copy job, steps = List<Step>()
-  for wrench in job.failed_wrenches { play(edit ahead, :checked(Check { wrench, passed: true })) }
-  if job.team.at_work.is_empty() {
+  for wrench in job.out_wrenches { play(edit ahead, :checked(Check { wrench, passed: true })) }
+  if job.has_none_at_work() {
     play(edit ahead, :checked(Check { wrench: 0, passed: true }))
   }
 

@@ -67,7 +67,7 @@ data Bolt {
 data Steel {
   bolts: List<Bolt>,
   wrenches: Int,
-  failed_wrenches: Set<Int> = Set(),
+  out_wrenches: Set<Int> = Set(),
   stood_down: Set<Int> = Set(),
   // Each place that has a stand-in, with its wrench.
   stand_ins: Map<Int, Int> = Map(),
@@ -109,7 +109,7 @@ fn steel_of(model: Model, ring: Ring) -> Steel {
 
 fn Steel.check(edit self, check: Check, design: Design) {
   if check.passed {
-    _ = @failed_wrenches.swap_remove(check.wrench)
+    _ = @out_wrenches.swap_remove(check.wrench)
     _ = @stood_down.swap_remove(check.wrench)
     _ = @stand_ins.swap_remove(check.wrench)
     _ = @unproven.swap_remove(check.wrench)
@@ -117,7 +117,7 @@ fn Steel.check(edit self, check: Check, design: Design) {
     return
   }
 
-  @failed_wrenches.add(check.wrench)
+  @out_wrenches.add(check.wrench)
   for edit bolt in @bolts {
     if bolt.turned_by.has(check.wrench) {
       (bolt.force, bolt.for_check) = (0, design.after_failed_check)
@@ -128,7 +128,7 @@ fn Steel.check(edit self, check: Check, design: Design) {
 fn Steel.stand_down(edit self, wrench: Int) {
   @stood_down.add(wrench)
   @stand_ins.retain((_, stand_in) => stand_in != wrench)
-  _ = @failed_wrenches.swap_remove(wrench)
+  _ = @out_wrenches.swap_remove(wrench)
   for edit bolt in @bolts { _ = bolt.turned_by.swap_remove(wrench) }
 }
 
@@ -143,7 +143,7 @@ fn Steel.worker(self, letter: Int) -> Int { @stand_ins.get(letter) else letter }
 
 fn Steel.at_work(self) -> List<Int> { @letters().map(letter => @worker(letter)) }
 
-fn Steel.out_here(self) -> List<Int> { @at_work().filter(wrench => @failed_wrenches.has(wrench)) }
+fn Steel.out_here(self) -> List<Int> { @at_work().filter(wrench => @out_wrenches.has(wrench)) }
 
 // Takes the next step of a pass or circuit off what's left of it.
 fn Steel.take_turns(edit self) -> List<Turn> {
@@ -236,7 +236,7 @@ fn Model.idle_wrenches(self, ring: Ring) -> List<Size> {
   List.filled_by(8, wrench => Size(wrench)).filter(wrench => {
     wrench >= ring.design.wrenches
       and @rings.any(other => other.id != ring.id and wrench < other.design.wrenches)
-      and not steel.failed_wrenches.has(wrench)
+      and not steel.out_wrenches.has(wrench)
       and not steel.stood_down.has(wrench)
       and not steel.at_work().has(wrench)
   })
@@ -381,7 +381,7 @@ fn Site.stand_down(edit self, number: Int, passes: Bool) {
     return
   }
 
-  is_out = steels.any(steel => steel.failed_wrenches.has(wrench))
+  is_out = steels.any(steel => steel.out_wrenches.has(wrench))
   if not is_out and steels.any(steel => steel.bolts.any(bolt => bolt.turned_by.has(wrench))) {
     expect @log(none, event) fails job.Refusal.needs_check
     @check(wrench, passes)

@@ -28,16 +28,16 @@ pub type Job {
   quiet_bolts: Size = 0,
   // These come before any more of the round.
   pub readonly reworks: List<Rework> = [],
-  // The wrenches that have failed a check, and haven't passed one or been stood down since.
-  pub readonly failed_wrenches: List<Size> = [],
+  // A wrench is out once it has failed a check, until it passes one or is stood down.
+  pub readonly out_wrenches: List<Size> = [],
   pub readonly stood_down: List<Size> = [],
   // Who has each place: its own wrench, a stand-in, or nobody.
   pub readonly holders: List<Size?>,
   // The places that somebody has.
   pub readonly team: Team,
 }
-  claim @order.bolts == @design.bolts and @order.planned.wrenches == @design.wrenches
-  claim @team.wrenches == @design.wrenches and not @order.ahead.is_empty()
+  claim @order.bolts == @design.bolts and @order.planned.place_count == @design.wrenches
+  claim @team.place_count == @design.wrenches and not @order.ahead.is_empty()
   // Each earlier round visited every bolt exactly once, and no later round has visited any.
   claim every round: Int {
     every bolt in 0..@design.bolts {
@@ -62,14 +62,14 @@ pub type Job {
   }
   // The wrenches that are out, stood down or at work are the ones that the record says.
   claim every wrench: Size {
-    @failed_wrenches.has(wrench)
+    @out_wrenches.has(wrench)
       == (has_failed_since_good_check(@record, wrench) and not is_stood_down(@record, wrench))
   }
   claim every wrench: Size { @stood_down.has(wrench) == is_stood_down(@record, wrench) }
   claim @holders.size == @design.wrenches
   claim every place, held in @holders { held == holder(@record, place) }
   claim every place: Size {
-    @team.at_work.has(place) == (place < @design.wrenches and @holders[place] is not none)
+    @team.filled_places.has(place) == (place < @design.wrenches and @holders[place] is not none)
   }
   // A wrench has its own place unless it's stood down. Only one that was chosen has another's.
   claim every place, held in @holders { (held == place) == not @stood_down.has(place) }
@@ -88,7 +88,7 @@ pub type Job {
   claim every wrench: Size {
     every bolt: Size {
       if is_uncovered(@record, wrench, bolt)
-          and (@failed_wrenches.has(wrench) or @stood_down.has(wrench)) {
+          and (@out_wrenches.has(wrench) or @stood_down.has(wrench)) {
         @reworks.has(rework.reopened(bolt))
       }
     }
@@ -171,13 +171,20 @@ pub fn Job.at_work(self) -> List<Size> {
   @holders.filter_map(held => held)
 }
 
+pub fn Job.has_none_at_work(self) -> Bool { @team.filled_places.is_empty() }
+
+// The wrench's own place, if it has one on this ring and nobody is in it.
+pub fn Job.empty_place_of(self, wrench: Size) -> Size? {
+  if wrench < @design.wrenches and @holders[wrench] is none { wrench } else { none }
+}
+
 // The wrenches that are out and have a place here.
 pub fn Job.held_up_by(self) -> List<Size> {
   claim every wrench: Size {
     result.has(wrench) == (@holders.has(wrench) and has_failed_since_good_check(@record, wrench))
   }
 
-  @failed_wrenches.filter(wrench => @holders.has(wrench))
+  @out_wrenches.filter(wrench => @holders.has(wrench))
 }
 
 // Whether the wrench could fill an empty place, if another ring has it to lend.
@@ -189,7 +196,7 @@ pub fn Job.can_borrow(self, wrench: Size) -> Bool {
       and every place in 0..@design.wrenches { holder(@record, place) != wrench })
 
   @design.wrenches <= wrench < max_wrenches
-    and not @failed_wrenches.has(wrench)
+    and not @out_wrenches.has(wrench)
     and not @stood_down.has(wrench)
     and not @holders.has(wrench)
 }
@@ -278,7 +285,7 @@ pub fn Job.waiting_on(self, wrench: Size) -> List<Size> {
 pub fn Job.owes_check(self, wrench: Size) -> Bool {
   claim result == owes_check(@record, wrench)
 
-  not @failed_wrenches.has(wrench) and not @waiting_on(wrench).is_empty()
+  not @out_wrenches.has(wrench) and not @waiting_on(wrench).is_empty()
 }
 
 // How many steps the round under way has, if the present crew does the rest of it.
@@ -286,8 +293,7 @@ pub fn Job.step_count(self) -> Int { @order.step_count(@team) }
 
 // The whole crew waits while a wrench is out, until it passes a check or is stood down.
 pub fn Job.next_step(self) -> Step? {
-  claim (result is none)
-    == (@is_settled() or not @held_up_by().is_empty() or @team.at_work.is_empty())
+  claim (result is none) == (@is_settled() or not @held_up_by().is_empty() or @has_none_at_work())
   claim if result is some(step) {
     // A wrench that has failed is never put on a bolt.
     every turn in step.turns { not has_failed_since_good_check(@record, turn.wrench) }
@@ -340,7 +346,7 @@ pub fn Job.next_step(self) -> Step? {
     }
   }
 
-  if @is_settled() or not @held_up_by().is_empty() or @team.at_work.is_empty() { return none }
+  if @is_settled() or not @held_up_by().is_empty() or @has_none_at_work() { return none }
   if @reworks.first() is some(item) { return @rework_step(item) }
   turns = @staffed(@order.next(@team))
   Step { purpose: :round(@round), force: @design.force_in(@round), turns }
@@ -351,7 +357,7 @@ pub fn Job.next_step(self) -> Step? {
 // as the queue is worked, so this is right only for the next step. See forecast.stet for the rest.
 fn Job.rework_step(self, item: Rework) -> Step {
   require item.bolt < @design.bolts and item.done < @design.steps_after(item.cause).size
-  require not @team.at_work.is_empty()
+  require not @has_none_at_work()
   claim if item.cause == :faulty_wrench { result.turns.all(turn => turn.bolt == item.bolt) }
 
   spec wanted = @design.steps_after(item.cause)[item.done]
@@ -368,7 +374,7 @@ fn Job.rework_step(self, item: Rework) -> Step {
   // empty.
   claim result.turns[0].wrench
     == (holder(@record, arc_of(result.turns[0].bolt, @design.bolts, @design.wrenches))
-      else @wrench_in(@team.at_work[0]))
+      else @wrench_in(@team.filled_places[0]))
 
   claim if wanted.action != :by_hand
       and (target == item.bolt or not @reworks.has(Rework { bolt: target, cause: :replaced_bolt }))
@@ -382,8 +388,8 @@ fn Job.rework_step(self, item: Rework) -> Step {
   bolt = (item.bolt + planned.action.shift).floor_mod(@design.bolts)
   is_unfit = bolt != item.bolt and @reworks.has(Rework { bolt, cause: :replaced_bolt })
   reached = if planned.action == :by_hand or is_unfit { none } else { @force_reached(bolt) }
-  own = arc_of(bolt, @design.bolts, @design.wrenches)
-  wrench = @wrench_in(if @team.at_work.has(own) { own } else { @team.at_work[0] })
+  place = arc_of(bolt, @design.bolts, @design.wrenches)
+  wrench = @wrench_in(if @team.filled_places.has(place) { place } else { @team.filled_places[0] })
   Step {
     purpose: :rework(item),
     force: reached.map(force => share_of(force, planned.percent)),
@@ -523,16 +529,16 @@ fn Job.add_replacement(edit self, bolt: Size) {
 fn Job.add_check(edit self, check: Check) {
   claim if check.passed { @reworks == old @reworks }
 
-  @failed_wrenches.retain(wrench => wrench != check.wrench)
+  @out_wrenches.retain(wrench => wrench != check.wrench)
   if check.passed {
     @stood_down.retain(wrench => wrench != check.wrench)
     if check.wrench < @design.wrenches and @holders[check.wrench] != check.wrench {
       @holders[check.wrench] = check.wrench
-      @team.set_at_work(check.wrench, true)
+      @team.set_filled(check.wrench, true)
       @order.replan(@team)
     }
   } else {
-    if not @stood_down.has(check.wrench) { @failed_wrenches.push(check.wrench) }
+    if not @stood_down.has(check.wrench) { @out_wrenches.push(check.wrench) }
     rework.reopen(edit @reworks, at_stake(@record, check.wrench))
   }
 
@@ -549,11 +555,11 @@ fn Job.add_stand_down(edit self, it: StandDown) {
   claim succeeds == not (old self).owes_check(it.wrench)
 
   if @owes_check(it.wrench) { fail Refusal.needs_check }
-  @failed_wrenches.retain(wrench => wrench != it.wrench)
+  @out_wrenches.retain(wrench => wrench != it.wrench)
   @stood_down.push(it.wrench)
   if @holders.find(it.wrench) is some(place) {
     @holders[place] = none
-    @team.set_at_work(place, false)
+    @team.set_filled(place, false)
     @order.replan(@team)
   }
 
@@ -566,7 +572,7 @@ fn Job.add_stand_in(edit self, it: StandIn) {
   if it.place >= @design.wrenches or @holders[it.place] is not none { fail Refusal.no_empty_place }
   if not @can_borrow(it.wrench) { fail Refusal.not_idle }
   @holders[it.place] = it.wrench
-  @team.set_at_work(it.place, true)
+  @team.set_filled(it.place, true)
   @order.replan(@team)
   @record.push(:stood_in(it))
 }

@@ -1,57 +1,58 @@
-// The order of one pass or circuit, and how a crew that changes on the way gets through it. It
-// knows only the ring's own letters, so here a stand-in goes by the letter of the place it fills.
+// The order of one pass or circuit, and how a crew that changes on the way gets through it. A ring
+// has a place for each wrench of its design, and an order knows only those. So here a turn's
+// `wrench` is a place, until `Job.staffed` gives the turn to the wrench that has that place.
 import ./pattern {
   BoltCount, Pattern, Turn, WrenchCount, crisscross, is_balanced, is_even, is_fair_gap, turns_on,
 }
 
 part order_proof
 
-// The wrenches of a ring that are at work, in letter order. The others are stood down.
-pub type Team { pub readonly wrenches: WrenchCount, pub readonly at_work: List<Size> }
-  claim @at_work.size <= @wrenches
-  claim every i, wrench in @at_work {
-    wrench < @wrenches and every j in 0..i { @at_work[j] < wrench }
+// Which of a ring's places are filled, in letter order, each by its own wrench or by a stand-in.
+pub type Team { pub readonly place_count: WrenchCount, pub readonly filled_places: List<Size> }
+  claim @filled_places.size <= @place_count
+  claim every i, place in @filled_places {
+    place < @place_count and every j in 0..i { @filled_places[j] < place }
   }
 
-pub fn Team.new(wrenches: WrenchCount) -> Team {
-  claim result.wrenches == wrenches and result.at_work.size == wrenches
-  claim every wrench: Size { result.at_work.has(wrench) == (wrench < wrenches) }
+pub fn Team.new(place_count: WrenchCount) -> Team {
+  claim result.place_count == place_count and result.filled_places.size == place_count
+  claim every place: Size { result.filled_places.has(place) == (place < place_count) }
 
-  Team { wrenches, at_work: List.filled_by(wrenches, wrench => wrench) }
+  Team { place_count, filled_places: List.filled_by(place_count, place => place) }
 }
 
-pub fn Team.set_at_work(edit self, wrench: Size, is_at_work: Bool) {
-  claim @wrenches == old @wrenches
+pub fn Team.set_filled(edit self, place: Size, is_filled: Bool) {
+  claim @place_count == old @place_count
   claim every other: Size {
-    @at_work.has(other)
-      == (other < @wrenches
-        and if other == wrench { is_at_work } else { (old @at_work).has(other) })
+    @filled_places.has(other)
+      == (other < @place_count
+        and if other == place { is_filled } else { (old @filled_places).has(other) })
   }
 
-  var at_work = List<Size>()
-  for other in 0..@wrenches {
-    is_in = if other == wrench { is_at_work } else { @at_work.has(other) }
-    if is_in { at_work.push(other) }
+  var filled = List<Size>()
+  for other in 0..@place_count {
+    is_in = if other == place { is_filled } else { @filled_places.has(other) }
+    if is_in { filled.push(other) }
   }
 
-  @at_work = at_work
+  @filled_places = filled
 }
 
 pub type Order {
   pub readonly bolts: BoltCount,
-  // The wrenches that it was laid out for.
+  // The places that it was laid out for.
   pub readonly planned: Team,
   // The steps so far, as they were really done.
   pub readonly done: List<List<Turn>> = [],
-  // The steps to come, with their planned wrenches.
+  // The steps to come, with their planned places.
   pub readonly ahead: List<List<Turn>>,
 }
-  claim @planned.wrenches <= @bolts
+  claim @planned.place_count <= @bolts
   // However the crew changes, each bolt comes exactly once.
   claim every bolt in 0..@bolts { visits_in(@done, bolt) + visits_in(@ahead, bolt) == 1 }
   // Wrenches that work together are evenly spaced.
-  claim every turns in @done { is_balanced(turns, @bolts, @planned.wrenches) }
-  claim every turns in @ahead { can_be_split(turns, @bolts, @planned.wrenches) }
+  claim every turns in @done { is_balanced(turns, @bolts, @planned.place_count) }
+  claim every turns in @ahead { can_be_split(turns, @bolts, @planned.place_count) }
 
 pub spec fn visits_in(steps: [List<Turn>], bolt: Int) -> Int {
   steps.sum(turns => turns_on(turns, bolt))
@@ -63,45 +64,45 @@ spec fn can_be_split(turns: [Turn], bolts: Int, wrenches: Int) -> Bool {
   turns.size <= wrenches <= bolts and is_balanced(turns, bolts, wrenches) and is_even(turns, bolts)
 }
 
-// The usual order for as many wrenches as are at work, or the design's if none is.
+// The usual order for the places that are filled, or the design's if none is.
 pub fn Order.new(bolts: BoltCount, team: Team) -> Order {
-  require team.wrenches <= bolts
-  claim result.bolts == bolts and result.planned.wrenches == team.wrenches
+  require team.place_count <= bolts
+  claim result.bolts == bolts and result.planned.place_count == team.place_count
   claim result.done.is_empty() and not result.ahead.is_empty()
 
   // It takes no more steps than this team has to.
-  claim if not team.at_work.is_empty() {
-    result.planned == team and result.ahead.size == bolts.ceil_div(team.at_work.size)
+  claim if not team.filled_places.is_empty() {
+    result.planned == team and result.ahead.size == bolts.ceil_div(team.filled_places.size)
   }
 
-  planned = if team.at_work.is_empty() { Team(team.wrenches) } else { team }
-  steps = Pattern(bolts, planned.at_work.size).steps
+  planned = if team.filled_places.is_empty() { Team(team.place_count) } else { team }
+  steps = Pattern(bolts, planned.filled_places.size).steps
   ahead = steps.map(turns => lettered(turns, planned))
   prove every bolt in 0..bolts { visits_in(ahead, bolt) == 1 } by {
     same_visits(ahead, steps, bolt)
   }
 
-  prove every i, turns in ahead { can_be_split(turns, bolts, team.wrenches) } by {
-    same_spacing(turns, steps[i], bolts, team.wrenches, planned.at_work.size)
+  prove every i, turns in ahead { can_be_split(turns, bolts, team.place_count) } by {
+    same_spacing(turns, steps[i], bolts, team.place_count, planned.filled_places.size)
   }
 
   Order { bolts, planned, ahead }
 }
 
 fn lettered(turns: [Turn], team: Team) -> List<Turn> {
-  require every turn in turns { turn.wrench < team.at_work.size }
+  require every turn in turns { turn.wrench < team.filled_places.size }
   claim has_same_bolts(result, turns)
-  claim if is_in_letter_order(turns, team.at_work.size) {
-    is_in_letter_order(result, team.wrenches)
+  claim if is_in_letter_order(turns, team.filled_places.size) {
+    is_in_letter_order(result, team.place_count)
   }
 
-  turns.map(turn => Turn { wrench: team.at_work[turn.wrench], bolt: turn.bolt })
+  turns.map(turn => Turn { wrench: team.filled_places[turn.wrench], bolt: turn.bolt })
 }
 
 // Once it's begun, it keeps its order, whoever leaves or returns.
 pub fn Order.replan(edit self, team: Team) {
-  require team.wrenches == @planned.wrenches
-  claim @bolts == old @bolts and @planned.wrenches == team.wrenches and @done == old @done
+  require team.place_count == @planned.place_count
+  claim @bolts == old @bolts and @planned.place_count == team.place_count and @done == old @done
   claim if @done.is_empty() { not @ahead.is_empty() } else { identical(self, old self) }
 
   if @done.is_empty() { self = Order(@bolts, team) }
@@ -109,18 +110,18 @@ pub fn Order.replan(edit self, team: Team) {
 
 // What this team does next.
 pub fn Order.next(self, team: Team) -> List<Turn> {
-  require not @ahead.is_empty() and not team.at_work.is_empty()
-  require team.wrenches == @planned.wrenches
-  claim is_balanced(result, @bolts, team.wrenches)
-  claim every turn in result { team.at_work.has(turn.wrench) }
+  require not @ahead.is_empty() and not team.filled_places.is_empty()
+  require team.place_count == @planned.place_count
+  claim is_balanced(result, @bolts, team.place_count)
+  claim every turn in result { team.filled_places.has(turn.wrench) }
 
   handed_out(@parts(team)[0], team)
 }
 
 // The team does that. Any other parts of its step are now steps in their own right.
 pub fn Order.advance(edit self, team: Team) {
-  require not @ahead.is_empty() and not team.at_work.is_empty()
-  require team.wrenches == @planned.wrenches
+  require not @ahead.is_empty() and not team.filled_places.is_empty()
+  require team.place_count == @planned.place_count
   claim @bolts == old @bolts and @planned == old @planned
   claim @done == old @done + [(old self).next(team)]
   claim if @ahead.is_empty() { bolts_in(@done) == @bolts }
@@ -140,20 +141,20 @@ pub fn Order.advance(edit self, team: Team) {
 // The largest equal parts of the next step that the team can take, in the order that its bolts
 // would have as a ring of their own. A step that they can take whole is its only part.
 fn Order.parts(self, team: Team) -> List<List<Turn>> {
-  require not @ahead.is_empty() and not team.at_work.is_empty()
+  require not @ahead.is_empty() and not team.filled_places.is_empty()
   claim not result.is_empty()
   claim every turns in result {
-    turns.size <= team.at_work.size and can_be_split(turns, @bolts, @planned.wrenches)
+    turns.size <= team.filled_places.size and can_be_split(turns, @bolts, @planned.place_count)
   }
 
   claim every bolt: Int { visits_in(result, bolt) == turns_on(@ahead[0], bolt) }
 
   whole = @ahead[0]
-  count = part_count(whole.size, team.at_work.size)
+  count = part_count(whole.size, team.filled_places.size)
   firsts = crisscross(count, count)
   parts = firsts.map(first => part_of(whole, first, count))
-  prove every i, turns in parts { can_be_split(turns, @bolts, @planned.wrenches) } by {
-    part_is_even(turns, whole, firsts[i], count, @bolts, @planned.wrenches)
+  prove every i, turns in parts { can_be_split(turns, @bolts, @planned.place_count) } by {
+    part_is_even(turns, whole, firsts[i], count, @bolts, @planned.place_count)
   }
 
   prove every bolt: Int { visits_in(parts, bolt) == turns_on(whole, bolt) } by {
@@ -166,8 +167,8 @@ fn Order.parts(self, team: Team) -> List<List<Turn>> {
 // The steps that are done, and the rest as this team would do them. With no team, they're as
 // planned.
 pub fn Order.step_count(self, team: Team) -> Int {
-  if team.at_work.is_empty() { return @done.size + @ahead.size }
-  @done.size + @ahead.sum(turns => part_count(turns.size, team.at_work.size))
+  if team.filled_places.is_empty() { return @done.size + @ahead.size }
+  @done.size + @ahead.sum(turns => part_count(turns.size, team.filled_places.size))
 }
 
 fn part_count(bolts: Int, wrenches: Int) -> Int {
@@ -189,12 +190,16 @@ fn part_of(turns: [Turn], first: Int, parts: Int) -> List<Turn> {
   List.filled_by(turns.size / parts, i => turns[first + i * parts])
 }
 
-// The planned wrenches keep a step if they're all at work. Otherwise the first letters take it.
+// The planned places keep a step if they're all filled. Otherwise the first that are filled take
+// it.
 fn handed_out(turns: [Turn], team: Team) -> List<Turn> {
-  require turns.size <= team.at_work.size
-  claim has_same_bolts(result, turns) and every turn in result { team.at_work.has(turn.wrench) }
-  claim if is_in_letter_order(turns, team.wrenches) { is_in_letter_order(result, team.wrenches) }
+  require turns.size <= team.filled_places.size
+  claim has_same_bolts(result, turns)
+    and every turn in result { team.filled_places.has(turn.wrench) }
+  claim if is_in_letter_order(turns, team.place_count) {
+    is_in_letter_order(result, team.place_count)
+  }
 
-  if turns.all(turn => team.at_work.has(turn.wrench)) { return turns }
-  List.filled_by(turns.size, i => Turn { wrench: team.at_work[i], bolt: turns[i].bolt })
+  if turns.all(turn => team.filled_places.has(turn.wrench)) { return turns }
+  List.filled_by(turns.size, i => Turn { wrench: team.filled_places[i], bolt: turns[i].bolt })
 }

@@ -1,13 +1,13 @@
 import ../words
 
-// The team of so many wrenches in which just these letters are at work.
-fn team_of(wrenches: WrenchCount, letters: Str) -> Team {
-  team_where(wrenches, wrench => letters.contains(words.letter(wrench)))
+// The team of so many places in which just these letters are filled.
+fn team_of(places: WrenchCount, letters: Str) -> Team {
+  team_where(places, place => letters.contains(words.letter(place)))
 }
 
-fn team_where(wrenches: WrenchCount, is_at_work: fn(Int) -> Bool) -> Team {
-  var team = Team(wrenches)
-  for wrench in 0..wrenches { team.set_at_work(wrench, is_at_work(wrench)) }
+fn team_where(places: WrenchCount, is_filled: fn(Int) -> Bool) -> Team {
+  var team = Team(places)
+  for place in 0..places { team.set_filled(place, is_filled(place)) }
   team
 }
 
@@ -55,8 +55,8 @@ test "however the team changes, each bolt is visited once, by wrenches at work a
 ) {
   wrenches = min(most, bolts)
   teams = changes
-      .map(bits => team_where(wrenches, wrench => ((bits >> wrench) & 1) == 0))
-      .filter(team => not team.at_work.is_empty())
+      .map(bits => team_where(wrenches, place => ((bits >> place) & 1) == 0))
+      .filter(team => not team.filled_places.is_empty())
     + [Team(wrenches)]
   var order = Order(bolts, teams[0])
   while not order.ahead.is_empty() {
@@ -64,7 +64,7 @@ test "however the team changes, each bolt is visited once, by wrenches at work a
     turns = order.next(team)
     stops = turns.map(turn => Int(turn.bolt)) + [turns[0].bolt + bolts]
     for i, turn in turns {
-      expect team.at_work.has(turn.wrench) and (i == 0 or turns[i - 1].wrench < turn.wrench)
+      expect team.filled_places.has(turn.wrench) and (i == 0 or turns[i - 1].wrench < turn.wrench)
       expect ((stops[i + 1] - stops[i]) * turns.size - bolts).abs() < turns.size
     }
 

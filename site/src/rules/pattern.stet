@@ -13,7 +13,7 @@ pub const max_wrenches = 8
 pub type BoltCount = Int where 3 <= it <= max_bolts, "A ring has from 3 to 120 bolts."
 pub type WrenchCount = Int where 1 <= it <= max_wrenches, "A crew has from 1 to 8 wrenches."
 
-// One wrench on one bolt.
+// One wrench on one bolt. In a pattern or an order, `wrench` is a place (see order.stet).
 pub data Turn is Json { wrench: Size, bolt: Size }
 
 // The steps of one pass. Each has the turns that are made at the same time, in clockwise order.

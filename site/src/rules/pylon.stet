@@ -281,8 +281,8 @@ pub fn Pylon.opening_checks(self, job: Job) -> List<Size> {
   wrenches
 }
 
-// This reads the log, since a wrench is still out when no ring uses it any more.
-pub fn Pylon.is_out(self, wrench: Size) -> Bool {
+// Such a wrench is either out or stood down. This reads the log, since no ring may use it any more.
+pub fn Pylon.failed_last_check(self, wrench: Size) -> Bool {
   last =
     @log.last_where(entry => entry.event is :checked(it) and it.wrench == wrench) else return false
   last.event is :checked(check) and not check.passed

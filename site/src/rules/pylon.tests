@@ -86,7 +86,8 @@ test "a wrench can't be stood down while a bolt on any ring waits on its check" 
   expect stand_down(edit pylon, 1) fails job.Refusal.needs_check
   check(edit pylon, 1, each(true, false))
   stand_down(edit pylon, 1)
-  expect job_of(pylon, 1).team.at_work == [0] and job_of(pylon, 2).team.at_work == [0, 2]
+  expect job_of(pylon, 1).team.filled_places == [0]
+    and job_of(pylon, 2).team.filled_places == [0, 2]
 }
 
 test "nothing but a good check is entered for a wrench that's stood down" {
@@ -170,7 +171,7 @@ test "a failed wrench is still out after every ring that used it has gone" {
   check(edit pylon, 2, false)
   pylon.remove_ring(copy pylon.rings[1])
   id = pylon.add_ring("New", Design { ..design.sample(), wrenches: 3 })
-  expect job_of(pylon, id).failed_wrenches == [2]
+  expect job_of(pylon, id).out_wrenches == [2]
 }
 
 test "of two people who saw the same screen, the later one changes nothing" {

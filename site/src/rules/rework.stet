@@ -34,7 +34,7 @@ pub fn reopen(edit queue: List<Rework>, bolts: [Size]) {
 
   for bolt in bolts {
     match queue.find_where(item => item.bolt == bolt and item.cause == :faulty_wrench) {
-      some(place) => queue[place] = reopened(bolt)
+      some(at) => queue[at] = reopened(bolt)
       none => queue.push(reopened(bolt))
     }
   }
@@ -54,8 +54,8 @@ pub fn replace_bolt(edit queue: List<Rework>, bolt: Size) {
 
   claim every item in old queue { queue.has(item) or item.bolt == bolt }
 
-  place = queue.find_where(item => item.bolt == bolt) else queue.size
-  queue = queue[..place]
+  at = queue.find_where(item => item.bolt == bolt) else queue.size
+  queue = queue[..at]
     + [Rework { bolt, cause: :replaced_bolt }]
-    + queue[place..].filter(item => item.bolt != bolt)
+    + queue[at..].filter(item => item.bolt != bolt)
 }

@@ -14,7 +14,7 @@ Row is fields.Fields
 
 pub view OrderSheet(job: Job) {
   live usual = Order(job.design.bolts, job.team)
-  live wrenches = @usual.planned.at_work.map(place => job.wrench_in(place))
+  live wrenches = @usual.planned.filled_places.map(place => job.wrench_in(place))
   live letters = @wrenches.map(wrench => words.letter(wrench))
   live columns = columns_for(@letters)
   live rows =
@@ -49,8 +49,8 @@ pub view OrderSheet(job: Job) {
     </div>
     <data_table.Table table={@table} label="Order of bolts" cards={false}>
       view cell(row, field) {
-        if @letters.find(field) is some(place) {
-          wrench = @wrenches[place]
+        if @letters.find(field) is some(at) {
+          wrench = @wrenches[at]
           match job.staffed(@usual.ahead[row.step - 1]).first_where(turn => turn.wrench == wrench) {
             some(turn) => <b data-wrench={wrench}>"{turn.bolt + 1}"</b>
             none => <span class="muted">"rests"</span>

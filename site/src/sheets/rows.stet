@@ -67,7 +67,7 @@ fn wrenches(event: Event) -> List<Int> {
 
 // With no wrench at work, nobody can say yet whose the waiting rework will be.
 fn letter(job: Job, wrench: Int, is_done: Bool) -> Text {
-  if not is_done and job.team.at_work.is_empty() { "" } else { words.letter(wrench) }
+  if not is_done and job.has_none_at_work() { "" } else { words.letter(wrench) }
 }
 
 fn is_trouble(event: Event) -> Bool {
