@@ -7,6 +7,7 @@ import ./guide/dials
 import ./replacing
 import ./rules/design { Design, leaves_nuts_tight }
 import ./rules/kept { Kept }
+import ./rules/log { is_sound }
 import ./rules/pylon as pylons { Entry, OwnName, Pylon, Ring }
 import ./ticks
 
@@ -92,7 +93,7 @@ pub fn start_pylon(name: Str) {
 // Returns false if the pylon that was to be erased has been replaced already.
 pub fn replace_pylon(pylon: Pylon) -> ignorable Bool {
   // Otherwise the save couldn't be read back, and the pylon before it would be gone for nothing.
-  proved require pylons.is_sound(pylon.rings, pylon.log)
+  proved require is_sound(pylon.rings, pylon.log)
 
   replacing.refuse_to_erase_unseen() catch _ { return false }
   @store.set(@store.value.followed_by(pylon))

@@ -1,9 +1,11 @@
 // What a wrench check does to a whole pylon. These claims read the shared log itself, so they don't
 // rely on how each ring's record is picked out of it.
-import ./pylon { Entry, Pylon, Ring, is_stood_down, needs_opening_check, record_of }
-import ./record {
-  Check, Rework, has_failed_since_good_check, is_check, is_touched_since_good_check, touches,
+import ./log {
+  failures_agree, has_failed_in_log, is_at_stake, is_stood_down_in_log, needs_opening_check,
+  record_of, stakes_agree, stand_downs_agree,
 }
+import ./pylon { Entry, Pylon, Ring }
+import ./record { Check, Rework, has_failed_since_good_check, is_stood_down, is_uncovered }
 
 // A failed check starts the rework of exactly the bolts that the wrench has touched since its last
 // good check, on whichever ring they are. No other rework changes, and a good check changes none.
@@ -51,15 +53,16 @@ pub proof fn stood_down_wrench_rests(it: Pylon, ring: Ring) {
   claim if it.job(ring) returns job {
     if it.next_step(job) is some(step) {
       every turn in step.turns {
-        not is_stood_down(it.log, turn.wrench) and not needs_opening_check(it.log, turn.wrench)
+        not is_stood_down_in_log(it.log, turn.wrench)
+          and not needs_opening_check(it.log, turn.wrench)
       }
     }
   }
 
   prove every wrench: Size {
-    is_stood_down(it.log, wrench) == record.is_stood_down(record_of(it.log, ring), wrench)
+    is_stood_down_in_log(it.log, wrench) == is_stood_down(record_of(it.log, ring), wrench)
   } by {
-    pylon.stand_downs_agree(it.log, ring, wrench)
+    stand_downs_agree(it.log, ring, wrench)
   }
 }
 
@@ -73,40 +76,11 @@ pub proof fn knows_who_has_failed(it: Pylon, wrench: Size) {
 pub proof fn finished_ring_is_covered(it: Pylon, ring: Ring, wrench: Size, bolt: Size) {
   claim if it.job(ring) returns job {
     if job.is_finished() {
-      (is_stood_down(it.log, wrench) or not is_at_stake(it.log, ring.id, wrench, bolt))
-        and not record.is_uncovered(record_of(it.log, ring), wrench, bolt)
+      (is_stood_down_in_log(it.log, wrench) or not is_at_stake(it.log, ring.id, wrench, bolt))
+        and not is_uncovered(record_of(it.log, ring), wrench, bolt)
     }
   }
 
-  pylon.stand_downs_agree(it.log, ring, wrench)
+  stand_downs_agree(it.log, ring, wrench)
   stakes_agree(it.log, ring, wrench, bolt)
-}
-
-pub spec fn is_at_stake(log: [Entry], ring: Int, wrench: Int, bolt: Int) -> Bool {
-  any at, entry in log {
-    entry.ring == ring and touches(entry.event, wrench, bolt) and not passes_after(log, at, wrench)
-  }
-}
-
-pub spec fn has_failed_in_log(log: [Entry], wrench: Int) -> Bool {
-  any at, entry in log {
-    is_check(entry.event, wrench, false) and not passes_after(log, at, wrench)
-  }
-}
-
-spec fn passes_after(log: [Entry], at: Int, wrench: Int) -> Bool {
-  any later, entry in log { later > at and is_check(entry.event, wrench, true) }
-}
-
-proof fn stakes_agree(log: [Entry], ring: Ring, wrench: Int, bolt: Int) {
-  claim is_at_stake(log, ring.id, wrench, bolt)
-    == is_touched_since_good_check(record_of(log, ring), wrench, bolt)
-
-  if log.size > 0 { stakes_agree(log[..log.size - 1], ring, wrench, bolt) }
-}
-
-proof fn failures_agree(log: [Entry], ring: Ring, wrench: Int) {
-  claim has_failed_in_log(log, wrench) == has_failed_since_good_check(record_of(log, ring), wrench)
-
-  if log.size > 0 { failures_agree(log[..log.size - 1], ring, wrench) }
 }

@@ -2,6 +2,7 @@
 // opened again, so only a count can tell the pylon that someone was shown from one that came after.
 import format
 import json { Json }
+import ./log { is_sound }
 import ./pylon as pylons { Pylon }
 
 pub data Replaced {}
@@ -20,7 +21,7 @@ data Stamp is Json { generation: Int = 0 }
 pub fn generation_in(text: Str) -> Int? { json.try_decode<Stamp>(text)?.generation }
 
 pub fn read(text: Str) -> Kept? {
-  claim if result is some(kept) { pylons.is_sound(kept.pylon().rings, kept.pylon().log) }
+  claim if result is some(kept) { is_sound(kept.pylon().rings, kept.pylon().log) }
 
   Kept { generation: try generation_in(text), contents: format.Flat(try pylons.read(text)) }
 }

@@ -4,8 +4,12 @@
 import json { Json }
 import ./design { Design }
 import ./job { Job }
+import ./log {
+  belongs_to, checks_in, entries_in, has_had, is_checked_first, is_last_of, is_open, is_sound,
+  is_stood_down_in_log, needs_opening_check, reaches, record_of,
+}
 import ./pattern { max_wrenches }
-import ./record { Check, Event, Step, holder, is_check, puts_to_work, stands_down }
+import ./record { Check, Event, Step, is_check, puts_to_work, stands_down }
 import ./replay { can_follow, is_replayable, job_after, job_from }
 
 part pylon_proof
@@ -62,47 +66,6 @@ pub type Pylon {
 
 pub Pylon is Json
 
-pub spec fn is_sound(rings: [Ring], log: [Entry]) -> Bool {
-  has_no_strays(rings, log)
-    and every ring in rings { is_replayable(ring.design, record_of(log, ring)) }
-}
-
-// Work on a ring that isn't there would be in no record, and no failed check would reopen it.
-pub spec fn has_no_strays(rings: [Ring], log: [Entry]) -> Bool {
-  every entry in log {
-    entry.ring is none or any ring in rings { ring.id == entry.ring }
-  }
-}
-
-// Whether each bolt that the wrench has tightened came after a good check of it.
-pub spec fn is_checked_first(log: [Entry], wrench: Int) -> Bool {
-  every at, entry in log {
-    not puts_to_work(entry.event, wrench) or has_passed(log[..at], wrench)
-  }
-}
-
-pub spec fn has_passed(log: [Entry], wrench: Int) -> Bool {
-  any entry in log { is_check(entry.event, wrench, true) }
-}
-
-// A wrench that an older pylon put to work unchecked goes on as it did.
-pub spec fn needs_opening_check(log: [Entry], wrench: Int) -> Bool {
-  not has_passed(log, wrench) and every entry in log { not puts_to_work(entry.event, wrench) }
-}
-
-pub spec fn is_stood_down(log: [Entry], wrench: Int) -> Bool {
-  last = log.last() else return false
-  stands_down(last.event, wrench)
-    or (not is_check(last.event, wrench, true) and is_stood_down(log[..log.size - 1], wrench))
-}
-
-// Whether a ring with this design and record has no opening check to wait for.
-pub spec fn is_open(log: [Entry], design: Design, record: [Event]) -> Bool {
-  every place in 0..design.wrenches {
-    if holder(record, place) is some(wrench) { not needs_opening_check(log, wrench) }
-  }
-}
-
 pub fn Pylon.new(name: Str) -> Pylon {
   claim result.rings.is_empty() and result.log.is_empty() and is_sound(result.rings, result.log)
 
@@ -142,43 +105,6 @@ pub fn read(text: Str) -> Pylon? {
   }
 
   pylon
-}
-
-// A ring has its own entries, and every check and stand-down of a wrench that it uses, or that has
-// stood in on it `before`.
-pub spec fn belongs_to(entry: Entry, ring: Ring, before: [Entry]) -> Bool {
-  entry.ring == ring.id
-    or (entry.event is :checked(check) and has_had(before, ring, check.wrench))
-    or (entry.event is :stood_down(it) and has_had(before, ring, it.wrench))
-}
-
-pub spec fn has_had(log: [Entry], ring: Ring, wrench: Int) -> Bool {
-  wrench < ring.design.wrenches or any entry in log {
-    entry.ring == ring.id and entry.event is :stood_in(it) and it.wrench == wrench
-  }
-}
-
-pub spec fn reaches(entry: Entry, ring: Ring) -> Bool {
-  entry.ring is none or entry.ring == ring.id
-}
-
-// What a ring's job is replayed from.
-pub spec fn record_of(log: [Entry], ring: Ring) -> [Event] {
-  log.filter(entry => reaches(entry, ring)).map(entry => entry.event)
-}
-
-pub spec fn is_last_of(log: [Entry], at: Int, ring: Ring) -> Bool {
-  every later, entry in log { later <= at or not belongs_to(entry, ring, log[..later]) }
-}
-
-pub spec fn checks_in(log: [Entry]) -> [Entry] {
-  log.filter(entry => entry.event is :checked(_) | :stood_down(_))
-}
-
-pub spec fn entries_in(log: [Entry], ring: Ring) -> [Entry] {
-  last = log.last() else return []
-  before = log[..log.size - 1]
-  entries_in(before, ring) + if belongs_to(last, ring, before) { [last] } else { [] }
 }
 
 fn Entry.concerns(self, ring: Ring, before: [Entry]) -> Bool {
@@ -289,7 +215,7 @@ pub fn Pylon.failed_last_check(self, wrench: Size) -> Bool {
 }
 
 pub fn Pylon.is_stood_down(self, wrench: Size) -> Bool {
-  claim result == is_stood_down(@log, wrench)
+  claim result == is_stood_down_in_log(@log, wrench)
 
   var is_down = false
   for entry in @log {
@@ -307,7 +233,8 @@ pub fn Pylon.is_stood_down(self, wrench: Size) -> Bool {
 // these itself, so that a ring can be added to any log that has been read.
 fn Pylon.is_barred(self, event: Event) -> Bool {
   claim result == any wrench: Size {
-    is_stood_down(@log, wrench) and (is_check(event, wrench, false) or stands_down(event, wrench))
+    is_stood_down_in_log(@log, wrench)
+      and (is_check(event, wrench, false) or stands_down(event, wrench))
   }
 
   match event {

@@ -74,12 +74,6 @@ proof fn stranger_owes_nothing(log: [Entry], ring: Ring, entry: Entry, wrench: S
   prove not record.has_stood_in(record_of(log, ring), wrench)
 }
 
-pub proof fn stand_downs_agree(log: [Entry], ring: Ring, wrench: Int) {
-  claim is_stood_down(log, wrench) == record.is_stood_down(record_of(log, ring), wrench)
-
-  if log.last() is some(last) { stand_downs_agree(log[..log.size - 1], ring, wrench) }
-}
-
 // With no bolt touched, no wrench owes a check, so any check or stand-down is accepted.
 proof fn unstarted_ring_replays(log: [Entry], ring: Ring) {
   require every entry in log { entry.ring != ring.id }

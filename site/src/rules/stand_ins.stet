@@ -1,6 +1,7 @@
 // What choosing a stand-in does to its own ring, and to the others.
 import ./job { Job }
-import ./pylon { Entry, Pylon, Ring, is_open, record_of }
+import ./log { is_open, record_of }
+import ./pylon { Entry, Pylon, Ring }
 import ./record { Event, StandIn, is_check }
 import ./replay { advanced }
 
