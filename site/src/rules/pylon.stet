@@ -1,6 +1,7 @@
 // A pylon's rings, and one log of all that has been done to them. The crew carries the same
 // wrenches from ring to ring, so every ring's job hears of each check and stand-down. One belongs
 // to a ring, for its Record tab and for Undo, only if the ring uses that wrench or has borrowed it.
+// log.stet has the spec functions that the claims here use.
 import json { Json }
 import ./design { Design }
 import ./job { Job }
@@ -12,7 +13,7 @@ import ./pattern { max_wrenches }
 import ./record { Check, Event, Step, is_check, puts_to_work, stands_down }
 import ./replay { can_follow, is_replayable, job_after, job_from }
 
-part pylon_proof
+part pylon_file, pylon_wrenches, pylon_proof
 
 pub type Refusal =
   | no_such_ring
@@ -72,6 +73,8 @@ pub fn Pylon.new(name: Str) -> Pylon {
   Pylon { name }
 }
 
+// ## Its name
+
 pub fn Pylon.is_example(self) -> Bool { @name == example_name }
 
 pub fn Pylon.rename(edit self, name: OwnName) {
@@ -83,57 +86,84 @@ pub fn Pylon.rename(edit self, name: OwnName) {
   @name = name
 }
 
-// A Pylon's lists are empty by default, so any JSON with a name decodes as one. This has no
-// defaults.
-data Outline is Json { rings: List<Skipped>, log: List<Skipped>, next_id: Int }
-data Skipped is Json {}
+// ## Rings
 
-fn has_every_part(text: Str) -> Bool { json.try_decode<Outline>(text) is not none }
+pub fn Pylon.ring(self, id: Int) -> read Ring? { @rings.first_where(ring => ring.id == id) }
 
-// Gives none unless the text is a whole pylon, whose log its rings would have accepted.
-pub fn read(text: Str) -> Pylon? {
-  claim if result is some(found) { is_sound(found.rings, found.log) }
-  claim if json.try_decode<Pylon>(text) is some(found) and is_sound(found.rings, found.log) {
-    (result == found) == has_every_part(text)
-  }
-
-  if not has_every_part(text) { return none }
-  pylon = try json.try_decode<Pylon>(text)
-  if pylon.log.any(entry => entry.ring is some(id) and pylon.ring(id) is none) { return none }
-  for ring in pylon.rings {
-    _ = pylon.replay(ring) catch _ { return none }
-  }
-
-  pylon
+// The ring that was last worked on, or else the lowest.
+pub fn Pylon.latest_ring(self) -> Int? {
+  @log.last_where(entry => entry.ring is not none)?.ring else @rings.first()?.id
 }
 
-fn Entry.concerns(self, ring: Ring, before: [Entry]) -> Bool {
-  claim result == belongs_to(self, ring, before)
+pub fn Pylon.is_started(self, id: Int) -> Bool {
+  claim result == any entry in @log { entry.ring == id }
 
-  wrench = match @event {
-    :checked(check) => check.wrench
-    :stood_down(it) => it.wrench
-    else => return @ring == ring.id
+  @log.any(entry => entry.ring == id)
+}
+
+// Adds a ring at the top, and returns its id.
+pub fn Pylon.add_ring(edit self, name: Str, take design: Design) -> Int {
+  claim @rings == old @rings + [Ring { id: result, name, design }]
+  claim @log == old @log and not @is_started(result)
+
+  proof unstarted_ring_replays(@log, Ring { id: @next_id, name, design })
+  @rings.push(Ring { id: @next_id, name, design })
+  @next_id += 1
+  @next_id - 1
+}
+
+// `seen` is the ring as the person was shown it, here and in `remove_ring`.
+pub fn Pylon.revise_ring(edit self, seen: Ring, name: Str, design: Design) {
+  // Nobody's change is overwritten by someone who hasn't seen it.
+  claim succeeds
+    == ((old @rings).has(seen) and (design == seen.design or not (old self).is_started(seen.id)))
+
+  // A design never changes under work that has been recorded.
+  claim every i, ring in old @rings {
+    if (old self).is_started(ring.id) { @rings[i].design == ring.design }
   }
 
-  wrench < ring.design.wrenches
-    or before.any(
-      entry => entry.ring == ring.id and entry.event is :stood_in(it) and it.wrench == wrench
-    )
+  claim @log == old @log and @rings.size == old @rings.size
+  claim every i, ring in old @rings {
+    @rings[i]
+      == if succeeds and ring.id == seen.id { Ring { id: ring.id, name, design } } else { ring }
+  }
+
+  position = @rings.find(seen) else fail Refusal.no_such_ring
+  if @is_started(seen.id) and seen.design != design { fail Refusal.already_started }
+  revised = Ring { id: seen.id, name, design }
+  prove if not @is_started(seen.id) { is_replayable(design, record_of(@log, revised)) } by {
+    unstarted_ring_replays(@log, revised)
+  }
+
+  @rings[position] = revised
 }
+
+pub fn Pylon.remove_ring(edit self, seen: Ring) {
+  claim succeeds == (old @rings).has(seen)
+  claim if fails { identical(self, old self) }
+  claim if succeeds { @rings == (old @rings).filter(ring => ring.id != seen.id) }
+  claim if succeeds { @log == (old @log).filter(entry => entry.ring != seen.id) }
+
+  // No other ring loses an entry, and so none loses its rework or gets a failed wrench back.
+  claim every ring in @rings { record_of(@log, ring) == record_of(old @log, ring) }
+
+  if not @rings.has(seen) { fail Refusal.no_such_ring }
+  id = seen.id
+  @rings.retain(ring => ring.id != id)
+  proof checks_ignore_removal(@log, id)
+  prove every ring in @rings {
+    record_of(@log.filter(entry => entry.ring != id), ring) == record_of(@log, ring)
+  } by {
+    record_ignores_removal(@log, id, ring)
+  }
+
+  @log.retain(entry => entry.ring != id)
+}
+
+// ## Each ring's job and entries
 
 fn Entry.reaches(self, ring: Ring) -> Bool { @ring is none or @ring == ring.id }
-
-pub fn Pylon.entries_of(self, ring: Ring) -> List<Entry> {
-  claim result == entries_in(@log, ring)
-
-  var entries = List<Entry>()
-  for at, entry in @log {
-    if entry.concerns(ring, @log[..at]) { entries.push(entry) }
-  }
-
-  entries
-}
 
 fn Pylon.replay(self, ring: Ring) -> Job {
   claim succeeds == is_replayable(ring.design, record_of(@log, ring))
@@ -154,96 +184,6 @@ pub fn Pylon.job(self, ring: Ring) -> Job {
   }
 }
 
-pub fn Pylon.ring(self, id: Int) -> read Ring? { @rings.first_where(ring => ring.id == id) }
-
-// The ring that was last worked on, or else the lowest.
-pub fn Pylon.latest_ring(self) -> Int? {
-  @log.last_where(entry => entry.ring is not none)?.ring else @rings.first()?.id
-}
-
-pub fn Pylon.is_started(self, id: Int) -> Bool {
-  claim result == any entry in @log { entry.ring == id }
-
-  @log.any(entry => entry.ring == id)
-}
-
-// The wrenches that could stand in on this job's ring, if it had an empty place.
-pub fn Pylon.idle_wrenches(self, job: Job) -> List<Size> {
-  claim every wrench: Size {
-    result.has(wrench)
-      == (job.can_borrow(wrench) and any ring in @rings { wrench < ring.design.wrenches })
-  }
-
-  List
-    .filled_by(max_wrenches, wrench => Size(wrench))
-    .filter(wrench => job.can_borrow(wrench) and @is_in_a_design(wrench))
-}
-
-fn Pylon.is_in_a_design(self, wrench: Size) -> Bool {
-  @rings.any(ring => wrench < ring.design.wrenches)
-}
-
-// The wrenches that are at work on this job, and have neither passed a check nor tightened a bolt
-// on any ring.
-pub fn Pylon.opening_checks(self, job: Job) -> List<Size> {
-  claim every wrench: Size {
-    result.has(wrench) == (job.holders.has(wrench) and needs_opening_check(@log, wrench))
-  }
-
-  claim result.is_empty() == is_open(@log, job.design, job.record)
-
-  var wrenches = List<Size>()
-  for wrench in job.at_work() {
-    is_known = @log.any(entry => match entry.event {
-      :checked(check) => check.wrench == wrench and check.passed
-      :worked(work) =>
-        work.step.force is not none and work.step.turns.any(turn => turn.wrench == wrench)
-      :replaced(_) | :stood_down(_) | :stood_in(_) => false
-    })
-
-    if not is_known { wrenches.push(wrench) }
-  }
-
-  wrenches
-}
-
-// Such a wrench is either out or stood down. This reads the log, since no ring may use it any more.
-pub fn Pylon.failed_last_check(self, wrench: Size) -> Bool {
-  last =
-    @log.last_where(entry => entry.event is :checked(it) and it.wrench == wrench) else return false
-  last.event is :checked(check) and not check.passed
-}
-
-pub fn Pylon.is_stood_down(self, wrench: Size) -> Bool {
-  claim result == is_stood_down_in_log(@log, wrench)
-
-  var is_down = false
-  for entry in @log {
-    match entry.event {
-      :stood_down(it) if it.wrench == wrench => is_down = true
-      :checked(check) if check.wrench == wrench and check.passed => is_down = false
-      else => {}
-    }
-  }
-
-  is_down
-}
-
-// Nothing but a good check can be entered for a wrench that's stood down. A job doesn't refuse
-// these itself, so that a ring can be added to any log that has been read.
-fn Pylon.is_barred(self, event: Event) -> Bool {
-  claim result == any wrench: Size {
-    is_stood_down_in_log(@log, wrench)
-      and (is_check(event, wrench, false) or stands_down(event, wrench))
-  }
-
-  match event {
-    :checked(check) => not check.passed and @is_stood_down(check.wrench)
-    :stood_down(it) => @is_stood_down(it.wrench)
-    else => false
-  }
-}
-
 // The step that the guide gives. A job can't wait for opening checks by itself, since it sees
 // nothing of the other rings, and has to replay records that have none.
 pub fn Pylon.next_step(self, job: Job) -> Step? {
@@ -254,6 +194,34 @@ pub fn Pylon.next_step(self, job: Job) -> Step? {
 
   if @opening_checks(job).is_empty() { job.next_step() } else { none }
 }
+
+fn Entry.concerns(self, ring: Ring, before: [Entry]) -> Bool {
+  claim result == belongs_to(self, ring, before)
+
+  wrench = match @event {
+    :checked(check) => check.wrench
+    :stood_down(it) => it.wrench
+    else => return @ring == ring.id
+  }
+
+  wrench < ring.design.wrenches
+    or before.any(
+      entry => entry.ring == ring.id and entry.event is :stood_in(it) and it.wrench == wrench
+    )
+}
+
+pub fn Pylon.entries_of(self, ring: Ring) -> List<Entry> {
+  claim result == entries_in(@log, ring)
+
+  var entries = List<Entry>()
+  for at, entry in @log {
+    if entry.concerns(ring, @log[..at]) { entries.push(entry) }
+  }
+
+  entries
+}
+
+// ## Adding to the log, and undoing
 
 // Logs an entry, unless it's barred, or it concerns no ring, or a ring would refuse it, or it's a
 // step on a ring that's waiting for opening checks, or a stand-in that no ring has to lend. A job
@@ -341,64 +309,4 @@ pub fn Pylon.undo(edit self, id: Int, seen: Entry) {
 
   _ = @log.remove(position)
   prove @log == (old @log)[..position] + (old @log)[position + 1..]
-}
-
-// Adds a ring at the top, and returns its id.
-pub fn Pylon.add_ring(edit self, name: Str, take design: Design) -> Int {
-  claim @rings == old @rings + [Ring { id: result, name, design }]
-  claim @log == old @log and not @is_started(result)
-
-  proof unstarted_ring_replays(@log, Ring { id: @next_id, name, design })
-  @rings.push(Ring { id: @next_id, name, design })
-  @next_id += 1
-  @next_id - 1
-}
-
-// `seen` is the ring as the person was shown it, here and in `remove_ring`.
-pub fn Pylon.revise_ring(edit self, seen: Ring, name: Str, design: Design) {
-  // Nobody's change is overwritten by someone who hasn't seen it.
-  claim succeeds
-    == ((old @rings).has(seen) and (design == seen.design or not (old self).is_started(seen.id)))
-
-  // A design never changes under work that has been recorded.
-  claim every i, ring in old @rings {
-    if (old self).is_started(ring.id) { @rings[i].design == ring.design }
-  }
-
-  claim @log == old @log and @rings.size == old @rings.size
-  claim every i, ring in old @rings {
-    @rings[i]
-      == if succeeds and ring.id == seen.id { Ring { id: ring.id, name, design } } else { ring }
-  }
-
-  position = @rings.find(seen) else fail Refusal.no_such_ring
-  if @is_started(seen.id) and seen.design != design { fail Refusal.already_started }
-  revised = Ring { id: seen.id, name, design }
-  prove if not @is_started(seen.id) { is_replayable(design, record_of(@log, revised)) } by {
-    unstarted_ring_replays(@log, revised)
-  }
-
-  @rings[position] = revised
-}
-
-pub fn Pylon.remove_ring(edit self, seen: Ring) {
-  claim succeeds == (old @rings).has(seen)
-  claim if fails { identical(self, old self) }
-  claim if succeeds { @rings == (old @rings).filter(ring => ring.id != seen.id) }
-  claim if succeeds { @log == (old @log).filter(entry => entry.ring != seen.id) }
-
-  // No other ring loses an entry, and so none loses its rework or gets a failed wrench back.
-  claim every ring in @rings { record_of(@log, ring) == record_of(old @log, ring) }
-
-  if not @rings.has(seen) { fail Refusal.no_such_ring }
-  id = seen.id
-  @rings.retain(ring => ring.id != id)
-  proof checks_ignore_removal(@log, id)
-  prove every ring in @rings {
-    record_of(@log.filter(entry => entry.ring != id), ring) == record_of(@log, ring)
-  } by {
-    record_ignores_removal(@log, id, ring)
-  }
-
-  @log.retain(entry => entry.ring != id)
 }
