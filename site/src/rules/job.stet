@@ -1,4 +1,5 @@
-// The work on one ring: what has been done, and what the crew has to do next.
+// The work on one ring: what has been done, and what the crew has to do next. record.stet has
+// the spec functions that the claims here use.
 import ./design { Cause, Design, Force, has_tightening, share_of }
 import ./order { Order, Team, bolts_in, visits_in }
 import ./pattern { Turn, arc_of, max_wrenches, turns_on }
@@ -8,6 +9,8 @@ import ./record {
   is_touched_since_good_check, is_uncovered, owes_check, quiet_run, steps_owed, visits,
 }
 import ./rework
+
+part job_wrenches, job_events
 
 pub type Refusal =
   | not_the_next_step
@@ -36,8 +39,12 @@ pub type Job {
   // The places that somebody has.
   pub readonly team: Team,
 }
+  // The record only grows, and its design never changes.
+  claim every method { @record.starts_with(old @record) and @design == old @design }
+  // Its order and its team are for this ring, and the order has a step to come.
   claim @order.bolts == @design.bolts and @order.planned.place_count == @design.wrenches
   claim @team.place_count == @design.wrenches and not @order.ahead.is_empty()
+  // ## Passes and final circuits
   // Each earlier round visited every bolt exactly once, and no later round has visited any.
   claim every round: Int {
     every bolt in 0..@design.bolts {
@@ -45,8 +52,19 @@ pub type Job {
         == if round == @round { visits_in(@order.done, bolt) } else { Int(0 <= round < @round) }
     }
   }
+  // Each round was worked at its own force.
+  claim every event in @record {
+    if event is :worked(work) and work.step.purpose is :round(round) {
+      round <= @round and work.step.force == @design.force_in(round)
+    }
+  }
+  // Each step that was recorded had this ring's bolts, evenly spaced.
+  claim every event in @record {
+    if event is :worked(work) { pattern.is_spaced(work.step.turns, @design.bolts) }
+  }
+  // The count of quiet bolts is the one that the record gives.
   claim @quiet_bolts == quiet_run(@record, @design)
-  // The quiet bolts go back no further than the first circuit, or the last nut that moved.
+  // They go back no further than the first circuit, or the last nut that moved.
   claim if @round <= @design.forces.size { @quiet_bolts <= bolts_in(@order.done) }
   claim if @round < @design.forces.size { @quiet_bolts == 0 }
   claim every event in @record {
@@ -54,18 +72,14 @@ pub type Job {
       and (not has_moved_in(event, @round - 1)
         or @quiet_bolts < bolts_in(@order.done) + @design.bolts)
   }
-  // Each round was worked at its own force.
-  claim every event in @record {
-    if event is :worked(work) and work.step.purpose is :round(round) {
-      round <= @round and work.step.force == @design.force_in(round)
-    }
-  }
-  // The wrenches that are out, stood down or at work are the ones that the record says.
+  // ## The crew
+  // The wrenches that are out or stood down are the ones that the record says.
   claim every wrench: Size {
     @out_wrenches.has(wrench)
       == (has_failed_since_good_check(@record, wrench) and not is_stood_down(@record, wrench))
   }
   claim every wrench: Size { @stood_down.has(wrench) == is_stood_down(@record, wrench) }
+  // So is the wrench in each place, and the team has just the places that are filled.
   claim @holders.size == @design.wrenches
   claim every place, held in @holders { held == holder(@record, place) }
   claim every place: Size {
@@ -84,14 +98,18 @@ pub type Job {
   claim every place, held in @holders {
     every other in 0..place { held is none or held != @holders[other] }
   }
-  // A bolt that's left on the word of a wrench that's out or stood down is waiting to be redone.
-  claim every wrench: Size {
-    every bolt: Size {
-      if is_uncovered(@record, wrench, bolt)
-          and (@out_wrenches.has(wrench) or @stood_down.has(wrench)) {
-        @reworks.has(rework.reopened(bolt))
+  // No other ring's wrench has touched a bolt here without being chosen.
+  claim every event in @record {
+    if event is :worked(work) {
+      every turn in work.step.turns {
+        turn.wrench < @design.wrenches or has_stood_in(@record, turn.wrench)
       }
     }
+  }
+  // ## Rework
+  // No rework names a bolt or a step that isn't there.
+  claim every item in @reworks {
+    item.bolt < @design.bolts and item.done < @design.steps_after(item.cause).size
   }
   // The rework that's waiting is exactly what the record says is owed.
   claim every item in @reworks {
@@ -104,7 +122,18 @@ pub type Job {
         or any item in @reworks { item.bolt == bolt and item.cause == cause }
     }
   }
+  // Only the first bolt is partway through its steps.
   claim rework.is_orderly(@reworks)
+  // A bolt that's left on the word of a wrench that's out or stood down is waiting to be redone.
+  claim every wrench: Size {
+    every bolt: Size {
+      if is_uncovered(@record, wrench, bolt)
+          and (@out_wrenches.has(wrench) or @stood_down.has(wrench)) {
+        @reworks.has(rework.reopened(bolt))
+      }
+    }
+  }
+  // ## The force on each bolt
   // Each bolt holds the force of the last pass to visit it, or has a step to come that restores it.
   claim every bolt in 0..@design.bolts {
     force_held(@record, bolt) == force_due(@record, bolt) or any item in @reworks {
@@ -121,24 +150,6 @@ pub type Job {
       force_due(@record, bolt) is none and force_held(@record, bolt) is none
     }
   }
-  // No rework names a bolt or a step that isn't there.
-  claim every item in @reworks {
-    item.bolt < @design.bolts and item.done < @design.steps_after(item.cause).size
-  }
-  // Each step that was recorded had this ring's bolts, evenly spaced.
-  claim every event in @record {
-    if event is :worked(work) { pattern.is_spaced(work.step.turns, @design.bolts) }
-  }
-  // No other ring's wrench has touched a bolt here without being chosen.
-  claim every event in @record {
-    if event is :worked(work) {
-      every turn in work.step.turns {
-        turn.wrench < @design.wrenches or has_stood_in(@record, turn.wrench)
-      }
-    }
-  }
-  // The record only grows, and its design never changes.
-  claim every method { @record.starts_with(old @record) and @design == old @design }
 
 pub fn Job.new(take design: Design) -> Job {
   claim result.design == design and result.record.is_empty()
@@ -148,145 +159,7 @@ pub fn Job.new(take design: Design) -> Job {
   Job { order: Order(design.bolts, team), holders, team, design }
 }
 
-// The wrench that has the place, or its own if it's empty.
-pub fn Job.wrench_in(self, place: Size) -> Size {
-  require place < @design.wrenches
-  claim result == (holder(@record, place) else place)
-
-  @holders[place] else place
-}
-
-// Gives each of an order's turns to the wrench that has its place.
-pub fn Job.staffed(self, turns: [Turn]) -> List<Turn> {
-  require every turn in turns { turn.wrench < @design.wrenches }
-  claim every bolt: Int { turns_on(result, bolt) == turns_on(turns, bolt) }
-
-  turns.map(turn => Turn { ..turn, wrench: @wrench_in(turn.wrench) })
-}
-
-// The wrenches that have a place, in the order of their places.
-pub fn Job.at_work(self) -> List<Size> {
-  claim every wrench: Size { result.has(wrench) == @holders.has(wrench) }
-
-  @holders.filter_map(held => held)
-}
-
-pub fn Job.has_none_at_work(self) -> Bool { @team.filled_places.is_empty() }
-
-// The wrench's own place, if it has one on this ring and nobody is in it.
-pub fn Job.empty_place_of(self, wrench: Size) -> Size? {
-  if wrench < @design.wrenches and @holders[wrench] is none { wrench } else { none }
-}
-
-// The wrenches that are out and have a place here.
-pub fn Job.held_up_by(self) -> List<Size> {
-  claim every wrench: Size {
-    result.has(wrench) == (@holders.has(wrench) and has_failed_since_good_check(@record, wrench))
-  }
-
-  @out_wrenches.filter(wrench => @holders.has(wrench))
-}
-
-// Whether the wrench could fill an empty place, if another ring has it to lend.
-pub fn Job.can_borrow(self, wrench: Size) -> Bool {
-  claim result
-    == (@design.wrenches <= wrench < max_wrenches
-      and not has_failed_since_good_check(@record, wrench)
-      and not is_stood_down(@record, wrench)
-      and every place in 0..@design.wrenches { holder(@record, place) != wrench })
-
-  @design.wrenches <= wrench < max_wrenches
-    and not @out_wrenches.has(wrench)
-    and not @stood_down.has(wrench)
-    and not @holders.has(wrench)
-}
-
-// Whether the tightening is over.
-pub fn Job.is_settled(self) -> Bool {
-  // It's over only after a whole circuit, at the last force, in which no nut moved.
-  claim if result {
-    @round > @design.forces.size
-      and every bolt in 0..@design.bolts { visits(@record, @round - 1, bolt) == 1 }
-      and every event in @record { not has_moved_in(event, @round - 1) }
-  }
-
-  // A circuit with rework in it doesn't count, and one that's quiet is never repeated.
-  claim result
-    == (@reworks.is_empty()
-      and @order.done.is_empty()
-      and quiet_run(@record, @design) >= @design.bolts)
-
-  // Every bolt holds the last force, and each one that was reopened has had all of its steps.
-  claim if result {
-    every bolt in 0..@design.bolts { force_held(@record, bolt) == @design.forces.last() }
-  }
-
-  claim if result {
-    every bolt: Size {
-      every cause: Cause { steps_owed(@record, @design, bolt, cause) == 0 }
-    }
-  }
-
-  @reworks.is_empty() and @order.done.is_empty() and @quiet_bolts >= @design.bolts
-}
-
-// Whether the ring can be signed off.
-pub fn Job.is_finished(self) -> Bool {
-  // No bolt is left on the word of a wrench that hasn't passed a check since, even if it was a
-  // stand-in and has left.
-  claim result
-    == (@is_settled() and every wrench: Size {
-      is_stood_down(@record, wrench)
-        or every bolt: Size { not is_touched_since_good_check(@record, wrench, bolt) }
-    })
-
-  // Whether or not a wrench is stood down, each bolt that it touched is covered by a good check,
-  // redone or replaced.
-  claim if result {
-    every wrench: Size {
-      every bolt: Size { not is_uncovered(@record, wrench, bolt) }
-    }
-  }
-
-  @is_settled() and @unchecked_wrenches().is_empty()
-}
-
-pub fn Job.unchecked_wrenches(self) -> List<Size> {
-  claim every wrench: Size {
-    result.has(wrench)
-      == (not is_stood_down(@record, wrench)
-        and any bolt: Size { is_touched_since_good_check(@record, wrench, bolt) })
-  }
-
-  var unchecked = List<Size>()
-  for wrench in 0..max_wrenches {
-    if @waiting_on(wrench).first() is some(bolt) {
-      // One bolt is enough to show that the wrench is unchecked.
-      prove is_touched_since_good_check(@record, wrench, bolt)
-      unchecked.push(wrench)
-    }
-  }
-
-  unchecked
-}
-
-// The bolts that wait on the wrench's next check.
-pub fn Job.waiting_on(self, wrench: Size) -> List<Size> {
-  claim every bolt: Size {
-    result.has(bolt)
-      == (not is_stood_down(@record, wrench) and is_touched_since_good_check(@record, wrench, bolt))
-  }
-
-  if @stood_down.has(wrench) { [] } else { at_stake(@record, wrench) }
-}
-
-// Whether the wrench has to be checked before it can be stood down. One that's out has already had
-// its bolts reopened.
-pub fn Job.owes_check(self, wrench: Size) -> Bool {
-  claim result == owes_check(@record, wrench)
-
-  not @out_wrenches.has(wrench) and not @waiting_on(wrench).is_empty()
-}
+// ## The next step
 
 // How many steps the round under way has, if the present crew does the rest of it.
 pub fn Job.step_count(self) -> Int { @order.step_count(@team) }
@@ -294,8 +167,15 @@ pub fn Job.step_count(self) -> Int { @order.step_count(@team) }
 // The whole crew waits while a wrench is out, until it passes a check or is stood down.
 pub fn Job.next_step(self) -> Step? {
   claim (result is none) == (@is_settled() or not @held_up_by().is_empty() or @has_none_at_work())
+
+  // Nothing is tightened beyond the force of the round that's under way, even in rework.
+  claim if result?.force is some(force) { force <= @design.force_in(@round) }
+
+  // Wrenches that work together are evenly spaced.
+  claim if result is some(step) { pattern.is_spaced(step.turns, @design.bolts) }
+
+  // A wrench that has failed is never put on a bolt.
   claim if result is some(step) {
-    // A wrench that has failed is never put on a bolt.
     every turn in step.turns { not has_failed_since_good_check(@record, turn.wrench) }
   }
 
@@ -304,8 +184,19 @@ pub fn Job.next_step(self) -> Step? {
     every turn in step.turns { not is_stood_down(@record, turn.wrench) }
   }
 
-  // Nothing is tightened beyond the force of the round that's under way, even in rework.
-  claim if result?.force is some(force) { force <= @design.force_in(@round) }
+  // Each turn goes to the wrench that has its place.
+  claim if result is some(step) {
+    every turn in step.turns { @holders.has(turn.wrench) }
+  }
+
+  claim if result is some(step) and step.purpose is :round(_) {
+    step.turns.size == @order.next(@team).size and every i, planned in @order.next(@team) {
+      step.turns[i].bolt == planned.bolt and step.turns[i].wrench == holder(@record, planned.wrench)
+    }
+  }
+
+  // Rework is done from the front of the queue, by the designer's steps.
+  claim if result is some(step) and @reworks.first() is some(item) { step == @rework_step(item) }
 
   // No pass or circuit goes on while any bolt is owed a step of rework.
   claim if result is some(step) and step.purpose is :round(_) {
@@ -326,23 +217,6 @@ pub fn Job.next_step(self) -> Step? {
         or (step.purpose is :rework(item)
           and item.bolt == turn.bolt
           and item.cause == :replaced_bolt)
-    }
-  }
-
-  // Rework is done from the front of the queue, by the designer's steps.
-  claim if result is some(step) and @reworks.first() is some(item) { step == @rework_step(item) }
-
-  // Wrenches that work together are evenly spaced.
-  claim if result is some(step) { pattern.is_spaced(step.turns, @design.bolts) }
-
-  // Each turn goes to the wrench that has its place.
-  claim if result is some(step) {
-    every turn in step.turns { @holders.has(turn.wrench) }
-  }
-
-  claim if result is some(step) and step.purpose is :round(_) {
-    step.turns.size == @order.next(@team).size and every i, planned in @order.next(@team) {
-      step.turns[i].bolt == planned.bolt and step.turns[i].wrench == holder(@record, planned.wrench)
     }
   }
 
@@ -410,169 +284,54 @@ pub fn Job.force_reached(self, bolt: Int) -> Force? {
   @design.force_in(@round - 1)
 }
 
-// The next step can be recorded, and so can a replacement or a check at any time. A wrench can be
-// stood down unless it owes a check, and can stand in only where a place is empty.
-pub spec fn Job.accepts(self, event: Event) -> Bool {
-  match event {
-    :worked(work) => @next_step() == work.step and every bolt in work.moved {
-      any turn in work.step.turns { turn.bolt == bolt }
-    }
-    :replaced(bolt) => bolt < @design.bolts
-    :checked(_) => true
-    :stood_down(it) => not owes_check(@record, it.wrench)
-    :stood_in(it) =>
-      it.place < @design.wrenches and holder(@record, it.place) is none and @can_borrow(it.wrench)
+// ## The end of the work
+
+// Whether the tightening is over.
+pub fn Job.is_settled(self) -> Bool {
+  // It's over only after a whole circuit, at the last force, in which no nut moved.
+  claim if result {
+    @round > @design.forces.size
+      and every bolt in 0..@design.bolts { visits(@record, @round - 1, bolt) == 1 }
+      and every event in @record { not has_moved_in(event, @round - 1) }
   }
-}
 
-// Adds an event to the record, or refuses it and changes nothing.
-pub fn Job.add(edit self, event: Event) {
-  claim if succeeds { @record == old @record + [event] } else { identical(self, old self) }
-  claim @design == old @design
-  claim succeeds == (old self).accepts(event)
+  // A circuit with rework in it doesn't count, and one that's quiet is never repeated.
+  claim result
+    == (@reworks.is_empty()
+      and @order.done.is_empty()
+      and quiet_run(@record, @design) >= @design.bolts)
 
-  // A failed check starts the rework of exactly the bolts that the wrench has touched since its
-  // last good check, and a good check changes no rework at all.
-  claim if succeeds and event is :checked(check) {
-    every item: Rework {
-      is_at_stake = is_touched_since_good_check(old @record, check.wrench, item.bolt)
-      if is_at_stake and not check.passed and item.cause == :faulty_wrench {
-        @reworks.has(item) == (item.done == 0)
-      } else {
-        @reworks.has(item) == (old @reworks).has(item)
-      }
+  // Every bolt holds the last force, and each one that was reopened has had all of its steps.
+  claim if result {
+    every bolt in 0..@design.bolts { force_held(@record, bolt) == @design.forces.last() }
+  }
+
+  claim if result {
+    every bolt: Size {
+      every cause: Cause { steps_owed(@record, @design, bolt, cause) == 0 }
     }
   }
 
-  // A change of crew leaves the order of a round that has begun, and drops no rework.
-  claim if event is not :worked(_) and not (old @order).done.is_empty() { @order == old @order }
-  claim if event is :stood_down(_) | :stood_in(_) { @reworks == old @reworks }
+  @reworks.is_empty() and @order.done.is_empty() and @quiet_bolts >= @design.bolts
+}
 
-  // A new bolt starts its own rework, and leaves every other bolt's as it was.
-  claim if succeeds and event is :replaced(bolt) {
-    every item: Rework {
-      if item.bolt == bolt {
-        @reworks.has(item) == (item.cause == :replaced_bolt and item.done == 0)
-      } else {
-        @reworks.has(item) == (old @reworks).has(item)
-      }
+// Whether the ring can be signed off.
+pub fn Job.is_finished(self) -> Bool {
+  // No bolt is left on the word of a wrench that hasn't passed a check since, even if it was a
+  // stand-in and has left.
+  claim result
+    == (@is_settled() and every wrench: Size {
+      is_stood_down(@record, wrench)
+        or every bolt: Size { not is_touched_since_good_check(@record, wrench, bolt) }
+    })
+
+  // Whether or not a wrench is stood down, each bolt that it touched is covered by a good check,
+  // redone or replaced.
+  claim if result {
+    every wrench: Size {
+      every bolt: Size { not is_uncovered(@record, wrench, bolt) }
     }
   }
 
-  match event {
-    :worked(work) => @add_work(work)
-    :replaced(bolt) => @add_replacement(bolt)
-    :checked(check) => @add_check(check)
-    :stood_down(it) => @add_stand_down(it)
-    :stood_in(it) => @add_stand_in(it)
-  }
-}
-
-// Work names the step that was on the screen, so a screen that's out of date can't skip a step.
-fn Job.add_work(edit self, work: Work) {
-  claim if succeeds { (old self).next_step() == work.step }
-
-  // Rework leaves the queue only by being done, a step at a time.
-  claim if succeeds and (old @reworks).first() is some(item) {
-    if item.done + 1 == @design.steps_after(item.cause).size {
-      @reworks == (old @reworks)[1..]
-    } else {
-      @reworks == (old @reworks).with_item_at(0, Rework { ..item, done: item.done + 1 })
-    }
-  }
-
-  if @next_step() != work.step { fail Refusal.not_the_next_step }
-  if not work.moved.all(bolt => work.step.turns.any(turn => turn.bolt == bolt)) {
-    fail Refusal.not_in_this_step
-  }
-
-  @record.push(:worked(work))
-  if edit @reworks.first() is some(item) {
-    @quiet_bolts = 0
-    item.done += 1
-    if item.done == @design.steps_after(item.cause).size { _ = @reworks.remove(0) }
-    return
-  }
-
-  prove every bolt: Int {
-    turns_on(work.step.turns, bolt) == turns_on((old self).order.next(@team), bolt)
-  }
-
-  is_quiet = @design.is_circuit(@round) and work.moved.is_empty()
-  @quiet_bolts = if is_quiet { @quiet_bolts + work.step.turns.size } else { 0 }
-  @order.advance(@team)
-  prove every bolt in 0..@design.bolts {
-    visits(@record, @round, bolt) == visits_in(@order.done, bolt)
-  }
-
-  prove every round: Int {
-    every bolt in 0..@design.bolts {
-      round == @round or visits(@record, round, bolt) == visits(old @record, round, bolt)
-    }
-  }
-
-  prove if @order.ahead.is_empty() {
-    every bolt in 0..@design.bolts { visits(@record, @round, bolt) == 1 }
-  }
-
-  if @order.ahead.is_empty() { (@round, @order) = (@round + 1, Order(@design.bolts, @team)) }
-}
-
-fn Job.add_replacement(edit self, bolt: Size) {
-  claim succeeds == (bolt < @design.bolts)
-
-  if bolt >= @design.bolts { fail Refusal.no_such_bolt }
-  @record.push(:replaced(bolt))
-  rework.replace_bolt(edit @reworks, bolt)
-}
-
-fn Job.add_check(edit self, check: Check) {
-  claim if check.passed { @reworks == old @reworks }
-
-  @out_wrenches.retain(wrench => wrench != check.wrench)
-  if check.passed {
-    @stood_down.retain(wrench => wrench != check.wrench)
-    if check.wrench < @design.wrenches and @holders[check.wrench] != check.wrench {
-      @holders[check.wrench] = check.wrench
-      @team.set_filled(check.wrench, true)
-      @order.replan(@team)
-    }
-  } else {
-    if not @stood_down.has(check.wrench) { @out_wrenches.push(check.wrench) }
-    rework.reopen(edit @reworks, at_stake(@record, check.wrench))
-  }
-
-  prove has_tightening(@design.steps_after(:faulty_wrench), 0)
-  @record.push(:checked(check))
-  prove every bolt in 0..@design.bolts { force_due(@record, bolt) == force_due(old @record, bolt) }
-  prove every bolt in 0..@design.bolts {
-    force_held(@record, bolt) == force_held(old @record, bolt)
-      or @reworks.has(rework.reopened(bolt))
-  }
-}
-
-fn Job.add_stand_down(edit self, it: StandDown) {
-  claim succeeds == not (old self).owes_check(it.wrench)
-
-  if @owes_check(it.wrench) { fail Refusal.needs_check }
-  @out_wrenches.retain(wrench => wrench != it.wrench)
-  @stood_down.push(it.wrench)
-  if @holders.find(it.wrench) is some(place) {
-    @holders[place] = none
-    @team.set_filled(place, false)
-    @order.replan(@team)
-  }
-
-  @record.push(:stood_down(it))
-}
-
-fn Job.add_stand_in(edit self, it: StandIn) {
-  claim succeeds == (old self).accepts(:stood_in(it))
-
-  if it.place >= @design.wrenches or @holders[it.place] is not none { fail Refusal.no_empty_place }
-  if not @can_borrow(it.wrench) { fail Refusal.not_idle }
-  @holders[it.place] = it.wrench
-  @team.set_filled(it.place, true)
-  @order.replan(@team)
-  @record.push(:stood_in(it))
+  @is_settled() and @unchecked_wrenches().is_empty()
 }
