@@ -21,24 +21,56 @@ pub data Row {
 
 pub Row is fields.Fields
 
+// What a row is made from: an entry, or a step of rework that's still to do.
+data Item {
+  number: Int,
+  event: Event,
+  done_at: Moment?,
+  // The bolts of this ring that it reopened, if it's a failed check.
+  reopened: List<Size> = [],
+}
+
+fn Item.is_to_do(self) -> Bool { @done_at is none }
+
 // `entries` are the ring's part of the log that the job was made from.
-pub fn of(job: Job, entries: [Entry]) -> List<Row> {
+fn items(job: Job, entries: [Entry]) -> List<Item> {
   record = entries.map(entry => entry.event)
-  all = record + to_do(job)
-  List.filled_by(all.size, i => Row {
-    number: i + 1,
-    at: entries.get(i)?.at,
-    stage: stage(all[i], job.design),
-    wrenches: wrenches(all[i]).map(wrench => letter(job, wrench, i < record.size)).join(", "),
-    what: words.event(all[i], job.design),
-    outcome: outcome(record, i, job.design),
-    is_trouble: i >= record.size or is_trouble(all[i]),
-  })
+  var all = List<Item>()
+  for at, entry in entries {
+    reopened: List<Size> = match entry.event {
+      :checked(check) if not check.passed => at_stake(record[..at], check.wrench).sorted()
+      else => []
+    }
+
+    all.push(Item { number: all.size + 1, event: entry.event, done_at: entry.at, reopened })
+  }
+
+  for event in to_do(job) {
+    all.push(Item { number: all.size + 1, event, done_at: none })
+  }
+
+  all
 }
 
 // The rework steps that have been inserted and aren't done yet.
 fn to_do(job: Job) -> List<Event> {
   forecast.rework(job).map(step => Event.worked(Work { step }))
+}
+
+pub fn of(job: Job, entries: [Entry]) -> List<Row> {
+  items(job, entries).map(item => item.row(job))
+}
+
+fn Item.row(self, job: Job) -> Row {
+  Row {
+    number: @number,
+    at: @done_at,
+    stage: stage(@event, job.design),
+    wrenches: wrenches(@event).map(wrench => @letter(job, wrench)).join(", "),
+    what: words.event(@event, job.design),
+    outcome: @outcome(job.design),
+    is_trouble: @is_to_do() or is_trouble(@event),
+  }
 }
 
 fn stage(event: Event, design: Design) -> Text {
@@ -66,8 +98,8 @@ fn wrenches(event: Event) -> List<Int> {
 }
 
 // With no wrench at work, nobody can say yet whose the waiting rework will be.
-fn letter(job: Job, wrench: Int, is_done: Bool) -> Text {
-  if not is_done and job.has_none_at_work() { "" } else { words.letter(wrench) }
+fn Item.letter(self, job: Job, wrench: Int) -> Text {
+  if @is_to_do() and job.has_none_at_work() { "" } else { words.letter(wrench) }
 }
 
 fn is_trouble(event: Event) -> Bool {
@@ -75,8 +107,9 @@ fn is_trouble(event: Event) -> Bool {
 }
 
 // `bolt` narrows the outcome of a step to one of its bolts.
-fn outcome(record: [Event], position: Size, design: Design, bolt: Size? = none) -> Text {
-  match record.get(position) else return "To do" {
+fn Item.outcome(self, design: Design, bolt: Size? = none) -> Text {
+  if @is_to_do() { return "To do" }
+  match @event {
     :worked(work) if work.step.purpose is :round(round) and design.is_circuit(round) => {
       moved = work.moved.filter(it => bolt is none or bolt == it)
       if moved.is_empty() { "No nut moved" } else { "Moved: {words.bolts(moved)}" }
@@ -84,11 +117,10 @@ fn outcome(record: [Event], position: Size, design: Design, bolt: Size? = none) 
     :worked(_) => "Done"
     :replaced(_) => "Rework inserted"
     :checked(check) => {
-      bolts = at_stake(record[..position], check.wrench).sorted()
-      effect = match (check.passed, bolts.is_empty()) {
+      effect = match (check.passed, @reopened.is_empty()) {
         (true, _) => "Good"
         (false, true) => "Reopened no bolt of this ring"
-        (false, false) => "Reopened {words.bolts(bolts)}"
+        (false, false) => "Reopened {words.bolts(@reopened)}"
       }
 
       with_note(effect, check.note)
@@ -115,20 +147,19 @@ pub fn spreadsheet(job: Job, entries: [Entry]) -> Text {
     "What",
     "Outcome",
   ])
-  record = entries.map(entry => entry.event)
-  all = record + to_do(job)
-  for i, row in of(job, entries) {
+  for item in items(job, entries) {
+    row = item.row(job)
     start = ["{row.number}", row.at.map(at => "{at}") else "", row.stage]
-    match all[i] {
+    match item.event {
       :worked(work) => for turn in work.step.turns {
         force = work.step.force.map(amount => "{amount}") else ""
         sheet.write_row(
           start + [
-            letter(job, turn.wrench, i < record.size),
+            item.letter(job, turn.wrench),
             "{turn.bolt + 1}",
             force,
             row.what,
-            outcome(record, i, job.design, bolt: turn.bolt),
+            item.outcome(job.design, bolt: turn.bolt),
           ]
         )
       }
