@@ -4,6 +4,9 @@ import ./rules/design { Design, Unit }
 import ./rules/record { Event, Rework, Step }
 import ./rules/walk as walks
 
+// For a phrase of the page's own, such as "bolt 4", that begins a sentence.
+pub fn capitalized(phrase: Str) -> Text { phrase[..1].upper_ascii() + phrase[1..] }
+
 pub fn letter(wrench: Int) -> Text { "{Char(u8('A' + wrench))}" }
 
 pub fn force(amount: Int, design: Design) -> Text { force_in(amount, design.unit) }
@@ -72,7 +75,7 @@ pub fn rework_instruction(item: Rework, step: Step, design: Design) -> Text {
 }
 
 pub fn step(it: Step, design: Design) -> Text {
-  numbers = "B{bolts(it.turns.map(turn => turn.bolt))[1..]}"
+  numbers = capitalized(bolts(it.turns.map(turn => turn.bolt)))
   how = match it.force {
     some(amount) => " at {force(amount, design)}"
     none if is_passed_over(it, design) => ""

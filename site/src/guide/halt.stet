@@ -43,7 +43,7 @@ pub view Halt(job: Job, on.check: Size, on.stand_down: Size) {
   } else if job.has_none_at_work() {
     all = List.filled_by(job.design.wrenches, wrench => Int(wrench))
     <Banner
-      place="W{words.wrenches(all)[1..]} {if all.size == 1 { "is" } else { "are" }} stood down"
+      place="{words.capitalized(words.wrenches(all))} {if all.size == 1 { "is" } else { "are" }} stood down"
       title="No wrench at work"
       detail={
         if saved.pylon.idle_wrenches(job).is_empty() {
@@ -59,7 +59,7 @@ pub view Halt(job: Job, on.check: Size, on.stand_down: Size) {
     unchecked = saved.pylon.opening_checks(job)
     wrench = unchecked.first() else return
     <Banner
-      place="W{words.wrenches(unchecked.map(it => Int(it)))[1..]}"
+      place={words.capitalized(words.wrenches(unchecked.map(it => Int(it))))}
       title="Opening checks"
       detail="A wrench has to pass a check on this pylon before its first bolt."
     >
