@@ -1,7 +1,8 @@
 import test_tabs { BrowserTab, css, open_tab }
 import ./rules/pylon { Pylon }
 import ./visitor {
-  banner, check, choose, do_steps, drawn_as, open_file, open_ring, open_saved, start_pylon,
+  add_ring, banner, check, choose, do_steps, drawn_as, open_file, open_ring, open_saved, press,
+  start_pylon,
 }
 
 with test_tabs
@@ -35,7 +36,7 @@ test "the example can't be renamed, and the pylon that's offered instead has non
 
   tab.click(css("dialog button", text: "Start your own pylon"))
   tab.type("Pylon name", "Tower 14")
-  visitor.press(tab, ["Save", "Design the first ring"])
+  press(tab, ["Save", "Design the first ring"])
   tab.type("Bolts", "8")
   tab.type("Wrenches", "2")
   tab.click("Save")
@@ -67,7 +68,7 @@ test "a wrench that failed on one pylon isn't given a bolt on the next" {
   do_steps(tab, 2)
   check(tab, "B", "It failed")
   start_pylon(tab, "Tower 15")
-  for button in ["Design the first ring", "Save"] { tab.click(button) }
+  press(tab, ["Design the first ring", "Save"])
   expect tab.texts(css(".worker h3")) == []
   expect banner(tab)[..2] == ["Wrenches A and B", "Opening checks"]
 }
@@ -127,7 +128,7 @@ test "the warning counts a wrench's bolts over all rings, and each of them once"
   tab = open_ring(4, 2)
   do_steps(tab, 3)
   check(tab, "B", "It passed")
-  for button in ["Add a ring", "Save"] { tab.click(button) }
+  add_ring(tab)
   do_steps(tab, 1)
   expect_loose_ends(tab, [
     "3 bolts wait on wrench A's check. Check it before it leaves.",
@@ -138,7 +139,7 @@ test "the warning counts a wrench's bolts over all rings, and each of them once"
 test "the warning names a wrench that's out even when no ring uses it any more" {
   tab = open_ring(8, 8)
   check(tab, "H", "It failed")
-  for button in ["Design", "Remove ring", "Remove"] { tab.click(button) }
+  press(tab, ["Design", "Remove ring", "Remove"])
   expect_loose_ends(tab, ["Wrench H failed its check, and is out of use."])
 }
 
@@ -195,7 +196,7 @@ test "whatever is saved in its place, a damaged save is offered in every tab unt
     0 => do_steps(tab, 1)
     1 => tab.click("Undo")
     2 => check(tab, "A", "It failed")
-    3 => for button in ["Add a ring", "Save"] { tab.click(button) }
+    3 => add_ring(tab)
     4 => open_file(tab, json.encode(Pylon("From the office")))
     else => start_pylon(tab, "Tower 15")
   }
@@ -206,9 +207,6 @@ test "whatever is saved in its place, a damaged save is offered in every tab unt
     expect it.downloads().last()?.text() == damaged
   }
 
-  for button in ["Discard the damaged copy", "Keep it", "Discard the damaged copy", "Discard"] {
-    tab.click(button)
-  }
-
+  press(tab, ["Discard the damaged copy", "Keep it", "Discard the damaged copy", "Discard"])
   expect [tab, other, open_tab("/")].all(it => not it.is_visible("Download the damaged copy"))
 }

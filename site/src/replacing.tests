@@ -3,7 +3,9 @@ import json
 import test_tabs { BrowserTab, css, open_tab, wait }
 import ./rules/crew
 import ./rules/record { Check }
-import ./visitor { banner, do_steps, drawn_as, open_file, open_tower, press, pylon_file, tower }
+import ./visitor {
+  add_ring, banner, click_bolt, do_steps, drawn_as, open_file, open_tower, press, pylon_file, tower,
+}
 
 with test_tabs
 
@@ -23,7 +25,7 @@ test "an answer that was left open doesn't go to the pylon that another tab has 
       "Remove"
     }
     1 => {
-      first.click(css(".plan [data-bolt='5']"))
+      click_bolt(first, 5)
       "Replace it"
     }
     else => {
@@ -82,7 +84,7 @@ fn open_with_damaged_copy(file: Str, browser: Str = "tab") -> BrowserTab {
 }
 
 fn Question.ask(self, tab: BrowserTab) {
-  for button in @buttons.split_text(", ") { press(tab, [button]) }
+  press(tab, @buttons.split_text(", ").list())
   if @field != "" { tab.type(@field, "5") }
 }
 
@@ -142,7 +144,8 @@ test "a question that's asked afterward is answered, despite ordinary work in th
   question.ask(first)
   press(second, ["Pylon menu", "Rename…"])
   second.type("Pylon name", "Tower 17")
-  press(second, ["Save", "Add a ring", "Save"])
+  press(second, ["Save"])
+  add_ring(second)
 
   // A step would put C's check out of Undo's reach, and have C owe another before it's stood down.
   if question is not :undo | :stand_down { do_steps(second, 1) }

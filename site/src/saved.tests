@@ -1,5 +1,5 @@
 import test_tabs
-import ./visitor { banner, check, do_steps, open_ring }
+import ./visitor { banner, check, do_steps, open_ring, press }
 
 with test_tabs
 
@@ -22,7 +22,7 @@ test "the page goes on saying that work isn't being saved, until it is" {
 test "a reload asks first just when it would lose something" {
   set_time_limit(120s)
   tab = open_ring(8, 2)
-  (is_full, presses, field, is_at_risk) = each<(Bool, List<Text>, Text?, Bool)>(
+  (is_full, buttons, field, is_at_risk) = each<(Bool, List<Str>, Text?, Bool)>(
     (false, ["Done"], none, false),
     (true, ["Done"], none, true),
     (true, ["Check wrench A", "It failed"], none, true),
@@ -34,7 +34,7 @@ test "a reload asks first just when it would lose something" {
     (false, ["Add a ring", "Add a pass", "Cancel", "Discard"], none, false),
   )
   tab.set_storage_full(is_full)
-  for button in presses { tab.click(button) }
+  press(tab, buttons)
   if field is some(label) { tab.type(label, "1000") }
   tab.reload()
   expect tab.browser_messages().has("Leave site?") == is_at_risk

@@ -1,5 +1,5 @@
-import test_tabs { BrowserTab, css, open_tab, wait }
-import ./visitor { banner, check, do_steps, open_file, open_ring, pylon_file }
+import test_tabs { BrowserTab, css, open_tab }
+import ./visitor { banner, check, do_steps, open_file, open_ring, press, pylon_file }
 
 with test_tabs
 
@@ -25,10 +25,7 @@ test "a ticked nut is still ticked after a reload, so the circuit is repeated" {
 type Detour = reload | other_screen | new_tab | good_check | step_undone | two_steps_undone
 
 fn take_back(tab: BrowserTab, times: Int) {
-  for _ in 0..times {
-    tab.click("Undo")
-    wait(1s)
-  }
+  for _ in 0..times { press(tab, ["Undo"]) }
 }
 
 fn ticked(tab: BrowserTab) -> List<Text> { tab.texts(css(".moved:has(:checked)")) }
@@ -43,7 +40,7 @@ test "a tick stays on its nut through any two detours" {
   for detour in Detour.all.flat_map(second => [first, second]) {
     match detour {
       :reload => tab.reload()
-      :other_screen => for name in ["Order", "Guide"] { tab.click(name) }
+      :other_screen => press(tab, ["Order", "Guide"])
       :new_tab => replace(edit tab, open_tab("/")).close()
       :good_check => check(tab, "B", "It passed")
       :step_undone => {

@@ -77,12 +77,17 @@ pub fn open_saved(text: Str) -> BrowserTab {
   tab
 }
 
-pub fn do_steps(tab: BrowserTab, steps: Int) {
-  wait(1s)
-  for _ in 0..steps {
-    tab.click(css("#done"))
+// It waits after each, so that the next isn't taken for half of a double press.
+pub fn press(tab: BrowserTab, buttons: [Str]) {
+  for button in buttons {
+    tab.click(button)
     wait(1s)
   }
+}
+
+pub fn do_steps(tab: BrowserTab, steps: Int) {
+  wait(1s)
+  for _ in 0..steps { press(tab, [css("#done")]) }
 }
 
 // The three lines of the card that says what to do now.
@@ -90,14 +95,28 @@ pub fn banner(tab: BrowserTab) -> List<Text> { tab.texts(css(".banner [role=stat
 
 pub fn check(tab: BrowserTab, letter: Str, answer: Str) {
   tab.click("Check wrench {letter}")
-  tab.click(answer)
-  wait(1s)
+  press(tab, [answer])
 }
 
 pub fn stand_down(tab: BrowserTab, letter: Str) {
   tab.click("Stand down wrench {letter}")
-  tab.click("Stand it down")
-  wait(1s)
+  press(tab, ["Stand it down"])
+}
+
+// This opens the dialog that replaces it.
+pub fn click_bolt(tab: BrowserTab, number: Int) { tab.click(css(".plan [data-bolt='{number}']")) }
+
+pub fn replace_bolt(tab: BrowserTab, number: Int) {
+  click_bolt(tab, number)
+  press(tab, ["Replace it"])
+}
+
+// It's like the ring that's open, apart from what's given.
+pub fn add_ring(tab: BrowserTab, bolts: Int? = none, wrenches: Int? = none) {
+  tab.click("Add a ring")
+  if bolts is some(count) { tab.type("Bolts", "{count}") }
+  if wrenches is some(count) { tab.type("Wrenches", "{count}") }
+  press(tab, ["Save"])
 }
 
 // The step on the screen, as in "Pass 1 · step 2 of 5: A 2, C 8".
@@ -112,13 +131,6 @@ pub fn work(tab: BrowserTab, steps: [Str]) {
   for step in steps {
     expect shown(tab) == step
     do_steps(tab, 1)
-  }
-}
-
-pub fn press(tab: BrowserTab, buttons: [Str]) {
-  for button in buttons {
-    tab.click(button)
-    wait(1s)
   }
 }
 

@@ -1,5 +1,8 @@
 import test_tabs { BrowserTab, css, open_tab, wait }
-import ../visitor { banner, check, do_steps, open_file, open_ring, open_saved, pylon_file }
+import ../visitor {
+  add_ring, banner, check, click_bolt, do_steps, open_file, open_ring, open_saved, press,
+  pylon_file,
+}
 
 with test_tabs
 
@@ -50,7 +53,7 @@ test "a design with a mistake says so, and can't be saved" {
 
 fn add_third_pass(tab: BrowserTab) {
   visitor.go_to_ring(tab, "Top")
-  visitor.press(tab, ["Design", "Add a pass"])
+  press(tab, ["Design", "Add a pass"])
   tab.type("Force of pass 3", "1400")
 }
 
@@ -67,7 +70,7 @@ test "a double press on a pass's × removes that pass alone" {
 test "two presses on a pass's ×, a second apart, remove two passes" {
   tab = visitor.open_tower()
   add_third_pass(tab)
-  visitor.press(tab, ["Remove pass 2", "Remove pass 2", "Save"])
+  press(tab, ["Remove pass 2", "Remove pass 2", "Save"])
   expect tab.texts(css(".rounds li")) == ["Pass 1 400 N·m", "Final circuit 1 400 N·m"]
 }
 
@@ -163,7 +166,7 @@ test "rework can't have a step by hand after the bolt's last tightening" {
   }
 
   tab.click("Save")
-  tab.click(css(".plan [data-bolt='2']"))
+  click_bolt(tab, 2)
   expect tab.texts(css(".inserted li"))[2] == "Bolt 2, by hand: Paint the mark"
 }
 
@@ -175,7 +178,7 @@ test "a new step comes just before the bolt's last tightening, where it can be s
   tab.type("Instruction for step 3", "Grease the thread")
   tab.click("Save")
   do_steps(tab, 4)
-  tab.click(css(".plan [data-bolt='2']"))
+  click_bolt(tab, 2)
   expect tab.texts(css(".inserted li"))[1..4] == [
     "Bolt 2 at 200 N·m: Seat the new bolt",
     "Bolt 2, by hand: Grease the thread",
@@ -197,7 +200,7 @@ test "rework steps can be put in another order" {
   tab.click("Design")
   move_step(tab, "replaced_bolt", 5, "up")
   tab.click("Save")
-  tab.click(css(".plan [data-bolt='2']"))
+  click_bolt(tab, 2)
   expect tab.texts(css(".inserted li"))[3].starts_with("Bolt 3: Skip “Check the bolt after it”")
 }
 
@@ -290,9 +293,7 @@ test "a yes to removing one ring doesn't remove a ring of the pylon that another
 test "removing the last ring leads to designing a first one" {
   tab = open_ring(8, 2)
   do_steps(tab, 1)
-  tab.click("Design")
-  tab.click("Remove ring")
-  tab.click("Remove")
+  press(tab, ["Design", "Remove ring", "Remove"])
   tab.click("Design the first ring")
   tab.click("Save")
   expect tab.texts(css("h1")) == ["Ring 1"] and banner(tab)[0] == "Pass 1 · step 1 of 12"
@@ -301,13 +302,10 @@ test "removing the last ring leads to designing a first one" {
 test "removing a ring doesn't put a failed wrench back to work on another" {
   tab = open_ring(8, 2)
   do_steps(tab, 2)
-  tab.click("Add a ring")
-  tab.click("Save")
+  add_ring(tab)
   do_steps(tab, 1)
   check(tab, "B", "It failed")
-  tab.click("Design")
-  tab.click("Remove ring")
-  tab.click("Remove")
+  press(tab, ["Design", "Remove ring", "Remove"])
   expect tab.texts(css("h1")) == ["Base"]
   expect banner(tab)[1] == "Stop work" and visitor.drawn_as(tab, "reopened") == [5, 7]
 }

@@ -6,7 +6,7 @@ import ../rules/design { Design }
 import ../rules/pylon as pylons { Pylon }
 import ../visitor {
   banner, check, do_steps, file_with_clock, go_to_ring, open_file, open_ring, open_saved, open_top,
-  press, pylon_file,
+  press, pylon_file, replace_bolt,
 }
 
 with test_tabs
@@ -97,7 +97,7 @@ test "a card that stays in sight goes on telling its worker, and a hidden one do
   do_steps(first, 1)
   expect told(first) == ["A 400 N·m", "B 400 N·m"]
   second.hide()
-  for button in ["Undo", "Done"] { press(first, [button]) }
+  press(first, ["Undo", "Done"])
   expect told(first) == []
   second.show()
   expect told(first) == ["A 400 N·m", "B 400 N·m"]
@@ -153,10 +153,7 @@ fn Device.act_out(edit self, act: Act) {
       tab.click("Undo")
       if tab.is_visible("Take it back") { tab.click("Take it back") }
     }
-    :replace(bolt) => {
-      tab.click(css(".plan [data-bolt='{bolt + 1}']"))
-      tab.click("Replace it")
-    }
+    :replace(bolt) => replace_bolt(tab, bolt + 1)
     :swap_wrench => for answer in ["It failed", "It passed"] { check(tab, "B", answer) }
     :other_ring => go_to_ring(tab, if tab.texts(css("h1")) == ["Base"] { "Top" } else { "Base" })
     :reload => tab.reload()

@@ -1,5 +1,5 @@
 import test_tabs { css, open_tab }
-import ../visitor { banner, check, do_steps, go_to_ring, open_ring, open_top }
+import ../visitor { banner, check, do_steps, go_to_ring, open_ring, open_top, replace_bolt }
 
 with test_tabs
 
@@ -9,8 +9,7 @@ test "the queue lists the reopened bolts in turn, and crosses off the steps of t
   expect tab.count(css(".queue")) == 0
   check(tab, "A", "It failed")
   check(tab, "A", "It passed")
-  tab.click(css(".plan [data-bolt='7']"))
-  tab.click("Replace it")
+  replace_bolt(tab, 7)
   do_steps(tab, 3)
   expect tab.texts(css(".queue .bolts li")) == ["3", "2", "7 new"]
   expect tab.texts(css(".queue .done"))

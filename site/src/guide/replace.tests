@@ -1,12 +1,12 @@
 import test_tabs { css }
-import ../visitor { banner, do_steps, drawn_as, open_ring }
+import ../visitor { banner, click_bolt, do_steps, drawn_as, open_ring, press, replace_bolt }
 
 with test_tabs
 
 test "clicking a bolt replaces it by the designer's steps, and then the pass goes on" {
   tab = open_ring(8, 2)
   do_steps(tab, 5)
-  tab.click(css(".plan [data-bolt='1']"))
+  click_bolt(tab, 1)
   expect tab.texts(css(".inserted li")) == [
     "Bolt 1, by hand: Fit a new bolt, nut and washers",
     "Bolt 1 at 450 N·m: Seat the new bolt",
@@ -36,8 +36,7 @@ test "a bolt that isn't on the ring can't be replaced" {
 
 test "a new bolt that no pass has reached isn't tightened out of turn" {
   tab = open_ring(8, 2)
-  tab.click(css(".plan [data-bolt='3']"))
-  tab.click("Replace it")
+  replace_bolt(tab, 3)
   do_steps(tab, 1)
   expect banner(tab)[1..]
     == ["No force yet", "Skip “Seat the new bolt”. This bolt is tightened later, in its turn."]
@@ -46,9 +45,8 @@ test "a new bolt that no pass has reached isn't tightened out of turn" {
 test "the steps for a second bolt allow for its neighbor having been replaced by then" {
   tab = open_ring(8, 2)
   do_steps(tab, 4)
-  tab.click(css(".plan [data-bolt='3']"))
-  tab.click("Replace it")
-  tab.click(css(".plan [data-bolt='4']"))
+  replace_bolt(tab, 3)
+  click_bolt(tab, 4)
   neighbor = "Bolt 3 at 400 N·m: Check the bolt before it"
   expect tab.texts(css(".inserted li"))[3] == neighbor
   tab.click("Replace it")
@@ -62,11 +60,9 @@ test "the steps for a second bolt allow for its neighbor having been replaced by
 test "a neighbor that has been checked isn't shown as skipped when it's replaced afterward" {
   tab = open_ring(8, 2)
   do_steps(tab, 4)
-  tab.click(css(".plan [data-bolt='4']"))
-  tab.click("Replace it")
+  replace_bolt(tab, 4)
   do_steps(tab, 4)
-  tab.click(css(".plan [data-bolt='3']"))
-  tab.click("Replace it")
+  replace_bolt(tab, 3)
   expect tab.texts(css(".queue .done"))[3] == "Bolt 3 at 400 N·m: Check the bolt before it"
 }
 
@@ -78,12 +74,10 @@ test "a step is taken back at once, and anything else after a question" {
   visitor.check(tab, "A", "It failed")
   tab.click("Undo")
   expect tab.has_text(css("dialog"), "Wrench A failed its check")
-  tab.click("Keep it")
-  test_tabs.wait(1s)
+  press(tab, ["Keep it"])
   expect banner(tab)[1] == "Stop work"
   tab.click("Undo")
-  tab.click("Take it back")
-  test_tabs.wait(1s)
+  press(tab, ["Take it back"])
   expect banner(tab)[0] == "Pass 1 · step 3 of 4" and drawn_as(tab, "reopened") == []
   tab.click("Undo")
   tab.click("Undo")

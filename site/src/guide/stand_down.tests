@@ -4,8 +4,8 @@ import test_tabs { BrowserTab, css, open_tab, wait }
 import ../rules/crew
 import ../rules/pylon as pylons
 import ../visitor {
-  banner, check, close, do_steps, drawn_as, go_to_ring, lose, open_ring, open_top, press, shown,
-  stand_down, work,
+  add_ring, banner, check, close, do_steps, drawn_as, go_to_ring, lose, open_ring, open_top, press,
+  replace_bolt, shown, stand_down, work,
 }
 
 with test_tabs
@@ -149,13 +149,6 @@ test "a change of crew doesn't spoil a final circuit" {
   close(tab, ["A", "B", "C"])
 }
 
-fn add_ring(tab: BrowserTab, bolts: Int, wrenches: Int) {
-  tab.click("Add a ring")
-  tab.type("Bolts", "{bolts}")
-  tab.type("Wrenches", "{wrenches}")
-  tab.click("Save")
-}
-
 test "a stand-down takes the place of an opening check, can be undone, and holds on later rings" {
   tab = visitor.open_new_ring(12, 4)
   for letter in ["A", "B", "D"] { check(tab, letter, "It passed") }
@@ -166,9 +159,9 @@ test "a stand-down takes the place of an opening check, can be undone, and holds
   expect banner(tab)[..2] == ["Wrench C", "Opening checks"]
   press(tab, ["Go on without C", "Stand it down"])
   stand_down(tab, "A")
-  add_ring(tab, 8, 2)
+  add_ring(tab, bolts: 8, wrenches: 2)
   expect shown(tab) == "Pass 1 · step 1 of 8: B 1"
-  add_ring(tab, 8, 1)
+  add_ring(tab, bolts: 8, wrenches: 1)
   expect banner(tab)[..2] == ["Wrench A is stood down", "No wrench at work"]
   expect tab.count(css("#done, .worker")) == 0
   tab.click("Order")
@@ -205,8 +198,7 @@ test "the drawings show who is really working" {
   expect tab.texts(css(".plan .arc")) == ["A", "C", "D"]
 
   // Bolt 9 is on D's arc in this pass, but its rework is C's.
-  tab.click(css(".plan [data-bolt='9']"))
-  tab.click("Replace it")
+  replace_bolt(tab, 9)
   expect tab.texts(css(".plan .arc")) == ["C"]
 }
 

@@ -1,5 +1,8 @@
-import test_tabs { BrowserTab, css, open_tab, wait }
-import ../visitor { banner, check, do_steps, drawn_as, go_to_ring, open_new_ring, open_ring }
+import test_tabs { BrowserTab, css, open_tab }
+import ../visitor {
+  add_ring, banner, check, do_steps, drawn_as, go_to_ring, open_new_ring, open_ring, press,
+  replace_bolt,
+}
 
 with test_tabs
 
@@ -11,8 +14,7 @@ fn expect_opening_checks(tab: BrowserTab, wrenches: Str, button: Str) {
 
 fn answer_banner(tab: BrowserTab, answer: Str) {
   tab.click(css(".banner .primary"))
-  tab.click(answer)
-  wait(1s)
+  press(tab, [answer])
 }
 
 test "a pylon begins with a check of each wrench, and a later ring asks only for its new ones" {
@@ -22,14 +24,11 @@ test "a pylon begins with a check of each wrench, and a later ring asks only for
   expect_opening_checks(tab, "Wrench B", "Check B")
   answer_banner(tab, "It passed")
   expect banner(tab) == ["Pass 1 · step 1 of 4", "400 N·m", "Tighten bolts 1 and 5 together."]
-  for button in ["Undo", "Take it back"] { tab.click(button) }
+  press(tab, ["Undo", "Take it back"])
   expect_opening_checks(tab, "Wrench B", "Check B")
   answer_banner(tab, "It passed")
 
-  tab.click("Add a ring")
-  tab.type("Bolts", "12")
-  tab.type("Wrenches", "3")
-  tab.click("Save")
+  add_ring(tab, bolts: 12, wrenches: 3)
   expect_opening_checks(tab, "Wrench C", "Check C")
   go_to_ring(tab, "Base")
   do_steps(tab, 1)
@@ -48,8 +47,7 @@ test "the list says which wrenches need their opening checks" {
 
 test "rework waits for the opening checks too, and one that fails stops work" {
   tab = open_new_ring(8, 2)
-  tab.click(css(".plan [data-bolt='3']"))
-  tab.click("Replace it")
+  replace_bolt(tab, 3)
   expect_opening_checks(tab, "Wrenches A and B", "Check A")
   answer_banner(tab, "It failed")
   expect banner(tab)[..2] == ["Wrench A failed its check", "Stop work"]
@@ -65,7 +63,7 @@ test "a check that's taken back in one tab takes the step away in another" {
   first = open_ring(8, 2)
   second = open_tab("/")
   expect second.is_visible("Done")
-  for button in ["Undo", "Take it back"] { first.click(button) }
+  press(first, ["Undo", "Take it back"])
   expect_opening_checks(second, "Wrench B", "Check B")
 }
 

@@ -1,6 +1,6 @@
 import test_tabs { BrowserTab, css }
 import ../rules/pattern { Pattern, max_bolts, max_wrenches }
-import ../visitor { open_ring }
+import ../visitor { add_ring, open_ring }
 
 with test_tabs
 
@@ -84,10 +84,7 @@ test "every crew's widest orders are printed whole, with nothing cut off or shru
 test "a tall pylon's rings stay on the printed sheet too" {
   set_time_limit(120s)
   tab = open_ring(8, 2)
-  for _ in 0..8 {
-    for button in ["Add a ring", "Save"] { tab.click(button) }
-  }
-
+  for _ in 0..8 { add_ring(tab) }
   print_order(tab)
   expect_on_the_sheet(tab, ".tower li")
 }

@@ -1,6 +1,6 @@
 import csv
 import test_tabs { css }
-import ../visitor { check, do_steps, open_ring, press }
+import ../visitor { check, do_steps, open_ring, press, replace_bolt }
 
 with test_tabs
 
@@ -58,8 +58,7 @@ test "the spreadsheet has the ring's unit, a replacement, and its rework both do
   tab.type(css(".counts select"), "Torque, in lb·ft")
   tab.click("Save")
   do_steps(tab, 1)
-  tab.click(css(".plan [data-bolt='1']"))
-  tab.click("Replace it")
+  replace_bolt(tab, 1)
   expect tab.texts(css(".worker :is(b, p)")) == ["Wrench A", "Stay where you are"]
   do_steps(tab, 1)
   press(tab, ["Record", "Download CSV"])
