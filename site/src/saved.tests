@@ -1,5 +1,7 @@
-import test_tabs
-import ./visitor { banner, check, do_steps, open_ring, press }
+import test_tabs { css, open_tab }
+import ./visitor {
+  banner, check, do_steps, lose, open_file, open_ring, open_top, press, pylon_file, stand_down,
+}
 
 with test_tabs
 
@@ -38,4 +40,28 @@ test "a reload asks first just when it would lose something" {
   if field is some(label) { tab.type(label, "1000") }
   tab.reload()
   expect tab.browser_messages().has("Leave site?") == is_at_risk
+}
+
+test "a reload, or the pylon's file in another browser, shows the same at each step of a changed crew" {
+  set_time_limit(120s)
+  has_stand_in = each(false, true)
+  tab = if has_stand_in { open_top() } else { open_ring(12, 4) }
+  if has_stand_in {
+    stand_down(tab, "B")
+    press(tab, ["Use C instead"])
+  } else {
+    do_steps(tab, 1)
+    lose(tab, "B")
+  }
+
+  phone = open_tab("/", browser: "phone")
+  parts = css(".banner, .worker :is(b, h3, p), .wrenches :is(li, span), .plan text")
+  loop {
+    before = tab.texts(parts)
+    open_file(phone, pylon_file(tab))
+    tab.reload()
+    expect tab.texts(parts) == before and phone.texts(parts) == before
+    if banner(tab)[1] == "Closing checks" { break }
+    do_steps(tab, 1)
+  }
 }

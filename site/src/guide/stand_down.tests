@@ -11,7 +11,7 @@ import ../visitor {
 with test_tabs
 
 // B fails after one step, and the others get as far as half of the second.
-fn without_b() -> BrowserTab {
+fn after_losing_b() -> BrowserTab {
   tab = open_ring(12, 4)
   do_steps(tab, 1)
   lose(tab, "B")
@@ -23,7 +23,7 @@ fn without_b() -> BrowserTab {
 }
 
 test "a crew finishes a ring without a wrench that has failed" {
-  tab = without_b()
+  tab = after_losing_b()
   expect tab.texts(css(".wrenches span"))[..2]
     == ["3 bolts wait on its next check", "Stood down, until it passes a check"]
   expect tab.texts(css(".resting")) == ["Resting for this step: wrench D."]
@@ -45,32 +45,15 @@ test "a crew finishes a ring without a wrench that has failed" {
 }
 
 test "a finished ring doesn't say that a wrench that failed has passed a check" {
-  tab = without_b()
+  tab = after_losing_b()
   do_steps(tab, 11)
   close(tab, ["A", "C", "D"])
   expect banner(tab)[2]
     == "No nut moved in the last circuit, and each wrench that worked in it has passed a check since."
 }
 
-test "a reload, or the pylon's file in another browser, shows the same at each point" {
-  set_time_limit(120s)
-  tab = open_ring(12, 4)
-  phone = open_tab("/", browser: "phone")
-  do_steps(tab, 1)
-  lose(tab, "B")
-  parts = css(".banner, .worker :is(b, h3, p), .wrenches span, .plan text")
-  loop {
-    before = tab.texts(parts)
-    visitor.open_file(phone, visitor.pylon_file(tab))
-    tab.reload()
-    expect tab.texts(parts) == before and phone.texts(parts) == before
-    if banner(tab)[1] == "Closing checks" { break }
-    do_steps(tab, 1)
-  }
-}
-
 test "a wrench answers for the bolts that it took over" {
-  tab = without_b()
+  tab = after_losing_b()
   lose(tab, "A")
   expect drawn_as(tab, "reopened") == [1, 2, 4]
   for bolt in [1, 4, 2] {
@@ -85,13 +68,13 @@ test "a wrench answers for the bolts that it took over" {
 }
 
 test "a wrench that comes back gets the steps that were planned for it" {
-  tab = without_b()
+  tab = after_losing_b()
   check(tab, "B", "It passed")
   work(tab, ["Pass 1 · step 3 of 4: B 5, D 11", "Pass 1 · step 4 of 4: A 3, B 6, C 9, D 12"])
 }
 
 test "a wrench that comes back rests through a pass that began without it" {
-  tab = without_b()
+  tab = after_losing_b()
   do_steps(tab, 4)
   check(tab, "B", "It passed")
   expect tab.texts(css(".resting")) == ["Resting for this step: wrench B."]
@@ -181,7 +164,7 @@ test "a stand-down that's being asked about needs a check once another tab gives
 }
 
 test "a wrench that failed and was stood down is still named before its pylon is replaced" {
-  tab = without_b()
+  tab = after_losing_b()
   for letter in ["A", "C", "D"] { check(tab, letter, "It passed") }
   stand_down(tab, "D")
   visitor.choose(tab, "Start a new pylon…")
@@ -189,7 +172,7 @@ test "a wrench that failed and was stood down is still named before its pylon is
 }
 
 test "the drawings show who is really working" {
-  tab = without_b()
+  tab = after_losing_b()
   expect tab.texts(css(".plan .arc")) == ["A", "C"] and tab.texts(css(".partner")) == ["C", "A"]
 
   // A is on bolt 5, a third of the way round.

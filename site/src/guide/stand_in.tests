@@ -11,14 +11,14 @@ import ../visitor {
 
 with test_tabs
 
-fn without_b() -> BrowserTab {
+fn with_b_stood_down() -> BrowserTab {
   tab = open_top()
   stand_down(tab, "B")
   tab
 }
 
 fn with_c() -> BrowserTab {
-  tab = without_b()
+  tab = with_b_stood_down()
   press(tab, ["Use C instead"])
   tab
 }
@@ -36,7 +36,7 @@ fn list(tab: BrowserTab) -> List<Text> {
 }
 
 test "an idle wrench gets a stood-down wrench's steps, and the order and the record name it" {
-  tab = without_b()
+  tab = with_b_stood_down()
   expect offers(tab) == both and shown(tab) == "Pass 1 · step 1 of 8: A 1"
   press(tab, ["Use C instead"])
   expect offers(tab).is_empty()
@@ -68,22 +68,8 @@ test "an idle wrench gets a stood-down wrench's steps, and the order and the rec
     == "A 1, C 5, A 3, C 7, A 2, C 6, A 4, C 8"
 }
 
-test "a reload, or the pylon's file in another browser, shows the same stand-in at each point" {
-  set_time_limit(120s)
-  tab = with_c()
-  phone = open_tab("/", browser: "phone")
-  parts = css(".banner, .worker :is(b, h3, p), .wrenches li, .plan text")
-  for _ in 0..5 {
-    before = tab.texts(parts)
-    visitor.open_file(phone, visitor.pylon_file(tab))
-    tab.reload()
-    expect tab.texts(parts) == before and phone.texts(parts) == before
-    do_steps(tab, 1)
-  }
-}
-
 test "a stand-in is for one ring alone, which it starts" {
-  tab = without_b()
+  tab = with_b_stood_down()
   go_to_ring(tab, "Base")
   expect offers(tab).is_empty()
   go_to_ring(tab, "Top")
@@ -105,7 +91,7 @@ test "Undo takes a stand-in back" {
 }
 
 test "a stand-in rests through a pass that began without it" {
-  tab = without_b()
+  tab = with_b_stood_down()
   do_steps(tab, 1)
   press(tab, ["Use D instead"])
   for i, bolt in [5, 3, 7, 2, 6, 4, 8] {
@@ -130,7 +116,7 @@ test "a stand-in gets its place's rework" {
 }
 
 test "stand-ins work in the order of their places, and not of their letters" {
-  tab = without_b()
+  tab = with_b_stood_down()
   stand_down(tab, "A")
   expect banner(tab)[1] == "No wrench at work" and tab.count(css("#done, .worker")) == 0
   expect banner(tab)[2].ends_with("or you choose a stand-in from the list.")
@@ -200,7 +186,7 @@ test "a stand-in that fails before it has touched a bolt leaves its ring waiting
 }
 
 test "a wrench that's out isn't offered, and another tab sees what's chosen" {
-  first = without_b()
+  first = with_b_stood_down()
   second = open_tab("/")
   check(second, "C", "It failed")
   expect offers(first) == ["Use D instead"]
@@ -239,7 +225,7 @@ test "a stand-in that fails after it has left has its bolts redone, and can be g
 }
 
 test "with nobody to stand in, a ring with no wrench at work says so" {
-  tab = without_b()
+  tab = with_b_stood_down()
   go_to_ring(tab, "Base")
   for letter in ["A", "C", "D"] { stand_down(tab, letter) }
   go_to_ring(tab, "Top")
