@@ -1,6 +1,7 @@
 // What becomes of a question that's open when another tab replaces the pylon.
 import json
 import test_tabs { BrowserTab, css, open_tab, wait }
+import ./example
 import ./rules/crew
 import ./rules/record { Check }
 import ./visitor {
@@ -9,46 +10,8 @@ import ./visitor {
 
 with test_tabs
 
-fn answer_if_asked(tab: BrowserTab, button: Str) {
-  if tab.is_visible(css("dialog button", text: button)) { press(tab, [button]) }
-}
-
 fn says_replaced(tab: BrowserTab) -> Bool {
   tab.count(css(".toast"), showing: "pylon was replaced") == 1
-}
-
-test "an answer that was left open doesn't go to the pylon that another tab has opened" {
-  first = open_tower(top_steps: 1)
-  answer = match each(0..3) {
-    0 => {
-      press(first, ["Design", "Remove ring"])
-      "Remove"
-    }
-    1 => {
-      click_bolt(first, 5)
-      "Replace it"
-    }
-    else => {
-      first.click("Check wrench A")
-      "It passed"
-    }
-  }
-
-  second = open_tab("/")
-  open_file(second, json.encode(tower("Tower 15", 1)))
-  do_steps(second, 3)
-  before = pylon_file(second)
-  answer_if_asked(first, answer)
-  expect pylon_file(second) == before and banner(second)[0] == "Pass 2 · step 1 of 4"
-  expect says_replaced(first)
-}
-
-test "a check that was left open is still recorded after a step in another tab" {
-  first = open_tower(top_steps: 1)
-  first.click("Check wrench A")
-  do_steps(open_tab("/"), 1)
-  first.click("It failed")
-  expect drawn_as(first, "reopened") == [1, 3] and not says_replaced(first)
 }
 
 // Every question and form that the page has.
@@ -57,7 +20,9 @@ table Question | buttons: Str                     | field: Str    | answer: Str 
   design       | "Design"                         | "Name"        | "Save"
   new_ring     | "Add a ring"                     | "Name"        | "Save"
   replace      | "Replace a bolt"                 | "Bolt number" | "Replace it"
-  check        | "Check wrench A"                 | ""            | "It failed"
+  clicked_bolt | ""                               | ""            | "Replace it"
+  good_check   | "Check wrench A"                 | ""            | "It passed"
+  failed_check | "Check wrench A"                 | ""            | "It failed"
   check_first  | "Stand down wrench B"            | ""            | "It passed"
   stand_down   | "Stand down wrench C"            | ""            | "Stand it down"
   undo         | "Undo"                           | ""            | "Take it back"
@@ -66,6 +31,8 @@ table Question | buttons: Str                     | field: Str    | answer: Str 
   open_file    | "Pylon menu, Open a pylon file…" | ""            | "Choose a file"
   discard      | "Discard the damaged copy"       | ""            | "Discard"
 }
+
+fn Question.is_yes_or_no(self) -> Bool { self is :remove_ring | :undo | :discard }
 
 // Base has had a step, and then C has passed a check.
 fn started_tower() -> Text {
@@ -84,7 +51,12 @@ fn open_with_damaged_copy(file: Str, browser: Str = "tab") -> BrowserTab {
 }
 
 fn Question.ask(self, tab: BrowserTab) {
-  press(tab, @buttons.split_text(", ").list())
+  if self == :clicked_bolt {
+    click_bolt(tab, 5)
+  } else {
+    press(tab, @buttons.split_text(", ").list())
+  }
+
   if @field != "" { tab.type(@field, "5") }
 }
 
@@ -93,7 +65,7 @@ fn Question.answer_if_asked(self, tab: BrowserTab) -> Bool {
   keys = ["pylon", "pylon.unread"]
   before = keys.map(key => tab.stored(:unsent, key))
   if self != :open_file {
-    answer_if_asked(tab, @answer)
+    if tab.is_visible(css("dialog button", text: @answer)) { press(tab, [@answer]) }
   } else if tab.count(css("dialog")) > 0 {
     tab.add_file("other.json", "application/json", json.encode(tower("Tower 16")).bytes)
     tab.type(css("input[type=file]"), "other.json")
@@ -103,12 +75,25 @@ fn Question.answer_if_asked(self, tab: BrowserTab) -> Bool {
   keys.map(key => tab.stored(:unsent, key)) != before
 }
 
-type Replacement = other_file | own_file | new_pylon
+// How another tab replaces the pylon, how long it is until the answer, and the lowest ring then.
+table Replacement | pause: Duration | lowest_ring: Str {
+  own_file        | 1m              | "Base Pass 1, step 2 of 3"
+  alike_file      | 1m              | "Base Pass 1, step 2 of 3"
+  worked_on_file  | 0s              | "Base Pass 2, step 2 of 3"
+  unlike_file     | 0s              | "Footing Finished"
+  new_pylon       | 1m              | "Add a ring"
+}
 
 fn Replacement.make(self, tab: BrowserTab, own_file: Str) {
   match self {
-    :other_file => open_file(tab, own_file.replace("Tower 14", "Tower 15"))
     :own_file => open_file(tab, own_file)
+    :alike_file => open_file(tab, own_file.replace("Tower 14", "Tower 15"))
+    :worked_on_file => {
+      Replacement.alike_file.make(tab, own_file)
+      do_steps(tab, 3)
+    }
+    :unlike_file =>
+      open_file(tab, json.encode(example.build(Clock.now())).replace("Base", "Footing"))
     :new_pylon => visitor.start_pylon(tab, "Tower 14")
   }
 }
@@ -119,12 +104,17 @@ test "once another tab has replaced the pylon, no open question changes anything
   file = started_tower()
   first = open_with_damaged_copy(file)
   question.ask(first)
-  replacement.make(open_tab("/"), file)
-  wait(1m)
+  second = open_tab("/")
+  replacement.make(second, file)
+  wait(replacement.pause)
+  (next_file, rings) = (pylon_file(second), second.texts(css(".tower li")))
+  expect first.count(css("dialog")) == Int(question.is_yes_or_no())
   expect not question.answer_if_asked(first) and says_replaced(first)
+  expect pylon_file(second) == next_file and second.texts(css(".tower li")) == rings
+  expect rings[0] == replacement.lowest_ring
 }
 
-test "nor does one in a tab that hasn't heard of it yet" {
+test "an open question changes nothing in a tab that hasn't yet heard that the pylon was replaced" {
   set_time_limit(120s)
   question = each(Question.all)
   file = started_tower()
@@ -135,7 +125,7 @@ test "nor does one in a tab that hasn't heard of it yet" {
   expect not question.answer_if_asked(tab) and says_replaced(tab)
 }
 
-test "a question that's asked afterward is answered, despite ordinary work in the other tab" {
+test "a question that's asked after the pylon was replaced is answered, despite work in another tab" {
   set_time_limit(120s)
   question = each(Question.all)
   file = started_tower()
@@ -150,6 +140,14 @@ test "a question that's asked afterward is answered, despite ordinary work in th
   // A step would put C's check out of Undo's reach, and have C owe another before it's stood down.
   if question is not :undo | :stand_down { do_steps(second, 1) }
   expect question.answer_if_asked(first) and not says_replaced(first)
+}
+
+test "a check that was left open is still recorded after a step in another tab" {
+  first = open_tower(top_steps: 1)
+  first.click("Check wrench A")
+  do_steps(open_tab("/"), 1)
+  first.click("It failed")
+  expect drawn_as(first, "reopened") == [1, 3] and not says_replaced(first)
 }
 
 test "a press in a tab that hasn't heard of the next pylon doesn't go to it" {

@@ -1,7 +1,6 @@
 import test_tabs { BrowserTab, css, open_tab, wait }
 import ../visitor {
-  add_ring, banner, check, click_bolt, do_steps, open_file, open_ring, open_saved, press,
-  pylon_file,
+  add_ring, banner, check, click_bolt, do_steps, open_ring, open_saved, press, pylon_file,
 }
 
 with test_tabs
@@ -276,18 +275,6 @@ test "a form that was left open doesn't put back the forces that another tab has
   expect office.texts(css(".rounds li"))[1] == "Pass 2 1,200 N·m"
   expect stale.has_text(css(".toast"), "changed in another tab")
     and stale.value("Name") == "Footing"
-}
-
-test "a yes to removing one ring doesn't remove a ring of the pylon that another tab has opened" {
-  stale = open_ring(8, 2)
-  do_steps(stale, 1)
-  example = pylon_file(open_tab("/", browser: "phone")).replace(`"Base"`, `"Footing"`)
-  stale.click("Design")
-  stale.click("Remove ring")
-  office = open_tab("/")
-  open_file(office, example)
-  stale.click("Remove")
-  expect office.texts(css(".tower b")) == ["Footing", "Lower joint", "Upper joint", "Crossarm"]
 }
 
 test "removing the last ring leads to designing a first one" {
