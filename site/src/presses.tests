@@ -4,7 +4,7 @@ import ./visitor { banner, do_steps, open_ring }
 
 with test_tabs
 
-test "a double press counts once, and the step is still done after a reload" {
+test "a double press on Done counts once, and the step is still done after a reload" {
   tab = open_tab("/")
   tab.click("Done")
   tab.click("Done")
@@ -31,7 +31,7 @@ test "holding Enter on Undo takes back one step" {
   expect banner(tab)[0] == "Pass 1 · step 3 of 4"
 }
 
-test "holding Enter does one step, and pressing it again does the next" {
+test "holding Enter on Done does one step, and pressing it again does the next" {
   tab = open_ring(8, 2)
   hold_enter(tab, "Done")
   expect banner(tab)[0] == "Pass 1 · step 2 of 4"

@@ -44,7 +44,7 @@ test "the example can't be renamed, and the pylon that's offered instead has non
   expect name_shown(tab) == "Tower 14" and visitor.pylon_file(tab).contains(`"log":[]`)
 }
 
-test "no other pylon can be given the example's name" {
+test "no pylon of one's own can be given the example's name" {
   tab = visitor.open_tower()
   choose(tab, each("Rename…", "Start a new pylon…"))
   tab.type("Pylon name", each("Example pylon, La Paz", " Example pylon, La Paz "))
@@ -56,7 +56,7 @@ test "no other pylon can be given the example's name" {
   expect name_shown(tab) == "Tower 16"
 }
 
-test "an example that was renamed before that was refused opens as it is" {
+test "a copy of the example that was saved under another name opens as it is" {
   file = visitor.pylon_file(open_tab("/")).replace("Example pylon, La Paz", "Tower 14")
   tab = open_saved(file)
   expect visitor.pylon_file(tab) == file and tab.count(css(".notice")) == 0
@@ -116,7 +116,7 @@ test "before a pylon is replaced, the warning names a wrench that's out, and one
   ])
 }
 
-test "the warning names no wrench once each has passed a check after its last bolt" {
+test "before a pylon is replaced, the warning names no wrench once each has passed a check after its last bolt" {
   tab = open_ring(8, 2)
   do_steps(tab, 2)
   if each(false, true) { check(tab, "B", "It failed") }
@@ -124,7 +124,7 @@ test "the warning names no wrench once each has passed a check after its last bo
   expect_loose_ends(tab, [])
 }
 
-test "the warning counts a wrench's bolts over all rings, and each of them once" {
+test "before a pylon is replaced, the warning counts a wrench's bolts over all rings, and each of them once" {
   tab = open_ring(4, 2)
   do_steps(tab, 3)
   check(tab, "B", "It passed")
@@ -136,7 +136,7 @@ test "the warning counts a wrench's bolts over all rings, and each of them once"
   ])
 }
 
-test "the warning names a wrench that's out even when no ring uses it any more" {
+test "before a pylon is replaced, the warning names a wrench that's out even when no ring uses it any more" {
   tab = open_ring(8, 8)
   check(tab, "H", "It failed")
   press(tab, ["Design", "Remove ring", "Remove"])
@@ -169,7 +169,7 @@ test "another program's file isn't taken for a pylon just because it has a name"
   expect tab.has_text(css("dialog"), "Nothing was changed.")
 }
 
-test "a save whose log doesn't follow its design is reported too" {
+test "a save whose log doesn't follow its design is reported as damaged" {
   tab = open_ring(8, 2)
   do_steps(tab, 1)
   choose(tab, "Download this pylon")

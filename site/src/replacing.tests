@@ -150,7 +150,7 @@ test "a check that was left open is still recorded after a step in another tab" 
   expect drawn_as(first, "reopened") == [1, 3] and not says_replaced(first)
 }
 
-test "a press in a tab that hasn't heard of the next pylon doesn't go to it" {
+test "a press in a tab that hasn't yet heard that the pylon was replaced doesn't go to the next" {
   tab = open_tower(top_steps: 8)
   elsewhere = open_tab("/", browser: "phone")
   open_file(elsewhere, pylon_file(tab))

@@ -129,7 +129,7 @@ fn move_step(tab: BrowserTab, cause: Str, step: Int, way: Str) {
 
 fn problem(tab: BrowserTab) -> Text { tab.texts(css("dialog footer [role=status]")).join("") }
 
-test "the form previews the order, and names its first mistake as they come and go" {
+test "the design form previews the order, and names its first mistake" {
   tab = visitor.open_top()
   tab.click("Design")
   preview = css("dialog figcaption")
@@ -169,7 +169,7 @@ test "rework can't have a step by hand after the bolt's last tightening" {
   expect tab.texts(css(".inserted li"))[2] == "Bolt 2, by hand: Paint the mark"
 }
 
-test "a new step comes just before the bolt's last tightening, where it can be saved" {
+test "a new rework step comes just before the bolt's last tightening, where it can be saved" {
   tab = open_ring(8, 2)
   tab.click("Add a ring")
   tab.click(css("[data-cause=replaced_bolt] button", text: "Add a step"))
@@ -185,7 +185,7 @@ test "a new step comes just before the bolt's last tightening, where it can be s
   ]
 }
 
-test "a ring that's copied from one with such a step can't be saved until it's mended" {
+test "a ring that's copied from one whose rework ends by hand can't be saved until it's mended" {
   tab = open_saved(visitor.slack_rework)
   tab.click("Add a ring")
   expect tab.is_disabled("Save") and problem(tab).starts_with("Step 2 for a failed check")
@@ -223,7 +223,7 @@ test "a half-filled form isn't lost to a reload without a question" {
   expect tab.browser_messages() == ["Leave site?"]
 }
 
-test "once work begins, even in another tab, only the name can be changed" {
+test "once work on a ring begins, even in another tab, only its name can be changed" {
   office = open_ring(8, 2)
   office.click("Design")
   office.type("Bolts", "16")

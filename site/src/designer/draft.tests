@@ -2,7 +2,7 @@ fn sample() -> Draft { Draft.of("Base", design.sample()) }
 
 expect sample().design() == design.sample()
 
-test "each mistake is put in words" {
+test "each mistake in a design is put in words" {
   expect Draft { ..sample(), name: " " }.problem() == "Give the ring a name."
   expect Draft { ..sample(), bolts: 121 }.problem() == "A ring has from 3 to 120 bolts."
   expect Draft { ..sample(), wrenches: none }.problem() == "A crew has from 1 to 8 wrenches."
@@ -42,7 +42,7 @@ test "any draft is either a design or a problem" (typed: Draft) {
   }
 }
 
-test "a new step goes at the end when there's no tightening to go before" {
+test "a new rework step goes at the end when there's no tightening to go before" {
   var steps = draft_steps(design.sample().after_replacement[3..])
   add_step(edit steps)
   expect steps.map(step => step.action) == [:tighten_previous, :tighten_next, :by_hand]

@@ -226,7 +226,7 @@ test "workers who go by their cards always have the step's force" {
   }))
 }
 
-test "they have it whatever the device's tabs, files and clock" {
+test "workers who go by their cards have the step's force, whatever the device's tabs, files and clock" {
   set_time_limit(120s)
   seed = each(0..12)
   var rng = random.new(seed)

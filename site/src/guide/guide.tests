@@ -118,7 +118,7 @@ test "a saved ring whose rework ends by hand is guided as before, under a standi
   expect banner(tab)[..2] == ["Redoing bolt 1 · step 2 of 2", "By hand"] and warns_of_slack(tab)
 }
 
-test "the notice is for either list of steps, and not for the sample's" {
+test "the notice of a slack nut is for a replaced bolt's steps too, and not for the sample's" {
   tab = open_ring(8, 2)
   do_steps(tab, 2)
   expect not warns_of_slack(tab)

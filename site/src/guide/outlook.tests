@@ -3,7 +3,7 @@ import ../visitor { banner, check, do_steps, go_to_ring, open_ring, open_top, re
 
 with test_tabs
 
-test "the queue lists the reopened bolts in turn, and crosses off the steps of the first" {
+test "the rework queue lists the reopened bolts in turn, and crosses off the steps of the first" {
   tab = open_ring(8, 2)
   do_steps(tab, 3)
   expect tab.count(css(".queue")) == 0

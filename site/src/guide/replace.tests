@@ -66,7 +66,7 @@ test "a neighbor that has been checked isn't shown as skipped when it's replaced
   expect tab.texts(css(".queue .done"))[3] == "Bolt 3 at 400 N·m: Check the bolt before it"
 }
 
-test "a step is taken back at once, and anything else after a question" {
+test "Undo takes back a step at once, and anything else after a question" {
   tab = visitor.open_new_ring(8, 2)
   expect tab.is_disabled("Undo")
   for letter in ["A", "B"] { visitor.check(tab, letter, "It passed") }

@@ -171,7 +171,7 @@ test "a wrench that failed and was stood down is still named before its pylon is
   expect tab.texts(css(".loose-ends li")) == ["Wrench B failed its check, and is out of use."]
 }
 
-test "the drawings show who is really working" {
+test "the drawings show who is really working after a stand-down" {
   tab = after_losing_b()
   expect tab.texts(css(".plan .arc")) == ["A", "C"] and tab.texts(css(".partner")) == ["C", "A"]
 

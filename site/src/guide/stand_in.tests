@@ -185,7 +185,7 @@ test "a stand-in that fails before it has touched a bolt leaves its ring waiting
   expect tab.texts(css(".tower li:not(.add)")) == ["Base Not started", "Top Waiting for a wrench"]
 }
 
-test "a wrench that's out isn't offered, and another tab sees what's chosen" {
+test "a wrench that's out isn't offered as a stand-in, and another tab sees what's chosen" {
   first = with_b_stood_down()
   second = open_tab("/")
   check(second, "C", "It failed")
@@ -232,7 +232,7 @@ test "with nobody to stand in, a ring with no wrench at work says so" {
   expect offers(tab).is_empty() and banner(tab)[2].starts_with("No idle wrench can stand in.")
 }
 
-test "seven offers fit a phone, and a stand-in can finish the largest ring" {
+test "seven offers of a stand-in fit a phone, and a stand-in can finish the largest ring" {
   set_time_limit(120s)
   var pylon = Pylon("Test pylon")
   like = Design { ..design.sample(), bolts: 120, forces: [400, 900] }

@@ -37,7 +37,7 @@ test "a pylon begins with a check of each wrench, and a later ring asks only for
   expect_opening_checks(tab, "Wrench C", "Check C")
 }
 
-test "the list says which wrenches need their opening checks" {
+test "the guide's list says which wrenches need their opening checks" {
   tab = open_new_ring(12, 3)
   check(tab, "A", "It passed")
   check(tab, "B", "It failed")
@@ -45,7 +45,7 @@ test "the list says which wrenches need their opening checks" {
     == ["No bolts wait on a check", "Failed, and out of use", "Needs its opening check"]
 }
 
-test "rework waits for the opening checks too, and one that fails stops work" {
+test "rework waits for the opening checks, and one that fails stops work" {
   tab = open_new_ring(8, 2)
   replace_bolt(tab, 3)
   expect_opening_checks(tab, "Wrenches A and B", "Check A")

@@ -18,7 +18,7 @@ test "two wrenches stay opposite, and turn a quarter of the way round for their 
   expect numbers(8, 2) == [[1, 5], [3, 7], [2, 6], [4, 8]]
 }
 
-test "the bolts that are left over are opposite each other too" {
+test "the bolts that are left over for a short step are opposite each other" {
   expect numbers(14, 3) == [[1, 5, 10], [3, 8, 12], [2, 6, 11], [4, 9, 13], [7, 14]]
 }
 

@@ -4,7 +4,7 @@ import ../visitor { add_ring, open_ring }
 
 with test_tabs
 
-test "the sheet lists each wrench's bolts, and how far apart the crew is" {
+test "the order sheet lists each wrench's bolts, and how far apart the crew is" {
   tab = open_ring(14, 3)
   tab.click("Order")
   expect tab.texts(css("tbody td:nth-child(2)")) == ["1", "3", "2", "4", "rests"]
@@ -98,7 +98,7 @@ test "the printed order leaves off the button that adds a ring" {
   expect tab.is_visible("Add a ring")
 }
 
-test "the sheet is for the wrenches at work, and says so if the pass under way has another order" {
+test "the order sheet is for the wrenches at work, and says so if the pass under way has another order" {
   tab = open_ring(6, 2)
   visitor.do_steps(tab, 2)
   visitor.check(tab, "A", "It passed")
