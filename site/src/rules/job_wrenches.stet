@@ -26,7 +26,11 @@ pub fn Job.at_work(self) -> List<Size> {
   @holders.filter_map(held => held)
 }
 
-pub fn Job.has_none_at_work(self) -> Bool { @team.filled_places.is_empty() }
+pub fn Job.has_none_at_work(self) -> Bool {
+  claim result == every place in 0..@design.wrenches { holder(@record, place) is none }
+
+  @team.filled_places.is_empty()
+}
 
 // The wrench's own place, if it has one on this ring and nobody is in it.
 pub fn Job.empty_place_of(self, wrench: Size) -> Size? {
