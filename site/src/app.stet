@@ -66,6 +66,7 @@ view Page() {
     <main>
       <PylonNotice/>
       if @open is some((ring, job)) {
+        // A new pylon gets a new screen, which closes this one's dialogs (replacing.stet).
         <RingScreen key={(replacing.shown, ring.id)} ring={ring} job={job}/>
       } else {
         <div class="empty">
